@@ -1,0 +1,1 @@
+// Runs a machine shop forward, to tell when an order could ship and which others it would delay.
