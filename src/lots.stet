@@ -1,0 +1,65 @@
+// Keeps track of where one order's pieces are, as its lots are split off and regrouped.
+
+// What a lot has to come back from before its next step can use it.
+pub type Source = delivery(Int) | machine(Size)
+
+// A lot that isn't available: it's on a machine, or is yet to be delivered.
+pub data AwayLot { next_step: Size, pieces: Int, source: Source }
+
+pub type Lots {
+  pub readonly total: Int,
+  // The pieces in front of each step. One more entry, at the end, counts the finished ones.
+  pub readonly waiting: List<Int>,
+  pub readonly away: List<AwayLot>,
+}
+  // No piece is lost or made up.
+  claim @waiting.sum() + @away.sum(lot => lot.pieces) == @total
+  claim @waiting.size > 0 and every pieces in @waiting { pieces >= 0 }
+  claim every lot in @away { lot.pieces >= 0 and lot.next_step < @waiting.size }
+
+// Begins with no pieces. `expect_delivery` adds them.
+pub fn Lots.new(step_count: Size) -> Lots {
+  claim result.total == 0 and result.waiting.size == step_count + 1
+
+  Lots { total: 0, waiting: List.filled(step_count + 1, 0), away: [] }
+}
+
+pub fn Lots.expect_delivery(edit self, next_step: Size, pieces: Int, time: Int) {
+  require next_step < @waiting.size, pieces >= 0
+  claim @total == old @total + pieces and @waiting == old @waiting
+
+  @away.push(AwayLot { next_step, pieces, source: :delivery(time) })
+  @total += pieces
+}
+
+// Splits a lot off the pieces that are waiting for a step, and puts it on a machine.
+pub fn Lots.split_off(edit self, step: Size, pieces: Int, machine: Size) {
+  require step + 1 < @waiting.size, 0 < pieces <= @waiting[step]
+  claim @total == old @total and @waiting.size == old @waiting.size
+
+  @waiting[step] -= pieces
+  @away.push(AwayLot { next_step: step + 1, pieces, source: :machine(machine) })
+}
+
+// Joins each lot that's back from `source` to the pieces that are waiting for its next step.
+pub fn Lots.regroup(edit self, source: Source) {
+  claim @total == old @total and @waiting.size == old @waiting.size
+
+  for index, lot in @away {
+    invariant @waiting.sum()
+        + @away[..index].filter(each => each.source != source).sum(each => each.pieces)
+      == (old @waiting).sum() + @away[..index].sum(each => each.pieces)
+
+    if lot.source == source { @waiting[lot.next_step] += lot.pieces }
+  }
+
+  @away.retain(lot => lot.source != source)
+}
+
+// Tells whether any pieces have yet to reach a step.
+pub fn Lots.has_more_coming(self, step: Size) -> Bool {
+  @waiting[..step].any(pieces => pieces > 0)
+    or @away.any(lot => lot.pieces > 0 and lot.next_step <= step)
+}
+
+pub fn Lots.is_finished(self) -> Bool { @waiting[@waiting.size - 1] == @total }
