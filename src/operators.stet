@@ -1,0 +1,75 @@
+// The people who run the machines, and the timesheet that each one fills as the shop runs.
+
+// A stretch of time when an operator is at work. It includes `start` and not `end`.
+pub data Shift { start: Int, end: Int }
+
+pub data Operator {
+  // The skills that this operator is qualified in. The caller numbers them as it likes.
+  skills: List<Int>,
+  // Every shift to plan with. They may overlap, and may be in any order. Leave out the breaks.
+  shifts: List<Shift>,
+}
+
+// An unbroken stretch of one operator's work at one machine.
+pub data Stint { machine: Size, skill: Int, start: Int, end: Int }
+
+pub spec fn may_work(operator: Operator, stint: Stint) -> Bool {
+  operator.skills.has(stint.skill)
+    and any shift in operator.shifts { shift.start <= stint.start < stint.end <= shift.end }
+}
+
+pub type Timesheet {
+  pub readonly operator: Operator,
+  pub readonly stints: List<Stint>,
+  // The shifts that haven't ended, with the earliest start last.
+  remaining_shifts: List<Shift>,
+}
+  // An operator works only while on shift, and only at what they're qualified for.
+  claim every stint in @stints { may_work(@operator, stint) }
+  // An operator does one thing at a time.
+  claim every later in 0..@stints.size {
+    every earlier in 0..later { @stints[earlier].end <= @stints[later].start }
+  }
+  claim every shift in @remaining_shifts { @operator.shifts.has(shift) }
+
+pub fn Timesheet.new(operator: Operator) -> Timesheet {
+  var remaining_shifts = operator.shifts
+  remaining_shifts.sort_with((a, b) => a.start > b.start)
+  Timesheet { operator, stints: [], remaining_shifts }
+}
+
+// Forgets the shifts that are over. Call this whenever the clock has moved.
+pub fn Timesheet.advance(edit self, now: Int) {
+  while @remaining_shifts.last() is some(shift) and shift.end <= now { _ = @remaining_shifts.pop() }
+}
+
+pub fn Timesheet.is_free(self, now: Int) -> Bool {
+  shift = @remaining_shifts.last() else return false
+  if @stints.last() is some(stint) and now < stint.end { return false }
+  shift.start <= now < shift.end
+}
+
+pub fn Timesheet.is_free_for(self, skill: Int, now: Int) -> Bool {
+  @is_free(now) and @operator.skills.has(skill)
+}
+
+// Works for `seconds`, or until the shift ends if that's sooner. Returns when the work stops.
+pub fn Timesheet.work(edit self, machine: Size, skill: Int, now: Int, seconds: Int) -> Int {
+  require @is_free_for(skill, now), now >= 0, seconds > 0
+  claim now < result <= now + seconds
+  claim @stints == old @stints + [Stint { machine, skill, start: now, end: result }]
+
+  shift = @remaining_shifts.last() else never
+  end = now + min(seconds, shift.end - now)
+  @stints.push(Stint { machine, skill, start: now, end })
+  end
+}
+
+// Returns the next time that this operator could become free.
+pub fn Timesheet.next_change(self, now: Int) -> Int? {
+  claim if result is some(time) { time > now }
+
+  if @stints.last() is some(stint) and now < stint.end { return stint.end }
+  shift = try @remaining_shifts.last()
+  if now < shift.start { shift.start } else if now < shift.end { shift.end } else { none }
+}
