@@ -1,0 +1,98 @@
+// The shop's machines, and the station that follows each one's work as the shop runs.
+
+pub data Machine {
+  // The tooling that's mounted now, if any. The caller numbers its tools as it likes.
+  tool: Int? = none,
+  // When the machine can first be used. Any earlier time, such as 0, means that it's free now.
+  free_at: Int = 0,
+}
+
+// Some pieces of one order, at one of its steps. Orders count from 0, as they were added.
+pub data Portion { order: Size, step: Size, pieces: Int }
+
+// One lot's stay on a machine.
+pub data Run {
+  start: Int,
+  // When the pieces come off. It's none if the shifts ran out first.
+  end: Int?,
+  has_tool_change: Bool,
+  portions: List<Portion>,
+}
+
+// What a run still needs from an operator.
+pub data Labor { skill: Int, seconds: Int }
+
+// A run is `finishing` once all of its labor has been booked.
+type Phase = idle | needs(Labor) | finishing
+
+pub type Station {
+  pub readonly machine: Machine,
+  pub readonly tool: Int?,
+  pub readonly runs: List<Run>,
+  phase: Phase,
+  busy_until: Int,
+}
+  // A machine does one thing at a time, and nothing before it's free.
+  claim every later in 0..@runs.size {
+    every earlier in 0..later { has_ended(@runs[earlier], @runs[later].start) }
+  }
+  claim every run in @runs { @machine.free_at <= run.start <= @busy_until }
+  claim @machine.free_at <= @busy_until
+  claim if @phase is :needs(labor) {
+    @runs.size > 0 and labor.seconds > 0
+  } else {
+    every run in @runs { has_ended(run, @busy_until) }
+  }
+
+pub spec fn has_ended(run: Run, time: Int) -> Bool { run.end is some(end) and end <= time }
+
+pub fn Station.new(machine: Machine) -> Station {
+  Station { machine, tool: machine.tool, runs: [], phase: :idle, busy_until: machine.free_at }
+}
+
+pub fn Station.is_idle(self, now: Int) -> Bool { @phase is :idle and @busy_until <= now }
+
+// Puts pieces on the machine, and mounts `tool`. They stay until their labor has been booked.
+pub fn Station.begin(edit self, now: Int, take portions: List<Portion>, tool: Int?, labor: Labor) {
+  require @is_idle(now), labor.seconds > 0
+
+  @runs.push(Run { start: now, end: none, has_tool_change: tool != @tool, portions })
+  @tool = tool
+  @phase = :needs(labor)
+  @busy_until = now
+}
+
+// Returns the labor that the run is waiting for, unless someone is working on it.
+pub fn Station.needed_labor(self, now: Int) -> Labor? {
+  if @phase is :needs(labor) and @busy_until <= now { labor } else { none }
+}
+
+// Records that an operator works on the run from `now` until `end`.
+pub fn Station.book_labor(edit self, now: Int, end: Int) {
+  require @needed_labor(now) is some(needed) and 0 <= now < end and end - now <= needed.seconds
+
+  :needs(labor) = @phase else never
+  @busy_until = end
+  if end - now < labor.seconds {
+    @phase = :needs(Labor { ..labor, seconds: labor.seconds - (end - now) })
+    return
+  }
+
+  @phase = :finishing
+  @runs[@runs.size - 1].end = @busy_until
+}
+
+// If a run has just ended, frees the machine and returns what was on it.
+pub fn Station.unload(edit self, now: Int) -> List<Portion> {
+  if @phase is not :finishing or now < @busy_until { return [] }
+  @phase = :idle
+  run = @runs.last() else panic("a machine that's finishing has a run")
+  run.portions
+}
+
+// Returns the next time that this machine will be free, or will need another operator.
+pub fn Station.next_change(self, now: Int) -> Int? {
+  claim if result is some(time) { time > now }
+
+  if now < @busy_until { @busy_until } else { none }
+}
