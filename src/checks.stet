@@ -1,0 +1,124 @@
+// Refuses data that the shop can't be run on. The caller's types have no ranges of their own,
+// because C would abort on a value outside one, and a mistyped quantity mustn't do that.
+
+import ./machines { Machine }
+import ./operators { Operator }
+import ./orders { Order, Step, Cut, Lot }
+import ./plant { Plant }
+
+// The last second of the year 9999. No time is later, and no step takes longer. This keeps sums of
+// times from overflowing, and catches a time that was given in milliseconds.
+pub const max_time = 253_402_300_799
+
+// Why a call was refused. Each number is a position in the caller's list, from 0.
+pub type Problem =
+  | bad_now
+  | bad_machine(Size)
+  | bad_shift_of_operator(Size)
+  | duplicate_id
+  | no_pieces
+  | no_steps
+  | bad_date
+  | bad_machines_in_step(Size)
+  | bad_number_in_step(Size)
+  | bad_lot(Size)
+  | too_many_started
+
+Problem is Shown {
+  fn text(self) -> Text {
+    match self {
+      :bad_now => "the current time isn't between 1970 and 9999, in seconds"
+      :bad_machine(index) => "machine {index} has a number that's out of range"
+      :bad_shift_of_operator(index) =>
+        "operator {index} has a shift that's backward or out of range"
+      :duplicate_id => "the shop already has an order with this id"
+      :no_pieces => "an order needs at least one piece"
+      :no_steps => "an order needs at least one step"
+      :bad_date => "the order has a date that isn't between 1970 and 9999, in seconds"
+      :bad_machines_in_step(index) => "step {index} needs a list of machines that can all do it"
+      :bad_number_in_step(index) => "step {index} has a number that's out of range"
+      :bad_lot(index) => "started lot {index} has a number that's out of range"
+      :too_many_started => "the started lots have more pieces than the order"
+    }
+  }
+}
+
+pub fn is_time(seconds: Int) -> Bool { 0 <= seconds <= max_time }
+
+pub spec fn is_valid_plant(plant: Plant) -> Bool {
+  plant.machines.all(machine => is_valid_machine(machine))
+    and plant.operators.all(operator => has_valid_shifts(operator))
+}
+
+pub fn check_plant(plant: Plant) fails Problem {
+  claim succeeds == is_valid_plant(plant)
+
+  if plant.machines.find_where(machine => not is_valid_machine(machine)) is some(index) {
+    fail :bad_machine(index)
+  }
+
+  if plant.operators.find_where(operator => not has_valid_shifts(operator)) is some(index) {
+    fail :bad_shift_of_operator(index)
+  }
+}
+
+fn is_valid_machine(machine: Machine) -> Bool { is_time(machine.free_at) }
+
+fn has_valid_shifts(operator: Operator) -> Bool {
+  operator.shifts.all(shift => 0 <= shift.start <= shift.end <= max_time)
+}
+
+pub spec fn is_valid_order(order: Order, plant: Plant) -> Bool {
+  order.pieces > 0
+    and order.steps.size > 0
+    and has_valid_dates(order)
+    and order.steps.all(step => has_valid_machines(step, plant))
+    and order.steps.all(step => has_valid_numbers(step, order.pieces))
+    and order.started.all(lot => is_valid_lot(lot, order.steps.size))
+    and order.started.sum(lot => lot.pieces) <= order.pieces
+}
+
+pub fn check_order(order: Order, plant: Plant) fails Problem {
+  claim succeeds == is_valid_order(order, plant)
+
+  if order.pieces <= 0 { fail :no_pieces }
+  if order.steps.is_empty() { fail :no_steps }
+  if not has_valid_dates(order) { fail :bad_date }
+
+  for index, step in order.steps {
+    if not has_valid_machines(step, plant) { fail :bad_machines_in_step(index) }
+    if not has_valid_numbers(step, order.pieces) { fail :bad_number_in_step(index) }
+  }
+
+  if order.started.find_where(lot => not is_valid_lot(lot, order.steps.size)) is some(index) {
+    fail :bad_lot(index)
+  }
+
+  if order.started.sum(lot => i128(lot.pieces)) > order.pieces { fail :too_many_started }
+}
+
+fn has_valid_dates(order: Order) -> Bool {
+  if order.promised is some(promised) and not is_time(promised) { return false }
+  is_time(order.material_at)
+}
+
+fn has_valid_machines(step: Step, plant: Plant) -> Bool {
+  step.machines.size > 0 and step.machines.all(machine => 0 <= machine < plant.machines.size)
+}
+
+fn has_valid_numbers(step: Step, pieces: Int) -> Bool {
+  if step.lot_size is some(lot_size) and lot_size <= 0 { return false }
+  match step.work {
+    :cut(cut) => is_valid_cut(cut, pieces)
+  }
+}
+
+fn is_valid_cut(cut: Cut, pieces: Int) -> Bool {
+  is_time(cut.tool_change_seconds)
+    and cut.seconds_per_piece > 0
+    and i128(cut.seconds_per_piece) * pieces <= max_time
+}
+
+fn is_valid_lot(lot: Lot, step_count: Size) -> Bool {
+  lot.pieces >= 0 and 0 <= lot.steps_done <= step_count and is_time(lot.ready_at)
+}

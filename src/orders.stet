@@ -1,0 +1,40 @@
+// An order, and the route that its pieces take through the shop.
+
+// Work on one piece at a time, which keeps an operator at the machine throughout.
+pub data Cut {
+  skill: Int,
+  // The tooling to mount. The caller numbers its tools as it likes.
+  tool: Int,
+  // How long it takes to mount the tool, if it isn't mounted already.
+  tool_change_seconds: Int,
+  seconds_per_piece: Int,
+}
+
+pub type Work = cut(Cut)
+
+pub data Step {
+  // The machines that can do this step, with the preferred one first.
+  machines: List<Int>,
+  work: Work,
+  // How many pieces are gathered and moved on together. With none, the whole order is one lot.
+  lot_size: Int? = none,
+}
+
+// Pieces that are partway along their route. If they're on a machine now, count that step as done,
+// and give the time that they'll come off.
+pub data Lot { pieces: Int, steps_done: Int, ready_at: Int = 0 }
+
+pub data Order {
+  // The caller's own number for the order.
+  id: Int,
+  // The whole quantity, including the pieces in `started`.
+  pieces: Int,
+  steps: List<Step>,
+  // A higher priority goes first. Orders of equal priority go in the order that they were added.
+  priority: Int = 0,
+  // When the customer was told that the order would be ready, if they were.
+  promised: Int? = none,
+  // When the material for the pieces that haven't started arrives. Use 0 if it's here.
+  material_at: Int = 0,
+  started: List<Lot> = [],
+}
