@@ -1,0 +1,148 @@
+// The shop floor during one run forward. It keeps the rules about what may start, and leaves the
+// choice of what does start to dispatch.stet.
+
+import ./lots { Lots, Source }
+import ./machines { Labor, Portion, Station }
+import ./operators { Timesheet }
+import ./orders { Order, Step }
+import ./plant { Plant }
+
+// One step of one order.
+pub data Task { order: Size, step: Size }
+
+// An order is `stuck_at` the first step that it can't complete before the shifts run out.
+pub type Finish = at(Int) | stuck_at(Size)
+
+data Delivery { time: Int, order: Size }
+
+pub type Floor {
+  pub readonly plant: read Plant,
+  pub readonly orders: [Order],
+  pub readonly now: Int,
+  pub readonly stations: List<Station>,
+  pub readonly timesheets: List<Timesheet>,
+  // These two have an entry for each order.
+  pub readonly lots: List<Lots>,
+  finished_at: List<Int?>,
+  // Those that are still to come, with the earliest last.
+  deliveries: List<Delivery>,
+}
+
+pub fn Floor.new(plant: Plant, orders: [Order], now: Int) -> Floor {
+  var floor = Floor {
+    plant,
+    orders,
+    now,
+    stations: plant.machines.map(machine => Station.new(machine)),
+    timesheets: plant.operators.map(operator => Timesheet.new(operator)),
+    lots: orders.map(order => opening_lots(order)),
+    finished_at: List.filled(orders.size, none),
+    deliveries: deliveries_for(orders),
+  }
+
+  floor.advance_to(now)
+  floor
+}
+
+// Even the pieces that are already here begin as a delivery, at a time that has passed.
+fn opening_lots(order: Order) -> Lots {
+  var lots = Lots.new(order.steps.size)
+  for lot in order.started {
+    lots.expect_delivery(lot.steps_done, lot.pieces, lot.ready_at)
+  }
+
+  lots.expect_delivery(0, order.pieces - lots.total, order.material_at)
+  lots
+}
+
+fn deliveries_for(orders: [Order]) -> List<Delivery> {
+  var deliveries = List<Delivery>()
+  for index, order in orders {
+    deliveries.push(Delivery { time: order.material_at, order: index })
+    for lot in order.started {
+      deliveries.push(Delivery { time: lot.ready_at, order: index })
+    }
+  }
+
+  deliveries.sort_with((a, b) => a.time > b.time)
+  deliveries
+}
+
+pub fn Floor.step(self, task: Task) -> read Step { @orders[task.order].steps[task.step] }
+
+pub fn Floor.waiting(self, task: Task) -> Int { @lots[task.order].waiting[task.step] }
+
+// Moves the clock to the next time that anything changes. Returns false if nothing ever will.
+pub fn Floor.advance(edit self) -> Bool {
+  next = @next_change() else return false
+  @advance_to(next)
+  true
+}
+
+fn Floor.next_change(self) -> Int? {
+  var next = @deliveries.last()?.time
+  for station in @stations { next = earlier(next, station.next_change(@now)) }
+  for timesheet in @timesheets { next = earlier(next, timesheet.next_change(@now)) }
+  next
+}
+
+fn earlier(a: Int?, b: Int?) -> Int? {
+  if a is some(first) and b is some(second) { min(first, second) } else { a else b }
+}
+
+fn Floor.advance_to(edit self, now: Int) {
+  @now = now
+  for edit timesheet in @timesheets { timesheet.advance(now) }
+
+  for machine in 0..@stations.size {
+    for portion in @stations[machine].unload(now) { @receive(portion.order, :machine(machine)) }
+  }
+
+  while @deliveries.last() is some(delivery) and delivery.time <= now {
+    _ = @deliveries.pop()
+    @receive(delivery.order, :delivery(delivery.time))
+  }
+}
+
+fn Floor.receive(edit self, order: Size, source: Source) {
+  @lots[order].regroup(source)
+  if @finished_at[order] is none and @lots[order].is_finished() { @finished_at[order] = @now }
+}
+
+// Starts cutting a lot, after a tool change if the machine needs one.
+pub fn Floor.start_cut(edit self, task: Task, pieces: Int, machine: Size, operator: Size) {
+  proved require 0 < pieces <= @waiting(task)
+  proved require @step(task).machines.has(machine) and @stations[machine].is_idle(@now)
+  proved require @step(task).work is :cut(cut)
+    and @timesheets[operator].is_free_for(cut.skill, @now)
+
+  :cut(cut) = @step(task).work
+  change_seconds = if @stations[machine].tool == cut.tool { 0 } else { cut.tool_change_seconds }
+  labor = Labor { skill: cut.skill, seconds: change_seconds + pieces * cut.seconds_per_piece }
+  portion = Portion { order: task.order, step: task.step, pieces }
+
+  @lots[task.order].split_off(task.step, pieces, machine)
+  @stations[machine].begin(@now, [portion], cut.tool, labor)
+  @attend(machine, operator)
+}
+
+// Has an operator work on a machine's run, until its labor is done or their shift ends.
+pub fn Floor.attend(edit self, machine: Size, operator: Size) {
+  proved require @stations[machine].needed_labor(@now) is some(needed)
+    and @timesheets[operator].is_free_for(needed.skill, @now)
+
+  labor = @stations[machine].needed_labor(@now) else never
+  end = @timesheets[operator].work(machine, labor.skill, @now, labor.seconds)
+  @stations[machine].book_labor(@now, end)
+}
+
+pub fn Floor.is_finished(self) -> Bool { @finished_at.all(time => time is not none) }
+
+pub fn Floor.finish(self, order: Size) -> Finish {
+  if @finished_at[order] is some(time) { return :at(time) }
+  for step in 0..@orders[order].steps.size {
+    if @lots[order].has_more_coming(step + 1) { return :stuck_at(step) }
+  }
+
+  panic("an order that isn't finished has pieces at some step")
+}
