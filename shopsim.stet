@@ -1,1 +1,52 @@
 // Runs a machine shop forward, to tell when an order could ship and which others it would delay.
+// Times are in seconds since 1970, as a time_t is.
+
+import ./src/checks { Problem }
+import ./src/dispatch
+import ./src/floor { Finish }
+import ./src/machines { Run }
+import ./src/operators { Stint }
+import ./src/orders { Order }
+import ./src/plant { Plant }
+
+// The real shop at one moment, with its open orders.
+pub type Shop { now: Int, plant: Plant, orders: List<Order> }
+
+// What the shop will do, from now until its orders are finished or its shifts run out.
+pub data Schedule {
+  // For each order, as they were added.
+  finishes: List<Finish>,
+  // For each machine, in order of time.
+  runs: List<List<Run>>,
+  // For each operator, in order of time.
+  stints: List<List<Stint>>,
+}
+
+// Makes a shop with no orders. It keeps its own copy of the plant.
+export fn Shop.new(now: Int, plant: Plant) -> Shop fails Problem {
+  if not checks.is_time(now) { fail :bad_now }
+  checks.check_plant(plant)
+  Shop { now, plant, orders: [] }
+}
+
+// Adds an open job, or an order whose quote was accepted. The shop keeps its own copy.
+export fn Shop.add_order(edit self, order: Order) fails Problem {
+  claim if succeeds { @orders == old @orders + [order] } else { identical(self, old self) }
+
+  if @orders.any(other => other.id == order.id) { fail :duplicate_id }
+  checks.check_order(order, @plant)
+  @orders.push(order)
+}
+
+// Works out who will do what, and when each order will be finished.
+export fn Shop.schedule(self) -> Schedule {
+  floor = dispatch.run_forward(@plant, @orders, @now)
+  Schedule {
+    finishes: List.filled_by(@orders.size, order => floor.finish(order)),
+    runs: floor.stations.map(station => station.runs),
+    stints: floor.timesheets.map(timesheet => timesheet.stints),
+  }
+}
+
+// Says what was wrong, in English.
+export fn problem_message(problem: Problem) -> Text { "{problem}" }

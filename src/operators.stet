@@ -55,7 +55,7 @@ pub fn Timesheet.is_free_for(self, skill: Int, now: Int) -> Bool {
 
 // Works for `seconds`, or until the shift ends if that's sooner. Returns when the work stops.
 pub fn Timesheet.work(edit self, machine: Size, skill: Int, now: Int, seconds: Int) -> Int {
-  require @is_free_for(skill, now), now >= 0, seconds > 0
+  proved require @is_free_for(skill, now), now >= 0, seconds > 0
   claim now < result <= now + seconds
   claim @stints == old @stints + [Stint { machine, skill, start: now, end: result }]
 
