@@ -3,8 +3,8 @@
 
 import ./machines { Machine }
 import ./operators { Operator }
-import ./orders { Order, Step, Cut, Lot }
-import ./plant { Plant }
+import ./orders { Order, Step, Cut, Lot, Work }
+import ./plant { Plant, Recipe }
 
 // The last second of the year 9999. No time is later, and no step takes longer. This keeps sums of
 // times from overflowing, and catches a time that was given in milliseconds.
@@ -15,6 +15,7 @@ pub type Problem =
   | bad_now
   | bad_machine(Size)
   | bad_shift_of_operator(Size)
+  | bad_recipe(Size)
   | duplicate_id
   | no_pieces
   | no_steps
@@ -31,6 +32,7 @@ Problem is Shown {
       :bad_machine(index) => "machine {index} has a number that's out of range"
       :bad_shift_of_operator(index) =>
         "operator {index} has a shift that's backward or out of range"
+      :bad_recipe(index) => "recipe {index} has a time that's out of range"
       :duplicate_id => "the shop already has an order with this id"
       :no_pieces => "an order needs at least one piece"
       :no_steps => "an order needs at least one step"
@@ -48,6 +50,7 @@ pub fn is_time(seconds: Int) -> Bool { 0 <= seconds <= max_time }
 pub spec fn is_valid_plant(plant: Plant) -> Bool {
   plant.machines.all(machine => is_valid_machine(machine))
     and plant.operators.all(operator => has_valid_shifts(operator))
+    and plant.recipes.all(recipe => is_valid_recipe(recipe))
 }
 
 pub fn check_plant(plant: Plant) fails Problem {
@@ -60,9 +63,20 @@ pub fn check_plant(plant: Plant) fails Problem {
   if plant.operators.find_where(operator => not has_valid_shifts(operator)) is some(index) {
     fail :bad_shift_of_operator(index)
   }
+
+  if plant.recipes.find_where(recipe => not is_valid_recipe(recipe)) is some(index) {
+    fail :bad_recipe(index)
+  }
 }
 
-fn is_valid_machine(machine: Machine) -> Bool { is_time(machine.free_at) }
+fn is_valid_machine(machine: Machine) -> Bool {
+  if machine.oven_capacity is some(capacity) and capacity <= 0 { return false }
+  is_time(machine.free_at)
+}
+
+fn is_valid_recipe(recipe: Recipe) -> Bool {
+  0 < recipe.load_seconds <= max_time and is_time(recipe.bake_seconds)
+}
 
 fn has_valid_shifts(operator: Operator) -> Bool {
   operator.shifts.all(shift => 0 <= shift.start <= shift.end <= max_time)
@@ -73,7 +87,7 @@ pub spec fn is_valid_order(order: Order, plant: Plant) -> Bool {
     and order.steps.size > 0
     and has_valid_dates(order)
     and order.steps.all(step => has_valid_machines(step, plant))
-    and order.steps.all(step => has_valid_numbers(step, order.pieces))
+    and order.steps.all(step => has_valid_numbers(step, order.pieces, plant))
     and order.started.all(lot => is_valid_lot(lot, order.steps.size))
     and order.started.sum(lot => lot.pieces) <= order.pieces
 }
@@ -87,7 +101,7 @@ pub fn check_order(order: Order, plant: Plant) fails Problem {
 
   for index, step in order.steps {
     if not has_valid_machines(step, plant) { fail :bad_machines_in_step(index) }
-    if not has_valid_numbers(step, order.pieces) { fail :bad_number_in_step(index) }
+    if not has_valid_numbers(step, order.pieces, plant) { fail :bad_number_in_step(index) }
   }
 
   if order.started.find_where(lot => not is_valid_lot(lot, order.steps.size)) is some(index) {
@@ -103,13 +117,23 @@ fn has_valid_dates(order: Order) -> Bool {
 }
 
 fn has_valid_machines(step: Step, plant: Plant) -> Bool {
-  step.machines.size > 0 and step.machines.all(machine => 0 <= machine < plant.machines.size)
+  step.machines.size > 0 and step.machines.all(index => {
+    0 <= index < plant.machines.size and can_do(plant.machines[index], step.work)
+  })
 }
 
-fn has_valid_numbers(step: Step, pieces: Int) -> Bool {
+fn can_do(machine: Machine, work: Work) -> Bool {
+  match work {
+    :cut(_) => machine.oven_capacity is none
+    :bake(bake) => machine.oven_capacity is some(capacity) and bake.space_per_piece <= capacity
+  }
+}
+
+fn has_valid_numbers(step: Step, pieces: Int, plant: Plant) -> Bool {
   if step.lot_size is some(lot_size) and lot_size <= 0 { return false }
   match step.work {
     :cut(cut) => is_valid_cut(cut, pieces)
+    :bake(bake) => 0 <= bake.recipe < plant.recipes.size and bake.space_per_piece > 0
   }
 }
 

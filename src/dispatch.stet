@@ -1,7 +1,7 @@
 // Runs the shop forward, choosing what to start each time that something changes.
 
 import ./floor { Floor, Task }
-import ./orders { Cut, Order }
+import ./orders { Bake, Cut, Order }
 import ./plant { Plant }
 
 // Returns the floor once every order is finished, or nothing more can be done.
@@ -10,19 +10,23 @@ pub fn run_forward(plant: Plant, orders: [Order], now: Int) -> Floor {
   queue = tasks_by_priority(orders)
   while not floor.is_finished() {
     resume_runs(edit floor)
-    for task in queue { start_lots(edit floor, task) }
+    for task in queue { start_lots(edit floor, task, queue) }
     if not floor.advance() { break }
   }
 
   floor
 }
 
-// Within an order the earlier steps go first, so that two steps on one machine don't swap tools
-// for every lot.
+// Within an order the bakes go first, since an oven soon lets its operator go. Then the earlier
+// cuts do, so that two steps on one machine don't swap tools for every lot.
 fn tasks_by_priority(orders: [Order]) -> List<Task> {
   var tasks = List<Task>()
   for index, order in orders {
-    for step in 0..order.steps.size { tasks.push(Task { order: index, step }) }
+    for is_bake in [true, false] {
+      for position, step in order.steps {
+        if (step.work is :bake(_)) == is_bake { tasks.push(Task { order: index, step: position }) }
+      }
+    }
   }
 
   tasks.sort_with((a, b) => orders[a.order].priority > orders[b.order].priority)
@@ -39,10 +43,11 @@ fn resume_runs(edit floor: Floor) {
 }
 
 // Starts as many of a task's lots as there are machines and operators for.
-fn start_lots(edit floor: Floor, task: Task) {
+fn start_lots(edit floor: Floor, task: Task, queue: [Task]) {
   while floor.waiting(task) > 0 {
     has_started = match floor.step(task).work {
       :cut(cut) => try_cut(edit floor, task, cut)
+      :bake(bake) => try_bake(edit floor, task, bake, queue)
     }
 
     if not has_started { return }
@@ -56,6 +61,19 @@ fn try_cut(edit floor: Floor, task: Task, cut: Cut) -> Bool {
   if not has_gathered(floor, task, lot_size(floor, task)) { return false }
   floor.start_cut(task, pieces, machine, operator)
   true
+}
+
+fn try_bake(edit floor: Floor, task: Task, bake: Bake, queue: [Task]) -> Bool {
+  oven = floor.step(task).machines.first_where(oven => can_fill(floor, task, bake, oven))
+    else return false
+  operator = free_operator(floor, floor.plant.recipes[bake.recipe].skill) else return false
+  floor.start_bake(task, queue, oven, operator)
+  true
+}
+
+fn can_fill(floor: Floor, task: Task, bake: Bake, oven: Size) -> Bool {
+  if not floor.stations[oven].is_idle(floor.now) { return false }
+  has_gathered(floor, task, min(lot_size(floor, task), floor.capacity(oven) / bake.space_per_piece))
 }
 
 fn lot_size(floor: Floor, task: Task) -> Int {

@@ -15,6 +15,9 @@ pub type Finish = at(Int) | stuck_at(Size)
 
 data Delivery { time: Int, order: Size }
 
+// An oven load that's being put together.
+data Load { oven: Size, recipe: Int, space_left: Int, portions: List<Portion> }
+
 pub type Floor {
   pub readonly plant: read Plant,
   pub readonly orders: [Order],
@@ -116,7 +119,7 @@ pub fn Floor.start_cut(edit self, task: Task, pieces: Int, machine: Size, operat
   proved require @step(task).work is :cut(cut)
     and @timesheets[operator].is_free_for(cut.skill, @now)
 
-  :cut(cut) = @step(task).work
+  :cut(cut) = @step(task).work else never
   change_seconds = if @stations[machine].tool == cut.tool { 0 } else { cut.tool_change_seconds }
   labor = Labor { skill: cut.skill, seconds: change_seconds + pieces * cut.seconds_per_piece }
   portion = Portion { order: task.order, step: task.step, pieces }
@@ -124,6 +127,47 @@ pub fn Floor.start_cut(edit self, task: Task, pieces: Int, machine: Size, operat
   @lots[task.order].split_off(task.step, pieces, machine)
   @stations[machine].begin(@now, [portion], cut.tool, labor)
   @attend(machine, operator)
+}
+
+// Starts an oven with as many of `lead`'s pieces as fit. Then any of `others` that have the same
+// recipe fill the space that's left, in the order that they're listed.
+pub fn Floor.start_bake(edit self, lead: Task, others: [Task], oven: Size, operator: Size) {
+  proved require @waiting(lead) > 0
+  proved require @step(lead).machines.has(oven) and @stations[oven].is_idle(@now)
+  proved require @step(lead).work is :bake(bake)
+    and @timesheets[operator].is_free_for(@plant.recipes[bake.recipe].skill, @now)
+
+  :bake(bake) = @step(lead).work else never
+  var load = Load { oven, recipe: bake.recipe, space_left: @capacity(oven), portions: [] }
+  @add_to_load(edit load, lead)
+  for task in others { @add_to_load(edit load, task) }
+
+  recipe = @plant.recipes[bake.recipe]
+  labor = Labor {
+    skill: recipe.skill,
+    seconds: recipe.load_seconds,
+    unattended_seconds: recipe.bake_seconds,
+  }
+
+  @stations[oven].begin(@now, load.portions, @stations[oven].tool, labor)
+  @attend(oven, operator)
+}
+
+pub fn Floor.capacity(self, oven: Size) -> Int {
+  @plant.machines[oven].oven_capacity else panic("a bake's machines are all ovens")
+}
+
+// Adds as many of a task's waiting pieces as fit, if they belong in this load.
+fn Floor.add_to_load(edit self, edit load: Load, task: Task) {
+  :bake(bake) = @step(task).work else return
+  if bake.recipe != load.recipe or not @step(task).machines.has(load.oven) { return }
+
+  pieces = min(@waiting(task), load.space_left / bake.space_per_piece)
+  if pieces == 0 { return }
+
+  @lots[task.order].split_off(task.step, pieces, load.oven)
+  load.portions.push(Portion { order: task.order, step: task.step, pieces })
+  load.space_left -= pieces * bake.space_per_piece
 }
 
 // Has an operator work on a machine's run, until its labor is done or their shift ends.

@@ -1,7 +1,9 @@
 // The shop's machines, and the station that follows each one's work as the shop runs.
 
 pub data Machine {
-  // The tooling that's mounted now, if any. The caller numbers its tools as it likes.
+  // How much an oven holds, in any unit of space. A machine that has none is a cutter.
+  oven_capacity: Int? = none,
+  // The tooling that's mounted on a cutter now, if any. The caller numbers its tools as it likes.
   tool: Int? = none,
   // When the machine can first be used. Any earlier time, such as 0, means that it's free now.
   free_at: Int = 0,
@@ -10,7 +12,7 @@ pub data Machine {
 // Some pieces of one order, at one of its steps. Orders count from 0, as they were added.
 pub data Portion { order: Size, step: Size, pieces: Int }
 
-// One lot's stay on a machine.
+// One lot's stay on a cutter, or one oven load.
 pub data Run {
   start: Int,
   // When the pieces come off. It's none if the shifts ran out first.
@@ -19,8 +21,8 @@ pub data Run {
   portions: List<Portion>,
 }
 
-// What a run still needs from an operator.
-pub data Labor { skill: Int, seconds: Int }
+// What a run still needs from an operator, and how long it then goes on by itself.
+pub data Labor { skill: Int, seconds: Int, unattended_seconds: Int = 0 }
 
 // A run is `finishing` once all of its labor has been booked.
 type Phase = idle | needs(Labor) | finishing
@@ -39,7 +41,7 @@ pub type Station {
   claim every run in @runs { @machine.free_at <= run.start <= @busy_until }
   claim @machine.free_at <= @busy_until
   claim if @phase is :needs(labor) {
-    @runs.size > 0 and labor.seconds > 0
+    @runs.size > 0 and labor.seconds > 0 and labor.unattended_seconds >= 0
   } else {
     every run in @runs { has_ended(run, @busy_until) }
   }
@@ -54,7 +56,7 @@ pub fn Station.is_idle(self, now: Int) -> Bool { @phase is :idle and @busy_until
 
 // Puts pieces on the machine, and mounts `tool`. They stay until their labor has been booked.
 pub fn Station.begin(edit self, now: Int, take portions: List<Portion>, tool: Int?, labor: Labor) {
-  require @is_idle(now), labor.seconds > 0
+  require @is_idle(now), labor.seconds > 0, labor.unattended_seconds >= 0
 
   @runs.push(Run { start: now, end: none, has_tool_change: tool != @tool, portions })
   @tool = tool
@@ -72,13 +74,14 @@ pub fn Station.book_labor(edit self, now: Int, end: Int) {
   require @needed_labor(now) is some(needed) and 0 <= now < end and end - now <= needed.seconds
 
   :needs(labor) = @phase else never
-  @busy_until = end
   if end - now < labor.seconds {
     @phase = :needs(Labor { ..labor, seconds: labor.seconds - (end - now) })
+    @busy_until = end
     return
   }
 
   @phase = :finishing
+  @busy_until = end + labor.unattended_seconds
   @runs[@runs.size - 1].end = @busy_until
 }
 

@@ -10,13 +10,22 @@ pub data Cut {
   seconds_per_piece: Int,
 }
 
-pub type Work = cut(Cut)
+// Work on a whole oven load at once, which other orders may share.
+pub data Bake {
+  // A position in the plant's recipes.
+  recipe: Int,
+  // In the same unit as the ovens' capacities.
+  space_per_piece: Int,
+}
+
+pub type Work = cut(Cut) | bake(Bake)
 
 pub data Step {
   // The machines that can do this step, with the preferred one first.
   machines: List<Int>,
   work: Work,
   // How many pieces are gathered and moved on together. With none, the whole order is one lot.
+  // An oven gathers at most what it can hold, and then takes all that fit.
   lot_size: Int? = none,
 }
 

@@ -4,7 +4,7 @@ import /shopsim { Shop }
 import /src/floor { Finish }
 import /src/machines { Machine }
 import /src/operators { Operator, Shift }
-import /src/orders { Cut, Order, Step }
+import /src/orders { Bake, Cut, Order, Step }
 import /src/plant { Plant }
 
 pub fn operator(shifts: [(Int, Int)] = [(0, 10_000)], skills: [Int] = [1]) -> Operator {
@@ -29,6 +29,10 @@ pub fn cut(
 ) -> Step {
   work = Cut { skill, tool, tool_change_seconds, seconds_per_piece }
   Step { machines, work: :cut(work), lot_size }
+}
+
+pub fn bake(ovens: [Int], recipe: Int, space_per_piece: Int = 1, lot_size: Int? = none) -> Step {
+  Step { machines: ovens, work: :bake(Bake { recipe, space_per_piece }), lot_size }
 }
 
 pub fn shop_with(plant: Plant, orders: [Order], now: Int = 0) -> Shop {
