@@ -2,6 +2,7 @@
 // Times are in seconds since 1970, as a time_t is.
 
 import ./src/checks { Problem }
+import ./src/delays { Delay }
 import ./src/dispatch
 import ./src/floor { Finish }
 import ./src/machines { Run }
@@ -20,6 +21,17 @@ pub data Schedule {
   runs: List<List<Run>>,
   // For each operator, in order of time.
   stints: List<List<Stint>>,
+}
+
+// What would happen if the shop took a new order.
+pub data Quote {
+  // When the new order would be ready.
+  finish: Finish,
+  // Each open order that would be finished later, as they were added.
+  delays: List<Delay>,
+  // The ids of open orders that can't be finished in the given shifts even without the new order,
+  // so that there's no telling whether it would delay them.
+  undated: List<Int>,
 }
 
 // Makes a shop with no orders. It keeps its own copy of the plant.
@@ -42,11 +54,27 @@ export fn Shop.add_order(edit self, order: Order) fails Problem {
 export fn Shop.schedule(self) -> Schedule {
   floor = dispatch.run_forward(@plant, @orders, @now)
   Schedule {
-    finishes: List.filled_by(@orders.size, order => floor.finish(order)),
+    finishes: floor.finishes(),
     runs: floor.stations.map(station => station.runs),
     stints: floor.timesheets.map(timesheet => timesheet.stints),
   }
 }
+
+// Runs the shop forward with and without `order`. The shop itself isn't changed.
+export fn Shop.quote(self, order: Order) -> Quote fails Problem {
+  var trial = copy self
+  trial.add_order(order)
+
+  before = @finishes()
+  after = trial.finishes()
+  Quote {
+    finish: after[@orders.size],
+    delays: delays.find_delays(@orders, before, after[..@orders.size]),
+    undated: delays.find_undated(@orders, before),
+  }
+}
+
+fn Shop.finishes(self) -> List<Finish> { dispatch.run_forward(@plant, @orders, @now).finishes() }
 
 // Says what was wrong, in English.
 export fn problem_message(problem: Problem) -> Text { "{problem}" }

@@ -182,7 +182,11 @@ pub fn Floor.attend(edit self, machine: Size, operator: Size) {
 
 pub fn Floor.is_finished(self) -> Bool { @finished_at.all(time => time is not none) }
 
-pub fn Floor.finish(self, order: Size) -> Finish {
+pub fn Floor.finishes(self) -> List<Finish> {
+  List.filled_by(@orders.size, order => @finish(order))
+}
+
+fn Floor.finish(self, order: Size) -> Finish {
   if @finished_at[order] is some(time) { return :at(time) }
   for step in 0..@orders[order].steps.size {
     if @lots[order].has_more_coming(step + 1) { return :stuck_at(step) }

@@ -1,0 +1,97 @@
+// Compares the open orders' finishes with and without a new order.
+
+import ./floor { Finish }
+import ./orders { Order }
+
+// What a delay does to the date that the customer was given. A promise `slips` if it would have
+// been kept without the new order, and is `already_late` if it wouldn't have been kept anyway.
+pub type Promise = not_made | kept | slips | already_late
+
+// An open order that would be finished later.
+pub data Delay {
+  id: Int,
+  // When it's finished without the new order, and with it.
+  was: Int,
+  becomes: Finish,
+  promise: Promise,
+}
+
+pub spec fn is_done_by(finish: Finish, deadline: Int) -> Bool {
+  finish is :at(time) and time <= deadline
+}
+
+pub spec fn is_later(before: Finish, after: Finish) -> Bool {
+  before is :at(time) and not is_done_by(after, time)
+}
+
+pub spec fn breaks_promise(order: Order, before: Finish, after: Finish) -> Bool {
+  order.promised is some(date) and is_done_by(before, date) and not is_done_by(after, date)
+}
+
+pub spec fn describes(delay: Delay, order: Order, before: Finish, after: Finish) -> Bool {
+  delay.id == order.id
+    and before == :at(delay.was)
+    and delay.becomes == after
+    and match delay.promise {
+      :not_made => order.promised is none
+      :kept => order.promised is some(date) and is_done_by(after, date)
+      :slips => breaks_promise(order, before, after)
+      :already_late => order.promised is some(date) and not is_done_by(before, date)
+    }
+}
+
+// `before` and `after` have a finish for each order.
+pub fn find_delays(orders: [Order], before: [Finish], after: [Finish]) -> List<Delay> {
+  require before.size == orders.size, after.size == orders.size
+
+  // Each order that would be later is named, with the right dates, and no other is.
+  claim every i in 0..orders.size {
+    if is_later(before[i], after[i]) {
+      any delay in result { describes(delay, orders[i], before[i], after[i]) }
+    }
+  }
+
+  claim every delay in result {
+    any i in 0..orders.size {
+      is_later(before[i], after[i]) and describes(delay, orders[i], before[i], after[i])
+    }
+  }
+
+  // No customer is let down without a warning.
+  claim every i in 0..orders.size {
+    if breaks_promise(orders[i], before[i], after[i]) {
+      any delay in result { delay.id == orders[i].id and delay.promise == :slips }
+    }
+  }
+
+  var delays = List<Delay>()
+  for i, order in orders {
+    if delay_of(order, before[i], after[i]) is some(delay) { delays.push(delay) }
+  }
+
+  delays
+}
+
+fn delay_of(order: Order, before: Finish, after: Finish) -> Delay? {
+  :at(was) = before else return none
+  if after is :at(time) and time <= was { return none }
+  Delay { id: order.id, was, becomes: after, promise: promise_after(order.promised, was, after) }
+}
+
+fn promise_after(promised: Int?, was: Int, becomes: Finish) -> Promise {
+  date = promised else return :not_made
+  if was > date { return :already_late }
+  if becomes is :at(time) and time <= date { :kept } else { :slips }
+}
+
+// Returns the ids of the orders that have no date to compare with, since they're stuck already.
+pub fn find_undated(orders: [Order], before: [Finish]) -> List<Int> {
+  require before.size == orders.size
+
+  var ids = List<Int>()
+  for i, order in orders {
+    if before[i] is :stuck_at(_) { ids.push(order.id) }
+  }
+
+  ids
+}
