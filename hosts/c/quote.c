@@ -1,0 +1,171 @@
+// A small quoting program. It keeps the customers and the prices, and asks the library when some
+// brackets could ship, both in their turn and as a rush order. Usage: quote [QUANTITY]
+#include <errno.h>
+#include <inttypes.h>
+#include <stdio.h>
+#include <stdlib.h>
+#include <time.h>
+#include "literals.h"
+
+enum { SAW, MILL, OLD_MILL, LATHE, OVEN };
+enum { SAWING, MILLING, TURNING, HEAT_TREATING };
+enum { BLADE, BRACKET_FIXTURE, FLANGE_FIXTURE, COLLET };
+enum { STRESS_RELIEF, HARDEN };
+enum { FLANGES, SHAFTS, PINS, BRACKETS };
+
+static const char *const jobs[] = {
+  [FLANGES] = "Alder Pumps' flanges",
+  [SHAFTS] = "Birch Marine's shafts",
+  [PINS] = "Cedar Farm's pins",
+};
+
+enum { PRICE_CENTS = 1450, RUSH_PRICE_CENTS = 1800 };
+
+// The demo always takes place at 9:00 on Monday, 11 January 2027. A real program would use time().
+enum { TODAY = 11, WORKDAYS = 20 };
+
+// A local time on a day of January 2027, which may run on into later months.
+static int64_t at(int day, int hour) {
+  struct tm local = {.tm_year = 2027 - 1900, .tm_mday = day, .tm_hour = hour, .tm_isdst = -1};
+  return mktime(&local);
+}
+
+// Fills `shifts` with one for each weekday. This is also the place to leave out holidays.
+static shopsim_ShiftList weekdays(shopsim_Shift shifts[WORKDAYS], int start_hour, int end_hour) {
+  for (int i = 0; i < WORKDAYS; i++) {
+    int day = TODAY + i / 5 * 7 + i % 5;
+    shifts[i] = (shopsim_Shift){.start = at(day, start_hour), .end = at(day, end_hour)};
+  }
+  return (shopsim_ShiftList){shifts, WORKDAYS, 0};
+}
+
+static _Noreturn void give_up(const shopsim_Problem *problem) {
+  shopsim_Text message = shopsim_problem_message(problem);
+  fprintf(stderr, "quote: %.*s\n", (int)message.size, message.data);
+  shopsim_drop_Text(&message);
+  exit(1);
+}
+
+static shopsim_Shop empty_shop(void) {
+  shopsim_Shift days[WORKDAYS], evenings[WORKDAYS];
+  shopsim_Plant plant = {
+    .machines = LIST(shopsim_Machine,
+      [SAW] = {.tool = SOME(BLADE)},
+      [MILL] = {.tool = SOME(FLANGE_FIXTURE)},
+      [OLD_MILL] = {.free_at = at(TODAY + 2, 7)},  // It's being repaired.
+      [LATHE] = {.tool = SOME(COLLET)},
+      [OVEN] = {.oven_capacity = SOME(300), .free_at = at(TODAY, 11)}),
+    .operators = LIST(shopsim_Operator,
+      {.skills = NUMBERS(SAWING, TURNING, HEAT_TREATING), .shifts = weekdays(days, 7, 15)},
+      {.skills = NUMBERS(MILLING), .shifts = weekdays(days, 7, 15)},
+      {.skills = NUMBERS(SAWING, MILLING, HEAT_TREATING), .shifts = weekdays(evenings, 15, 20)}),
+    .recipes = LIST(shopsim_Recipe,
+      [STRESS_RELIEF] = {HEAT_TREATING, .load_seconds = 15 * MINUTE, .bake_seconds = 3 * HOUR},
+      [HARDEN] = {HEAT_TREATING, .load_seconds = 20 * MINUTE, .bake_seconds = 5 * HOUR}),
+  };
+
+  shopsim_ShopOrProblem made = shopsim_Shop_new(at(TODAY, 9), &plant);
+  if (made.kind == shopsim_ShopOrProblem_failed) give_up(&made.failed);
+  return made.ok;
+}
+
+static void add_open_jobs(shopsim_Shop *shop) {
+  shopsim_Order orders[] = {
+    {.id = FLANGES, .pieces = 120, .promised = SOME(at(TODAY + 2, 17)),
+     .steps = LIST(shopsim_Step,
+       {NUMBERS(MILL, OLD_MILL), CUT(MILLING, FLANGE_FIXTURE, 45 * MINUTE, 12 * MINUTE), SOME(30)},
+       {NUMBERS(OVEN), BAKE(STRESS_RELIEF, .space_per_piece = 2), SOME(60)}),
+     .started = LIST(shopsim_Lot, {.pieces = 20, .steps_done = 1})},
+
+    // 30 of these are in the oven now.
+    {.id = SHAFTS, .pieces = 90, .promised = SOME(at(TODAY + 4, 17)),
+     .steps = LIST(shopsim_Step,
+       {NUMBERS(LATHE), CUT(TURNING, COLLET, 30 * MINUTE, 10 * MINUTE), SOME(30)},
+       {NUMBERS(OVEN), BAKE(HARDEN, .space_per_piece = 5), SOME(30)}),
+     .started = LIST(shopsim_Lot, {.pieces = 30, .steps_done = 2, .ready_at = at(TODAY, 11)})},
+
+    {.id = PINS, .pieces = 400, .promised = SOME(at(TODAY + 8, 17)), .material_at = at(TODAY + 1, 10),
+     .steps = LIST(shopsim_Step,
+       {NUMBERS(SAW), CUT(SAWING, BLADE, 10 * MINUTE, 30), SOME(200)},
+       {NUMBERS(LATHE), CUT(TURNING, COLLET, 30 * MINUTE, 90), SOME(100)})},
+  };
+
+  for (size_t i = 0; i < sizeof orders / sizeof *orders; i++) {
+    shopsim_NothingOrProblem added = shopsim_Shop_add_order(shop, &orders[i]);
+    if (added.kind == shopsim_NothingOrProblem_failed) give_up(&added.failed);
+  }
+}
+
+static void print_time(time_t time) {
+  char text[40];
+  strftime(text, sizeof text, "%a %d %b %H:%M", localtime(&time));
+  fputs(text, stdout);
+}
+
+static void print_finish(shopsim_Finish finish) {
+  if (finish.kind == shopsim_Finish_at) print_time(finish.at);
+  else printf("no date (the shifts run out at step %" PRId64 ")", finish.stuck_at);
+}
+
+static void print_quote(const shopsim_Shop *shop, const shopsim_Order *order, const char *title, int cents) {
+  static const char *const verdicts[] = {
+    [shopsim_Promise_not_made] = "no date was promised",
+    [shopsim_Promise_kept] = "still on time",
+    [shopsim_Promise_slips] = "THE PROMISE SLIPS",
+    [shopsim_Promise_already_late] = "it was late already",
+  };
+
+  shopsim_QuoteOrProblem answer = shopsim_Shop_quote(shop, order);
+  if (answer.kind == shopsim_QuoteOrProblem_failed) give_up(&answer.failed);
+  shopsim_Quote *quote = &answer.ok;
+
+  printf("%" PRId64 " brackets %s, at $%d.%02d each: ", order->pieces, title, cents / 100, cents % 100);
+  print_finish(quote->finish);
+  puts(quote->delays.size ? "" : "\n  Nothing is delayed.");
+  for (size_t i = 0; i < quote->delays.size; i++) {
+    shopsim_Delay delay = quote->delays.data[i];
+    printf("  %s: ", jobs[delay.id]);
+    print_time(delay.was);
+    printf(" becomes ");
+    print_finish(delay.becomes);
+    printf(", %s\n", verdicts[delay.promise]);
+  }
+  for (size_t i = 0; i < quote->undated.size; i++) {
+    printf("  %s: no date even without this order\n", jobs[quote->undated.data[i]]);
+  }
+  shopsim_drop_Quote(quote);
+}
+
+static bool parse_number(const char *text, int64_t *number) {
+  char *end;
+  errno = 0;
+  *number = strtoll(text, &end, 10);
+  return !errno && end != text && !*end;
+}
+
+int main(int argc, char **argv) {
+  int64_t quantity = 200;
+  if (argc > 2 || (argc == 2 && !parse_number(argv[1], &quantity))) {
+    fputs("usage: quote [QUANTITY]\n", stderr);
+    return 2;
+  }
+
+  shopsim_Shop shop = empty_shop();
+  add_open_jobs(&shop);
+
+  shopsim_Order brackets = {
+    .id = BRACKETS,
+    .pieces = quantity,
+    .steps = LIST(shopsim_Step,
+      {.machines = NUMBERS(SAW), .lot_size = SOME(100),
+       .work = CUT(.skill = SAWING, .tool = BLADE, .tool_change_seconds = 10 * MINUTE, .seconds_per_piece = 40)},
+      {.machines = NUMBERS(MILL, OLD_MILL), .lot_size = SOME(50),
+       .work = CUT(.skill = MILLING, .tool = BRACKET_FIXTURE, .tool_change_seconds = HOUR, .seconds_per_piece = 5 * MINUTE)},
+      {.machines = NUMBERS(OVEN), .work = BAKE(.recipe = STRESS_RELIEF, .space_per_piece = 1)}),
+  };
+  print_quote(&shop, &brackets, "in their turn", PRICE_CENTS);
+  brackets.priority = 1;
+  print_quote(&shop, &brackets, "as a rush order", RUSH_PRICE_CENTS);
+
+  shopsim_drop_Shop(&shop);
+}

@@ -1,0 +1,112 @@
+// Tests what only a caller in C can see: who owns which memory, and that bad data doesn't abort.
+#include <pthread.h>
+#include <stdio.h>
+#include <stdlib.h>
+#include <string.h>
+#include "literals.h"
+
+#define EXPECT(condition) \
+  do { \
+    if (!(condition)) { \
+      fprintf(stderr, "%s:%d: failed: %s\n", __FILE__, __LINE__, #condition); \
+      exit(1); \
+    } \
+  } while (0)
+
+static shopsim_Step one_second_cut[] = {
+  {.machines = NUMBERS(0), .work = CUT(.skill = 1, .seconds_per_piece = 1)},
+};
+
+static const shopsim_Order rush = {.id = 2, .pieces = 20, .priority = 1, .steps = {one_second_cut, 1, 0}};
+
+// One machine with a job of 100 seconds, promised for 110. The caller's data is spoiled afterward,
+// so every test also shows that the shop has its own copy.
+static shopsim_Shop busy_shop(void) {
+  shopsim_Plant plant = {
+    .machines = LIST(shopsim_Machine, {.free_at = 0}),
+    .operators = LIST(shopsim_Operator, {NUMBERS(1), LIST(shopsim_Shift, {0, 1000})}),
+  };
+  shopsim_Order job = {
+    .id = 1, .pieces = 100, .promised = SOME(110),
+    .steps = LIST(shopsim_Step, {.machines = NUMBERS(0), .work = CUT(.skill = 1, .seconds_per_piece = 1)}),
+  };
+
+  shopsim_ShopOrProblem made = shopsim_Shop_new(0, &plant);
+  EXPECT(made.kind == shopsim_ShopOrProblem_ok);
+  EXPECT(shopsim_Shop_add_order(&made.ok, &job).kind == shopsim_NothingOrProblem_ok);
+  plant.operators.data[0].shifts.data[0].end = 0;
+  job.steps.data[0].machines.data[0] = 99;
+  return made.ok;
+}
+
+static bool is_at(shopsim_Finish finish, int64_t time) {
+  return finish.kind == shopsim_Finish_at && finish.at == time;
+}
+
+static void expect_only_the_open_job(const shopsim_Shop *shop) {
+  shopsim_Schedule schedule = shopsim_Shop_schedule(shop);
+  EXPECT(schedule.finishes.size == 1 && is_at(schedule.finishes.data[0], 100));
+  EXPECT(schedule.runs.data[0].size == 1 && schedule.runs.data[0].data[0].portions.data[0].pieces == 100);
+  EXPECT(schedule.stints.data[0].size == 1 && schedule.stints.data[0].data[0].end == 100);
+  shopsim_drop_Schedule(&schedule);
+}
+
+static void *quote_many_times(void *shop) {
+  for (int i = 0; i < 1000; i++) {
+    shopsim_QuoteOrProblem quote = shopsim_Shop_quote(shop, &rush);
+    EXPECT(quote.kind == shopsim_QuoteOrProblem_ok && is_at(quote.ok.finish, 20));
+    EXPECT(quote.ok.delays.size == 1 && quote.ok.undated.size == 0);
+    shopsim_Delay delay = quote.ok.delays.data[0];
+    EXPECT(delay.id == 1 && delay.was == 100 && is_at(delay.becomes, 120));
+    EXPECT(delay.promise == shopsim_Promise_slips);
+    shopsim_drop_Quote(&quote.ok);
+  }
+  return NULL;
+}
+
+static void test_several_threads_can_quote_and_the_shop_is_unchanged(void) {
+  shopsim_Shop shop = busy_shop();
+  pthread_t threads[4];
+  for (int i = 0; i < 4; i++) EXPECT(pthread_create(&threads[i], NULL, quote_many_times, &shop) == 0);
+  for (int i = 0; i < 4; i++) EXPECT(pthread_join(threads[i], NULL) == 0);
+  expect_only_the_open_job(&shop);
+  shopsim_drop_Shop(&shop);
+}
+
+static void test_an_accepted_order_keeps_its_quoted_date(void) {
+  shopsim_Shop shop = busy_shop();
+  EXPECT(shopsim_Shop_add_order(&shop, &rush).kind == shopsim_NothingOrProblem_ok);
+  shopsim_Schedule schedule = shopsim_Shop_schedule(&shop);
+  shopsim_drop_Shop(&shop);  // A result doesn't depend on the shop.
+  EXPECT(is_at(schedule.finishes.data[0], 120) && is_at(schedule.finishes.data[1], 20));
+  shopsim_drop_Schedule(&schedule);
+}
+
+static void test_bad_data_is_refused_with_a_reason(void) {
+  shopsim_ShopOrProblem made = shopsim_Shop_new(INT64_MIN, &(shopsim_Plant){0});
+  EXPECT(made.kind == shopsim_ShopOrProblem_failed && made.failed.kind == shopsim_Problem_bad_now);
+
+  shopsim_Shop shop = busy_shop();
+  shopsim_QuoteOrProblem quote = shopsim_Shop_quote(&shop, &(shopsim_Order){0});
+  EXPECT(quote.kind == shopsim_QuoteOrProblem_failed && quote.failed.kind == shopsim_Problem_no_pieces);
+
+  shopsim_Order huge = rush;
+  huge.pieces = INT64_MAX;
+  shopsim_NothingOrProblem added = shopsim_Shop_add_order(&shop, &huge);
+  EXPECT(added.kind == shopsim_NothingOrProblem_failed);
+
+  const char *expected = "step 0 has a number that's out of range";
+  shopsim_Text message = shopsim_problem_message(&added.failed);
+  EXPECT(message.size == strlen(expected) && memcmp(message.data, expected, message.size) == 0);
+  shopsim_drop_Text(&message);
+
+  expect_only_the_open_job(&shop);
+  shopsim_drop_Shop(&shop);
+}
+
+int main(void) {
+  test_several_threads_can_quote_and_the_shop_is_unchanged();
+  test_an_accepted_order_keeps_its_quoted_date();
+  test_bad_data_is_refused_with_a_reason();
+  puts("The C tests passed.");
+}

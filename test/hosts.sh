@@ -1,0 +1,18 @@
+#!/bin/sh
+# Builds the library for C, and runs its callers. It runs in the package's folder.
+set -eu
+
+stet build --lib c shopsim.stet -o dist/c
+
+# The sanitizers catch leaks, and memory that's used after it was freed.
+compile() {
+  cc -O1 -Wall -Wextra -Werror -fsanitize=address,undefined -fno-sanitize-recover=all \
+    -iquote dist/c "hosts/c/$1.c" dist/c/shopsim_rt.c dist/c/libshopsim.a -pthread -o "dist/$1"
+}
+
+compile tests
+dist/tests
+
+compile quote
+TZ=UTC dist/quote > dist/quote.out
+diff hosts/c/quote.expected dist/quote.out
