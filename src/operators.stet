@@ -13,15 +13,24 @@ pub data Operator {
 // An unbroken stretch of one operator's work at one machine.
 pub data Stint { machine: Size, skill: Int, start: Int, end: Int }
 
+spec fn covers(shifts: [Shift], start: Int, end: Int) -> Bool {
+  every time in start..end { is_on_shift(shifts, time) }
+}
+
+spec fn is_on_shift(shifts: [Shift], time: Int) -> Bool {
+  any shift in shifts { shift.start <= time < shift.end }
+}
+
 pub spec fn may_work(operator: Operator, stint: Stint) -> Bool {
   operator.skills.has(stint.skill)
-    and any shift in operator.shifts { shift.start <= stint.start < stint.end <= shift.end }
+    and stint.start < stint.end
+    and covers(operator.shifts, stint.start, stint.end)
 }
 
 pub type Timesheet {
   pub readonly operator: Operator,
   pub readonly stints: List<Stint>,
-  // The shifts that haven't ended, with the earliest start last.
+  // The shifts that haven't ended, with the earliest last.
   remaining_shifts: List<Shift>,
 }
   // An operator works only while on shift, and only at what they're qualified for.
@@ -30,12 +39,26 @@ pub type Timesheet {
   claim every later in 0..@stints.size {
     every earlier in 0..later { @stints[earlier].end <= @stints[later].start }
   }
-  claim every shift in @remaining_shifts { @operator.shifts.has(shift) }
+  claim every shift in @remaining_shifts { covers(@operator.shifts, shift.start, shift.end) }
 
 pub fn Timesheet.new(operator: Operator) -> Timesheet {
-  var remaining_shifts = operator.shifts
-  remaining_shifts.sort_with((a, b) => a.start > b.start)
-  Timesheet { operator, stints: [], remaining_shifts }
+  Timesheet { operator, stints: [], remaining_shifts: joined(operator.shifts).reversed() }
+}
+
+// Sorts shifts, and joins those that touch, so that nobody leaves a lot where overtime begins.
+fn joined(shifts: [Shift]) -> List<Shift> {
+  claim every shift in result { covers(shifts, shift.start, shift.end) }
+
+  var stretches = List<Shift>()
+  for shift in shifts.sorted_by(shift => shift.start) {
+    if stretches.last() is some(last) and shift.start <= last.end {
+      stretches[stretches.size - 1].end = max(last.end, shift.end)
+    } else {
+      stretches.push(shift)
+    }
+  }
+
+  stretches
 }
 
 // Forgets the shifts that are over. Call this whenever the clock has moved.

@@ -23,6 +23,11 @@ test "shifts that overlap or lie inside one another count as one" {
   expect timesheet_at(now, [(30, 50), (10, 40), (15, 20)]).is_free(now) == (10 <= now < 50)
 }
 
+test "work goes on unbroken from a shift into overtime" {
+  var timesheet = timesheet_at(10, [(20, 30), (10, 20), (25, 40)])
+  expect timesheet.work(0, milling, 10, 100) == 40
+}
+
 test "an operator is busy until the work is done" {
   var timesheet = timesheet_at(10, [(10, 20)])
   expect timesheet.work(0, milling, 10, 4) == 14

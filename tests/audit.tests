@@ -67,7 +67,10 @@ test "no machine or operator does two things at once, or works when it can't" (s
     for i, stint in stints {
       expect i == 0 or stints[i - 1].end <= stint.start
       expect operator.skills.has(stint.skill)
-      expect operator.shifts.any(shift => shift.start <= stint.start < stint.end <= shift.end)
+      expect stint.start < stint.end
+      for time in stint.start..stint.end {
+        expect operator.shifts.any(shift => shift.start <= time < shift.end)
+      }
     }
   }
 }
