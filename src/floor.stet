@@ -13,7 +13,7 @@ pub data Task { order: Size, step: Size }
 // An order is `stuck_at` the first step that it can't complete before the shifts run out.
 pub type Finish = at(Int) | stuck_at(Size)
 
-data Delivery { time: Int, order: Size }
+data Delivery { time: Int, order: Size, next_step: Size }
 
 // An oven load that's being put together.
 data Load { oven: Size, recipe: Int, space_left: Int, portions: List<Portion> }
@@ -29,6 +29,8 @@ pub type Floor {
   finished_at: List<Int?>,
   // Those that are still to come, with the earliest last.
   deliveries: List<Delivery>,
+  // The tasks that pieces reached when the clock last moved.
+  pub readonly arrivals: List<Task> = [],
 }
 
 pub fn Floor.new(plant: Plant, orders: [Order], now: Int) -> Floor {
@@ -61,9 +63,9 @@ fn opening_lots(order: Order) -> Lots {
 fn deliveries_for(orders: [Order]) -> List<Delivery> {
   var deliveries = List<Delivery>()
   for index, order in orders {
-    deliveries.push(Delivery { time: order.material_at, order: index })
+    deliveries.push(Delivery { time: order.material_at, order: index, next_step: 0 })
     for lot in order.started {
-      deliveries.push(Delivery { time: lot.ready_at, order: index })
+      deliveries.push(Delivery { time: lot.ready_at, order: index, next_step: lot.steps_done })
     }
   }
 
@@ -74,6 +76,17 @@ fn deliveries_for(orders: [Order]) -> List<Delivery> {
 pub fn Floor.step(self, task: Task) -> read Step { @orders[task.order].steps[task.step] }
 
 pub fn Floor.waiting(self, task: Task) -> Int { @lots[task.order].waiting[task.step] }
+
+pub fn Floor.skill(self, task: Task) -> Int {
+  match @step(task).work {
+    :cut(cut) => cut.skill
+    :bake(bake) => @plant.recipes[bake.recipe].skill
+  }
+}
+
+pub fn Floor.free_operator(self, skill: Int) -> Size? {
+  @timesheets.find_where(timesheet => timesheet.is_free_for(skill, @now))
+}
 
 // Moves the clock to the next time that anything changes. Returns false if nothing ever will.
 pub fn Floor.advance(edit self) -> Bool {
@@ -95,20 +108,24 @@ fn earlier(a: Int?, b: Int?) -> Int? {
 
 fn Floor.advance_to(edit self, now: Int) {
   @now = now
+  @arrivals.clear()
   for edit timesheet in @timesheets { timesheet.advance(now) }
 
   for machine in 0..@stations.size {
-    for portion in @stations[machine].unload(now) { @receive(portion.order, :machine(machine)) }
+    for portion in @stations[machine].unload(now) {
+      @receive(portion.order, portion.step + 1, :machine(machine))
+    }
   }
 
   while @deliveries.last() is some(delivery) and delivery.time <= now {
     _ = @deliveries.pop()
-    @receive(delivery.order, :delivery(delivery.time))
+    @receive(delivery.order, delivery.next_step, :delivery(delivery.time))
   }
 }
 
-fn Floor.receive(edit self, order: Size, source: Source) {
+fn Floor.receive(edit self, order: Size, next_step: Size, source: Source) {
   @lots[order].regroup(source)
+  if next_step < @orders[order].steps.size { @arrivals.push(Task { order, step: next_step }) }
   if @finished_at[order] is none and @lots[order].is_finished() { @finished_at[order] = @now }
 }
 

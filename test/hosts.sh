@@ -16,3 +16,6 @@ dist/tests
 compile quote
 TZ=UTC dist/quote > dist/quote.out
 diff hosts/c/quote.expected dist/quote.out
+
+compile large
+dist/large 1000
