@@ -1,17 +1,19 @@
 // Runs a machine shop forward, to tell when an order could ship and which others it would delay.
 // Times are in seconds since 1970, as a time_t is.
 
-import ./src/checks { Problem }
+import ./src/checks { Problem, is_valid_order, is_valid_plant, is_valid_shop }
 import ./src/delays { Delay }
 import ./src/dispatch
 import ./src/floor { Finish }
+import ./src/loads { belongs_on, fits_in, has_one_recipe }
 import ./src/machines { Run }
-import ./src/operators { Stint }
+import ./src/operators { Stint, may_work }
 import ./src/orders { Order }
 import ./src/plant { Plant }
 
 // The real shop at one moment, with its open orders.
-pub type Shop { now: Int, plant: Plant, orders: List<Order> }
+pub type Shop { now: Int, plant: Plant, pub readonly orders: List<Order> }
+  claim is_valid_shop(@plant, @orders, @now)
 
 // What the shop will do, from now until its orders are finished or its shifts run out.
 pub data Schedule {
@@ -36,6 +38,11 @@ pub data Quote {
 
 // Makes a shop with no orders. It keeps its own copy of the plant.
 export fn Shop.new(now: Int, plant: Plant) -> Shop fails Problem {
+  claim succeeds == (checks.is_time(now) and is_valid_plant(plant))
+  claim if succeeds {
+    result.now == now and result.plant == plant and result.orders.is_empty()
+  }
+
   if not checks.is_time(now) { fail :bad_now }
   checks.check_plant(plant)
   Shop { now, plant, orders: [] }
@@ -43,15 +50,44 @@ export fn Shop.new(now: Int, plant: Plant) -> Shop fails Problem {
 
 // Adds an open job, or an order whose quote was accepted. The shop keeps its own copy.
 export fn Shop.add_order(edit self, order: Order) fails Problem {
-  claim if succeeds { @orders == old @orders + [order] } else { identical(self, old self) }
+  claim succeeds == (old self).can_add(order)
+  claim if succeeds { @orders == old @orders + [order] } else { @orders == old @orders }
+  claim @now == old @now and @plant == old @plant
 
   if @orders.any(other => other.id == order.id) { fail :duplicate_id }
   checks.check_order(order, @plant)
   @orders.push(order)
 }
 
+spec fn Shop.can_add(self, order: Order) -> Bool {
+  is_valid_order(order, @plant) and every other in @orders { other.id != order.id }
+}
+
 // Works out who will do what, and when each order will be finished.
 export fn Shop.schedule(self) -> Schedule {
+  claim result.finishes == @finishes()
+  claim result.runs.size == @plant.machines.size and result.stints.size == @plant.operators.size
+
+  // No machine or operator does two things at once, or works when it can't.
+  claim every i, runs in result.runs {
+    machines.are_one_at_a_time(runs)
+      and every run in runs { run.start >= @plant.machines[i].free_at }
+  }
+
+  claim every i, stints in result.stints {
+    operators.are_one_at_a_time(stints)
+      and every stint in stints { may_work(@plant.operators[i], stint) }
+  }
+
+  // An oven load never mixes recipes, and always fits.
+  claim every i, runs in result.runs {
+    every run in runs {
+      belongs_on(i, run.portions, @orders)
+        and has_one_recipe(run.portions, @orders)
+        and fits_in(@plant.machines[i], run.portions, @orders)
+    }
+  }
+
   floor = dispatch.run_forward(@plant, @orders, @now)
   Schedule {
     finishes: floor.finishes(),
@@ -62,6 +98,8 @@ export fn Shop.schedule(self) -> Schedule {
 
 // Runs the shop forward with and without `order`. The shop itself isn't changed.
 export fn Shop.quote(self, order: Order) -> Quote fails Problem {
+  claim succeeds == @can_add(order)
+
   var trial = copy self
   trial.add_order(order)
 

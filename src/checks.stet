@@ -92,6 +92,10 @@ pub spec fn is_valid_order(order: Order, plant: Plant) -> Bool {
     and order.started.sum(lot => lot.pieces) <= order.pieces
 }
 
+pub spec fn is_valid_shop(plant: Plant, orders: [Order], now: Int) -> Bool {
+  0 <= now and is_valid_plant(plant) and every order in orders { is_valid_order(order, plant) }
+}
+
 pub fn check_order(order: Order, plant: Plant) fails Problem {
   claim succeeds == is_valid_order(order, plant)
 

@@ -1,5 +1,6 @@
 // Runs the shop forward, choosing what to start each time that something changes.
 
+import ./checks { is_valid_shop }
 import ./floor { Floor, Task }
 import ./orders { Order }
 import ./plant { Plant }
@@ -7,6 +8,9 @@ import ./queue { Queue, bakes_by_recipe, full_lot, has_lot }
 
 // Returns the floor once every order is finished, or nothing more can be done.
 pub fn run_forward(plant: Plant, orders: [Order], now: Int) -> Floor {
+  proved require is_valid_shop(plant, orders, now)
+  claim result.plant == plant and result.orders == orders
+
   var floor = Floor.new(plant, orders, now), waiting = Queue.new()
   bakes = bakes_by_recipe(floor)
   while not floor.is_finished() {

@@ -1,6 +1,8 @@
 // The shop floor during one run forward. It keeps the rules about what may start, and leaves the
 // choice of what does start to dispatch.stet.
 
+import ./checks { is_valid_order, is_valid_shop }
+import ./loads { belongs_on, fits_in, has_one_recipe, recipe_of, space_of }
 import ./lots { Lots, Source }
 import ./machines { Labor, Portion, Station }
 import ./operators { Timesheet }
@@ -13,10 +15,18 @@ pub data Task { order: Size, step: Size }
 // An order is `stuck_at` the first step that it can't complete before the shifts run out.
 pub type Finish = at(Int) | stuck_at(Size)
 
-data Delivery { time: Int, order: Size, next_step: Size }
+data Delivery { time: Size, order: Size, next_step: Size }
 
 // An oven load that's being put together.
 data Load { oven: Size, recipe: Int, space_left: Int, portions: List<Portion> }
+
+spec fn is_sound(load: Load, capacity: Int?, orders: [Order]) -> Bool {
+  belongs_on(load.oven, load.portions, orders)
+    and every portion in load.portions { recipe_of(portion, orders) == load.recipe }
+    and load.space_left >= 0
+    and capacity is some(total)
+    and space_of(load.portions, orders) + load.space_left == total
+}
 
 pub type Floor {
   pub readonly plant: read Plant,
@@ -32,8 +42,32 @@ pub type Floor {
   // The tasks that pieces reached when the clock last moved.
   pub readonly arrivals: List<Task> = [],
 }
+  claim is_valid_shop(@plant, @orders, @now)
+  claim @stations.size == @plant.machines.size
+    and every i, station in @stations { station.machine == @plant.machines[i] }
+  claim @timesheets.size == @plant.operators.size
+    and every i, timesheet in @timesheets { timesheet.operator == @plant.operators[i] }
+  // Each order has exactly the pieces that were ordered.
+  claim @lots.size == @orders.size and every i, lots in @lots {
+    lots.total == @orders[i].pieces and lots.waiting.size == @orders[i].steps.size + 1
+  }
+  // An order isn't called finished until every piece is.
+  claim @finished_at.size == @orders.size and every i, time in @finished_at {
+    if time is not none { @lots[i].waiting[@orders[i].steps.size] == @orders[i].pieces }
+  }
+  // An oven load never mixes recipes, and always fits.
+  claim every i, station in @stations {
+    every run in station.runs {
+      belongs_on(i, run.portions, @orders)
+        and has_one_recipe(run.portions, @orders)
+        and fits_in(station.machine, run.portions, @orders)
+    }
+  }
 
 pub fn Floor.new(plant: Plant, orders: [Order], now: Int) -> Floor {
+  proved require is_valid_shop(plant, orders, now)
+  claim result.plant == plant and result.orders == orders
+
   var floor = Floor {
     plant,
     orders,
@@ -51,6 +85,8 @@ pub fn Floor.new(plant: Plant, orders: [Order], now: Int) -> Floor {
 
 // Even the pieces that are already here begin as a delivery, at a time that has passed.
 fn opening_lots(order: Order) -> Lots {
+  claim result.total == order.pieces and result.waiting.size == order.steps.size + 1
+
   var lots = Lots.new(order.steps.size)
   for lot in order.started {
     lots.expect_delivery(lot.steps_done, lot.pieces, lot.ready_at)
@@ -107,6 +143,8 @@ fn earlier(a: Int?, b: Int?) -> Int? {
 }
 
 fn Floor.advance_to(edit self, now: Int) {
+  proved require now >= 0
+
   @now = now
   @arrivals.clear()
   for edit timesheet in @timesheets { timesheet.advance(now) }
@@ -157,7 +195,11 @@ pub fn Floor.start_bake(edit self, lead: Task, others: [Task], oven: Size, opera
   :bake(bake) = @step(lead).work else never
   var load = Load { oven, recipe: bake.recipe, space_left: @capacity(oven), portions: [] }
   @add_to_load(edit load, lead)
-  for task in others { @add_to_load(edit load, task) }
+  for task in others {
+    invariant load.oven == oven and is_sound(load, @plant.machines[oven].oven_capacity, @orders)
+
+    @add_to_load(edit load, task)
+  }
 
   recipe = @plant.recipes[bake.recipe]
   labor = Labor {
@@ -176,6 +218,11 @@ pub fn Floor.capacity(self, oven: Size) -> Int {
 
 // Adds as many of a task's waiting pieces as fit, if they belong in this load.
 fn Floor.add_to_load(edit self, edit load: Load, task: Task) {
+  proved require load.oven < @plant.machines.size
+  proved require is_sound(load, @plant.machines[load.oven].oven_capacity, @orders)
+  claim load.oven == old load.oven
+  claim is_sound(load, @plant.machines[load.oven].oven_capacity, @orders)
+
   :bake(bake) = @step(task).work else return
   if bake.recipe != load.recipe or not @step(task).machines.has(load.oven) { return }
 

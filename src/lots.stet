@@ -34,7 +34,7 @@ pub fn Lots.expect_delivery(edit self, next_step: Size, pieces: Int, time: Int) 
 
 // Splits a lot off the pieces that are waiting for a step, and puts it on a machine.
 pub fn Lots.split_off(edit self, step: Size, pieces: Int, machine: Size) {
-  require step + 1 < @waiting.size, 0 < pieces <= @waiting[step]
+  proved require step + 1 < @waiting.size, 0 < pieces <= @waiting[step]
   claim @total == old @total and @waiting.size == old @waiting.size
 
   @waiting[step] -= pieces

@@ -35,9 +35,7 @@ pub type Station {
   busy_until: Int,
 }
   // A machine does one thing at a time, and nothing before it's free.
-  claim every later in 0..@runs.size {
-    every earlier in 0..later { has_ended(@runs[earlier], @runs[later].start) }
-  }
+  claim are_one_at_a_time(@runs)
   claim every run in @runs { @machine.free_at <= run.start <= @busy_until }
   claim @machine.free_at <= @busy_until
   claim if @phase is :needs(labor) {
@@ -46,7 +44,13 @@ pub type Station {
     every run in @runs { has_ended(run, @busy_until) }
   }
 
-pub spec fn has_ended(run: Run, time: Int) -> Bool { run.end is some(end) and end <= time }
+pub spec fn are_one_at_a_time(runs: [Run]) -> Bool {
+  every later in 0..runs.size {
+    every earlier in 0..later { has_ended(runs[earlier], runs[later].start) }
+  }
+}
+
+spec fn has_ended(run: Run, time: Int) -> Bool { run.end is some(end) and end <= time }
 
 pub fn Station.new(machine: Machine) -> Station {
   Station { machine, tool: machine.tool, runs: [], phase: :idle, busy_until: machine.free_at }
@@ -56,7 +60,7 @@ pub fn Station.is_idle(self, now: Int) -> Bool { @phase is :idle and @busy_until
 
 // Puts pieces on the machine, and mounts `tool`. They stay until their labor has been booked.
 pub fn Station.begin(edit self, now: Int, take portions: List<Portion>, tool: Int?, labor: Labor) {
-  require @is_idle(now), labor.seconds > 0, labor.unattended_seconds >= 0
+  proved require @is_idle(now), labor.seconds > 0, labor.unattended_seconds >= 0
 
   @runs.push(Run { start: now, end: none, has_tool_change: tool != @tool, portions })
   @tool = tool

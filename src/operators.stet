@@ -27,6 +27,12 @@ pub spec fn may_work(operator: Operator, stint: Stint) -> Bool {
     and covers(operator.shifts, stint.start, stint.end)
 }
 
+pub spec fn are_one_at_a_time(stints: [Stint]) -> Bool {
+  every later in 0..stints.size {
+    every earlier in 0..later { stints[earlier].end <= stints[later].start }
+  }
+}
+
 pub type Timesheet {
   pub readonly operator: Operator,
   pub readonly stints: List<Stint>,
@@ -36,9 +42,7 @@ pub type Timesheet {
   // An operator works only while on shift, and only at what they're qualified for.
   claim every stint in @stints { may_work(@operator, stint) }
   // An operator does one thing at a time.
-  claim every later in 0..@stints.size {
-    every earlier in 0..later { @stints[earlier].end <= @stints[later].start }
-  }
+  claim are_one_at_a_time(@stints)
   claim every shift in @remaining_shifts { covers(@operator.shifts, shift.start, shift.end) }
 
 pub fn Timesheet.new(operator: Operator) -> Timesheet {

@@ -1,0 +1,39 @@
+// What may be on a machine at one time. Only claims use these.
+
+import ./machines { Machine, Portion }
+import ./orders { Order }
+
+// Each portion is some pieces of a real step, which lists this machine.
+pub spec fn belongs_on(machine: Int, portions: [Portion], orders: [Order]) -> Bool {
+  every portion in portions {
+    portion.pieces > 0
+      and portion.order < orders.size
+      and portion.step < orders[portion.order].steps.size
+      and orders[portion.order].steps[portion.step].machines.has(machine)
+  }
+}
+
+pub spec fn has_one_recipe(portions: [Portion], orders: [Order]) -> Bool {
+  every a in portions {
+    every b in portions { recipe_of(a, orders) == recipe_of(b, orders) }
+  }
+}
+
+pub spec fn fits_in(machine: Machine, portions: [Portion], orders: [Order]) -> Bool {
+  if machine.oven_capacity is some(capacity) { space_of(portions, orders) <= capacity }
+}
+
+pub spec fn recipe_of(portion: Portion, orders: [Order]) -> Int? {
+  step = try (try orders.get(portion.order)).steps.get(portion.step)
+  if step.work is :bake(bake) { bake.recipe } else { none }
+}
+
+pub spec fn space_of(portions: [Portion], orders: [Order]) -> Int {
+  portions.sum(portion => portion.pieces * space_per_piece(portion, orders))
+}
+
+spec fn space_per_piece(portion: Portion, orders: [Order]) -> Int {
+  order = orders.get(portion.order) else return 0
+  step = order.steps.get(portion.step) else return 0
+  if step.work is :bake(bake) { bake.space_per_piece } else { 0 }
+}
