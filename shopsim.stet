@@ -1,6 +1,9 @@
 // Runs a machine shop forward, to tell when an order could ship and which others it would delay.
 // Times are in seconds since 1970, as a time_t is.
 
+// A panic would abort the quoting program, so every index and sum has to be proved.
+must only panic explicitly
+
 import ./src/checks { Problem, is_valid_order, is_valid_plant, is_valid_shop }
 import ./src/delays { Delay }
 import ./src/dispatch
@@ -112,7 +115,11 @@ export fn Shop.quote(self, order: Order) -> Quote fails Problem {
   }
 }
 
-fn Shop.finishes(self) -> List<Finish> { dispatch.run_forward(@plant, @orders, @now).finishes() }
+fn Shop.finishes(self) -> List<Finish> {
+  claim result.size == @orders.size
+
+  dispatch.run_forward(@plant, @orders, @now).finishes()
+}
 
 // Says what was wrong, in English.
 export fn problem_message(problem: Problem) -> Text { "{problem}" }

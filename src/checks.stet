@@ -88,7 +88,11 @@ pub spec fn is_valid_order(order: Order, plant: Plant) -> Bool {
     and has_valid_dates(order)
     and order.steps.all(step => has_valid_machines(step, plant))
     and order.steps.all(step => has_valid_numbers(step, order.pieces, plant))
-    and order.started.all(lot => is_valid_lot(lot, order.steps.size))
+    and has_valid_lots(order)
+}
+
+pub spec fn has_valid_lots(order: Order) -> Bool {
+  order.started.all(lot => is_valid_lot(lot, order.steps.size))
     and order.started.sum(lot => lot.pieces) <= order.pieces
 }
 

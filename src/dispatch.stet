@@ -1,7 +1,7 @@
 // Runs the shop forward, choosing what to start each time that something changes.
 
 import ./checks { is_valid_shop }
-import ./floor { Floor, Task }
+import ./floor { Floor, Task, is_real }
 import ./orders { Order }
 import ./plant { Plant }
 import ./queue { Queue, bakes_by_recipe, full_lot, has_lot }
@@ -33,6 +33,11 @@ fn resume_runs(edit floor: Floor) {
 }
 
 fn start_lot(edit floor: Floor, task: Task, bakes: [List<Task>]) {
+  proved require is_real(task, floor.orders) and bakes.size == floor.plant.recipes.size
+  proved require every tasks in bakes {
+    every other in tasks { is_real(other, floor.orders) }
+  }
+
   machine = choose_machine(floor, task) else panic("a task that's ready has a machine")
   operator =
     floor.free_operator(floor.skill(task)) else panic("a task that's ready has an operator")
@@ -47,6 +52,8 @@ fn start_lot(edit floor: Floor, task: Task, bakes: [List<Task>]) {
 
 // Prefers a machine that needs no tool change.
 fn choose_machine(floor: Floor, task: Task) -> Size? {
+  proved require is_real(task, floor.orders)
+
   var first_usable: Size? = none
   for machine in floor.step(task).machines {
     station = floor.stations[machine]

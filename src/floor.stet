@@ -1,21 +1,25 @@
 // The shop floor during one run forward. It keeps the rules about what may start, and leaves the
 // choice of what does start to dispatch.stet.
 
-import ./checks { is_valid_order, is_valid_shop }
+import ./checks { has_valid_lots, is_valid_shop }
 import ./loads { belongs_on, fits_in, has_one_recipe, recipe_of, space_of }
 import ./lots { Lots, Source }
 import ./machines { Labor, Portion, Station }
-import ./operators { Timesheet }
+import ./operators { Timesheet, is_on_shift }
 import ./orders { Order, Step }
 import ./plant { Plant }
 
 // One step of one order.
 pub data Task { order: Size, step: Size }
 
+pub spec fn is_real(task: Task, orders: [Order]) -> Bool {
+  task.order < orders.size and task.step < orders[task.order].steps.size
+}
+
 // An order is `stuck_at` the first step that it can't complete before the shifts run out.
 pub type Finish = at(Int) | stuck_at(Size)
 
-data Delivery { time: Size, order: Size, next_step: Size }
+data Delivery { time: Int, order: Size, next_step: Size }
 
 // An oven load that's being put together.
 data Load { oven: Size, recipe: Int, space_left: Int, portions: List<Portion> }
@@ -47,6 +51,8 @@ pub type Floor {
     and every i, station in @stations { station.machine == @plant.machines[i] }
   claim @timesheets.size == @plant.operators.size
     and every i, timesheet in @timesheets { timesheet.operator == @plant.operators[i] }
+  claim every delivery in @deliveries { delivery.time >= 0 and delivery.order < @orders.size }
+  claim every task in @arrivals { is_real(task, @orders) }
   // Each order has exactly the pieces that were ordered.
   claim @lots.size == @orders.size and every i, lots in @lots {
     lots.total == @orders[i].pieces and lots.waiting.size == @orders[i].steps.size + 1
@@ -85,10 +91,13 @@ pub fn Floor.new(plant: Plant, orders: [Order], now: Int) -> Floor {
 
 // Even the pieces that are already here begin as a delivery, at a time that has passed.
 fn opening_lots(order: Order) -> Lots {
+  proved require order.pieces > 0 and has_valid_lots(order)
   claim result.total == order.pieces and result.waiting.size == order.steps.size + 1
 
   var lots = Lots.new(order.steps.size)
-  for lot in order.started {
+  for index, lot in order.started {
+    invariant lots.total == order.started[..index].sum(each => each.pieces)
+
     lots.expect_delivery(lot.steps_done, lot.pieces, lot.ready_at)
   }
 
@@ -97,6 +106,9 @@ fn opening_lots(order: Order) -> Lots {
 }
 
 fn deliveries_for(orders: [Order]) -> List<Delivery> {
+  proved require every order in orders { has_valid_lots(order) and order.material_at >= 0 }
+  claim every delivery in result { delivery.time >= 0 and delivery.order < orders.size }
+
   var deliveries = List<Delivery>()
   for index, order in orders {
     deliveries.push(Delivery { time: order.material_at, order: index, next_step: 0 })
@@ -109,11 +121,21 @@ fn deliveries_for(orders: [Order]) -> List<Delivery> {
   deliveries
 }
 
-pub fn Floor.step(self, task: Task) -> read Step { @orders[task.order].steps[task.step] }
+pub fn Floor.step(self, task: Task) -> read Step {
+  proved require is_real(task, @orders)
 
-pub fn Floor.waiting(self, task: Task) -> Int { @lots[task.order].waiting[task.step] }
+  @orders[task.order].steps[task.step]
+}
+
+pub fn Floor.waiting(self, task: Task) -> Int {
+  proved require is_real(task, @orders)
+
+  @lots[task.order].waiting[task.step]
+}
 
 pub fn Floor.skill(self, task: Task) -> Int {
+  proved require is_real(task, @orders)
+
   match @step(task).work {
     :cut(cut) => cut.skill
     :bake(bake) => @plant.recipes[bake.recipe].skill
@@ -132,7 +154,7 @@ pub fn Floor.advance(edit self) -> Bool {
 }
 
 fn Floor.next_change(self) -> Int? {
-  var next = @deliveries.last()?.time
+  var next: Int? = @deliveries.last()?.time
   for station in @stations { next = earlier(next, station.next_change(@now)) }
   for timesheet in @timesheets { next = earlier(next, timesheet.next_change(@now)) }
   next
@@ -162,6 +184,8 @@ fn Floor.advance_to(edit self, now: Int) {
 }
 
 fn Floor.receive(edit self, order: Size, next_step: Size, source: Source) {
+  proved require order < @orders.size
+
   @lots[order].regroup(source)
   if next_step < @orders[order].steps.size { @arrivals.push(Task { order, step: next_step }) }
   if @finished_at[order] is none and @lots[order].is_finished() { @finished_at[order] = @now }
@@ -169,7 +193,7 @@ fn Floor.receive(edit self, order: Size, next_step: Size, source: Source) {
 
 // Starts cutting a lot, after a tool change if the machine needs one.
 pub fn Floor.start_cut(edit self, task: Task, pieces: Int, machine: Size, operator: Size) {
-  proved require 0 < pieces <= @waiting(task)
+  proved require is_real(task, @orders) and 0 < pieces <= @waiting(task)
   proved require @step(task).machines.has(machine) and @stations[machine].is_idle(@now)
   proved require @step(task).work is :cut(cut)
     and @timesheets[operator].is_free_for(cut.skill, @now)
@@ -187,7 +211,8 @@ pub fn Floor.start_cut(edit self, task: Task, pieces: Int, machine: Size, operat
 // Starts an oven with as many of `lead`'s pieces as fit. Then any of `others` that have the same
 // recipe fill the space that's left, in the order that they're listed.
 pub fn Floor.start_bake(edit self, lead: Task, others: [Task], oven: Size, operator: Size) {
-  proved require @waiting(lead) > 0
+  proved require every task in others { is_real(task, @orders) }
+  proved require is_real(lead, @orders) and @waiting(lead) > 0
   proved require @step(lead).machines.has(oven) and @stations[oven].is_idle(@now)
   proved require @step(lead).work is :bake(bake)
     and @timesheets[operator].is_free_for(@plant.recipes[bake.recipe].skill, @now)
@@ -213,12 +238,14 @@ pub fn Floor.start_bake(edit self, lead: Task, others: [Task], oven: Size, opera
 }
 
 pub fn Floor.capacity(self, oven: Size) -> Int {
+  proved require oven < @plant.machines.size
+
   @plant.machines[oven].oven_capacity else panic("a bake's machines are all ovens")
 }
 
 // Adds as many of a task's waiting pieces as fit, if they belong in this load.
 fn Floor.add_to_load(edit self, edit load: Load, task: Task) {
-  proved require load.oven < @plant.machines.size
+  proved require is_real(task, @orders) and load.oven < @plant.machines.size
   proved require is_sound(load, @plant.machines[load.oven].oven_capacity, @orders)
   claim load.oven == old load.oven
   claim is_sound(load, @plant.machines[load.oven].oven_capacity, @orders)
@@ -241,16 +268,23 @@ pub fn Floor.attend(edit self, machine: Size, operator: Size) {
 
   labor = @stations[machine].needed_labor(@now) else never
   end = @timesheets[operator].work(machine, labor.skill, @now, labor.seconds)
+  prove is_on_shift(@plant.operators[operator].shifts, end - 1)
   @stations[machine].book_labor(@now, end)
 }
 
 pub fn Floor.is_finished(self) -> Bool { @finished_at.all(time => time is not none) }
 
 pub fn Floor.finishes(self) -> List<Finish> {
-  List.filled_by(@orders.size, order => @finish(order))
+  claim result.size == @orders.size
+
+  var finishes = List<Finish>()
+  for order in 0..@orders.size { finishes.push(@finish(order)) }
+  finishes
 }
 
 fn Floor.finish(self, order: Size) -> Finish {
+  proved require order < @orders.size
+
   if @finished_at[order] is some(time) { return :at(time) }
   for step in 0..@orders[order].steps.size {
     if @lots[order].has_more_coming(step + 1) { return :stuck_at(step) }

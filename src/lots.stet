@@ -25,7 +25,7 @@ pub fn Lots.new(step_count: Size) -> Lots {
 }
 
 pub fn Lots.expect_delivery(edit self, next_step: Size, pieces: Int, time: Int) {
-  require next_step < @waiting.size, pieces >= 0
+  require next_step < @waiting.size, 0 <= pieces <= Int.max_value() - @total
   claim @total == old @total + pieces and @waiting == old @waiting
 
   @away.push(AwayLot { next_step, pieces, source: :delivery(time) })
@@ -58,6 +58,8 @@ pub fn Lots.regroup(edit self, source: Source) {
 
 // Tells whether any pieces have yet to reach a step.
 pub fn Lots.has_more_coming(self, step: Size) -> Bool {
+  require step <= @waiting.size
+
   @waiting[..step].any(pieces => pieces > 0)
     or @away.any(lot => lot.pieces > 0 and lot.next_step <= step)
 }

@@ -22,7 +22,7 @@ pub data Run {
 }
 
 // What a run still needs from an operator, and how long it then goes on by itself.
-pub data Labor { skill: Int, seconds: Int, unattended_seconds: Int = 0 }
+pub data Labor { skill: Int, seconds: Int, unattended_seconds: Size = 0 }
 
 // A run is `finishing` once all of its labor has been booked.
 type Phase = idle | needs(Labor) | finishing
@@ -39,7 +39,7 @@ pub type Station {
   claim every run in @runs { @machine.free_at <= run.start <= @busy_until }
   claim @machine.free_at <= @busy_until
   claim if @phase is :needs(labor) {
-    @runs.size > 0 and labor.seconds > 0 and labor.unattended_seconds >= 0
+    @runs.size > 0 and labor.seconds > 0
   } else {
     every run in @runs { has_ended(run, @busy_until) }
   }
@@ -60,7 +60,7 @@ pub fn Station.is_idle(self, now: Int) -> Bool { @phase is :idle and @busy_until
 
 // Puts pieces on the machine, and mounts `tool`. They stay until their labor has been booked.
 pub fn Station.begin(edit self, now: Int, take portions: List<Portion>, tool: Int?, labor: Labor) {
-  proved require @is_idle(now), labor.seconds > 0, labor.unattended_seconds >= 0
+  proved require @is_idle(now), labor.seconds > 0
 
   @runs.push(Run { start: now, end: none, has_tool_change: tool != @tool, portions })
   @tool = tool
@@ -74,7 +74,7 @@ pub fn Station.needed_labor(self, now: Int) -> Labor? {
 }
 
 // Records that an operator works on the run from `now` until `end`.
-pub fn Station.book_labor(edit self, now: Int, end: Int) {
+pub fn Station.book_labor(edit self, now: Int, end: Size) {
   require @needed_labor(now) is some(needed) and 0 <= now < end and end - now <= needed.seconds
 
   :needs(labor) = @phase else never

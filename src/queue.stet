@@ -1,7 +1,8 @@
 // The work that's waiting, kept so that the next to start is found without looking at every order.
 
-import ./floor { Floor, Task }
+import ./floor { Floor, Task, is_real }
 import ./orders { Order }
+import ./plant { Plant }
 
 data Entry { task: Task, priority: Int, is_bake: Bool }
 
@@ -13,9 +14,19 @@ data Lane { machine: Size, skill: Int }
 // have a lot. It's dropped from one when it's found at the front with no lot to offer.
 pub type Queue { lanes: Map<Lane, Heap<Entry>> }
 
+pub spec fn Queue.is_for(self, plant: Plant, orders: [Order]) -> Bool {
+  every lane, entries in @lanes {
+    lane.machine < plant.machines.size
+      and every entry in entries.items() { is_real(entry.task, orders) }
+  }
+}
+
 pub fn Queue.new() -> Queue { Queue { lanes: Map() } }
 
 pub fn Queue.add(edit self, floor: Floor, task: Task) {
+  proved require is_real(task, floor.orders) and @is_for(floor.plant, floor.orders)
+  claim @is_for(floor.plant, floor.orders)
+
   for machine in floor.step(task).machines {
     lane = Lane { machine, skill: floor.skill(task) }
     @lanes.get_or_insert(lane, Heap()).push(entry_for(floor.orders, task), goes_before)
@@ -24,6 +35,10 @@ pub fn Queue.add(edit self, floor: Floor, task: Task) {
 
 // Returns the first task in the queue that has a lot, a machine and an operator.
 pub fn Queue.first_ready(edit self, floor: Floor) -> Task? {
+  proved require @is_for(floor.plant, floor.orders)
+  claim @is_for(floor.plant, floor.orders)
+  claim if result is some(task) { is_real(task, floor.orders) }
+
   var first: Entry? = none
   for lane, edit entries in @lanes {
     if not floor.stations[lane.machine].is_idle(floor.now) { continue }
@@ -41,23 +56,31 @@ pub fn Queue.first_ready(edit self, floor: Floor) -> Task? {
 
 // Returns the tasks that have each recipe, in the order of the queue.
 pub fn bakes_by_recipe(floor: Floor) -> List<List<Task>> {
-  var bakes = List.filled(floor.plant.recipes.size, List<Task>())
+  claim result.size == floor.plant.recipes.size
+  claim every tasks in result {
+    every task in tasks { is_real(task, floor.orders) }
+  }
+
+  var entries = List<Entry>()
   for index, order in floor.orders {
-    for position, step in order.steps {
-      if step.work is :bake(bake) {
-        bakes[bake.recipe].push(Task { order: index, step: position })
-      }
+    for step in 0..order.steps.size {
+      entries.push(entry_for(floor.orders, Task { order: index, step }))
     }
   }
 
-  for edit tasks in bakes {
-    tasks.sort_with((a, b) => goes_before(entry_for(floor.orders, a), entry_for(floor.orders, b)))
+  entries.sort_with(goes_before)
+
+  var bakes = List.filled(floor.plant.recipes.size, List<Task>())
+  for entry in entries {
+    if floor.step(entry.task).work is :bake(bake) { bakes[bake.recipe].push(entry.task) }
   }
 
   bakes
 }
 
 fn entry_for(orders: [Order], task: Task) -> Entry {
+  proved require is_real(task, orders)
+
   order = orders[task.order]
   Entry { task, priority: order.priority, is_bake: order.steps[task.step].work is :bake(_) }
 }
@@ -71,12 +94,16 @@ fn goes_before(a: Entry, b: Entry) -> Bool {
 
 // A lot waits until it's full, unless it's the last.
 pub fn has_lot(floor: Floor, task: Task, machine: Size) -> Bool {
+  proved require is_real(task, floor.orders) and machine < floor.plant.machines.size
+
   waiting = floor.waiting(task)
   if waiting == 0 { return false }
   waiting >= full_lot(floor, task, machine) or not floor.lots[task.order].has_more_coming(task.step)
 }
 
 pub fn full_lot(floor: Floor, task: Task, machine: Size) -> Int {
+  proved require is_real(task, floor.orders) and machine < floor.plant.machines.size
+
   lot_size = floor.step(task).lot_size else floor.orders[task.order].pieces
   match floor.step(task).work {
     :cut(_) => lot_size
