@@ -8,7 +8,7 @@ import ./src/checks { Problem, is_valid_order, is_valid_plant, is_valid_shop }
 import ./src/delays { Delay }
 import ./src/dispatch
 import ./src/floor { Finish }
-import ./src/loads { belongs_on, fits_in, has_one_recipe }
+import ./src/rules { belongs_on, fits_in, has_one_recipe, starts }
 import ./src/machines { Run }
 import ./src/operators { Stint, may_work }
 import ./src/orders { Order }
@@ -80,6 +80,15 @@ export fn Shop.schedule(self) -> Schedule {
   claim every i, stints in result.stints {
     operators.are_one_at_a_time(stints)
       and every stint in stints { may_work(@plant.operators[i], stint) }
+  }
+
+  // Nothing starts without an operator who has the skill.
+  claim every i, runs in result.runs {
+    every run in runs {
+      any stints in result.stints {
+        any stint in stints { starts(stint, run, i, @plant, @orders) }
+      }
+    }
   }
 
   // An oven load never mixes recipes, and always fits.

@@ -78,7 +78,7 @@ fn is_valid_recipe(recipe: Recipe) -> Bool {
   0 < recipe.load_seconds <= max_time and is_time(recipe.bake_seconds)
 }
 
-fn has_valid_shifts(operator: Operator) -> Bool {
+pub fn has_valid_shifts(operator: Operator) -> Bool {
   operator.shifts.all(shift => 0 <= shift.start <= shift.end <= max_time)
 }
 
@@ -137,7 +137,7 @@ fn can_do(machine: Machine, work: Work) -> Bool {
   }
 }
 
-fn has_valid_numbers(step: Step, pieces: Int, plant: Plant) -> Bool {
+pub fn has_valid_numbers(step: Step, pieces: Int, plant: Plant) -> Bool {
   if step.lot_size is some(lot_size) and lot_size <= 0 { return false }
   match step.work {
     :cut(cut) => is_valid_cut(cut, pieces)

@@ -1,6 +1,6 @@
 // Runs the shop forward, choosing what to start each time that something changes.
 
-import ./checks { is_valid_shop }
+import ./checks { has_valid_numbers, is_valid_shop }
 import ./floor { Floor, Task, is_real }
 import ./orders { Order }
 import ./plant { Plant }
@@ -38,6 +38,9 @@ fn start_lot(edit floor: Floor, task: Task, bakes: [List<Task>]) {
     every other in tasks { is_real(other, floor.orders) }
   }
 
+  prove floor.orders[task.order].pieces > 0
+  prove has_valid_numbers(floor.step(task), floor.orders[task.order].pieces, floor.plant)
+
   machine = choose_machine(floor, task) else panic("a task that's ready has a machine")
   operator =
     floor.free_operator(floor.skill(task)) else panic("a task that's ready has an operator")
@@ -53,6 +56,12 @@ fn start_lot(edit floor: Floor, task: Task, bakes: [List<Task>]) {
 // Prefers a machine that needs no tool change.
 fn choose_machine(floor: Floor, task: Task) -> Size? {
   proved require is_real(task, floor.orders)
+  claim if result is some(machine) {
+    floor.waiting(task) > 0
+      and floor.step(task).machines.has(machine)
+      and machine < floor.stations.size
+      and floor.stations[machine].is_idle(floor.now)
+  }
 
   var first_usable: Size? = none
   for machine in floor.step(task).machines {

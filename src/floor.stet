@@ -1,8 +1,8 @@
 // The shop floor during one run forward. It keeps the rules about what may start, and leaves the
 // choice of what does start to dispatch.stet.
 
-import ./checks { has_valid_lots, is_valid_shop }
-import ./loads { belongs_on, fits_in, has_one_recipe, recipe_of, space_of }
+import ./checks { has_valid_lots, has_valid_shifts, is_valid_shop }
+import ./rules { belongs_on, fits_in, has_one_recipe, recipe_of, space_of, starts }
 import ./lots { Lots, Source }
 import ./machines { Labor, Portion, Station }
 import ./operators { Timesheet, is_on_shift }
@@ -60,6 +60,14 @@ pub type Floor {
   // An order isn't called finished until every piece is.
   claim @finished_at.size == @orders.size and every i, time in @finished_at {
     if time is not none { @lots[i].waiting[@orders[i].steps.size] == @orders[i].pieces }
+  }
+  // Nothing starts without an operator who has the skill.
+  claim every i, station in @stations {
+    every run in station.runs {
+      any timesheet in @timesheets {
+        any stint in timesheet.stints { starts(stint, run, i, @plant, @orders) }
+      }
+    }
   }
   // An oven load never mixes recipes, and always fits.
   claim every i, station in @stations {
@@ -205,7 +213,7 @@ pub fn Floor.start_cut(edit self, task: Task, pieces: Int, machine: Size, operat
 
   @lots[task.order].split_off(task.step, pieces, machine)
   @stations[machine].begin(@now, [portion], cut.tool, labor)
-  @attend(machine, operator)
+  put_to_work(edit @timesheets[operator], edit @stations[machine], machine, @now)
 }
 
 // Starts an oven with as many of `lead`'s pieces as fit. Then any of `others` that have the same
@@ -234,7 +242,7 @@ pub fn Floor.start_bake(edit self, lead: Task, others: [Task], oven: Size, opera
   }
 
   @stations[oven].begin(@now, load.portions, @stations[oven].tool, labor)
-  @attend(oven, operator)
+  put_to_work(edit @timesheets[operator], edit @stations[oven], oven, @now)
 }
 
 pub fn Floor.capacity(self, oven: Size) -> Int {
@@ -266,10 +274,18 @@ pub fn Floor.attend(edit self, machine: Size, operator: Size) {
   proved require @stations[machine].needed_labor(@now) is some(needed)
     and @timesheets[operator].is_free_for(needed.skill, @now)
 
-  labor = @stations[machine].needed_labor(@now) else never
-  end = @timesheets[operator].work(machine, labor.skill, @now, labor.seconds)
-  prove is_on_shift(@plant.operators[operator].shifts, end - 1)
-  @stations[machine].book_labor(@now, end)
+  put_to_work(edit @timesheets[operator], edit @stations[machine], machine, @now)
+}
+
+fn put_to_work(edit timesheet: Timesheet, edit station: Station, machine: Size, now: Int) {
+  proved require now >= 0 and has_valid_shifts(timesheet.operator)
+  proved require station.needed_labor(now) is some(needed)
+    and timesheet.is_free_for(needed.skill, now)
+
+  labor = station.needed_labor(now) else never
+  end = timesheet.work(machine, labor.skill, now, labor.seconds)
+  prove is_on_shift(timesheet.operator.shifts, end - 1)
+  station.book_labor(now, end)
 }
 
 pub fn Floor.is_finished(self) -> Bool { @finished_at.all(time => time is not none) }

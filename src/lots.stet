@@ -36,6 +36,7 @@ pub fn Lots.expect_delivery(edit self, next_step: Size, pieces: Int, time: Int) 
 pub fn Lots.split_off(edit self, step: Size, pieces: Int, machine: Size) {
   proved require step + 1 < @waiting.size, 0 < pieces <= @waiting[step]
   claim @total == old @total and @waiting.size == old @waiting.size
+  claim @away == old @away + [AwayLot { next_step: step + 1, pieces, source: :machine(machine) }]
 
   @waiting[step] -= pieces
   @away.push(AwayLot { next_step: step + 1, pieces, source: :machine(machine) })

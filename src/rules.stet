@@ -1,7 +1,9 @@
-// What may be on a machine at one time. Only claims use these.
+// What may be on a machine at one time, and who may start it. Only claims use these.
 
-import ./machines { Machine, Portion }
+import ./machines { Machine, Portion, Run }
+import ./operators { Stint }
 import ./orders { Order }
+import ./plant { Plant }
 
 // Each portion is some pieces of a real step, which lists this machine.
 pub spec fn belongs_on(machine: Int, portions: [Portion], orders: [Order]) -> Bool {
@@ -21,6 +23,21 @@ pub spec fn has_one_recipe(portions: [Portion], orders: [Order]) -> Bool {
 
 pub spec fn fits_in(machine: Machine, portions: [Portion], orders: [Order]) -> Bool {
   if machine.oven_capacity is some(capacity) { space_of(portions, orders) <= capacity }
+}
+
+// The stint begins with the run, at its machine, and uses the skill that all of its pieces need.
+pub spec fn starts(stint: Stint, run: Run, machine: Int, plant: Plant, orders: [Order]) -> Bool {
+  stint.machine == machine
+    and stint.start == run.start
+    and every portion in run.portions { skill_of(portion, plant, orders) == stint.skill }
+}
+
+spec fn skill_of(portion: Portion, plant: Plant, orders: [Order]) -> Int? {
+  step = try (try orders.get(portion.order)).steps.get(portion.step)
+  match step.work {
+    :cut(cut) => cut.skill
+    :bake(bake) => (try plant.recipes.get(bake.recipe)).skill
+  }
 }
 
 pub spec fn recipe_of(portion: Portion, orders: [Order]) -> Int? {
