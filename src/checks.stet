@@ -137,7 +137,7 @@ fn can_do(machine: Machine, work: Work) -> Bool {
   }
 }
 
-pub fn has_valid_numbers(step: Step, pieces: Int, plant: Plant) -> Bool {
+fn has_valid_numbers(step: Step, pieces: Int, plant: Plant) -> Bool {
   if step.lot_size is some(lot_size) and lot_size <= 0 { return false }
   match step.work {
     :cut(cut) => is_valid_cut(cut, pieces)

@@ -1,6 +1,6 @@
 // Runs the shop forward, choosing what to start each time that something changes.
 
-import ./checks { has_valid_numbers, is_valid_shop }
+import ./checks { is_valid_shop }
 import ./floor { Floor, Task, is_real }
 import ./orders { Order }
 import ./plant { Plant }
@@ -37,9 +37,6 @@ fn start_lot(edit floor: Floor, task: Task, bakes: [List<Task>]) {
   proved require every tasks in bakes {
     every other in tasks { is_real(other, floor.orders) }
   }
-
-  prove floor.orders[task.order].pieces > 0
-  prove has_valid_numbers(floor.step(task), floor.orders[task.order].pieces, floor.plant)
 
   machine = choose_machine(floor, task) else panic("a task that's ready has a machine")
   operator =

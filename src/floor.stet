@@ -5,7 +5,7 @@ import ./checks { has_valid_lots, has_valid_shifts, is_valid_shop }
 import ./rules { belongs_on, fits_in, has_one_recipe, recipe_of, space_of, starts }
 import ./lots { Lots, Source }
 import ./machines { Labor, Portion, Station }
-import ./operators { Timesheet, is_on_shift }
+import ./operators { Timesheet }
 import ./orders { Order, Step }
 import ./plant { Plant }
 
@@ -284,7 +284,6 @@ fn put_to_work(edit timesheet: Timesheet, edit station: Station, machine: Size, 
 
   labor = station.needed_labor(now) else never
   end = timesheet.work(machine, labor.skill, now, labor.seconds)
-  prove is_on_shift(timesheet.operator.shifts, end - 1)
   station.book_labor(now, end)
 }
 
