@@ -21,6 +21,25 @@ test "a plant's times have to be in range, and its shifts have to run forward" {
   expect check_plant(Plant { ..one_mill, operators }) fails :bad_shift_of_operator(1)
 }
 
+test "each problem has its own message" {
+  problems: List<Problem> = [
+    :bad_now,
+    :bad_machine(2),
+    :bad_shift_of_operator(2),
+    :bad_recipe(2),
+    :duplicate_id,
+    :no_pieces,
+    :no_steps,
+    :bad_date,
+    :bad_machines_in_step(2),
+    :bad_number_in_step(2),
+    :bad_lot(2),
+    :too_many_started,
+  ]
+
+  expect Set.of(problems.map(problem => "{problem}")).size == problems.size
+}
+
 test "an order needs pieces, steps and real dates" {
   expect check_order(ten_pieces, one_mill) succeeds
   expect check_order(Order { ..ten_pieces, pieces: each(0, -5) }, one_mill) fails :no_pieces
