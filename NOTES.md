@@ -15,3 +15,16 @@ SPEC.md is a brief, so these were decided without the owner.
 5. A quote names every order that it would delay, and no other, and says which promises would slip.
 6. An order that's accepted straight after its quote finishes on the quoted date.
 7. Bad data is refused with a reason, and leaves the shop as it was.
+
+## Other rules
+- A promise is kept if the order is finished at the promised second or earlier.
+- An order that's pushed past the last shift counts as delayed. If it was on time, its promise slips, even one for a date after that shift.
+- An order that has no date even without the new one is listed in the quote's `undated`, and not among its delays.
+- Any delay is reported, however small. An order that would be finished sooner isn't.
+- Even an order at the back of the queue can delay others, by holding a machine or an operator, or by changing a tool.
+- A step whose skill nobody has isn't refused. Its order is stuck there, and the others still get dates.
+- An order whose pieces are all done already is finished now.
+- Tools aren't counted, so two machines can have the same one mounted. A tool change takes the time that the new step gives, whatever was mounted before.
+- A bake takes the same time however full the oven is, and nothing is added to a load once its loading has begun.
+- Times that are given have to be between 1970 and 9999, and one step's cutting can't take longer than that span. A piece and an oven's loading each take at least a second.
+- An order is refused if any machine that a step lists can't do it: an oven for a cut, a cutter for a bake, or an oven that's too small for one piece.

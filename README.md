@@ -1,6 +1,71 @@
 # shopsim
 
-A library for C that runs a machine shop forward, with and without a proposed order.
+When could we ship it? This library for C runs a machine shop forward, with and without a proposed order. It gives that order's finish date, the open orders that it would delay, and the promises that would slip. Prices and customers stay in your program.
+
+## Build it, and try the demo
+```sh
+stet release shopsim.stet --lib c -o out
+cc -O2 -iquote out hosts/c/quote.c out/libshopsim.a -pthread -o out/quote
+out/quote 200
+```
+```text
+200 brackets in their turn, at $14.50 each: Thu 14 Jan 13:23
+  Nothing is delayed.
+200 brackets as a rush order, at $18.00 each: Wed 13 Jan 11:55
+  Alder Pumps' flanges: Wed 13 Jan 10:15 becomes Thu 14 Jan 14:53, THE PROMISE SLIPS
+  Cedar Farm's pins: Thu 14 Jan 09:15 becomes Thu 14 Jan 11:08, still on time
+```
+
+## Call it
+out/shopsim.h describes every field. Copy hosts/c/literals.h if you want the macros that are used here.
+```c
+#include <stdio.h>
+#include "literals.h"
+
+enum { MILLING = 1, FIXTURE = 1 };
+
+int main(void) {
+  int64_t now = 1799658000;  // Times are in seconds since 1970, as a time_t is.
+  shopsim_Plant plant = {
+    .machines = LIST(shopsim_Machine, {.free_at = now}),
+    .operators = LIST(shopsim_Operator,
+      {.skills = NUMBERS(MILLING), .shifts = LIST(shopsim_Shift, {now, now + 8 * HOUR})}),
+  };
+  shopsim_ShopOrProblem shop = shopsim_Shop_new(now, &plant);
+  if (shop.kind == shopsim_ShopOrProblem_failed) return 1;
+
+  // Add each open job here, with shopsim_Shop_add_order.
+
+  shopsim_Order brackets = {
+    .id = 1, .pieces = 200,
+    .steps = LIST(shopsim_Step, {
+      .machines = NUMBERS(0),
+      .work = CUT(.skill = MILLING, .tool = FIXTURE, .tool_change_seconds = HOUR, .seconds_per_piece = 90),
+    }),
+  };
+  shopsim_QuoteOrProblem quote = shopsim_Shop_quote(&shop.ok, &brackets);
+  if (quote.kind == shopsim_QuoteOrProblem_ok) {
+    if (quote.ok.finish.kind == shopsim_Finish_at) {
+      printf("Ready in %d hours\n", (int)((quote.ok.finish.at - now) / HOUR));  // Ready in 6 hours
+    }
+    shopsim_drop_Quote(&quote.ok);
+  }
+  shopsim_drop_Shop(&shop.ok);
+}
+```
+
+| Call | What it does | Free the result with |
+|-|-|-|
+| `shopsim_Shop_new` | Makes a shop from its machines, operators and oven recipes | `shopsim_drop_Shop` |
+| `shopsim_Shop_add_order` | Adds an open job, or an order whose quote was accepted | |
+| `shopsim_Shop_quote` | Tries an order in a copy of the shop | `shopsim_drop_Quote` |
+| `shopsim_Shop_schedule` | Gives each order's finish, and what each machine and operator will do | `shopsim_drop_Schedule` |
+| `shopsim_problem_message` | Says why a call was refused | `shopsim_drop_Text` |
+
+- A shop is a picture of one moment, and has its own copy of your data. When the real floor has moved on, make a new one, and say where each job's pieces are in its `started` lots.
+- Give every shift as real times, as far ahead as you want to quote. Holidays, overtime and clock changes then need nothing special. An order that can't be finished in those shifts has no date, and is `stuck_at` a step.
+- Several threads may quote from one shop at once, but not while one adds an order.
+- A bad number is refused with a `shopsim_Problem`. A `kind` that isn't one of the header's, or running out of memory, aborts the process.
 
 ## How the shop is run
 Whenever anything changes, the shop starts all the work that it can. It doesn't search for the best plan, and never holds a machine back for work that's still to come.
@@ -10,3 +75,17 @@ Whenever anything changes, the shop starts all the work that it can. It doesn't 
 - **Operators.** The first one listed who is on shift, free and qualified takes the work, and stays until it's done or the shift ends. Shifts that touch or overlap count as one.
 - **Cuts.** A lot goes to the first of its step's idle machines that has its tool mounted, or else to the first idle one, after a tool change. The operator is needed throughout.
 - **Bakes.** An oven waits for a lot too, but for no more than it holds. It takes as many of the waiting pieces as fit, and is topped up from the whole queue with pieces that have the same recipe and may use that oven. The operator is needed only to load it.
+
+A quote takes about 0.2 s against 200 open orders of 8 steps each on 66 machines, and about 1 s and 40 MB against 1,000 (hosts/c/large.c). The cost goes by lots and not by pieces, and each lot takes about 160 bytes for each of its steps.
+
+## What's proved, and what's tested
+A quote can't change the shop, because the compiler lets it only read. These are proved for every shop and order:
+
+- Work starts only on pieces that are counted as waiting for that step, on a machine that the step lists, and with an operator who has its skill. Operators work only on shift, and no machine or operator does two things at once.
+- Splitting and regrouping lots keeps each order's exact piece count, and an order gets a date only once all of its pieces are counted as finished.
+- An oven load has one recipe, and fits in its oven.
+- A quote's finish is the one in the schedule if the order is added next. Its delays are just the orders that had a date and then have a later one or none, and every promise that would slip is marked.
+- A refused order leaves the shop as it was.
+- No index is out of range, and no sum overflows. Five internal assumptions are checked as the shop runs, and would abort the process if they were false.
+
+The dates themselves are only tested: how long work takes, that pieces count as waiting only once they've been delivered or have come off their last machine, which work goes first, and that a run comes to an end. Random shops are compared with a plain model that follows every piece second by second, and their schedules are audited. Which data counts as bad is only tested, and so are the C callers.
