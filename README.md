@@ -88,4 +88,4 @@ A quote can't change the shop, because the compiler lets it only read. These are
 - A refused order leaves the shop as it was.
 - No index is out of range, and no sum overflows. Five internal assumptions are checked as the shop runs, and would abort the process if they were false.
 
-The dates themselves are only tested: how long work takes, that pieces count as waiting only once they've been delivered or have come off their last machine, which work goes first, and that a run comes to an end. Random shops are compared with a plain model that follows every piece second by second, and their schedules are audited. Which data counts as bad is only tested, and so are the C callers.
+The dates themselves are only tested: how long work takes, that pieces count as waiting only once they've been delivered or have come off their last machine, which work goes first, and that every call comes to an end. Random shops are compared with a plain model that follows every piece second by second, and their schedules are audited. Which data counts as bad is only tested, and so are the C callers.

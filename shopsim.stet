@@ -8,11 +8,11 @@ import ./src/checks { Problem, is_valid_order, is_valid_plant, is_valid_shop }
 import ./src/delays { Delay }
 import ./src/dispatch
 import ./src/floor { Finish }
-import ./src/rules { belongs_on, fits_in, has_one_recipe, starts }
 import ./src/machines { Run }
 import ./src/operators { Stint, may_work }
 import ./src/orders { Order }
 import ./src/plant { Plant }
+import ./src/rules { belongs_on, fits_in, has_one_recipe, starts }
 
 // The real shop at one moment, with its open orders.
 pub type Shop { now: Int, plant: Plant, pub readonly orders: List<Order> }

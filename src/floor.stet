@@ -2,12 +2,12 @@
 // choice of what does start to dispatch.stet.
 
 import ./checks { has_valid_lots, has_valid_shifts, is_valid_shop }
-import ./rules { belongs_on, fits_in, has_one_recipe, recipe_of, space_of, starts }
 import ./lots { Lots, Source }
 import ./machines { Labor, Portion, Station }
 import ./operators { Timesheet }
 import ./orders { Order, Step }
 import ./plant { Plant }
+import ./rules { belongs_on, fits_in, has_one_recipe, recipe_of, space_of, starts }
 
 // One step of one order.
 pub data Task { order: Size, step: Size }
@@ -291,6 +291,9 @@ pub fn Floor.is_finished(self) -> Bool { @finished_at.all(time => time is not no
 
 pub fn Floor.finishes(self) -> List<Finish> {
   claim result.size == @orders.size
+  claim every i, finish in result {
+    if finish is :at(_) { @lots[i].waiting[@orders[i].steps.size] == @orders[i].pieces }
+  }
 
   var finishes = List<Finish>()
   for order in 0..@orders.size { finishes.push(@finish(order)) }
