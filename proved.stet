@@ -1,11 +1,11 @@
 // Rules about several calls, which are proved for every shop and order.
 
 import ./shopsim { Shop }
-import ./src/delays { find_delays, find_undated }
+import ./src/delays { are_the_delays, are_the_undated }
 import ./src/orders { Order }
 
 // A quote says exactly what the schedule becomes if its order is then accepted.
-pub fn is_quote_kept(shop: Shop, order: Order) -> Bool {
+pub fn is_quote_kept(shop: Shop, order: Order) -> ProofOnly<Bool> {
   claim if succeeds { result }
 
   quote = shop.quote(order)
@@ -15,7 +15,9 @@ pub fn is_quote_kept(shop: Shop, order: Order) -> Bool {
   accepted.add_order(order)
   after = accepted.schedule().finishes
 
-  quote.finish == after[shop.orders.size]
-    and quote.delays == find_delays(shop.orders, before, after[..shop.orders.size])
-    and quote.undated == find_undated(shop.orders, before)
+  proof_only(
+    quote.finish == after[shop.orders.size]
+      and are_the_delays(quote.delays, shop.orders, before, after[..shop.orders.size])
+      and are_the_undated(quote.undated, shop.orders, before)
+  )
 }

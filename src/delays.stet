@@ -40,9 +40,31 @@ pub spec fn describes(delay: Delay, order: Order, before: Finish, after: Finish)
     }
 }
 
+// There's one delay for each order that would be later, in the order that they were added.
+pub spec fn are_the_delays(
+  delays: [Delay],
+  orders: [Order],
+  before: [Finish],
+  after: [Finish],
+) -> Bool {
+  if before.size != orders.size or after.size != orders.size { return false }
+  later = range_list(0, orders.size).filter(i => is_later(before[i], after[i]))
+  delays.size == later.size
+    and every n, i in later { describes(delays[n], orders[i], before[i], after[i]) }
+}
+
+// The ids are those of all the orders that have no date, in the order that they were added.
+pub spec fn are_the_undated(ids: [Int], orders: [Order], finishes: [Finish]) -> Bool {
+  if finishes.size != orders.size { return false }
+  undated = range_list(0, orders.size).filter(i => finishes[i] is not :at(_))
+  ids.size == undated.size and every n, i in undated { ids[n] == orders[i].id }
+}
+
 // `before` and `after` have a finish for each order.
 pub fn find_delays(orders: [Order], before: [Finish], after: [Finish]) -> List<Delay> {
   require before.size == orders.size, after.size == orders.size
+
+  claim are_the_delays(result, orders, before, after)
 
   // Each order that would be later is named, with the right dates, and no other is.
   claim every i in 0..orders.size {
@@ -87,6 +109,10 @@ fn promise_after(promised: Int?, was: Int, becomes: Finish) -> Promise {
 // Returns the ids of the orders that have no date to compare with, since they're stuck already.
 pub fn find_undated(orders: [Order], before: [Finish]) -> List<Int> {
   require before.size == orders.size
+  claim are_the_undated(result, orders, before)
+
+  // No order goes unmentioned just because it has no date to compare with.
+  claim every i, order in orders { before[i] is :at(_) or result.has(order.id) }
 
   var ids = List<Int>()
   for i, order in orders {

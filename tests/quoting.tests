@@ -68,6 +68,14 @@ test "a job that was stuck already is reported as undated" {
   expect quote.finish == :at(20) and quote.delays.is_empty() and quote.undated == [41]
 }
 
+test "a job is undated whichever step it's stuck at" {
+  nobody_can = cut([0], 1, skill: 2)
+  stuck_first = Order { id: 7, pieces: 1, steps: [nobody_can] }
+  stuck_later = Order { id: 3, pieces: 1, steps: [cut([0], 1), nobody_can] }
+  expect shop_with(cutters(1, 1), [stuck_first, open_job, stuck_later]).quote(rush).undated
+    == [7, 3]
+}
+
 test "a quote is refused for an order that couldn't be added" {
   shop = shop_with(cutters(1, 1), [open_job])
   expect shop.quote(open_job) fails :duplicate_id
