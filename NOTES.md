@@ -6,10 +6,11 @@ SPEC.md is a brief, so these were decided without the owner.
 - **Where does a new order go in the queue?** The caller says, with a priority. By default it goes last. A promised date doesn't move an order in the queue, because promising the quoted date would then change that date.
 - **Can an operator tend several machines?** No. Cutting keeps one operator for its whole length. Only an oven runs unattended, once it's loaded.
 - **Does unloading an oven need an operator?** No, so a bake can end, and its pieces move on, at night. If that matters, end the route with a step for inspection or packing.
+- **Should a `started` lot hold its machine and operator?** It names neither, so it doesn't, and a caller who forgets that gets a date that's too early. README.md says what to give instead.
 
 ## Rules that must always hold
 1. Trying a quote never changes the real shop.
-2. A step starts only when its parts, its machine and a qualified operator are all available. No machine or operator does two things at once.
+2. A step starts only when its parts, its machine and a qualified operator are all available. No machine or operator does two things at once, provided that the caller has blocked out those that `started` lots are using.
 3. No piece is lost or made up when lots are split and regrouped.
 4. An oven load never mixes recipes, and always fits in its oven.
 5. A quote names every order that it would delay, and no other, and says which promises would slip.

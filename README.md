@@ -63,6 +63,10 @@ int main(void) {
 | `shopsim_problem_message` | Says why a call was refused | `shopsim_drop_Text` |
 
 - A shop is a picture of one moment, and has its own copy of your data. When the real floor has moved on, make a new one, and say where each job's pieces are in its `started` lots.
+- **A `started` lot holds no machine and no operator,** so the rule against double booking doesn't cover it. With a lot on the only mill until 12:00, a one-hour job for that mill is quoted at 9:00 as ready at 10:00. So for each lot that's on a machine now:
+  - Count that step in its `steps_done`, and set its `ready_at` to when it will come off. Allow for any breaks or nights in between, since the library takes that time as given.
+  - Set the machine's `free_at` to the same time, and a cutter's `tool` to the one that's mounted.
+  - Take the time that an operator will spend on it out of their `shifts`, and out of each one if they overlap. Someone who's on it until 12:00 gets a shift that starts at 12:00. An oven that's already loaded needs nobody.
 - Give every shift as real times, as far ahead as you want to quote. Holidays, overtime and clock changes then need nothing special. An order that can't be finished in those shifts has no date, and is `stuck_at` a step.
 - Several threads may quote from one shop at once, but not while one adds an order.
 - A bad number is refused with a `shopsim_Problem`. A `kind` that isn't one of the header's, or running out of memory, aborts the process.
@@ -81,7 +85,7 @@ A quote takes about 0.2 s against 200 open orders of 8 steps each on 66 machines
 ## What's proved, and what's tested
 A quote can't change the shop, because the compiler lets it only read. These are proved for every shop and order:
 
-- Work starts only on pieces that are counted as waiting for that step, on a machine that the step lists, and with an operator who has its skill. Operators work only on shift, and no machine or operator does two things at once.
+- Work starts only on pieces that are counted as waiting for that step, on a machine that the step lists, and with an operator who has its skill. Operators work only on shift, and no machine or operator does two things at once. That stops at the work that the library schedules: it can't know what a `started` lot is using.
 - Splitting and regrouping lots keeps each order's exact piece count, and an order gets a date only once all of its pieces are counted as finished.
 - An oven load has one recipe, and fits in its oven.
 - A quote's finish is the one in the schedule if the order is added next. Its delays are just the orders that had a date and then have a later one or none, and every promise that would slip is marked.

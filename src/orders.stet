@@ -30,7 +30,8 @@ pub data Step {
 }
 
 // Pieces that are partway along their route. If they're on a machine now, count that step as done,
-// and give the time that they'll come off.
+// and give the time that they'll come off. A lot holds no machine and no operator, so also set that
+// machine's `free_at`, and leave the time that's spent on it out of its operator's shifts.
 pub data Lot { pieces: Int, steps_done: Int, ready_at: Int = 0 }
 
 pub data Order {

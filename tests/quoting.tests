@@ -1,6 +1,7 @@
 import /src/delays { Delay, Promise }
+import /src/floor { Finish }
 import /src/machines { Machine }
-import /src/orders { Order }
+import /src/orders { Lot, Order }
 import /src/plant { Plant, Recipe }
 import ./builders { bake, cut, cutters, operator, shop_with }
 
@@ -90,4 +91,28 @@ test "a quote leaves the shop alone, and an accepted one is seen by the next" {
   shop.add_order(Order { ..rush, promised: 20 })
   expect shop.schedule().finishes == [:at(120), :at(20)]
   expect shop.quote(Order { ..rush, id: 43 }).finish == :at(40)
+}
+
+const hour = 3600
+
+// It's 9:00, and a lot is on the first of two mills until 12:00. Quotes an hour's work on `mill`.
+fn quote_beside_started_lot(mill: Int, free_at: Int, shift_start: Int) -> Finish {
+  plant = Plant {
+    machines: [Machine { free_at }, Machine {}],
+    operators: [operator([(shift_start, 17 * hour)])],
+  }
+
+  started = [Lot { pieces: 100, steps_done: 1, ready_at: 12 * hour }]
+  shop = shop_with(plant, [Order { ..open_job, started }], now: 9 * hour)
+  shop.quote(Order { id: 42, pieces: 1, steps: [cut([mill], hour)] }).finish
+}
+
+test "a started lot holds its machine only if the caller sets free_at" {
+  expect quote_beside_started_lot(mill: 0, free_at: 0, shift_start: 0) == :at(10 * hour)
+  expect quote_beside_started_lot(mill: 0, free_at: 12 * hour, shift_start: 0) == :at(13 * hour)
+}
+
+test "a started lot holds its operator only if the caller shortens their shift" {
+  (shift_start, finish) = each((0, 10 * hour), (12 * hour, 13 * hour))
+  expect quote_beside_started_lot(mill: 1, free_at: 12 * hour, shift_start) == :at(finish)
 }
