@@ -12,7 +12,7 @@ import ./src/machines { Run }
 import ./src/operators { Stint, may_work }
 import ./src/orders { Order }
 import ./src/plant { Plant }
-import ./src/rules { belongs_on, fits_in, has_one_recipe, starts }
+import ./src/rules { belongs_on, fits_in, has_one_recipe, is_set_up, starts }
 
 // The real shop at one moment, with its open orders.
 pub type Shop { now: Int, plant: Plant, pub readonly orders: List<Order> }
@@ -98,6 +98,11 @@ export fn Shop.schedule(self) -> Schedule {
         and has_one_recipe(run.portions, @orders)
         and fits_in(@plant.machines[i], run.portions, @orders)
     }
+  }
+
+  // No tool change is skipped, or made for nothing.
+  claim every i, runs in result.runs {
+    every index in 0..runs.size { is_set_up(@plant.machines[i], runs, index, @orders) }
   }
 
   floor = dispatch.run_forward(@plant, @orders, @now)

@@ -3,11 +3,13 @@
 
 import ./checks { has_valid_lots, has_valid_shifts, is_valid_shop }
 import ./lots { Lots, Source }
-import ./machines { Labor, Portion, Station }
+import ./machines { Labor, Machine, Portion, Run, Station }
 import ./operators { Timesheet }
 import ./orders { Order, Step }
 import ./plant { Plant }
-import ./rules { belongs_on, fits_in, has_one_recipe, recipe_of, space_of, starts }
+import ./rules {
+  belongs_on, fits_in, has_one_recipe, is_set_up, recipe_of, space_of, starts, tool_before,
+}
 
 // One step of one order.
 pub data Task { order: Size, step: Size }
@@ -77,6 +79,17 @@ pub type Floor {
         and fits_in(station.machine, run.portions, @orders)
     }
   }
+  // No tool change is skipped, or made for nothing.
+  claim every station in @stations {
+    has_right_tools(station.machine, station.runs, station.tool, @orders)
+  }
+
+spec fn has_right_tools(machine: Machine, runs: [Run], tool: Int?, orders: [Order]) -> Bool {
+  opaque
+
+  every index in 0..runs.size { is_set_up(machine, runs, index, orders) }
+    and (machine.oven_capacity is not none or tool == tool_before(machine, runs, runs.size, orders))
+}
 
 pub fn Floor.new(plant: Plant, orders: [Order], now: Int) -> Floor {
   proved require is_valid_shop(plant, orders, now)

@@ -2,7 +2,7 @@
 
 import ./machines { Machine, Portion, Run }
 import ./operators { Stint }
-import ./orders { Order }
+import ./orders { Order, Work }
 import ./plant { Plant }
 
 // Each portion is some pieces of a real step, which lists this machine.
@@ -13,6 +13,31 @@ pub spec fn belongs_on(machine: Int, portions: [Portion], orders: [Order]) -> Bo
       and portion.step < orders[portion.order].steps.size
       and orders[portion.order].steps[portion.step].machines.has(machine)
   }
+}
+
+// What's being done to some pieces that share a machine.
+pub spec fn work_of(portions: [Portion], orders: [Order]) -> Work? {
+  portion = try portions.first()
+  (try (try orders.get(portion.order)).steps.get(portion.step)).work
+}
+
+// A cutter has one lot on it, and changes its tool just when that lot needs another. An oven has at
+// least one, and changes nothing.
+pub spec fn is_set_up(machine: Machine, runs: [Run], index: Int, orders: [Order]) -> Bool {
+  run = runs.get(index) else return false
+  work = work_of(run.portions, orders) else return false
+  match work {
+    :cut(cut) => machine.oven_capacity is none
+      and run.portions.size == 1
+      and run.has_tool_change == (tool_before(machine, runs, index, orders) != cut.tool)
+    :bake(_) => machine.oven_capacity is not none and not run.has_tool_change
+  }
+}
+
+// The tool that the run before this one left on the machine.
+pub spec fn tool_before(machine: Machine, runs: [Run], index: Int, orders: [Order]) -> Int? {
+  previous = runs.get(index - 1) else return machine.tool
+  if work_of(previous.portions, orders) is some(:cut(cut)) { cut.tool } else { machine.tool }
 }
 
 pub spec fn has_one_recipe(portions: [Portion], orders: [Order]) -> Bool {
