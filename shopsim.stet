@@ -8,6 +8,7 @@ import ./src/checks { Problem, is_valid_order, is_valid_plant, is_valid_shop }
 import ./src/delays { Delay }
 import ./src/dispatch
 import ./src/floor { Finish }
+import ./src/labor { gets_its_labor, never_overlap }
 import ./src/machines { Run }
 import ./src/operators { Stint, may_work }
 import ./src/orders { Order }
@@ -103,6 +104,12 @@ export fn Shop.schedule(self) -> Schedule {
   // No tool change is skipped, or made for nothing.
   claim every i, runs in result.runs {
     every index in 0..runs.size { is_set_up(@plant.machines[i], runs, index, @orders) }
+  }
+
+  // A run is over only when qualified operators have put in all of its labor, one at a time.
+  claim never_overlap(result.stints)
+  claim every i, runs in result.runs {
+    every run in runs { gets_its_labor(run, i, result.stints, @plant, @orders) }
   }
 
   floor = dispatch.run_forward(@plant, @orders, @now)

@@ -7,6 +7,7 @@ import ./machines { Labor, Machine, Portion, Run, Station }
 import ./operators { Timesheet }
 import ./orders { Order, Step }
 import ./plant { Plant }
+import ./proofs/staffing { are_staffed, stints_of }
 import ./rules {
   belongs_on, fits_in, has_one_recipe, is_set_up, recipe_of, space_of, starts, tool_before,
 }
@@ -83,6 +84,8 @@ pub type Floor {
   claim every station in @stations {
     has_right_tools(station.machine, station.runs, station.tool, @orders)
   }
+  // Every run gets the labor that it needs.
+  claim are_staffed(@stations, stints_of(@timesheets), @plant, @orders)
 
 spec fn has_right_tools(machine: Machine, runs: [Run], tool: Int?, orders: [Order]) -> Bool {
   opaque
@@ -226,7 +229,26 @@ pub fn Floor.start_cut(edit self, task: Task, pieces: Int, machine: Size, operat
 
   @lots[task.order].split_off(task.step, pieces, machine)
   @stations[machine].begin(@now, [portion], cut.tool, labor)
+  spec begun = @stations
   put_to_work(edit @timesheets[operator], edit @stations[machine], machine, @now)
+  proof staffing.after_begin(
+    old @stations,
+    begun,
+    machine,
+    stints_of(old @timesheets),
+    @plant,
+    @orders,
+  )
+  proof staffing.after_stint(
+    begun,
+    @stations,
+    machine,
+    old @timesheets,
+    @timesheets,
+    operator,
+    @plant,
+    @orders,
+  )
 }
 
 // Starts an oven with as many of `lead`'s pieces as fit. Then any of `others` that have the same
@@ -255,7 +277,26 @@ pub fn Floor.start_bake(edit self, lead: Task, others: [Task], oven: Size, opera
   }
 
   @stations[oven].begin(@now, load.portions, @stations[oven].tool, labor)
+  spec begun = @stations
   put_to_work(edit @timesheets[operator], edit @stations[oven], oven, @now)
+  proof staffing.after_begin(
+    old @stations,
+    begun,
+    oven,
+    stints_of(old @timesheets),
+    @plant,
+    @orders,
+  )
+  proof staffing.after_stint(
+    begun,
+    @stations,
+    oven,
+    old @timesheets,
+    @timesheets,
+    operator,
+    @plant,
+    @orders,
+  )
 }
 
 pub fn Floor.capacity(self, oven: Size) -> Int {
@@ -288,12 +329,28 @@ pub fn Floor.attend(edit self, machine: Size, operator: Size) {
     and @timesheets[operator].is_free_for(needed.skill, @now)
 
   put_to_work(edit @timesheets[operator], edit @stations[machine], machine, @now)
+  proof staffing.after_stint(
+    old @stations,
+    @stations,
+    machine,
+    old @timesheets,
+    @timesheets,
+    operator,
+    @plant,
+    @orders,
+  )
 }
 
 fn put_to_work(edit timesheet: Timesheet, edit station: Station, machine: Size, now: Int) {
   proved require now >= 0 and has_valid_shifts(timesheet.operator)
   proved require station.needed_labor(now) is some(needed)
     and timesheet.is_free_for(needed.skill, now)
+  claim timesheet.stints.last() is some(stint)
+    and timesheet.stints == old timesheet.stints + [stint]
+    and stint.machine == machine
+    and stint.skill == (old station).owed()?.skill
+    and stint.start == now
+    and station.has_booked(old station, now, stint.end)
 
   labor = station.needed_labor(now) else never
   end = timesheet.work(machine, labor.skill, now, labor.seconds)

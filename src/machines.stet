@@ -32,14 +32,14 @@ pub type Station {
   pub readonly tool: Int?,
   pub readonly runs: List<Run>,
   phase: Phase,
-  busy_until: Int,
+  pub readonly busy_until: Int,
 }
   // A machine does one thing at a time, and nothing before it's free.
   claim are_one_at_a_time(@runs)
   claim every run in @runs { @machine.free_at <= run.start <= @busy_until }
   claim @machine.free_at <= @busy_until
   claim if @phase is :needs(labor) {
-    @runs.size > 0 and labor.seconds > 0
+    @runs.size > 0 and @runs[@runs.size - 1].end is none and labor.seconds > 0
   } else {
     every run in @runs { has_ended(run, @busy_until) }
   }
@@ -51,6 +51,31 @@ pub spec fn are_one_at_a_time(runs: [Run]) -> Bool {
 }
 
 spec fn has_ended(run: Run, time: Int) -> Bool { run.end is some(end) and end <= time }
+
+// The labor that the latest run needs, and that hasn't been booked.
+pub spec fn Station.owed(self) -> Labor? {
+  if @phase is :needs(labor) { labor } else { none }
+}
+
+// The work from `start` to `end` came off what was owed, and the run ends only if that was all.
+pub spec fn Station.has_booked(self, was: Station, start: Int, end: Int) -> Bool {
+  labor = was.owed() else return false
+  last = was.runs.size - 1
+  seconds_left = labor.seconds - (end - start)
+  was.busy_until <= start < end
+    and @runs.size == was.runs.size
+    and @runs[..last] == was.runs[..last]
+    and @runs[last] == Run { ..was.runs[last], end: @runs[last].end }
+    and if @owed() is some(rest) {
+      rest == Labor { ..labor, seconds: rest.seconds }
+        and rest.seconds == seconds_left
+        and @busy_until == end
+    } else {
+      seconds_left == 0
+        and @runs[last].end == @busy_until
+        and @busy_until == end + labor.unattended_seconds
+    }
+}
 
 pub fn Station.new(machine: Machine) -> Station {
   Station { machine, tool: machine.tool, runs: [], phase: :idle, busy_until: machine.free_at }
@@ -76,6 +101,7 @@ pub fn Station.needed_labor(self, now: Int) -> Labor? {
 // Records that an operator works on the run from `now` until `end`.
 pub fn Station.book_labor(edit self, now: Int, end: Size) {
   require @needed_labor(now) is some(needed) and 0 <= now < end and end - now <= needed.seconds
+  claim @has_booked(old self, now, end)
 
   :needs(labor) = @phase else never
   if end - now < labor.seconds {
