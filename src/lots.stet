@@ -17,6 +17,18 @@ pub type Lots {
   claim @waiting.size > 0 and every pieces in @waiting { pieces >= 0 }
   claim every lot in @away { lot.pieces >= 0 and lot.next_step < @waiting.size }
 
+// The pieces that will be in front of `step` once they're back from `source`.
+pub spec fn Lots.coming(self, source: Source, step: Int) -> Int {
+  @away.sum(lot => if lot.source == source and lot.next_step == step { lot.pieces } else { 0 })
+}
+
+// The lots from `source` have each joined their own step's pieces, and no others have moved.
+pub spec fn Lots.has_regrouped(self, was: Lots, source: Source) -> Bool {
+  @away == was.away.filter(lot => lot.source != source)
+    and @waiting.size == was.waiting.size
+    and every step, pieces in @waiting { pieces == was.waiting[step] + was.coming(source, step) }
+}
+
 // Begins with no pieces. `expect_delivery` adds them.
 pub fn Lots.new(step_count: Size) -> Lots {
   claim result.total == 0 and result.waiting.size == step_count + 1
@@ -27,6 +39,7 @@ pub fn Lots.new(step_count: Size) -> Lots {
 pub fn Lots.expect_delivery(edit self, next_step: Size, pieces: Int, time: Int) {
   require next_step < @waiting.size, 0 <= pieces <= Int.max_value() - @total
   claim @total == old @total + pieces and @waiting == old @waiting
+  claim @away == old @away + [AwayLot { next_step, pieces, source: :delivery(time) }]
 
   @away.push(AwayLot { next_step, pieces, source: :delivery(time) })
   @total += pieces
@@ -35,7 +48,8 @@ pub fn Lots.expect_delivery(edit self, next_step: Size, pieces: Int, time: Int) 
 // Splits a lot off the pieces that are waiting for a step, and puts it on a machine.
 pub fn Lots.split_off(edit self, step: Size, pieces: Int, machine: Size) {
   proved require step + 1 < @waiting.size, 0 < pieces <= @waiting[step]
-  claim @total == old @total and @waiting.size == old @waiting.size
+  claim @total == old @total
+    and @waiting == (old @waiting).with_item_at(step, old @waiting[step] - pieces)
   claim @away == old @away + [AwayLot { next_step: step + 1, pieces, source: :machine(machine) }]
 
   @waiting[step] -= pieces
@@ -44,12 +58,21 @@ pub fn Lots.split_off(edit self, step: Size, pieces: Int, machine: Size) {
 
 // Joins each lot that's back from `source` to the pieces that are waiting for its next step.
 pub fn Lots.regroup(edit self, source: Source) {
-  claim @total == old @total and @waiting.size == old @waiting.size
+  claim @total == old @total and @has_regrouped(old self, source)
 
   for index, lot in @away {
     invariant @waiting.sum()
         + @away[..index].filter(each => each.source != source).sum(each => each.pieces)
       == (old @waiting).sum() + @away[..index].sum(each => each.pieces)
+    invariant every step, pieces in @waiting {
+      pieces
+        == (old @waiting)[step]
+          + @away[..index].sum(each => if each.source == source and each.next_step == step {
+            each.pieces
+          } else {
+            0
+          })
+    }
 
     if lot.source == source { @waiting[lot.next_step] += lot.pieces }
   }
