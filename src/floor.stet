@@ -1,12 +1,17 @@
 // The shop floor during one run forward. It keeps the rules about what may start, and leaves the
 // choice of what does start to dispatch.stet.
 
+part proofs/tracking
+
 import ./checks { has_valid_lots, has_valid_shifts, is_valid_shop }
 import ./lots { Lots, Source }
 import ./machines { Labor, Machine, Portion, Run, Station }
 import ./operators { Timesheet }
 import ./orders { Order, Step }
 import ./plant { Plant }
+import ./proofs/counting {
+  are_all_split_off, are_counted, are_due, differ_only_at, runs_of, undelivered,
+}
 import ./proofs/staffing { are_staffed, stints_of }
 import ./rules {
   belongs_on, fits_in, has_one_recipe, is_set_up, recipe_of, space_of, starts, tool_before,
@@ -55,6 +60,9 @@ pub type Floor {
   claim @timesheets.size == @plant.operators.size
     and every i, timesheet in @timesheets { timesheet.operator == @plant.operators[i] }
   claim every delivery in @deliveries { delivery.time >= 0 and delivery.order < @orders.size }
+  claim every later in 0..@deliveries.size {
+    every sooner in later..@deliveries.size { @deliveries[sooner].time <= @deliveries[later].time }
+  }
   claim every task in @arrivals { is_real(task, @orders) }
   // Each order has exactly the pieces that were ordered.
   claim @lots.size == @orders.size and every i, lots in @lots {
@@ -86,6 +94,10 @@ pub type Floor {
   }
   // Every run gets the labor that it needs.
   claim are_staffed(@stations, stints_of(@timesheets), @plant, @orders)
+  // The counters in `lots` agree with the deliveries and the runs. Private methods break this.
+  claim every pub method {
+    if (old self).is_tracked() { @is_tracked() }
+  }
 
 spec fn has_right_tools(machine: Machine, runs: [Run], tool: Int?, orders: [Order]) -> Bool {
   opaque
@@ -96,7 +108,7 @@ spec fn has_right_tools(machine: Machine, runs: [Run], tool: Int?, orders: [Orde
 
 pub fn Floor.new(plant: Plant, orders: [Order], now: Int) -> Floor {
   proved require is_valid_shop(plant, orders, now)
-  claim result.plant == plant and result.orders == orders
+  claim result.plant == plant and result.orders == orders and result.is_tracked()
 
   var floor = Floor {
     plant,
@@ -109,29 +121,58 @@ pub fn Floor.new(plant: Plant, orders: [Order], now: Int) -> Floor {
     deliveries: deliveries_for(orders),
   }
 
+  prove every i, lots in floor.lots { are_counted(lots, i, orders[i], floor.stations, now) } by {
+    counting.at_first(lots, i, orders[i], floor.stations, now)
+  }
+
+  prove are_expected(floor.lots, floor.deliveries)
   floor.advance_to(now)
   floor
 }
 
 // Even the pieces that are already here begin as a delivery, at a time that has passed.
 fn opening_lots(order: Order) -> Lots {
-  proved require order.pieces > 0 and has_valid_lots(order)
+  proved require order.pieces > 0 and has_valid_lots(order) and checks.is_time(order.material_at)
+  claim are_due(result.away, order, -1) and every pieces in result.waiting { pieces == 0 }
+  claim every lot in result.away {
+    lot.source is :delivery(time) and is_delivery_time(order, time)
+  }
+
   claim result.total == order.pieces and result.waiting.size == order.steps.size + 1
 
   var lots = Lots.new(order.steps.size)
   for index, lot in order.started {
     invariant lots.total == order.started[..index].sum(each => each.pieces)
+    invariant lots.away == order.started[..index].map(each => counting.away_lot(each))
 
     lots.expect_delivery(lot.steps_done, lot.pieces, lot.ready_at)
   }
 
   lots.expect_delivery(0, order.pieces - lots.total, order.material_at)
+  proof counting.due_at_first(lots.away, order)
   lots
+}
+
+spec fn is_delivery_time(order: Order, time: Int) -> Bool {
+  time == order.material_at or any lot in order.started { lot.ready_at == time }
+}
+
+spec fn is_listed(deliveries: [Delivery], order: Int, time: Int) -> Bool {
+  any delivery in deliveries { delivery.order == order and delivery.time == time }
+}
+
+spec fn are_listed(deliveries: [Delivery], index: Int, order: Order) -> Bool {
+  is_listed(deliveries, index, order.material_at)
+    and every lot in order.started { is_listed(deliveries, index, lot.ready_at) }
 }
 
 fn deliveries_for(orders: [Order]) -> List<Delivery> {
   proved require every order in orders { has_valid_lots(order) and order.material_at >= 0 }
   claim every delivery in result { delivery.time >= 0 and delivery.order < orders.size }
+  claim every index, order in orders { are_listed(result, index, order) }
+  claim every later in 0..result.size {
+    every sooner in later..result.size { result[sooner].time <= result[later].time }
+  }
 
   var deliveries = List<Delivery>()
   for index, order in orders {
@@ -178,6 +219,8 @@ pub fn Floor.advance(edit self) -> Bool {
 }
 
 fn Floor.next_change(self) -> Int? {
+  claim if @is_quiet_until(@now) and result is some(time) { time > @now }
+
   var next: Int? = @deliveries.last()?.time
   for station in @stations { next = earlier(next, station.next_change(@now)) }
   for timesheet in @timesheets { next = earlier(next, timesheet.next_change(@now)) }
@@ -190,25 +233,61 @@ fn earlier(a: Int?, b: Int?) -> Int? {
 
 fn Floor.advance_to(edit self, now: Int) {
   proved require now >= 0
+  claim if (old self).is_counted() and old @now <= now { @is_tracked() }
 
+  spec was_counted = @is_counted() and @now <= now
   @now = now
   @arrivals.clear()
   for edit timesheet in @timesheets { timesheet.advance(now) }
 
-  for machine in 0..@stations.size {
-    for portion in @stations[machine].unload(now) {
-      @receive(portion.order, portion.step + 1, :machine(machine))
+  prove if was_counted {
+    every i, lots in @lots { are_counted(lots, i, @orders[i], @stations, now) }
+  } by {
+    prove every i, lots in @lots { are_counted(lots, i, @orders[i], @stations, now) } by {
+      counting.later(lots, i, @orders[i], @stations, old @now, now)
     }
   }
 
+  for machine in 0..@stations.size {
+    invariant if was_counted { @is_counted() }
+    invariant every i in 0..machine { not @stations[i].is_due(now) }
+
+    @unload(machine)
+  }
+
   while @deliveries.last() is some(delivery) and delivery.time <= now {
+    invariant if was_counted { @is_counted() }
+
+    spec was = self
     _ = @deliveries.pop()
     @receive(delivery.order, delivery.next_step, :delivery(delivery.time))
+    proof counted_after_delivery(was, self, delivery)
+  }
+}
+
+// If a machine's run has ended, moves its pieces on.
+fn Floor.unload(edit self, machine: Size) {
+  proved require machine < @stations.size
+  claim differ_only_at(old @stations, @stations, machine) and not @stations[machine].is_due(@now)
+  claim if (old self).is_counted() { @is_counted() }
+
+  portions = @stations[machine].unload(@now)
+  for index, portion in portions {
+    invariant are_regrouped(old @lots, @lots, portions[..index], machine)
+
+    spec before = @lots
+    @receive(portion.order, portion.step + 1, :machine(machine))
+    proof regrouped_again(old @lots, before, @lots, portions, index, machine)
+  }
+
+  proof if (old self).is_counted() and (old @stations)[machine].is_due(@now) {
+    counted_after_unload(old self, self, machine)
   }
 }
 
 fn Floor.receive(edit self, order: Size, next_step: Size, source: Source) {
   proved require order < @orders.size
+  claim regroups(old @lots, @lots, order, source)
 
   @lots[order].regroup(source)
   if next_step < @orders[order].steps.size { @arrivals.push(Task { order, step: next_step }) }
@@ -249,6 +328,9 @@ pub fn Floor.start_cut(edit self, task: Task, pieces: Int, machine: Size, operat
     @plant,
     @orders,
   )
+  proof counting.before_splits(old @lots, machine)
+  proof counting.after_split(old @lots, old @lots, @lots, [], portion, machine)
+  proof if (old self).is_tracked() { tracked_after_start(old self, self, machine) }
 }
 
 // Starts an oven with as many of `lead`'s pieces as fit. Then any of `others` that have the same
@@ -262,11 +344,13 @@ pub fn Floor.start_bake(edit self, lead: Task, others: [Task], oven: Size, opera
 
   :bake(bake) = @step(lead).work else never
   var load = Load { oven, recipe: bake.recipe, space_left: @capacity(oven), portions: [] }
-  @add_to_load(edit load, lead)
+  proof counting.before_splits(@lots, oven)
+  @add_to_load(edit load, lead, proof_only(old @lots))
   for task in others {
     invariant load.oven == oven and is_sound(load, @plant.machines[oven].oven_capacity, @orders)
+    invariant are_all_split_off(old @lots, @lots, load.portions, oven)
 
-    @add_to_load(edit load, task)
+    @add_to_load(edit load, task, proof_only(old @lots))
   }
 
   recipe = @plant.recipes[bake.recipe]
@@ -297,6 +381,7 @@ pub fn Floor.start_bake(edit self, lead: Task, others: [Task], oven: Size, opera
     @plant,
     @orders,
   )
+  proof if (old self).is_tracked() { tracked_after_start(old self, self, oven) }
 }
 
 pub fn Floor.capacity(self, oven: Size) -> Int {
@@ -306,10 +391,11 @@ pub fn Floor.capacity(self, oven: Size) -> Int {
 }
 
 // Adds as many of a task's waiting pieces as fit, if they belong in this load.
-fn Floor.add_to_load(edit self, edit load: Load, task: Task) {
+fn Floor.add_to_load(edit self, edit load: Load, task: Task, first: ProofOnly<List<Lots>>) {
   proved require is_real(task, @orders) and load.oven < @plant.machines.size
   proved require is_sound(load, @plant.machines[load.oven].oven_capacity, @orders)
-  claim load.oven == old load.oven
+  proved require are_all_split_off(first, @lots, load.portions, load.oven)
+  claim load.oven == old load.oven and are_all_split_off(first, @lots, load.portions, load.oven)
   claim is_sound(load, @plant.machines[load.oven].oven_capacity, @orders)
 
   :bake(bake) = @step(task).work else return
@@ -321,6 +407,14 @@ fn Floor.add_to_load(edit self, edit load: Load, task: Task) {
   @lots[task.order].split_off(task.step, pieces, load.oven)
   load.portions.push(Portion { order: task.order, step: task.step, pieces })
   load.space_left -= pieces * bake.space_per_piece
+  proof counting.after_split(
+    first,
+    old @lots,
+    @lots,
+    old load.portions,
+    load.portions[old load.portions.size],
+    load.oven,
+  )
 }
 
 // Has an operator work on a machine's run, until its labor is done or their shift ends.
@@ -338,6 +432,12 @@ pub fn Floor.attend(edit self, machine: Size, operator: Size) {
     operator,
     @plant,
     @orders,
+  )
+  proof tracked_after_booking(
+    old self,
+    self,
+    machine,
+    @timesheets[operator].stints[(old @timesheets)[operator].stints.size].end,
   )
 }
 

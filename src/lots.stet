@@ -22,6 +22,13 @@ pub spec fn Lots.coming(self, source: Source, step: Int) -> Int {
   @away.sum(lot => if lot.source == source and lot.next_step == step { lot.pieces } else { 0 })
 }
 
+// A lot has left the front of its step, and is bound for the next one.
+pub spec fn Lots.has_split_off(self, was: Lots, step: Size, pieces: Int, machine: Size) -> Bool {
+  step + 1 < was.waiting.size
+    and @waiting == was.waiting.with_item_at(step, was.waiting[step] - pieces)
+    and @away == was.away + [AwayLot { next_step: step + 1, pieces, source: :machine(machine) }]
+}
+
 // The lots from `source` have each joined their own step's pieces, and no others have moved.
 pub spec fn Lots.has_regrouped(self, was: Lots, source: Source) -> Bool {
   @away == was.away.filter(lot => lot.source != source)
@@ -48,9 +55,7 @@ pub fn Lots.expect_delivery(edit self, next_step: Size, pieces: Int, time: Int) 
 // Splits a lot off the pieces that are waiting for a step, and puts it on a machine.
 pub fn Lots.split_off(edit self, step: Size, pieces: Int, machine: Size) {
   proved require step + 1 < @waiting.size, 0 < pieces <= @waiting[step]
-  claim @total == old @total
-    and @waiting == (old @waiting).with_item_at(step, old @waiting[step] - pieces)
-  claim @away == old @away + [AwayLot { next_step: step + 1, pieces, source: :machine(machine) }]
+  claim @total == old @total and @has_split_off(old self, step, pieces, machine)
 
   @waiting[step] -= pieces
   @away.push(AwayLot { next_step: step + 1, pieces, source: :machine(machine) })

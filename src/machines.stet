@@ -43,6 +43,7 @@ pub type Station {
   } else {
     every run in @runs { has_ended(run, @busy_until) }
   }
+  claim if @phase is :finishing { @runs.last() is some(run) and run.end == @busy_until }
 
 pub spec fn are_one_at_a_time(runs: [Run]) -> Bool {
   every later in 0..runs.size {
@@ -57,12 +58,28 @@ pub spec fn Station.owed(self) -> Labor? {
   if @phase is :needs(labor) { labor } else { none }
 }
 
+// The pieces that are on the machine.
+pub spec fn Station.loaded(self) -> [Portion] {
+  if @phase is not :idle and @runs.last() is some(run) { run.portions } else { [] }
+}
+
+// The latest run ends by `time`, and hasn't been unloaded.
+pub spec fn Station.is_due(self, time: Int) -> Bool { @phase is :finishing and @busy_until <= time }
+
+// Nothing has been loaded or unloaded ahead of its time.
+pub spec fn Station.is_up_to(self, now: Int) -> Bool {
+  every run in @runs {
+    run.start <= now and (@phase is not :idle or has_ended(run, now))
+  }
+}
+
 // The work from `start` to `end` came off what was owed, and the run ends only if that was all.
 pub spec fn Station.has_booked(self, was: Station, start: Int, end: Int) -> Bool {
   labor = was.owed() else return false
   last = was.runs.size - 1
   seconds_left = labor.seconds - (end - start)
   was.busy_until <= start < end
+    and @phase is not :idle
     and @runs.size == was.runs.size
     and @runs[..last] == was.runs[..last]
     and @runs[last] == Run { ..was.runs[last], end: @runs[last].end }

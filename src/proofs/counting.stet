@@ -1,0 +1,382 @@
+// Why an order's counters in `Lots` agree with its deliveries and with the runs on the machines.
+
+import ../checks { has_valid_lots, max_time }
+import ../lots { AwayLot, Lots, Source }
+import ../machines { Portion, Run, Station }
+import ../orders { Lot, Order }
+import ../stock { delivered, pieces_in }
+
+pub spec fn runs_of(stations: [Station]) -> [List<Run>] { stations.map(station => station.runs) }
+
+pub spec fn undelivered(lots: Lots) -> [AwayLot] {
+  lots.away.filter(lot => lot.source is :delivery(_))
+}
+
+pub spec fn due_after(away: [AwayLot], step: Int, time: Int) -> Int {
+  away.sum(lot => if lot.next_step == step and lot.source is :delivery(due) and due > time {
+    lot.pieces
+  } else {
+    0
+  })
+}
+
+pub spec fn total_on(runs: [Run], order: Int, step: Int) -> Int {
+  runs.sum(run => pieces_in(run.portions, order, step))
+}
+
+// What a machine has put in front of a step, less what it has taken from there.
+pub spec fn added_by(station: Station, order: Int, step: Int) -> Int {
+  opaque
+
+  total_on(station.runs, order, step - 1)
+    - pieces_in(station.loaded(), order, step - 1)
+    - total_on(station.runs, order, step)
+}
+
+pub spec fn added(stations: [Station], order: Int, step: Int) -> Int {
+  opaque
+
+  stations.sum(station => added_by(station, order, step))
+}
+
+// `lots` are those of the order at `index`.
+pub spec fn are_counted(
+  lots: Lots,
+  index: Int,
+  order: Order,
+  stations: [Station],
+  now: Int,
+) -> Bool {
+  opaque
+
+  every step, pieces in lots.waiting {
+    pieces + due_after(undelivered(lots), step, -1)
+      == delivered(order, step, max_time) + added(stations, index, step)
+  }
+    and every step in 0..lots.waiting.size {
+      every machine, station in stations {
+        lots.coming(:machine(machine), step) == pieces_in(station.loaded(), index, step - 1)
+      }
+    }
+    and are_due(undelivered(lots), order, now)
+}
+
+// No delivery has been received before its time.
+pub spec fn are_due(away: [AwayLot], order: Order, now: Int) -> Bool {
+  opaque
+
+  every step in 0..=order.steps.size {
+    every time: Int {
+      if time >= now {
+        due_after(away, step, time)
+          == delivered(order, step, max_time) - delivered(order, step, time)
+      }
+    }
+  }
+}
+
+pub spec fn away_lot(lot: Lot) -> AwayLot {
+  AwayLot {
+    next_step: Size.of(lot.steps_done) else 0,
+    pieces: lot.pieces,
+    source: :delivery(lot.ready_at),
+  }
+}
+
+pub proof fn due_at_first(away: [AwayLot], order: Order) {
+  require has_valid_lots(order), order.material_at <= max_time
+  require away.last() is some(last)
+    and away == order.started.map(lot => away_lot(lot)) + [last]
+    and last.next_step == 0
+    and last.pieces == order.pieces - order.started.sum(lot => lot.pieces)
+    and last.source == :delivery(order.material_at)
+  claim are_due(away, order, -1)
+
+  prove every step in 0..=order.steps.size {
+    every time: Int {
+      due_after(away, step, time) == delivered(order, step, max_time) - delivered(order, step, time)
+    }
+  } by {
+    started_due_after(order.started, step, time)
+  }
+}
+
+proof fn started_due_after(started: [Lot], step: Int, time: Int) {
+  require every lot in started {
+    lot.ready_at <= max_time and Size.of(lot.steps_done) is not none
+  }
+
+  claim due_after(started.map(lot => away_lot(lot)), step, time)
+    == started.sum(lot => if lot.steps_done == step and lot.ready_at <= max_time {
+      lot.pieces
+    } else {
+      0
+    })
+      - started.sum(lot => if lot.steps_done == step and lot.ready_at <= time {
+        lot.pieces
+      } else {
+        0
+      })
+}
+
+pub proof fn at_first(lots: Lots, index: Int, order: Order, stations: [Station], now: Int) {
+  require lots.waiting.size == order.steps.size + 1, now >= -1
+  require every pieces in lots.waiting { pieces == 0 }
+  require every lot in lots.away { lot.source is :delivery(_) }
+  require are_due(lots.away, order, -1)
+  require order.material_at >= 0 and every lot in order.started { lot.ready_at >= 0 }
+  require every station in stations { station.runs.is_empty() }
+  claim are_counted(lots, index, order, stations, now)
+
+  prove undelivered(lots) == lots.away
+  prove every step in 0..lots.waiting.size { delivered(order, step, -1) == 0 }
+  prove every step in 0..lots.waiting.size { added(stations, index, step) == 0 }
+}
+
+pub proof fn later(lots: Lots, index: Int, order: Order, stations: [Station], was: Int, now: Int) {
+  require are_counted(lots, index, order, stations, was), was <= now
+  claim are_counted(lots, index, order, stations, now)
+}
+
+pub spec fn differ_only_at(were: [Station], stations: [Station], machine: Int) -> Bool {
+  0 <= machine < were.size
+    and stations.size == were.size
+    and every i in 0..were.size { i == machine or stations[i] == were[i] }
+}
+
+proof fn added_after(were: [Station], stations: [Station], machine: Int, order: Int, step: Int) {
+  require differ_only_at(were, stations, machine)
+  claim added(stations, order, step)
+    == added(were, order, step)
+      - added_by(were[machine], order, step)
+      + added_by(stations[machine], order, step)
+}
+
+// Regrouping one source's lots takes away those, and leaves the rest to come.
+proof fn coming_after(was: Lots, lots: Lots, source: Source, other: Source, step: Int) {
+  require lots.has_regrouped(was, source)
+  claim lots.coming(other, step) == if other == source { 0 } else { was.coming(other, step) }
+}
+
+proof fn due_after_delivery(was: Lots, lots: Lots, due: Int, step: Int, time: Int) {
+  require lots.has_regrouped(was, :delivery(due))
+  claim due_after(undelivered(lots), step, time)
+    == due_after(undelivered(was), step, time)
+      - if due > time { was.coming(:delivery(due), step) } else { 0 }
+}
+
+pub proof fn after_delivery(
+  was: Lots,
+  lots: Lots,
+  due: Int,
+  index: Int,
+  order: Order,
+  stations: [Station],
+  now: Int,
+) {
+  require are_counted(was, index, order, stations, now)
+  require lots.has_regrouped(was, :delivery(due)), 0 <= due <= now
+  claim are_counted(lots, index, order, stations, now)
+
+  prove every step in 0..=order.steps.size {
+    every time: Int {
+      if time >= now {
+        due_after(undelivered(lots), step, time) == due_after(undelivered(was), step, time)
+      }
+    }
+  } by {
+    due_after_delivery(was, lots, due, step, time)
+  }
+
+  prove are_due(undelivered(lots), order, now)
+  prove every step, pieces in lots.waiting {
+    pieces + due_after(undelivered(lots), step, -1)
+      == was.waiting[step] + due_after(undelivered(was), step, -1)
+  } by {
+    due_after_delivery(was, lots, due, step, -1)
+  }
+
+  prove every step in 0..lots.waiting.size {
+    every machine in 0..stations.size {
+      lots.coming(:machine(machine), step) == was.coming(:machine(machine), step)
+    }
+  } by {
+    coming_after(was, lots, :delivery(due), :machine(machine), step)
+  }
+}
+
+proof fn undelivered_without(away: [AwayLot], machine: Size) {
+  claim away
+      .filter(lot => lot.source != :machine(machine))
+      .filter(lot => lot.source is :delivery(_))
+    == away.filter(lot => lot.source is :delivery(_))
+}
+
+// A machine is emptied, and the order regroups what it had there, unless that's nothing.
+pub proof fn after_unload(
+  was: Lots,
+  lots: Lots,
+  index: Int,
+  order: Order,
+  were: [Station],
+  stations: [Station],
+  machine: Size,
+  now: Int,
+) {
+  require are_counted(was, index, order, were, now), differ_only_at(were, stations, machine)
+  require stations[machine].runs == were[machine].runs, stations[machine].loaded().is_empty()
+  require if were[machine].loaded().any(portion => portion.order == index) {
+    lots.has_regrouped(was, :machine(machine))
+  } else {
+    lots == was
+  }
+
+  claim are_counted(lots, index, order, stations, now)
+  claim undelivered(lots) == undelivered(was)
+
+  undelivered_without(was.away, machine)
+  prove undelivered(lots) == undelivered(was)
+  prove every step in 0..lots.waiting.size {
+    added(stations, index, step)
+      == added(were, index, step) + pieces_in(were[machine].loaded(), index, step - 1)
+  } by {
+    added_after(were, stations, machine, index, step)
+  }
+
+  if were[machine].loaded().any(portion => portion.order == index) {
+    prove every step in 0..lots.waiting.size {
+      every other in 0..stations.size {
+        lots.coming(:machine(other), step)
+          == if other == machine { 0 } else { was.coming(:machine(other), step) }
+      }
+    } by {
+      coming_after(was, lots, :machine(machine), :machine(other), step)
+    }
+  } else {
+    prove every step in 0..lots.waiting.size {
+      pieces_in(were[machine].loaded(), index, step - 1) == 0
+    }
+  }
+}
+
+// Just the order's share of `portions` has gone from in front of its steps to a machine.
+pub spec fn are_split_off(
+  was: Lots,
+  lots: Lots,
+  index: Int,
+  portions: [Portion],
+  machine: Int,
+) -> Bool {
+  opaque
+
+  undelivered(lots) == undelivered(was)
+    and lots.waiting.size == was.waiting.size
+    and every step, pieces in lots.waiting {
+      pieces == was.waiting[step] - pieces_in(portions, index, step)
+    }
+    and every step in 0..lots.waiting.size {
+      every other: Size {
+        lots.coming(:machine(other), step)
+          == was.coming(:machine(other), step)
+            + if other == machine { pieces_in(portions, index, step - 1) } else { 0 }
+      }
+    }
+}
+
+pub spec fn are_all_split_off(
+  were: [Lots],
+  lots: [Lots],
+  portions: [Portion],
+  machine: Int,
+) -> Bool {
+  lots.size == were.size and every index in 0..lots.size {
+    are_split_off(were[index], lots[index], index, portions, machine)
+  }
+}
+
+pub proof fn before_splits(lots: [Lots], machine: Int) {
+  claim are_all_split_off(lots, lots, [], machine)
+}
+
+// One portion has been split off.
+pub spec fn is_split(before: [Lots], after: [Lots], portion: Portion, machine: Size) -> Bool {
+  was = before.get(portion.order) else return false
+  lots = after.get(portion.order) else return false
+  after.size == before.size
+    and every i in 0..before.size { i == portion.order or after[i] == before[i] }
+    and lots.has_split_off(was, portion.step, portion.pieces, machine)
+}
+
+pub proof fn after_split(
+  first: [Lots],
+  before: [Lots],
+  after: [Lots],
+  portions: [Portion],
+  portion: Portion,
+  machine: Size,
+) {
+  require are_all_split_off(first, before, portions, machine),
+    is_split(before, after, portion, machine)
+  claim are_all_split_off(first, after, portions + [portion], machine)
+
+  prove undelivered(after[portion.order]) == undelivered(before[portion.order])
+  prove are_split_off(
+    first[portion.order],
+    after[portion.order],
+    portion.order,
+    portions + [portion],
+    machine,
+  )
+}
+
+pub proof fn after_start(
+  was: Lots,
+  lots: Lots,
+  index: Int,
+  order: Order,
+  were: [Station],
+  stations: [Station],
+  machine: Size,
+  run: Run,
+  now: Int,
+) {
+  require are_counted(was, index, order, were, now), differ_only_at(were, stations, machine)
+  require stations[machine].runs == were[machine].runs + [run]
+  require were[machine].loaded().is_empty(), stations[machine].loaded() == run.portions
+  require are_split_off(was, lots, index, run.portions, machine)
+  claim are_counted(lots, index, order, stations, now)
+
+  prove every step in 0..lots.waiting.size {
+    added(stations, index, step) == added(were, index, step) - pieces_in(run.portions, index, step)
+  } by {
+    added_after(were, stations, machine, index, step)
+  }
+}
+
+// Booking labor moves no pieces.
+pub proof fn after_booking(
+  lots: Lots,
+  index: Int,
+  order: Order,
+  were: [Station],
+  stations: [Station],
+  machine: Int,
+  start: Int,
+  end: Int,
+  now: Int,
+) {
+  require are_counted(lots, index, order, were, now), differ_only_at(were, stations, machine)
+  require stations[machine].has_booked(were[machine], start, end)
+  claim are_counted(lots, index, order, stations, now)
+
+  prove stations[machine].loaded() == were[machine].loaded()
+  prove every step in -1..lots.waiting.size {
+    total_on(stations[machine].runs, index, step) == total_on(were[machine].runs, index, step)
+  }
+
+  prove every step in 0..lots.waiting.size {
+    added(stations, index, step) == added(were, index, step)
+  } by {
+    added_after(were, stations, machine, index, step)
+  }
+}

@@ -1,0 +1,181 @@
+// Why the floor's counters always say where the pieces really are.
+
+part of floor
+
+pub spec fn Floor.is_tracked(self) -> Bool { @is_counted() and @is_quiet_until(@now) }
+
+spec fn Floor.is_counted(self) -> Bool {
+  every i, lots in @lots { are_counted(lots, i, @orders[i], @stations, @now) }
+    and every station in @stations { station.is_up_to(@now) }
+    and are_expected(@lots, @deliveries)
+}
+
+// Each lot that's yet to come is on the list of deliveries.
+spec fn are_expected(lots: [Lots], deliveries: [Delivery]) -> Bool {
+  opaque
+
+  every i, own in lots {
+    every lot in undelivered(own) {
+      lot.source is :delivery(time) and is_listed(deliveries, i, time)
+    }
+  }
+}
+
+// Nothing is left to unload or receive by `time`.
+spec fn Floor.is_quiet_until(self, time: Int) -> Bool {
+  every station in @stations { not station.is_due(time) }
+    and every delivery in @deliveries { delivery.time > time }
+}
+
+proof fn tracked_after_start(was: Floor, floor: Floor, machine: Size) {
+  require differ_only_at(was.stations, floor.stations, machine),
+    was.stations[machine].is_idle(was.now)
+  require floor.orders == was.orders, floor.now == was.now, floor.deliveries == was.deliveries
+  require floor.stations[machine].runs.last() is some(run)
+    and floor.stations[machine].runs == was.stations[machine].runs + [run]
+    and floor.stations[machine].loaded() == run.portions
+    and run.start == floor.now
+    and are_all_split_off(was.lots, floor.lots, run.portions, machine)
+  require floor.stations[machine].is_up_to(floor.now),
+    floor.stations[machine].busy_until > floor.now
+  claim if was.is_tracked() { floor.is_tracked() }
+
+  if not was.is_tracked() { return }
+  run = floor.stations[machine].runs[was.stations[machine].runs.size]
+  prove every i, lots in floor.lots {
+    are_counted(lots, i, floor.orders[i], floor.stations, floor.now)
+  } by {
+    counting.after_start(
+      was.lots[i],
+      lots,
+      i,
+      floor.orders[i],
+      was.stations,
+      floor.stations,
+      machine,
+      run,
+      floor.now,
+    )
+  }
+
+  prove every i, lots in floor.lots { undelivered(lots) == undelivered(was.lots[i]) }
+}
+
+proof fn tracked_after_booking(was: Floor, floor: Floor, machine: Size, end: Int) {
+  require differ_only_at(was.stations, floor.stations, machine)
+  require floor.stations[machine].has_booked(was.stations[machine], was.now, end)
+  require floor.orders == was.orders,
+    floor.now == was.now,
+    floor.deliveries == was.deliveries,
+    floor.lots == was.lots
+  claim if was.is_tracked() { floor.is_tracked() }
+
+  if not was.is_tracked() { return }
+  prove every i, lots in floor.lots {
+    are_counted(lots, i, floor.orders[i], floor.stations, floor.now)
+  } by {
+    counting.after_booking(
+      lots,
+      i,
+      floor.orders[i],
+      was.stations,
+      floor.stations,
+      machine,
+      was.now,
+      end,
+      floor.now,
+    )
+  }
+}
+
+// The orders that have any of `portions` have regrouped what they had on the machine.
+spec fn are_regrouped(were: [Lots], lots: [Lots], portions: [Portion], machine: Size) -> Bool {
+  lots.size == were.size and every i, own in lots {
+    if portions.any(portion => portion.order == i) {
+      own.has_regrouped(were[i], :machine(machine))
+    } else {
+      own == were[i]
+    }
+  }
+}
+
+proof fn regrouped_again(
+  first: [Lots],
+  before: [Lots],
+  after: [Lots],
+  portions: [Portion],
+  at: Int,
+  machine: Size,
+) {
+  require 0 <= at < portions.size, are_regrouped(first, before, portions[..at], machine)
+  require regroups(before, after, portions[at].order, :machine(machine))
+  claim are_regrouped(first, after, portions[..at + 1], machine)
+
+  order = portions[at].order
+  if portions[..at].any(portion => portion.order == order) {
+    prove every lot in before[order].away { lot.source != :machine(machine) }
+    prove after[order].away == before[order].away
+    prove every step in 0..before[order].waiting.size {
+      before[order].coming(:machine(machine), step) == 0
+    }
+  }
+
+  prove after[order].has_regrouped(first[order], :machine(machine))
+}
+
+spec fn regroups(before: [Lots], after: [Lots], order: Int, source: Source) -> Bool {
+  0 <= order < before.size
+    and after.size == before.size
+    and after[order].has_regrouped(before[order], source)
+    and every i in 0..before.size { i == order or after[i] == before[i] }
+}
+
+proof fn counted_after_unload(was: Floor, floor: Floor, machine: Size) {
+  require differ_only_at(was.stations, floor.stations, machine)
+  require floor.stations[machine].runs == was.stations[machine].runs,
+    floor.stations[machine].loaded().is_empty()
+  require are_regrouped(was.lots, floor.lots, was.stations[machine].loaded(), machine)
+  require floor.orders == was.orders, floor.now == was.now, floor.deliveries == was.deliveries
+  require floor.stations[machine].is_up_to(floor.now), was.is_counted()
+  claim floor.is_counted()
+
+  prove every i, lots in floor.lots {
+    are_counted(lots, i, floor.orders[i], floor.stations, floor.now)
+      and undelivered(lots) == undelivered(was.lots[i])
+  } by {
+    counting.after_unload(
+      was.lots[i],
+      lots,
+      i,
+      floor.orders[i],
+      was.stations,
+      floor.stations,
+      machine,
+      floor.now,
+    )
+  }
+}
+
+proof fn counted_after_delivery(was: Floor, floor: Floor, delivery: Delivery) {
+  require was.deliveries == floor.deliveries + [delivery], delivery.time <= was.now
+  require regroups(was.lots, floor.lots, delivery.order, :delivery(delivery.time))
+  require floor.orders == was.orders, floor.now == was.now, floor.stations == was.stations
+  claim if was.is_counted() { floor.is_counted() }
+
+  if not was.is_counted() { return }
+  i = delivery.order
+  counting.after_delivery(
+    was.lots[i],
+    floor.lots[i],
+    delivery.time,
+    i,
+    floor.orders[i],
+    floor.stations,
+    floor.now,
+  )
+  prove every lot in undelivered(floor.lots[i]) {
+    undelivered(was.lots[i]).has(lot) and lot.source != :delivery(delivery.time)
+  }
+
+  prove are_expected(floor.lots, floor.deliveries)
+}

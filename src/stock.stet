@@ -1,0 +1,53 @@
+// Where an order's pieces are at any time, going only by its deliveries and a schedule's runs. Only
+// claims use these.
+
+import ./machines { Portion, Run }
+import ./orders { Order }
+
+pub spec fn pieces_in(portions: [Portion], order: Int, step: Int) -> Int {
+  portions.sum(each => if each.order == order and each.step == step { each.pieces } else { 0 })
+}
+
+// The pieces that have been delivered in front of a step by `time`, as material or started lots.
+pub spec fn delivered(order: Order, step: Int, time: Int) -> Int {
+  unstarted = order.pieces - order.started.sum(lot => lot.pieces)
+  material = if step == 0 and order.material_at <= time { unstarted } else { 0 }
+  material + order.started.sum(lot => if lot.steps_done == step and lot.ready_at <= time {
+    lot.pieces
+  } else {
+    0
+  })
+}
+
+// The pieces that have gone onto a machine for a step by `time`.
+pub spec fn begun(runs: [List<Run>], order: Int, step: Int, time: Int) -> Int {
+  opaque
+
+  runs.sum(own => begun_on(own, order, step, time))
+}
+
+pub spec fn begun_on(runs: [Run], order: Int, step: Int, time: Int) -> Int {
+  runs.sum(run => if run.start <= time { pieces_in(run.portions, order, step) } else { 0 })
+}
+
+// The pieces that have come off a machine, with a step done, by `time`.
+pub spec fn ended(runs: [List<Run>], order: Int, step: Int, time: Int) -> Int {
+  opaque
+
+  runs.sum(own => ended_on(own, order, step, time))
+}
+
+pub spec fn ended_on(runs: [Run], order: Int, step: Int, time: Int) -> Int {
+  runs.sum(run => if run.end is some(end) and end <= time {
+    pieces_in(run.portions, order, step)
+  } else {
+    0
+  })
+}
+
+// The pieces that have reached a step by `time`, including those that have left it again. The step
+// after the last is where the finished ones gather.
+pub spec fn arrived(runs: [List<Run>], orders: [Order], order: Int, step: Int, time: Int) -> Int {
+  details = orders.get(order) else return 0
+  delivered(details, step, time) + ended(runs, order, step - 1, time)
+}
