@@ -7,13 +7,14 @@ must only panic explicitly
 import ./src/checks { Problem, is_valid_order, is_valid_plant, is_valid_shop }
 import ./src/delays { Delay }
 import ./src/dispatch
-import ./src/floor { Finish }
+import ./src/floor { Finish, parts_are_there }
 import ./src/labor { gets_its_labor, never_overlap }
 import ./src/machines { Run }
 import ./src/operators { Stint, may_work }
 import ./src/orders { Order }
 import ./src/plant { Plant }
 import ./src/rules { belongs_on, fits_in, has_one_recipe, is_set_up, starts }
+import ./src/stock { has_parts }
 
 // The real shop at one moment, with its open orders.
 pub type Shop { now: Int, plant: Plant, pub readonly orders: List<Order> }
@@ -112,7 +113,11 @@ export fn Shop.schedule(self) -> Schedule {
     every run in runs { gets_its_labor(run, i, result.stints, @plant, @orders) }
   }
 
+  // A step only takes pieces that have been delivered there, or have come off the step before.
+  claim every time in 0..=Int.max_value() { has_parts(result.runs, @orders, time) }
+
   floor = dispatch.run_forward(@plant, @orders, @now)
+  proof parts_are_there(floor)
   Schedule {
     finishes: floor.finishes(),
     runs: floor.stations.map(station => station.runs),

@@ -12,10 +12,12 @@ import ./plant { Plant }
 import ./proofs/counting {
   are_all_split_off, are_counted, are_due, differ_only_at, runs_of, undelivered,
 }
+import ./proofs/history
 import ./proofs/staffing { are_staffed, stints_of }
 import ./rules {
   belongs_on, fits_in, has_one_recipe, is_set_up, recipe_of, space_of, starts, tool_before,
 }
+import ./stock { arrived, begun, delivered, ended, has_parts }
 
 // One step of one order.
 pub data Task { order: Size, step: Size }
@@ -127,6 +129,7 @@ pub fn Floor.new(plant: Plant, orders: [Order], now: Int) -> Floor {
 
   prove are_expected(floor.lots, floor.deliveries)
   floor.advance_to(now)
+  proof tracked_at_first(floor)
   floor
 }
 
@@ -214,6 +217,7 @@ pub fn Floor.free_operator(self, skill: Int) -> Size? {
 // Moves the clock to the next time that anything changes. Returns false if nothing ever will.
 pub fn Floor.advance(edit self) -> Bool {
   next = @next_change() else return false
+  proof if @is_tracked() { parts_are_there(self) }
   @advance_to(next)
   true
 }
@@ -233,7 +237,8 @@ fn earlier(a: Int?, b: Int?) -> Int? {
 
 fn Floor.advance_to(edit self, now: Int) {
   proved require now >= 0
-  claim if (old self).is_counted() and old @now <= now { @is_tracked() }
+  claim @now == now and runs_of(@stations) == runs_of(old @stations)
+  claim if (old self).is_counted() and old @now <= now { @is_counted() and @is_quiet_until(now) }
 
   spec was_counted = @is_counted() and @now <= now
   @now = now
@@ -250,6 +255,7 @@ fn Floor.advance_to(edit self, now: Int) {
 
   for machine in 0..@stations.size {
     invariant if was_counted { @is_counted() }
+    invariant runs_of(@stations) == runs_of(old @stations)
     invariant every i in 0..machine { not @stations[i].is_due(now) }
 
     @unload(machine)
@@ -269,6 +275,7 @@ fn Floor.advance_to(edit self, now: Int) {
 fn Floor.unload(edit self, machine: Size) {
   proved require machine < @stations.size
   claim differ_only_at(old @stations, @stations, machine) and not @stations[machine].is_due(@now)
+  claim runs_of(@stations) == runs_of(old @stations)
   claim if (old self).is_counted() { @is_counted() }
 
   portions = @stations[machine].unload(@now)
@@ -308,18 +315,18 @@ pub fn Floor.start_cut(edit self, task: Task, pieces: Int, machine: Size, operat
 
   @lots[task.order].split_off(task.step, pieces, machine)
   @stations[machine].begin(@now, [portion], cut.tool, labor)
-  spec begun = @stations
+  spec loaded = @stations
   put_to_work(edit @timesheets[operator], edit @stations[machine], machine, @now)
   proof staffing.after_begin(
     old @stations,
-    begun,
+    loaded,
     machine,
     stints_of(old @timesheets),
     @plant,
     @orders,
   )
   proof staffing.after_stint(
-    begun,
+    loaded,
     @stations,
     machine,
     old @timesheets,
@@ -361,18 +368,18 @@ pub fn Floor.start_bake(edit self, lead: Task, others: [Task], oven: Size, opera
   }
 
   @stations[oven].begin(@now, load.portions, @stations[oven].tool, labor)
-  spec begun = @stations
+  spec loaded = @stations
   put_to_work(edit @timesheets[operator], edit @stations[oven], oven, @now)
   proof staffing.after_begin(
     old @stations,
-    begun,
+    loaded,
     oven,
     stints_of(old @timesheets),
     @plant,
     @orders,
   )
   proof staffing.after_stint(
-    begun,
+    loaded,
     @stations,
     oven,
     old @timesheets,

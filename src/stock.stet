@@ -51,3 +51,14 @@ pub spec fn arrived(runs: [List<Run>], orders: [Order], order: Int, step: Int, t
   details = orders.get(order) else return 0
   delivered(details, step, time) + ended(runs, order, step - 1, time)
 }
+
+// No step has taken more pieces by `time` than have reached it.
+pub spec fn has_parts(runs: [List<Run>], orders: [Order], time: Int) -> Bool {
+  opaque
+
+  every order in 0..orders.size {
+    every step in 0..orders[order].steps.size {
+      begun(runs, order, step, time) <= arrived(runs, orders, order, step, time)
+    }
+  }
+}

@@ -2,7 +2,13 @@
 
 part of floor
 
-pub spec fn Floor.is_tracked(self) -> Bool { @is_counted() and @is_quiet_until(@now) }
+pub spec fn Floor.is_tracked(self) -> Bool {
+  @is_counted() and @is_quiet_until(@now) and @has_sound_past()
+}
+
+spec fn Floor.has_sound_past(self) -> Bool {
+  every time in 0..@now { has_parts(runs_of(@stations), @orders, time) }
+}
 
 spec fn Floor.is_counted(self) -> Bool {
   every i, lots in @lots { are_counted(lots, i, @orders[i], @stations, @now) }
@@ -41,6 +47,8 @@ proof fn tracked_after_start(was: Floor, floor: Floor, machine: Size) {
   claim if was.is_tracked() { floor.is_tracked() }
 
   if not was.is_tracked() { return }
+  history.past_is_kept(was.stations, floor.stations, machine, floor.now)
+  past_stays_sound(was, floor)
   run = floor.stations[machine].runs[was.stations[machine].runs.size]
   prove every i, lots in floor.lots {
     are_counted(lots, i, floor.orders[i], floor.stations, floor.now)
@@ -71,6 +79,8 @@ proof fn tracked_after_booking(was: Floor, floor: Floor, machine: Size, end: Int
   claim if was.is_tracked() { floor.is_tracked() }
 
   if not was.is_tracked() { return }
+  history.past_is_kept(was.stations, floor.stations, machine, floor.now)
+  past_stays_sound(was, floor)
   prove every i, lots in floor.lots {
     are_counted(lots, i, floor.orders[i], floor.stations, floor.now)
   } by {
@@ -178,4 +188,68 @@ proof fn counted_after_delivery(was: Floor, floor: Floor, delivery: Delivery) {
   }
 
   prove are_expected(floor.lots, floor.deliveries)
+}
+
+proof fn past_stays_sound(was: Floor, floor: Floor) {
+  require was.has_sound_past(),
+    history.have_one_past(runs_of(was.stations), runs_of(floor.stations), was.now)
+  require floor.orders == was.orders, floor.now == was.now
+  claim floor.has_sound_past()
+}
+
+proof fn waiting_is_shown(floor: Floor, order: Int, step: Int, time: Int) {
+  spec runs = runs_of(floor.stations)
+  spec shown = arrived(runs, floor.orders, order, step, time) - begun(runs, order, step, time)
+
+  require floor.is_counted(), floor.now <= time <= Int.max_value()
+  require 0 <= order < floor.orders.size, 0 <= step <= floor.orders[order].steps.size
+
+  claim floor.lots[order].waiting[step] <= shown
+  claim if floor.is_quiet_until(time) { floor.lots[order].waiting[step] == shown }
+
+  prove every station in floor.stations { history.have_pieces(station.runs) }
+  history.waiting_is_shown(
+    floor.lots[order],
+    floor.orders,
+    order,
+    floor.stations,
+    step,
+    floor.now,
+    time,
+  )
+}
+
+// No counter is negative, so no step is short of parts from now on either.
+pub proof fn parts_are_there(floor: Floor) {
+  require floor.is_tracked()
+  claim every time in 0..=Int.max_value() { has_parts(runs_of(floor.stations), floor.orders, time) }
+
+  prove every time in floor.now..=Int.max_value() {
+    has_parts(runs_of(floor.stations), floor.orders, time)
+  } by {
+    prove every order in 0..floor.orders.size {
+      every step in 0..floor.orders[order].steps.size {
+        begun(runs_of(floor.stations), order, step, time)
+          <= arrived(runs_of(floor.stations), floor.orders, order, step, time)
+      }
+    } by {
+      waiting_is_shown(floor, order, step, time)
+    }
+  }
+}
+
+proof fn tracked_at_first(floor: Floor) {
+  require every station in floor.stations { station.runs.is_empty() }
+  claim floor.has_sound_past()
+
+  runs = runs_of(floor.stations)
+  prove every time in 0..floor.now { has_parts(runs, floor.orders, time) } by {
+    prove every order in 0..floor.orders.size {
+      every step in 0..floor.orders[order].steps.size {
+        begun(runs, order, step, time) == 0
+          and ended(runs, order, step - 1, time) == 0
+          and delivered(floor.orders[order], step, time) >= 0
+      }
+    }
+  }
 }
