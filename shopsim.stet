@@ -14,7 +14,7 @@ import ./src/operators { Stint, may_work }
 import ./src/orders { Order }
 import ./src/plant { Plant }
 import ./src/rules { belongs_on, fits_in, has_one_recipe, is_set_up, starts }
-import ./src/stock { has_parts }
+import ./src/stock { has_parts, is_ready_at }
 
 // The real shop at one moment, with its open orders.
 pub type Shop { now: Int, plant: Plant, pub readonly orders: List<Order> }
@@ -115,6 +115,15 @@ export fn Shop.schedule(self) -> Schedule {
 
   // A step only takes pieces that have been delivered there, or have come off the step before.
   claim every time in 0..=Int.max_value() { has_parts(result.runs, @orders, time) }
+
+  // Nothing starts before now, and an order's date is when the last of its pieces is finished.
+  claim every runs in result.runs {
+    every run in runs { run.start >= @now }
+  }
+
+  claim every order, finish in result.finishes {
+    if finish is :at(time) { is_ready_at(result.runs, @orders, order, @now, time) }
+  }
 
   floor = dispatch.run_forward(@plant, @orders, @now)
   proof parts_are_there(floor)

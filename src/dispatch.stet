@@ -9,7 +9,10 @@ import ./queue { Queue, bakes_by_recipe, full_lot, has_lot }
 // Returns the floor once every order is finished, or nothing more can be done.
 pub fn run_forward(plant: Plant, orders: [Order], now: Int) -> Floor {
   proved require is_valid_shop(plant, orders, now)
-  claim result.plant == plant and result.orders == orders and result.is_tracked()
+  claim result.plant == plant
+    and result.orders == orders
+    and result.opened_at == now
+    and result.is_tracked()
 
   var floor = Floor.new(plant, orders, now), waiting = Queue.new()
   bakes = bakes_by_recipe(floor)

@@ -17,7 +17,7 @@ import ./proofs/staffing { are_staffed, stints_of }
 import ./rules {
   belongs_on, fits_in, has_one_recipe, is_set_up, recipe_of, space_of, starts, tool_before,
 }
-import ./stock { arrived, begun, delivered, ended, has_parts }
+import ./stock { arrived, begun, delivered, ended, has_parts, is_ready_at, pieces_in }
 
 // One step of one order.
 pub data Task { order: Size, step: Size }
@@ -45,6 +45,8 @@ spec fn is_sound(load: Load, capacity: Int?, orders: [Order]) -> Bool {
 pub type Floor {
   pub readonly plant: read Plant,
   pub readonly orders: [Order],
+  // The time that the run forward began at.
+  pub readonly opened_at: ProofOnly<Int>,
   pub readonly now: Int,
   pub readonly stations: List<Station>,
   pub readonly timesheets: List<Timesheet>,
@@ -70,9 +72,9 @@ pub type Floor {
   claim @lots.size == @orders.size and every i, lots in @lots {
     lots.total == @orders[i].pieces and lots.waiting.size == @orders[i].steps.size + 1
   }
-  // An order isn't called finished until every piece is.
+  // An order is called finished just when every piece is.
   claim @finished_at.size == @orders.size and every i, time in @finished_at {
-    if time is not none { @lots[i].waiting[@orders[i].steps.size] == @orders[i].pieces }
+    (time is not none) == (@lots[i].waiting[@orders[i].steps.size] == @orders[i].pieces)
   }
   // Nothing starts without an operator who has the skill.
   claim every i, station in @stations {
@@ -110,11 +112,15 @@ spec fn has_right_tools(machine: Machine, runs: [Run], tool: Int?, orders: [Orde
 
 pub fn Floor.new(plant: Plant, orders: [Order], now: Int) -> Floor {
   proved require is_valid_shop(plant, orders, now)
-  claim result.plant == plant and result.orders == orders and result.is_tracked()
+  claim result.plant == plant
+    and result.orders == orders
+    and result.opened_at == now
+    and result.is_tracked()
 
   var floor = Floor {
     plant,
     orders,
+    opened_at: proof_only(now),
     now,
     stations: plant.machines.map(machine => Station.new(machine)),
     timesheets: plant.operators.map(operator => Timesheet.new(operator)),
@@ -217,13 +223,19 @@ pub fn Floor.free_operator(self, skill: Int) -> Size? {
 // Moves the clock to the next time that anything changes. Returns false if nothing ever will.
 pub fn Floor.advance(edit self) -> Bool {
   next = @next_change() else return false
-  proof if @is_tracked() { parts_are_there(self) }
   @advance_to(next)
+  proof if (old self).is_tracked() { tracked_after_advance(old self, self) }
   true
 }
 
 fn Floor.next_change(self) -> Int? {
   claim if @is_quiet_until(@now) and result is some(time) { time > @now }
+
+  // The clock never jumps past a delivery, or the end of a run.
+  claim every delivery in @deliveries { comes_by(result, delivery.time) }
+  claim every station in @stations {
+    station.busy_until <= @now or comes_by(result, station.busy_until)
+  }
 
   var next: Int? = @deliveries.last()?.time
   for station in @stations { next = earlier(next, station.next_change(@now)) }
@@ -231,12 +243,15 @@ fn Floor.next_change(self) -> Int? {
   next
 }
 
+spec fn comes_by(next: Int?, deadline: Int) -> Bool { next is some(time) and time <= deadline }
+
 fn earlier(a: Int?, b: Int?) -> Int? {
   if a is some(first) and b is some(second) { min(first, second) } else { a else b }
 }
 
 fn Floor.advance_to(edit self, now: Int) {
   proved require now >= 0
+  claim are_dated(old @finished_at, @finished_at, now)
   claim @now == now and runs_of(@stations) == runs_of(old @stations)
   claim if (old self).is_counted() and old @now <= now { @is_counted() and @is_quiet_until(now) }
 
@@ -276,6 +291,7 @@ fn Floor.unload(edit self, machine: Size) {
   proved require machine < @stations.size
   claim differ_only_at(old @stations, @stations, machine) and not @stations[machine].is_due(@now)
   claim runs_of(@stations) == runs_of(old @stations)
+    and are_dated(old @finished_at, @finished_at, @now)
   claim if (old self).is_counted() { @is_counted() }
 
   portions = @stations[machine].unload(@now)
@@ -295,6 +311,7 @@ fn Floor.unload(edit self, machine: Size) {
 fn Floor.receive(edit self, order: Size, next_step: Size, source: Source) {
   proved require order < @orders.size
   claim regroups(old @lots, @lots, order, source)
+    and are_dated(old @finished_at, @finished_at, @now)
 
   @lots[order].regroup(source)
   if next_step < @orders[order].steps.size { @arrivals.push(Task { order, step: next_step }) }
@@ -470,6 +487,12 @@ pub fn Floor.finishes(self) -> List<Finish> {
   claim result.size == @orders.size
   claim every i, finish in result {
     if finish is :at(_) { @lots[i].waiting[@orders[i].steps.size] == @orders[i].pieces }
+  }
+
+  claim every i, finish in result {
+    if @is_tracked() and finish is :at(time) {
+      is_ready_at(runs_of(@stations), @orders, i, @opened_at, time)
+    }
   }
 
   var finishes = List<Finish>()

@@ -62,3 +62,17 @@ pub spec fn has_parts(runs: [List<Run>], orders: [Order], time: Int) -> Bool {
     }
   }
 }
+
+// `time` is the first second, from `now` on, when all of an order's pieces are finished.
+pub spec fn is_ready_at(
+  runs: [List<Run>],
+  orders: [Order],
+  order: Int,
+  now: Int,
+  time: Int,
+) -> Bool {
+  details = orders.get(order) else return false
+  now <= time
+    and arrived(runs, orders, order, details.steps.size, time) == details.pieces
+    and (time == now or arrived(runs, orders, order, details.steps.size, time - 1) < details.pieces)
+}

@@ -8,6 +8,15 @@ pub spec fn Floor.is_tracked(self) -> Bool {
 
 spec fn Floor.has_sound_past(self) -> Bool {
   every time in 0..@now { has_parts(runs_of(@stations), @orders, time) }
+    and @opened_at <= @now
+    and every station in @stations {
+      every run in station.runs { run.start >= @opened_at }
+    }
+    and every order, finish in @finished_at {
+      if finish is some(time) {
+        time <= @now and is_ready_at(runs_of(@stations), @orders, order, @opened_at, time)
+      }
+    }
 }
 
 spec fn Floor.is_counted(self) -> Bool {
@@ -44,6 +53,7 @@ proof fn tracked_after_start(was: Floor, floor: Floor, machine: Size) {
     and are_all_split_off(was.lots, floor.lots, run.portions, machine)
   require floor.stations[machine].is_up_to(floor.now),
     floor.stations[machine].busy_until > floor.now
+  require floor.opened_at == was.opened_at, floor.finished_at == was.finished_at
   claim if was.is_tracked() { floor.is_tracked() }
 
   if not was.is_tracked() { return }
@@ -76,6 +86,7 @@ proof fn tracked_after_booking(was: Floor, floor: Floor, machine: Size, end: Int
     floor.now == was.now,
     floor.deliveries == was.deliveries,
     floor.lots == was.lots
+  require floor.opened_at == was.opened_at, floor.finished_at == was.finished_at
   claim if was.is_tracked() { floor.is_tracked() }
 
   if not was.is_tracked() { return }
@@ -194,6 +205,11 @@ proof fn past_stays_sound(was: Floor, floor: Floor) {
   require was.has_sound_past(),
     history.have_one_past(runs_of(was.stations), runs_of(floor.stations), was.now)
   require floor.orders == was.orders, floor.now == was.now
+  require floor.opened_at == was.opened_at, floor.finished_at == was.finished_at
+  require every station in floor.stations {
+    every run in station.runs { run.start >= floor.opened_at }
+  }
+
   claim floor.has_sound_past()
 }
 
@@ -240,7 +256,16 @@ pub proof fn parts_are_there(floor: Floor) {
 
 proof fn tracked_at_first(floor: Floor) {
   require every station in floor.stations { station.runs.is_empty() }
+  require floor.is_counted(), floor.is_quiet_until(floor.now), floor.opened_at == floor.now
+  require every finish in floor.finished_at { finish is none or finish == floor.now }
   claim floor.has_sound_past()
+
+  prove every order, finish in floor.finished_at {
+    finish is none
+      or is_ready_at(runs_of(floor.stations), floor.orders, order, floor.now, floor.now)
+  } by {
+    finished_are_shown(floor, order, floor.now)
+  }
 
   runs = runs_of(floor.stations)
   prove every time in 0..floor.now { has_parts(runs, floor.orders, time) } by {
@@ -251,5 +276,49 @@ proof fn tracked_at_first(floor: Floor) {
           and delivered(floor.orders[order], step, time) >= 0
       }
     }
+  }
+}
+
+proof fn finished_are_shown(floor: Floor, order: Int, time: Int) {
+  require floor.is_counted(), floor.now <= time <= Int.max_value(), floor.is_quiet_until(time)
+  require 0 <= order < floor.orders.size
+
+  spec last = floor.orders[order].steps.size
+  claim arrived(runs_of(floor.stations), floor.orders, order, last, time)
+    == floor.lots[order].waiting[last]
+
+  waiting_is_shown(floor, order, last, time)
+  prove every station in floor.stations {
+    every run in station.runs { pieces_in(run.portions, order, last) == 0 }
+  }
+
+  prove every own in runs_of(floor.stations) { stock.begun_on(own, order, last, time) == 0 }
+  prove begun(runs_of(floor.stations), order, last, time) == 0
+}
+
+// Any order that has been given a date since was given `now`.
+spec fn are_dated(before: [Int?], after: [Int?], now: Int) -> Bool {
+  after.size == before.size
+    and every i, finish in after { finish == before[i] or (before[i] is none and finish == now) }
+}
+
+// The clock skips nothing, so an order that's now finished wasn't a second ago.
+proof fn tracked_after_advance(was: Floor, floor: Floor) {
+  require was.is_tracked(), was.now < floor.now, was.is_quiet_until(floor.now - 1)
+  require floor.is_counted(), floor.is_quiet_until(floor.now)
+  require floor.orders == was.orders, floor.opened_at == was.opened_at
+  require runs_of(floor.stations) == runs_of(was.stations),
+    are_dated(was.finished_at, floor.finished_at, floor.now)
+  claim floor.is_tracked()
+
+  parts_are_there(was)
+  prove every i, station in floor.stations { station.runs == runs_of(was.stations)[i] }
+  prove every order, finish in floor.finished_at {
+    if finish != was.finished_at[order] {
+      is_ready_at(runs_of(floor.stations), floor.orders, order, floor.opened_at, floor.now)
+    }
+  } by {
+    finished_are_shown(was, order, floor.now - 1)
+    finished_are_shown(floor, order, floor.now)
   }
 }
