@@ -13,8 +13,10 @@ import ./src/machines { Run }
 import ./src/operators { Stint, may_work }
 import ./src/orders { Order }
 import ./src/plant { Plant }
+import ./src/proofs/counting
+import ./src/proofs/totals
 import ./src/rules { belongs_on, fits_in, has_one_recipe, is_set_up, starts }
-import ./src/stock { has_parts, is_ready_at }
+import ./src/stock { forever, has_done, has_parts, is_ready_at, makes_nothing_up }
 
 // The real shop at one moment, with its open orders.
 pub type Shop { now: Int, plant: Plant, pub readonly orders: List<Order> }
@@ -114,7 +116,7 @@ export fn Shop.schedule(self) -> Schedule {
   }
 
   // A step only takes pieces that have been delivered there, or have come off the step before.
-  claim every time in 0..=Int.max_value() { has_parts(result.runs, @orders, time) }
+  claim every time in 0..=forever { has_parts(result.runs, @orders, time) }
 
   // Nothing starts before now, and an order's date is when the last of its pieces is finished.
   claim every runs in result.runs {
@@ -125,10 +127,20 @@ export fn Shop.schedule(self) -> Schedule {
     if finish is :at(time) { is_ready_at(result.runs, @orders, order, @now, time) }
   }
 
+  // No piece is made up, and none is lost or skips a step on the way to its order's date.
+  claim makes_nothing_up(result.runs, @orders)
+  claim every order, finish in result.finishes {
+    if finish is :at(time) {
+      has_done(result.runs, @orders, order, @orders[order].steps.size, time)
+    }
+  }
+
   floor = dispatch.run_forward(@plant, @orders, @now)
+  finishes = floor.finishes()
   proof parts_are_there(floor)
+  proof totals.counts_are_exact(counting.runs_of(floor.stations), @orders, finishes, @now)
   Schedule {
-    finishes: floor.finishes(),
+    finishes,
     runs: floor.stations.map(station => station.runs),
     stints: floor.timesheets.map(timesheet => timesheet.stints),
   }

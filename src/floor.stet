@@ -17,7 +17,7 @@ import ./proofs/staffing { are_staffed, stints_of }
 import ./rules {
   belongs_on, fits_in, has_one_recipe, is_set_up, recipe_of, space_of, starts, tool_before,
 }
-import ./stock { arrived, begun, delivered, ended, has_parts, is_ready_at, pieces_in }
+import ./stock { arrived, begun, delivered, ended, forever, has_parts, is_ready_at, pieces_in }
 
 // One step of one order.
 pub data Task { order: Size, step: Size }

@@ -37,6 +37,9 @@ pub type Station {
   // A machine does one thing at a time, and nothing before it's free.
   claim are_one_at_a_time(@runs)
   claim every run in @runs { @machine.free_at <= run.start <= @busy_until }
+  claim every run in @runs {
+    if run.end is some(end) { run.start < end }
+  }
   claim @machine.free_at <= @busy_until
   claim if @phase is :needs(labor) {
     @runs.size > 0 and @runs[@runs.size - 1].end is none and labor.seconds > 0

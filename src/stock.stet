@@ -4,6 +4,9 @@
 import ./machines { Portion, Run }
 import ./orders { Order }
 
+// No run begins or ends after this.
+pub const forever = Int.max_value()
+
 pub spec fn pieces_in(portions: [Portion], order: Int, step: Int) -> Int {
   portions.sum(each => if each.order == order and each.step == step { each.pieces } else { 0 })
 }
@@ -75,4 +78,30 @@ pub spec fn is_ready_at(
   now <= time
     and arrived(runs, orders, order, details.steps.size, time) == details.pieces
     and (time == now or arrived(runs, orders, order, details.steps.size, time - 1) < details.pieces)
+}
+
+// The pieces that have to go through a step, which are all but the started ones that are past it.
+pub spec fn needing(order: Order, step: Int) -> Int {
+  order.pieces - order.started.sum(lot => if lot.steps_done > step { lot.pieces } else { 0 })
+}
+
+// No step is ever run on more pieces than need it.
+pub spec fn makes_nothing_up(runs: [List<Run>], orders: [Order]) -> Bool {
+  every order, details in orders {
+    every step in 0..details.steps.size {
+      begun(runs, order, step, forever) <= needing(details, step)
+    }
+  }
+}
+
+// By `time`, each of an order's first `steps` has been done to exactly the pieces that need it.
+pub spec fn has_done(
+  runs: [List<Run>],
+  orders: [Order],
+  order: Int,
+  steps: Int,
+  time: Int,
+) -> Bool {
+  details = orders.get(order) else return false
+  every step in 0..steps { ended(runs, order, step, time) == needing(details, step) }
 }

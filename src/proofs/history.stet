@@ -5,7 +5,7 @@ import ../checks { max_time }
 import ../lots { Lots }
 import ../machines { Run, Station }
 import ../orders { Order }
-import ../stock { arrived, begun, begun_on, delivered, ended, ended_on, pieces_in }
+import ../stock { arrived, begun, begun_on, delivered, ended, ended_on, forever, pieces_in }
 import ./counting { added, added_by, are_counted, due_after, runs_of, total_on, undelivered }
 
 pub spec fn have_pieces(runs: [Run]) -> Bool {
@@ -70,8 +70,7 @@ pub proof fn waiting_is_shown(
   require 0 <= index < orders.size,
     0 <= step < lots.waiting.size,
     lots.waiting.size == orders[index].steps.size + 1
-  require 0 <= now <= time <= Int.max_value(),
-    are_counted(lots, index, orders[index], stations, now)
+  require 0 <= now <= time <= forever, are_counted(lots, index, orders[index], stations, now)
   require every station in stations { station.is_up_to(now) and have_pieces(station.runs) }
 
   claim lots.waiting[step] <= shown

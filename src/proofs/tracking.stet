@@ -217,7 +217,7 @@ proof fn waiting_is_shown(floor: Floor, order: Int, step: Int, time: Int) {
   spec runs = runs_of(floor.stations)
   spec shown = arrived(runs, floor.orders, order, step, time) - begun(runs, order, step, time)
 
-  require floor.is_counted(), floor.now <= time <= Int.max_value()
+  require floor.is_counted(), floor.now <= time <= forever
   require 0 <= order < floor.orders.size, 0 <= step <= floor.orders[order].steps.size
 
   claim floor.lots[order].waiting[step] <= shown
@@ -238,9 +238,9 @@ proof fn waiting_is_shown(floor: Floor, order: Int, step: Int, time: Int) {
 // No counter is negative, so no step is short of parts from now on either.
 pub proof fn parts_are_there(floor: Floor) {
   require floor.is_tracked()
-  claim every time in 0..=Int.max_value() { has_parts(runs_of(floor.stations), floor.orders, time) }
+  claim every time in 0..=forever { has_parts(runs_of(floor.stations), floor.orders, time) }
 
-  prove every time in floor.now..=Int.max_value() {
+  prove every time in floor.now..=forever {
     has_parts(runs_of(floor.stations), floor.orders, time)
   } by {
     prove every order in 0..floor.orders.size {
@@ -280,7 +280,7 @@ proof fn tracked_at_first(floor: Floor) {
 }
 
 proof fn finished_are_shown(floor: Floor, order: Int, time: Int) {
-  require floor.is_counted(), floor.now <= time <= Int.max_value(), floor.is_quiet_until(time)
+  require floor.is_counted(), floor.now <= time <= forever, floor.is_quiet_until(time)
   require 0 <= order < floor.orders.size
 
   spec last = floor.orders[order].steps.size
