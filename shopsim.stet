@@ -16,7 +16,7 @@ import ./src/plant { Plant }
 import ./src/proofs/counting
 import ./src/proofs/totals
 import ./src/rules { belongs_on, fits_in, has_one_recipe, is_set_up, starts }
-import ./src/stock { forever, has_done, has_parts, is_ready_at, makes_nothing_up }
+import ./src/stock { forever, has_done, has_parts, is_ready_at, is_stuck_at, makes_nothing_up }
 
 // The real shop at one moment, with its open orders.
 pub type Shop { now: Int, plant: Plant, pub readonly orders: List<Order> }
@@ -133,6 +133,11 @@ export fn Shop.schedule(self) -> Schedule {
     if finish is :at(time) {
       has_done(result.runs, @orders, order, @orders[order].steps.size, time)
     }
+  }
+
+  // An order with no date names the first step that the schedule leaves undone.
+  claim every order, finish in result.finishes {
+    if finish is :stuck_at(step) { is_stuck_at(result.runs, @orders, order, step) }
   }
 
   floor = dispatch.run_forward(@plant, @orders, @now)

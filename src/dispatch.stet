@@ -12,7 +12,7 @@ pub fn run_forward(plant: Plant, orders: [Order], now: Int) -> Floor {
   claim result.plant == plant
     and result.orders == orders
     and result.opened_at == now
-    and result.is_tracked()
+    and result.is_over()
 
   var floor = Floor.new(plant, orders, now), waiting = Queue.new()
   bakes = bakes_by_recipe(floor)

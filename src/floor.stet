@@ -1,7 +1,7 @@
 // The shop floor during one run forward. It keeps the rules about what may start, and leaves the
 // choice of what does start to dispatch.stet.
 
-part proofs/tracking
+part proofs/stuck, proofs/tracking
 
 import ./checks { has_valid_lots, has_valid_shifts, is_valid_shop }
 import ./lots { Lots, Source }
@@ -14,10 +14,14 @@ import ./proofs/counting {
 }
 import ./proofs/history
 import ./proofs/staffing { are_staffed, stints_of }
+import ./proofs/totals
 import ./rules {
   belongs_on, fits_in, has_one_recipe, is_set_up, recipe_of, space_of, starts, tool_before,
 }
-import ./stock { arrived, begun, delivered, ended, forever, has_parts, is_ready_at, pieces_in }
+import ./stock {
+  arrived, begun, delivered, ended, forever, has_done, has_parts, is_ready_at, is_stuck_at, needing,
+  pieces_in,
+}
 
 // One step of one order.
 pub data Task { order: Size, step: Size }
@@ -71,6 +75,11 @@ pub type Floor {
   // Each order has exactly the pieces that were ordered.
   claim @lots.size == @orders.size and every i, lots in @lots {
     lots.total == @orders[i].pieces and lots.waiting.size == @orders[i].steps.size + 1
+  }
+  claim every lots in @lots {
+    every lot in lots.away {
+      if lot.source is :machine(machine) { machine < @stations.size }
+    }
   }
   // An order is called finished just when every piece is.
   claim @finished_at.size == @orders.size and every i, time in @finished_at {
@@ -222,6 +231,8 @@ pub fn Floor.free_operator(self, skill: Int) -> Size? {
 
 // Moves the clock to the next time that anything changes. Returns false if nothing ever will.
 pub fn Floor.advance(edit self) -> Bool {
+  claim if @is_tracked() and not result { @is_over() }
+
   next = @next_change() else return false
   @advance_to(next)
   proof if (old self).is_tracked() { tracked_after_advance(old self, self) }
@@ -495,6 +506,12 @@ pub fn Floor.finishes(self) -> List<Finish> {
     }
   }
 
+  claim every i, finish in result {
+    if @is_over() and finish is :stuck_at(step) {
+      is_stuck_at(runs_of(@stations), @orders, i, step)
+    }
+  }
+
   var finishes = List<Finish>()
   for order in 0..@orders.size { finishes.push(@finish(order)) }
   finishes
@@ -502,9 +519,16 @@ pub fn Floor.finishes(self) -> List<Finish> {
 
 fn Floor.finish(self, order: Size) -> Finish {
   proved require order < @orders.size
+  claim if result is :at(time) { @finished_at[order] == time }
+  claim if @is_over() and result is :stuck_at(step) {
+    is_stuck_at(runs_of(@stations), @orders, order, step)
+  }
 
   if @finished_at[order] is some(time) { return :at(time) }
   for step in 0..@orders[order].steps.size {
+    invariant step == 0 or not @lots[order].has_more_coming(step)
+
+    proof if @is_over() { is_stuck_at_first_with_pieces(self, order, step) }
     if @lots[order].has_more_coming(step + 1) { return :stuck_at(step) }
   }
 

@@ -105,3 +105,11 @@ pub spec fn has_done(
   details = orders.get(order) else return false
   every step in 0..steps { ended(runs, order, step, time) == needing(details, step) }
 }
+
+// `step` is the first of an order's steps that's never done to all the pieces that need it.
+pub spec fn is_stuck_at(runs: [List<Run>], orders: [Order], order: Int, step: Int) -> Bool {
+  details = orders.get(order) else return false
+  step < details.steps.size
+    and has_done(runs, orders, order, step, forever)
+    and ended(runs, order, step, forever) < needing(details, step)
+}
