@@ -4,7 +4,7 @@ import ./checks { is_valid_shop }
 import ./floor { Floor, Task, is_real }
 import ./orders { Order }
 import ./plant { Plant }
-import ./queue { Queue, bakes_by_recipe, full_lot, has_lot }
+import ./queue { Queue, bakes_by_recipe, full_lot, has_lot, is_ready }
 
 // Returns the floor once every order is finished, or nothing more can be done.
 pub fn run_forward(plant: Plant, orders: [Order], now: Int) -> Floor {
@@ -36,14 +36,13 @@ fn resume_runs(edit floor: Floor) {
 }
 
 fn start_lot(edit floor: Floor, task: Task, bakes: [List<Task>]) {
-  proved require is_real(task, floor.orders) and bakes.size == floor.plant.recipes.size
+  proved require is_ready(floor, task) and bakes.size == floor.plant.recipes.size
   proved require every tasks in bakes {
     every other in tasks { is_real(other, floor.orders) }
   }
 
-  machine = choose_machine(floor, task) else panic("a task that's ready has a machine")
-  operator =
-    floor.free_operator(floor.skill(task)) else panic("a task that's ready has an operator")
+  machine = choose_machine(floor, task) else never
+  operator = floor.free_operator(floor.skill(task)) else never
   match floor.step(task).work {
     :cut(_) => {
       pieces = min(floor.waiting(task), full_lot(floor, task, machine))
@@ -55,7 +54,8 @@ fn start_lot(edit floor: Floor, task: Task, bakes: [List<Task>]) {
 
 // Prefers a machine that needs no tool change.
 fn choose_machine(floor: Floor, task: Task) -> Size? {
-  proved require is_real(task, floor.orders)
+  proved require is_ready(floor, task)
+  claim result is not none
   claim if result is some(machine) {
     floor.waiting(task) > 0
       and floor.step(task).machines.has(machine)

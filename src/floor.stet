@@ -420,9 +420,9 @@ pub fn Floor.start_bake(edit self, lead: Task, others: [Task], oven: Size, opera
 }
 
 pub fn Floor.capacity(self, oven: Size) -> Int {
-  proved require oven < @plant.machines.size
+  proved require oven < @plant.machines.size and @plant.machines[oven].oven_capacity is not none
 
-  @plant.machines[oven].oven_capacity else panic("a bake's machines are all ovens")
+  @plant.machines[oven].oven_capacity else never
 }
 
 // Adds as many of a task's waiting pieces as fit, if they belong in this load.
@@ -532,5 +532,5 @@ fn Floor.finish(self, order: Size) -> Finish {
     if @lots[order].has_more_coming(step + 1) { return :stuck_at(step) }
   }
 
-  panic("an order that isn't finished has pieces at some step")
+  never  // An order that isn't finished has pieces at some step.
 }

@@ -139,7 +139,7 @@ pub fn Station.book_labor(edit self, now: Int, end: Size) {
 pub fn Station.unload(edit self, now: Int) -> List<Portion> {
   if @phase is not :finishing or now < @busy_until { return [] }
   @phase = :idle
-  run = @runs.last() else panic("a machine that's finishing has a run")
+  run = @runs.last() else never
   run.portions
 }
 

@@ -3,6 +3,7 @@
 import ./floor { Floor, Task, is_real }
 import ./orders { Order }
 import ./plant { Plant }
+import ./rules { skill_for }
 
 data Entry { task: Task, priority: Int, is_bake: Bool }
 
@@ -17,8 +18,23 @@ pub type Queue { lanes: Map<Lane, Heap<Entry>> }
 pub spec fn Queue.is_for(self, plant: Plant, orders: [Order]) -> Bool {
   every lane, entries in @lanes {
     lane.machine < plant.machines.size
-      and every entry in entries.items() { is_real(entry.task, orders) }
+      and every entry in entries.items() { belongs_in(lane, entry.task, plant, orders) }
   }
+}
+
+spec fn belongs_in(lane: Lane, task: Task, plant: Plant, orders: [Order]) -> Bool {
+  if not is_real(task, orders) { return false }
+  step = orders[task.order].steps[task.step]
+  step.machines.has(lane.machine) and skill_for(step, plant) == lane.skill
+}
+
+// The task has a lot, an idle machine and a free operator.
+pub spec fn is_ready(floor: Floor, task: Task) -> Bool {
+  is_real(task, floor.orders)
+    and floor.free_operator(floor.skill(task)) is not none
+    and any machine in floor.step(task).machines {
+      floor.stations[machine].is_idle(floor.now) and has_lot(floor, task, machine)
+    }
 }
 
 pub fn Queue.new() -> Queue { Queue { lanes: Map() } }
@@ -37,7 +53,7 @@ pub fn Queue.add(edit self, floor: Floor, task: Task) {
 pub fn Queue.first_ready(edit self, floor: Floor) -> Task? {
   proved require @is_for(floor.plant, floor.orders)
   claim @is_for(floor.plant, floor.orders)
-  claim if result is some(task) { is_real(task, floor.orders) }
+  claim if result is some(task) { is_ready(floor, task) }
 
   var first: Entry? = none
   for lane, edit entries in @lanes {
@@ -94,7 +110,7 @@ fn goes_before(a: Entry, b: Entry) -> Bool {
 
 // A lot waits until it's full, unless it's the last.
 pub fn has_lot(floor: Floor, task: Task, machine: Size) -> Bool {
-  proved require is_real(task, floor.orders) and machine < floor.plant.machines.size
+  proved require is_real(task, floor.orders) and floor.step(task).machines.has(machine)
 
   waiting = floor.waiting(task)
   if waiting == 0 { return false }
@@ -102,7 +118,7 @@ pub fn has_lot(floor: Floor, task: Task, machine: Size) -> Bool {
 }
 
 pub fn full_lot(floor: Floor, task: Task, machine: Size) -> Int {
-  proved require is_real(task, floor.orders) and machine < floor.plant.machines.size
+  proved require is_real(task, floor.orders) and floor.step(task).machines.has(machine)
 
   lot_size = floor.step(task).lot_size else floor.orders[task.order].pieces
   match floor.step(task).work {

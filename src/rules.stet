@@ -2,7 +2,7 @@
 
 import ./machines { Machine, Portion, Run }
 import ./operators { Stint }
-import ./orders { Order, Work }
+import ./orders { Order, Step, Work }
 import ./plant { Plant }
 
 // Each portion is some pieces of a real step, which lists this machine.
@@ -58,7 +58,10 @@ pub spec fn starts(stint: Stint, run: Run, machine: Int, plant: Plant, orders: [
 }
 
 spec fn skill_of(portion: Portion, plant: Plant, orders: [Order]) -> Int? {
-  step = try (try orders.get(portion.order)).steps.get(portion.step)
+  skill_for(try (try orders.get(portion.order)).steps.get(portion.step), plant)
+}
+
+pub spec fn skill_for(step: Step, plant: Plant) -> Int? {
   match step.work {
     :cut(cut) => cut.skill
     :bake(bake) => (try plant.recipes.get(bake.recipe)).skill
