@@ -45,6 +45,7 @@ pub data Quote {
 
 // Makes a shop with no orders. It keeps its own copy of the plant.
 export fn Shop.new(now: Int, plant: Plant) -> Shop fails Problem {
+  claim terminates
   claim succeeds == (checks.is_time(now) and is_valid_plant(plant))
   claim if succeeds {
     result.now == now and result.plant == plant and result.orders.is_empty()
@@ -57,6 +58,7 @@ export fn Shop.new(now: Int, plant: Plant) -> Shop fails Problem {
 
 // Adds an open job, or an order whose quote was accepted. The shop keeps its own copy.
 export fn Shop.add_order(edit self, order: Order) fails Problem {
+  claim terminates
   claim succeeds == (old self).can_add(order)
   claim if succeeds { @orders == old @orders + [order] } else { @orders == old @orders }
   claim @now == old @now and @plant == old @plant
@@ -72,6 +74,7 @@ spec fn Shop.can_add(self, order: Order) -> Bool {
 
 // Works out who will do what, and when each order will be finished.
 export fn Shop.schedule(self) -> Schedule {
+  claim terminates
   claim result.finishes == @finishes()
   claim result.runs.size == @plant.machines.size and result.stints.size == @plant.operators.size
 
@@ -153,6 +156,7 @@ export fn Shop.schedule(self) -> Schedule {
 
 // Runs the shop forward with and without `order`. The shop itself isn't changed.
 export fn Shop.quote(self, order: Order) -> Quote fails Problem {
+  claim terminates
   claim succeeds == @can_add(order)
 
   var trial = copy self

@@ -9,6 +9,7 @@ import ./queue { Queue, bakes_by_recipe, full_lot, has_lot, is_ready }
 // Returns the floor once every order is finished, or nothing more can be done.
 pub fn run_forward(plant: Plant, orders: [Order], now: Int) -> Floor {
   proved require is_valid_shop(plant, orders, now)
+  claim terminates
   claim result.plant == plant
     and result.orders == orders
     and result.opened_at == now
@@ -17,10 +18,23 @@ pub fn run_forward(plant: Plant, orders: [Order], now: Int) -> Floor {
   var floor = Floor.new(plant, orders, now), waiting = Queue.new()
   bakes = bakes_by_recipe(floor)
   while not floor.is_finished() {
+    invariant floor.is_tracked()
+    decreases floor.time_left()
+
+    spec started_at = floor.now
+    spec left = floor.time_left()
+    prove left >= 0
     for task in floor.arrivals { waiting.add(floor, task) }
     resume_runs(edit floor)
-    while waiting.first_ready(floor) is some(task) { start_lot(edit floor, task, bakes) }
+    while waiting.first_ready(floor) is some(task) {
+      invariant floor.now == started_at and floor.is_tracked()
+      decreases floor.idle_count()
+
+      start_lot(edit floor, task, bakes)
+    }
+
     if not floor.advance() { break }
+    prove floor.time_left() < left
   }
 
   floor
@@ -28,6 +42,8 @@ pub fn run_forward(plant: Plant, orders: [Order], now: Int) -> Floor {
 
 // A lot that was left at the end of a shift blocks its machine, so it goes ahead of new work.
 fn resume_runs(edit floor: Floor) {
+  claim if (old floor).is_tracked() { floor.is_tracked() }
+
   for machine in 0..floor.stations.size {
     labor = floor.stations[machine].needed_labor(floor.now) else continue
     operator = floor.free_operator(labor.skill) else continue
@@ -40,6 +56,9 @@ fn start_lot(edit floor: Floor, task: Task, bakes: [List<Task>]) {
   proved require every tasks in bakes {
     every other in tasks { is_real(other, floor.orders) }
   }
+
+  claim if (old floor).is_tracked() { floor.is_tracked() }
+  claim floor.idle_count() < (old floor).idle_count()
 
   machine = choose_machine(floor, task) else never
   operator = floor.free_operator(floor.skill(task)) else never

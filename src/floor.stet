@@ -225,13 +225,19 @@ pub fn Floor.skill(self, task: Task) -> Int {
   }
 }
 
+pub spec fn Floor.time_left(self) -> Int { forever - @now }
+
+pub spec fn Floor.idle_count(self) -> Int { @stations.count(station => station.is_idle(@now)) }
+
 pub fn Floor.free_operator(self, skill: Int) -> Size? {
   @timesheets.find_where(timesheet => timesheet.is_free_for(skill, @now))
 }
 
 // Moves the clock to the next time that anything changes. Returns false if nothing ever will.
 pub fn Floor.advance(edit self) -> Bool {
-  claim if @is_tracked() and not result { @is_over() }
+  claim if (old self).is_tracked() {
+    if result { @now > old @now } else { @is_over() }
+  }
 
   next = @next_change() else return false
   @advance_to(next)
@@ -335,6 +341,7 @@ pub fn Floor.start_cut(edit self, task: Task, pieces: Int, machine: Size, operat
   proved require @step(task).machines.has(machine) and @stations[machine].is_idle(@now)
   proved require @step(task).work is :cut(cut)
     and @timesheets[operator].is_free_for(cut.skill, @now)
+  claim @idle_count() < (old self).idle_count()
 
   :cut(cut) = @step(task).work else never
   change_seconds = if @stations[machine].tool == cut.tool { 0 } else { cut.tool_change_seconds }
@@ -376,6 +383,7 @@ pub fn Floor.start_bake(edit self, lead: Task, others: [Task], oven: Size, opera
   proved require @step(lead).machines.has(oven) and @stations[oven].is_idle(@now)
   proved require @step(lead).work is :bake(bake)
     and @timesheets[operator].is_free_for(@plant.recipes[bake.recipe].skill, @now)
+  claim @idle_count() < (old self).idle_count()
 
   :bake(bake) = @step(lead).work else never
   var load = Load { oven, recipe: bake.recipe, space_left: @capacity(oven), portions: [] }

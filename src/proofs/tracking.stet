@@ -3,6 +3,8 @@
 part of floor
 
 pub spec fn Floor.is_tracked(self) -> Bool {
+  opaque
+
   @is_counted() and @is_quiet_until(@now) and @has_sound_past()
 }
 
