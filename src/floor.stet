@@ -352,24 +352,8 @@ pub fn Floor.start_cut(edit self, task: Task, pieces: Int, machine: Size, operat
   @stations[machine].begin(@now, [portion], cut.tool, labor)
   spec loaded = @stations
   put_to_work(edit @timesheets[operator], edit @stations[machine], machine, @now)
-  proof staffing.after_begin(
-    old @stations,
-    loaded,
-    machine,
-    stints_of(old @timesheets),
-    @plant,
-    @orders,
-  )
-  proof staffing.after_stint(
-    loaded,
-    @stations,
-    machine,
-    old @timesheets,
-    @timesheets,
-    operator,
-    @plant,
-    @orders,
-  )
+  proof staffing.after_begin(old self, loaded, machine)
+  proof staffing.after_stint(old self, loaded, @stations, @timesheets, machine, operator)
   proof counting.before_splits(old @lots, machine)
   proof counting.after_split(old @lots, old @lots, @lots, [], portion, machine)
   proof if (old self).is_tracked() { tracked_after_start(old self, self, machine) }
@@ -392,10 +376,12 @@ pub fn Floor.start_bake(edit self, lead: Task, others: [Task], oven: Size, opera
   for task in others {
     invariant load.oven == oven and is_sound(load, @plant.machines[oven].oven_capacity, @orders)
     invariant are_all_split_off(old @lots, @lots, load.portions, oven)
+    invariant load.recipe == bake.recipe and load.portions.size > 0
 
     @add_to_load(edit load, task, proof_only(old @lots))
   }
 
+  prove rules.work_of(load.portions, @orders) is some(:bake(first)) and first.recipe == bake.recipe
   recipe = @plant.recipes[bake.recipe]
   labor = Labor {
     skill: recipe.skill,
@@ -406,24 +392,8 @@ pub fn Floor.start_bake(edit self, lead: Task, others: [Task], oven: Size, opera
   @stations[oven].begin(@now, load.portions, @stations[oven].tool, labor)
   spec loaded = @stations
   put_to_work(edit @timesheets[operator], edit @stations[oven], oven, @now)
-  proof staffing.after_begin(
-    old @stations,
-    loaded,
-    oven,
-    stints_of(old @timesheets),
-    @plant,
-    @orders,
-  )
-  proof staffing.after_stint(
-    loaded,
-    @stations,
-    oven,
-    old @timesheets,
-    @timesheets,
-    operator,
-    @plant,
-    @orders,
-  )
+  proof staffing.after_begin(old self, loaded, oven)
+  proof staffing.after_stint(old self, loaded, @stations, @timesheets, oven, operator)
   proof if (old self).is_tracked() { tracked_after_start(old self, self, oven) }
 }
 
@@ -433,7 +403,8 @@ pub fn Floor.capacity(self, oven: Size) -> Int {
   @plant.machines[oven].oven_capacity else never
 }
 
-// Adds as many of a task's waiting pieces as fit, if they belong in this load.
+// Adds as many of a task's waiting pieces as fit, if they belong in this load. `first` is what
+// `lots` was before the load was begun.
 fn Floor.add_to_load(edit self, edit load: Load, task: Task, first: ProofOnly<List<Lots>>) {
   proved require is_real(task, @orders) and load.oven < @plant.machines.size
   proved require is_sound(load, @plant.machines[load.oven].oven_capacity, @orders)
@@ -448,16 +419,10 @@ fn Floor.add_to_load(edit self, edit load: Load, task: Task, first: ProofOnly<Li
   if pieces == 0 { return }
 
   @lots[task.order].split_off(task.step, pieces, load.oven)
-  load.portions.push(Portion { order: task.order, step: task.step, pieces })
+  portion = Portion { order: task.order, step: task.step, pieces }
+  load.portions.push(portion)
   load.space_left -= pieces * bake.space_per_piece
-  proof counting.after_split(
-    first,
-    old @lots,
-    @lots,
-    old load.portions,
-    load.portions[old load.portions.size],
-    load.oven,
-  )
+  proof counting.after_split(first, old @lots, @lots, old load.portions, portion, load.oven)
 }
 
 // Has an operator work on a machine's run, until its labor is done or their shift ends.
@@ -466,22 +431,9 @@ pub fn Floor.attend(edit self, machine: Size, operator: Size) {
     and @timesheets[operator].is_free_for(needed.skill, @now)
 
   put_to_work(edit @timesheets[operator], edit @stations[machine], machine, @now)
-  proof staffing.after_stint(
-    old @stations,
-    @stations,
-    machine,
-    old @timesheets,
-    @timesheets,
-    operator,
-    @plant,
-    @orders,
-  )
-  proof tracked_after_booking(
-    old self,
-    self,
-    machine,
-    @timesheets[operator].stints[(old @timesheets)[operator].stints.size].end,
-  )
+  proof staffing.after_stint(old self, old @stations, @stations, @timesheets, machine, operator)
+  spec stint = @timesheets[operator].stints[(old @timesheets)[operator].stints.size]
+  proof tracked_after_booking(old self, self, machine, stint.end)
 }
 
 fn put_to_work(edit timesheet: Timesheet, edit station: Station, machine: Size, now: Int) {

@@ -1,5 +1,6 @@
 // Why every run gets its labor: what has been booked and what's still owed add up to what it needs.
 
+import ../floor { Floor }
 import ../labor { gets_its_labor, need_of, never_overlap, seconds_in, worked }
 import ../machines { Labor, Run, Station }
 import ../operators { Stint, Timesheet }
@@ -61,25 +62,15 @@ spec fn is_owed(
     and need.seconds == worked(stints, machine, need.skill, run.start, none) + labor.seconds
 }
 
-// Before any work, there's nothing to account for.
-pub proof fn at_first(stations: [Station], stints: [List<Stint>], plant: Plant, orders: [Order]) {
-  require every station in stations { station.runs.is_empty() }
-  require every own in stints { own.is_empty() }
-  claim are_staffed(stations, stints, plant, orders)
-}
-
 // A run that has just begun is owed all that it needs.
-pub proof fn after_begin(
-  before: [Station],
-  after: [Station],
-  machine: Int,
-  stints: [List<Stint>],
-  plant: Plant,
-  orders: [Order],
-) {
+pub proof fn after_begin(floor: Floor, after: [Station], machine: Int) {
+  spec before = floor.stations
+  spec stints = stints_of(floor.timesheets)
+  spec plant = floor.plant
+  spec orders = floor.orders
+
   require 0 <= machine < before.size, after.size == before.size
   require every i in 0..before.size { i == machine or after[i] == before[i] }
-  require are_staffed(before, stints, plant, orders)
   require after[machine].runs.last() is some(run)
     and after[machine].runs == before[machine].runs + [run]
     and run.start >= before[machine].busy_until
@@ -88,6 +79,7 @@ pub proof fn after_begin(
     and need.skill == labor.skill
     and need.seconds == labor.seconds
     and need.unattended_seconds == labor.unattended_seconds
+
   claim are_staffed(after, stints, plant, orders)
 
   if after[machine].runs.last() is some(run) and after[machine].owed() is some(labor) {
@@ -229,15 +221,17 @@ proof fn staffed_here(
 
 // What a stint adds to the time that's been worked, it takes off what's owed.
 pub proof fn after_stint(
+  floor: Floor,
   were: [Station],
   stations: [Station],
-  machine: Int,
-  earlier: [Timesheet],
   timesheets: [Timesheet],
+  machine: Int,
   operator: Int,
-  plant: Plant,
-  orders: [Order],
 ) {
+  spec earlier = floor.timesheets
+  spec plant = floor.plant
+  spec orders = floor.orders
+
   require 0 <= machine < were.size, stations.size == were.size
   require every i in 0..were.size { i == machine or stations[i] == were[i] }
   require 0 <= operator < earlier.size, timesheets.size == earlier.size
@@ -247,8 +241,8 @@ pub proof fn after_stint(
     and stint.machine == machine
     and stint.skill == were[machine].owed()?.skill
     and stations[machine].has_booked(were[machine], stint.start, stint.end)
-  require every recipe in plant.recipes { recipe.bake_seconds >= 0 }
   require are_staffed(were, stints_of(earlier), plant, orders)
+
   claim are_staffed(stations, stints_of(timesheets), plant, orders)
 
   before = stints_of(earlier)
