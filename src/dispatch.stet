@@ -18,12 +18,11 @@ pub fn run_forward(plant: Plant, orders: [Order], now: Int) -> Floor {
   var floor = Floor.new(plant, orders, now), waiting = Queue.new()
   bakes = bakes_by_recipe(floor)
   while not floor.is_finished() {
+    // The clock only moves forward as long as the counters are right.
     invariant floor.is_tracked()
     decreases floor.time_left()
 
     spec started_at = floor.now
-    spec left = floor.time_left()
-    prove left >= 0
     for task in floor.arrivals { waiting.add(floor, task) }
     resume_runs(edit floor)
     while waiting.first_ready(floor) is some(task) {
@@ -34,7 +33,6 @@ pub fn run_forward(plant: Plant, orders: [Order], now: Int) -> Floor {
     }
 
     if not floor.advance() { break }
-    prove floor.time_left() < left
   }
 
   floor

@@ -287,7 +287,6 @@ fn Floor.advance_to(edit self, now: Int) {
 
   for machine in 0..@stations.size {
     invariant if was_counted { @is_counted() }
-    invariant runs_of(@stations) == runs_of(old @stations)
     invariant every i in 0..machine { not @stations[i].is_due(now) }
 
     @unload(machine)
@@ -354,7 +353,6 @@ pub fn Floor.start_cut(edit self, task: Task, pieces: Int, machine: Size, operat
   put_to_work(edit @timesheets[operator], edit @stations[machine], machine, @now)
   proof staffing.after_begin(old self, loaded, machine)
   proof staffing.after_stint(old self, loaded, @stations, @timesheets, machine, operator)
-  proof counting.before_splits(old @lots, machine)
   proof counting.after_split(old @lots, old @lots, @lots, [], portion, machine)
   proof if (old self).is_tracked() { tracked_after_start(old self, self, machine) }
 }
@@ -486,8 +484,6 @@ fn Floor.finish(self, order: Size) -> Finish {
 
   if @finished_at[order] is some(time) { return :at(time) }
   for step in 0..@orders[order].steps.size {
-    invariant step == 0 or not @lots[order].has_more_coming(step)
-
     proof if @is_over() { is_stuck_at_first_with_pieces(self, order, step) }
     if @lots[order].has_more_coming(step + 1) { return :stuck_at(step) }
   }

@@ -96,27 +96,7 @@ pub proof fn due_at_first(away: [AwayLot], order: Order) {
     every time: Int {
       due_after(away, step, time) == delivered(order, step, max_time) - delivered(order, step, time)
     }
-  } by {
-    started_due_after(order.started, step, time)
   }
-}
-
-proof fn started_due_after(started: [Lot], step: Int, time: Int) {
-  require every lot in started {
-    lot.ready_at <= max_time and Size.of(lot.steps_done) is not none
-  }
-
-  claim due_after(started.map(lot => away_lot(lot)), step, time)
-    == started.sum(lot => if lot.steps_done == step and lot.ready_at <= max_time {
-      lot.pieces
-    } else {
-      0
-    })
-      - started.sum(lot => if lot.steps_done == step and lot.ready_at <= time {
-        lot.pieces
-      } else {
-        0
-      })
 }
 
 pub proof fn at_first(lots: Lots, index: Int, order: Order, stations: [Station], now: Int) {
@@ -128,7 +108,6 @@ pub proof fn at_first(lots: Lots, index: Int, order: Order, stations: [Station],
   require every station in stations { station.runs.is_empty() }
   claim are_counted(lots, index, order, stations, now)
 
-  prove undelivered(lots) == lots.away
   prove every step in 0..lots.waiting.size { delivered(order, step, -1) == 0 }
   prove every step in 0..lots.waiting.size { added(stations, index, step) == 0 }
 }
@@ -152,19 +131,6 @@ proof fn added_after(were: [Station], stations: [Station], machine: Int, order: 
       + added_by(stations[machine], order, step)
 }
 
-// Regrouping one source's lots takes away those, and leaves the rest to come.
-proof fn coming_after(was: Lots, lots: Lots, source: Source, other: Source, step: Int) {
-  require lots.has_regrouped(was, source)
-  claim lots.coming(other, step) == if other == source { 0 } else { was.coming(other, step) }
-}
-
-proof fn due_after_delivery(was: Lots, lots: Lots, due: Int, step: Int, time: Int) {
-  require lots.has_regrouped(was, :delivery(due))
-  claim due_after(undelivered(lots), step, time)
-    == due_after(undelivered(was), step, time)
-      - if due > time { was.coming(:delivery(due), step) } else { 0 }
-}
-
 pub proof fn after_delivery(
   was: Lots,
   lots: Lots,
@@ -184,24 +150,11 @@ pub proof fn after_delivery(
         due_after(undelivered(lots), step, time) == due_after(undelivered(was), step, time)
       }
     }
-  } by {
-    due_after_delivery(was, lots, due, step, time)
   }
 
-  prove are_due(undelivered(lots), order, now)
   prove every step, pieces in lots.waiting {
     pieces + due_after(undelivered(lots), step, -1)
       == was.waiting[step] + due_after(undelivered(was), step, -1)
-  } by {
-    due_after_delivery(was, lots, due, step, -1)
-  }
-
-  prove every step in 0..lots.waiting.size {
-    every machine in 0..stations.size {
-      lots.coming(:machine(machine), step) == was.coming(:machine(machine), step)
-    }
-  } by {
-    coming_after(was, lots, :delivery(due), :machine(machine), step)
   }
 }
 
@@ -249,8 +202,6 @@ pub proof fn after_unload(
         lots.coming(:machine(other), step)
           == if other == machine { 0 } else { was.coming(:machine(other), step) }
       }
-    } by {
-      coming_after(was, lots, :machine(machine), :machine(other), step)
     }
   } else {
     prove every step in 0..lots.waiting.size {
@@ -368,11 +319,6 @@ pub proof fn after_booking(
   require are_counted(lots, index, order, were, now), differ_only_at(were, stations, machine)
   require stations[machine].has_booked(were[machine], start, end)
   claim are_counted(lots, index, order, stations, now)
-
-  prove stations[machine].loaded() == were[machine].loaded()
-  prove every step in -1..lots.waiting.size {
-    total_on(stations[machine].runs, index, step) == total_on(were[machine].runs, index, step)
-  }
 
   prove every step in 0..lots.waiting.size {
     added(stations, index, step) == added(were, index, step)

@@ -24,13 +24,6 @@ proof fn added_on(station: Station, order: Int, step: Int, now: Int, time: Int) 
   claim station.is_due(time) or added_by(station, order, step) == shown
 
   prove begun_on(station.runs, order, step, time) == total_on(station.runs, order, step)
-  if station.runs.last() is some(last) {
-    earlier = station.runs[..station.runs.size - 1]
-    prove every run in earlier { run.end is some(end) and end <= time }
-    prove ended_on(earlier, order, step - 1, time) == total_on(earlier, order, step - 1)
-    prove station.runs == earlier + [last]
-    prove pieces_in(last.portions, order, step - 1) >= 0
-  }
 }
 
 proof fn added_on_all(stations: [Station], order: Int, step: Int, now: Int, time: Int) {
@@ -49,8 +42,6 @@ proof fn added_on_all(stations: [Station], order: Int, step: Int, now: Int, time
     earlier = stations[..stations.size - 1]
     added_on_all(earlier, order, step, now, time)
     added_on(last, order, step, now, time)
-    prove stations == earlier + [last]
-    prove runs_of(stations) == runs_of(earlier) + [last.runs]
   }
 }
 
@@ -82,7 +73,6 @@ pub proof fn waiting_is_shown(
   added_on_all(stations, index, step, now, time)
   prove due_after(undelivered(lots), step, time)
     == delivered(orders[index], step, max_time) - delivered(orders[index], step, time)
-  prove due_after(undelivered(lots), step, time) <= due_after(undelivered(lots), step, -1)
 }
 
 // Two schedules agree on what began before `now`, and on what had ended by then.
@@ -141,10 +131,4 @@ proof fn same_counts(
   spec after = before.with_item_at(machine, runs)
   claim time >= now or begun(after, order, step, time) == begun(before, order, step, time)
   claim time > now or ended(after, order, step, time) == ended(before, order, step, time)
-
-  prove runs == runs[..runs.size - 1] + [runs[runs.size - 1]]
-  prove time >= now
-    or begun_on(runs, order, step, time) == begun_on(before[machine], order, step, time)
-  prove time > now
-    or ended_on(runs, order, step, time) == ended_on(before[machine], order, step, time)
 }

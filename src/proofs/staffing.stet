@@ -83,7 +83,6 @@ pub proof fn after_begin(floor: Floor, after: [Station], machine: Int) {
   claim are_staffed(after, stints, plant, orders)
 
   if after[machine].runs.last() is some(run) and after[machine].owed() is some(labor) {
-    prove are_over_by(stints, machine, run.start)
     worked_after_the_last(stints, machine, labor.skill, run.start)
   }
 }
@@ -143,7 +142,6 @@ proof fn labor_is_kept(
   claim gets_its_labor(run, machine, after, plant, orders)
 
   if need_of(run.portions, run.has_tool_change, plant, orders) is some(need) {
-    worked_with(before, after, operator, stint, machine, need.skill, run.start, none)
     if run.end is some(end) {
       left_at = end - need.unattended_seconds
       worked_with(before, after, operator, stint, machine, need.skill, run.start, left_at)
@@ -177,10 +175,6 @@ proof fn staffed_elsewhere(
 
   prove every run in station.runs { gets_its_labor(run, machine, after, plant, orders) } by {
     labor_is_kept(before, after, operator, stint, run, machine, plant, orders)
-  }
-
-  if station.owed() is some(labor) and station.runs.last() is some(run) {
-    worked_with(before, after, operator, stint, machine, labor.skill, run.start, none)
   }
 }
 
@@ -216,7 +210,6 @@ proof fn staffed_here(
   worked_with(before, after, operator, stint, machine, stint.skill, start, none)
   worked_with(before, after, operator, stint, machine, stint.skill, start, stint.end)
   worked_with(before, after, operator, stint, machine, stint.skill, start, stint.end - 1)
-  prove gets_its_labor(station.runs[last], machine, after, plant, orders)
 }
 
 // What a stint adds to the time that's been worked, it takes off what's owed.
@@ -248,9 +241,6 @@ pub proof fn after_stint(
   before = stints_of(earlier)
   after = stints_of(timesheets)
   stint = after[operator][before[operator].size]
-  prove adds_stint(before, after, operator, stint)
-  prove are_over_by(before, machine, stint.start)
-  prove never_overlap(after)
   staffed_here(were[machine], stations[machine], before, after, operator, stint, plant, orders)
   prove every i, station in stations {
     if i != machine {

@@ -11,15 +11,6 @@ proof fn left_on(station: Station, order: Int, step: Int, now: Int) {
   require station.is_up_to(now), now <= forever, not station.is_due(forever)
   claim stock.begun_on(station.runs, order, step, forever)
     == stock.ended_on(station.runs, order, step, forever) + pieces_in(station.loaded(), order, step)
-
-  if station.runs.last() is some(last) {
-    rest = station.runs[..station.runs.size - 1]
-    prove every run in rest {
-      run.start <= forever and run.end is some(end) and end <= forever
-    }
-
-    prove station.runs == rest + [last]
-  }
 }
 
 // In the end, the pieces that reached a step and didn't get through it are waiting or loaded.
@@ -61,7 +52,6 @@ proof fn away_is_loaded(floor: Floor, order: Int, step: Int) {
   claim loaded >= 0
     and (loaded > 0) == any lot in lots.away { lot.pieces > 0 and lot.next_step == step + 1 }
 
-  prove floor.deliveries.is_empty()
   prove undelivered(lots).is_empty()
   prove every machine, station in floor.stations {
     lots.coming(:machine(machine), step + 1) == pieces_in(station.loaded(), order, step)
@@ -69,17 +59,9 @@ proof fn away_is_loaded(floor: Floor, order: Int, step: Int) {
 
   prove every station in floor.stations { pieces_in(station.loaded(), order, step) >= 0 }
   if lots.away.first_where(lot => lot.pieces > 0 and lot.next_step == step + 1) is some(lot) {
-    prove lot.source is :machine(machine) and lots.coming(:machine(machine), step + 1) > 0
     if lot.source is :machine(machine) {
       prove pieces_in(floor.stations[machine].loaded(), order, step) > 0
-      sum_without(floor.stations, machine, station => pieces_in(station.loaded(), order, step))
-      prove floor.stations.without(machine).sum(station => pieces_in(station.loaded(), order, step))
-        >= 0
     }
-
-    prove loaded > 0
-  } else {
-    prove every machine in 0..floor.stations.size { lots.coming(:machine(machine), step + 1) == 0 }
   }
 }
 
@@ -98,7 +80,6 @@ proof fn is_stuck_at_first_with_pieces(floor: Floor, order: Int, step: Int) {
     == (ended(runs, order, step, forever) < needing(floor.orders[order], step))
 
   left_at(floor, order, step)
-  totals.needing_grows(floor.orders[order], step, forever)
   if step > 0 {
     is_stuck_at_first_with_pieces(floor, order, step - 1)
   } else {

@@ -27,18 +27,6 @@ pub proof fn ended_were_begun(runs: [List<Run>], order: Int, step: Int, time: In
   prove every own in runs {
     every run in own { pieces_in(run.portions, order, step) >= 0 }
   }
-
-  prove every own in runs {
-    ended_on(own, order, step, time) <= begun_on(own, order, step, time)
-  }
-
-  if step < 0 {
-    prove every own in runs {
-      every run in own { pieces_in(run.portions, order, step) == 0 }
-    }
-
-    prove every own in runs { ended_on(own, order, step, time) == 0 }
-  }
 }
 
 // A step is needed by the pieces that needed the one before, and by those that are delivered to it.
@@ -57,9 +45,6 @@ pub proof fn none_made_up(runs: [List<Run>], orders: [Order], order: Int, step: 
   decreases step
   claim begun(runs, order, step, time) <= needing(orders[order], step)
 
-  prove begun(runs, order, step, time) <= arrived(runs, orders, order, step, time)
-
-  needing_grows(orders[order], step, time)
   ended_were_begun(runs, order, step - 1, time)
   if step > 0 { none_made_up(runs, orders, order, step - 1, time) }
 }
@@ -79,9 +64,6 @@ pub proof fn none_skipped(runs: [List<Run>], orders: [Order], order: Int, step: 
   if step + 1 < last {
     none_skipped(runs, orders, order, step + 1, time)
     ended_were_begun(runs, order, step + 1, time)
-    prove begun(runs, order, step + 1, time) <= arrived(runs, orders, order, step + 1, time)
-  } else {
-    prove needing(orders[order], last) == orders[order].pieces
   }
 
   none_made_up(runs, orders, order, step, time)

@@ -136,14 +136,8 @@ proof fn regrouped_again(
 
   order = portions[at].order
   if portions[..at].any(portion => portion.order == order) {
-    prove every lot in before[order].away { lot.source != :machine(machine) }
     prove after[order].away == before[order].away
-    prove every step in 0..before[order].waiting.size {
-      before[order].coming(:machine(machine), step) == 0
-    }
   }
-
-  prove after[order].has_regrouped(first[order], :machine(machine))
 }
 
 spec fn regroups(before: [Lots], after: [Lots], order: Int, source: Source) -> Bool {
@@ -225,7 +219,6 @@ proof fn waiting_is_shown(floor: Floor, order: Int, step: Int, time: Int) {
   claim floor.lots[order].waiting[step] <= shown
   claim if floor.is_quiet_until(time) { floor.lots[order].waiting[step] == shown }
 
-  prove every station in floor.stations { history.have_pieces(station.runs) }
   history.waiting_is_shown(
     floor.lots[order],
     floor.orders,
@@ -290,12 +283,8 @@ proof fn finished_are_shown(floor: Floor, order: Int, time: Int) {
     == floor.lots[order].waiting[last]
 
   waiting_is_shown(floor, order, last, time)
-  prove every station in floor.stations {
-    every run in station.runs { pieces_in(run.portions, order, last) == 0 }
-  }
 
   prove every own in runs_of(floor.stations) { stock.begun_on(own, order, last, time) == 0 }
-  prove begun(runs_of(floor.stations), order, last, time) == 0
 }
 
 // Any order that has been given a date since was given `now`.
@@ -321,6 +310,5 @@ proof fn tracked_after_advance(was: Floor, floor: Floor) {
     }
   } by {
     finished_are_shown(was, order, floor.now - 1)
-    finished_are_shown(floor, order, floor.now)
   }
 }
