@@ -1,4 +1,5 @@
 import ./operators { Shift }
+import ./orders { Bake }
 
 const one_mill = Plant { machines: [Machine {}], operators: [] }
 const quick_cut = Cut { skill: 1, tool: 1, tool_change_seconds: 0, seconds_per_piece: 1 }
@@ -79,4 +80,67 @@ test "started lots have to be on the route, and can't outnumber the order" {
     done,
     Lot { ..done, pieces: each(6, Int.max_value()) },
   ]) fails :too_many_started
+}
+
+// The last second of 9999. It's written out, so that a slip in `max_time` shows.
+const last_second = 253_402_300_799
+
+fn problem_with_order(order: Order, plant: Plant = one_mill) -> Problem? {
+  check_order(order, plant) catch problem { return problem }
+  none
+}
+
+fn problem_with_plant(plant: Plant) -> Problem? {
+  check_plant(plant) catch problem { return problem }
+  none
+}
+
+test "each of an order's times is accepted from 1970 to 9999, and not a second outside" {
+  (time, is_good) = each((-1, false), (0, true), (last_second, true), (last_second + 1, false))
+  new_tool = Step { ..milling, work: :cut(Cut { ..quick_cut, tool_change_seconds: time }) }
+  started = [Lot { pieces: 1, steps_done: 0, ready_at: time }]
+  cases: List<(Order, Problem)> = [
+    (Order { ..ten_pieces, promised: time }, :bad_date),
+    (Order { ..ten_pieces, material_at: time }, :bad_date),
+    (Order { ..ten_pieces, started }, :bad_lot(0)),
+    (Order { ..ten_pieces, steps: [new_tool] }, :bad_number_in_step(0)),
+  ]
+
+  for (order, problem) in cases {
+    expect problem_with_order(order) == if is_good { none } else { problem }
+  }
+}
+
+test "a recipe's times go up to the same limit, and loading takes at least a second" {
+  (load_seconds, bake_seconds, is_good) = each(
+    (1, 0, true),
+    (last_second, last_second, true),
+    (0, 0, false),
+    (1, -1, false),
+    (last_second + 1, 0, false),
+    (1, last_second + 1, false),
+  )
+
+  good = Recipe { skill: 1, load_seconds: 1, bake_seconds: 1 }
+  plant = Plant { ..one_mill, recipes: [good, Recipe { skill: 1, load_seconds, bake_seconds }] }
+  expect problem_with_plant(plant) == if is_good { none } else { Problem.bad_recipe(1) }
+}
+
+test "a step's cutting may take as long as there is, and not a second more" {
+  expect problem_with_order(Order { ..ten_pieces, pieces: last_second }) is none
+  expect problem_with_order(Order { ..ten_pieces, pieces: last_second + 1 })
+    == :bad_number_in_step(0)
+}
+
+test "an oven, a piece's space and a lot can be as small as 1, and no smaller" {
+  (size, is_good) = each((1, true), (0, false), (-1, false))
+  recipes = [Recipe { skill: 1, load_seconds: 1, bake_seconds: 1 }]
+  plant = Plant { machines: [Machine { oven_capacity: 1 }], operators: [], recipes }
+  expect problem_with_plant(Plant { ..plant, machines: [Machine { oven_capacity: size }] })
+    == if is_good { none } else { Problem.bad_machine(0) }
+
+  (space_per_piece, lot_size) = each((size, 1), (1, size))
+  step = Step { machines: [0], work: :bake(Bake { recipe: 0, space_per_piece }), lot_size }
+  expect problem_with_order(Order { ..ten_pieces, steps: [step] }, plant)
+    == if is_good { none } else { Problem.bad_number_in_step(0) }
 }
