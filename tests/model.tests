@@ -197,3 +197,21 @@ test "the shop that showed an operator leaving a lot where two shifts met" {
   shop = sample(144_987_630)
   expect finishes(shop.plant, shop.orders, shop.now) == model_finishes(shop)
 }
+
+// The model's shops are small, and run in the first minutes of 1970. These two carry its answers
+// over to the dates and the plants that a caller has.
+test "a shop runs the same in 2027, and at the end of 9999" (seed: u32) {
+  shop = sample(seed)
+  dates = model_finishes(shop)
+  for seconds in [1_799_658_017, 253_402_300_799 - end_of_time] {
+    later = shop.later_by(seconds)
+    expect finishes(later.plant, later.orders, later.now)
+      == dates.map(finish => if finish is :at(time) { Finish.at(time + seconds) } else { finish })
+  }
+}
+
+test "a shop runs the same among hundreds of other machines and operators" (seed: u32) {
+  shop = sample(seed)
+  large = shop.behind_bystanders(300)
+  expect finishes(large.plant, large.orders, large.now) == model_finishes(shop)
+}

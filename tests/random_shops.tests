@@ -27,6 +27,41 @@ pub fn sample(seed: u32) -> Sample {
   Sample { now: rng.below(20), plant, orders }
 }
 
+// The same shop, with every time moved on by `seconds`.
+pub fn Sample.later_by(self, seconds: Int) -> Sample {
+  var shop = copy self
+  shop.now += seconds
+  for edit each in shop.plant.machines { each.free_at += seconds }
+  for edit each in shop.plant.operators {
+    for edit shift in each.shifts {
+      shift = Shift { start: shift.start + seconds, end: shift.end + seconds }
+    }
+  }
+
+  for edit each in shop.orders {
+    each.material_at += seconds
+    each.promised = each.promised.map(date => date + seconds)
+    for edit lot in each.started { lot.ready_at += seconds }
+  }
+
+  shop
+}
+
+// The same shop, with machines that no step lists and unskilled operators ahead of its own.
+pub fn Sample.behind_bystanders(self, count: Size) -> Sample {
+  var shop = copy self
+  unskilled = Operator { skills: [], shifts: [Shift { start: 0, end: end_of_time }] }
+  shop.plant.operators = List.filled(count, unskilled) + @plant.operators
+  shop.plant.machines = List.filled(count, Machine {}) + @plant.machines
+  for edit each in shop.orders {
+    for edit its in each.steps {
+      for edit index in its.machines { index += count }
+    }
+  }
+
+  shop
+}
+
 fn sometimes(edit rng: Rng) -> Bool { rng.below(3) == 0 }
 
 fn maybe_late(edit rng: Rng) -> Int {
