@@ -16,6 +16,7 @@ SPEC.md is a brief, so these were decided without the owner.
 5. A quote names every order that it would delay, and no other, and says which promises would slip.
 6. An order that's accepted straight after its quote finishes on the quoted date.
 7. Bad data is refused with a reason, and leaves the shop as it was.
+8. A run ends only when all of its labor is done, and an order's date is when its last piece is finished.
 
 ## Other rules
 - A promise is kept if the order is finished at the promised second or earlier.

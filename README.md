@@ -83,13 +83,23 @@ Whenever anything changes, the shop starts all the work that it can. It doesn't 
 A quote takes about 0.2 s against 200 open orders of 8 steps each on 66 machines, and about 1 s and 40 MB against 1,000 (hosts/c/large.c). The cost goes by lots and not by pieces, and each lot takes about 160 bytes for each of its steps.
 
 ## What's proved, and what's tested
-A quote can't change the shop, because the compiler lets it only read. These are proved for every shop and order:
+A quote can't change the shop, because the compiler lets it only read. The rest of this list is proved for every shop and order, of the schedule or the quote that a caller is given:
 
-- Work starts only on pieces that are counted as waiting for that step, on a machine that the step lists, and with an operator who has its skill. Operators work only on shift, and no machine or operator does two things at once. That stops at the work that the library schedules: it can't know what a `started` lot is using.
-- Splitting and regrouping lots keeps each order's exact piece count, and an order gets a date only once all of its pieces are counted as finished.
-- An oven load has one recipe, and fits in its oven.
-- A quote's finish is the one in the schedule if the order is added next. Its delays are just the orders that had a date and then have a later one or none, and every promise that would slip is marked.
-- A refused order leaves the shop as it was.
-- No index is out of range, and no sum overflows. Five internal assumptions are checked as the shop runs, and would abort the process if they were false.
+- **Parts.** A step takes only pieces that have been delivered there, or have come off the step before, by the time that it starts. Nothing starts before the shop's `now`.
+- **Piece counts.** No step is run on more pieces than need it. By an order's date, each of its steps has been done to exactly those that need it, which are all but the `started` ones that were past it.
+- **Machines.** A run is on a machine that its step lists, no earlier than its `free_at`, and never beside another run. A cutter changes its tool just when the next lot needs another one.
+- **Operators.** They work only on shift, only at their skills, and at one thing at a time. A run starts with an operator who has its skill. It ends when such operators, one at a time, have put in exactly the seconds that its tool change and pieces take. An oven's run ends when they've loaded it and it has then baked for its recipe's time.
+- **Ovens.** A load has one recipe, and fits in its oven.
+- **Dates.** An order's date is the first second, from `now` on, when all of its pieces are finished. An order with no date is `stuck_at` the first step that the schedule leaves undone.
+- **Quotes.** A quote's finish is the one in the schedule if the order is added next. Its delays are just the orders that had a date and then have a later one or none, and every promise that would slip is marked. Its `undated` are just the orders that had no date.
+- **Refusals.** A refused order leaves the shop as it was.
+- **Crashes and hangs.** No index is out of range, no sum overflows, and no assumption is left to be checked as the shop runs. Making a shop, adding an order, quoting and scheduling always come to an end.
 
-The dates themselves are only tested: how long work takes, that pieces count as waiting only once they've been delivered or have come off their last machine, which work goes first, and that every call comes to an end. Random shops are compared with a plain model that follows every piece second by second, and their schedules are audited. Which data counts as bad is only tested, and so are the C callers.
+The proofs stop in these places:
+
+- **The rule against double booking covers only the work that the library schedules.** A `started` lot holds no machine and no operator, and its `ready_at` is believed. Block both out yourself, as "Call it" says.
+- **A schedule is proved to be possible, and not to be prompt.** One that left machines idle, or called every order stuck, would meet all of those rules. That work starts as soon as it can, and the choices under "How the shop is run" (who goes first, lot sizes, which machine and operator, and what tops up an oven), are only tested. Random shops are compared with a plain model that follows every piece second by second, and their schedules are audited.
+- **Which data counts as bad, and the reason that's given, are only tested,** on both sides of each limit.
+- **The C callers, quoting from several threads, and time and memory** are only tested or measured.
+
+The claims are on the calls in shopsim.stet, and in proved.stet. Their terms are defined in src/rules.stet, src/labor.stet, src/stock.stet and beside the types, and src/proofs/ has the reasoning.

@@ -39,7 +39,9 @@ pub spec fn added(stations: [Station], order: Int, step: Int) -> Int {
   stations.sum(station => added_by(station, order, step))
 }
 
-// `lots` are those of the order at `index`.
+// `lots` are those of the order at `index`. What's waiting for a step, or is yet to be delivered
+// there, is all that it's ever given and all that the machines have added. What's away on a machine
+// is what that machine has loaded.
 pub spec fn are_counted(
   lots: Lots,
   index: Int,

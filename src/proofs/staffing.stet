@@ -22,6 +22,7 @@ pub spec fn are_staffed(
   }
 }
 
+// No stint at the machine is still to come after `busy_until`, so a new one can't overlap them.
 spec fn is_staffed(
   machine: Int,
   runs: [Run],

@@ -11,6 +11,7 @@ import ../stock {
 }
 import ./history { have_pieces }
 
+// Every run has some pieces, and takes some time.
 pub spec fn are_real(runs: [List<Run>]) -> Bool {
   every own in runs {
     have_pieces(own) and every run in own {

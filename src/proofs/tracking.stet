@@ -2,12 +2,14 @@
 
 part of floor
 
+// This holds between calls of the floor's public methods.
 pub spec fn Floor.is_tracked(self) -> Bool {
   opaque
 
   @is_counted() and @is_quiet_until(@now) and @has_sound_past()
 }
 
+// Until now, no step has been short of parts, and each date that's been given is right.
 spec fn Floor.has_sound_past(self) -> Bool {
   every time in 0..@now { has_parts(runs_of(@stations), @orders, time) }
     and @opened_at <= @now
@@ -21,6 +23,7 @@ spec fn Floor.has_sound_past(self) -> Bool {
     }
 }
 
+// The counters add up, though some lots may be due and not yet received.
 spec fn Floor.is_counted(self) -> Bool {
   every i, lots in @lots { are_counted(lots, i, @orders[i], @stations, @now) }
     and every station in @stations { station.is_up_to(@now) }
