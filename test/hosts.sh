@@ -19,3 +19,7 @@ diff hosts/c/quote.expected dist/quote.out
 
 compile large
 dist/large 1000
+
+# This one measures, so it has no sanitizers.
+cc -O2 -Wall -Wextra -Werror -iquote dist/c hosts/c/costs.c dist/c/libshopsim.a -pthread -o dist/costs
+dist/costs
