@@ -90,12 +90,15 @@ static void with_a_skill_for_each_cut(Description *shop) {
   }
 }
 
+// A longer description takes longer to read, and two timings of the same work differ.
+enum { MOST_TIME_RATIO = 4 };
+
 static void test_a_skill_for_each_cut_takes_no_longer(void) {
   Description plain = large_shop(300), signed_off = large_shop(300);
   with_a_skill_for_each_cut(&signed_off);
   Cost before = cost_of_quote(&plain), after = cost_of_quote(&signed_off);
   if (after.dates != before.dates) exit(1);
-  expect_at_most("a skill for each cut", "the ratio of the times", after.seconds / before.seconds, 4);
+  expect_at_most("a skill for each cut", "the ratio of the times", after.seconds / before.seconds, MOST_TIME_RATIO);
 }
 
 // Returns how many lots there are, counting each once for each of its steps.
@@ -136,10 +139,85 @@ static void test_a_lot_is_no_larger_if_any_cutter_can_take_it(void) {
   expect_at_most("any cutter", "the bytes for each lot", bytes_per_lot(&shop), MOST_BYTES_PER_LOT);
 }
 
+// Every operator also has many skills that no step needs, listed ahead of the useful ones.
+static void with_unneeded_skills(Description *shop) {
+  enum { UNNEEDED = 2000 };
+  for (size_t i = 0; i < shop->plant.operators.size; i++) {
+    shopsim_IntList *skills = &shop->plant.operators.data[i].skills, all = NEW_NUMBERS(UNNEEDED + skills->size);
+    for (int k = 0; k < UNNEEDED; k++) all.data[k] = 1000 + k;
+    memcpy(all.data + UNNEEDED, skills->data, skills->size * sizeof *skills->data);
+    *skills = all;
+  }
+}
+
+// Every cut also lists some cutters that are out of service until after the last shift.
+static void with_broken_cutters(Description *shop) {
+  enum { BROKEN = 20 };
+  shopsim_MachineList own = shop->plant.machines, all = NEW_LIST(shopsim_Machine, own.size + BROKEN);
+  memcpy(all.data, own.data, own.size * sizeof *own.data);
+  for (size_t i = own.size; i < all.size; i++) all.data[i].free_at = 2 * (int64_t)WORKDAYS * DAY;
+  shop->plant.machines = all;
+
+  for (size_t n = 0; n < shop->order_count * STEPS; n++) {
+    shopsim_Step *step = &shop->orders[n / STEPS].steps.data[n % STEPS];
+    if (step->work.kind != shopsim_Work_cut) continue;
+    shopsim_IntList listed = NEW_NUMBERS(BROKEN + step->machines.size);
+    for (size_t k = 0; k < BROKEN; k++) listed.data[k] = (int64_t)(own.size + k);
+    memcpy(listed.data + BROKEN, step->machines.data, step->machines.size * sizeof *listed.data);
+    step->machines = listed;
+  }
+}
+
+// The queue is in the same order, but no two orders have the same priority.
+static void with_a_priority_for_each_order(Description *shop) {
+  for (size_t i = 0; i + 1 < shop->order_count; i++) shop->orders[i].priority = -(int64_t)i;
+}
+
+// The plant also has many recipes that no step uses.
+static void with_unused_recipes(Description *shop) {
+  shopsim_RecipeList own = shop->plant.recipes, all = NEW_LIST(shopsim_Recipe, 10000);
+  for (size_t i = 0; i < all.size; i++) all.data[i] = own.data[i % own.size];
+  shop->plant.recipes = all;
+}
+
+// Ways to describe the same work at greater length.
+static const struct { const char *name; void (*apply)(Description *); } rewordings[] = {
+  {"a skill for each cut", with_a_skill_for_each_cut},
+  {"unneeded skills", with_unneeded_skills},
+  {"broken cutters", with_broken_cutters},
+  {"a priority for each order", with_a_priority_for_each_order},
+  {"unused recipes", with_unused_recipes},
+};
+
+enum { REWORDINGS = sizeof rewordings / sizeof *rewordings };
+
+// Applies one of the rewordings, or all of them if `which` is past the last.
+static Description reworded_shop(size_t open_orders, int which) {
+  Description shop = large_shop(open_orders);
+  for (int i = 0; i < REWORDINGS; i++) {
+    if (which == i || which == REWORDINGS) rewordings[i].apply(&shop);
+  }
+  return shop;
+}
+
+static void test_the_same_work_costs_the_same_however_it_is_described(void) {
+  Description plain = large_shop(300);
+  Cost usual = cost_of_quote(&plain);
+  for (int which = 0; which <= REWORDINGS; which++) {
+    const char *name = which < REWORDINGS ? rewordings[which].name : "every rewording";
+    Description shop = reworded_shop(300, which), small_shop = reworded_shop(30, which);
+    Cost cost = cost_of_quote(&shop);
+    expect_at_most(name, "the number of quotes that changed", cost.dates != usual.dates, 0);
+    expect_at_most(name, "the ratio of the times", cost.seconds / usual.seconds, MOST_TIME_RATIO);
+    expect_at_most(name, "the bytes for each lot", bytes_per_lot(&small_shop), MOST_BYTES_PER_LOT);
+  }
+}
+
 int main(void) {
   shopsim_use_allocator(&counting);
   test_a_skill_for_each_cut_takes_no_longer();
   test_a_lot_is_no_larger_if_any_cutter_can_take_it();
+  test_the_same_work_costs_the_same_however_it_is_described();
   if (failures > 0) return 1;
   puts("The cost tests passed.");
 }
