@@ -80,7 +80,7 @@ Whenever anything changes, the shop starts all the work that it can. It doesn't 
 - **Cuts.** A lot goes to the first of its step's idle machines that has its tool mounted, or else to the first idle one, after a tool change. The operator is needed throughout.
 - **Bakes.** An oven waits for a lot too, but for no more than it holds. It takes as many of the waiting pieces as fit, and is topped up from the whole queue with pieces that have the same recipe and may use that oven. The operator is needed only to load it.
 
-A quote takes about 0.2 s against 200 open orders of 8 steps each on 66 machines, and about 1 s and 40 MB against 1,000 (hosts/c/large.c). The cost goes by lots and not by pieces, and each lot takes about 160 bytes for each of its steps.
+A quote takes about 0.1 s against 200 open orders of 8 steps each on 66 machines, and about 0.6 s and 50 MB against 1,000 (hosts/c/large.c). The cost goes by lots, and not by pieces or by how many skills there are. Each lot takes about 160 bytes for each of its steps.
 
 ## What's proved, and what's tested
 A quote can't change the shop, because the compiler lets it only read. The rest of this list is proved for every shop and order, of the schedule or the quote that a caller is given:

@@ -15,7 +15,8 @@ pub fn run_forward(plant: Plant, orders: [Order], now: Int) -> Floor {
     and result.opened_at == now
     and result.is_over()
 
-  var floor = Floor.new(plant, orders, now), waiting = Queue.new()
+  var floor = Floor.new(plant, orders, now)
+  var waiting = Queue.new(floor)
   bakes = bakes_by_recipe(floor)
   while not floor.is_finished() {
     // The clock only moves forward as long as the counters are right.
@@ -23,7 +24,7 @@ pub fn run_forward(plant: Plant, orders: [Order], now: Int) -> Floor {
     decreases floor.time_left()
 
     spec started_at = floor.now
-    for task in floor.arrivals { waiting.add(floor, task) }
+    for task in floor.arrivals { waiting.add(task) }
     resume_runs(edit floor)
     while waiting.first_ready(floor) is some(task) {
       invariant floor.now == started_at and floor.is_tracked()

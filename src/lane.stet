@@ -18,6 +18,8 @@ pub spec fn Lane.waits_for(self, place: Int, operator: Int) -> Bool {
   0 <= place < @size and @crews[@size + place].has(operator)
 }
 
+pub spec fn Lane.open_count(self) -> Int { @crews[@size..].count(crew => not crew.is_empty()) }
+
 // Makes a lane that has at least this many places, with no work in any of them.
 pub fn Lane.new(places: Size) -> Lane {
   claim result.size >= places
@@ -56,6 +58,10 @@ pub fn Lane.close(edit self, place: Size) {
   proved require place < @size
   claim every other: Int, operator: Int {
     @waits_for(other, operator) == (other != place and (old self).waits_for(other, operator))
+  }
+
+  claim if any operator: Int { (old self).waits_for(place, operator) } {
+    @open_count() < (old self).open_count()
   }
 
   var node = @size + place

@@ -36,6 +36,8 @@ pub spec fn are_one_at_a_time(stints: [Stint]) -> Bool {
 pub type Timesheet {
   pub readonly operator: Operator,
   pub readonly stints: List<Stint>,
+  // The operator's skills, of which there may be one for each step of each part.
+  skills: Set<Int>,
   // The shifts that haven't ended, with the earliest last.
   remaining_shifts: List<Shift>,
 }
@@ -43,10 +45,16 @@ pub type Timesheet {
   claim every stint in @stints { may_work(@operator, stint) }
   // An operator does one thing at a time.
   claim are_one_at_a_time(@stints)
+  claim every skill: Int { @skills.has(skill) == @operator.skills.has(skill) }
   claim every shift in @remaining_shifts { covers(@operator.shifts, shift.start, shift.end) }
 
 pub fn Timesheet.new(operator: Operator) -> Timesheet {
-  Timesheet { operator, stints: [], remaining_shifts: joined(operator.shifts).reversed() }
+  Timesheet {
+    operator,
+    stints: [],
+    skills: Set.of(operator.skills),
+    remaining_shifts: joined(operator.shifts).reversed(),
+  }
 }
 
 // Sorts shifts, and joins those that touch, so that nobody leaves a lot where overtime begins.
@@ -76,8 +84,14 @@ pub fn Timesheet.is_free(self, now: Int) -> Bool {
   shift.start <= now < shift.end
 }
 
+pub fn Timesheet.has_skill(self, skill: Int) -> Bool {
+  claim result == @operator.skills.has(skill)
+
+  @skills.has(skill)
+}
+
 pub fn Timesheet.is_free_for(self, skill: Int, now: Int) -> Bool {
-  @is_free(now) and @operator.skills.has(skill)
+  @is_free(now) and @has_skill(skill)
 }
 
 // Works for `seconds`, or until the shift ends if that's sooner. Returns when the work stops.

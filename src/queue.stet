@@ -1,32 +1,40 @@
 // The work that's waiting, kept so that the next to start is found without looking at every order.
 
+part proofs/queuing
+
+import bitset { BitSet }
 import ./floor { Floor, Task, is_real }
+import ./lane { Lane }
 import ./orders { Order }
 import ./plant { Plant }
 import ./rules { skill_for }
 
 data Entry { task: Task, priority: Int, is_bake: Bool }
 
-// Work that needs the same machine and the same skill. If its first entry can't get them, no other
-// can either.
-data Lane { machine: Size, skill: Int }
+// Machines that are listed by the same tasks and hold the same amount, and so can share a lane.
+// `ranks` has the task at each of that lane's places.
+data Bank { machines: List<Size>, ranks: List<Size> }
 
-// A task is added to its lanes whenever pieces reach it, which is the only way that it can come to
-// have a lot. It's dropped from one when it's found at the front with no lot to offer.
-pub type Queue { lanes: Map<Lane, Heap<Entry>> }
+// Where a task stands in one bank's lane.
+data Spot { bank: Size, place: Size }
 
-pub spec fn Queue.is_for(self, plant: Plant, orders: [Order]) -> Bool {
-  every lane, entries in @lanes {
-    lane.machine < plant.machines.size
-      and every entry in entries.items() { belongs_in(lane, entry.task, plant, orders) }
-  }
+// A task's places are opened whenever pieces reach it, which is the only way that it can come to
+// have a lot. One is closed when it's found at the front with no lot to offer.
+pub type Queue {
+  // Every task, in the order of the queue. Its position here is its rank.
+  tasks: List<Task>,
+  ranks: Map<Task, Size>,
+  // For each rank, the operators who are qualified, and everywhere that the task stands.
+  crews: List<BitSet>,
+  spots: List<List<Spot>>,
+  banks: List<Bank>,
+  // For each bank. Nothing else changes as the shop runs.
+  lanes: List<Lane>,
 }
-
-spec fn belongs_in(lane: Lane, task: Task, plant: Plant, orders: [Order]) -> Bool {
-  if not is_real(task, orders) { return false }
-  step = orders[task.order].steps[task.step]
-  step.machines.has(lane.machine) and skill_for(step, plant) == lane.skill
-}
+  claim @crews.size == @tasks.size and @spots.size == @tasks.size and @lanes.size == @banks.size
+  claim every _, rank in @ranks { rank < @tasks.size }
+  claim are_spots_in(@banks, @spots)
+  claim every index, lane in @lanes { serves(lane, @banks[index].ranks, @crews) }
 
 // The task has a lot, an idle machine and a free operator.
 pub spec fn is_ready(floor: Floor, task: Task) -> Bool {
@@ -37,16 +45,94 @@ pub spec fn is_ready(floor: Floor, task: Task) -> Bool {
     }
 }
 
-pub fn Queue.new() -> Queue { Queue { lanes: Map() } }
+pub fn Queue.new(floor: Floor) -> Queue {
+  claim result.is_for(floor.plant, floor.orders)
 
-pub fn Queue.add(edit self, floor: Floor, task: Task) {
-  proved require is_real(task, floor.orders) and @is_for(floor.plant, floor.orders)
-  claim @is_for(floor.plant, floor.orders)
+  tasks = in_order(floor.orders)
+  var ranks = Map<Task, Size>()
+  for rank, task in tasks { ranks[task] = rank }
 
-  for machine in floor.step(task).machines {
-    lane = Lane { machine, skill: floor.skill(task) }
-    @lanes.get_or_insert(lane, Heap()).push(entry_for(floor.orders, task), goes_before)
+  banks = banks_for(floor, tasks)
+  crews = tasks.map(task => crew_for(floor, task))
+  spots = spots_in(banks, tasks.size)
+  lanes = banks.map(bank => Lane.new(bank.ranks.size))
+  Queue { tasks, ranks, crews, spots, banks, lanes }
+}
+
+fn banks_for(floor: Floor, tasks: [Task]) -> List<Bank> {
+  proved require every task in tasks { is_real(task, floor.orders) }
+  claim every bank in result { is_sound(bank, tasks, floor.plant, floor.orders) }
+
+  var alike = Map<(Int?, List<Size>), Bank>()
+  for machine, ranks in ranks_by_machine(floor, tasks) {
+    invariant every _, bank in alike { is_sound(bank, tasks, floor.plant, floor.orders) }
+    invariant every key, bank in alike { key.1 == bank.ranks }
+
+    key = (floor.plant.machines[machine].oven_capacity, ranks)
+    alike.get_or_insert(key, Bank { machines: [], ranks }).machines.push(machine)
   }
+
+  alike.values()
+}
+
+// Returns the ranks of the tasks that list each machine.
+fn ranks_by_machine(floor: Floor, tasks: [Task]) -> List<List<Size>> {
+  proved require every task in tasks { is_real(task, floor.orders) }
+  claim result.size == floor.stations.size
+  claim every machine, ranks in result { all_list(machine, ranks, tasks, floor.orders) }
+
+  var listed_by = List.filled(floor.stations.size, List<Size>())
+  for rank, task in tasks {
+    for machine in floor.step(task).machines { listed_by[machine].push(rank) }
+  }
+
+  listed_by
+}
+
+fn spots_in(banks: [Bank], task_count: Size) -> List<List<Spot>> {
+  proved require every bank in banks {
+    every rank in bank.ranks { rank < task_count }
+  }
+
+  claim result.size == task_count and are_spots_in(banks, result)
+
+  var spots = List.filled(task_count, List<Spot>())
+  for index, bank in banks {
+    for place, rank in bank.ranks { spots[rank].push(Spot { bank: index, place }) }
+  }
+
+  spots
+}
+
+fn crew_for(floor: Floor, task: Task) -> BitSet {
+  proved require is_real(task, floor.orders)
+  claim is_crew_for(result, task, floor.plant, floor.orders)
+
+  skill = floor.skill(task)
+  var crew = BitSet.new()
+  for operator, timesheet in floor.timesheets {
+    if timesheet.has_skill(skill) { crew.add(operator) }
+  }
+
+  crew
+}
+
+fn free_operators(floor: Floor) -> BitSet {
+  claim are_free(result, floor)
+
+  var free = BitSet.new()
+  for operator, timesheet in floor.timesheets {
+    if timesheet.is_free(floor.now) { free.add(operator) }
+  }
+
+  free
+}
+
+pub fn Queue.add(edit self, task: Task) {
+  proved require @has(task)
+
+  rank = @ranks.get(task) else never
+  for spot in @spots[rank] { @lanes[spot.bank].open(spot.place, @crews[rank]) }
 }
 
 // Returns the first task in the queue that has a lot, a machine and an operator.
@@ -55,19 +141,50 @@ pub fn Queue.first_ready(edit self, floor: Floor) -> Task? {
   claim @is_for(floor.plant, floor.orders)
   claim if result is some(task) { is_ready(floor, task) }
 
-  var first: Entry? = none
-  for lane, edit entries in @lanes {
-    if not floor.stations[lane.machine].is_idle(floor.now) { continue }
-    while entries.peek() is some(entry) and not has_lot(floor, entry.task, lane.machine) {
-      _ = entries.pop(goes_before)
-    }
+  free = free_operators(floor)
+  var first: Size? = none
+  for index, edit lane in @lanes {
+    invariant if first is some(rank) { rank < @tasks.size and is_ready(floor, @tasks[rank]) }
 
-    entry = entries.peek() else continue
-    if first is some(other) and not goes_before(entry, other) { continue }
-    if floor.free_operator(lane.skill) is not none { first = entry }
+    rank = first_ready_in(edit lane, @banks[index], @tasks, @crews, floor, free) else continue
+    if first is some(other) and other < rank { continue }
+    first = rank
   }
 
-  first?.task
+  @tasks[try first]
+}
+
+// Returns the rank of the first task that one of `free` could start at a bank's machines.
+fn first_ready_in(
+  edit lane: Lane,
+  bank: Bank,
+  tasks: [Task],
+  crews: [BitSet],
+  floor: Floor,
+  free: BitSet,
+) -> Size? {
+  proved require serves(lane, bank.ranks, crews) and are_free(free, floor)
+  proved require is_sound(bank, tasks, floor.plant, floor.orders)
+  proved require are_crews_for(crews, tasks, floor.plant, floor.orders)
+  claim serves(lane, bank.ranks, crews)
+  claim if result is some(rank) { rank < tasks.size and is_ready(floor, tasks[rank]) }
+
+  machine = try bank.machines.first_where(each => floor.stations[each].is_idle(floor.now))
+  while lane.first_for(free) is some(place) {
+    invariant serves(lane, bank.ranks, crews)
+    decreases lane.open_count()
+
+    proof place_is_served(lane, bank.ranks, crews, place, free)
+    rank = bank.ranks[place]
+    proof can_start(floor, tasks[rank], machine, crews[rank], free)
+    if has_lot(floor, tasks[rank], machine) { return rank }
+
+    spec was = lane
+    lane.close(place)
+    proof still_serves(was, lane, bank.ranks, crews)
+  }
+
+  none
 }
 
 // Returns the tasks that have each recipe, in the order of the queue.
@@ -77,21 +194,37 @@ pub fn bakes_by_recipe(floor: Floor) -> List<List<Task>> {
     every task in tasks { is_real(task, floor.orders) }
   }
 
-  var entries = List<Entry>()
-  for index, order in floor.orders {
-    for step in 0..order.steps.size {
-      entries.push(entry_for(floor.orders, Task { order: index, step }))
-    }
-  }
-
-  entries.sort_with(goes_before)
-
   var bakes = List.filled(floor.plant.recipes.size, List<Task>())
-  for entry in entries {
-    if floor.step(entry.task).work is :bake(bake) { bakes[bake.recipe].push(entry.task) }
+  for task in in_order(floor.orders) {
+    if floor.step(task).work is :bake(bake) { bakes[bake.recipe].push(task) }
   }
 
   bakes
+}
+
+// Returns every step of every order, in the order of the queue.
+fn in_order(orders: [Order]) -> List<Task> {
+  claim every task: Task { result.has(task) == is_real(task, orders) }
+
+  var tasks = List<Task>()
+  for index, order in orders {
+    invariant every task: Task {
+      tasks.has(task) == (is_real(task, orders) and task.order < index)
+    }
+
+    for step in 0..order.steps.size {
+      invariant every task: Task {
+        tasks.has(task) == (is_real(task, orders) and (task.order, task.step) < (index, step))
+      }
+
+      tasks.push(Task { order: index, step })
+    }
+  }
+
+  var entries = tasks.map(task => entry_for(orders, task))
+  prove every i, task in tasks { entries[i].task == task }
+  entries.sort_with(goes_before)
+  entries.map(entry => entry.task)
 }
 
 fn entry_for(orders: [Order], task: Task) -> Entry {
