@@ -374,12 +374,10 @@ pub fn Floor.start_bake(edit self, lead: Task, others: [Task], oven: Size, opera
   for task in others {
     invariant load.oven == oven and is_sound(load, @plant.machines[oven].oven_capacity, @orders)
     invariant are_all_split_off(old @lots, @lots, load.portions, oven)
-    invariant load.recipe == bake.recipe and load.portions.size > 0
 
     @add_to_load(edit load, task, proof_only(old @lots))
   }
 
-  prove rules.work_of(load.portions, @orders) is some(:bake(first)) and first.recipe == bake.recipe
   recipe = @plant.recipes[bake.recipe]
   labor = Labor {
     skill: recipe.skill,

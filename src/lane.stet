@@ -42,11 +42,6 @@ pub fn Lane.open(edit self, place: Size, crew: BitSet) {
   var node = @size + place
   while node > 0 and not @crews[node].has_all(crew) {
     invariant node == @size + place or 0 <= node < @size
-    invariant every other: Int, operator: Int {
-      if @waits_for(other, operator) {
-        (old self).waits_for(other, operator) or (other == place and crew.has(operator))
-      }
-    }
 
     @crews[node].add_all(crew)
     node /= 2

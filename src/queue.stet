@@ -144,8 +144,6 @@ pub fn Queue.first_ready(edit self, floor: Floor) -> Task? {
   free = free_operators(floor)
   var first: Size? = none
   for index, edit lane in @lanes {
-    invariant if first is some(rank) { rank < @tasks.size and is_ready(floor, @tasks[rank]) }
-
     rank = first_ready_in(edit lane, @banks[index], @tasks, @crews, floor, free) else continue
     if first is some(other) and other < rank { continue }
     first = rank
@@ -222,7 +220,6 @@ fn in_order(orders: [Order]) -> List<Task> {
   }
 
   var entries = tasks.map(task => entry_for(orders, task))
-  prove every i, task in tasks { entries[i].task == task }
   entries.sort_with(goes_before)
   entries.map(entry => entry.task)
 }

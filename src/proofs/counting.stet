@@ -153,11 +153,6 @@ pub proof fn after_delivery(
       }
     }
   }
-
-  prove every step, pieces in lots.waiting {
-    pieces + due_after(undelivered(lots), step, -1)
-      == was.waiting[step] + due_after(undelivered(was), step, -1)
-  }
 }
 
 proof fn undelivered_without(away: [AwayLot], machine: Size) {

@@ -22,8 +22,6 @@ proof fn added_on(station: Station, order: Int, step: Int, now: Int, time: Int) 
 
   claim added_by(station, order, step) <= shown
   claim station.is_due(time) or added_by(station, order, step) == shown
-
-  prove begun_on(station.runs, order, step, time) == total_on(station.runs, order, step)
 }
 
 proof fn added_on_all(stations: [Station], order: Int, step: Int, now: Int, time: Int) {

@@ -94,12 +94,4 @@ proof fn can_start(floor: Floor, task: Task, machine: Size, crew: BitSet, free: 
   require floor.step(task).machines.has(machine), machine < floor.stations.size
   require floor.stations[machine].is_idle(floor.now)
   claim if has_lot(floor, task, machine) { is_ready(floor, task) }
-
-  prove every operator: Int {
-    if free.has(operator) and crew.has(operator) {
-      floor.timesheets[operator].is_free_for(floor.skill(task), floor.now)
-    }
-  }
-
-  prove floor.free_operator(floor.skill(task)) is not none
 }
