@@ -1,8 +1,8 @@
 // Runs a machine shop forward, to tell when an order could ship and which others it would delay.
 // Times are in seconds since 1970, as a time_t is.
 
-// A panic would abort the quoting program, so every index and sum has to be proved.
-must only panic explicitly
+// A panic would abort the quoting program, so every one has to be ruled out.
+must not panic
 
 import ./src/checks { Problem, is_valid_order, is_valid_plant, is_valid_shop }
 import ./src/delays { Delay }
