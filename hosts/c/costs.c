@@ -67,40 +67,6 @@ static Cost cost_of_quote(const Description *description) {
   return cost;
 }
 
-// Operators are signed off for each step of each part. The same people can still do each one.
-static void with_a_skill_for_each_cut(Description *shop) {
-  int64_t cuts = (int64_t)shop->order_count * STEPS;
-  for (size_t i = 0; i < shop->plant.operators.size; i++) {
-    shopsim_IntList *skills = &shop->plant.operators.data[i].skills;
-    shopsim_IntList all = NEW_NUMBERS(skills->size * (size_t)(cuts + 1));
-    all.size = 0;
-    for (size_t k = 0; k < skills->size; k++) {
-      all.data[all.size++] = skills->data[k];
-      for (int64_t n = 0; n < cuts; n++) {
-        shopsim_Work work = shop->orders[n / STEPS].steps.data[n % STEPS].work;
-        if (work.kind == shopsim_Work_cut && work.cut.skill == skills->data[k]) all.data[all.size++] = -1 - n;
-      }
-    }
-    *skills = all;
-  }
-
-  for (int64_t n = 0; n < cuts; n++) {
-    shopsim_Work *work = &shop->orders[n / STEPS].steps.data[n % STEPS].work;
-    if (work->kind == shopsim_Work_cut) work->cut.skill = -1 - n;
-  }
-}
-
-// A longer description takes longer to read, and two timings of the same work differ.
-enum { MOST_TIME_RATIO = 4 };
-
-static void test_a_skill_for_each_cut_takes_no_longer(void) {
-  Description plain = large_shop(300), signed_off = large_shop(300);
-  with_a_skill_for_each_cut(&signed_off);
-  Cost before = cost_of_quote(&plain), after = cost_of_quote(&signed_off);
-  if (after.dates != before.dates) exit(1);
-  expect_at_most("a skill for each cut", "the ratio of the times", after.seconds / before.seconds, MOST_TIME_RATIO);
-}
-
 // Returns how many lots there are, counting each once for each of its steps.
 static double set_lot_size(Description *shop, int64_t lot_size) {
   int64_t lots = 0;
@@ -137,6 +103,29 @@ static void test_a_lot_is_no_larger_if_any_cutter_can_take_it(void) {
     steps->data[1].work.cut.seconds_per_piece = HOUR;
   }
   expect_at_most("any cutter", "the bytes for each lot", bytes_per_lot(&shop), MOST_BYTES_PER_LOT);
+}
+
+// Operators are signed off for each step of each part. The same people can still do each one.
+static void with_a_skill_for_each_cut(Description *shop) {
+  int64_t cuts = (int64_t)shop->order_count * STEPS;
+  for (size_t i = 0; i < shop->plant.operators.size; i++) {
+    shopsim_IntList *skills = &shop->plant.operators.data[i].skills;
+    shopsim_IntList all = NEW_NUMBERS(skills->size * (size_t)(cuts + 1));
+    all.size = 0;
+    for (size_t k = 0; k < skills->size; k++) {
+      all.data[all.size++] = skills->data[k];
+      for (int64_t n = 0; n < cuts; n++) {
+        shopsim_Work work = shop->orders[n / STEPS].steps.data[n % STEPS].work;
+        if (work.kind == shopsim_Work_cut && work.cut.skill == skills->data[k]) all.data[all.size++] = -1 - n;
+      }
+    }
+    *skills = all;
+  }
+
+  for (int64_t n = 0; n < cuts; n++) {
+    shopsim_Work *work = &shop->orders[n / STEPS].steps.data[n % STEPS].work;
+    if (work->kind == shopsim_Work_cut) work->cut.skill = -1 - n;
+  }
 }
 
 // Every operator also has many skills that no step needs, listed ahead of the useful ones.
@@ -200,6 +189,9 @@ static Description reworded_shop(size_t open_orders, int which) {
   return shop;
 }
 
+// A longer description takes longer to read, and two timings of the same work differ.
+enum { MOST_TIME_RATIO = 4 };
+
 static void test_the_same_work_costs_the_same_however_it_is_described(void) {
   Description plain = large_shop(300);
   Cost usual = cost_of_quote(&plain);
@@ -215,7 +207,6 @@ static void test_the_same_work_costs_the_same_however_it_is_described(void) {
 
 int main(void) {
   shopsim_use_allocator(&counting);
-  test_a_skill_for_each_cut_takes_no_longer();
   test_a_lot_is_no_larger_if_any_cutter_can_take_it();
   test_the_same_work_costs_the_same_however_it_is_described();
   if (failures > 0) return 1;
