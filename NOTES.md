@@ -3,10 +3,12 @@
 ## Open questions
 SPEC.md is a brief, so these were decided without the owner.
 
-- **Where does a new order go in the queue?** The caller says, with a priority. By default it goes last. A promised date doesn't move an order in the queue, because promising the quoted date would then change that date.
+- **Where does a new order go in the queue?** The caller says, with a priority. It goes behind the open orders of the same priority, so it's last if nobody sets one. A promised date doesn't move an order in the queue, because promising the quoted date would then change that date.
 - **Can an operator tend several machines?** No. Cutting keeps one operator for its whole length. Only an oven runs unattended, once it's loaded.
-- **Does unloading an oven need an operator?** No, so a bake can end, and its pieces move on, at night. If that matters, end the route with a step for inspection or packing.
-- **Should a `started` lot hold its machine and operator?** It names neither, so it doesn't, and a caller who forgets that gets a date that's too early. README.md says what to give instead.
+- **Does unloading an oven need an operator?** No, so a bake can end, and an order be called ready, at night, on a weekend or after the last shift. If that matters, end the route with a step for inspection or packing.
+- **Should a `started` lot hold its machine and operator?** It names neither, so it doesn't, and a caller who forgets that gets a date that's too early. README.md says what to give instead. The alternative is for a lot to name its machine and the work that's left, which changes the C interface.
+- **Should a lot come off its machine if nobody can go on with it?** It doesn't. If the only operator with a skill leaves partway through a lot, every order that needs that machine waits until they're back, or has no date. The alternative is to set the lot aside, and pay for another tool change.
+- **May a smaller order be quoted a later date?** Yes, since the shop never holds a machine for work that's about to arrive. In the demo, 184 rush brackets are ready on Tuesday night, and 183 on Wednesday morning. The alternative is to search among plans, which is slower and has to say whose dates matter most.
 
 ## Rules that must always hold
 1. Trying a quote never changes the real shop.

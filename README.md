@@ -72,7 +72,7 @@ int main(void) {
 - A bad number is refused with a `shopsim_Problem`. A `kind` that isn't one of the header's, or running out of memory, aborts the process.
 
 ## How the shop is run
-Whenever anything changes, the shop starts all the work that it can. It doesn't search for the best plan, and never holds a machine back for work that's still to come.
+Whenever anything changes, the shop starts all the work that it can. It doesn't search for the best plan, and never holds a machine back for work that's still to come. So a smaller order, or a higher priority, sometimes gets a later date. Quote again whenever the order changes.
 
 - **The queue.** A lot that was left at the end of a shift gets an operator first, in the order that the machines are listed. Then orders go by priority, and equals in the order that they were added. Within an order the bakes go first, and then the cuts, each in the order of the route.
 - **Lots.** A step waits until `lot_size` pieces have gathered, or all that are left. A lot's pieces move on together when it ends. A lot that has begun isn't taken off its machine, even for a rush order.
@@ -80,7 +80,7 @@ Whenever anything changes, the shop starts all the work that it can. It doesn't 
 - **Cuts.** A lot goes to the first of its step's idle machines that has its tool mounted, or else to the first idle one, after a tool change. The operator is needed throughout.
 - **Bakes.** An oven waits for a lot too, but for no more than it holds. It takes as many of the waiting pieces as fit, and is topped up from the whole queue with pieces that have the same recipe and may use that oven. The operator is needed only to load it.
 
-A quote takes about 0.1 s against 200 open orders of 8 steps each on 66 machines, and about 0.6 s and 50 MB against 1,000 (hosts/c/large.c). The cost goes by lots, and not by pieces or by how many skills there are. Each lot takes about 160 bytes for each of its steps.
+A quote takes about 0.1 s against 200 open orders of 8 steps each on 66 machines, and about 0.6 s and 50 MB against 1,000 (hosts/c/large.c). The cost goes by lots, and not by pieces or by how many skills there are. Each lot takes about 160 bytes for each of its steps. Far past that size, the time grows with the square of the input: 10,000 open orders take about 15 s, and 20,000 that share a recipe, or 100,000 `started` lots with different times in one order, about 35 s.
 
 ## What's proved, and what's tested
 A quote can't change the shop, because the compiler lets it only read. The rest of this list is proved for every shop and order, of the schedule or the quote that a caller is given:
@@ -93,13 +93,14 @@ A quote can't change the shop, because the compiler lets it only read. The rest 
 - **Dates.** An order's date is the first second, from `now` on, when all of its pieces are finished. An order with no date is `stuck_at` the first step that the schedule leaves undone.
 - **Quotes.** A quote's finish is the one in the schedule if the order is added next. Its delays are just the orders that had a date and then have a later one or none, and every promise that would slip is marked. Its `undated` are just the orders that had no date.
 - **Refusals.** A refused order leaves the shop as it was.
-- **Crashes and hangs.** No index is out of range, no sum overflows, and no assumption is left to be checked as the shop runs. Making a shop, adding an order, quoting and scheduling always come to an end.
+- **Crashes and hangs.** Nothing panics, short of a bad `kind` or running out of memory. Making a shop, adding an order, quoting and scheduling always come to an end.
 
 The proofs stop in these places:
 
-- **The rule against double booking covers only the work that the library schedules.** A `started` lot holds no machine and no operator, and its `ready_at` is believed. Block both out yourself, as "Call it" says.
+- **The rule against double booking covers only the work that the library schedules.** A `started` lot holds no machine and no operator, and its `ready_at` is believed. Block both out yourself, as "Call it" says. That this is enough is only tested.
+- **A quote is proved to be kept only if the very same order is added.** That giving it a `promised` date first changes nothing is only tested.
 - **A schedule is proved to be possible, and not to be prompt.** One that left machines idle, or called every order stuck, would meet all of those rules. That work starts as soon as it can, and the choices under "How the shop is run" (who goes first, lot sizes, which machine and operator, and what tops up an oven), are only tested. Random shops are compared with a plain model that follows every piece second by second, and their schedules are audited.
 - **Which data counts as bad, and the reason that's given, are only tested,** on both sides of each limit.
-- **The C callers, quoting from several threads, and time and memory** are only tested or measured.
+- **The C callers, quoting from several threads, and time and memory** are only tested or measured. hosts/c/costs.c checks that describing the same work at greater length, as with many skills, costs little more.
 
 The claims are on the calls in shopsim.stet, and in proved.stet. Their terms are defined in src/rules.stet, src/labor.stet, src/stock.stet and beside the types, and src/proofs/ has the reasoning.
