@@ -1,26 +1,25 @@
 # Notes
 
 ## Open questions
-SPEC.md is a brief, so these were decided without the owner.
-
-- **Where does a new order go in the queue?** The caller says, with a priority. It goes behind the open orders of the same priority, so it's last if nobody sets one. A promised date doesn't move an order in the queue, because promising the quoted date would then change that date.
-- **Can an operator tend several machines?** No. Cutting keeps one operator for its whole length. Only an oven runs unattended, once it's loaded.
-- **Does unloading an oven need an operator?** No, so a bake can end, and an order be called ready, at night, on a weekend or after the last shift. If that matters, end the route with a step for inspection or packing.
-- **Should a `started` lot hold its machine and operator?** It names neither, so it doesn't, and a caller who forgets that gets a date that's too early. README.md says what to give instead. The alternative is for a lot to name its machine and the work that's left, which changes the C interface.
-- **Should a lot come off its machine if nobody can go on with it?** It doesn't. If the only operator with a skill leaves partway through a lot, every order that needs that machine waits until they're back, or has no date. The alternative is to set the lot aside, and pay for another tool change.
-- **May a smaller order be quoted a later date?** Yes, since the shop never holds a machine for work that's about to arrive. In the demo, 184 rush brackets are ready on Tuesday night, and 183 on Wednesday morning. The alternative is to search among plans, which is slower and has to say whose dates matter most.
+None.
 
 ## Rules that must always hold
 1. Trying a quote never changes the real shop.
-2. A step starts only when its parts, its machine and a qualified operator are all available. No machine or operator does two things at once, provided that the caller has blocked out those that `started` lots are using.
+2. A step starts only when its parts, its machine and a qualified operator are all available. No machine or operator does two things at once, counting the work that's under way.
 3. No piece is lost or made up when lots are split and regrouped.
-4. An oven load never mixes recipes, and always fits in its oven.
+4. An oven load never mixes recipes, and always fits in its oven, counting the lots that are in it now.
 5. A quote names every order that it would delay, and no other, and says which promises would slip.
 6. An order that's accepted straight after its quote finishes on the quoted date.
 7. Bad data is refused with a reason, and leaves the shop as it was.
 8. A run ends only when all of its labor is done, and an order's date is when its last piece is finished.
+9. If a shop is made again at any moment of its own schedule, with its running lots and their operators, every unfinished order keeps its date.
 
 ## Other rules
+- The caller's priority orders the queue. A new order goes behind the open orders of the same priority, and a promised date doesn't move it.
+- An operator tends one cutter at a time. Only an oven runs unattended, once it's loaded.
+- Unloading an oven needs nobody, so a bake can end, and an order be called ready, at night, on a weekend or after the last shift.
+- A lot that has begun stays on its machine, even if nobody can go on with it.
+- A smaller order may be quoted a later date, since the shop never holds a machine for work that's about to arrive.
 - A promise is kept if the order is finished at the promised second or earlier.
 - An order that's pushed past the last shift counts as delayed. If it was on time, its promise slips, even one for a date after that shift.
 - An order that has no date even without the new one is listed in the quote's `undated`, and not among its delays.
@@ -32,3 +31,18 @@ SPEC.md is a brief, so these were decided without the owner.
 - A bake takes the same time however full the oven is, and nothing is added to a load once its loading has begun.
 - Times that are given have to be between 1970 and 9999, and one step's cutting can't take longer than that span. A piece and an oven's loading each take at least a second.
 - An order is refused if any machine that a step lists can't do it: an oven for a cut, a cutter for a bake, or an oven that's too small for one piece.
+
+### Running lots
+- A running lot is on a machine now, and holds it until its work ends, whatever the other orders' priorities. Its pieces count toward the order's quantity, and move on together, whatever the step's `lot_size`.
+- On a cutter, all of the time left needs an operator, and it may be more than the step's own times would give, up to the span from 1970 to 9999. The step's tool counts as mounted, and no tool change is added.
+- In an oven, the last seconds, up to the recipe's baking time, need nobody, and any before those are loading. Lots that name the same oven are one load, also across orders, and nothing is added to it.
+- A named operator stays until the labor is done or their shift ends. After that, or if nobody is named, the lot gets an operator as one left at the end of a shift does.
+- The schedule shows it as its machine's first run, which starts at the shop's `now` and has stints for the labor that's left.
+- An order is refused, with the lot's position in its `running` list and the reason, if:
+  - the lot has no pieces or no time left, a number is out of range, or its step doesn't list that machine;
+  - the machine isn't free until after now, or is a cutter that already has a lot;
+  - lots in one oven differ in recipe, time left or operator, or don't fit together, or have more time left than loading and baking take;
+  - the operator lacks the skill, isn't on shift now, is named at another machine, or is named for an oven that's already loaded.
+- Of two lots that clash, the one that's given later is refused. Naming an operator for one lot in an oven, and nobody for another, is a clash.
+- If the started and running lots together have more pieces than the order, it's refused as `too_many_started`, which names no one lot.
+- A quoted order's own running lots are left out of the shop that it's compared with, so the orders that they hold up are among its delays.
