@@ -16,6 +16,7 @@ import ./src/plant { Plant }
 import ./src/proofs/counting
 import ./src/proofs/totals
 import ./src/rules { belongs_on, fits_in, has_one_recipe, is_set_up, starts }
+import ./src/running
 import ./src/stock { forever, has_done, has_parts, is_ready_at, is_stuck_at, makes_nothing_up }
 
 // The real shop at one moment, with its open orders.
@@ -65,6 +66,7 @@ export fn Shop.add_order(edit self, order: Order) fails Problem {
 
   if @orders.any(other => other.id == order.id) { fail :duplicate_id }
   checks.check_order(order, @plant)
+  running.check_running(order, @orders, @plant, @now)
   @orders.push(order)
 }
 

@@ -3,7 +3,7 @@
 
 import ./machines { Machine }
 import ./operators { Operator }
-import ./orders { Order, Step, Cut, Lot, Work }
+import ./orders { Order, Step, Cut, Lot, RunningLot, Work }
 import ./plant { Plant, Recipe }
 
 // The last second of the year 9999. No time is later, and no step takes longer. This keeps sums of
@@ -24,6 +24,19 @@ pub type Problem =
   | bad_number_in_step(Size)
   | bad_lot(Size)
   | too_many_started
+  | bad_running_lot(LotFault)
+
+// A position in the order's `running` list, and what's wrong with the lot there.
+pub data LotFault { lot: Size, fault: Fault }
+
+pub table Fault    | text: Str {
+  bad_number       | "has no pieces, no time left, or a number that's out of range"
+  unlisted_machine | "is on a machine that its step doesn't list"
+  machine_not_free | "is on a machine that isn't free until later"
+  machine_taken    | "is on a machine that already has a lot"
+  too_long_in_oven | "has more time left than loading and baking take"
+  oven_overfull    | "doesn't fit in its oven"
+}
 
 Problem is Shown {
   fn text(self) -> Text {
@@ -41,6 +54,7 @@ Problem is Shown {
       :bad_number_in_step(index) => "step {index} has a number that's out of range"
       :bad_lot(index) => "started lot {index} has a number that's out of range"
       :too_many_started => "the started lots have more pieces than the order"
+      :bad_running_lot(bad) => "running lot {bad.lot} {bad.fault.text}"
     }
   }
 }
@@ -93,7 +107,8 @@ pub spec fn is_valid_order(order: Order, plant: Plant) -> Bool {
 
 pub spec fn has_valid_lots(order: Order) -> Bool {
   order.started.all(lot => is_valid_lot(lot, order.steps.size))
-    and order.started.sum(lot => lot.pieces) <= order.pieces
+    and order.running.all(lot => fault_on_route(lot, order.steps) is none)
+    and order.started.sum(lot => lot.pieces) + order.running.sum(lot => lot.pieces) <= order.pieces
 }
 
 pub spec fn is_valid_shop(plant: Plant, orders: [Order], now: Int) -> Bool {
@@ -116,7 +131,15 @@ pub fn check_order(order: Order, plant: Plant) fails Problem {
     fail :bad_lot(index)
   }
 
-  if order.started.sum(lot => i128(lot.pieces)) > order.pieces { fail :too_many_started }
+  for index, lot in order.running {
+    if fault_on_route(lot, order.steps) is some(fault) {
+      fail :bad_running_lot(LotFault { lot: index, fault })
+    }
+  }
+
+  started = order.started.sum(lot => i128(lot.pieces))
+  running = order.running.sum(lot => i128(lot.pieces))
+  if started + running > order.pieces { fail :too_many_started }
 }
 
 fn has_valid_dates(order: Order) -> Bool {
@@ -153,4 +176,11 @@ fn is_valid_cut(cut: Cut, pieces: Int) -> Bool {
 
 fn is_valid_lot(lot: Lot, step_count: Size) -> Bool {
   lot.pieces >= 0 and 0 <= lot.steps_done <= step_count and is_time(lot.ready_at)
+}
+
+// The checks that need the rest of the shop are in running.stet.
+fn fault_on_route(lot: RunningLot, steps: [Step]) -> Fault? {
+  if lot.pieces <= 0 or lot.seconds_left <= 0 { return :bad_number }
+  step = steps.get(lot.step) else return :bad_number
+  if step.machines.has(lot.machine) { none } else { :unlisted_machine }
 }

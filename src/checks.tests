@@ -36,7 +36,7 @@ test "each problem has its own message" {
     :bad_number_in_step(2),
     :bad_lot(2),
     :too_many_started,
-  ]
+  ] + Fault.all.map(fault => Problem.bad_running_lot(LotFault { lot: 2, fault }))
 
   expect Set.of(problems.map(problem => "{problem}")).size == problems.size
 }

@@ -18,6 +18,7 @@ import ./proofs/totals
 import ./rules {
   belongs_on, fits_in, has_one_recipe, is_set_up, recipe_of, space_of, starts, tool_before,
 }
+import ./running
 import ./stock {
   arrived, begun, delivered, ended, forever, has_done, has_parts, is_ready_at, is_stuck_at, needing,
   pieces_in,
@@ -131,7 +132,7 @@ pub fn Floor.new(plant: Plant, orders: [Order], now: Int) -> Floor {
     orders,
     opened_at: proof_only(now),
     now,
-    stations: plant.machines.map(machine => Station.new(machine)),
+    stations: running.opening_stations(plant, orders, now),
     timesheets: plant.operators.map(operator => Timesheet.new(operator)),
     lots: orders.map(order => opening_lots(order)),
     finished_at: List.filled(orders.size, none),
@@ -148,7 +149,7 @@ pub fn Floor.new(plant: Plant, orders: [Order], now: Int) -> Floor {
   floor
 }
 
-// Even the pieces that are already here begin as a delivery, at a time that has passed.
+// Even the pieces that are waiting here already begin as a delivery, at a time that has passed.
 fn opening_lots(order: Order) -> Lots {
   proved require order.pieces > 0 and has_valid_lots(order) and checks.is_time(order.material_at)
   claim are_due(result.away, order, -1) and every pieces in result.waiting { pieces == 0 }
@@ -163,10 +164,14 @@ fn opening_lots(order: Order) -> Lots {
     invariant lots.total == order.started[..index].sum(each => each.pieces)
     invariant lots.away == order.started[..index].map(each => counting.away_lot(each))
 
-    lots.expect_delivery(lot.steps_done, lot.pieces, lot.ready_at)
+    lots.expect_from(:delivery(lot.ready_at), lot.steps_done, lot.pieces)
   }
 
-  lots.expect_delivery(0, order.pieces - lots.total, order.material_at)
+  for lot in order.running {
+    lots.expect_from(:machine(lot.machine), lot.step + 1, lot.pieces)
+  }
+
+  lots.expect_from(:delivery(order.material_at), 0, order.pieces - lots.total)
   proof counting.due_at_first(lots.away, order)
   lots
 }

@@ -36,19 +36,19 @@ pub spec fn Lots.has_regrouped(self, was: Lots, source: Source) -> Bool {
     and every step, pieces in @waiting { pieces == was.waiting[step] + was.coming(source, step) }
 }
 
-// Begins with no pieces. `expect_delivery` adds them.
+// Begins with no pieces. `expect_from` adds them.
 pub fn Lots.new(step_count: Size) -> Lots {
   claim result.total == 0 and result.waiting.size == step_count + 1
 
   Lots { total: 0, waiting: List.filled(step_count + 1, 0), away: [] }
 }
 
-pub fn Lots.expect_delivery(edit self, next_step: Size, pieces: Int, time: Int) {
+pub fn Lots.expect_from(edit self, source: Source, next_step: Size, pieces: Int) {
   require next_step < @waiting.size, 0 <= pieces <= Int.max_value() - @total
   claim @total == old @total + pieces and @waiting == old @waiting
-  claim @away == old @away + [AwayLot { next_step, pieces, source: :delivery(time) }]
+  claim @away == old @away + [AwayLot { next_step, pieces, source }]
 
-  @away.push(AwayLot { next_step, pieces, source: :delivery(time) })
+  @away.push(AwayLot { next_step, pieces, source })
   @total += pieces
 }
 

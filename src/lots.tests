@@ -1,15 +1,15 @@
 // Ten pieces in front of the first of two steps.
 fn ten_pieces() -> Lots {
   var lots = Lots.new(2)
-  lots.expect_delivery(0, 10, 100)
+  lots.expect_from(:delivery(100), 0, 10)
   lots.regroup(:delivery(100))
   lots
 }
 
 test "pieces can't be used until their own delivery has come" {
   var lots = Lots.new(2)
-  lots.expect_delivery(0, 6, 100)
-  lots.expect_delivery(1, 4, 200)
+  lots.expect_from(:delivery(100), 0, 6)
+  lots.expect_from(:delivery(200), 1, 4)
   expect lots.waiting == [0, 0, 0]
   lots.regroup(:delivery(200))
   expect lots.waiting == [0, 4, 0] and lots.has_more_coming(0)

@@ -12,7 +12,7 @@ pub data Machine {
 // Some pieces of one order, at one of its steps. Orders count from 0, as they were added.
 pub data Portion { order: Size, step: Size, pieces: Int }
 
-// One lot's stay on a cutter, or one oven load.
+// One lot's stay on a cutter, or one oven load. One that's under way starts at the shop's `now`.
 pub data Run {
   start: Int,
   // When the pieces come off. It's none if the shifts ran out first.
@@ -99,6 +99,23 @@ pub spec fn Station.has_booked(self, was: Station, start: Int, end: Int) -> Bool
 
 pub fn Station.new(machine: Machine) -> Station {
   Station { machine, tool: machine.tool, runs: [], phase: :idle, busy_until: machine.free_at }
+}
+
+// Makes a station whose pieces are on it already, with `tool` mounted and `labor` still to do.
+pub fn Station.under_way(
+  machine: Machine,
+  now: Int,
+  take portions: List<Portion>,
+  tool: Int?,
+  labor: Labor,
+) -> Station {
+  run = Run { start: now, end: none, has_tool_change: false, portions }
+  if labor.seconds > 0 {
+    return Station { machine, tool, runs: [run], phase: :needs(labor), busy_until: now }
+  }
+
+  end = now + labor.unattended_seconds
+  Station { machine, tool, runs: [Run { ..run, end }], phase: :finishing, busy_until: end }
 }
 
 pub fn Station.is_idle(self, now: Int) -> Bool { @phase is :idle and @busy_until <= now }

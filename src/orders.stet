@@ -29,15 +29,25 @@ pub data Step {
   lot_size: Int? = none,
 }
 
-// Pieces that are partway along their route. If they're on a machine now, count that step as done,
-// and give the time that they'll come off. A lot holds no machine and no operator, so also set that
-// machine's `free_at`, and leave the time that's spent on it out of its operator's shifts.
+// Pieces that are partway along their route, and are waiting, cooling or away until `ready_at`.
+// They hold no machine and no operator. Give those that are on a machine as a `RunningLot`.
 pub data Lot { pieces: Int, steps_done: Int, ready_at: Int = 0 }
+
+// Pieces that are on a machine now. They hold it until their work ends, and then move on together.
+pub data RunningLot {
+  pieces: Int,
+  // The step that's under way, as a position in the order's steps.
+  step: Int,
+  machine: Int,
+  // The work that's left, not counting breaks. On a cutter it all needs an operator. In an oven the
+  // last seconds, up to the recipe's baking time, need nobody, and any before those are loading.
+  seconds_left: Int,
+}
 
 pub data Order {
   // The caller's own number for the order.
   id: Int,
-  // The whole quantity, including the pieces in `started`.
+  // The whole quantity, including the pieces in `started` and `running`.
   pieces: Int,
   steps: List<Step>,
   // A higher priority goes first. Orders of equal priority go in the order that they were added.
@@ -47,4 +57,5 @@ pub data Order {
   // When the material for the pieces that haven't started arrives. Use 0 if it's here.
   material_at: Int = 0,
   started: List<Lot> = [],
+  running: List<RunningLot> = [],
 }

@@ -1,11 +1,23 @@
 // Short ways to describe a shop in a test. Unless a test says otherwise, every step needs skill 1.
 
 import /shopsim { Shop }
+import /src/checks { Fault, LotFault, Problem }
 import /src/floor { Finish }
-import /src/machines { Machine }
+import /src/machines { Machine, Run }
 import /src/operators { Operator, Shift }
 import /src/orders { Bake, Cut, Order, Step }
 import /src/plant { Plant }
+
+pub const minute = 60
+pub const hour = 60 * minute
+
+pub fn monday(hours: Int, minutes: Int = 0) -> Int {
+  1_799_625_600 + hours * hour + minutes * minute
+}
+
+pub fn tuesday(hours: Int, minutes: Int = 0) -> Int { monday(24 + hours, minutes) }
+
+pub const day_shifts: List<(Int, Int)> = [(monday(8), monday(16)), (tuesday(8), tuesday(16))]
 
 pub fn operator(shifts: [(Int, Int)] = [(0, 10_000)], skills: [Int] = [1]) -> Operator {
   Operator { skills, shifts: shifts.map(((start, end)) => Shift { start, end }) }
@@ -43,4 +55,27 @@ pub fn shop_with(plant: Plant, orders: [Order], now: Int = 0) -> Shop {
 
 pub fn finishes(plant: Plant, orders: [Order], now: Int = 0) -> List<Finish> {
   shop_with(plant, orders, now).schedule().finishes
+}
+
+pub fn spans(runs: [Run]) -> List<(Int, Int?)> { runs.map(run => (run.start, run.end)) }
+
+pub fn bad_lot(lot: Size, fault: Fault) -> Problem { :bad_running_lot(LotFault { lot, fault }) }
+
+// Why an order is refused, if it is. Adding and quoting have to agree, and a refusal has to leave
+// the schedule as it was.
+pub fn refusal(shop: Shop, order: Order) -> Problem? {
+  var tried = copy shop
+  tried.add_order(order) catch problem {
+    expect tried.schedule() == shop.schedule()
+    expect problem_with_quote(shop, order) == problem
+    return problem
+  }
+
+  expect problem_with_quote(shop, order) is none
+  none
+}
+
+fn problem_with_quote(shop: Shop, order: Order) -> Problem? {
+  _ = shop.quote(order) catch problem { return problem }
+  none
 }
