@@ -33,7 +33,9 @@ pub table Fault    | text: Str {
   bad_number       | "has no pieces, no time left, or a number that's out of range"
   unlisted_machine | "is on a machine that its step doesn't list"
   machine_not_free | "is on a machine that isn't free until later"
-  machine_taken    | "is on a machine that already has a lot"
+  cutter_taken     | "is on a cutter that already has a lot"
+  other_recipe     | "is in an oven with a lot that has another recipe"
+  other_time_left  | "is in an oven with a lot that has a different time left"
   too_long_in_oven | "has more time left than loading and baking take"
   oven_overfull    | "doesn't fit in its oven"
 }

@@ -38,6 +38,7 @@ pub data RunningLot {
   pieces: Int,
   // The step that's under way, as a position in the order's steps.
   step: Int,
+  // Lots that name the same oven are one load, also across orders, and nothing is added to it.
   machine: Int,
   // The work that's left, not counting breaks. On a cutter it all needs an operator. In an oven the
   // last seconds, up to the recipe's baking time, need nobody, and any before those are loading.

@@ -3,17 +3,22 @@
 
 import ./checks { Fault, LotFault, Problem, max_time }
 import ./machines { Labor, Portion, Station }
-import ./orders { Order, RunningLot, Work }
+import ./orders { Bake, Order, RunningLot, Work }
 import ./plant { Plant }
 
-// A running lot, and the position of its order.
-pub data Job { order: Size, lot: RunningLot }
+// A running lot, with the position of its order, and its step's work if it's in an oven.
+pub data Job { order: Size, lot: RunningLot, bake: Bake? }
+
+fn job_for(index: Size, order: Order, lot: RunningLot) -> Job {
+  bake: Bake? = if order.steps[lot.step].work is :bake(its) { its } else { none }
+  Job { order: index, lot, bake }
+}
 
 // Returns every order's running lots, in the order that they were given.
 pub fn jobs_in(orders: [Order]) -> List<Job> {
   var jobs = List<Job>()
   for index, order in orders {
-    for lot in order.running { jobs.push(Job { order: index, lot }) }
+    for lot in order.running { jobs.push(job_for(index, order, lot)) }
   }
 
   jobs
@@ -25,32 +30,53 @@ pub fn check_running(order: Order, open_orders: [Order], plant: Plant, now: Int)
 
   var jobs = jobs_in(open_orders)
   for index, lot in order.running {
-    job = Job { order: open_orders.size, lot }
-    found = fault_alone(lot, order.steps[lot.step].work, plant, now) else fault_beside(job, jobs)
+    job = job_for(open_orders.size, order, lot)
+    found =
+      fault_alone(lot, order.steps[lot.step].work, plant, now) else fault_beside(job, jobs, plant)
     if found is some(fault) { fail :bad_running_lot(LotFault { lot: index, fault }) }
     jobs.push(job)
   }
 }
 
 fn fault_alone(lot: RunningLot, work: Work, plant: Plant, now: Int) -> Fault? {
-  machine = plant.machines[lot.machine]
-  if machine.free_at > now { return :machine_not_free }
+  if plant.machines[lot.machine].free_at > now { return :machine_not_free }
   match work {
     :cut(_) => if lot.seconds_left > max_time { return :bad_number }
     :bake(bake) => {
       recipe = plant.recipes[bake.recipe]
       if lot.seconds_left > recipe.load_seconds + recipe.bake_seconds { return :too_long_in_oven }
-      if machine.oven_capacity is some(capacity) and lot.pieces > capacity / bake.space_per_piece {
-        return :oven_overfull
-      }
     }
   }
 
   none
 }
 
-fn fault_beside(job: Job, others: [Job]) -> Fault? {
-  if others.any(other => other.lot.machine == job.lot.machine) { :machine_taken } else { none }
+fn fault_beside(job: Job, others: [Job], plant: Plant) -> Fault? {
+  for other in others {
+    if clash(job, other) is some(fault) { return fault }
+  }
+
+  if fits_beside(job, others, plant) { none } else { :oven_overfull }
+}
+
+fn clash(a: Job, b: Job) -> Fault? {
+  if a.lot.machine != b.lot.machine { return none }
+  if a.bake is none { return :cutter_taken }
+  if a.bake?.recipe != b.bake?.recipe { return :other_recipe }
+  if a.lot.seconds_left != b.lot.seconds_left { return :other_time_left }
+  none
+}
+
+fn fits_beside(job: Job, others: [Job], plant: Plant) -> Bool {
+  bake = job.bake else return true
+  var space_left = plant.machines[job.lot.machine].oven_capacity else never
+  for other in others {
+    if other.lot.machine == job.lot.machine and other.bake is some(its) {
+      space_left -= other.lot.pieces * its.space_per_piece
+    }
+  }
+
+  job.lot.pieces <= space_left / bake.space_per_piece
 }
 
 fn labor_left(lot: RunningLot, work: Work, plant: Plant) -> Labor {

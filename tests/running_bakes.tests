@@ -1,10 +1,13 @@
 // Lots that are in an oven now. Unless a test says otherwise, it's Monday 9:00.
 
+import /shopsim { Shop }
+import /src/floor { Finish }
 import /src/machines { Machine }
 import /src/orders { Order, RunningLot }
 import /src/plant { Plant, Recipe }
 import ./builders {
-  bad_lot, bake, day_shifts, finishes, hour, minute, monday, operator, refusal, shop_with,
+  bad_lot, bake, day_shifts, finishes, hour, minute, monday, operator, refusal, shop_with, spans,
+  tuesday,
 }
 
 const one_oven = Plant {
@@ -16,6 +19,62 @@ const one_oven = Plant {
 fn in_oven(id: Int, pieces: Int, seconds_left: Int = 2 * hour, recipe: Int = 0) -> Order {
   running = [RunningLot { pieces, step: 0, machine: 0, seconds_left }]
   Order { id, pieces, steps: [bake([0], recipe)], running }
+}
+
+fn shop_with_b_and_c(now: Int, seconds_left: Int) -> Shop {
+  shop_with(one_oven, [in_oven(1, 40, seconds_left), in_oven(2, 30, seconds_left)], now)
+}
+
+const rush_order = Order { id: 3, pieces: 10, priority: 1, steps: [bake([0], 0)] }
+
+test "lots in one oven are one run, and nothing is added to it" {
+  shop = shop_with_b_and_c(monday(9), 2 * hour)
+  schedule = shop.schedule()
+  expect spans(schedule.runs[0]) == [(monday(9), monday(11))] and schedule.stints[0].is_empty()
+  expect schedule.runs[0][0].portions.map(each => (each.order, each.pieces)) == [(0, 40), (1, 30)]
+  expect shop.quote(rush_order).finish == :at(monday(14, 15))
+}
+
+test "an oven that's being loaded needs an operator for the rest of that, and isn't topped up" {
+  shop = shop_with_b_and_c(monday(9), 3 * hour + 10 * minute)
+  schedule = shop.schedule()
+  expect schedule.stints[0].map(stint => (stint.start, stint.end)) == [(monday(9), monday(9, 10))]
+  expect schedule.finishes == List.filled(2, Finish.at(monday(12, 10)))
+  expect shop.quote(rush_order).finish == :at(monday(15, 25))
+
+  at_night = shop_with_b_and_c(monday(20), 3 * hour + 10 * minute)
+  expect at_night.schedule().finishes == List.filled(2, Finish.at(tuesday(11, 10)))
+}
+
+test "a lot joins those in its oven only if it fits, and has their recipe and time left" {
+  var shop = shop_with_b_and_c(monday(9), 2 * hour)
+  expect refusal(shop, in_oven(3, 31)) == bad_lot(0, :oven_overfull)
+  expect refusal(shop, in_oven(3, 10, recipe: 1)) == bad_lot(0, :other_recipe)
+  expect refusal(shop, in_oven(3, 10, hour)) == bad_lot(0, :other_time_left)
+
+  expect refusal(shop, in_oven(3, 30)) is none
+  shop.add_order(in_oven(3, 30))
+  expect shop.schedule().finishes[2] == :at(monday(11))
+}
+
+test "one order's lots share an oven by the space that each one's step takes" {
+  lot = RunningLot { pieces: 10, step: 0, machine: 0, seconds_left: hour }
+  order = Order {
+    id: 1,
+    pieces: 50,
+    steps: [bake([0], 0, space_per_piece: 4), bake([0], 0, space_per_piece: 3)],
+    running: [lot, lot, RunningLot { ..lot, step: 1, pieces: 6 }],
+  }
+
+  shop = shop_with(one_oven, [], monday(9))
+  expect refusal(shop, order) is none
+
+  running = order.running + [RunningLot { ..lot, step: 1, pieces: 1 }]
+  expect refusal(shop, Order { ..order, running }) == bad_lot(3, :oven_overfull)
+
+  steps = [bake([0], 0, space_per_piece: 100)]
+  huge = Order { ..in_oven(1, Int.max_value()), steps }
+  expect refusal(shop, huge) == bad_lot(0, :oven_overfull)
 }
 
 test "only the time left beyond the recipe's baking needs an operator" {

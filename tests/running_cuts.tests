@@ -83,10 +83,10 @@ test "a lot that outlasts the shifts keeps its machine" {
 test "a cutter takes one lot, and lots get their operator in the order of the machines" {
   shop = shop_at(monday(9))
   other = Order { ..order_a, id: 3, priority: 1 }
-  expect refusal(shop, other) == bad_lot(0, :machine_taken)
+  expect refusal(shop, other) == bad_lot(0, :cutter_taken)
 
   lot = RunningLot { ..on_mill, pieces: 50, machine: 1, seconds_left: hour }
-  expect refusal(shop, Order { ..other, running: [lot, lot] }) == bad_lot(1, :machine_taken)
+  expect refusal(shop, Order { ..other, running: [lot, lot] }) == bad_lot(1, :cutter_taken)
   expect finishes(two_mills, [Order { ..other, pieces: 50, running: [lot] }, order_a], monday(9))
     == [:at(monday(13)), :at(monday(12))]
 }
