@@ -29,15 +29,20 @@ pub type Problem =
 // A position in the order's `running` list, and what's wrong with the lot there.
 pub data LotFault { lot: Size, fault: Fault }
 
-pub table Fault    | text: Str {
-  bad_number       | "has no pieces, no time left, or a number that's out of range"
-  unlisted_machine | "is on a machine that its step doesn't list"
-  machine_not_free | "is on a machine that isn't free until later"
-  cutter_taken     | "is on a cutter that already has a lot"
-  other_recipe     | "is in an oven with a lot that has another recipe"
-  other_time_left  | "is in an oven with a lot that has a different time left"
-  too_long_in_oven | "has more time left than loading and baking take"
-  oven_overfull    | "doesn't fit in its oven"
+pub table Fault       | text: Str {
+  bad_number          | "has no pieces, no time left, or a number that's out of range"
+  unlisted_machine    | "is on a machine that its step doesn't list"
+  machine_not_free    | "is on a machine that isn't free until later"
+  cutter_taken        | "is on a cutter that already has a lot"
+  other_recipe        | "is in an oven with a lot that has another recipe"
+  other_time_left     | "is in an oven with a lot that has a different time left"
+  too_long_in_oven    | "has more time left than loading and baking take"
+  oven_overfull       | "doesn't fit in its oven"
+  other_operator      | "is in an oven with a lot that doesn't name the same operator"
+  operator_unskilled  | "names an operator who lacks its skill"
+  operator_off_shift  | "names an operator who isn't on shift now"
+  operator_elsewhere  | "names an operator who's named at another machine"
+  oven_already_loaded | "names an operator for an oven that's already loaded"
 }
 
 Problem is Shown {

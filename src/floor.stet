@@ -146,7 +146,17 @@ pub fn Floor.new(plant: Plant, orders: [Order], now: Int) -> Floor {
   prove are_expected(floor.lots, floor.deliveries)
   floor.advance_to(now)
   proof tracked_at_first(floor)
+  floor.book_named_operators()
   floor
+}
+
+fn Floor.book_named_operators(edit self) {
+  for job in running.jobs_in(@orders) {
+    operator = job.lot.operator else continue
+
+    // Each lot in an oven names its operator, who is only booked once.
+    if @timesheets[operator].stints.is_empty() { @attend(job.lot.machine, operator) }
+  }
 }
 
 // Even the pieces that are waiting here already begin as a delivery, at a time that has passed.

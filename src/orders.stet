@@ -43,6 +43,9 @@ pub data RunningLot {
   // The work that's left, not counting breaks. On a cutter it all needs an operator. In an oven the
   // last seconds, up to the recipe's baking time, need nobody, and any before those are loading.
   seconds_left: Int,
+  // Who's at it, as a position in the plant's operators. They stay until the labor is done or their
+  // shift ends. After that, or with none, the lot gets the first who's free, ahead of any new work.
+  operator: Int? = none,
 }
 
 pub data Order {

@@ -16,8 +16,14 @@ const one_oven = Plant {
   recipes: List.filled(2, Recipe { skill: 1, load_seconds: 15 * minute, bake_seconds: 3 * hour }),
 }
 
-fn in_oven(id: Int, pieces: Int, seconds_left: Int = 2 * hour, recipe: Int = 0) -> Order {
-  running = [RunningLot { pieces, step: 0, machine: 0, seconds_left }]
+fn in_oven(
+  id: Int,
+  pieces: Int,
+  seconds_left: Int = 2 * hour,
+  recipe: Int = 0,
+  named: Int? = none,
+) -> Order {
+  running = [RunningLot { pieces, step: 0, machine: 0, seconds_left, operator: named }]
   Order { id, pieces, steps: [bake([0], recipe)], running }
 }
 
@@ -89,4 +95,23 @@ test "a lot has to fit in its oven, and can't have more left than loading and ba
   expect refusal(shop, in_oven(1, 100, longest)) is none
   expect refusal(shop, in_oven(1, 100, longest + 1)) == bad_lot(0, :too_long_in_oven)
   expect refusal(shop, in_oven(1, each(101, Int.max_value()))) == bad_lot(0, :oven_overfull)
+}
+
+test "the lots in an oven name one operator, who loads it once" {
+  plant = Plant { ..one_oven, operators: List.filled(2, operator(day_shifts)) }
+  left = 3 * hour + 10 * minute
+  var shop = shop_with(plant, [in_oven(1, 40, left, named: 1)], monday(9))
+  other = in_oven(2, 30, left, named: each<Int?>(0, none))
+  expect refusal(shop, other) == bad_lot(0, :other_operator)
+
+  shop.add_order(in_oven(2, 30, left, named: 1))
+  stints = shop.schedule().stints
+  expect stints[0].is_empty()
+  expect stints[1].map(stint => (stint.start, stint.end)) == [(monday(9), monday(9, 10))]
+}
+
+test "nobody can be named for an oven that's already loaded" {
+  shop = shop_with(one_oven, [], monday(9))
+  expect refusal(shop, in_oven(1, 40, 3 * hour + 1, named: 0)) is none
+  expect refusal(shop, in_oven(1, 40, 3 * hour, named: 0)) == bad_lot(0, :oven_already_loaded)
 }

@@ -10,6 +10,9 @@ import ./builders {
   tuesday,
 }
 
+const ann = 0
+const bo = 1
+
 const two_mills = Plant {
   machines: [Machine { tool: 2 }, Machine { tool: 1 }],
   operators: [operator(day_shifts)],
@@ -131,4 +134,70 @@ test "a lot can't be on a machine that isn't free yet" {
     each<(Int, Problem?)>((monday(9), none), (monday(9) + 1, bad_lot(0, :machine_not_free)))
   plant = Plant { ..two_mills, machines: List.filled(2, Machine { free_at }) }
   expect refusal(shop_with(plant, [], monday(9)), order_a) == problem
+}
+
+test "a named operator leaves when their shift ends, and the lot is taken up the next day" {
+  shop = shop_at(monday(15), RunningLot { ..on_mill, operator: ann })
+  schedule = shop.schedule()
+  expect spans(schedule.runs[0]) == [(monday(15), tuesday(10))]
+  expect schedule.stints[ann].map(stint => (stint.start, stint.end))
+    == [(monday(15), monday(16)), (tuesday(8), tuesday(10))]
+  expect shop.quote(rush_job()).finish == :at(tuesday(11))
+}
+
+const with_bo = Plant {
+  ..two_mills,
+  operators: [operator(day_shifts, skills: [1, 2]), operator(day_shifts)],
+}
+
+test "naming an operator leaves the others free" {
+  (named, ready) = each<(Int?, Int)>((bo, monday(10)), (none, monday(13)))
+  shop = shop_at(monday(9), RunningLot { ..on_mill, operator: named }, with_bo)
+  quote = shop.quote(rush_job(machine: 1, skill: 2))
+  expect quote.finish == :at(ready) and quote.delays.is_empty()
+  expect shop.schedule().finishes == [:at(monday(12))]
+}
+
+test "a named operator isn't taken by a lot on a machine that's listed earlier" {
+  lot = RunningLot { ..on_mill, machine: 1, seconds_left: hour, operator: ann }
+  quote = shop_at(monday(9)).quote(Order { ..order_a, id: 3, running: [lot] })
+  expect quote.finish == :at(monday(10))
+  expect quote.delays.map(delay => (delay.id, delay.becomes)) == [(order_a.id, :at(monday(13)))]
+}
+
+test "a lot's machine and its named operator can't be given another" {
+  var shop = shop_at(monday(9), RunningLot { ..on_mill, operator: ann })
+  other = Order { ..order_a, id: 3 }
+  expect refusal(shop, other) == bad_lot(0, :cutter_taken)
+
+  lot = RunningLot { ..on_mill, machine: 1, seconds_left: hour }
+  expect refusal(shop, Order { ..other, running: [RunningLot { ..lot, operator: ann }] })
+    == bad_lot(0, :operator_elsewhere)
+
+  shop.add_order(Order { ..other, running: [lot] })
+  expect spans(shop.schedule().runs[1]) == [(monday(9), monday(13))]
+}
+
+test "a named operator has to be on shift" {
+  order = Order { ..order_a, running: [RunningLot { ..on_mill, operator: ann }] }
+  for now in [monday(8), monday(16) - 1] {
+    expect refusal(shop_with(two_mills, [], now), order) is none
+  }
+
+  for now in [monday(8) - 1, monday(16), monday(20)] {
+    expect refusal(shop_with(two_mills, [], now), order) == bad_lot(0, :operator_off_shift)
+  }
+}
+
+test "a named operator has to exist, and have the skill" {
+  (named, problem) = each<(Int, Problem?)>(
+    (ann, none),
+    (bo, bad_lot(0, :operator_unskilled)),
+    (-1, bad_lot(0, :bad_number)),
+    (2, bad_lot(0, :bad_number)),
+  )
+
+  running = [RunningLot { ..on_mill, operator: named }]
+  order = Order { ..order_a, steps: [cut([0], 1, skill: 2)], running }
+  expect refusal(shop_with(with_bo, [], monday(9)), order) == problem
 }
