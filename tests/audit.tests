@@ -2,10 +2,11 @@
 // given. It knows nothing about which work should go first.
 
 import /shopsim { Schedule }
-import /src/machines { Run }
+import /src/machines { Portion, Run }
 import /src/orders { Order }
 import ./builders { shop_with }
 import ./random_shops { Sample, end_of_time, sample }
+import ./running_shops { either_sample, running_sample }
 
 fn schedule_of(shop: Sample) -> Schedule { shop_with(shop.plant, shop.orders, shop.now).schedule() }
 
@@ -16,17 +17,22 @@ fn pieces_in(run: Run, order: Size, step: Int) -> Int {
 // How many of an order's pieces have reached a step by `time`, including those that then left it.
 fn arrived(shop: Sample, runs: [Run], index: Size, step: Size, time: Int) -> Int {
   order = shop.orders[index]
-  unstarted = order.pieces - order.started.sum(lot => lot.pieces)
+  unstarted =
+    order.pieces - order.started.sum(lot => lot.pieces) - order.running.sum(lot => lot.pieces)
   material = if step == 0 and order.material_at <= time { unstarted } else { 0 }
   lots = order.started.filter(lot => lot.steps_done == step and lot.ready_at <= time)
   ended = runs.filter(run => run.end is some(end) and end <= time)
-  material + lots.sum(lot => lot.pieces) + ended.sum(run => pieces_in(run, index, step - 1))
+  running = order.running.filter(lot => lot.step == step).sum(lot => lot.pieces)
+  material
+    + lots.sum(lot => lot.pieces)
+    + running
+    + ended.sum(run => pieces_in(run, index, step - 1))
 }
 
 test "a step uses only pieces that have reached it, and an order ends with all of them" (
   seed: u32,
 ) {
-  shop = sample(seed)
+  shop = either_sample(seed)
   schedule = schedule_of(shop)
   runs = schedule.runs.flat_map(each => each)
   for run in runs {
@@ -52,7 +58,7 @@ test "a step uses only pieces that have reached it, and an order ends with all o
 }
 
 test "no machine or operator does two things at once, or works when it can't" (seed: u32) {
-  shop = sample(seed)
+  shop = either_sample(seed)
   schedule = schedule_of(shop)
   for index, runs in schedule.runs {
     var free_at = shop.plant.machines[index].free_at
@@ -76,21 +82,29 @@ test "no machine or operator does two things at once, or works when it can't" (s
 }
 
 test "each run is on the right machine, and gets all the labor that it needs" (seed: u32) {
-  shop = sample(seed)
+  shop = either_sample(seed)
   schedule = schedule_of(shop)
   all_stints = schedule.stints.flat_map(each => each).sorted_by(stint => stint.start)
   for machine, runs in schedule.runs {
     var tool = shop.plant.machines[machine].tool
-    for run in runs {
+    running =
+      shop.orders.flat_map(order => order.running).first_where(lot => lot.machine == machine)
+    for index, run in runs {
+      seconds_left = if index == 0 { running?.seconds_left } else { none }
       steps = run.portions.map(portion => shop.orders[portion.order].steps[portion.step])
       expect steps.all(step => step.machines.has(machine))
 
       (skill, labor, unattended) = match steps[0].work {
         :cut(cut) => {
+          if seconds_left is not none { tool = cut.tool }
           expect steps.size == 1 and run.has_tool_change == (tool != cut.tool)
           tool = cut.tool
           change = if run.has_tool_change { cut.tool_change_seconds } else { 0 }
-          (cut.skill, change + run.portions[0].pieces * cut.seconds_per_piece, 0)
+          (
+            cut.skill,
+            seconds_left else (change + run.portions[0].pieces * cut.seconds_per_piece),
+            0,
+          )
         }
         :bake(bake) => {
           var space = 0
@@ -101,7 +115,9 @@ test "each run is on the right machine, and gets all the labor that it needs" (s
 
           expect shop.plant.machines[machine].oven_capacity is some(capacity) and space <= capacity
           recipe = shop.plant.recipes[bake.recipe]
-          (recipe.skill, recipe.load_seconds, recipe.bake_seconds)
+          seconds = seconds_left else (recipe.load_seconds + recipe.bake_seconds)
+          loading = max(0, seconds - recipe.bake_seconds)
+          (recipe.skill, loading, seconds - loading)
         }
       }
 
@@ -109,7 +125,13 @@ test "each run is on the right machine, and gets all the labor that it needs" (s
         stint.machine == machine and run.start <= stint.start < (run.end else end_of_time)
       })
 
-      expect stints[0].start == run.start and stints.all(stint => stint.skill == skill)
+      if labor == 0 {
+        expect stints.is_empty() and run.end == run.start + unattended
+        continue
+      }
+
+      expect seconds_left is not none or stints[0].start == run.start
+      expect stints.all(stint => stint.skill == skill)
       for i in 1..stints.size { expect stints[i - 1].end <= stints[i].start }
 
       worked = stints.sum(stint => stint.end - stint.start)
@@ -122,8 +144,33 @@ test "each run is on the right machine, and gets all the labor that it needs" (s
   }
 }
 
+test "the running lots are their machine's first run, and a named operator stays at it" (
+  seed: u32,
+) {
+  shop = running_sample(seed)
+  schedule = schedule_of(shop)
+  var portions = List.filled(shop.plant.machines.size, List<Portion>())
+  for index, order in shop.orders {
+    for lot in order.running {
+      portions[lot.machine].push(Portion { order: index, step: lot.step, pieces: lot.pieces })
+    }
+  }
+
+  for lot in shop.orders.flat_map(order => order.running) {
+    run = schedule.runs[lot.machine][0]
+    expect run.start == shop.now and run.portions == portions[lot.machine]
+
+    named = lot.operator else continue
+    stint = schedule.stints[named][0]
+    expect stint.machine == lot.machine and stint.start == shop.now
+    if shop.plant.operators[named].shifts.any(shift => shift.start <= stint.end < shift.end) {
+      expect run.end == shop.now + lot.seconds_left
+    }
+  }
+}
+
 test "a quote changes nothing, and is what then happens if the order is accepted" (seed: u32) {
-  Sample { now, plant, orders } = sample(seed)
+  Sample { now, plant, orders } = either_sample(seed)
   open_orders = orders[..orders.size - 1]
   proposed = orders[orders.size - 1]
 

@@ -5,6 +5,7 @@ import /src/floor { Finish }
 import /src/orders { Bake, Cut }
 import ./builders { finishes }
 import ./random_shops { Sample, end_of_time, sample }
+import ./running_shops { either_sample, running_sample }
 
 // A piece that's on a machine still has that machine's step.
 data Piece { order: Int, step: Int, ready_at: Int, machine: Int? = none }
@@ -22,6 +23,8 @@ fn model_finishes(shop: Sample) -> List<Finish> {
     tools: shop.plant.machines.map(machine => machine.tool),
     work: List.filled(shop.plant.machines.size, none),
   }
+
+  model.take_up_running_lots()
 
   ranked = List.filled_by(shop.orders.size, i => i).sorted_by(i => -shop.orders[i].priority)
   var queue = List<(Int, Int)>()
@@ -54,11 +57,40 @@ fn pieces_of(shop: Sample) -> List<Piece> {
       })
     }
 
+    for lot in order.running {
+      piece = Piece { order: index, step: lot.step, ready_at: 0, machine: lot.machine }
+      pieces.grow_by(lot.pieces, piece)
+    }
+
     unstarted = order.pieces - pieces.count(piece => piece.order == index)
     pieces.grow_by(unstarted, Piece { order: index, step: 0, ready_at: order.material_at })
   }
 
   pieces
+}
+
+fn Model.take_up_running_lots(edit self) {
+  for order in copy @shop.orders {
+    for lot in order.running {
+      var work = Work { skill: 0, labor: lot.seconds_left, unattended: 0, operator: lot.operator }
+      match order.steps[lot.step].work {
+        :cut(cut) => {
+          work.skill = cut.skill
+          @tools[lot.machine] = cut.tool
+        }
+        :bake(bake) => {
+          recipe = @shop.plant.recipes[bake.recipe]
+          work.skill = recipe.skill
+          while work.labor > 0 and work.unattended < recipe.bake_seconds {
+            work.labor -= 1
+            work.unattended += 1
+          }
+        }
+      }
+
+      @work[lot.machine] = work
+    }
+  }
 }
 
 fn Model.finish(self, order: Int) -> Finish {
@@ -193,6 +225,13 @@ test "every order is finished when the plain model says" (seed: u32) {
   }
 }
 
+test "so is every order in a shop that has running lots" (seed: u32) {
+  for offset in 0..10 {
+    shop = running_sample(seed +% u32(offset))
+    expect finishes(shop.plant, shop.orders, shop.now) == model_finishes(shop)
+  }
+}
+
 test "the shop that showed an operator leaving a lot where two shifts met" {
   shop = sample(144_987_630)
   expect finishes(shop.plant, shop.orders, shop.now) == model_finishes(shop)
@@ -201,7 +240,7 @@ test "the shop that showed an operator leaving a lot where two shifts met" {
 // The model's shops are small, and run in the first minutes of 1970. These two carry its answers
 // over to the dates and the plants that a caller has.
 test "a shop runs the same in 2027, and at the end of 9999" (seed: u32) {
-  shop = sample(seed)
+  shop = either_sample(seed)
   dates = model_finishes(shop)
   for seconds in [1_799_658_017, 253_402_300_799 - end_of_time] {
     later = shop.later_by(seconds)
@@ -211,7 +250,7 @@ test "a shop runs the same in 2027, and at the end of 9999" (seed: u32) {
 }
 
 test "a shop runs the same among hundreds of other machines and operators" (seed: u32) {
-  shop = sample(seed)
+  shop = either_sample(seed)
   large = shop.behind_bystanders(300)
   expect finishes(large.plant, large.orders, large.now) == model_finishes(shop)
 }

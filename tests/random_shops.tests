@@ -57,6 +57,11 @@ pub fn Sample.behind_bystanders(self, count: Size) -> Sample {
     for edit its in each.steps {
       for edit index in its.machines { index += count }
     }
+
+    for edit lot in each.running {
+      lot.machine += count
+      lot.operator = lot.operator.map(index => index + count)
+    }
   }
 
   shop
