@@ -1,5 +1,5 @@
-// A `started` lot holds no machine or operator, so README.md tells the caller how to block them
-// out. This follows that advice partway through a schedule, to show that it's enough.
+// A `started` lot holds no machine or operator, so callers that give no `running` lots block those
+// out by hand. This does that partway through a schedule, to show that it still works.
 
 import /shopsim { Schedule }
 import /src/floor { Finish }
@@ -62,7 +62,7 @@ fn remade_at(shop: Sample, schedule: Schedule, now: Int) -> Sample {
   remade
 }
 
-fn take_pieces(edit order: Order, step: Size, pieces: Int, time: Int) {
+pub fn take_pieces(edit order: Order, step: Size, pieces: Int, time: Int) {
   var left = pieces
   for edit lot in order.started {
     if lot.steps_done != step or lot.ready_at > time { continue }
@@ -78,7 +78,7 @@ fn without(shift: Shift, stint: Stint) -> List<Shift> {
   [before, after].filter(part => part.start < part.end)
 }
 
-test "a shop that's made again as README.md says keeps every order's date" (seed: u32, wait: u8) {
+test "a shop that's made again with started lots keeps every order's date" (seed: u32, wait: u8) {
   shop = with_a_last_shift(sample(seed))
   schedule = shop_with(shop.plant, shop.orders, shop.now).schedule()
   now = shop.now + Int(wait)
