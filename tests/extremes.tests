@@ -1,8 +1,8 @@
 import /src/checks { max_time }
 import /src/machines { Machine }
-import /src/orders { Lot, Order }
+import /src/orders { Lot, Order, RunningLot }
 import /src/plant { Plant, Recipe }
-import ./builders { bake, cut, cutters, finishes, operator, shop_with }
+import ./builders { bake, cut, cutters, finishes, operator, refusal, shop_with }
 
 const most = Int.max_value()
 
@@ -30,6 +30,32 @@ test "the largest order fits in the largest oven, for the longest bake" {
   started = [Lot { pieces: most - 1, steps_done: 0 }]
   order = Order { id: most, pieces: most, steps: [bake([0], 0, lot_size: most)], started }
   expect finishes(plant, [order]) == [:at(2 * max_time)]
+}
+
+test "the largest load may be under way, with the most time left, at either end of time" {
+  plant = Plant {
+    machines: [Machine { oven_capacity: most }],
+    operators: [operator([(0, max_time)])],
+    recipes: [Recipe { skill: 1, load_seconds: max_time, bake_seconds: max_time }],
+  }
+
+  lot = RunningLot {
+    pieces: most - 1,
+    step: 0,
+    machine: 0,
+    seconds_left: 2 * max_time,
+    operator: 0,
+  }
+
+  running = [lot, RunningLot { ..lot, pieces: 1 }]
+  order = Order { id: 1, pieces: most, steps: [bake([0], 0)], running }
+  expect finishes(plant, [order]) == [:at(2 * max_time)]
+  expect finishes(plant, [order], max_time - 1) == [:stuck_at(0)]
+
+  loaded = RunningLot { pieces: most, step: 0, machine: 0, seconds_left: max_time }
+  expect finishes(plant, [Order { ..order, running: [loaded] }], max_time) == [:at(2 * max_time)]
+  expect refusal(shop_with(plant, []), Order { ..order, running: [loaded, loaded] })
+    == :too_many_started
 }
 
 test "a machine that's listed twice is still one machine" {

@@ -54,7 +54,7 @@ static shopsim_Shop empty_shop(void) {
       [MILL] = {.tool = SOME(FLANGE_FIXTURE)},
       [OLD_MILL] = {.free_at = at(TODAY + 2, 7)},  // It's being repaired.
       [LATHE] = {.tool = SOME(COLLET)},
-      [OVEN] = {.oven_capacity = SOME(300), .free_at = at(TODAY, 11)}),
+      [OVEN] = {.oven_capacity = SOME(300)}),
     .operators = LIST(shopsim_Operator,
       {.skills = NUMBERS(SAWING, TURNING, HEAT_TREATING), .shifts = weekdays(days, 7, 15)},
       {.skills = NUMBERS(MILLING), .shifts = weekdays(days, 7, 15)},
@@ -77,12 +77,12 @@ static void add_open_jobs(shopsim_Shop *shop) {
        {NUMBERS(OVEN), BAKE(STRESS_RELIEF, .space_per_piece = 2), SOME(60)}),
      .started = LIST(shopsim_Lot, {.pieces = 20, .steps_done = 1})},
 
-    // 30 of these are in the oven now.
+    // 30 of these are in the oven now, which needs nobody.
     {.id = SHAFTS, .pieces = 90, .promised = SOME(at(TODAY + 4, 17)),
      .steps = LIST(shopsim_Step,
        {NUMBERS(LATHE), CUT(TURNING, COLLET, 30 * MINUTE, 10 * MINUTE), SOME(30)},
        {NUMBERS(OVEN), BAKE(HARDEN, .space_per_piece = 5), SOME(30)}),
-     .started = LIST(shopsim_Lot, {.pieces = 30, .steps_done = 2, .ready_at = at(TODAY, 11)})},
+     .running = LIST(shopsim_RunningLot, {.pieces = 30, .step = 1, .machine = OVEN, .seconds_left = 2 * HOUR})},
 
     {.id = PINS, .pieces = 400, .promised = SOME(at(TODAY + 8, 17)), .material_at = at(TODAY + 1, 10),
      .steps = LIST(shopsim_Step,

@@ -104,9 +104,35 @@ static void test_bad_data_is_refused_with_a_reason(void) {
   shopsim_drop_Shop(&shop);
 }
 
+static void test_a_running_lot_holds_its_machine_and_a_second_is_refused(void) {
+  shopsim_Shop shop = busy_shop();
+  shopsim_Order begun = {
+    .id = 3, .pieces = 10, .steps = {one_second_cut, 1, 0},
+    .running = LIST(shopsim_RunningLot, {.pieces = 10, .machine = 0, .seconds_left = 50, .operator_ = SOME(0)}),
+  };
+  EXPECT(shopsim_Shop_add_order(&shop, &begun).kind == shopsim_NothingOrProblem_ok);
+  begun.running.data[0].seconds_left = 1;
+
+  shopsim_QuoteOrProblem quote = shopsim_Shop_quote(&shop, &rush);
+  EXPECT(quote.kind == shopsim_QuoteOrProblem_ok && is_at(quote.ok.finish, 70));
+  shopsim_drop_Quote(&quote.ok);
+
+  begun.id = 4;
+  quote = shopsim_Shop_quote(&shop, &begun);
+  EXPECT(quote.kind == shopsim_QuoteOrProblem_failed && quote.failed.kind == shopsim_Problem_bad_running_lot);
+  EXPECT(quote.failed.bad_running_lot.lot == 0 && quote.failed.bad_running_lot.fault == shopsim_Fault_cutter_taken);
+
+  const char *expected = "running lot 0 is on a cutter that already has a lot";
+  shopsim_Text message = shopsim_problem_message(&quote.failed);
+  EXPECT(message.size == strlen(expected) && memcmp(message.data, expected, message.size) == 0);
+  shopsim_drop_Text(&message);
+  shopsim_drop_Shop(&shop);
+}
+
 int main(void) {
   test_several_threads_can_quote_and_the_shop_is_unchanged();
   test_an_accepted_order_keeps_its_quoted_date();
   test_bad_data_is_refused_with_a_reason();
+  test_a_running_lot_holds_its_machine_and_a_second_is_refused();
   puts("The C tests passed.");
 }
