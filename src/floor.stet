@@ -152,7 +152,7 @@ pub fn Floor.new(plant: Plant, orders: [Order], now: Int) -> Floor {
 
 fn Floor.book_named_operators(edit self) {
   for job in running.jobs_in(@orders) {
-    operator = job.lot.operator else continue
+    operator = job.lot.tended_by else continue
 
     // Each lot in an oven names its operator, who is only booked once.
     if @timesheets[operator].stints.is_empty() { @attend(job.lot.machine, operator) }

@@ -45,7 +45,7 @@ pub data RunningLot {
   seconds_left: Int,
   // Who's at it, as a position in the plant's operators. They stay until the labor is done or their
   // shift ends. After that, or with none, the lot gets the first who's free, ahead of any new work.
-  operator: Int? = none,
+  tended_by: Int? = none,
 }
 
 pub data Order {

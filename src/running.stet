@@ -48,7 +48,7 @@ fn fault_alone(lot: RunningLot, work: Work, plant: Plant, now: Int) -> Fault? {
     }
   }
 
-  operator = plant.operators.get(try lot.operator) else return :bad_number
+  operator = plant.operators.get(try lot.tended_by) else return :bad_number
   labor = labor_left(lot, work, plant)
   if labor.seconds == 0 { return :oven_already_loaded }
   if not operator.skills.has(labor.skill) { return :operator_unskilled }
@@ -66,14 +66,14 @@ fn fault_beside(job: Job, others: [Job], plant: Plant) -> Fault? {
 
 fn clash(a: Job, b: Job) -> Fault? {
   if a.lot.machine != b.lot.machine {
-    is_shared = a.lot.operator is not none and a.lot.operator == b.lot.operator
+    is_shared = a.lot.tended_by is not none and a.lot.tended_by == b.lot.tended_by
     return if is_shared { :operator_elsewhere } else { none }
   }
 
   if a.bake is none { return :cutter_taken }
   if a.bake?.recipe != b.bake?.recipe { return :other_recipe }
   if a.lot.seconds_left != b.lot.seconds_left { return :other_time_left }
-  if a.lot.operator != b.lot.operator { return :other_operator }
+  if a.lot.tended_by != b.lot.tended_by { return :other_operator }
   none
 }
 

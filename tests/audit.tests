@@ -160,7 +160,7 @@ test "the running lots are their machine's first run, and a named operator stays
     run = schedule.runs[lot.machine][0]
     expect run.start == shop.now and run.portions == portions[lot.machine]
 
-    named = lot.operator else continue
+    named = lot.tended_by else continue
     stint = schedule.stints[named][0]
     expect stint.machine == lot.machine and stint.start == shop.now
     if shop.plant.operators[named].shifts.any(shift => shift.start <= stint.end < shift.end) {

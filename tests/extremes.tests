@@ -44,7 +44,7 @@ test "the largest load may be under way, with the most time left, at either end 
     step: 0,
     machine: 0,
     seconds_left: 2 * max_time,
-    operator: 0,
+    tended_by: 0,
   }
 
   running = [lot, RunningLot { ..lot, pieces: 1 }]

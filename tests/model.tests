@@ -72,7 +72,7 @@ fn pieces_of(shop: Sample) -> List<Piece> {
 fn Model.take_up_running_lots(edit self) {
   for order in copy @shop.orders {
     for lot in order.running {
-      var work = Work { skill: 0, labor: lot.seconds_left, unattended: 0, operator: lot.operator }
+      var work = Work { skill: 0, labor: lot.seconds_left, unattended: 0, operator: lot.tended_by }
       match order.steps[lot.step].work {
         :cut(cut) => {
           work.skill = cut.skill

@@ -60,7 +60,7 @@ pub fn Sample.behind_bystanders(self, count: Size) -> Sample {
 
     for edit lot in each.running {
       lot.machine += count
-      lot.operator = lot.operator.map(index => index + count)
+      lot.tended_by = lot.tended_by.map(index => index + count)
     }
   }
 

@@ -52,7 +52,7 @@ fn resumed_at(shop: Sample, schedule: Schedule, now: Int, has_started: Bool) -> 
           step: portion.step,
           machine,
           seconds_left: needed - seconds_done(schedule, machine, run, now),
-          operator: operator_at(schedule, machine, now),
+          tended_by: operator_at(schedule, machine, now),
         })
       }
     }

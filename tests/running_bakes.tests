@@ -23,7 +23,7 @@ fn in_oven(
   recipe: Int = 0,
   named: Int? = none,
 ) -> Order {
-  running = [RunningLot { pieces, step: 0, machine: 0, seconds_left, operator: named }]
+  running = [RunningLot { pieces, step: 0, machine: 0, seconds_left, tended_by: named }]
   Order { id, pieces, steps: [bake([0], recipe)], running }
 }
 

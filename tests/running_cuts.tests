@@ -137,7 +137,7 @@ test "a lot can't be on a machine that isn't free yet" {
 }
 
 test "a named operator leaves when their shift ends, and the lot is taken up the next day" {
-  shop = shop_at(monday(15), RunningLot { ..on_mill, operator: ann })
+  shop = shop_at(monday(15), RunningLot { ..on_mill, tended_by: ann })
   schedule = shop.schedule()
   expect spans(schedule.runs[0]) == [(monday(15), tuesday(10))]
   expect schedule.stints[ann].map(stint => (stint.start, stint.end))
@@ -152,26 +152,26 @@ const with_bo = Plant {
 
 test "naming an operator leaves the others free" {
   (named, ready) = each<(Int?, Int)>((bo, monday(10)), (none, monday(13)))
-  shop = shop_at(monday(9), RunningLot { ..on_mill, operator: named }, with_bo)
+  shop = shop_at(monday(9), RunningLot { ..on_mill, tended_by: named }, with_bo)
   quote = shop.quote(rush_job(machine: 1, skill: 2))
   expect quote.finish == :at(ready) and quote.delays.is_empty()
   expect shop.schedule().finishes == [:at(monday(12))]
 }
 
 test "a named operator isn't taken by a lot on a machine that's listed earlier" {
-  lot = RunningLot { ..on_mill, machine: 1, seconds_left: hour, operator: ann }
+  lot = RunningLot { ..on_mill, machine: 1, seconds_left: hour, tended_by: ann }
   quote = shop_at(monday(9)).quote(Order { ..order_a, id: 3, running: [lot] })
   expect quote.finish == :at(monday(10))
   expect quote.delays.map(delay => (delay.id, delay.becomes)) == [(order_a.id, :at(monday(13)))]
 }
 
 test "a lot's machine and its named operator can't be given another" {
-  var shop = shop_at(monday(9), RunningLot { ..on_mill, operator: ann })
+  var shop = shop_at(monday(9), RunningLot { ..on_mill, tended_by: ann })
   other = Order { ..order_a, id: 3 }
   expect refusal(shop, other) == bad_lot(0, :cutter_taken)
 
   lot = RunningLot { ..on_mill, machine: 1, seconds_left: hour }
-  expect refusal(shop, Order { ..other, running: [RunningLot { ..lot, operator: ann }] })
+  expect refusal(shop, Order { ..other, running: [RunningLot { ..lot, tended_by: ann }] })
     == bad_lot(0, :operator_elsewhere)
 
   shop.add_order(Order { ..other, running: [lot] })
@@ -179,7 +179,7 @@ test "a lot's machine and its named operator can't be given another" {
 }
 
 test "a named operator has to be on shift" {
-  order = Order { ..order_a, running: [RunningLot { ..on_mill, operator: ann }] }
+  order = Order { ..order_a, running: [RunningLot { ..on_mill, tended_by: ann }] }
   for now in [monday(8), monday(16) - 1] {
     expect refusal(shop_with(two_mills, [], now), order) is none
   }
@@ -197,7 +197,7 @@ test "a named operator has to exist, and have the skill" {
     (2, bad_lot(0, :bad_number)),
   )
 
-  running = [RunningLot { ..on_mill, operator: named }]
+  running = [RunningLot { ..on_mill, tended_by: named }]
   order = Order { ..order_a, steps: [cut([0], 1, skill: 2)], running }
   expect refusal(shop_with(with_bo, [], monday(9)), order) == problem
 }

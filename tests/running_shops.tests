@@ -42,7 +42,7 @@ fn with_any_lot(edit rng: Rng, shop: Sample, index: Size) -> Sample {
     step,
     machine,
     seconds_left: 1 + rng.below(30),
-    operator,
+    tended_by: operator,
   }
 
   if steps[step].work is :bake(bake) and rng.below(2) == 0 {
@@ -52,7 +52,7 @@ fn with_any_lot(edit rng: Rng, shop: Sample, index: Size) -> Sample {
   for (other, _) in lots_in(shop) {
     if other.machine != machine { continue }
     if rng.below(4) > 0 { lot.seconds_left = other.seconds_left }
-    if rng.below(4) > 0 { lot.operator = other.operator }
+    if rng.below(4) > 0 { lot.tended_by = other.tended_by }
   }
 
   var changed = copy shop
@@ -79,7 +79,7 @@ fn is_possible(shop: Sample) -> Bool {
         for (other, other_work) in together {
           :bake(its) = other_work else return false
           if its.recipe != bake.recipe { return false }
-          if (other.seconds_left, other.operator) != (lot.seconds_left, lot.operator) {
+          if (other.seconds_left, other.tended_by) != (lot.seconds_left, lot.tended_by) {
             return false
           }
 
@@ -88,16 +88,16 @@ fn is_possible(shop: Sample) -> Bool {
 
         if space > (machine.oven_capacity else 0) { return false }
         if lot.seconds_left > recipe.load_seconds + recipe.bake_seconds { return false }
-        if lot.operator is not none and lot.seconds_left <= recipe.bake_seconds { return false }
+        if lot.tended_by is not none and lot.seconds_left <= recipe.bake_seconds { return false }
         recipe.skill
       }
     }
 
-    named = lot.operator else return true
+    named = lot.tended_by else return true
     operator = shop.plant.operators[named]
     operator.skills.has(skill)
       and operator.shifts.any(shift => shift.start <= shop.now < shift.end)
-      and lots.all(each => each.0.operator != named or each.0.machine == lot.machine)
+      and lots.all(each => each.0.tended_by != named or each.0.machine == lot.machine)
   })
 }
 
@@ -120,8 +120,8 @@ test "a running lot is refused just when it couldn't be there, and is named" (se
 test "the random shops have lots on cutters, shared ovens, and named operators at both" {
   shops = List.filled_by(100, seed => lots_in(running_sample(u32(seed))))
   lots = shops.flat_map(each => each)
-  expect lots.count(((lot, work)) => work is :cut(_) and lot.operator is none) > 30
-  expect lots.count(((lot, work)) => work is :cut(_) and lot.operator is not none) > 15
-  expect lots.count(((lot, work)) => work is :bake(_) and lot.operator is not none) > 10
+  expect lots.count(((lot, work)) => work is :cut(_) and lot.tended_by is none) > 30
+  expect lots.count(((lot, work)) => work is :cut(_) and lot.tended_by is not none) > 15
+  expect lots.count(((lot, work)) => work is :bake(_) and lot.tended_by is not none) > 10
   expect shops.count(each => Set.of(each.map(((lot, _)) => lot.machine)).size < each.size) > 20
 }

@@ -108,7 +108,7 @@ static void test_a_running_lot_holds_its_machine_and_a_second_is_refused(void) {
   shopsim_Shop shop = busy_shop();
   shopsim_Order begun = {
     .id = 3, .pieces = 10, .steps = {one_second_cut, 1, 0},
-    .running = LIST(shopsim_RunningLot, {.pieces = 10, .machine = 0, .seconds_left = 50, .operator_ = SOME(0)}),
+    .running = LIST(shopsim_RunningLot, {.pieces = 10, .machine = 0, .seconds_left = 50, .tended_by = SOME(0)}),
   };
   EXPECT(shopsim_Shop_add_order(&shop, &begun).kind == shopsim_NothingOrProblem_ok);
   begun.running.data[0].seconds_left = 1;
