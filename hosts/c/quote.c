@@ -9,6 +9,7 @@
 
 enum { SAW, MILL, OLD_MILL, LATHE, OVEN };
 enum { SAWING, MILLING, TURNING, HEAT_TREATING };
+enum { ANN, BO, CY };
 enum { BLADE, BRACKET_FIXTURE, FLANGE_FIXTURE, COLLET };
 enum { STRESS_RELIEF, HARDEN };
 enum { FLANGES, SHAFTS, PINS, BRACKETS };
@@ -56,9 +57,9 @@ static shopsim_Shop empty_shop(void) {
       [LATHE] = {.tool = SOME(COLLET)},
       [OVEN] = {.oven_capacity = SOME(300)}),
     .operators = LIST(shopsim_Operator,
-      {.skills = NUMBERS(SAWING, TURNING, HEAT_TREATING), .shifts = weekdays(days, 7, 15)},
-      {.skills = NUMBERS(MILLING), .shifts = weekdays(days, 7, 15)},
-      {.skills = NUMBERS(SAWING, MILLING, HEAT_TREATING), .shifts = weekdays(evenings, 15, 20)}),
+      [ANN] = {.skills = NUMBERS(SAWING, TURNING, HEAT_TREATING), .shifts = weekdays(days, 7, 15)},
+      [BO] = {.skills = NUMBERS(MILLING), .shifts = weekdays(days, 7, 15)},
+      [CY] = {.skills = NUMBERS(SAWING, MILLING, HEAT_TREATING), .shifts = weekdays(evenings, 15, 20)}),
     .recipes = LIST(shopsim_Recipe,
       [STRESS_RELIEF] = {HEAT_TREATING, .load_seconds = 15 * MINUTE, .bake_seconds = 3 * HOUR},
       [HARDEN] = {HEAT_TREATING, .load_seconds = 20 * MINUTE, .bake_seconds = 5 * HOUR}),
@@ -71,11 +72,14 @@ static shopsim_Shop empty_shop(void) {
 
 static void add_open_jobs(shopsim_Shop *shop) {
   shopsim_Order orders[] = {
+    // 20 of these are milled, and Bo is partway through the next 30.
     {.id = FLANGES, .pieces = 120, .promised = SOME(at(TODAY + 2, 17)),
      .steps = LIST(shopsim_Step,
        {NUMBERS(MILL, OLD_MILL), CUT(MILLING, FLANGE_FIXTURE, 45 * MINUTE, 12 * MINUTE), SOME(30)},
        {NUMBERS(OVEN), BAKE(STRESS_RELIEF, .space_per_piece = 2), SOME(60)}),
-     .started = LIST(shopsim_Lot, {.pieces = 20, .steps_done = 1})},
+     .started = LIST(shopsim_Lot, {.pieces = 20, .steps_done = 1}),
+     .running = LIST(shopsim_RunningLot,
+       {.pieces = 30, .step = 0, .machine = MILL, .seconds_left = 4 * HOUR, .tended_by = SOME(BO)})},
 
     // 30 of these are in the oven now, which needs nobody.
     {.id = SHAFTS, .pieces = 90, .promised = SOME(at(TODAY + 4, 17)),

@@ -1,5 +1,6 @@
-200 brackets in their turn, at $14.50 each: Thu 14 Jan 13:23
-  Nothing is delayed.
-200 brackets as a rush order, at $18.00 each: Wed 13 Jan 11:55
-  Alder Pumps' flanges: Wed 13 Jan 10:15 becomes Thu 14 Jan 14:53, THE PROMISE SLIPS
-  Cedar Farm's pins: Thu 14 Jan 09:15 becomes Thu 14 Jan 11:08, still on time
+200 brackets in their turn, at $14.50 each: Thu 14 Jan 12:35
+  Birch Marine's shafts: Tue 12 Jan 23:30 becomes Wed 13 Jan 12:20, still on time
+  Cedar Farm's pins: Thu 14 Jan 09:00 becomes Thu 14 Jan 09:20, still on time
+200 brackets as a rush order, at $18.00 each: Wed 13 Jan 10:15
+  Alder Pumps' flanges: Tue 12 Jan 18:10 becomes Thu 14 Jan 11:40, THE PROMISE SLIPS
+  Cedar Farm's pins: Thu 14 Jan 09:00 becomes Thu 14 Jan 11:10, still on time
