@@ -18,10 +18,12 @@ import ./src/proofs/totals
 import ./src/rules { belongs_on, fits_in, has_one_recipe, is_set_up, starts }
 import ./src/running
 import ./src/stock { forever, has_done, has_parts, is_ready_at, is_stuck_at, makes_nothing_up }
+import ./src/under_way { can_be_running }
 
 // The real shop at one moment, with its open orders.
 pub type Shop { now: Int, plant: Plant, pub readonly orders: List<Order> }
   claim is_valid_shop(@plant, @orders, @now)
+  claim can_be_running(@orders, @plant, @now)
 
 // What the shop will do, from now until its orders are finished or its shifts run out.
 pub data Schedule {
@@ -71,7 +73,9 @@ export fn Shop.add_order(edit self, order: Order) fails Problem {
 }
 
 spec fn Shop.can_add(self, order: Order) -> Bool {
-  is_valid_order(order, @plant) and every other in @orders { other.id != order.id }
+  is_valid_order(order, @plant)
+    and every other in @orders { other.id != order.id }
+    and can_be_running(@orders + [order], @plant, @now)
 }
 
 // Works out who will do what, and when each order will be finished.

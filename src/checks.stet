@@ -114,8 +114,15 @@ pub spec fn is_valid_order(order: Order, plant: Plant) -> Bool {
 
 pub spec fn has_valid_lots(order: Order) -> Bool {
   order.started.all(lot => is_valid_lot(lot, order.steps.size))
-    and order.running.all(lot => fault_on_route(lot, order.steps) is none)
+    and order.running.all(lot => is_on_route(lot, order.steps))
     and order.started.sum(lot => lot.pieces) + order.running.sum(lot => lot.pieces) <= order.pieces
+}
+
+pub spec fn is_on_route(lot: RunningLot, steps: [Step]) -> Bool {
+  lot.pieces > 0
+    and lot.seconds_left > 0
+    and 0 <= lot.step < steps.size
+    and steps[lot.step].machines.has(lot.machine)
 }
 
 pub spec fn is_valid_shop(plant: Plant, orders: [Order], now: Int) -> Bool {
@@ -187,6 +194,8 @@ fn is_valid_lot(lot: Lot, step_count: Size) -> Bool {
 
 // The checks that need the rest of the shop are in running.stet.
 fn fault_on_route(lot: RunningLot, steps: [Step]) -> Fault? {
+  claim (result is none) == is_on_route(lot, steps)
+
   if lot.pieces <= 0 or lot.seconds_left <= 0 { return :bad_number }
   step = steps.get(lot.step) else return :bad_number
   if step.machines.has(lot.machine) { none } else { :unlisted_machine }

@@ -2,7 +2,7 @@
 
 import ./machines { Portion, Run }
 import ./operators { Stint }
-import ./orders { Order }
+import ./orders { Order, Work }
 import ./plant { Plant }
 import ./rules { work_of }
 
@@ -28,6 +28,18 @@ pub spec fn need_of(
         seconds: recipe.load_seconds,
         unattended_seconds: recipe.bake_seconds,
       }
+    }
+  }
+}
+
+// What a lot that's on its machine still needs. Its last seconds in an oven are baking.
+pub spec fn need_left(work: Work, seconds_left: Int, plant: Plant) -> Need? {
+  match work {
+    :cut(cut) => Need { skill: cut.skill, seconds: seconds_left, unattended_seconds: 0 }
+    :bake(bake) => {
+      recipe = try plant.recipes.get(bake.recipe)
+      loading = max(0, seconds_left - recipe.bake_seconds)
+      Need { skill: recipe.skill, seconds: loading, unattended_seconds: seconds_left - loading }
     }
   }
 }

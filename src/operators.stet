@@ -17,7 +17,7 @@ spec fn covers(shifts: [Shift], start: Int, end: Int) -> Bool {
   every time in start..end { is_on_shift(shifts, time) }
 }
 
-spec fn is_on_shift(shifts: [Shift], time: Int) -> Bool {
+pub spec fn is_on_shift(shifts: [Shift], time: Int) -> Bool {
   any shift in shifts { shift.start <= time < shift.end }
 }
 

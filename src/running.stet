@@ -1,24 +1,45 @@
 // The work that's under way at the shop's `now`: whether it could be, and how it holds its
 // machines.
 
-import ./checks { Fault, LotFault, Problem, max_time }
+import ./checks {
+  Fault, LotFault, Problem, has_valid_lots, is_on_route, is_valid_order, is_valid_plant,
+  is_valid_shop, max_time,
+}
+import ./labor { need_left }
 import ./machines { Labor, Portion, Station }
 import ./orders { Bake, Order, RunningLot, Work }
 import ./plant { Plant }
+import ./proofs/placing { can_join, has_room, is_sound }
+import ./under_way {
+  are_compatible, can_be_running, go_together, is_possible, job_of, jobs_of, space_on,
+}
 
 // A running lot, with the position of its order, and its step's work if it's in an oven.
 pub data Job { order: Size, lot: RunningLot, bake: Bake? }
 
 fn job_for(index: Size, order: Order, lot: RunningLot) -> Job {
+  proved require 0 <= lot.step < order.steps.size
+  claim result == job_of(index, order, lot)
+
   bake: Bake? = if order.steps[lot.step].work is :bake(its) { its } else { none }
   Job { order: index, lot, bake }
 }
 
 // Returns every order's running lots, in the order that they were given.
 pub fn jobs_in(orders: [Order]) -> List<Job> {
+  proved require every order in orders { has_valid_lots(order) }
+  claim result == jobs_of(orders)
+
   var jobs = List<Job>()
   for index, order in orders {
-    for lot in order.running { jobs.push(job_for(index, order, lot)) }
+    invariant jobs == jobs_of(orders[..index])
+
+    for count, lot in order.running {
+      invariant jobs
+        == jobs_of(orders[..index]) + order.running[..count].map(each => job_of(index, order, each))
+
+      jobs.push(job_for(index, order, lot))
+    }
   }
 
   jobs
@@ -26,19 +47,38 @@ pub fn jobs_in(orders: [Order]) -> List<Job> {
 
 // Refuses an order whose lots couldn't be running now, beside those of the open orders.
 pub fn check_running(order: Order, open_orders: [Order], plant: Plant, now: Int) fails Problem {
+  proved require is_valid_shop(plant, open_orders, now) and is_valid_order(order, plant)
+  proved require can_be_running(open_orders, plant, now)
+  claim succeeds == can_be_running(open_orders + [order], plant, now)
+
+  spec all = jobs_of(open_orders + [order])
+  prove all == jobs_of(open_orders) + order.running.map(lot => job_of(open_orders.size, order, lot))
+  proof placing.jobs_are_sound(open_orders + [order], plant)
   if order.running.is_empty() { return }
 
   var jobs = jobs_in(open_orders)
   for index, lot in order.running {
+    invariant jobs.size == jobs_of(open_orders).size + index and jobs == all[..jobs.size]
+    invariant are_compatible(jobs, plant)
+    invariant every each in order.running[..index] { is_possible(each, order, plant, now) }
+
     job = job_for(open_orders.size, order, lot)
-    found =
-      fault_alone(lot, order.steps[lot.step].work, plant, now) else fault_beside(job, jobs, plant)
+    prove jobs + [job] == all[..jobs.size + 1]
+    proof placing.after_joining(job, jobs, plant)
+    proof placing.first_are_compatible(all, jobs.size + 1, plant)
+    found = fault_alone(lot, order, plant, now) else fault_beside(job, jobs, plant)
     if found is some(fault) { fail :bad_running_lot(LotFault { lot: index, fault }) }
     jobs.push(job)
   }
 }
 
-fn fault_alone(lot: RunningLot, work: Work, plant: Plant, now: Int) -> Fault? {
+fn fault_alone(lot: RunningLot, order: Order, plant: Plant, now: Int) -> Fault? {
+  proved require is_valid_plant(plant)
+    and is_valid_order(order, plant)
+    and is_on_route(lot, order.steps)
+  claim (result is none) == is_possible(lot, order, plant, now)
+
+  work = order.steps[lot.step].work
   if plant.machines[lot.machine].free_at > now { return :machine_not_free }
   match work {
     :cut(_) => if lot.seconds_left > max_time { return :bad_number }
@@ -57,6 +97,10 @@ fn fault_alone(lot: RunningLot, work: Work, plant: Plant, now: Int) -> Fault? {
 }
 
 fn fault_beside(job: Job, others: [Job], plant: Plant) -> Fault? {
+  proved require is_sound(job, plant) and every other in others { is_sound(other, plant) }
+  proved require are_compatible(others, plant)
+  claim (result is none) == can_join(job, others, plant)
+
   for other in others {
     if clash(job, other) is some(fault) { return fault }
   }
@@ -65,6 +109,8 @@ fn fault_beside(job: Job, others: [Job], plant: Plant) -> Fault? {
 }
 
 fn clash(a: Job, b: Job) -> Fault? {
+  claim (result is none) == go_together(a, b)
+
   if a.lot.machine != b.lot.machine {
     is_shared = a.lot.tended_by is not none and a.lot.tended_by == b.lot.tended_by
     return if is_shared { :operator_elsewhere } else { none }
@@ -78,9 +124,18 @@ fn clash(a: Job, b: Job) -> Fault? {
 }
 
 fn fits_beside(job: Job, others: [Job], plant: Plant) -> Bool {
+  proved require is_sound(job, plant) and every other in others { is_sound(other, plant) }
+  proved require are_compatible(others, plant)
+  claim result == has_room(job, others, plant)
+
   bake = job.bake else return true
-  var space_left = plant.machines[job.lot.machine].oven_capacity else never
-  for other in others {
+  capacity = plant.machines[job.lot.machine].oven_capacity else never
+  var space_left = capacity
+  for index, other in others {
+    invariant 0 <= space_left
+      and space_left == capacity - space_on(job.lot.machine, others[..index])
+
+    proof placing.first_are_compatible(others, index + 1, plant)
     if other.lot.machine == job.lot.machine and other.bake is some(its) {
       space_left -= other.lot.pieces * its.space_per_piece
     }
@@ -90,6 +145,13 @@ fn fits_beside(job: Job, others: [Job], plant: Plant) -> Bool {
 }
 
 fn labor_left(lot: RunningLot, work: Work, plant: Plant) -> Labor {
+  proved require is_valid_plant(plant) and lot.seconds_left > 0
+  proved require if work is :bake(bake) { 0 <= bake.recipe < plant.recipes.size }
+  claim need_left(work, lot.seconds_left, plant) is some(need)
+    and need.skill == result.skill
+    and need.seconds == result.seconds
+    and need.unattended_seconds == result.unattended_seconds
+
   match work {
     :cut(cut) => Labor { skill: cut.skill, seconds: lot.seconds_left }
     :bake(bake) => {

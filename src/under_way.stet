@@ -1,0 +1,79 @@
+// Which lots are on each machine at the shop's `now`, and which could be. Only claims use these.
+
+import ./checks { is_time, max_time }
+import ./labor { need_left }
+import ./operators { is_on_shift }
+import ./orders { Bake, Order, RunningLot }
+import ./plant { Plant }
+import ./running { Job }
+
+// Every order's running lots, in the order that they were given.
+pub spec fn jobs_of(orders: [Order]) -> [Job] {
+  last = orders.last() else return []
+  index = orders.size - 1
+  jobs_of(orders[..index]) + last.running.map(lot => job_of(index, last, lot))
+}
+
+pub spec fn job_of(index: Int, order: Order, lot: RunningLot) -> Job {
+  bake: Bake? = if order.steps.get(lot.step)?.work is some(:bake(its)) { its } else { none }
+  Job { order: Size.of(index) else 0, lot, bake }
+}
+
+pub spec fn can_be_running(orders: [Order], plant: Plant, now: Int) -> Bool {
+  opaque
+
+  is_time(now)
+    and every order in orders {
+      every lot in order.running { is_possible(lot, order, plant, now) }
+    }
+    and are_compatible(jobs_of(orders), plant)
+}
+
+// The lot could be there if it were the only one.
+pub spec fn is_possible(lot: RunningLot, order: Order, plant: Plant, now: Int) -> Bool {
+  step = order.steps.get(lot.step) else return false
+  machine = plant.machines.get(lot.machine) else return false
+  need = need_left(step.work, lot.seconds_left, plant) else return false
+  machine.free_at <= now
+    and match step.work {
+      :cut(_) => need.seconds <= max_time
+      :bake(bake) =>
+        plant.recipes.get(bake.recipe) is some(recipe) and need.seconds <= recipe.load_seconds
+    }
+    and if lot.tended_by is some(index) {
+      need.seconds > 0
+        and plant.operators.get(index) is some(operator)
+        and operator.skills.has(need.skill)
+        and is_on_shift(operator.shifts, now)
+    }
+}
+
+pub spec fn are_compatible(jobs: [Job], plant: Plant) -> Bool {
+  every later in 0..jobs.size {
+    every earlier in 0..later { go_together(jobs[later], jobs[earlier]) }
+  }
+    and every index, machine in plant.machines {
+      if machine.oven_capacity is some(capacity) { space_on(index, jobs) <= capacity }
+    }
+}
+
+// Two lots are one oven load, or else they share neither a machine nor an operator.
+pub spec fn go_together(a: Job, b: Job) -> Bool {
+  if a.lot.machine != b.lot.machine {
+    return a.lot.tended_by is none or a.lot.tended_by != b.lot.tended_by
+  }
+
+  a.bake is some(first)
+    and b.bake is some(second)
+    and first.recipe == second.recipe
+    and a.lot.seconds_left == b.lot.seconds_left
+    and a.lot.tended_by == b.lot.tended_by
+}
+
+pub spec fn space_on(machine: Int, jobs: [Job]) -> Int {
+  jobs.sum(job => if job.lot.machine == machine { space_for(job) } else { 0 })
+}
+
+pub spec fn space_for(job: Job) -> Int {
+  if job.bake is some(bake) { job.lot.pieces * bake.space_per_piece } else { 0 }
+}
