@@ -18,7 +18,7 @@ import ./src/proofs/totals
 import ./src/rules { belongs_on, fits_in, has_one_recipe, is_set_up, starts }
 import ./src/running
 import ./src/stock { forever, has_done, has_parts, is_ready_at, is_stuck_at, makes_nothing_up }
-import ./src/under_way { can_be_running }
+import ./src/under_way { can_be_running, opens_with_its_lots }
 
 // The real shop at one moment, with its open orders.
 pub type Shop { now: Int, plant: Plant, pub readonly orders: List<Order> }
@@ -94,6 +94,9 @@ export fn Shop.schedule(self) -> Schedule {
     operators.are_one_at_a_time(stints)
       and every stint in stints { may_work(@plant.operators[i], stint) }
   }
+
+  // The lots that are on a machine now are its first run, and nothing is added to them.
+  claim every i, runs in result.runs { opens_with_its_lots(runs, i, @orders, @now) }
 
   // Nothing starts without an operator who has the skill.
   claim every i, runs in result.runs {

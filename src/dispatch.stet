@@ -5,10 +5,11 @@ import ./floor { Floor, Task, is_real }
 import ./orders { Order }
 import ./plant { Plant }
 import ./queue { Queue, bakes_by_recipe, full_lot, has_lot, is_ready }
+import ./under_way { can_be_running }
 
 // Returns the floor once every order is finished, or nothing more can be done.
 pub fn run_forward(plant: Plant, orders: [Order], now: Int) -> Floor {
-  proved require is_valid_shop(plant, orders, now)
+  proved require is_valid_shop(plant, orders, now) and can_be_running(orders, plant, now)
   claim terminates
   claim result.plant == plant
     and result.orders == orders

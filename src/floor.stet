@@ -13,6 +13,7 @@ import ./proofs/counting {
   are_all_split_off, are_counted, are_due, differ_only_at, runs_of, undelivered,
 }
 import ./proofs/history
+import ./proofs/opening
 import ./proofs/staffing { are_staffed, stints_of }
 import ./proofs/totals
 import ./rules {
@@ -23,6 +24,7 @@ import ./stock {
   arrived, begun, delivered, ended, forever, has_done, has_parts, is_ready_at, is_stuck_at, needing,
   pieces_in,
 }
+import ./under_way { can_be_running, opens_with_its_lots }
 
 // One step of one order.
 pub data Task { order: Size, step: Size }
@@ -86,6 +88,8 @@ pub type Floor {
   claim @finished_at.size == @orders.size and every i, time in @finished_at {
     (time is not none) == (@lots[i].waiting[@orders[i].steps.size] == @orders[i].pieces)
   }
+  // The running lots go first on their machines.
+  claim every i, station in @stations { opens_with_its_lots(station.runs, i, @orders, @opened_at) }
   // Nothing starts without an operator who has the skill.
   claim every i, station in @stations {
     every run in station.runs {
@@ -121,7 +125,7 @@ spec fn has_right_tools(machine: Machine, runs: [Run], tool: Int?, orders: [Orde
 }
 
 pub fn Floor.new(plant: Plant, orders: [Order], now: Int) -> Floor {
-  proved require is_valid_shop(plant, orders, now)
+  proved require is_valid_shop(plant, orders, now) and can_be_running(orders, plant, now)
   claim result.plant == plant
     and result.orders == orders
     and result.opened_at == now
@@ -140,6 +144,7 @@ pub fn Floor.new(plant: Plant, orders: [Order], now: Int) -> Floor {
   }
 
   prove every i, lots in floor.lots { are_counted(lots, i, orders[i], floor.stations, now) } by {
+    opening.only_running_at_first(floor.stations, orders, i, now)
     counting.at_first(lots, i, orders[i], floor.stations, now)
   }
 
@@ -162,9 +167,14 @@ fn Floor.book_named_operators(edit self) {
 // Even the pieces that are waiting here already begin as a delivery, at a time that has passed.
 fn opening_lots(order: Order) -> Lots {
   proved require order.pieces > 0 and has_valid_lots(order) and checks.is_time(order.material_at)
+  proved require counting.are_on_machines(order, 1 << 56)
   claim are_due(result.away, order, -1) and every pieces in result.waiting { pieces == 0 }
+  claim counting.are_away_running(result, order)
   claim every lot in result.away {
-    lot.source is :delivery(time) and is_delivery_time(order, time)
+    match lot.source {
+      :delivery(time) => is_delivery_time(order, time)
+      :machine(machine) => any its in order.running { its.machine == machine }
+    }
   }
 
   claim result.total == order.pieces and result.waiting.size == order.steps.size + 1
@@ -177,12 +187,17 @@ fn opening_lots(order: Order) -> Lots {
     lots.expect_from(:delivery(lot.ready_at), lot.steps_done, lot.pieces)
   }
 
-  for lot in order.running {
+  spec started = lots
+  for index, lot in order.running {
+    invariant lots.total == started.total + order.running[..index].sum(each => each.pieces)
+    invariant lots.away
+      == started.away + order.running[..index].map(each => counting.loaded_lot(each))
+
     lots.expect_from(:machine(lot.machine), lot.step + 1, lot.pieces)
   }
 
   lots.expect_from(:delivery(order.material_at), 0, order.pieces - lots.total)
-  proof counting.due_at_first(lots.away, order)
+  proof counting.due_at_first(lots, order)
   lots
 }
 

@@ -109,6 +109,9 @@ pub fn Station.under_way(
   tool: Int?,
   labor: Labor,
 ) -> Station {
+  proved require machine.free_at <= now and now + labor.unattended_seconds <= Int.max_value()
+  proved require labor.seconds > 0 or labor.unattended_seconds > 0
+
   run = Run { start: now, end: none, has_tool_change: false, portions }
   if labor.seconds > 0 {
     return Station { machine, tool, runs: [run], phase: :needs(labor), busy_until: now }

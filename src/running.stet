@@ -9,9 +9,10 @@ import ./labor { need_left }
 import ./machines { Labor, Portion, Station }
 import ./orders { Bake, Order, RunningLot, Work }
 import ./plant { Plant }
+import ./proofs/opening { is_opening }
 import ./proofs/placing { can_join, has_room, is_sound }
 import ./under_way {
-  are_compatible, can_be_running, go_together, is_possible, job_of, jobs_of, space_on,
+  are_compatible, can_be_running, go_together, is_possible, job_of, jobs_of, jobs_on, space_on,
 }
 
 // A running lot, with the position of its order, and its step's work if it's in an oven.
@@ -164,6 +165,12 @@ fn labor_left(lot: RunningLot, work: Work, plant: Plant) -> Labor {
 
 // Returns a station for each machine, with its running lots on it.
 pub fn opening_stations(plant: Plant, orders: [Order], now: Int) -> List<Station> {
+  proved require is_valid_shop(plant, orders, now) and can_be_running(orders, plant, now)
+  claim result.size == plant.machines.size
+  claim every index, station in result {
+    station.machine == plant.machines[index] and is_opening(station, index, orders, now)
+  }
+
   jobs = jobs_in(orders)
   List.filled_by(plant.machines.size, index => {
     opening_station(index, jobs.filter(job => job.lot.machine == index), plant, orders, now)
@@ -171,6 +178,11 @@ pub fn opening_stations(plant: Plant, orders: [Order], now: Int) -> List<Station
 }
 
 fn opening_station(index: Size, jobs: [Job], plant: Plant, orders: [Order], now: Int) -> Station {
+  proved require is_valid_shop(plant, orders, now) and can_be_running(orders, plant, now)
+  proved require index < plant.machines.size and jobs == jobs_on(index, orders)
+  claim result.machine == plant.machines[index] and is_opening(result, index, orders, now)
+
+  proof placing.jobs_are_among(orders)
   machine = plant.machines[index]
   first = jobs.first() else return Station.new(machine)
   work = orders[first.order].steps[first.lot.step].work

@@ -11,15 +11,24 @@ pub spec fn pieces_in(portions: [Portion], order: Int, step: Int) -> Int {
   portions.sum(each => if each.order == order and each.step == step { each.pieces } else { 0 })
 }
 
-// The pieces that have been delivered in front of a step by `time`, as material or started lots.
+// The pieces that are on a machine for a step at the shop's `now`.
+pub spec fn running_at(order: Order, step: Int) -> Int {
+  order.running.sum(lot => if lot.step == step { lot.pieces } else { 0 })
+}
+
+// The pieces that have been delivered to a step by `time`, as material or started lots. The running
+// lots had reached theirs already.
 pub spec fn delivered(order: Order, step: Int, time: Int) -> Int {
-  unstarted = order.pieces - order.started.sum(lot => lot.pieces)
+  unstarted =
+    order.pieces - order.started.sum(lot => lot.pieces) - order.running.sum(lot => lot.pieces)
   material = if step == 0 and order.material_at <= time { unstarted } else { 0 }
-  material + order.started.sum(lot => if lot.steps_done == step and lot.ready_at <= time {
-    lot.pieces
-  } else {
-    0
-  })
+  material
+    + running_at(order, step)
+    + order.started.sum(lot => if lot.steps_done == step and lot.ready_at <= time {
+      lot.pieces
+    } else {
+      0
+    })
 }
 
 // The pieces that have gone onto a machine for a step by `time`.
@@ -80,9 +89,11 @@ pub spec fn is_ready_at(
     and (time == now or arrived(runs, orders, order, details.steps.size, time - 1) < details.pieces)
 }
 
-// The pieces that have to go through a step, which are all but the started ones that are past it.
+// The pieces that have to go through a step, which are all but those that are past it already.
 pub spec fn needing(order: Order, step: Int) -> Int {
-  order.pieces - order.started.sum(lot => if lot.steps_done > step { lot.pieces } else { 0 })
+  order.pieces
+    - order.started.sum(lot => if lot.steps_done > step { lot.pieces } else { 0 })
+    - order.running.sum(lot => if lot.step > step { lot.pieces } else { 0 })
 }
 
 // No step is ever run on more pieces than need it.

@@ -2,6 +2,7 @@
 
 import ./checks { is_time, max_time }
 import ./labor { need_left }
+import ./machines { Portion, Run }
 import ./operators { is_on_shift }
 import ./orders { Bake, Order, RunningLot }
 import ./plant { Plant }
@@ -17,6 +18,26 @@ pub spec fn jobs_of(orders: [Order]) -> [Job] {
 pub spec fn job_of(index: Int, order: Order, lot: RunningLot) -> Job {
   bake: Bake? = if order.steps.get(lot.step)?.work is some(:bake(its)) { its } else { none }
   Job { order: Size.of(index) else 0, lot, bake }
+}
+
+pub spec fn jobs_on(machine: Int, orders: [Order]) -> [Job] {
+  opaque
+
+  jobs_of(orders).filter(job => job.lot.machine == machine)
+}
+
+pub spec fn portion_of(job: Job) -> Portion {
+  Portion { order: job.order, step: Size.of(job.lot.step) else 0, pieces: job.lot.pieces }
+}
+
+// If any lots are on a machine now, its first run starts now, and has just those.
+pub spec fn opens_with_its_lots(runs: [Run], machine: Int, orders: [Order], now: Int) -> Bool {
+  jobs = jobs_on(machine, orders)
+  if not jobs.is_empty() {
+    runs.first() is some(run)
+      and run.start == now
+      and run.portions == jobs.map(job => portion_of(job))
+  }
 }
 
 pub spec fn can_be_running(orders: [Order], plant: Plant, now: Int) -> Bool {

@@ -3,8 +3,8 @@
 import ../checks { has_valid_lots, max_time }
 import ../lots { AwayLot, Lots, Source }
 import ../machines { Portion, Run, Station }
-import ../orders { Lot, Order }
-import ../stock { delivered, pieces_in }
+import ../orders { Lot, Order, RunningLot }
+import ../stock { delivered, pieces_in, running_at }
 
 pub spec fn runs_of(stations: [Station]) -> [List<Run>] { stations.map(station => station.runs) }
 
@@ -85,14 +85,75 @@ pub spec fn away_lot(lot: Lot) -> AwayLot {
   }
 }
 
-pub proof fn due_at_first(away: [AwayLot], order: Order) {
+pub spec fn loaded_lot(lot: RunningLot) -> AwayLot {
+  AwayLot {
+    next_step: Size.of(lot.step + 1) else 0,
+    pieces: lot.pieces,
+    source: :machine(Size.of(lot.machine) else 0),
+  }
+}
+
+pub spec fn running_on(order: Order, machine: Int, step: Int) -> Int {
+  order.running.sum(lot => if lot.machine == machine and lot.step == step { lot.pieces } else { 0 })
+}
+
+// What an order has away on each machine is its running lots.
+pub spec fn are_away_running(lots: Lots, order: Order) -> Bool {
+  opaque
+
+  every step in 0..=order.steps.size {
+    every machine: Size {
+      lots.coming(:machine(machine), step) == running_on(order, machine, step - 1)
+    }
+  }
+}
+
+// The machines have had nothing of an order but its running lots, and still have those.
+pub spec fn have_only_running(stations: [Station], index: Int, order: Order) -> Bool {
+  every machine, station in stations {
+    every step: Int {
+      pieces_in(station.loaded(), index, step) == running_on(order, machine, step)
+        and total_on(station.runs, index, step) == running_on(order, machine, step)
+    }
+  }
+}
+
+pub spec fn are_on_machines(order: Order, machine_count: Int) -> Bool {
+  every lot in order.running { 0 <= lot.machine < machine_count }
+}
+
+pub proof fn due_at_first(lots: Lots, order: Order) {
+  spec away = lots.away
+
   require has_valid_lots(order), order.material_at <= max_time
+  require are_on_machines(order, 1 << 56), order.steps.size < 1 << 56
   require away.last() is some(last)
-    and away == order.started.map(lot => away_lot(lot)) + [last]
+    and away
+      == order.started.map(lot => away_lot(lot))
+        + order.running.map(lot => loaded_lot(lot))
+        + [last]
     and last.next_step == 0
-    and last.pieces == order.pieces - order.started.sum(lot => lot.pieces)
+    and last.pieces
+      == order.pieces - order.started.sum(lot => lot.pieces) - order.running.sum(lot => lot.pieces)
     and last.source == :delivery(order.material_at)
+
   claim are_due(away, order, -1)
+  claim are_away_running(lots, order)
+
+  started = order.started.map(lot => away_lot(lot))
+  running = order.running.map(lot => loaded_lot(lot))
+  last = away[away.size - 1]
+  prove every step: Int, time: Int { due_after(running, step, time) == 0 }
+  prove every step: Int, time: Int {
+    due_after(away, step, time) == due_after(started + [last], step, time)
+  }
+
+  prove every step in 0..=order.steps.size {
+    every time: Int {
+      due_after(started + [last], step, time)
+        == delivered(order, step, max_time) - delivered(order, step, time)
+    }
+  }
 
   prove every step in 0..=order.steps.size {
     every time: Int {
@@ -101,17 +162,42 @@ pub proof fn due_at_first(away: [AwayLot], order: Order) {
   }
 }
 
+proof fn added_at_first(stations: [Station], index: Int, order: Order, step: Int) {
+  require have_only_running(stations, index, order)
+  claim added(stations, index, step)
+      + order.running.sum(lot => if 0 <= lot.machine < stations.size and lot.step == step {
+        lot.pieces
+      } else {
+        0
+      })
+    == 0
+
+  if stations.last() is some(last) {
+    added_at_first(stations[..stations.size - 1], index, order, step)
+    prove added_by(last, index, step) == -running_on(order, stations.size - 1, step)
+  }
+}
+
 pub proof fn at_first(lots: Lots, index: Int, order: Order, stations: [Station], now: Int) {
   require lots.waiting.size == order.steps.size + 1, now >= -1
   require every pieces in lots.waiting { pieces == 0 }
-  require every lot in lots.away { lot.source is :delivery(_) }
-  require are_due(lots.away, order, -1)
+  require are_due(lots.away, order, -1), are_away_running(lots, order)
   require order.material_at >= 0 and every lot in order.started { lot.ready_at >= 0 }
-  require every station in stations { station.runs.is_empty() }
+  require have_only_running(stations, index, order),
+    are_on_machines(order, stations.size),
+    stations.size <= 1 << 56
   claim are_counted(lots, index, order, stations, now)
 
-  prove every step in 0..lots.waiting.size { delivered(order, step, -1) == 0 }
-  prove every step in 0..lots.waiting.size { added(stations, index, step) == 0 }
+  prove every step in 0..lots.waiting.size { delivered(order, step, -1) == running_at(order, step) }
+  prove every step in 0..lots.waiting.size {
+    added(stations, index, step) == -running_at(order, step)
+  } by {
+    added_at_first(stations, index, order, step)
+  }
+
+  prove every step: Int, time: Int {
+    due_after(undelivered(lots), step, time) == due_after(lots.away, step, time)
+  }
 }
 
 pub proof fn later(lots: Lots, index: Int, order: Order, stations: [Station], was: Int, now: Int) {

@@ -80,6 +80,7 @@ proof fn is_stuck_at_first_with_pieces(floor: Floor, order: Int, step: Int) {
     == (ended(runs, order, step, forever) < needing(floor.orders[order], step))
 
   left_at(floor, order, step)
+  totals.needing_grows(floor.orders[order], step, forever)
   if step > 0 {
     is_stuck_at_first_with_pieces(floor, order, step - 1)
   } else {

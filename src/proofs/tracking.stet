@@ -253,7 +253,10 @@ pub proof fn parts_are_there(floor: Floor) {
 }
 
 proof fn tracked_at_first(floor: Floor) {
-  require every station in floor.stations { station.runs.is_empty() }
+  require every station in floor.stations {
+    every run in station.runs { run.start == floor.now }
+  }
+
   require floor.is_counted(), floor.is_quiet_until(floor.now), floor.opened_at == floor.now
   require every finish in floor.finished_at { finish is none or finish == floor.now }
   claim floor.has_sound_past()
@@ -266,6 +269,12 @@ proof fn tracked_at_first(floor: Floor) {
   }
 
   runs = runs_of(floor.stations)
+  prove every own in runs {
+    every run in own {
+      run.start == floor.now and not (run.end is some(end) and end < floor.now)
+    }
+  }
+
   prove every time in 0..floor.now { has_parts(runs, floor.orders, time) } by {
     prove every order in 0..floor.orders.size {
       every step in 0..floor.orders[order].steps.size {
@@ -273,6 +282,10 @@ proof fn tracked_at_first(floor: Floor) {
           and ended(runs, order, step - 1, time) == 0
           and delivered(floor.orders[order], step, time) >= 0
       }
+    } by {
+      history.none_before(runs, order, step, time)
+      history.none_before(runs, order, step - 1, time)
+      history.some_delivered(floor.orders[order], step, time)
     }
   }
 }
