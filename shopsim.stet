@@ -18,7 +18,7 @@ import ./src/proofs/totals
 import ./src/rules { belongs_on, fits_in, has_one_recipe, is_set_up, starts }
 import ./src/running
 import ./src/stock { forever, has_done, has_parts, is_ready_at, is_stuck_at, makes_nothing_up }
-import ./src/under_way { can_be_running, opens_with_its_lots }
+import ./src/under_way { can_be_running, is_held, is_under_way, opens_with_its_lots }
 
 // The real shop at one moment, with its open orders.
 pub type Shop { now: Int, plant: Plant, pub readonly orders: List<Order> }
@@ -98,10 +98,10 @@ export fn Shop.schedule(self) -> Schedule {
   // The lots that are on a machine now are its first run, and nothing is added to them.
   claim every i, runs in result.runs { opens_with_its_lots(runs, i, @orders, @now) }
 
-  // Nothing starts without an operator who has the skill.
+  // Nothing new starts without an operator who has the skill.
   claim every i, runs in result.runs {
     every run in runs {
-      any stints in result.stints {
+      is_under_way(run, i, @orders, @now) or any stints in result.stints {
         any stint in stints { starts(stint, run, i, @plant, @orders) }
       }
     }
@@ -118,13 +118,15 @@ export fn Shop.schedule(self) -> Schedule {
 
   // No tool change is skipped, or made for nothing.
   claim every i, runs in result.runs {
-    every index in 0..runs.size { is_set_up(@plant.machines[i], runs, index, @orders) }
+    every index in 0..runs.size {
+      is_set_up(@plant.machines[i], is_held(i, @orders), runs, index, @orders)
+    }
   }
 
   // A run is over only when qualified operators have put in all of its labor, one at a time.
   claim never_overlap(result.stints)
   claim every i, runs in result.runs {
-    every run in runs { gets_its_labor(run, i, result.stints, @plant, @orders) }
+    every run in runs { gets_its_labor(run, i, result.stints, @plant, @orders, @now) }
   }
 
   // A step only takes pieces that have been delivered there, or have come off the step before.

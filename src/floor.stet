@@ -24,7 +24,7 @@ import ./stock {
   arrived, begun, delivered, ended, forever, has_done, has_parts, is_ready_at, is_stuck_at, needing,
   pieces_in,
 }
-import ./under_way { can_be_running, opens_with_its_lots }
+import ./under_way { can_be_running, is_held, is_under_way, opens_with_its_lots }
 
 // One step of one order.
 pub data Task { order: Size, step: Size }
@@ -93,7 +93,7 @@ pub type Floor {
   // Nothing starts without an operator who has the skill.
   claim every i, station in @stations {
     every run in station.runs {
-      any timesheet in @timesheets {
+      is_under_way(run, i, @orders, @opened_at) or any timesheet in @timesheets {
         any stint in timesheet.stints { starts(stint, run, i, @plant, @orders) }
       }
     }
@@ -107,20 +107,26 @@ pub type Floor {
     }
   }
   // No tool change is skipped, or made for nothing.
-  claim every station in @stations {
-    has_right_tools(station.machine, station.runs, station.tool, @orders)
+  claim every i, station in @stations {
+    has_right_tools(station.machine, is_held(i, @orders), station.runs, station.tool, @orders)
   }
   // Every run gets the labor that it needs.
-  claim are_staffed(@stations, stints_of(@timesheets), @plant, @orders)
+  claim are_staffed(@stations, stints_of(@timesheets), @plant, @orders, @opened_at)
   // The counters in `lots` agree with the deliveries and the runs. Private methods break this.
   claim every pub method {
     if (old self).is_tracked() { @is_tracked() }
   }
 
-spec fn has_right_tools(machine: Machine, runs: [Run], tool: Int?, orders: [Order]) -> Bool {
+pub spec fn has_right_tools(
+  machine: Machine,
+  has_running_lot: Bool,
+  runs: [Run],
+  tool: Int?,
+  orders: [Order],
+) -> Bool {
   opaque
 
-  every index in 0..runs.size { is_set_up(machine, runs, index, orders) }
+  every index in 0..runs.size { is_set_up(machine, has_running_lot, runs, index, orders) }
     and (machine.oven_capacity is not none or tool == tool_before(machine, runs, runs.size, orders))
 }
 
@@ -131,13 +137,16 @@ pub fn Floor.new(plant: Plant, orders: [Order], now: Int) -> Floor {
     and result.opened_at == now
     and result.is_tracked()
 
+  stations = running.opening_stations(plant, orders, now)
+  timesheets = plant.operators.map(operator => Timesheet.new(operator))
+  proof staffing.at_first(stations, stints_of(timesheets), plant, orders, now)
   var floor = Floor {
     plant,
     orders,
     opened_at: proof_only(now),
     now,
-    stations: running.opening_stations(plant, orders, now),
-    timesheets: plant.operators.map(operator => Timesheet.new(operator)),
+    stations,
+    timesheets,
     lots: orders.map(order => opening_lots(order)),
     finished_at: List.filled(orders.size, none),
     deliveries: deliveries_for(orders),

@@ -5,11 +5,21 @@ import ./operators { Stint }
 import ./orders { Order, Work }
 import ./plant { Plant }
 import ./rules { work_of }
+import ./under_way { is_under_way, jobs_on }
 
 // A run needs `seconds` from operators with a skill, and then `unattended_seconds` from nobody.
 pub spec data Need { skill: Int, seconds: Int, unattended_seconds: Int }
 
-pub spec fn need_of(
+pub spec fn need_of(run: Run, machine: Int, plant: Plant, orders: [Order], now: Int) -> Need? {
+  if is_under_way(run, machine, orders, now) {
+    seconds_left = jobs_on(machine, orders)[0].lot.seconds_left
+    return need_left(try work_of(run.portions, orders), seconds_left, plant)
+  }
+
+  whole_need(run.portions, run.has_tool_change, plant, orders)
+}
+
+spec fn whole_need(
   portions: [Portion],
   has_tool_change: Bool,
   plant: Plant,
@@ -63,10 +73,12 @@ pub spec fn gets_its_labor(
   stints: [List<Stint>],
   plant: Plant,
   orders: [Order],
+  now: Int,
 ) -> Bool {
-  need = need_of(run.portions, run.has_tool_change, plant, orders) else return false
+  need = need_of(run, machine, plant, orders, now) else return false
   end = run.end else return worked(stints, machine, need.skill, run.start, none) < need.seconds
   left_at = end - need.unattended_seconds
+  if need.seconds == 0 { return left_at == run.start }  // The oven was loaded before `now`.
   worked(stints, machine, need.skill, run.start, left_at) == need.seconds
     and worked(stints, machine, need.skill, run.start, left_at - 1) < need.seconds
 }

@@ -22,14 +22,22 @@ pub spec fn work_of(portions: [Portion], orders: [Order]) -> Work? {
 }
 
 // A cutter has one lot on it, and changes its tool just when that lot needs another. An oven has at
-// least one, and changes nothing.
-pub spec fn is_set_up(machine: Machine, runs: [Run], index: Int, orders: [Order]) -> Bool {
+// least one, and changes nothing. If a running lot holds the machine, its tool is mounted already.
+pub spec fn is_set_up(
+  machine: Machine,
+  has_running_lot: Bool,
+  runs: [Run],
+  index: Int,
+  orders: [Order],
+) -> Bool {
   run = runs.get(index) else return false
   work = work_of(run.portions, orders) else return false
   match work {
     :cut(cut) => machine.oven_capacity is none
       and run.portions.size == 1
-      and run.has_tool_change == (tool_before(machine, runs, index, orders) != cut.tool)
+      and run.has_tool_change
+        == (not (has_running_lot and index == 0)
+          and tool_before(machine, runs, index, orders) != cut.tool)
     :bake(_) => machine.oven_capacity is not none and not run.has_tool_change
   }
 }

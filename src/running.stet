@@ -9,7 +9,7 @@ import ./labor { need_left }
 import ./machines { Labor, Portion, Station }
 import ./orders { Bake, Order, RunningLot, Work }
 import ./plant { Plant }
-import ./proofs/opening { is_opening }
+import ./proofs/opening { is_opening, keeps_the_rules }
 import ./proofs/placing { can_join, has_room, is_sound }
 import ./under_way {
   are_compatible, can_be_running, go_together, is_possible, job_of, jobs_of, jobs_on, space_on,
@@ -168,7 +168,9 @@ pub fn opening_stations(plant: Plant, orders: [Order], now: Int) -> List<Station
   proved require is_valid_shop(plant, orders, now) and can_be_running(orders, plant, now)
   claim result.size == plant.machines.size
   claim every index, station in result {
-    station.machine == plant.machines[index] and is_opening(station, index, orders, now)
+    station.machine == plant.machines[index]
+      and is_opening(station, index, orders, now)
+      and keeps_the_rules(station, index, plant, orders, now)
   }
 
   jobs = jobs_in(orders)
@@ -181,8 +183,9 @@ fn opening_station(index: Size, jobs: [Job], plant: Plant, orders: [Order], now:
   proved require is_valid_shop(plant, orders, now) and can_be_running(orders, plant, now)
   proved require index < plant.machines.size and jobs == jobs_on(index, orders)
   claim result.machine == plant.machines[index] and is_opening(result, index, orders, now)
+  claim keeps_the_rules(result, index, plant, orders, now)
 
-  proof placing.jobs_are_among(orders)
+  proof opening.jobs_make_a_run(index, plant, orders, now)
   machine = plant.machines[index]
   first = jobs.first() else return Station.new(machine)
   work = orders[first.order].steps[first.lot.step].work

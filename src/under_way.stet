@@ -26,6 +26,15 @@ pub spec fn jobs_on(machine: Int, orders: [Order]) -> [Job] {
   jobs_of(orders).filter(job => job.lot.machine == machine)
 }
 
+pub spec fn is_held(machine: Int, orders: [Order]) -> Bool {
+  not jobs_on(machine, orders).is_empty()
+}
+
+// The run began before the shop's `now`, which is where the schedule shows it starting.
+pub spec fn is_under_way(run: Run, machine: Int, orders: [Order], now: Int) -> Bool {
+  run.start == now and is_held(machine, orders)
+}
+
 pub spec fn portion_of(job: Job) -> Portion {
   Portion { order: job.order, step: Size.of(job.lot.step) else 0, pieces: job.lot.pieces }
 }

@@ -1,12 +1,19 @@
 // Why the stations begin with just the running lots, and why those keep the rules for a run.
 
-import ../checks { has_valid_lots }
+import ../checks { has_valid_lots, is_valid_shop }
+import ../floor { has_right_tools }
 import ../machines { Station }
 import ../orders { Order }
+import ../plant { Plant }
+import ../rules { belongs_on, fits_in, has_one_recipe, recipe_of, space_of }
 import ../stock { pieces_in }
-import ../under_way { jobs_of, jobs_on, portion_of }
+import ../under_way {
+  can_be_running, go_together, is_held, is_possible, space_for, space_on, jobs_of, jobs_on,
+  portion_of,
+}
 import ./counting { have_only_running, running_on }
-import ./placing
+import ./placing { is_among }
+import ./staffing { is_untouched }
 
 // The station has its running lots on it, and has done nothing else.
 pub spec fn is_opening(station: Station, machine: Int, orders: [Order], now: Int) -> Bool {
@@ -14,6 +21,62 @@ pub spec fn is_opening(station: Station, machine: Int, orders: [Order], now: Int
     and station.runs.size == if jobs_on(machine, orders).is_empty() { 0 } else { 1 }
     and every run in station.runs { run.start == now and run.portions == station.loaded() }
     and station.is_up_to(now)
+}
+
+pub spec fn keeps_the_rules(
+  station: Station,
+  machine: Int,
+  plant: Plant,
+  orders: [Order],
+  now: Int,
+) -> Bool {
+  every run in station.runs {
+    belongs_on(machine, run.portions, orders)
+      and has_one_recipe(run.portions, orders)
+      and fits_in(station.machine, run.portions, orders)
+  }
+    and has_right_tools(
+      station.machine,
+      is_held(machine, orders),
+      station.runs,
+      station.tool,
+      orders,
+    )
+    and is_untouched(station, machine, plant, orders, now)
+}
+
+pub proof fn jobs_make_a_run(machine: Int, plant: Plant, orders: [Order], now: Int) {
+  spec jobs = jobs_on(machine, orders)
+  spec portions = jobs.map(job => portion_of(job))
+
+  require is_valid_shop(plant, orders, now), can_be_running(orders, plant, now)
+  require 0 <= machine < plant.machines.size, orders.size <= 1 << 56
+  require every order in orders { order.steps.size <= 1 << 56 }
+
+  claim every job in jobs {
+    job.lot.machine == machine
+      and is_among(job, orders)
+      and is_possible(job.lot, orders[job.order], plant, now)
+  }
+
+  claim belongs_on(machine, portions, orders)
+  claim has_one_recipe(portions, orders)
+  claim fits_in(plant.machines[machine], portions, orders)
+  claim plant.machines[machine].oven_capacity is not none or jobs.size <= 1
+
+  placing.jobs_are_among(orders)
+  placing.jobs_are_sound(orders, plant)
+  prove every job in jobs { jobs_of(orders).has(job) and job.lot.machine == machine }
+  prove every job in jobs { portion_of(job).step == job.lot.step }
+  prove every later in 0..jobs.size {
+    every earlier in 0..later { go_together(jobs[later], jobs[earlier]) }
+  }
+
+  prove every job in jobs { recipe_of(portion_of(job), orders) == job.bake?.recipe }
+  prove every job in jobs { job.bake?.recipe == jobs[0].bake?.recipe }
+  prove space_of(portions, orders) == jobs.sum(job => space_for(job))
+  prove jobs.sum(job => space_for(job)) == space_on(machine, jobs_of(orders))
+  prove jobs.size <= 1 or go_together(jobs[1], jobs[0])
 }
 
 spec fn job_pieces(orders: [Order], machine: Int, index: Int, step: Int) -> Int {

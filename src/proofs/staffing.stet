@@ -16,9 +16,19 @@ pub spec fn are_staffed(
   stints: [List<Stint>],
   plant: Plant,
   orders: [Order],
+  opened_at: Int,
 ) -> Bool {
   never_overlap(stints) and every i, station in stations {
-    is_staffed(i, station.runs, station.owed(), station.busy_until, stints, plant, orders)
+    is_staffed(
+      i,
+      station.runs,
+      station.owed(),
+      station.busy_until,
+      stints,
+      plant,
+      orders,
+      opened_at,
+    )
   }
 }
 
@@ -31,13 +41,16 @@ spec fn is_staffed(
   stints: [List<Stint>],
   plant: Plant,
   orders: [Order],
+  opened_at: Int,
 ) -> Bool {
   opaque
 
   are_over_by(stints, machine, busy_until)
-    and every run in runs { gets_its_labor(run, machine, stints, plant, orders) }
+    and every run in runs {
+      gets_its_labor(run, machine, stints, plant, orders, opened_at)
+    }
     and if owed is some(labor) {
-      runs.last() is some(run) and is_owed(labor, run, machine, stints, plant, orders)
+      runs.last() is some(run) and is_owed(labor, run, machine, stints, plant, orders, opened_at)
     }
 }
 
@@ -56,11 +69,48 @@ spec fn is_owed(
   stints: [List<Stint>],
   plant: Plant,
   orders: [Order],
+  opened_at: Int,
 ) -> Bool {
-  need_of(run.portions, run.has_tool_change, plant, orders) is some(need)
+  need_of(run, machine, plant, orders, opened_at) is some(need)
     and need.skill == labor.skill
     and need.unattended_seconds == labor.unattended_seconds
     and need.seconds == worked(stints, machine, need.skill, run.start, none) + labor.seconds
+}
+
+// Nobody has worked on the station's run, if it has one, so it's owed all that it needs.
+pub spec fn is_untouched(
+  station: Station,
+  machine: Int,
+  plant: Plant,
+  orders: [Order],
+  opened_at: Int,
+) -> Bool {
+  station.runs.size <= 1 and every run in station.runs {
+    need_of(run, machine, plant, orders, opened_at) is some(need)
+      and if station.owed() is some(labor) {
+        need.skill == labor.skill
+          and need.seconds == labor.seconds
+          and need.unattended_seconds == labor.unattended_seconds
+      } else {
+        need.seconds == 0 and run.end == run.start + need.unattended_seconds
+      }
+  }
+}
+
+pub proof fn at_first(
+  stations: [Station],
+  stints: [List<Stint>],
+  plant: Plant,
+  orders: [Order],
+  opened_at: Int,
+) {
+  require every own in stints { own.is_empty() }
+  require every i, station in stations { is_untouched(station, i, plant, orders, opened_at) }
+  claim are_staffed(stations, stints, plant, orders, opened_at)
+
+  prove every machine: Int, skill: Int, from: Int {
+    worked(stints, machine, skill, from, none) == 0
+  }
 }
 
 // A run that has just begun is owed all that it needs.
@@ -69,6 +119,7 @@ pub proof fn after_begin(floor: Floor, after: [Station], machine: Int) {
   spec stints = stints_of(floor.timesheets)
   spec plant = floor.plant
   spec orders = floor.orders
+  spec opened_at = floor.opened_at
 
   require 0 <= machine < before.size, after.size == before.size
   require every i in 0..before.size { i == machine or after[i] == before[i] }
@@ -76,12 +127,12 @@ pub proof fn after_begin(floor: Floor, after: [Station], machine: Int) {
     and after[machine].runs == before[machine].runs + [run]
     and run.start >= before[machine].busy_until
     and after[machine].owed() is some(labor)
-    and need_of(run.portions, run.has_tool_change, plant, orders) is some(need)
+    and need_of(run, machine, plant, orders, opened_at) is some(need)
     and need.skill == labor.skill
     and need.seconds == labor.seconds
     and need.unattended_seconds == labor.unattended_seconds
 
-  claim are_staffed(after, stints, plant, orders)
+  claim are_staffed(after, stints, plant, orders, opened_at)
 
   if after[machine].runs.last() is some(run) and after[machine].owed() is some(labor) {
     worked_after_the_last(stints, machine, labor.skill, run.start)
@@ -96,6 +147,7 @@ proof fn worked_after_the_last(stints: [List<Stint>], machine: Int, skill: Int, 
 proof fn worked_so_far(stints: [List<Stint>], machine: Int, skill: Int, from: Int, until: Int) {
   require are_over_by(stints, machine, until)
   claim worked(stints, machine, skill, from, until) == worked(stints, machine, skill, from, none)
+  claim worked(stints, machine, skill, from, none) >= 0
 }
 
 spec fn adds_stint(
@@ -135,14 +187,15 @@ proof fn labor_is_kept(
   machine: Int,
   plant: Plant,
   orders: [Order],
+  opened_at: Int,
 ) {
   require adds_stint(before, after, operator, stint),
-    gets_its_labor(run, machine, before, plant, orders)
+    gets_its_labor(run, machine, before, plant, orders, opened_at)
   require every recipe in plant.recipes { recipe.bake_seconds >= 0 }
   require stint.machine != machine or (run.end is some(end) and end < stint.end)
-  claim gets_its_labor(run, machine, after, plant, orders)
+  claim gets_its_labor(run, machine, after, plant, orders, opened_at)
 
-  if need_of(run.portions, run.has_tool_change, plant, orders) is some(need) {
+  if need_of(run, machine, plant, orders, opened_at) is some(need) {
     if run.end is some(end) {
       left_at = end - need.unattended_seconds
       worked_with(before, after, operator, stint, machine, need.skill, run.start, left_at)
@@ -160,6 +213,7 @@ proof fn staffed_elsewhere(
   stint: Stint,
   plant: Plant,
   orders: [Order],
+  opened_at: Int,
 ) {
   require adds_stint(before, after, operator, stint), stint.machine != machine
   require every recipe in plant.recipes { recipe.bake_seconds >= 0 }
@@ -171,11 +225,23 @@ proof fn staffed_elsewhere(
     before,
     plant,
     orders,
+    opened_at,
   )
-  claim is_staffed(machine, station.runs, station.owed(), station.busy_until, after, plant, orders)
+  claim is_staffed(
+    machine,
+    station.runs,
+    station.owed(),
+    station.busy_until,
+    after,
+    plant,
+    orders,
+    opened_at,
+  )
 
-  prove every run in station.runs { gets_its_labor(run, machine, after, plant, orders) } by {
-    labor_is_kept(before, after, operator, stint, run, machine, plant, orders)
+  prove every run in station.runs {
+    gets_its_labor(run, machine, after, plant, orders, opened_at)
+  } by {
+    labor_is_kept(before, after, operator, stint, run, machine, plant, orders, opened_at)
   }
 }
 
@@ -188,21 +254,40 @@ proof fn staffed_here(
   stint: Stint,
   plant: Plant,
   orders: [Order],
+  opened_at: Int,
 ) {
   spec machine = stint.machine
 
   require adds_stint(before, after, operator, stint)
   require station.has_booked(was, stint.start, stint.end) and was.owed()?.skill == stint.skill
   require every recipe in plant.recipes { recipe.bake_seconds >= 0 }
-  require is_staffed(machine, was.runs, was.owed(), was.busy_until, before, plant, orders)
+  require is_staffed(
+    machine,
+    was.runs,
+    was.owed(),
+    was.busy_until,
+    before,
+    plant,
+    orders,
+    opened_at,
+  )
 
-  claim is_staffed(machine, station.runs, station.owed(), station.busy_until, after, plant, orders)
+  claim is_staffed(
+    machine,
+    station.runs,
+    station.owed(),
+    station.busy_until,
+    after,
+    plant,
+    orders,
+    opened_at,
+  )
 
   last = was.runs.size - 1
   prove every i in 0..last {
-    gets_its_labor(station.runs[i], machine, after, plant, orders)
+    gets_its_labor(station.runs[i], machine, after, plant, orders, opened_at)
   } by {
-    labor_is_kept(before, after, operator, stint, was.runs[i], machine, plant, orders)
+    labor_is_kept(before, after, operator, stint, was.runs[i], machine, plant, orders, opened_at)
   }
 
   start = was.runs[last].start
@@ -225,6 +310,7 @@ pub proof fn after_stint(
   spec earlier = floor.timesheets
   spec plant = floor.plant
   spec orders = floor.orders
+  spec opened_at = floor.opened_at
 
   require 0 <= machine < were.size, stations.size == were.size
   require every i in 0..were.size { i == machine or stations[i] == were[i] }
@@ -235,19 +321,38 @@ pub proof fn after_stint(
     and stint.machine == machine
     and stint.skill == were[machine].owed()?.skill
     and stations[machine].has_booked(were[machine], stint.start, stint.end)
-  require are_staffed(were, stints_of(earlier), plant, orders)
+  require are_staffed(were, stints_of(earlier), plant, orders, opened_at)
 
-  claim are_staffed(stations, stints_of(timesheets), plant, orders)
+  claim are_staffed(stations, stints_of(timesheets), plant, orders, opened_at)
 
   before = stints_of(earlier)
   after = stints_of(timesheets)
   stint = after[operator][before[operator].size]
-  staffed_here(were[machine], stations[machine], before, after, operator, stint, plant, orders)
+  staffed_here(
+    were[machine],
+    stations[machine],
+    before,
+    after,
+    operator,
+    stint,
+    plant,
+    orders,
+    opened_at,
+  )
   prove every i, station in stations {
     if i != machine {
-      is_staffed(i, station.runs, station.owed(), station.busy_until, after, plant, orders)
+      is_staffed(
+        i,
+        station.runs,
+        station.owed(),
+        station.busy_until,
+        after,
+        plant,
+        orders,
+        opened_at,
+      )
     }
   } by {
-    staffed_elsewhere(station, i, before, after, operator, stint, plant, orders)
+    staffed_elsewhere(station, i, before, after, operator, stint, plant, orders, opened_at)
   }
 }
