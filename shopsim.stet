@@ -18,7 +18,9 @@ import ./src/proofs/totals
 import ./src/rules { belongs_on, fits_in, has_one_recipe, is_set_up, starts }
 import ./src/running
 import ./src/stock { forever, has_done, has_parts, is_ready_at, is_stuck_at, makes_nothing_up }
-import ./src/under_way { can_be_running, is_held, is_under_way, opens_with_its_lots }
+import ./src/under_way {
+  can_be_running, is_held, is_under_way, named_operators_stay, opens_with_its_lots,
+}
 
 // The real shop at one moment, with its open orders.
 pub type Shop { now: Int, plant: Plant, pub readonly orders: List<Order> }
@@ -97,6 +99,9 @@ export fn Shop.schedule(self) -> Schedule {
 
   // The lots that are on a machine now are its first run, and nothing is added to them.
   claim every i, runs in result.runs { opens_with_its_lots(runs, i, @orders, @now) }
+
+  // Whoever is named for such a lot stays until its labor is done, or their shift ends.
+  claim named_operators_stay(result.stints, @plant, @orders, @now)
 
   // Nothing new starts without an operator who has the skill.
   claim every i, runs in result.runs {

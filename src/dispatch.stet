@@ -15,6 +15,7 @@ pub fn run_forward(plant: Plant, orders: [Order], now: Int) -> Floor {
     and result.orders == orders
     and result.opened_at == now
     and result.is_over()
+    and result.has_kept_named()
 
   var floor = Floor.new(plant, orders, now)
   var waiting = Queue.new(floor)
@@ -22,6 +23,7 @@ pub fn run_forward(plant: Plant, orders: [Order], now: Int) -> Floor {
   while not floor.is_finished() {
     // The clock only moves forward as long as the counters are right.
     invariant floor.is_tracked()
+    invariant floor.has_kept_named()
     decreases floor.time_left()
 
     spec started_at = floor.now
@@ -29,6 +31,7 @@ pub fn run_forward(plant: Plant, orders: [Order], now: Int) -> Floor {
     resume_runs(edit floor)
     while waiting.first_ready(floor) is some(task) {
       invariant floor.now == started_at and floor.is_tracked()
+      invariant floor.has_kept_named()
       decreases floor.idle_count()
 
       start_lot(edit floor, task, bakes)
@@ -43,6 +46,7 @@ pub fn run_forward(plant: Plant, orders: [Order], now: Int) -> Floor {
 // A lot that was left at the end of a shift blocks its machine, so it goes ahead of new work.
 fn resume_runs(edit floor: Floor) {
   claim if (old floor).is_tracked() { floor.is_tracked() }
+  claim if (old floor).has_kept_named() { floor.has_kept_named() }
 
   for machine in 0..floor.stations.size {
     labor = floor.stations[machine].needed_labor(floor.now) else continue
@@ -58,6 +62,7 @@ fn start_lot(edit floor: Floor, task: Task, bakes: [List<Task>]) {
   }
 
   claim if (old floor).is_tracked() { floor.is_tracked() }
+  claim if (old floor).has_kept_named() { floor.has_kept_named() }
   claim floor.idle_count() < (old floor).idle_count()
 
   machine = choose_machine(floor, task) else never

@@ -1,12 +1,12 @@
 // The shop floor during one run forward. It keeps the rules about what may start, and leaves the
 // choice of what does start to dispatch.stet.
 
-part proofs/stuck, proofs/tracking
+part proofs/naming, proofs/stuck, proofs/tracking
 
 import ./checks { has_valid_lots, has_valid_shifts, is_valid_shop }
 import ./lots { Lots, Source }
 import ./machines { Labor, Machine, Portion, Run, Station }
-import ./operators { Timesheet }
+import ./operators { Timesheet, is_on_shift }
 import ./orders { Order, Step }
 import ./plant { Plant }
 import ./proofs/counting {
@@ -14,17 +14,21 @@ import ./proofs/counting {
 }
 import ./proofs/history
 import ./proofs/opening
+import ./proofs/placing
 import ./proofs/staffing { are_staffed, stints_of }
 import ./proofs/totals
 import ./rules {
   belongs_on, fits_in, has_one_recipe, is_set_up, recipe_of, space_of, starts, tool_before,
 }
-import ./running
+import ./running { Job }
 import ./stock {
   arrived, begun, delivered, ended, forever, has_done, has_parts, is_ready_at, is_stuck_at, needing,
   pieces_in,
 }
-import ./under_way { can_be_running, is_held, is_under_way, opens_with_its_lots }
+import ./under_way {
+  can_be_running, is_held, is_under_way, go_together, is_possible, is_tended, jobs_of, jobs_on,
+  named_operators_stay, need_for, opens_with_its_lots,
+}
 
 // One step of one order.
 pub data Task { order: Size, step: Size }
@@ -116,6 +120,9 @@ pub type Floor {
   claim every pub method {
     if (old self).is_tracked() { @is_tracked() }
   }
+  claim every pub method {
+    if (old self).has_kept_named() { @has_kept_named() }
+  }
 
 pub spec fn has_right_tools(
   machine: Machine,
@@ -136,6 +143,7 @@ pub fn Floor.new(plant: Plant, orders: [Order], now: Int) -> Floor {
     and result.orders == orders
     and result.opened_at == now
     and result.is_tracked()
+    and result.has_kept_named()
 
   stations = running.opening_stations(plant, orders, now)
   timesheets = plant.operators.map(operator => Timesheet.new(operator))
@@ -158,18 +166,33 @@ pub fn Floor.new(plant: Plant, orders: [Order], now: Int) -> Floor {
   }
 
   prove are_expected(floor.lots, floor.deliveries)
+  spec opened = floor
   floor.advance_to(now)
   proof tracked_at_first(floor)
+  proof named_are_awaited(opened, floor)
   floor.book_named_operators()
   floor
 }
 
 fn Floor.book_named_operators(edit self) {
-  for job in running.jobs_in(@orders) {
+  proved require @is_tracked() and @now == @opened_at and can_be_running(@orders, @plant, @now)
+  proved require every job in jobs_of(@orders) { @awaits_operator(job) }
+  claim @is_tracked() and @has_kept_named()
+
+  jobs = running.jobs_in(@orders)
+  for index, job in jobs {
+    invariant @is_tracked() and @now == @opened_at
+    invariant every each in jobs { @awaits_operator(each) or @has_kept(each) }
+    invariant every each in jobs[..index] { @has_kept(each) }
+
     operator = job.lot.tended_by else continue
 
     // Each lot in an oven names its operator, who is only booked once.
-    if @timesheets[operator].stints.is_empty() { @attend(job.lot.machine, operator) }
+    if not @timesheets[operator].stints.is_empty() { continue }
+
+    spec was = self
+    @attend(job.lot.machine, operator)
+    proof named_after_booking(was, self, job, operator)
   }
 }
 
@@ -309,6 +332,15 @@ fn Floor.advance_to(edit self, now: Int) {
   proved require now >= 0
   claim are_dated(old @finished_at, @finished_at, now)
   claim @now == now and runs_of(@stations) == runs_of(old @stations)
+  claim stints_of(@timesheets) == stints_of(old @timesheets)
+  claim every i, timesheet in old @timesheets {
+    if timesheet.is_due_in(now) { @timesheets[i].is_free(now) }
+  }
+
+  claim every i, station in old @stations {
+    if station.owed() is not none { @stations[i] == station }
+  }
+
   claim if (old self).is_counted() and old @now <= now { @is_counted() and @is_quiet_until(now) }
 
   spec was_counted = @is_counted() and @now <= now
@@ -326,6 +358,10 @@ fn Floor.advance_to(edit self, now: Int) {
 
   for machine in 0..@stations.size {
     invariant if was_counted { @is_counted() }
+    invariant every i, station in old @stations {
+      if station.owed() is not none { @stations[i] == station }
+    }
+
     invariant every i in 0..machine { not @stations[i].is_due(now) }
 
     @unload(machine)
@@ -347,6 +383,10 @@ fn Floor.unload(edit self, machine: Size) {
   claim differ_only_at(old @stations, @stations, machine) and not @stations[machine].is_due(@now)
   claim runs_of(@stations) == runs_of(old @stations)
     and are_dated(old @finished_at, @finished_at, @now)
+  claim if (old @stations)[machine].owed() is not none {
+    @stations[machine] == (old @stations)[machine]
+  }
+
   claim if (old self).is_counted() { @is_counted() }
 
   portions = @stations[machine].unload(@now)
@@ -392,6 +432,7 @@ pub fn Floor.start_cut(edit self, task: Task, pieces: Int, machine: Size, operat
   put_to_work(edit @timesheets[operator], edit @stations[machine], machine, @now)
   proof staffing.after_begin(old self, loaded, machine)
   proof staffing.after_stint(old self, loaded, @stations, @timesheets, machine, operator)
+  proof named_stay(old self, self)
   proof counting.after_split(old @lots, old @lots, @lots, [], portion, machine)
   proof if (old self).is_tracked() { tracked_after_start(old self, self, machine) }
 }
@@ -429,6 +470,7 @@ pub fn Floor.start_bake(edit self, lead: Task, others: [Task], oven: Size, opera
   put_to_work(edit @timesheets[operator], edit @stations[oven], oven, @now)
   proof staffing.after_begin(old self, loaded, oven)
   proof staffing.after_stint(old self, loaded, @stations, @timesheets, oven, operator)
+  proof named_stay(old self, self)
   proof if (old self).is_tracked() { tracked_after_start(old self, self, oven) }
 }
 
@@ -464,9 +506,11 @@ fn Floor.add_to_load(edit self, edit load: Load, task: Task, first: ProofOnly<Li
 pub fn Floor.attend(edit self, machine: Size, operator: Size) {
   proved require @stations[machine].needed_labor(@now) is some(needed)
     and @timesheets[operator].is_free_for(needed.skill, @now)
+  claim @has_booked(old self, machine, operator)
 
   put_to_work(edit @timesheets[operator], edit @stations[machine], machine, @now)
   proof staffing.after_stint(old self, old @stations, @stations, @timesheets, machine, operator)
+  proof named_stay(old self, self)
   spec stint = @timesheets[operator].stints[(old @timesheets)[operator].stints.size]
   proof tracked_after_booking(old self, self, machine, stint.end)
 }
@@ -481,6 +525,7 @@ fn put_to_work(edit timesheet: Timesheet, edit station: Station, machine: Size, 
     and stint.skill == (old station).owed()?.skill
     and stint.start == now
     and station.has_booked(old station, now, stint.end)
+    and (station.owed() is none or not is_on_shift(timesheet.operator.shifts, stint.end))
 
   labor = station.needed_labor(now) else never
   end = timesheet.work(machine, labor.skill, now, labor.seconds)

@@ -47,8 +47,27 @@ pub type Timesheet {
   claim are_one_at_a_time(@stints)
   claim every skill: Int { @skills.has(skill) == @operator.skills.has(skill) }
   claim every shift in @remaining_shifts { covers(@operator.shifts, shift.start, shift.end) }
+  claim every shift in @remaining_shifts { ends_with_a_break(@operator.shifts, shift) }
+  claim every later in 0..@remaining_shifts.size {
+    every sooner in later..@remaining_shifts.size {
+      @remaining_shifts[sooner].start <= @remaining_shifts[later].start
+    }
+  }
+
+spec fn ends_with_a_break(shifts: [Shift], stretch: Shift) -> Bool {
+  stretch.start >= stretch.end or not is_on_shift(shifts, stretch.end)
+}
+
+// The operator has done nothing yet, and has a shift at `time`.
+pub spec fn Timesheet.is_due_in(self, time: Int) -> Bool {
+  @stints.is_empty() and is_on_shift(@remaining_shifts, time)
+}
 
 pub fn Timesheet.new(operator: Operator) -> Timesheet {
+  claim every time: Int {
+    if is_on_shift(operator.shifts, time) { result.is_due_in(time) }
+  }
+
   Timesheet {
     operator,
     stints: [],
@@ -61,8 +80,19 @@ pub fn Timesheet.new(operator: Operator) -> Timesheet {
 fn joined(shifts: [Shift]) -> List<Shift> {
   claim every shift in result { covers(shifts, shift.start, shift.end) }
 
+  claim every shift in shifts { lies_in(shift, result) }
+  claim are_apart(result)
+  claim every shift in result { ends_with_a_break(shifts, shift) }
+
   var stretches = List<Shift>()
-  for shift in shifts.sorted_by(shift => shift.start) {
+  sorted = shifts.sorted_by(shift => shift.start)
+  for index, shift in sorted {
+    invariant every each in sorted[..index] { lies_in(each, stretches) }
+    invariant are_apart(stretches)
+    invariant every stretch in stretches {
+      every each in sorted[index..] { stretch.start <= each.start }
+    }
+
     if stretches.last() is some(last) and shift.start <= last.end {
       stretches[stretches.size - 1].end = max(last.end, shift.end)
     } else {
@@ -73,9 +103,28 @@ fn joined(shifts: [Shift]) -> List<Shift> {
   stretches
 }
 
+spec fn lies_in(shift: Shift, stretches: [Shift]) -> Bool {
+  any stretch in stretches { stretch.start <= shift.start and shift.end <= stretch.end }
+}
+
+spec fn are_apart(stretches: [Shift]) -> Bool {
+  every later in 0..stretches.size {
+    every earlier in 0..later {
+      stretches[earlier].start <= stretches[later].start
+        and stretches[earlier].end < stretches[later].start
+    }
+  }
+}
+
 // Forgets the shifts that are over. Call this whenever the clock has moved.
 pub fn Timesheet.advance(edit self, now: Int) {
-  while @remaining_shifts.last() is some(shift) and shift.end <= now { _ = @remaining_shifts.pop() }
+  claim if (old self).is_due_in(now) { @is_free(now) }
+
+  while @remaining_shifts.last() is some(shift) and shift.end <= now {
+    invariant if (old self).is_due_in(now) { @is_due_in(now) }
+
+    _ = @remaining_shifts.pop()
+  }
 }
 
 pub fn Timesheet.is_free(self, now: Int) -> Bool {
@@ -98,6 +147,7 @@ pub fn Timesheet.is_free_for(self, skill: Int, now: Int) -> Bool {
 pub fn Timesheet.work(edit self, machine: Size, skill: Int, now: Int, seconds: Int) -> Int {
   proved require @is_free_for(skill, now), now >= 0, seconds > 0
   claim now < result <= now + seconds
+  claim result == now + seconds or not is_on_shift(@operator.shifts, result)
   claim @stints == old @stints + [Stint { machine, skill, start: now, end: result }]
 
   shift = @remaining_shifts.last() else never

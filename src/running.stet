@@ -9,7 +9,7 @@ import ./labor { need_left }
 import ./machines { Labor, Portion, Station }
 import ./orders { Bake, Order, RunningLot, Work }
 import ./plant { Plant }
-import ./proofs/opening { is_opening, keeps_the_rules }
+import ./proofs/opening { awaits_labor, is_opening, keeps_the_rules }
 import ./proofs/placing { can_join, has_room, is_sound }
 import ./under_way {
   are_compatible, can_be_running, go_together, is_possible, job_of, jobs_of, jobs_on, space_on,
@@ -171,6 +171,7 @@ pub fn opening_stations(plant: Plant, orders: [Order], now: Int) -> List<Station
     station.machine == plant.machines[index]
       and is_opening(station, index, orders, now)
       and keeps_the_rules(station, index, plant, orders, now)
+      and awaits_labor(station, index, plant, orders, now)
   }
 
   jobs = jobs_in(orders)
@@ -184,6 +185,7 @@ fn opening_station(index: Size, jobs: [Job], plant: Plant, orders: [Order], now:
   proved require index < plant.machines.size and jobs == jobs_on(index, orders)
   claim result.machine == plant.machines[index] and is_opening(result, index, orders, now)
   claim keeps_the_rules(result, index, plant, orders, now)
+  claim awaits_labor(result, index, plant, orders, now)
 
   proof opening.jobs_make_a_run(index, plant, orders, now)
   machine = plant.machines[index]

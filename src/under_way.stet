@@ -1,9 +1,9 @@
 // Which lots are on each machine at the shop's `now`, and which could be. Only claims use these.
 
 import ./checks { is_time, max_time }
-import ./labor { need_left }
+import ./labor { Need, need_left }
 import ./machines { Portion, Run }
-import ./operators { is_on_shift }
+import ./operators { Stint, is_on_shift }
 import ./orders { Bake, Order, RunningLot }
 import ./plant { Plant }
 import ./running { Job }
@@ -47,6 +47,40 @@ pub spec fn opens_with_its_lots(runs: [Run], machine: Int, orders: [Order], now:
       and run.start == now
       and run.portions == jobs.map(job => portion_of(job))
   }
+}
+
+pub spec fn need_for(job: Job, plant: Plant, orders: [Order]) -> Need? {
+  step = try (try orders.get(job.order)).steps.get(job.lot.step)
+  need_left(step.work, job.lot.seconds_left, plant)
+}
+
+pub spec fn named_operators_stay(
+  stints: [List<Stint>],
+  plant: Plant,
+  orders: [Order],
+  now: Int,
+) -> Bool {
+  opaque
+
+  every job in jobs_of(orders) { is_tended(job, stints, plant, orders, now) }
+}
+
+// If the lot names an operator, they're at it from now until its labor is done or their shift ends.
+pub spec fn is_tended(
+  job: Job,
+  stints: [List<Stint>],
+  plant: Plant,
+  orders: [Order],
+  now: Int,
+) -> Bool {
+  index = job.lot.tended_by else return true
+  operator = plant.operators.get(index) else return false
+  own = stints.get(index) else return false
+  stint = own.first() else return false
+  need = need_for(job, plant, orders) else return false
+  stint.machine == job.lot.machine
+    and stint.start == now
+    and (stint.end == now + need.seconds or not is_on_shift(operator.shifts, stint.end))
 }
 
 pub spec fn can_be_running(orders: [Order], plant: Plant, now: Int) -> Bool {

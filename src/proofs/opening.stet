@@ -8,8 +8,8 @@ import ../plant { Plant }
 import ../rules { belongs_on, fits_in, has_one_recipe, recipe_of, space_of }
 import ../stock { pieces_in }
 import ../under_way {
-  can_be_running, go_together, is_held, is_possible, space_for, space_on, jobs_of, jobs_on,
-  portion_of,
+  can_be_running, go_together, is_held, is_possible, jobs_of, jobs_on, need_for, portion_of,
+  space_for, space_on,
 }
 import ./counting { have_only_running, running_on }
 import ./placing { is_among }
@@ -45,6 +45,23 @@ pub spec fn keeps_the_rules(
     and is_untouched(station, machine, plant, orders, now)
 }
 
+// The station is waiting for any labor that its lots have left.
+pub spec fn awaits_labor(
+  station: Station,
+  machine: Int,
+  plant: Plant,
+  orders: [Order],
+  now: Int,
+) -> Bool {
+  every job in jobs_on(machine, orders) {
+    if need_for(job, plant, orders) is some(need) and need.seconds > 0 {
+      station.needed_labor(now) is some(labor)
+        and labor.skill == need.skill
+        and labor.seconds == need.seconds
+    }
+  }
+}
+
 pub proof fn jobs_make_a_run(machine: Int, plant: Plant, orders: [Order], now: Int) {
   spec jobs = jobs_on(machine, orders)
   spec portions = jobs.map(job => portion_of(job))
@@ -57,6 +74,10 @@ pub proof fn jobs_make_a_run(machine: Int, plant: Plant, orders: [Order], now: I
     job.lot.machine == machine
       and is_among(job, orders)
       and is_possible(job.lot, orders[job.order], plant, now)
+  }
+
+  claim every job in jobs {
+    need_for(job, plant, orders) == need_for(jobs[0], plant, orders)
   }
 
   claim belongs_on(machine, portions, orders)
@@ -74,6 +95,7 @@ pub proof fn jobs_make_a_run(machine: Int, plant: Plant, orders: [Order], now: I
 
   prove every job in jobs { recipe_of(portion_of(job), orders) == job.bake?.recipe }
   prove every job in jobs { job.bake?.recipe == jobs[0].bake?.recipe }
+  prove every job in jobs { job.lot.seconds_left == jobs[0].lot.seconds_left }
   prove space_of(portions, orders) == jobs.sum(job => space_for(job))
   prove jobs.sum(job => space_for(job)) == space_on(machine, jobs_of(orders))
   prove jobs.size <= 1 or go_together(jobs[1], jobs[0])
