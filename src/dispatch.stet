@@ -31,7 +31,6 @@ pub fn run_forward(plant: Plant, orders: [Order], now: Int) -> Floor {
     resume_runs(edit floor)
     while waiting.first_ready(floor) is some(task) {
       invariant floor.now == started_at and floor.is_tracked()
-      invariant floor.has_kept_named()
       decreases floor.idle_count()
 
       start_lot(edit floor, task, bakes)

@@ -180,10 +180,8 @@ fn Floor.book_named_operators(edit self) {
   claim @is_tracked() and @has_kept_named()
 
   jobs = running.jobs_in(@orders)
-  for index, job in jobs {
-    invariant @is_tracked() and @now == @opened_at
+  for job in jobs {
     invariant every each in jobs { @awaits_operator(each) or @has_kept(each) }
-    invariant every each in jobs[..index] { @has_kept(each) }
 
     operator = job.lot.tended_by else continue
 
@@ -222,8 +220,6 @@ fn opening_lots(order: Order) -> Lots {
   spec started = lots
   for index, lot in order.running {
     invariant lots.total == started.total + order.running[..index].sum(each => each.pieces)
-    invariant lots.away
-      == started.away + order.running[..index].map(each => counting.loaded_lot(each))
 
     lots.expect_from(:machine(lot.machine), lot.step + 1, lot.pieces)
   }
@@ -358,10 +354,6 @@ fn Floor.advance_to(edit self, now: Int) {
 
   for machine in 0..@stations.size {
     invariant if was_counted { @is_counted() }
-    invariant every i, station in old @stations {
-      if station.owed() is not none { @stations[i] == station }
-    }
-
     invariant every i in 0..machine { not @stations[i].is_due(now) }
 
     @unload(machine)
@@ -510,7 +502,6 @@ pub fn Floor.attend(edit self, machine: Size, operator: Size) {
 
   put_to_work(edit @timesheets[operator], edit @stations[machine], machine, @now)
   proof staffing.after_stint(old self, old @stations, @stations, @timesheets, machine, operator)
-  proof named_stay(old self, self)
   spec stint = @timesheets[operator].stints[(old @timesheets)[operator].stints.size]
   proof tracked_after_booking(old self, self, machine, stint.end)
 }

@@ -88,7 +88,6 @@ fn joined(shifts: [Shift]) -> List<Shift> {
   sorted = shifts.sorted_by(shift => shift.start)
   for index, shift in sorted {
     invariant every each in sorted[..index] { lies_in(each, stretches) }
-    invariant are_apart(stretches)
     invariant every stretch in stretches {
       every each in sorted[index..] { stretch.start <= each.start }
     }
@@ -120,11 +119,7 @@ spec fn are_apart(stretches: [Shift]) -> Bool {
 pub fn Timesheet.advance(edit self, now: Int) {
   claim if (old self).is_due_in(now) { @is_free(now) }
 
-  while @remaining_shifts.last() is some(shift) and shift.end <= now {
-    invariant if (old self).is_due_in(now) { @is_due_in(now) }
-
-    _ = @remaining_shifts.pop()
-  }
+  while @remaining_shifts.last() is some(shift) and shift.end <= now { _ = @remaining_shifts.pop() }
 }
 
 pub fn Timesheet.is_free(self, now: Int) -> Bool {

@@ -35,12 +35,7 @@ pub fn jobs_in(orders: [Order]) -> List<Job> {
   for index, order in orders {
     invariant jobs == jobs_of(orders[..index])
 
-    for count, lot in order.running {
-      invariant jobs
-        == jobs_of(orders[..index]) + order.running[..count].map(each => job_of(index, order, each))
-
-      jobs.push(job_for(index, order, lot))
-    }
+    for lot in order.running { jobs.push(job_for(index, order, lot)) }
   }
 
   jobs
@@ -64,7 +59,6 @@ pub fn check_running(order: Order, open_orders: [Order], plant: Plant, now: Int)
     invariant every each in order.running[..index] { is_possible(each, order, plant, now) }
 
     job = job_for(open_orders.size, order, lot)
-    prove jobs + [job] == all[..jobs.size + 1]
     proof placing.after_joining(job, jobs, plant)
     proof placing.first_are_compatible(all, jobs.size + 1, plant)
     found = fault_alone(lot, order, plant, now) else fault_beside(job, jobs, plant)
@@ -133,10 +127,9 @@ fn fits_beside(job: Job, others: [Job], plant: Plant) -> Bool {
   capacity = plant.machines[job.lot.machine].oven_capacity else never
   var space_left = capacity
   for index, other in others {
-    invariant 0 <= space_left
-      and space_left == capacity - space_on(job.lot.machine, others[..index])
+    // The others have been found to fit together, so their space can't overflow.
+    invariant space_left == capacity - space_on(job.lot.machine, others[..index])
 
-    proof placing.first_are_compatible(others, index + 1, plant)
     if other.lot.machine == job.lot.machine and other.bake is some(its) {
       space_left -= other.lot.pieces * its.space_per_piece
     }

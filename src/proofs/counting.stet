@@ -188,15 +188,10 @@ pub proof fn at_first(lots: Lots, index: Int, order: Order, stations: [Station],
     stations.size <= 1 << 56
   claim are_counted(lots, index, order, stations, now)
 
-  prove every step in 0..lots.waiting.size { delivered(order, step, -1) == running_at(order, step) }
   prove every step in 0..lots.waiting.size {
     added(stations, index, step) == -running_at(order, step)
   } by {
     added_at_first(stations, index, order, step)
-  }
-
-  prove every step: Int, time: Int {
-    due_after(undelivered(lots), step, time) == due_after(lots.away, step, time)
   }
 }
 

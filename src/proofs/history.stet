@@ -1,7 +1,7 @@
 // Why the counters tell what a caller would work out from the runs, and why the past stays as it
 // was.
 
-import ../checks { has_valid_lots, max_time }
+import ../checks { max_time }
 import ../lots { Lots }
 import ../machines { Run, Station }
 import ../orders { Order }
@@ -81,11 +81,6 @@ pub proof fn none_before(runs: [List<Run>], order: Int, step: Int, time: Int) {
   }
 
   claim begun(runs, order, step, time) == 0 and ended(runs, order, step, time) == 0
-}
-
-pub proof fn some_delivered(order: Order, step: Int, time: Int) {
-  require has_valid_lots(order)
-  claim delivered(order, step, time) >= 0
 }
 
 // Two schedules agree on what began before `now`, and on what had ended by then.

@@ -53,9 +53,4 @@ pub proof fn after_joining(job: Job, others: [Job], plant: Plant) {
 pub proof fn first_are_compatible(jobs: [Job], count: Int, plant: Plant) {
   require 0 <= count <= jobs.size, every job in jobs { is_sound(job, plant) }
   claim if are_compatible(jobs, plant) { are_compatible(jobs[..count], plant) }
-
-  prove every job in jobs { space_for(job) >= 0 }
-  prove every index in 0..plant.machines.size {
-    space_on(index, jobs[..count]) <= space_on(index, jobs)
-  }
 }

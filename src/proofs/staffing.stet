@@ -107,10 +107,6 @@ pub proof fn at_first(
   require every own in stints { own.is_empty() }
   require every i, station in stations { is_untouched(station, i, plant, orders, opened_at) }
   claim are_staffed(stations, stints, plant, orders, opened_at)
-
-  prove every machine: Int, skill: Int, from: Int {
-    worked(stints, machine, skill, from, none) == 0
-  }
 }
 
 // A run that has just begun is owed all that it needs.

@@ -269,12 +269,6 @@ proof fn tracked_at_first(floor: Floor) {
   }
 
   runs = runs_of(floor.stations)
-  prove every own in runs {
-    every run in own {
-      run.start == floor.now and not (run.end is some(end) and end < floor.now)
-    }
-  }
-
   prove every time in 0..floor.now { has_parts(runs, floor.orders, time) } by {
     prove every order in 0..floor.orders.size {
       every step in 0..floor.orders[order].steps.size {
@@ -285,7 +279,6 @@ proof fn tracked_at_first(floor: Floor) {
     } by {
       history.none_before(runs, order, step, time)
       history.none_before(runs, order, step - 1, time)
-      history.some_delivered(floor.orders[order], step, time)
     }
   }
 }
