@@ -205,10 +205,41 @@ static void test_the_same_work_costs_the_same_however_it_is_described(void) {
   }
 }
 
+// Every cutter has a lot, and each order whose recipe has an oven has a piece in it.
+static void with_every_machine_running(Description *shop) {
+  bool is_taken[CUTTERS] = {0};
+  for (size_t i = 0; i + 1 < shop->order_count; i++) {
+    shopsim_Order *order = &shop->orders[i];
+    shopsim_RunningLotList lots = NEW_LIST(shopsim_RunningLot, 2);
+    lots.size = 0;
+
+    int64_t cutter = order->steps.data[0].machines.data[i % 3];
+    if (!is_taken[cutter]) lots.data[lots.size++] = (shopsim_RunningLot){.pieces = 25, .machine = cutter, .seconds_left = HOUR};
+    is_taken[cutter] = true;
+
+    int64_t recipe = order->steps.data[STEPS / 2].work.bake.recipe;
+    if (recipe < OVENS) {
+      lots.data[lots.size++] =
+        (shopsim_RunningLot){.pieces = 1, .step = STEPS / 2, .machine = CUTTERS + recipe, .seconds_left = HOUR};
+    }
+    order->running = lots;
+  }
+}
+
+static void test_running_lots_cost_little(void) {
+  Description shop = large_shop(1000);
+  Cost usual = cost_of_quote(&shop);
+  with_every_machine_running(&shop);
+  Cost cost = cost_of_quote(&shop);
+  expect_at_most("running lots", "the ratio of the times", cost.seconds / usual.seconds, MOST_TIME_RATIO);
+  expect_at_most("running lots", "the ratio of the memory", cost.most_bytes / usual.most_bytes, 1.5);
+}
+
 int main(void) {
   shopsim_use_allocator(&counting);
   test_a_lot_is_no_larger_if_any_cutter_can_take_it();
   test_the_same_work_costs_the_same_however_it_is_described();
+  test_running_lots_cost_little();
   if (failures > 0) return 1;
   puts("The cost tests passed.");
 }
