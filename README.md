@@ -63,33 +63,49 @@ int main(void) {
 | `shopsim_Shop_schedule` | Gives each order's finish, and what each machine and operator will do | `shopsim_drop_Schedule` |
 | `shopsim_problem_message` | Says why a call was refused | `shopsim_drop_Text` |
 
-- A shop is a picture of one moment, and has its own copy of your data. When the real floor has moved on, make a new one, and say where each job's pieces are in its `started` lots.
-- **A `started` lot holds no machine and no operator,** so the rule against double booking doesn't cover it. With a lot on the only mill until 12:00, a one-hour job for that mill is quoted at 9:00 as ready at 10:00. So for each lot that's on a machine now:
-  - Count that step in its `steps_done`, and set its `ready_at` to when it will come off. Allow for any breaks or nights in between, since the library takes that time as given.
-  - Set the machine's `free_at` to the same time, and a cutter's `tool` to the one that's mounted.
-  - Take the time that an operator will spend on it out of their `shifts`, and out of each one if they overlap. Someone who's on it until 12:00 gets a shift that starts at 12:00. An oven that's already loaded needs nobody.
+- A shop is a picture of one moment, and has its own copy of your data. When the real floor has moved on, make a new one, and say where each job's pieces are. Those that are on a machine go in its `running` lots (below). Those that are waiting, cooling or away go in its `started` lots, which hold no machine and no operator.
 - Give every shift as real times, as far ahead as you want to quote. Holidays, overtime and clock changes then need nothing special. An order that can't be finished in those shifts has no date, and is `stuck_at` a step.
 - Several threads may quote from one shop at once, but not while one adds an order.
 - A bad number is refused with a `shopsim_Problem`. A `kind` that isn't one of the header's, or running out of memory, aborts the process.
 
+### Lots that are on a machine now
+```c
+// Operator 1 is at machine 0, with 3 hours to go on the first step of 40 pieces.
+.running = LIST(shopsim_RunningLot,
+  {.pieces = 40, .step = 0, .machine = 0, .seconds_left = 3 * HOUR, .tended_by = SOME(1)}),
+```
+Give the work that's left, not counting breaks, and leave the machine's `free_at` and everyone's shifts as they are. The pieces count toward the order's quantity, and move on together when the work ends. Nothing else goes on that machine until then, whatever its priority.
+
+- **On a cutter,** all of the time left needs an operator, and it may be more than the step's own times would give. The step's tool counts as mounted, whatever the plant says.
+- **In an oven,** the last seconds, up to the recipe's baking time, need nobody, and any before those are loading. Lots that name the same oven are one load, also across orders, and nothing is added to it. They have to fit, and have the same recipe, time left and `tended_by`.
+- **`tended_by`** is optional, and names an operator who's on shift and has the skill. They stay until the labor is done or their shift ends. After that, or if nobody is named, the lot waits for an operator, and gets one before any new work does. Name nobody for an oven that's already loaded.
+- **The schedule** shows each as its machine's first run, from the shop's `now`, with no tool change, and with stints for the labor that's left.
+
+An order with a lot that couldn't be there is refused as `bad_running_lot`, which gives the lot's position and a `shopsim_Fault`. NOTES.md lists the reasons.
+
+### Two things to watch for
+- **A lot can be stranded.** One that has begun stays on its machine even if nobody can go on with it. If the only operator with its skill has left, every order that needs that machine waits until they're back, or has no date.
+- **A promise can slip just because the shifts ran out.** An order that a quote pushes past the last shift has no date, so its promise is said to slip, even if that's weeks later. Give shifts up to the latest promise.
+
 ## How the shop is run
 Whenever anything changes, the shop starts all the work that it can. It doesn't search for the best plan, and never holds a machine back for work that's still to come. So a smaller order, or a higher priority, sometimes gets a later date. Quote again whenever the order changes.
 
-- **The queue.** A lot that was left at the end of a shift gets an operator first, in the order that the machines are listed. Then orders go by priority, and equals in the order that they were added. Within an order the bakes go first, and then the cuts, each in the order of the route.
+- **The queue.** A lot that's on a machine with nobody at it, as one that was left at the end of a shift is, gets an operator first, in the order that the machines are listed. Then orders go by priority, and equals in the order that they were added. Within an order the bakes go first, and then the cuts, each in the order of the route.
 - **Lots.** A step waits until `lot_size` pieces have gathered, or all that are left. A lot's pieces move on together when it ends. A lot that has begun isn't taken off its machine, even for a rush order.
 - **Operators.** The first one listed who is on shift, free and qualified takes the work, and stays until it's done or the shift ends. Shifts that touch or overlap count as one.
 - **Cuts.** A lot goes to the first of its step's idle machines that has its tool mounted, or else to the first idle one, after a tool change. The operator is needed throughout.
 - **Bakes.** An oven waits for a lot too, but for no more than it holds. It takes as many of the waiting pieces as fit, and is topped up from the whole queue with pieces that have the same recipe and may use that oven. The operator is needed only to load it.
 
-A quote takes about 0.1 s against 200 open orders of 8 steps each on 66 machines, and about 0.6 s and 50 MB against 1,000 (hosts/c/large.c). The cost goes by lots, and not by pieces or by how many skills there are. Each lot takes about 160 bytes for each of its steps. Far past that size, the time grows with the square of the input: 10,000 open orders take about 15 s, and 20,000 that share a recipe, or 100,000 `started` lots with different times in one order, about 35 s.
+A quote takes about 0.1 s against 200 open orders of 8 steps each on 66 machines, and about 0.6 s and 50 MB against 1,000 (hosts/c/large.c). The cost goes by lots, and not by pieces or by how many skills there are. Each lot takes about 160 bytes for each of its steps. Far past that size, the time grows with the square of the input: 10,000 open orders take about 15 s, and 20,000 that share a recipe, or 100,000 `started` lots with different times in one order, about 35 s. Adding an order with 10,000 `running` lots in one oven takes 0.2 s, and one with 100,000 about 30 s.
 
 ## What's proved, and what's tested
 A quote can't change the shop, because the compiler lets it only read. The rest of this list is proved for every shop and order, of the schedule or the quote that a caller is given:
 
-- **Parts.** A step takes only pieces that have been delivered there, or have come off the step before, by the time that it starts. Nothing starts before the shop's `now`.
-- **Piece counts.** No step is run on more pieces than need it. By an order's date, each of its steps has been done to exactly those that need it, which are all but the `started` ones that were past it.
-- **Machines.** A run is on a machine that its step lists, no earlier than its `free_at`, and never beside another run. A cutter changes its tool just when the next lot needs another one.
-- **Operators.** They work only on shift, only at their skills, and at one thing at a time. A run starts with an operator who has its skill. It ends when such operators, one at a time, have put in exactly the seconds that its tool change and pieces take. An oven's run ends when they've loaded it and it has then baked for its recipe's time.
+- **Parts.** A step takes only pieces that have been delivered there, or have come off the step before, by the time that it starts, or that are running there now. Nothing starts before the shop's `now`.
+- **Piece counts.** No step is run on more pieces than need it. By an order's date, each of its steps has been done to exactly those that need it, which are all but the `started` and `running` ones that were past it.
+- **Machines.** A run is on a machine that its step lists, no earlier than its `free_at`, and never beside another run. A cutter changes its tool just when the next lot needs another one, and never for a running lot.
+- **Running lots.** A machine's running lots are its first run, which starts at `now` and has nothing else in it. An operator who's named is at that machine from `now` until the labor is done or their shift ends. The run ends when it has had exactly the work that was left. The rules here for machines, operators and ovens count these runs too.
+- **Operators.** They work only on shift, only at their skills, and at one thing at a time. A new run starts with an operator who has its skill. It ends when such operators, one at a time, have put in exactly the seconds that its tool change and pieces take. An oven's run ends when they've loaded it and it has then baked for its recipe's time.
 - **Ovens.** A load has one recipe, and fits in its oven.
 - **Dates.** An order's date is the first second, from `now` on, when all of its pieces are finished. An order with no date is `stuck_at` the first step that the schedule leaves undone.
 - **Quotes.** A quote's finish is the one in the schedule if the order is added next. Its delays are just the orders that had a date and then have a later one or none, and every promise that would slip is marked. Its `undated` are just the orders that had no date.
@@ -98,10 +114,10 @@ A quote can't change the shop, because the compiler lets it only read. The rest 
 
 The proofs stop in these places:
 
-- **The rule against double booking covers only the work that the library schedules.** A `started` lot holds no machine and no operator, and its `ready_at` is believed. Block both out yourself, as "Call it" says. That this is enough is only tested.
+- **That a shop made again partway through its own schedule keeps every date is only tested,** on random shops, at every moment when work starts or stops and a second to either side.
 - **A quote is proved to be kept only if the very same order is added.** That giving it a `promised` date first changes nothing is only tested.
-- **A schedule is proved to be possible, and not to be prompt.** One that left machines idle, or called every order stuck, would meet all of those rules. That work starts as soon as it can, and the choices under "How the shop is run" (who goes first, lot sizes, which machine and operator, and what tops up an oven), are only tested. Random shops are compared with a plain model that follows every piece second by second, and their schedules are audited.
+- **A schedule is proved to be possible, and not to be prompt.** One that left machines idle, or called every order stuck, would meet all of those rules. That work starts as soon as it can, and the choices under "How the shop is run" (who goes first, who takes up a running lot, lot sizes, which machine and operator, and what tops up an oven), are only tested. Random shops are compared with a plain model that follows every piece second by second, and their schedules are audited.
 - **Which data counts as bad, and the reason that's given, are only tested,** on both sides of each limit.
 - **The C callers, quoting from several threads, and time and memory** are only tested or measured. hosts/c/costs.c checks that describing the same work at greater length, as with many skills, costs little more.
 
-The claims are on the calls in shopsim.stet, and in proved.stet. Their terms are defined in src/rules.stet, src/labor.stet, src/stock.stet and beside the types, and src/proofs/ has the reasoning.
+The claims are on the calls in shopsim.stet, and in proved.stet. Their terms are defined in src/rules.stet, src/labor.stet, src/stock.stet, src/under_way.stet and beside the types, and src/proofs/ has the reasoning.
