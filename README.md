@@ -104,8 +104,8 @@ A quote can't change the shop, because the compiler lets it only read. The rest 
 - **Parts.** A step takes only pieces that have been delivered there, or have come off the step before, by the time that it starts, or that are running there now. Nothing starts before the shop's `now`.
 - **Piece counts.** No step is run on more pieces than need it. By an order's date, each of its steps has been done to exactly those that need it, which are all but the `started` and `running` ones that were past it.
 - **Machines.** A run is on a machine that its step lists, no earlier than its `free_at`, and never beside another run. A cutter changes its tool just when the next lot needs another one, and never for a running lot.
-- **Running lots.** A machine's running lots are its first run, which starts at `now` and has nothing else in it. An operator who's named is at that machine from `now` until the labor is done or their shift ends. The run ends when it has had exactly the work that was left. The rules here for machines, operators and ovens count these runs too.
-- **Operators.** They work only on shift, only at their skills, and at one thing at a time. A new run starts with an operator who has its skill. It ends when such operators, one at a time, have put in exactly the seconds that its tool change and pieces take. An oven's run ends when they've loaded it and it has then baked for its recipe's time.
+- **Running lots.** A machine's running lots are its first run, which starts at `now` and has nothing else in it. An operator who's named is at that machine from `now` until the labor is done or their shift ends. The run ends when it has had exactly the work that was left. No machine or operator is booked twice, and no load is mixed or overfull, counting these runs too.
+- **Operators.** They work only on shift, only at their skills, and at one thing at a time. A new run starts with an operator who has its skill. It ends when such operators, one at a time, have put in exactly the seconds that its tool change and pieces take. A new oven load ends when they've loaded it and it has then baked for its recipe's time.
 - **Ovens.** A load has one recipe, and fits in its oven.
 - **Dates.** An order's date is the first second, from `now` on, when all of its pieces are finished. An order with no date is `stuck_at` the first step that the schedule leaves undone.
 - **Quotes.** A quote's finish is the one in the schedule if the order is added next. Its delays are just the orders that had a date and then have a later one or none, and every promise that would slip is marked. Its `undated` are just the orders that had no date.
