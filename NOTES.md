@@ -1,10 +1,10 @@
 # Notes
 
 ## Open questions
-None.
+- Should pieces that are done already count toward a part shipment, if the wanted date less the margin is before now? For now they don't, since they count as finished now, as an order whose pieces are all done does.
 
 ## Rules that must always hold
-1. Trying a quote never changes the real shop.
+1. Trying a quote, or asking for an offer, never changes the real shop.
 2. A step starts only when its parts, its machine and a qualified operator are all available. No machine or operator does two things at once, counting the work that's under way.
 3. No piece is lost or made up when lots are split and regrouped.
 4. An oven load never mixes recipes, and always fits in its oven, counting the lots that are in it now.
@@ -13,6 +13,9 @@ None.
 7. Bad data is refused with a reason, and leaves the shop as it was.
 8. A run ends only when all of its labor is done, and an order's date is when its last piece is finished.
 9. If a shop is made again at any moment of its own schedule, with its running lots and their operators, every unfinished order keeps its date.
+10. Booking never makes a promise slip, or a late order later, and a refused booking changes nothing.
+11. An offer that's booked straight away, with its priority, release, date to promise and margin, is accepted, and the schedule is then as its quote said.
+12. No safe plan ranks ahead of the one offered, and there's an offer whenever any plan is safe.
 
 ## Other rules
 - The caller's priority orders the queue. A new order goes behind the open orders of the same priority, and a promised date doesn't move it.
@@ -46,3 +49,15 @@ None.
 - Of two lots that clash, the one that's given later is refused. Naming an operator for one lot in an oven, and nobody for another, is a clash.
 - If the started and running lots together have more pieces than the order, it's refused as `too_many_started`, which names no one lot.
 - A quoted order's own running lots are left out of the shop that it's compared with, so the orders that they hold up are among its delays.
+
+### Offers and booking
+- A plan is one of the given priorities with one release, which becomes the order's material time. The first release is now, or when the material arrives if that's later, and earlier times count as that one.
+- A plan harms an open order if it delays it, and that order then has no date, or finishes later than its promise less the margin. It's safe if it harms none, and the new order's finish plus the margin is before the year 10000.
+- Safe plans that finish by the wanted date less the margin rank first: by lowest priority, then earliest finish, then earliest release. The other safe ones rank by earliest finish, then lowest priority, then earliest release.
+- If no plan is safe, the answer is the quote for the lowest priority at the last release.
+- An order that's within the margin of its promise already blocks only the plans that delay it.
+- A margin is from 0 up to the span from 1970 to 9999. A release or a wanted date may be in the past.
+- An offer takes no notice of the order's own priority or promise, but refuses a promise that's out of range, as quoting does.
+- Bad terms are reported ahead of a bad order: no priorities, then the margin, the first bad release and the wanted date.
+- A booking is refused for the first of these: a bad margin, a bad order, no promise, a finish later than its promise less the margin (or none), and harm, which names the earliest added order that's harmed.
+- The shop doesn't remember a margin. Each offer or booking applies its own to every promise.
