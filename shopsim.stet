@@ -68,10 +68,16 @@ export fn Shop.add_order(edit self, order: Order) fails Problem {
   claim if succeeds { @orders == old @orders + [order] } else { @orders == old @orders }
   claim @now == old @now and @plant == old @plant
 
+  @check_new(order)
+  @orders.push(order)
+}
+
+fn Shop.check_new(self, order: Order) fails Problem {
+  claim succeeds == @can_add(order)
+
   if @orders.any(other => other.id == order.id) { fail :duplicate_id }
   checks.check_order(order, @plant)
   running.check_running(order, @orders, @plant, @now)
-  @orders.push(order)
 }
 
 spec fn Shop.can_add(self, order: Order) -> Bool {
@@ -185,6 +191,26 @@ export fn Shop.quote(self, order: Order) -> Quote fails Problem {
     delays: delays.find_delays(@orders, before, after[..@orders.size]),
     undated: delays.find_undated(@orders, before),
   }
+}
+
+// Adds an order only if it's finished `margin` seconds or more before its promise, and it harms no
+// open order. One is harmed if it's delayed, and then has no date, or finishes later than its own
+// promise less the margin.
+export fn Shop.book(edit self, order: Order, margin: Int) fails Problem {
+  claim terminates
+
+  if not checks.is_time(margin) { fail :bad_margin }
+  @check_new(order)
+  promised = order.promised else fail :no_promise
+
+  after = dispatch.run_forward(@plant, @orders + [order], @now).finishes()
+  :at(finish) = after[@orders.size] else fail :misses_promise
+  if finish > promised - margin { fail :misses_promise }
+  if delays.first_harmed(@orders, @finishes(), after[..@orders.size], margin) is some(index) {
+    fail :harms_order(@orders[index].id)
+  }
+
+  @orders.push(order)
 }
 
 fn Shop.finishes(self) -> List<Finish> {

@@ -10,7 +10,8 @@ import ./plant { Plant, Recipe }
 // times from overflowing, and catches a time that was given in milliseconds.
 pub const max_time = 253_402_300_799
 
-// Why a call was refused. Each number is a position in the caller's list, from 0.
+// Why a call was refused. Each number is a position in the caller's list, from 0, except that
+// `harms_order` has an open order's id.
 pub type Problem =
   | bad_now
   | bad_machine(Size)
@@ -25,6 +26,10 @@ pub type Problem =
   | bad_lot(Size)
   | too_many_started
   | bad_running_lot(LotFault)
+  | bad_margin
+  | no_promise
+  | misses_promise
+  | harms_order(Int)
 
 // A position in the order's `running` list, and what's wrong with the lot there.
 pub data LotFault { lot: Size, fault: Fault }
@@ -62,6 +67,10 @@ Problem is Shown {
       :bad_lot(index) => "started lot {index} has a number that's out of range"
       :too_many_started => "the started lots have more pieces than the order"
       :bad_running_lot(bad) => "running lot {bad.lot} {bad.fault.text}"
+      :bad_margin => "the margin is negative or too long"
+      :no_promise => "an order needs a promised date to be booked"
+      :misses_promise => "the order wouldn't be finished by its promise, less the margin"
+      :harms_order(id) => "order {id} would be delayed too far, or left with no date"
     }
   }
 }

@@ -36,6 +36,10 @@ test "each problem has its own message" {
     :bad_number_in_step(2),
     :bad_lot(2),
     :too_many_started,
+    :bad_margin,
+    :no_promise,
+    :misses_promise,
+    :harms_order(2),
   ] + Fault.all.map(fault => Problem.bad_running_lot(LotFault { lot: 2, fault }))
 
   expect Set.of(problems.map(problem => "{problem}")).size == problems.size

@@ -1,5 +1,6 @@
 // Compares the open orders' finishes with and without a new order.
 
+import ./checks { is_time }
 import ./floor { Finish }
 import ./orders { Order }
 
@@ -120,4 +121,18 @@ pub fn find_undated(orders: [Order], before: [Finish]) -> List<Int> {
   }
 
   ids
+}
+
+// Returns the position of the first order that's delayed, and then has no date, or finishes later
+// than its promise less the margin.
+pub fn first_harmed(orders: [Order], before: [Finish], after: [Finish], margin: Int) -> Size? {
+  proved require before.size == orders.size and after.size == orders.size and is_time(margin)
+
+  for i, order in orders {
+    delay = delay_of(order, before[i], after[i]) else continue
+    :at(time) = delay.becomes else return i
+    if order.promised is some(date) and time > date - margin { return i }
+  }
+
+  none
 }
