@@ -10,6 +10,7 @@ import ./src/dispatch
 import ./src/floor { Finish, parts_are_there }
 import ./src/labor { gets_its_labor, never_overlap }
 import ./src/machines { Run }
+import ./src/offers { Terms }
 import ./src/operators { Stint, may_work }
 import ./src/orders { Order }
 import ./src/plant { Plant }
@@ -47,6 +48,21 @@ pub data Quote {
   // so that there's no telling whether it would delay them.
   undated: List<Int>,
 }
+
+// A plan that breaks no promise. To take it up, book the order with this priority, with `release`
+// as its `material_at` and `promise` as its `promised`, and with the same margin.
+pub data Offer {
+  priority: Int,
+  release: Int,
+  // The date to promise.
+  promise: Int,
+  // The order's ordinary quote, with that priority and release.
+  quote: Quote,
+}
+
+// If no plan is safe, the quote for the lowest priority at the last release shows what's in the
+// way.
+pub type Answer = offer(Offer) | no_safe_plan(Quote)
 
 // Makes a shop with no orders. It keeps its own copy of the plant.
 export fn Shop.new(now: Int, plant: Plant) -> Shop fails Problem {
@@ -184,13 +200,38 @@ export fn Shop.quote(self, order: Order) -> Quote fails Problem {
   var trial = copy self
   trial.add_order(order)
 
-  before = @finishes()
-  after = trial.finishes()
+  @quote_from(@finishes(), trial.finishes())
+}
+
+// `after` has the open orders' finishes, and then the new one's.
+fn Shop.quote_from(self, before: [Finish], after: [Finish]) -> Quote {
+  proved require before.size == @orders.size and after.size == @orders.size + 1
+
   Quote {
     finish: after[@orders.size],
     delays: delays.find_delays(@orders, before, after[..@orders.size]),
     undated: delays.find_undated(@orders, before),
   }
+}
+
+// Tries `order` at each priority and release in `terms`, and offers the best plan that `book` would
+// accept. The shop itself isn't changed.
+export fn Shop.offer(self, order: Order, terms: Terms) -> Answer fails Problem {
+  claim terminates
+
+  offers.check_terms(terms)
+  @check_new(order)
+
+  before = @finishes()
+  best = offers.best_trial(@plant, @orders, @now, before, order, terms)
+  quote = @quote_from(before, best.finishes)
+  finish = best.safe_finish else return :no_safe_plan(quote)
+  :offer(Offer {
+    priority: best.plan.priority,
+    release: best.plan.release,
+    promise: finish + terms.margin,
+    quote,
+  })
 }
 
 // Adds an order only if it's finished `margin` seconds or more before its promise, and it harms no

@@ -30,6 +30,8 @@ pub type Problem =
   | no_promise
   | misses_promise
   | harms_order(Int)
+  | no_priorities
+  | bad_release(Size)
 
 // A position in the order's `running` list, and what's wrong with the lot there.
 pub data LotFault { lot: Size, fault: Fault }
@@ -71,6 +73,8 @@ Problem is Shown {
       :no_promise => "an order needs a promised date to be booked"
       :misses_promise => "the order wouldn't be finished by its promise, less the margin"
       :harms_order(id) => "order {id} would be delayed too far, or left with no date"
+      :no_priorities => "an offer needs at least one priority to try"
+      :bad_release(index) => "release {index} isn't between 1970 and 9999, in seconds"
     }
   }
 }

@@ -40,6 +40,8 @@ test "each problem has its own message" {
     :no_promise,
     :misses_promise,
     :harms_order(2),
+    :no_priorities,
+    :bad_release(2),
   ] + Fault.all.map(fault => Problem.bad_running_lot(LotFault { lot: 2, fault }))
 
   expect Set.of(problems.map(problem => "{problem}")).size == problems.size

@@ -1,0 +1,181 @@
+// Unless a test says otherwise, it's Monday 9:00, and Ann runs the only mill, which has tool 1.
+
+import /shopsim { Offer, Quote, Shop }
+import /src/checks { max_time }
+import /src/delays { Delay, Promise }
+import /src/machines { Machine }
+import /src/offers { Terms }
+import /src/orders { Lot, Order, RunningLot }
+import /src/plant { Plant }
+import ./booking { booking_refusal }
+import ./builders { cut, cutters, hour, minute, monday, operator, shop_with, tuesday }
+
+const ann = operator(List.filled_by(5, day => (monday(24 * day + 8), monday(24 * day + 16))))
+const one_mill = Plant { machines: [Machine { tool: 1 }], operators: [ann] }
+const milling = cut([0], minute, tool_change_seconds: 2 * hour)
+
+const a = Order {
+  id: 1,
+  pieces: 240,
+  steps: [milling],
+  promised: monday(15),
+  material_at: monday(10),
+}
+
+const j = Order { id: 2, pieces: 120, steps: [milling] }
+const usual = Terms { priorities: [0, 1], releases: [monday(11), tuesday(8)] }
+
+fn shop_of(orders: [Order], plant: Plant = one_mill) -> Shop { shop_with(plant, orders, monday(9)) }
+
+fn offer_for(shop: Shop, order: Order, terms: Terms = usual) -> Offer {
+  :offer(offer) = shop.offer(order, terms) else panic("no plan is safe")
+  offer
+}
+
+fn Offer.summary(self) -> (Int, Int, Int) { (@priority, @release, @promise) }
+
+pub fn as_offered(order: Order, offer: Offer) -> Order {
+  Order { ..order, priority: offer.priority, material_at: offer.release, promised: offer.promise }
+}
+
+fn quote_at(finish: Int, delays: [Delay] = []) -> Quote {
+  Quote { finish: :at(finish), delays, undated: [] }
+}
+
+fn delay_of_a(was: Int, becomes: Int, promise: Promise) -> Delay {
+  Delay { id: a.id, was, becomes: :at(becomes), promise }
+}
+
+test "an offer may use up a job's slack, but not its margin, and asking changes nothing" {
+  shop = shop_of([a])
+  before = shop.schedule()
+
+  offer = offer_for(shop, j)
+  expect offer.summary() == (0, monday(9), monday(11))
+  expect offer.quote == quote_at(monday(11), [delay_of_a(monday(14), monday(15), :kept)])
+
+  careful = offer_for(shop, j, Terms { ..usual, margin: 30 * minute })
+  expect careful.summary() == (0, monday(11), monday(16, 30))
+  expect careful.quote == quote_at(monday(16))
+  expect shop.schedule() == before
+}
+
+test "material is held back to keep a promise, and the offer can be booked" {
+  var shop = shop_of([a])
+  larger = Order { ..j, pieces: 180 }
+  plain = shop.quote(larger)
+  expect plain == quote_at(monday(12), [delay_of_a(monday(14), monday(16), :slips)])
+  expect shop.offer(larger, Terms { ..usual, releases: [] }) == :no_safe_plan(plain)
+
+  offer = offer_for(shop, larger)
+  expect offer.summary() == (0, monday(11), tuesday(9)) and offer.quote == quote_at(tuesday(9))
+  shop.book(as_offered(larger, offer), 0)
+  expect shop.schedule().finishes == [:at(monday(14)), :at(tuesday(9))]
+}
+
+test "a late job isn't made later" {
+  offer = offer_for(shop_of([Order { ..a, promised: monday(13) }]), j)
+  expect offer.summary() == (0, monday(11), monday(16))
+}
+
+test "a job with no promise may be delayed, but not left with no date" {
+  unpromised = Order { ..a, promised: none }
+  offer = offer_for(shop_of([unpromised]), Order { ..j, pieces: 180 })
+  expect offer.summary() == (0, monday(9), monday(12))
+  expect offer.quote.delays == [delay_of_a(monday(14), monday(16), :not_made)]
+
+  one_day = Plant { ..one_mill, operators: [operator([(monday(8), monday(16))])] }
+  expect shop_of([unpromised], one_day).offer(Order { ..j, pieces: 200 }, usual)
+    == :no_safe_plan(Quote { finish: :stuck_at(0), delays: [], undated: [] })
+}
+
+const a_with_slack = Order { ..a, material_at: 0, promised: tuesday(12) }
+
+test "a higher priority is offered if it's sooner, and safe" {
+  offer = offer_for(shop_of([a_with_slack]), j)
+  expect offer.summary() == (1, monday(9), monday(11))
+  expect offer.quote.delays == [delay_of_a(monday(13), monday(15), :kept)]
+}
+
+test "a later release can finish sooner, and order and repeats in the terms don't matter" {
+  machines = [Machine { tool: 2 }, Machine { tool: 1, free_at: monday(10) }]
+  shop = shop_of([], Plant { ..one_mill, machines })
+  small = Order { ..j, pieces: 60, steps: [cut([0, 1], minute, tool_change_seconds: 2 * hour)] }
+  expect shop.quote(small).finish == :at(monday(12))
+
+  terms = each(
+    Terms { ..usual, releases: [monday(10), monday(11)] },
+    Terms { priorities: [1, 0, 1], releases: [monday(11), monday(10), monday(7), monday(10)] },
+  )
+
+  offer = offer_for(shop, small, terms)
+  expect offer.summary() == (0, monday(10), monday(11)) and offer.quote == quote_at(monday(11))
+  expect offer_for(shop, Order { ..small, material_at: monday(12) }, terms).summary()
+    == (0, monday(12), monday(13))
+}
+
+test "an offer that's gone stale is refused, and a fresh one is booked" {
+  var shop = shop_of([])
+  k = Order { ..j, id: 3 }
+  for_j = offer_for(shop, j)
+  for_k = offer_for(shop, k)
+  expect for_j.summary() == (0, monday(9), monday(11)) and for_k == for_j
+  shop.book(as_offered(j, for_j), 0)
+
+  stale = as_offered(k, for_k)
+  expect booking_refusal(shop, stale) == :misses_promise
+  expect booking_refusal(shop, Order { ..stale, priority: 1 }) == :harms_order(j.id)
+  expect booking_refusal(shop, Order { ..stale, promised: none }) == :no_promise
+
+  fresh = offer_for(shop, k)
+  expect fresh.summary() == (0, monday(9), monday(13))
+  expect booking_refusal(shop, as_offered(k, fresh)) is none
+}
+
+fn shop_with_a_running() -> Shop {
+  lot = RunningLot { pieces: 240, step: 0, machine: 0, seconds_left: 3 * hour, tended_by: 0 }
+  u = Order { id: 9, pieces: 1, steps: [cut([0], minute, skill: 2)], promised: monday(12) }
+  shop_of([Order { ..a, running: [lot] }, u])
+}
+
+test "an offer waits for a running lot, and an order with no date blocks nothing" {
+  offer = offer_for(shop_with_a_running(), j)
+  expect offer.summary() == (0, monday(9), monday(14)) and offer.quote.undated == [9]
+}
+
+test "bad terms are refused, and so is an order that quoting refuses" {
+  shop = shop_with_a_running()
+  bad = each(Int.min_value(), -1, max_time + 1, Int.max_value())
+  expect shop.offer(j, Terms { ..usual, priorities: [] }) fails :no_priorities
+  expect shop.offer(j, Terms { ..usual, margin: bad }) fails :bad_margin
+  expect shop.offer(j, Terms { ..usual, releases: [0, max_time, bad] }) fails :bad_release(2)
+  expect shop.offer(Order { ..j, id: a.id }, usual) fails :duplicate_id
+  expect shop.offer(Order { ..j, material_at: bad }, usual) fails :bad_date
+  expect shop.offer(Order { ..j, promised: bad }, usual) fails :bad_date
+}
+
+test "the order's own priority and promise are ignored, and any priority may be tried" {
+  shop = shop_of([a_with_slack])
+  expect offer_for(shop, Order { ..j, priority: 5, promised: 0 }) == offer_for(shop, j)
+
+  terms = Terms { priorities: [Int.max_value(), Int.min_value()] }
+  expect offer_for(shop, j, terms).priority == Int.max_value()
+  expect offer_for(shop_of([]), j, terms).priority == Int.min_value()
+}
+
+test "a release holds back only the pieces that haven't started" {
+  begun = Order { ..j, pieces: 180, started: [Lot { pieces: 60, steps_done: 0 }] }
+  in_lots = Order { ..begun, steps: [cut([0], minute, lot_size: 60)] }
+  later = Order { ..a, material_at: monday(10, 30), promised: monday(14, 30) }
+  expect offer_for(shop_of([later]), in_lots).summary() == (0, monday(11), tuesday(8, 30))
+}
+
+test "the date to promise has to be before the year 10000" {
+  shop = shop_with(cutters(1, 1), [])
+  order = Order { id: 1, pieces: 10, steps: [cut([0], 1)] }
+  terms = Terms { priorities: [0], margin: max_time - 10 }
+  offer = offer_for(shop, order, terms)
+  expect offer.promise == max_time
+  expect booking_refusal(shop, as_offered(order, offer), terms.margin) is none
+  expect shop.offer(order, Terms { ..terms, margin: max_time - 9 }) == :no_safe_plan(quote_at(10))
+}
