@@ -58,6 +58,8 @@ pub data Offer {
   promise: Int,
   // The order's ordinary quote, with that priority and release.
   quote: Quote,
+  // With a wanted date, how many pieces are finished by then less the margin, for a part shipment.
+  pieces_by_wanted: Int?,
 }
 
 // If no plan is safe, the quote for the lowest priority at the last release shows what's in the
@@ -229,8 +231,9 @@ export fn Shop.offer(self, order: Order, terms: Terms) -> Answer fails Problem {
   :offer(Offer {
     priority: best.plan.priority,
     release: best.plan.release,
-    promise: finish + terms.margin,
+    promise: offers.date_to_promise(finish, terms),
     quote,
+    pieces_by_wanted: best.pieces_by_wanted,
   })
 }
 

@@ -32,6 +32,7 @@ pub type Problem =
   | harms_order(Int)
   | no_priorities
   | bad_release(Size)
+  | bad_wanted_date
 
 // A position in the order's `running` list, and what's wrong with the lot there.
 pub data LotFault { lot: Size, fault: Fault }
@@ -75,6 +76,7 @@ Problem is Shown {
       :harms_order(id) => "order {id} would be delayed too far, or left with no date"
       :no_priorities => "an offer needs at least one priority to try"
       :bad_release(index) => "release {index} isn't between 1970 and 9999, in seconds"
+      :bad_wanted_date => "the wanted date isn't between 1970 and 9999, in seconds"
     }
   }
 }

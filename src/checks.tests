@@ -42,6 +42,7 @@ test "each problem has its own message" {
     :harms_order(2),
     :no_priorities,
     :bad_release(2),
+    :bad_wanted_date,
   ] + Fault.all.map(fault => Problem.bad_running_lot(LotFault { lot: 2, fault }))
 
   expect Set.of(problems.map(problem => "{problem}")).size == problems.size

@@ -3,7 +3,7 @@
 import ./checks { Problem, is_time, max_time }
 import ./delays
 import ./dispatch
-import ./floor { Finish }
+import ./floor { Finish, Floor }
 import ./orders { Order }
 import ./plant { Plant }
 
@@ -16,6 +16,8 @@ pub data Terms {
   releases: List<Int> = [],
   // The seconds to keep in hand before every promise.
   margin: Int = 0,
+  // The date that the customer wants, if they gave one.
+  wanted: Int? = none,
 }
 
 // The release becomes the order's material time.
@@ -28,6 +30,8 @@ pub data Trial {
   finishes: List<Finish>,
   // When the new order is finished, if the plan is safe.
   safe_finish: Int?,
+  // How many of its pieces are finished by the wanted date less the margin, if a date is wanted.
+  pieces_by_wanted: Int?,
 }
 
 pub fn check_terms(terms: Terms) fails Problem {
@@ -36,6 +40,8 @@ pub fn check_terms(terms: Terms) fails Problem {
   if terms.releases.find_where(time => not is_time(time)) is some(index) {
     fail :bad_release(index)
   }
+
+  if terms.wanted is some(date) and not is_time(date) { fail :bad_wanted_date }
 }
 
 // Returns the safe plan that ranks first, or if none is safe, the lowest priority at the last
@@ -55,15 +61,8 @@ pub fn best_trial(
   var best: Trial? = none
   for release in releases {
     for priority in priorities {
-      planned = Order { ..order, priority, material_at: release }
-      finishes = dispatch.run_forward(plant, orders + [planned], now).finishes()
-      trial = Trial {
-        plan: Plan { priority, release },
-        finishes,
-        safe_finish: safe_finish(orders, before, finishes, terms.margin),
-      }
-
-      if best is some(leader) and not goes_before(trial, leader) { continue }
+      trial = try_plan(plant, orders, now, before, order, terms, Plan { priority, release })
+      if best is some(leader) and rank(leader, terms) <= rank(trial, terms) { continue }
       best = trial
     }
   }
@@ -78,6 +77,52 @@ fn distinct(numbers: [Int]) -> List<Int> {
   sorted
 }
 
+fn try_plan(
+  plant: Plant,
+  orders: [Order],
+  now: Int,
+  before: [Finish],
+  order: Order,
+  terms: Terms,
+  plan: Plan,
+) -> Trial {
+  all = orders + [Order { ..order, priority: plan.priority, material_at: plan.release }]
+  floor = dispatch.run_forward(plant, all, now)
+  finishes = floor.finishes()
+  Trial {
+    plan,
+    finishes,
+    safe_finish: safe_finish(orders, before, finishes, terms.margin),
+    pieces_by_wanted: terms.wanted.map(
+      date => pieces_by(floor, orders.size, now, date - terms.margin)
+    ),
+  }
+}
+
+// Counts an order's pieces that are finished by `time`. Those that were done already are finished
+// `now`, as a whole order would be.
+fn pieces_by(floor: Floor, order: Size, now: Int, time: Int) -> Int {
+  if time < now { return 0 }
+
+  steps = floor.orders[order].steps.size
+  var pieces = 0
+  for lot in floor.orders[order].started {
+    if lot.steps_done == steps and lot.ready_at <= time { pieces += lot.pieces }
+  }
+
+  for station in floor.stations {
+    for run in station.runs {
+      end = run.end else continue
+      if end > time { continue }
+      for portion in run.portions {
+        if portion.order == order and portion.step == steps - 1 { pieces += portion.pieces }
+      }
+    }
+  }
+
+  pieces
+}
+
 fn safe_finish(orders: [Order], before: [Finish], after: [Finish], margin: Int) -> Int? {
   :at(finish) = after[orders.size] else return none
   if finish > max_time - margin { return none }
@@ -85,11 +130,16 @@ fn safe_finish(orders: [Order], before: [Finish], after: [Finish], margin: Int) 
   finish
 }
 
-fn goes_before(a: Trial, b: Trial) -> Bool { rank(a) < rank(b) }
+// The wanted date if `finish` meets it, or else the earliest that leaves the margin in hand.
+pub fn date_to_promise(finish: Int, terms: Terms) -> Int {
+  earliest = finish + terms.margin
+  if terms.wanted is some(date) and earliest <= date { date } else { earliest }
+}
 
-// The lowest goes first.
-fn rank(trial: Trial) -> (Int, Int, Int, Int) {
+// The lowest goes first: those that meet the wanted date, then the other safe ones, then the rest.
+fn rank(trial: Trial, terms: Terms) -> (Int, Int, Int, Int) {
   Plan { priority, release } = trial.plan
-  finish = trial.safe_finish else return (1, priority, -release, 0)
-  (0, finish, priority, release)
+  finish = trial.safe_finish else return (2, priority, -release, 0)
+  is_in_time = terms.wanted is some(date) and finish + terms.margin <= date
+  if is_in_time { (0, priority, finish, release) } else { (1, finish, priority, release) }
 }

@@ -97,6 +97,59 @@ test "a higher priority is offered if it's sooner, and safe" {
   expect offer.quote.delays == [delay_of_a(monday(13), monday(15), :kept)]
 }
 
+test "a wanted date gets the lowest priority that meets it" {
+  shop = shop_of([a_with_slack])
+  expect offer_for(shop, j).pieces_by_wanted is none
+
+  relaxed = offer_for(shop, j, Terms { ..usual, wanted: monday(16) })
+  expect relaxed.summary() == (0, monday(9), monday(16))
+  expect relaxed.quote == quote_at(monday(15)) and relaxed.pieces_by_wanted == 120
+
+  urgent = offer_for(shop, j, Terms { ..usual, wanted: monday(14) })
+  expect urgent.summary() == (1, monday(9), monday(14)) and urgent.quote.finish == :at(monday(11))
+}
+
+test "a wanted date is met at the very second, counting the margin" {
+  shop = shop_of([a_with_slack])
+  terms = Terms { ..usual, margin: each(0, hour) }
+  wanted = monday(15) + terms.margin
+  expect offer_for(shop, j, Terms { ..terms, wanted }).summary() == (0, monday(9), wanted)
+  expect offer_for(shop, j, Terms { ..terms, wanted: wanted - 1 }).summary()
+    == (1, monday(9), wanted - 1)
+}
+
+test "a wanted date that can't be met gets the earliest date, and a part shipment" {
+  shop = shop_of([a_with_slack])
+  in_lots = Order { ..j, steps: [cut([0], minute, tool_change_seconds: 2 * hour, lot_size: 50)] }
+  terms = Terms { ..usual, wanted: monday(10, 45) }
+  offer = offer_for(shop, in_lots, terms)
+  expect offer.summary() == (1, monday(9), monday(11)) and offer.pieces_by_wanted == 100
+
+  careful = offer_for(shop, in_lots, Terms { ..terms, margin: 10 * minute })
+  expect careful.summary() == (1, monday(9), monday(11, 10)) and careful.pieces_by_wanted == 50
+}
+
+test "a part shipment counts the pieces that are past the last step, from now on" {
+  started = [
+    Lot { pieces: 1, steps_done: 2 },
+    Lot { pieces: 2, steps_done: 2, ready_at: monday(9, 30) },
+    Lot { pieces: 4, steps_done: 1, ready_at: monday(10) },
+  ]
+
+  // The other 60 pieces have their first step done at 10:00, and their second at 11:04.
+  order = Order { ..j, pieces: 67, steps: [milling, milling], started }
+  cases = [
+    (monday(9) - 1, 0),
+    (monday(9), 1),
+    (monday(9, 30), 3),
+    (monday(11), 3),
+    (monday(11, 4), 67),
+  ]
+  for (wanted, pieces) in cases {
+    expect offer_for(shop_of([]), order, Terms { ..usual, wanted }).pieces_by_wanted == pieces
+  }
+}
+
 test "a later release can finish sooner, and order and repeats in the terms don't matter" {
   machines = [Machine { tool: 2 }, Machine { tool: 1, free_at: monday(10) }]
   shop = shop_of([], Plant { ..one_mill, machines })
@@ -149,6 +202,7 @@ test "bad terms are refused, and so is an order that quoting refuses" {
   expect shop.offer(j, Terms { ..usual, priorities: [] }) fails :no_priorities
   expect shop.offer(j, Terms { ..usual, margin: bad }) fails :bad_margin
   expect shop.offer(j, Terms { ..usual, releases: [0, max_time, bad] }) fails :bad_release(2)
+  expect shop.offer(j, Terms { ..usual, wanted: bad }) fails :bad_wanted_date
   expect shop.offer(Order { ..j, id: a.id }, usual) fails :duplicate_id
   expect shop.offer(Order { ..j, material_at: bad }, usual) fails :bad_date
   expect shop.offer(Order { ..j, promised: bad }, usual) fails :bad_date
