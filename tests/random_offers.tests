@@ -1,0 +1,195 @@
+// Compares offers and bookings in random shops with what a caller would work out by hand, from a
+// plain quote for every plan. It's written from NOTES.md, and shares no rule with the library.
+
+import random { Rng }
+import /shopsim { Answer, Offer, Quote, Shop }
+import /src/checks { Problem }
+import /src/offers { Terms }
+import /src/orders { Order }
+import ./booking { booking_refusal }
+import ./builders { shop_with }
+import ./offering { as_offered }
+import ./random_shops { sample }
+import ./running_shops { running_sample }
+
+data Request { shop: Shop, now: Int, order: Order, terms: Terms }
+data SafePlan { priority: Int, release: Int, finish: Int, quote: Quote }
+
+fn request(seed: u32) -> Request {
+  var rng = random.new(seed +% 1)
+  made = if rng.below(2) == 0 { sample(seed) } else { running_sample(seed) }
+  last = made.orders.size - 1
+
+  // Most promises are near their order's date, so that a few seconds decide what's safe.
+  var orders = copy made.orders[..last]
+  for i, finish in shop_with(made.plant, orders, made.now).schedule().finishes {
+    if finish is :at(time) and rng.below(3) > 0 { orders[i].promised = time + rng.below(30) }
+  }
+
+  terms = Terms {
+    priorities: List.filled_by(1 + rng.below(4), _ => rng.below(5) - 2),
+    releases: List.filled_by(rng.below(8), _ => rng.below(500)),
+    margin: if rng.below(2) == 0 { 0 } else { rng.below(20) },
+    wanted: if rng.below(3) == 0 { none } else { rng.below(600) },
+  }
+
+  shop = shop_with(made.plant, orders, made.now)
+  Request { shop, now: made.now, order: sometimes_all_started(edit rng, made.orders[last]), terms }
+}
+
+// An order with no material to wait for can be finished before its release.
+fn sometimes_all_started(edit rng: Rng, order: Order) -> Order {
+  begun = order.started.sum(lot => lot.pieces) + order.running.sum(lot => lot.pieces)
+  if begun == 0 or rng.below(4) > 0 { return order }
+  Order { ..order, pieces: begun, material_at: rng.below(500) }
+}
+
+fn harmed_ids(shop: Shop, quote: Quote, margin: Int) -> List<Int> {
+  harmful = quote.delays.filter(delay => {
+    :at(time) = delay.becomes else return true
+    promised = shop.orders.first_where(order => order.id == delay.id)?.promised
+    promised is some(date) and time + margin > date
+  })
+
+  harmful.map(delay => delay.id)
+}
+
+fn Request.releases(self) -> List<Int> {
+  first = max(@now, @order.material_at)
+  [first] + @terms.releases.map(time => max(time, first))
+}
+
+fn Request.planned(self, priority: Int, release: Int) -> Order {
+  Order { ..@order, priority, material_at: release }
+}
+
+fn Request.safe_plans(self) -> List<SafePlan> {
+  var plans = List<SafePlan>()
+  for priority in @terms.priorities {
+    for release in @releases() {
+      quote = @shop.quote(@planned(priority, release))
+      if quote.finish is :at(finish) and harmed_ids(@shop, quote, @terms.margin).is_empty() {
+        plans.push(SafePlan { priority, release, finish, quote })
+      }
+    }
+  }
+
+  plans
+}
+
+// Lists when each piece is finished, and counts those that are in time.
+fn Request.pieces_by(self, plan: SafePlan, time: Int) -> Int {
+  var shop = copy @shop
+  shop.add_order(@planned(plan.priority, plan.release))
+  var times = List<Int>()
+  for lot in @order.started.filter(each => each.steps_done == @order.steps.size) {
+    times.grow_by(lot.pieces, max(lot.ready_at, @now))
+  }
+
+  for run in shop.schedule().runs.flat_map(each => each) {
+    for portion in run.portions {
+      if portion.order == @shop.orders.size and portion.step + 1 == @order.steps.size {
+        times.grow_by(portion.pieces, run.end else panic("a safe plan is finished"))
+      }
+    }
+  }
+
+  expect times.size == @order.pieces
+  times.count(each => each <= time)
+}
+
+fn Request.offer_of(self, plan: SafePlan, promise: Int) -> Answer {
+  var pieces_by_wanted: Int? = none
+  if @terms.wanted is some(date) { pieces_by_wanted = @pieces_by(plan, date - @terms.margin) }
+  :offer(Offer {
+    priority: plan.priority,
+    release: plan.release,
+    promise,
+    quote: plan.quote,
+    pieces_by_wanted,
+  })
+}
+
+fn Request.answer_by_hand(self) -> Answer {
+  safe = @safe_plans()
+  if @terms.wanted is some(date) {
+    in_time = safe.filter(plan => plan.finish <= date - @terms.margin)
+    if in_time.min_by(plan => (plan.priority, plan.finish, plan.release)) is some(best) {
+      return @offer_of(best, date)
+    }
+  }
+
+  if safe.min_by(plan => (plan.finish, plan.priority, plan.release)) is some(best) {
+    return @offer_of(best, best.finish + @terms.margin)
+  }
+
+  lowest = @terms.priorities.min() else panic("there's a priority")
+  last = @releases().max() else panic("there's a release")
+  :no_safe_plan(@shop.quote(@planned(lowest, last)))
+}
+
+test "an offer is the one that a caller would find by quoting every plan" (seed: u32) {
+  for offset in 0..10 {
+    asked = request(seed +% u32(offset))
+    expect asked.shop.offer(asked.order, asked.terms) == asked.answer_by_hand()
+  }
+}
+
+test "an offer that's booked straight away is accepted, and goes as it was quoted" (seed: u32) {
+  for offset in 0..10 {
+    Request { shop, order, terms, .. } = request(seed +% u32(offset))
+    :offer(offer) = shop.offer(order, terms) else continue
+    var booked = copy shop
+    booked.book(as_offered(order, offer), terms.margin)
+
+    after = booked.schedule().finishes
+    expect after.last() == offer.quote.finish
+    for i, before in shop.schedule().finishes {
+      :at(was) = before else continue
+      if offer.quote.delays.first_where(delay => delay.id == shop.orders[i].id) is some(delay) {
+        expect delay.was == was and delay.becomes == after[i]
+      } else {
+        expect after[i] is :at(time) and time <= was
+      }
+
+      // Nobody is let down, or let down further.
+      expect after[i] is :at(time) and time <= max(was, shop.orders[i].promised else time)
+    }
+  }
+}
+
+fn Request.refusal_by_hand(self) -> Problem? {
+  promised = @order.promised else return :no_promise
+  quote = @shop.quote(@order)
+  if not (quote.finish is :at(time) and time + @terms.margin <= promised) { return :misses_promise }
+  :harms_order(try harmed_ids(@shop, quote, @terms.margin).first())
+}
+
+test "a booking is refused just when its quote shows a reason" (seed: u32) {
+  for offset in 0..10 {
+    asked = request(seed +% u32(offset))
+    expect booking_refusal(asked.shop, asked.order, asked.terms.margin) == asked.refusal_by_hand()
+  }
+}
+
+test "the random requests get every kind of answer" {
+  var counts = Map<Text, Int>()
+  for seed in 0..300 {
+    asked = request(u32(seed))
+    if asked.refusal_by_hand() is some(:harms_order(_)) { counts.increment("harmful") }
+    :offer(offer) = asked.shop.offer(asked.order, asked.terms) else {
+      counts.increment("no offer")
+      continue
+    }
+
+    if offer.release > asked.releases()[0] { counts.increment("held back") }
+    if offer.priority != asked.terms.priorities.min() { counts.increment("raised") }
+    if offer.promise == asked.terms.wanted { counts.increment("as wanted") }
+    if offer.promise < offer.release { counts.increment("promised before its release") }
+    if offer.pieces_by_wanted is some(pieces) and 0 < pieces < asked.order.pieces {
+      counts.increment("part shipment")
+    }
+  }
+
+  expect counts.size == 7 and counts.all((_, count) => count > 5)
+}
