@@ -60,6 +60,10 @@ pub fn best_trial(
 
   var best: Trial? = none
   for release in releases {
+    // Material that's released after the date to promise can't be finished any sooner. If all of
+    // the pieces have started, a later release changes nothing, and so loses the tie.
+    if best?.safe_finish is some(finish) and release > date_to_promise(finish, terms) { break }
+
     for priority in priorities {
       trial = try_plan(plant, orders, now, before, order, terms, Plan { priority, release })
       if best is some(leader) and rank(leader, terms) <= rank(trial, terms) { continue }

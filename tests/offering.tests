@@ -224,6 +224,13 @@ test "a release holds back only the pieces that haven't started" {
   expect offer_for(shop_of([later]), in_lots).summary() == (0, monday(11), tuesday(8, 30))
 }
 
+test "every priority is tried, even if the order is finished before its first release" {
+  started = [Lot { pieces: 120, steps_done: 0 }]
+  begun = Order { ..j, started, material_at: monday(48) }
+  terms = Terms { ..usual, releases: [monday(72)] }
+  expect offer_for(shop_of([a_with_slack]), begun, terms).summary() == (1, monday(48), monday(11))
+}
+
 test "the date to promise has to be before the year 10000" {
   shop = shop_with(cutters(1, 1), [])
   order = Order { id: 1, pieces: 10, steps: [cut([0], 1)] }

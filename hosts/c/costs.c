@@ -1,4 +1,4 @@
-// Tests that a quote's cost goes by the work in the shop, as README.md says.
+// Tests that a quote's cost goes by the work in the shop, and an offer's by its plans, as README.md says.
 #include <stddef.h>
 #include <stdio.h>
 #include <stdlib.h>
@@ -14,12 +14,13 @@ static void expect_at_most(const char *test, const char *what, double measured, 
   failures++;
 }
 
-// The library is given this allocator, which counts the bytes that it holds.
+// The library is given this allocator, which counts its calls, and the bytes that it holds.
 typedef union { size_t size; max_align_t alignment; } Header;
-static size_t held, most_held;
+static size_t allocations, held, most_held;
 
 static void *resize(void *block, size_t size) {
   Header *header = block ? (Header *)block - 1 : NULL;
+  allocations++;
   held += size - (header ? header->size : 0);
   if (held > most_held) most_held = held;
   header = realloc(header, sizeof *header + size);
@@ -46,14 +47,22 @@ typedef struct {
   // The processor's time, which depends little on what else the machine is doing.
   double seconds;
   double most_bytes;
+  // Unlike the time, this is the same on every run, so it can be held to a close limit.
+  double allocations;
 } Cost;
+
+static Cost cost_since(clock_t start) {
+  double seconds = (double)(clock() - start) / CLOCKS_PER_SEC;
+  return (Cost){.seconds = seconds, .most_bytes = (double)most_held, .allocations = (double)allocations};
+}
 
 static Cost cost_of_quote(const Description *description) {
   shopsim_Shop shop = with_open_orders(description);
   most_held = held;
+  allocations = 0;
   clock_t start = clock();
   shopsim_QuoteOrProblem quote = shopsim_Shop_quote(&shop, &description->orders[description->order_count - 1]);
-  Cost cost = {.seconds = (double)(clock() - start) / CLOCKS_PER_SEC, .most_bytes = (double)most_held};
+  Cost cost = cost_since(start);
   if (quote.kind != shopsim_QuoteOrProblem_ok) exit(1);
   if (quote.ok.finish.kind != shopsim_Finish_at || quote.ok.undated.size > 0) exit(1);
 
@@ -235,11 +244,54 @@ static void test_running_lots_cost_little(void) {
   expect_at_most("running lots", "the ratio of the memory", cost.most_bytes / usual.most_bytes, 1.5);
 }
 
+// An offer runs the shop once without the order, and once for each plan that it has to try.
+static void expect_cost_of_plans(const char *test, const Description *description, shopsim_Terms terms, int plans) {
+  Cost quote = cost_of_quote(description);
+  shopsim_Shop shop = with_open_orders(description);
+  most_held = held;
+  allocations = 0;
+  clock_t start = clock();
+  shopsim_AnswerOrProblem answer = shopsim_Shop_offer(&shop, &description->orders[description->order_count - 1], &terms);
+  Cost cost = cost_since(start);
+  if (answer.kind != shopsim_AnswerOrProblem_ok || answer.ok.kind != shopsim_Answer_offer) exit(1);
+
+  double quotes = (1 + plans) / 2.0;
+  expect_at_most(test, "the ratio of the allocations", cost.allocations / quote.allocations, 1.05 * quotes);
+  expect_at_most(test, "the ratio of the times", cost.seconds / quote.seconds, MOST_TIME_RATIO * quotes);
+  expect_at_most(test, "the ratio of the memory", cost.most_bytes / quote.most_bytes, 1.5);
+  shopsim_drop_Answer(&answer.ok);
+  shopsim_drop_Shop(&shop);
+}
+
+static void test_a_plan_costs_half_a_quote_and_a_repeat_nothing(void) {
+  Description shop = large_shop(1000);
+  shopsim_Terms terms = {.priorities = NUMBERS(1, 0, 1), .releases = NUMBERS(2 * DAY, 0, DAY, 2 * DAY)};
+  expect_cost_of_plans("six plans", &shop, terms, 6);
+}
+
+static void test_a_release_after_the_date_to_promise_costs_nothing(void) {
+  enum { RELEASES = 10000, LATE = 1000 * DAY };
+  shopsim_Terms terms = {.priorities = NUMBERS(0, 1), .releases = NEW_NUMBERS(RELEASES)};
+  for (int i = 0; i < RELEASES; i++) terms.releases.data[i] = LATE + (int64_t)(RELEASES - i) * HOUR;
+
+  Description shop = large_shop(200);
+  expect_cost_of_plans("late releases", &shop, terms, 2);
+
+  terms.wanted = (shopsim_IntOrNone)SOME(LATE);
+  expect_cost_of_plans("releases after the wanted date", &shop, terms, 2);
+
+  shopsim_Order *order = &shop.orders[shop.order_count - 1];
+  order->started = (shopsim_LotList)LIST(shopsim_Lot, {.pieces = order->pieces});
+  expect_cost_of_plans("late releases with every piece started", &shop, terms, 2);
+}
+
 int main(void) {
   shopsim_use_allocator(&counting);
   test_a_lot_is_no_larger_if_any_cutter_can_take_it();
   test_the_same_work_costs_the_same_however_it_is_described();
   test_running_lots_cost_little();
+  test_a_plan_costs_half_a_quote_and_a_repeat_nothing();
+  test_a_release_after_the_date_to_promise_costs_nothing();
   if (failures > 0) return 1;
   puts("The cost tests passed.");
 }
