@@ -1,5 +1,6 @@
 // A small quoting program. It keeps the customers and the prices, and asks the library when some
-// brackets could ship, both in their turn and as a rush order. Usage: quote [QUANTITY]
+// brackets could ship, both in their turn and as a rush order. Then it asks for a date that breaks
+// no promise, and books it. Usage: quote [QUANTITY]
 #include <errno.h>
 #include <inttypes.h>
 #include <stdio.h>
@@ -24,6 +25,9 @@ enum { PRICE_CENTS = 1450, RUSH_PRICE_CENTS = 1800 };
 
 // The demo always takes place at 9:00 on Monday, 11 January 2027. A real program would use time().
 enum { TODAY = 11, WORKDAYS = 20 };
+
+// The time to keep in hand before every promise.
+enum { MARGIN = 2 * HOUR };
 
 // A local time on a day of January 2027, which may run on into later months.
 static int64_t at(int day, int hour) {
@@ -111,7 +115,7 @@ static void print_finish(shopsim_Finish finish) {
   else printf("no date (the shifts run out at step %" PRId64 ")", finish.stuck_at);
 }
 
-static void print_quote(const shopsim_Shop *shop, const shopsim_Order *order, const char *title, int cents) {
+static void print_outcome(const shopsim_Quote *quote) {
   static const char *const verdicts[] = {
     [shopsim_Promise_not_made] = "no date was promised",
     [shopsim_Promise_kept] = "still on time",
@@ -119,11 +123,6 @@ static void print_quote(const shopsim_Shop *shop, const shopsim_Order *order, co
     [shopsim_Promise_already_late] = "it was late already",
   };
 
-  shopsim_QuoteOrProblem answer = shopsim_Shop_quote(shop, order);
-  if (answer.kind == shopsim_QuoteOrProblem_failed) give_up(&answer.failed);
-  shopsim_Quote *quote = &answer.ok;
-
-  printf("%" PRId64 " brackets %s, at $%d.%02d each: ", order->pieces, title, cents / 100, cents % 100);
   print_finish(quote->finish);
   puts(quote->delays.size ? "" : "\n  Nothing is delayed.");
   for (size_t i = 0; i < quote->delays.size; i++) {
@@ -137,7 +136,60 @@ static void print_quote(const shopsim_Shop *shop, const shopsim_Order *order, co
   for (size_t i = 0; i < quote->undated.size; i++) {
     printf("  %s: no date even without this order\n", jobs[quote->undated.data[i]]);
   }
-  shopsim_drop_Quote(quote);
+}
+
+static void print_quote(const shopsim_Shop *shop, const shopsim_Order *order, const char *title, int cents) {
+  shopsim_QuoteOrProblem answer = shopsim_Shop_quote(shop, order);
+  if (answer.kind == shopsim_QuoteOrProblem_failed) give_up(&answer.failed);
+
+  printf("%" PRId64 " brackets %s, at $%d.%02d each: ", order->pieces, title, cents / 100, cents % 100);
+  print_outcome(&answer.ok);
+  shopsim_drop_Quote(&answer.ok);
+}
+
+static void print_offer(const shopsim_Offer *offer) {
+  printf("we can promise ");
+  print_time(offer->promise);
+  if (offer->pieces_by_wanted.is_some) printf(", and ship %" PRId64 " in time", offer->pieces_by_wanted.value);
+  printf("\n  At priority %" PRId64 ", released ", offer->priority);
+  print_time(offer->release);
+  printf(", they're ready ");
+  print_outcome(&offer->quote);
+}
+
+static void book(shopsim_Shop *shop, shopsim_Order order, const shopsim_Offer *offer) {
+  order.priority = offer->priority;
+  order.material_at = offer->release;
+  order.promised = (shopsim_IntOrNone)SOME(offer->promise);
+
+  // A real program would ask for a fresh offer here, if other orders had made this one stale.
+  shopsim_NothingOrProblem booked = shopsim_Shop_book(shop, &order, MARGIN);
+  if (booked.kind == shopsim_NothingOrProblem_failed) give_up(&booked.failed);
+  puts("Booked.");
+}
+
+// The brackets may go in their turn or as a rush order, and be released now or on a later morning.
+static void offer_and_book(shopsim_Shop *shop, const shopsim_Order *order, int64_t wanted) {
+  shopsim_Terms terms = {
+    .priorities = NUMBERS(0, 1),
+    .releases = NUMBERS(at(TODAY + 1, 7), at(TODAY + 2, 7), at(TODAY + 3, 7), at(TODAY + 4, 7)),
+    .margin = MARGIN,
+    .wanted = SOME(wanted),
+  };
+  shopsim_AnswerOrProblem answer = shopsim_Shop_offer(shop, order, &terms);
+  if (answer.kind == shopsim_AnswerOrProblem_failed) give_up(&answer.failed);
+
+  printf("%" PRId64 " brackets wanted by ", order->pieces);
+  print_time(wanted);
+  printf(": ");
+  if (answer.ok.kind == shopsim_Answer_offer) {
+    print_offer(&answer.ok.offer);
+    book(shop, *order, &answer.ok.offer);
+  } else {
+    printf("no plan is safe\n  In their turn, and released last: ");
+    print_outcome(&answer.ok.no_safe_plan);
+  }
+  shopsim_drop_Answer(&answer.ok);
 }
 
 static bool parse_number(const char *text, int64_t *number) {
@@ -170,6 +222,7 @@ int main(int argc, char **argv) {
   print_quote(&shop, &brackets, "in their turn", PRICE_CENTS);
   brackets.priority = 1;
   print_quote(&shop, &brackets, "as a rush order", RUSH_PRICE_CENTS);
+  offer_and_book(&shop, &brackets, at(TODAY + 2, 17));
 
   shopsim_drop_Shop(&shop);
 }

@@ -129,10 +129,70 @@ static void test_a_running_lot_holds_its_machine_and_a_second_is_refused(void) {
   shopsim_drop_Shop(&shop);
 }
 
+// Going first would break the open job's promise, so the rush order has to wait until that's begun.
+static void *ask_many_times(void *shop) {
+  shopsim_Terms terms = {.priorities = NUMBERS(1), .releases = NUMBERS(5), .margin = 3, .wanted = SOME(50)};
+  for (int i = 0; i < 1000; i++) {
+    shopsim_AnswerOrProblem answer = shopsim_Shop_offer(shop, &rush, &terms);
+    EXPECT(answer.kind == shopsim_AnswerOrProblem_ok && answer.ok.kind == shopsim_Answer_offer);
+    shopsim_Offer offer = answer.ok.offer;
+    EXPECT(offer.priority == 1 && offer.release == 5 && offer.promise == 123 && is_at(offer.quote.finish, 120));
+    EXPECT(offer.pieces_by_wanted.is_some && offer.pieces_by_wanted.value == 0);
+    shopsim_drop_Answer(&answer.ok);
+  }
+  return NULL;
+}
+
+static void test_several_threads_can_ask_for_offers_while_others_quote(void) {
+  shopsim_Shop shop = busy_shop();
+  pthread_t threads[4];
+  for (int i = 0; i < 4; i++) {
+    EXPECT(pthread_create(&threads[i], NULL, i % 2 ? quote_many_times : ask_many_times, &shop) == 0);
+  }
+  for (int i = 0; i < 4; i++) EXPECT(pthread_join(threads[i], NULL) == 0);
+  expect_only_the_open_job(&shop);
+  shopsim_drop_Shop(&shop);
+}
+
+static void test_no_safe_plan_is_an_answer_and_bad_terms_are_refused(void) {
+  shopsim_Shop shop = busy_shop();
+  shopsim_AnswerOrProblem answer = shopsim_Shop_offer(&shop, &rush, &(shopsim_Terms){0});
+  EXPECT(answer.kind == shopsim_AnswerOrProblem_failed && answer.failed.kind == shopsim_Problem_no_priorities);
+
+  answer = shopsim_Shop_offer(&shop, &rush, &(shopsim_Terms){.priorities = NUMBERS(1), .margin = INT64_MIN});
+  EXPECT(answer.kind == shopsim_AnswerOrProblem_failed && answer.failed.kind == shopsim_Problem_bad_margin);
+
+  answer = shopsim_Shop_offer(&shop, &rush, &(shopsim_Terms){.priorities = NUMBERS(1)});
+  shopsim_drop_Shop(&shop);
+  EXPECT(answer.kind == shopsim_AnswerOrProblem_ok && answer.ok.kind == shopsim_Answer_no_safe_plan);
+  EXPECT(answer.ok.no_safe_plan.delays.size == 1 && answer.ok.no_safe_plan.delays.data[0].id == 1);
+  shopsim_drop_Answer(&answer.ok);
+}
+
+static void test_a_booking_names_the_order_that_it_would_harm(void) {
+  shopsim_Shop shop = busy_shop();
+  shopsim_Order order = rush;
+  order.promised = (shopsim_IntOrNone)SOME(120);
+  shopsim_NothingOrProblem booked = shopsim_Shop_book(&shop, &order, 0);
+  EXPECT(booked.kind == shopsim_NothingOrProblem_failed && booked.failed.kind == shopsim_Problem_harms_order);
+  EXPECT(booked.failed.harms_order == 1);
+  expect_only_the_open_job(&shop);
+
+  order.material_at = 5;
+  EXPECT(shopsim_Shop_book(&shop, &order, 0).kind == shopsim_NothingOrProblem_ok);
+  shopsim_Schedule schedule = shopsim_Shop_schedule(&shop);
+  EXPECT(is_at(schedule.finishes.data[0], 100) && is_at(schedule.finishes.data[1], 120));
+  shopsim_drop_Schedule(&schedule);
+  shopsim_drop_Shop(&shop);
+}
+
 int main(void) {
   test_several_threads_can_quote_and_the_shop_is_unchanged();
   test_an_accepted_order_keeps_its_quoted_date();
   test_bad_data_is_refused_with_a_reason();
   test_a_running_lot_holds_its_machine_and_a_second_is_refused();
+  test_several_threads_can_ask_for_offers_while_others_quote();
+  test_no_safe_plan_is_an_answer_and_bad_terms_are_refused();
+  test_a_booking_names_the_order_that_it_would_harm();
   puts("The C tests passed.");
 }
