@@ -242,6 +242,9 @@ export fn Shop.offer(self, order: Order, terms: Terms) -> Answer fails Problem {
 // promise less the margin.
 export fn Shop.book(edit self, order: Order, margin: Int) fails Problem {
   claim terminates
+  claim if succeeds { checks.is_time(margin) and (old self).can_add(order) }
+  claim if succeeds { @orders == old @orders + [order] } else { @orders == old @orders }
+  claim @now == old @now and @plant == old @plant
 
   if not checks.is_time(margin) { fail :bad_margin }
   @check_new(order)

@@ -29,6 +29,26 @@ pub spec fn breaks_promise(order: Order, before: Finish, after: Finish) -> Bool 
   order.promised is some(date) and is_done_by(before, date) and not is_done_by(after, date)
 }
 
+pub spec fn is_harmed(order: Order, before: Finish, after: Finish, margin: Int) -> Bool {
+  is_later(before, after)
+    and (after is :stuck_at(_)
+      or (order.promised is some(date) and not is_done_by(after, date - margin)))
+}
+
+// None of the first `count` orders is harmed.
+pub spec fn spares(
+  count: Int,
+  orders: [Order],
+  before: [Finish],
+  after: [Finish],
+  margin: Int,
+) -> Bool {
+  count <= orders.size
+    and count <= before.size
+    and count <= after.size
+    and every i in 0..count { not is_harmed(orders[i], before[i], after[i], margin) }
+}
+
 pub spec fn describes(delay: Delay, order: Order, before: Finish, after: Finish) -> Bool {
   delay.id == order.id
     and before == :at(delay.was)
@@ -127,6 +147,14 @@ pub fn find_undated(orders: [Order], before: [Finish]) -> List<Int> {
 // than its promise less the margin.
 pub fn first_harmed(orders: [Order], before: [Finish], after: [Finish], margin: Int) -> Size? {
   proved require before.size == orders.size and after.size == orders.size and is_time(margin)
+  proved require every order in orders {
+    if order.promised is some(date) { is_time(date) }
+  }
+
+  claim spares(result else orders.size, orders, before, after, margin)
+  claim if result is some(i) {
+    i < orders.size and is_harmed(orders[i], before[i], after[i], margin)
+  }
 
   for i, order in orders {
     delay = delay_of(order, before[i], after[i]) else continue
