@@ -1,9 +1,13 @@
 // Rules about several calls, which are proved for every shop and order.
 
-import ./shopsim { Shop }
+import ./shopsim { Schedule, Shop }
 import ./src/checks { is_time }
 import ./src/delays { are_the_delays, are_the_undated, is_done_by, is_harmed, spares }
+import ./src/offers { Plan, Terms }
 import ./src/orders { Order }
+import ./src/proofs/planning
+import ./src/ranking { is_allowed, is_safe, meets_wanted, needs_material, ranks_ahead }
+import ./src/stock { arrived }
 
 // A quote says exactly what the schedule becomes if its order is then accepted.
 pub fn is_quote_kept(shop: Shop, order: Order) -> ProofOnly<Bool> {
@@ -75,5 +79,161 @@ pub fn is_nobody_let_down(shop: Shop, order: Order, margin: Int) -> ProofOnly<Bo
         after[i] is :at(time) and if other.promised is some(date) { time <= max(was, date) }
       }
     },
+  )
+}
+
+// The rules about offers also call `try_plan` on the plan that they're about, since the prover only
+// uses a function's claims where it's known to return.
+
+fn planned(order: Order, plan: Plan) -> Order {
+  Order { ..order, priority: plan.priority, material_at: plan.release }
+}
+
+fn schedule_with(shop: Shop, order: Order) -> Schedule {
+  var added = copy shop
+  added.add_order(order)
+  added.schedule()
+}
+
+// An offer is one of the caller's plans, and is safe. Its quote, its date to promise and its count
+// of pieces are that plan's.
+pub fn is_offer_right(shop: Shop, order: Order, terms: Terms) -> ProofOnly<Bool> {
+  claim if succeeds { result }
+
+  :offer(offer) = shop.offer(order, terms) else return proof_only(true)
+  plan = Plan { priority: offer.priority, release: offer.release }
+  chosen = planned(order, plan)
+  quote = shop.quote(chosen)
+  before = shop.schedule().finishes
+  after = schedule_with(shop, chosen)
+  request = shop.request(before, order, terms)
+  trial = request.try_plan(plan)
+  prove trial.finishes == after.finishes
+  prove trial == request.best_trial()
+  prove offer.quote == quote
+  prove offer.pieces_by_wanted == trial.pieces_by_wanted
+
+  proof_only(
+    is_allowed(plan, order, terms, request.now)
+      and is_safe(shop.orders, before, after.finishes, terms.margin)
+      and offer.quote == quote
+      and quote.finish is :at(finish)
+      and (if meets_wanted(finish, terms) {
+        offer.promise == terms.wanted
+      } else {
+        offer.promise == finish + terms.margin
+      })
+      and if terms.wanted is some(date) {
+        offer.pieces_by_wanted is some(pieces)
+          and pieces
+            == if date - terms.margin < request.now {
+              0
+            } else {
+              arrived(
+                after.runs,
+                shop.orders + [chosen],
+                shop.orders.size,
+                order.steps.size,
+                date - terms.margin,
+              )
+            }
+      } else {
+        offer.pieces_by_wanted is none
+      }
+  )
+}
+
+// If any of the caller's plans is safe, there's an offer, and that plan doesn't rank ahead of it.
+// For an order whose pieces have all started, the second part leaves out the releases after the
+// date to promise, since it's only tested that those change nothing.
+pub fn is_offer_best(shop: Shop, order: Order, terms: Terms, rival: Plan) -> ProofOnly<Bool> {
+  claim if succeeds { result }
+
+  answer = shop.offer(order, terms)
+  before = shop.schedule().finishes
+  after = schedule_with(shop, planned(order, rival)).finishes
+  request = shop.request(before, order, terms)
+  trial = request.try_plan(rival)
+  prove trial.finishes == after
+  best = request.best_trial()
+  prove (answer is :offer(_)) == (best.safe_finish is not none)
+  prove if answer is :offer(offer) {
+    offer.priority == best.plan.priority
+      and offer.release == best.plan.release
+      and best.safe_finish is some(f)
+      and offer.quote.finish == :at(f)
+      and offer.promise == offers.date_to_promise(f, terms)
+  }
+
+  proof_only(
+    if is_allowed(rival, order, terms, request.now)
+        and is_safe(shop.orders, before, after, terms.margin) {
+      answer is :offer(offer)
+        and offer.quote.finish is :at(finish)
+        and after[shop.orders.size] is :at(rival_finish)
+        and if needs_material(order) or rival.release <= offer.promise {
+          not ranks_ahead(
+            rival,
+            rival_finish,
+            Plan { priority: offer.priority, release: offer.release },
+            finish,
+            terms,
+          )
+        }
+    }
+  )
+}
+
+// With no offer, the quote that's given is for the lowest priority at the last release.
+pub fn is_obstacle_shown(shop: Shop, order: Order, terms: Terms, plan: Plan) -> ProofOnly<Bool> {
+  claim if succeeds { result }
+
+  :no_safe_plan(shown) = shop.offer(order, terms) else return proof_only(true)
+  quote = shop.quote(planned(order, plan))
+  before = shop.schedule().finishes
+  request = shop.request(before, order, terms)
+  trial = request.try_plan(plan)
+  best = request.best_trial()
+  prove best.safe_finish is none
+  prove if best.plan == plan { best == trial }
+  prove if best.plan == plan { shown == quote }
+
+  proof_only(
+    if is_allowed(plan, order, terms, request.now)
+        and terms.priorities.all(priority => plan.priority <= priority)
+        and terms.releases.all(release => release <= plan.release) {
+      shown == quote
+    }
+  )
+}
+
+// An offer that's booked straight away is accepted, and the schedule is then as its quote said.
+// This takes as given that an order's promise doesn't move any finish, which is only tested.
+pub fn is_offer_kept(shop: Shop, order: Order, terms: Terms) -> ProofOnly<Bool> {
+  claim if succeeds { result }
+
+  :offer(offer) = shop.offer(order, terms) else return proof_only(true)
+  chosen = planned(order, Plan { priority: offer.priority, release: offer.release })
+  promised = Order { ..chosen, promised: offer.promise }
+  before = shop.schedule().finishes
+  request = shop.request(before, order, terms)
+  trial = request.try_plan(Plan { priority: offer.priority, release: offer.release })
+  prove trial == request.best_trial()
+
+  proof planning.still_fits(request.plant, shop.orders, request.now, order, chosen)
+  proof planning.still_fits(request.plant, shop.orders, request.now, order, promised)
+  without_promise = schedule_with(shop, chosen) catch _ { return proof_only(false) }
+  with_promise = schedule_with(shop, promised) catch _ { return proof_only(false) }
+  if with_promise.finishes != without_promise.finishes { return proof_only(true) }
+  prove trial.finishes == with_promise.finishes
+
+  var booked = copy shop
+  booked.book(promised, terms.margin) catch _ { return proof_only(false) }
+  after = booked.schedule().finishes
+
+  proof_only(
+    offer.quote.finish == after[shop.orders.size]
+      and are_the_delays(offer.quote.delays, shop.orders, before, after[..shop.orders.size])
+      and are_the_undated(offer.quote.undated, shop.orders, before)
   )
 }

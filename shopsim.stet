@@ -10,12 +10,13 @@ import ./src/dispatch
 import ./src/floor { Finish, parts_are_there }
 import ./src/labor { gets_its_labor, never_overlap }
 import ./src/machines { Run }
-import ./src/offers { Terms }
+import ./src/offers { Request, Terms }
 import ./src/operators { Stint, may_work }
 import ./src/orders { Order }
 import ./src/plant { Plant }
 import ./src/proofs/counting
 import ./src/proofs/totals
+import ./src/ranking { are_valid_terms }
 import ./src/rules { belongs_on, fits_in, has_one_recipe, is_set_up, starts }
 import ./src/running
 import ./src/stock { forever, has_done, has_parts, is_ready_at, is_stuck_at, makes_nothing_up }
@@ -220,12 +221,13 @@ fn Shop.quote_from(self, before: [Finish], after: [Finish]) -> Quote {
 // accept. The shop itself isn't changed.
 export fn Shop.offer(self, order: Order, terms: Terms) -> Answer fails Problem {
   claim terminates
+  claim succeeds == (are_valid_terms(terms) and @can_add(order))
 
   offers.check_terms(terms)
   @check_new(order)
 
   before = @finishes()
-  best = offers.best_trial(@plant, @orders, @now, before, order, terms)
+  best = @request(before, order, terms).best_trial()
   quote = @quote_from(before, best.finishes)
   finish = best.safe_finish else return :no_safe_plan(quote)
   :offer(Offer {
@@ -235,6 +237,10 @@ export fn Shop.offer(self, order: Order, terms: Terms) -> Answer fails Problem {
     quote,
     pieces_by_wanted: best.pieces_by_wanted,
   })
+}
+
+pub fn Shop.request(self, before: [Finish], order: Order, terms: Terms) -> Request {
+  Request { plant: @plant, orders: @orders, now: @now, before, order, terms }
 }
 
 // Adds an order only if it's finished `margin` seconds or more before its promise, and it harms no

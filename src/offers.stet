@@ -1,11 +1,16 @@
 // Tries an order at each priority and release that the caller allows, and picks the plan to offer.
 
-import ./checks { Problem, is_time, max_time }
+import ./checks { Problem, is_time, is_valid_order, is_valid_shop, max_time }
 import ./delays
 import ./dispatch
-import ./floor { Finish, Floor }
+import ./floor { Finish, parts_are_there }
 import ./orders { Order }
 import ./plant { Plant }
+import ./proofs/counting { runs_of }
+import ./proofs/planning
+import ./ranking { are_valid_terms, is_allowed, is_safe, needs_material }
+import ./shipment
+import ./under_way { can_be_running }
 
 // What an offer may choose from. Order and repeats in the lists don't matter.
 pub data Terms {
@@ -34,7 +39,43 @@ pub data Trial {
   pieces_by_wanted: Int?,
 }
 
+spec fn is_in_range(trial: Trial) -> Bool {
+  is_time(trial.plan.release) and if trial.safe_finish is some(finish) { is_time(finish) }
+}
+
+// A shop, and the order that it's asked to make an offer for.
+pub data Request {
+  plant: read Plant,
+  orders: [Order],
+  now: Int,
+  // The open orders' finishes without the new one.
+  before: [Finish],
+  order: read Order,
+  terms: read Terms,
+}
+
+spec fn Request.is_valid(self) -> Bool {
+  is_valid_shop(@plant, @orders, @now)
+    and is_time(@now)
+    and is_valid_order(@order, @plant)
+    and can_be_running(@orders + [@order], @plant, @now)
+    and @before.size == @orders.size
+    and are_valid_terms(@terms)
+}
+
+spec fn Request.is_sound(self, trial: Trial) -> Bool {
+  is_in_range(trial)
+    and trial.finishes.size == @orders.size + 1
+    and (trial.safe_finish is not none) == is_safe(@orders, @before, trial.finishes, @terms.margin)
+    and if trial.safe_finish is some(finish) {
+      trial.finishes[@orders.size] == :at(finish)
+        and if needs_material(@order) { finish >= trial.plan.release }
+    }
+}
+
 pub fn check_terms(terms: Terms) fails Problem {
+  claim succeeds == are_valid_terms(terms)
+
   if terms.priorities.is_empty() { fail :no_priorities }
   if not is_time(terms.margin) { fail :bad_margin }
   if terms.releases.find_where(time => not is_time(time)) is some(index) {
@@ -45,103 +86,132 @@ pub fn check_terms(terms: Terms) fails Problem {
 }
 
 // Returns the safe plan that ranks first, or if none is safe, the lowest priority at the last
-// release. `before` has the open orders' finishes without the new one.
-pub fn best_trial(
-  plant: Plant,
-  orders: [Order],
-  now: Int,
-  before: [Finish],
-  order: Order,
-  terms: Terms,
-) -> Trial {
-  first = max(now, order.material_at)
-  releases = distinct([first] + terms.releases.filter(time => time > first))
-  priorities = distinct(terms.priorities)
-
-  var best: Trial? = none
-  for release in releases {
-    // Material that's released after the date to promise can't be finished any sooner. If all of
-    // the pieces have started, a later release changes nothing, and so loses the tie.
-    if best?.safe_finish is some(finish) and release > date_to_promise(finish, terms) { break }
-
-    for priority in priorities {
-      trial = try_plan(plant, orders, now, before, order, terms, Plan { priority, release })
-      if best is some(leader) and rank(leader, terms) <= rank(trial, terms) { continue }
-      best = trial
+// release.
+pub fn Request.best_trial(self) -> Trial {
+  proved require @is_valid()
+  claim is_allowed(result.plan, @order, @terms, @now) and result == @try_plan(result.plan)
+  claim @is_sound(result)
+  claim every plan: Plan {
+    if is_allowed(plan, @order, @terms, @now) {
+      is_too_late(plan.release, result, @terms)
+        or rank(result, @terms) <= rank(@try_plan(plan), @terms)
     }
   }
 
-  best else never
+  first = max(@now, @order.material_at)
+  releases = distinct(@terms.releases.filter(time => time > first))
+  priorities = distinct(@terms.priorities)
+
+  var best = @best_at(first, priorities)
+  for index, release in releases {
+    invariant is_allowed(best.plan, @order, @terms, @now) and best == @try_plan(best.plan)
+    invariant @is_sound(best)
+    invariant every plan: Plan {
+      if is_allowed(plan, @order, @terms, @now) and not releases[index..].has(plan.release) {
+        rank(best, @terms) <= rank(@try_plan(plan), @terms)
+      }
+    }
+
+    if is_too_late(release, best, @terms) { break }
+    trial = @best_at(release, priorities)
+    if rank(trial, @terms) < rank(best, @terms) { best = trial }
+  }
+
+  best
+}
+
+fn Request.best_at(self, release: Int, priorities: [Int]) -> Trial {
+  proved require @is_valid() and is_time(release) and priorities.size > 0
+  claim result.plan.release == release and priorities.has(result.plan.priority)
+  claim result == @try_plan(result.plan) and @is_sound(result)
+  claim every plan: Plan {
+    if plan.release == release and priorities.has(plan.priority) {
+      rank(result, @terms) <= rank(@try_plan(plan), @terms)
+    }
+  }
+
+  var best = @try_plan(Plan { priority: priorities[0], release })
+  for index in 1..priorities.size {
+    invariant best.plan.release == release and priorities.has(best.plan.priority)
+    invariant best == @try_plan(best.plan) and @is_sound(best)
+    invariant every plan: Plan {
+      if plan.release == release and priorities[..index].has(plan.priority) {
+        rank(best, @terms) <= rank(@try_plan(plan), @terms)
+      }
+    }
+
+    trial = @try_plan(Plan { priority: priorities[index], release })
+    if rank(trial, @terms) < rank(best, @terms) { best = trial }
+  }
+
+  best
+}
+
+// Material that's released after the date to promise can't be finished any sooner. If all of the
+// pieces have started, a later release changes nothing, and so loses the tie.
+fn is_too_late(release: Int, best: Trial, terms: Terms) -> Bool {
+  proved require is_in_range(best) and is_time(terms.margin)
+
+  best.safe_finish is some(finish) and release > date_to_promise(finish, terms)
 }
 
 // Returns each number once, from the lowest up.
 fn distinct(numbers: [Int]) -> List<Int> {
+  claim every number: Int { result.has(number) == numbers.has(number) }
+  claim every later in 0..result.size {
+    every earlier in 0..later { result[earlier] <= result[later] }
+  }
+
   var sorted = numbers.sorted()
   sorted.dedup()
   sorted
 }
 
-fn try_plan(
-  plant: Plant,
-  orders: [Order],
-  now: Int,
-  before: [Finish],
-  order: Order,
-  terms: Terms,
-  plan: Plan,
-) -> Trial {
-  all = orders + [Order { ..order, priority: plan.priority, material_at: plan.release }]
-  floor = dispatch.run_forward(plant, all, now)
+pub fn Request.try_plan(self, plan: Plan) -> Trial {
+  proved require @is_valid() and is_time(plan.release)
+  claim result.plan == plan and @is_sound(result)
+
+  planned = Order { ..@order, priority: plan.priority, material_at: plan.release }
+  proof planning.still_fits(@plant, @orders, @now, @order, planned)
+  all = @orders + [planned]
+  floor = dispatch.run_forward(@plant, all, @now)
   finishes = floor.finishes()
-  Trial {
-    plan,
-    finishes,
-    safe_finish: safe_finish(orders, before, finishes, terms.margin),
-    pieces_by_wanted: terms.wanted.map(
-      date => pieces_by(floor, orders.size, now, date - terms.margin)
-    ),
+  proof parts_are_there(floor)
+  proof if finishes[@orders.size] is :at(time) {
+    planning.waits_for_material(runs_of(floor.stations), all, @orders.size, time)
   }
+
+  var pieces_by_wanted: Int? = none
+  if @terms.wanted is some(date) {
+    pieces_by_wanted = shipment.pieces_by(floor, @orders.size, @now, date - @terms.margin)
+  }
+
+  Trial { plan, finishes, safe_finish: @safe_finish(finishes), pieces_by_wanted }
 }
 
-// Counts an order's pieces that are finished by `time`. Those that were done already are finished
-// `now`, as a whole order would be.
-fn pieces_by(floor: Floor, order: Size, now: Int, time: Int) -> Int {
-  if time < now { return 0 }
+fn Request.safe_finish(self, after: [Finish]) -> Int? {
+  proved require @is_valid() and after.size == @orders.size + 1
+  claim (result is not none) == is_safe(@orders, @before, after, @terms.margin)
+  claim if result is some(finish) { after[@orders.size] == :at(finish) }
 
-  steps = floor.orders[order].steps.size
-  var pieces = 0
-  for lot in floor.orders[order].started {
-    if lot.steps_done == steps and lot.ready_at <= time { pieces += lot.pieces }
-  }
-
-  for station in floor.stations {
-    for run in station.runs {
-      end = run.end else continue
-      if end > time { continue }
-      for portion in run.portions {
-        if portion.order == order and portion.step == steps - 1 { pieces += portion.pieces }
-      }
-    }
-  }
-
-  pieces
-}
-
-fn safe_finish(orders: [Order], before: [Finish], after: [Finish], margin: Int) -> Int? {
-  :at(finish) = after[orders.size] else return none
-  if finish > max_time - margin { return none }
-  if delays.first_harmed(orders, before, after[..orders.size], margin) is not none { return none }
-  finish
+  :at(finish) = after[@orders.size] else return none
+  if finish > max_time - @terms.margin { return none }
+  harmed = delays.first_harmed(@orders, @before, after[..@orders.size], @terms.margin)
+  if harmed is none { finish } else { none }
 }
 
 // The wanted date if `finish` meets it, or else the earliest that leaves the margin in hand.
 pub fn date_to_promise(finish: Int, terms: Terms) -> Int {
+  proved require is_time(finish) and is_time(terms.margin)
+
   earliest = finish + terms.margin
   if terms.wanted is some(date) and earliest <= date { date } else { earliest }
 }
 
 // The lowest goes first: those that meet the wanted date, then the other safe ones, then the rest.
 fn rank(trial: Trial, terms: Terms) -> (Int, Int, Int, Int) {
+  proved require is_in_range(trial) and is_time(terms.margin)
+
   Plan { priority, release } = trial.plan
   finish = trial.safe_finish else return (2, priority, -release, 0)
   is_in_time = terms.wanted is some(date) and finish + terms.margin <= date
