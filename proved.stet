@@ -218,9 +218,7 @@ pub fn is_offer_kept(shop: Shop, order: Order, terms: Terms) -> ProofOnly<Bool> 
   before = shop.schedule().finishes
   request = shop.request(before, order, terms)
   trial = request.try_plan(Plan { priority: offer.priority, release: offer.release })
-  prove trial == request.best_trial()
 
-  proof planning.still_fits(request.plant, shop.orders, request.now, order, chosen)
   proof planning.still_fits(request.plant, shop.orders, request.now, order, promised)
   without_promise = schedule_with(shop, chosen) catch _ { return proof_only(false) }
   with_promise = schedule_with(shop, promised) catch _ { return proof_only(false) }

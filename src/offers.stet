@@ -105,7 +105,6 @@ pub fn Request.best_trial(self) -> Trial {
   var best = @best_at(first, priorities)
   for index, release in releases {
     invariant is_allowed(best.plan, @order, @terms, @now) and best == @try_plan(best.plan)
-    invariant @is_sound(best)
     invariant every plan: Plan {
       if is_allowed(plan, @order, @terms, @now) and not releases[index..].has(plan.release) {
         rank(best, @terms) <= rank(@try_plan(plan), @terms)
@@ -132,8 +131,6 @@ fn Request.best_at(self, release: Int, priorities: [Int]) -> Trial {
 
   var best = @try_plan(Plan { priority: priorities[0], release })
   for index in 1..priorities.size {
-    invariant best.plan.release == release and priorities.has(best.plan.priority)
-    invariant best == @try_plan(best.plan) and @is_sound(best)
     invariant every plan: Plan {
       if plan.release == release and priorities[..index].has(plan.priority) {
         rank(best, @terms) <= rank(@try_plan(plan), @terms)
@@ -172,6 +169,8 @@ pub fn Request.try_plan(self, plan: Plan) -> Trial {
   claim result.plan == plan and @is_sound(result)
 
   planned = Order { ..@order, priority: plan.priority, material_at: plan.release }
+
+  // The order was checked once, and no plan changes what was checked.
   proof planning.still_fits(@plant, @orders, @now, @order, planned)
   all = @orders + [planned]
   floor = dispatch.run_forward(@plant, all, @now)

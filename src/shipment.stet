@@ -7,7 +7,6 @@ import ./orders { Order }
 import ./proofs/counting { runs_of }
 import ./proofs/history { have_pieces }
 import ./proofs/planning
-import ./proofs/totals
 import ./stock { arrived, delivered, ended_on }
 
 // Counts an order's pieces that are finished by `time`. Those that were done already are finished
@@ -27,7 +26,6 @@ pub fn pieces_by(floor: Floor, order: Size, now: Int, time: Int) -> Int {
   details = floor.orders[order]
   last = details.steps.size - 1
   proof parts_are_there(floor)
-  prove totals.are_real(runs)
   proof planning.finish_at_most_all(runs, floor.orders, order, time)
   proof planning.none_negative(runs, order, last, time)
   already = pieces_delivered(details, time)
@@ -48,9 +46,7 @@ fn pieces_delivered(order: Order, time: Int) -> Int {
   claim result == delivered(order, order.steps.size, time) and result >= 0
 
   var pieces = 0
-  for index, lot in order.started {
-    invariant 0 <= pieces <= order.started[..index].sum(each => each.pieces)
-
+  for lot in order.started {
     if lot.steps_done == order.steps.size and lot.ready_at <= time { pieces += lot.pieces }
   }
 

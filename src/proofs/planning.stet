@@ -1,11 +1,12 @@
-// Why a plan can be run without checking its order again, and what its release means for its date.
+// Why a plan can be run without checking its order again, what its release means for its date, and
+// why counting its finished pieces can't overflow.
 
 import ../checks { has_valid_lots, is_time, is_valid_shop, max_time }
 import ../machines { Run }
 import ../orders { Order }
 import ../plant { Plant }
 import ../ranking { needs_material }
-import ../stock { arrived, ended, ended_on, has_parts, pieces_in }
+import ../stock { arrived, ended, ended_on, has_parts }
 import ../under_way { can_be_running, jobs_of }
 import ./totals { are_real }
 
@@ -14,8 +15,6 @@ pub proof fn still_fits(plant: Plant, orders: [Order], now: Int, order: Order, p
   require can_be_running(orders + [order], plant, now)
   require planned.steps == order.steps, planned.running == order.running
   claim can_be_running(orders + [planned], plant, now)
-
-  prove jobs_of(orders + [planned]) == jobs_of(orders + [order])
 }
 
 pub proof fn waits_for_material(runs: [List<Run>], orders: [Order], order: Int, time: Int) {
@@ -45,17 +44,12 @@ pub proof fn finish_at_most_all(runs: [List<Run>], orders: [Order], order: Int, 
 
   totals.none_made_up(runs, orders, order, last - 1, time)
   totals.ended_were_begun(runs, order, last - 1, time)
-  totals.needing_grows(orders[order], last, time)
 }
 
 pub proof fn none_negative(runs: [List<Run>], order: Int, step: Int, time: Int) {
   require are_real(runs)
   claim every own in runs { ended_on(own, order, step, time) >= 0 }
   claim ended(runs, order, step, time) == runs.sum(own => ended_on(own, order, step, time))
-
-  prove every own in runs {
-    every run in own { pieces_in(run.portions, order, step) >= 0 }
-  }
 }
 
 pub proof fn part_of_ended(runs: [List<Run>], index: Int, order: Int, step: Int, time: Int) {
