@@ -51,13 +51,10 @@
 - A quoted order's own running lots are left out of the shop that it's compared with, so the orders that they hold up are among its delays.
 
 ### Offers and booking
-- A plan is one of the given priorities with one release, which becomes the order's material time. The first release is now, or when the material arrives if that's later, and earlier times count as that one.
-- A plan harms an open order if it delays it, and that order then has no date, or finishes later than its promise less the margin. It's safe if it harms none, and the new order's finish plus the margin is before the year 10000.
-- Safe plans that finish by the wanted date less the margin rank first: by lowest priority, then earliest finish, then earliest release. The other safe ones rank by earliest finish, then lowest priority, then earliest release.
-- If no plan is safe, the answer is the quote for the lowest priority at the last release.
+README.md defines plans, harm and safety, and says how plans rank.
 - An order that's within the margin of its promise already blocks only the plans that delay it.
 - A margin is from 0 up to the span from 1970 to 9999. A release or a wanted date may be in the past.
 - An offer takes no notice of the order's own priority or promise, but refuses a promise that's out of range, as quoting does.
 - Bad terms are reported ahead of a bad order: no priorities, then the margin, the first bad release and the wanted date.
-- A booking is refused for the first of these: a bad margin, a bad order, no promise, a finish later than its promise less the margin (or none), and harm, which names the earliest added order that's harmed.
+- A booking's bad margin is reported ahead of a bad order. An order that would get no date misses its promise.
 - The shop doesn't remember a margin. Each offer or booking applies its own to every promise.

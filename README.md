@@ -1,6 +1,6 @@
 # shopsim
 
-When could we ship it? This library for C runs a machine shop forward, with and without a proposed order. It gives that order's finish date, the open orders that it would delay, and the promises that would slip. Prices and customers stay in your program.
+When could we ship it? This library for C runs a machine shop forward, with and without a proposed order. It gives that order's finish date, the open orders that it would delay, and the promises that would slip. It can also offer the earliest date that breaks no promise, and book it. Prices and customers stay in your program.
 
 ## Build it, and try the demo
 ```sh
@@ -15,6 +15,12 @@ out/quote 200
 200 brackets as a rush order, at $18.00 each: Wed 13 Jan 10:15
   Alder Pumps' flanges: Tue 12 Jan 18:10 becomes Thu 14 Jan 11:40, THE PROMISE SLIPS
   Cedar Farm's pins: Thu 14 Jan 09:00 becomes Thu 14 Jan 11:10, still on time
+200 brackets wanted by Wed 13 Jan 17:00: we can promise Thu 14 Jan 00:23, and ship 50 in time
+  At priority 1, released Tue 12 Jan 07:00, they're ready Wed 13 Jan 22:23
+  Alder Pumps' flanges: Tue 12 Jan 18:10 becomes Wed 13 Jan 10:15, still on time
+  Birch Marine's shafts: Tue 12 Jan 23:30 becomes Wed 13 Jan 16:45, still on time
+  Cedar Farm's pins: Thu 14 Jan 09:00 becomes Thu 14 Jan 11:15, still on time
+Booked.
 ```
 
 ## Call it
@@ -60,13 +66,51 @@ int main(void) {
 | `shopsim_Shop_new` | Makes a shop from its machines, operators and oven recipes | `shopsim_drop_Shop` |
 | `shopsim_Shop_add_order` | Adds an open job, or an order whose quote was accepted | |
 | `shopsim_Shop_quote` | Tries an order in a copy of the shop | `shopsim_drop_Quote` |
+| `shopsim_Shop_offer` | Finds a priority, a release and a date that break no promise | `shopsim_drop_Answer` |
+| `shopsim_Shop_book` | Adds an order only if it keeps its promise and harms no other | |
 | `shopsim_Shop_schedule` | Gives each order's finish, and what each machine and operator will do | `shopsim_drop_Schedule` |
 | `shopsim_problem_message` | Says why a call was refused | `shopsim_drop_Text` |
 
 - A shop is a picture of one moment, and has its own copy of your data. When the real floor has moved on, make a new one, and say where each job's pieces are. Those that are on a machine go in its `running` lots (below). Those that are waiting, cooling or away go in its `started` lots, which hold no machine and no operator.
 - Give every shift as real times, as far ahead as you want to quote. Holidays, overtime and clock changes then need nothing special. An order that can't be finished in those shifts has no date, and is `stuck_at` a step.
-- Several threads may quote from one shop at once, but not while one adds an order.
+- Several threads may ask one shop for quotes and offers at once, but not while one adds or books an order.
 - A bad number is refused with a `shopsim_Problem`. A `kind` that isn't one of the header's, or running out of memory, aborts the process.
+
+### Offering a date, and booking it
+```c
+shopsim_Terms terms = {
+  .priorities = NUMBERS(0, 1),                            // In place of the order's own.
+  .releases = NUMBERS(now + 23 * HOUR, now + 47 * HOUR),  // When its material may go to the floor.
+  .margin = HOUR,                                         // To keep in hand before every promise.
+  .wanted = SOME(now + 8 * HOUR),                         // Optional.
+};
+shopsim_AnswerOrProblem answer = shopsim_Shop_offer(&shop.ok, &brackets, &terms);
+if (answer.kind == shopsim_AnswerOrProblem_ok) {
+  if (answer.ok.kind == shopsim_Answer_offer) {
+    brackets.priority = answer.ok.offer.priority;
+    brackets.material_at = answer.ok.offer.release;
+    brackets.promised = (shopsim_IntOrNone)SOME(answer.ok.offer.promise);
+    shopsim_NothingOrProblem booked = shopsim_Shop_book(&shop.ok, &brackets, terms.margin);
+    puts(booked.kind == shopsim_NothingOrProblem_ok ? "Booked" : "Ask for a fresh offer");
+  }
+  shopsim_drop_Answer(&answer.ok);
+}
+```
+A **plan** is one of the priorities with one release. The first release is always now, or when the material arrives if that's later, and earlier times count as that one. A release becomes the order's `material_at`, so it holds back only pieces that haven't started. Order and repeats in the lists don't matter.
+
+A plan **harms** an open order if it delays it, and that order then has no date, or finishes later than its promise less the margin. So a late order may not be made later, and one that had no date anyway blocks nothing. A plan is **safe** if it harms none, and the new order gets a date that, with the margin, is before the year 10000.
+
+| If | The answer | The date to promise |
+|-|-|-|
+| Some safe plans finish by the wanted date less the margin | The one of them with the lowest priority, then the earliest finish, then the earliest release | The wanted one |
+| Only others are safe, or no date is wanted | The one with the earliest finish, then the lowest priority, then the earliest release | Its finish plus the margin |
+| No plan is safe | `no_safe_plan`, with the quote for the lowest priority at the last release, to show what's in the way | None |
+
+- **Only the plans that you give are tried.** Another priority, or a release between two of yours, may give an earlier date, or be safe when none of yours is.
+- **An offer** has its plan's ordinary quote. With a wanted date, `pieces_by_wanted` says how many pieces that plan has finished by then, less the margin, for a part shipment. Pieces that were done already count as finished now.
+- **An offer holds nothing,** and goes stale as other orders come in, so book it with `shopsim_Shop_book` and the same margin. That's refused for the first of these that applies: bad data, `no_promise`, `misses_promise` if it isn't finished by its promise less the margin, and `harms_order`, with the id of the earliest added order that's harmed. `shopsim_Shop_add_order` looks at no promises.
+- **The floor has to follow the plan.** Hold the material until its release, and give the order that `material_at` and priority whenever you make the shop again.
+- **An offer costs** half a quote, and another half for each plan that's tried. Releases after the date to promise aren't tried, so a long list costs little, unless no plan is safe. A booking costs about one quote.
 
 ### Lots that are on a machine now
 ```c
@@ -99,7 +143,7 @@ Whenever anything changes, the shop starts all the work that it can. It doesn't 
 A quote takes about 0.1 s against 200 open orders of 8 steps each on 66 machines, and about 0.6 s and 50 MB against 1,000 (hosts/c/large.c). The cost goes by lots, and not by pieces or by how many skills there are. Each lot takes about 160 bytes for each of its steps. Far past that size, the time grows with the square of the input: 10,000 open orders take about 15 s, and 20,000 that share a recipe, or 100,000 `started` lots with different times in one order, about 35 s. Adding an order with 10,000 `running` lots in one oven takes 0.2 s, and one with 100,000 about 30 s.
 
 ## What's proved, and what's tested
-A quote can't change the shop, because the compiler lets it only read. The rest of this list is proved for every shop and order, of the schedule or the quote that a caller is given:
+A quote or an offer can't change the shop, because the compiler lets it only read. The rest of this list is proved for every shop and order, of the schedule, quote or offer that a caller is given:
 
 - **Parts.** A step takes only pieces that have been delivered there, or have come off the step before, by the time that it starts, or that are running there now. Nothing starts before the shop's `now`.
 - **Piece counts.** No step is run on more pieces than need it. By an order's date, each of its steps has been done to exactly those that need it, which are all but the `started` and `running` ones that were past it.
@@ -109,15 +153,19 @@ A quote can't change the shop, because the compiler lets it only read. The rest 
 - **Ovens.** A load has one recipe, and fits in its oven.
 - **Dates.** An order's date is the first second, from `now` on, when all of its pieces are finished. An order with no date is `stuck_at` the first step that the schedule leaves undone.
 - **Quotes.** A quote's finish is the one in the schedule if the order is added next. Its delays are just the orders that had a date and then have a later one or none, and every promise that would slip is marked. Its `undated` are just the orders that had no date.
-- **Refusals.** A refused order leaves the shop as it was.
-- **Crashes and hangs.** Nothing panics, short of a bad `kind` or running out of memory. Making a shop, adding an order, quoting and scheduling always come to an end.
+- **Offers.** An offer is one of the given plans, and is safe. Its quote, its date to promise and its count of pieces are that plan's. There's an offer whenever any plan is safe, and no safe plan ranks ahead of it (but see below for an order whose pieces have all started). With no offer, the quote is for the lowest priority at the last release.
+- **Booking.** An order with good data is booked just if it has a promise, is finished by that less the margin, and harms nobody. Otherwise it gets the first of those reasons, and for harm, the earliest added order. After a booking, every order that had a date still has one, no promise has slipped, and no late order is later.
+- **Refusals.** A refused order or booking leaves the shop as it was.
+- **Crashes and hangs.** Nothing panics, short of a bad `kind` or running out of memory. Making a shop, adding an order, quoting, offering, booking and scheduling always come to an end.
 
 The proofs stop in these places:
 
 - **That a shop made again partway through its own schedule keeps every date is only tested,** on random shops, at every moment when work starts or stops and a second to either side.
 - **A quote is proved to be kept only if the very same order is added.** That giving it a `promised` date first changes nothing is only tested.
+- **That an offer can be booked straight away, and then goes as its quote said, rests on the same thing.** It's proved given that the `promised` date moves no finish, and tested on random shops.
+- **If all of an order's pieces have started, its offer is proved to be the best only among the releases up to the date to promise.** That later ones would change nothing is only tested. Offers in random shops are compared with quoting every plan by hand.
 - **A schedule is proved to be possible, and not to be prompt.** One that left machines idle, or called every order stuck, would meet all of those rules. That work starts as soon as it can, and the choices under "How the shop is run" (who goes first, who takes up a running lot, lot sizes, which machine and operator, and what tops up an oven), are only tested. Random shops are compared with a plain model that follows every piece second by second, and their schedules are audited.
 - **Which data counts as bad, and the reason that's given, are only tested,** on both sides of each limit.
-- **The C callers, quoting from several threads, and time and memory** are only tested or measured. hosts/c/costs.c checks that describing the same work at greater length, as with many skills, costs little more.
+- **The C callers, quoting from several threads, and time and memory** are only tested or measured. hosts/c/costs.c checks that describing the same work at greater length, as with many skills, costs little more, and that an offer costs what's said above.
 
-The claims are on the calls in shopsim.stet, and in proved.stet. Their terms are defined in src/rules.stet, src/labor.stet, src/stock.stet, src/under_way.stet and beside the types, and src/proofs/ has the reasoning.
+The claims are on the calls in shopsim.stet, and in proved.stet. Their terms are defined in src/rules.stet, src/labor.stet, src/ranking.stet, src/stock.stet, src/under_way.stet and beside the types, and src/proofs/ has the reasoning.
