@@ -1,21 +1,24 @@
 # Notes
 
 ## Open questions
-- Should pieces that are done already count toward a part shipment, if the wanted date less the margin is before now? For now they don't, since they count as finished now, as an order whose pieces are all done does.
+- Should a part promise be protected from later orders? The ticket only asks to record it, but rules 5 and 10 are about every promise. So for now a quote lists the parts that it would delay, and offers and bookings treat harm to a part as harm to its order.
+- Should an offer heed a part promise that the order already has? For now it does, and a plan that misses it isn't safe, since booking would refuse that offer, against rule 11.
 
 ## Rules that must always hold
 1. Trying a quote, or asking for an offer, never changes the real shop.
 2. A step starts only when its parts, its machine and a qualified operator are all available. No machine or operator does two things at once, counting the work that's under way.
 3. No piece is lost or made up when lots are split and regrouped.
 4. An oven load never mixes recipes, and always fits in its oven, counting the lots that are in it now.
-5. A quote names every order that it would delay, and no other, and says which promises would slip.
-6. An order that's accepted straight after its quote finishes on the quoted date.
+5. A quote names every order that it would delay, and no other, and says which promises would slip, for a part or for the whole.
+6. An order that's accepted straight after its quote finishes on the quoted date, and has the quoted part date.
 7. Bad data is refused with a reason, and leaves the shop as it was.
 8. A run ends only when all of its labor is done, and an order's date is when its last piece is finished.
 9. If a shop is made again at any moment of its own schedule, with its running lots and their operators, every unfinished order keeps its date.
-10. Booking never makes a promise slip, or a late order later, and a refused booking changes nothing.
+10. Booking never makes a promise or a part promise slip, or a late order or part later, and a refused booking changes nothing.
 11. An offer that's booked straight away, with its priority, release, date to promise and margin, is accepted, and the schedule is then as its quote said.
 12. No safe plan ranks ahead of the one offered, and there's an offer whenever any plan is safe.
+13. A part date is the first second, from now on, when that many pieces are finished, and is never after the order's own date.
+14. Recording a part promise moves no work in the schedule.
 
 ## Other rules
 - The caller's priority orders the queue. A new order goes behind the open orders of the same priority, and a promised date doesn't move it.
@@ -29,7 +32,7 @@
 - Any delay is reported, however small. An order that would be finished sooner isn't.
 - Even an order at the back of the queue can delay others, by holding a machine or an operator, or by changing a tool.
 - A step whose skill nobody has isn't refused. Its order is stuck there, and the others still get dates.
-- An order whose pieces are all done already is finished now.
+- Pieces that are done already count as finished now: for an order's date, for its part date and in an offer's part shipment.
 - Tools aren't counted, so two machines can have the same one mounted. A tool change takes the time that the new step gives, whatever was mounted before.
 - A bake takes the same time however full the oven is, and nothing is added to a load once its loading has begun.
 - Times that are given have to be between 1970 and 9999, and one step's cutting can't take longer than that span. A piece and an oven's loading each take at least a second.
@@ -54,7 +57,14 @@
 README.md defines plans, harm and safety, and says how plans rank.
 - An order that's within the margin of its promise already blocks only the plans that delay it.
 - A margin is from 0 up to the span from 1970 to 9999. A release or a wanted date may be in the past.
-- An offer takes no notice of the order's own priority or promise, but refuses a promise that's out of range, as quoting does.
+- An offer takes no notice of the order's own priority or `promised` date, but refuses a promise that's out of range, as quoting does.
 - Bad terms are reported ahead of a bad order: no priorities, then the margin, the first bad release and the wanted date.
 - A booking's bad margin is reported ahead of a bad order. An order that would get no date misses its promise.
 - The shop doesn't remember a margin. Each offer or booking applies its own to every promise.
+
+### Part promises
+- An order may have one: a number of pieces, from 1 up to its quantity, and a date from 1970 to 9999. Any of its pieces count toward the part.
+- The date may be in the past, or after the promise for the whole order, and only booking needs the whole order to have one.
+- A bad date is reported as `bad_date`, ahead of a bad number of pieces, and both ahead of a bad step or lot.
+- Booking refuses an order as missing its promise if its part isn't finished by the part promise less the margin.
+- A part is delayed and harmed just as a whole order is, going by its part date and its part promise, even if its order has no date. A part that had no date anyway blocks nothing.
