@@ -33,6 +33,7 @@ pub type Problem =
   | no_priorities
   | bad_release(Size)
   | bad_wanted_date
+  | bad_part_pieces
 
 // A position in the order's `running` list, and what's wrong with the lot there.
 pub data LotFault { lot: Size, fault: Fault }
@@ -77,6 +78,7 @@ Problem is Shown {
       :no_priorities => "an offer needs at least one priority to try"
       :bad_release(index) => "release {index} isn't between 1970 and 9999, in seconds"
       :bad_wanted_date => "the wanted date isn't between 1970 and 9999, in seconds"
+      :bad_part_pieces => "a part promise needs at least one piece, and no more than the order has"
     }
   }
 }
@@ -122,6 +124,7 @@ pub spec fn is_valid_order(order: Order, plant: Plant) -> Bool {
   order.pieces > 0
     and order.steps.size > 0
     and has_valid_dates(order)
+    and has_valid_part(order)
     and order.steps.all(step => has_valid_machines(step, plant))
     and order.steps.all(step => has_valid_numbers(step, order.pieces, plant))
     and has_valid_lots(order)
@@ -150,6 +153,7 @@ pub fn check_order(order: Order, plant: Plant) fails Problem {
   if order.pieces <= 0 { fail :no_pieces }
   if order.steps.is_empty() { fail :no_steps }
   if not has_valid_dates(order) { fail :bad_date }
+  if not has_valid_part(order) { fail :bad_part_pieces }
 
   for index, step in order.steps {
     if not has_valid_machines(step, plant) { fail :bad_machines_in_step(index) }
@@ -173,7 +177,13 @@ pub fn check_order(order: Order, plant: Plant) fails Problem {
 
 fn has_valid_dates(order: Order) -> Bool {
   if order.promised is some(promised) and not is_time(promised) { return false }
+  if order.part_promise is some(part) and not is_time(part.date) { return false }
   is_time(order.material_at)
+}
+
+fn has_valid_part(order: Order) -> Bool {
+  part = order.part_promise else return true
+  1 <= part.pieces <= order.pieces
 }
 
 fn has_valid_machines(step: Step, plant: Plant) -> Bool {

@@ -1,5 +1,5 @@
 import ./operators { Shift }
-import ./orders { Bake }
+import ./orders { Bake, PartPromise }
 
 const one_mill = Plant { machines: [Machine {}], operators: [] }
 const quick_cut = Cut { skill: 1, tool: 1, tool_change_seconds: 0, seconds_per_piece: 1 }
@@ -43,6 +43,7 @@ test "each problem has its own message" {
     :no_priorities,
     :bad_release(2),
     :bad_wanted_date,
+    :bad_part_pieces,
   ] + Fault.all.map(fault => Problem.bad_running_lot(LotFault { lot: 2, fault }))
 
   expect Set.of(problems.map(problem => "{problem}")).size == problems.size
@@ -109,6 +110,7 @@ test "each of an order's times is accepted from 1970 to 9999, and not a second o
   cases: List<(Order, Problem)> = [
     (Order { ..ten_pieces, promised: time }, :bad_date),
     (Order { ..ten_pieces, material_at: time }, :bad_date),
+    (Order { ..ten_pieces, part_promise: PartPromise { pieces: 1, date: time } }, :bad_date),
     (Order { ..ten_pieces, started }, :bad_lot(0)),
     (Order { ..ten_pieces, steps: [new_tool] }, :bad_number_in_step(0)),
   ]

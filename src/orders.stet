@@ -48,6 +48,9 @@ pub data RunningLot {
   tended_by: Int? = none,
 }
 
+// The customer was told that this many of an order's pieces, any of them, would be ready by `date`.
+pub data PartPromise { pieces: Int, date: Int }
+
 pub data Order {
   // The caller's own number for the order.
   id: Int,
@@ -62,4 +65,6 @@ pub data Order {
   material_at: Int = 0,
   started: List<Lot> = [],
   running: List<RunningLot> = [],
+  // An early shipment, if one was promised. It doesn't change who goes first, or how lots are made.
+  part_promise: PartPromise? = none,
 }
