@@ -3,27 +3,38 @@
 import ./shopsim { Schedule, Shop }
 import ./src/checks { is_time }
 import ./src/delays { are_the_delays, are_the_undated, is_done_by, is_harmed, spares }
+import ./src/floor { Dates }
 import ./src/offers { Plan, Terms }
 import ./src/orders { Order }
 import ./src/proofs/planning
 import ./src/ranking { is_allowed, is_safe, meets_wanted, needs_material, ranks_ahead }
 import ./src/stock { arrived }
 
+fn dates_in(schedule: Schedule) -> Dates {
+  Dates { finishes: schedule.finishes, part_dates: schedule.part_dates }
+}
+
 // A quote says exactly what the schedule becomes if its order is then accepted.
 pub fn is_quote_kept(shop: Shop, order: Order) -> ProofOnly<Bool> {
   claim if succeeds { result }
 
   quote = shop.quote(order)
-  before = shop.schedule().finishes
+  before = dates_in(shop.schedule())
 
   var accepted = copy shop
   accepted.add_order(order)
-  after = accepted.schedule().finishes
+  after = dates_in(accepted.schedule())
 
   proof_only(
-    quote.finish == after[shop.orders.size]
-      and are_the_delays(quote.delays, shop.orders, before, after[..shop.orders.size])
-      and are_the_undated(quote.undated, shop.orders, before)
+    quote.finish == after.finishes[shop.orders.size]
+      and quote.part_date == after.part_dates[shop.orders.size]
+      and are_the_delays(
+        quote.delays,
+        shop.orders,
+        before.finishes,
+        after.finishes[..shop.orders.size],
+      )
+      and are_the_undated(quote.undated, shop.orders, before.finishes)
   )
 }
 
@@ -32,13 +43,14 @@ pub fn is_quote_kept(shop: Shop, order: Order) -> ProofOnly<Bool> {
 pub fn is_booking_right(shop: Shop, order: Order, margin: Int) -> ProofOnly<Bool> {
   claim if succeeds { result }
 
-  before = shop.schedule().finishes
+  before = dates_in(shop.schedule())
   var added = copy shop
   added.add_order(order)
-  after = added.schedule().finishes
+  after = dates_in(added.schedule())
 
   count = shop.orders.size
-  spec is_in_time = order.promised is some(date) and is_done_by(after[count], date - margin)
+  spec is_in_time =
+    order.promised is some(date) and is_done_by(after.finishes[count], date - margin)
 
   var booked = copy shop
   booked.book(order, margin) catch problem {
@@ -49,7 +61,7 @@ pub fn is_booking_right(shop: Shop, order: Order, margin: Int) -> ProofOnly<Bool
         :misses_promise => is_time(margin) and order.promised is not none and not is_in_time
         :harms_order(id) => is_time(margin) and is_in_time and any i, harmed in shop.orders {
           harmed.id == id
-            and is_harmed(harmed, before[i], after[i], margin)
+            and is_harmed(harmed, before.finishes[i], after.finishes[i], margin)
             and spares(i, shop.orders, before, after, margin)
         }
         else => false
@@ -65,18 +77,19 @@ pub fn is_booking_right(shop: Shop, order: Order, margin: Int) -> ProofOnly<Bool
 pub fn is_nobody_let_down(shop: Shop, order: Order, margin: Int) -> ProofOnly<Bool> {
   claim if succeeds { result }
 
-  before = shop.schedule().finishes
+  before = dates_in(shop.schedule())
   var booked = copy shop
   booked.book(order, margin)
-  after = booked.schedule().finishes
+  after = dates_in(booked.schedule())
 
   proof_only(
     order.promised is some(promised)
-      and is_done_by(after[shop.orders.size], promised)
+      and is_done_by(after.finishes[shop.orders.size], promised)
       and every i,
     other in shop.orders {
-      if before[i] is :at(was) {
-        after[i] is :at(time) and if other.promised is some(date) { time <= max(was, date) }
+      if before.finishes[i] is :at(was) {
+        after.finishes[i] is :at(time)
+          and if other.promised is some(date) { time <= max(was, date) }
       }
     },
   )
@@ -104,18 +117,18 @@ pub fn is_offer_right(shop: Shop, order: Order, terms: Terms) -> ProofOnly<Bool>
   plan = Plan { priority: offer.priority, release: offer.release }
   chosen = planned(order, plan)
   quote = shop.quote(chosen)
-  before = shop.schedule().finishes
+  before = dates_in(shop.schedule())
   after = schedule_with(shop, chosen)
   request = shop.request(before, order, terms)
   trial = request.try_plan(plan)
-  prove trial.finishes == after.finishes
+  prove trial.dates == dates_in(after)
   prove trial == request.best_trial()
   prove offer.quote == quote
   prove offer.pieces_by_wanted == trial.pieces_by_wanted
 
   proof_only(
     is_allowed(plan, order, terms, request.now)
-      and is_safe(shop.orders, before, after.finishes, terms.margin)
+      and is_safe(shop.orders, before, dates_in(after), terms.margin)
       and offer.quote == quote
       and quote.finish is :at(finish)
       and (if meets_wanted(finish, terms) {
@@ -150,11 +163,11 @@ pub fn is_offer_best(shop: Shop, order: Order, terms: Terms, rival: Plan) -> Pro
   claim if succeeds { result }
 
   answer = shop.offer(order, terms)
-  before = shop.schedule().finishes
-  after = schedule_with(shop, planned(order, rival)).finishes
+  before = dates_in(shop.schedule())
+  after = dates_in(schedule_with(shop, planned(order, rival)))
   request = shop.request(before, order, terms)
   trial = request.try_plan(rival)
-  prove trial.finishes == after
+  prove trial.dates == after
   best = request.best_trial()
   prove (answer is :offer(_)) == (best.safe_finish is not none)
   prove if answer is :offer(offer) {
@@ -170,7 +183,7 @@ pub fn is_offer_best(shop: Shop, order: Order, terms: Terms, rival: Plan) -> Pro
         and is_safe(shop.orders, before, after, terms.margin) {
       answer is :offer(offer)
         and offer.quote.finish is :at(finish)
-        and after[shop.orders.size] is :at(rival_finish)
+        and after.finishes[shop.orders.size] is :at(rival_finish)
         and if needs_material(order) or rival.release <= offer.promise {
           not ranks_ahead(
             rival,
@@ -190,7 +203,7 @@ pub fn is_obstacle_shown(shop: Shop, order: Order, terms: Terms, plan: Plan) -> 
 
   :no_safe_plan(shown) = shop.offer(order, terms) else return proof_only(true)
   quote = shop.quote(planned(order, plan))
-  before = shop.schedule().finishes
+  before = dates_in(shop.schedule())
   request = shop.request(before, order, terms)
   trial = request.try_plan(plan)
   best = request.best_trial()
@@ -208,30 +221,36 @@ pub fn is_obstacle_shown(shop: Shop, order: Order, terms: Terms, plan: Plan) -> 
 }
 
 // An offer that's booked straight away is accepted, and the schedule is then as its quote said.
-// This takes as given that an order's promise doesn't move any finish, which is only tested.
+// This takes as given that an order's promise doesn't move any date, which is only tested.
 pub fn is_offer_kept(shop: Shop, order: Order, terms: Terms) -> ProofOnly<Bool> {
   claim if succeeds { result }
 
   :offer(offer) = shop.offer(order, terms) else return proof_only(true)
   chosen = planned(order, Plan { priority: offer.priority, release: offer.release })
   promised = Order { ..chosen, promised: offer.promise }
-  before = shop.schedule().finishes
+  before = dates_in(shop.schedule())
   request = shop.request(before, order, terms)
   trial = request.try_plan(Plan { priority: offer.priority, release: offer.release })
 
   proof planning.still_fits(request.plant, shop.orders, request.now, order, promised)
   without_promise = schedule_with(shop, chosen) catch _ { return proof_only(false) }
   with_promise = schedule_with(shop, promised) catch _ { return proof_only(false) }
-  if with_promise.finishes != without_promise.finishes { return proof_only(true) }
-  prove trial.finishes == with_promise.finishes
+  if dates_in(with_promise) != dates_in(without_promise) { return proof_only(true) }
+  prove trial.dates == dates_in(with_promise)
 
   var booked = copy shop
   booked.book(promised, terms.margin) catch _ { return proof_only(false) }
-  after = booked.schedule().finishes
+  after = dates_in(booked.schedule())
 
   proof_only(
-    offer.quote.finish == after[shop.orders.size]
-      and are_the_delays(offer.quote.delays, shop.orders, before, after[..shop.orders.size])
-      and are_the_undated(offer.quote.undated, shop.orders, before)
+    offer.quote.finish == after.finishes[shop.orders.size]
+      and offer.quote.part_date == after.part_dates[shop.orders.size]
+      and are_the_delays(
+        offer.quote.delays,
+        shop.orders,
+        before.finishes,
+        after.finishes[..shop.orders.size],
+      )
+      and are_the_undated(offer.quote.undated, shop.orders, before.finishes)
   )
 }

@@ -7,7 +7,7 @@ must not panic
 import ./src/checks { Problem, is_valid_order, is_valid_plant, is_valid_shop }
 import ./src/delays { Delay }
 import ./src/dispatch
-import ./src/floor { Finish, parts_are_there }
+import ./src/floor { Dates, Finish, parts_are_there }
 import ./src/labor { gets_its_labor, never_overlap }
 import ./src/machines { Run }
 import ./src/offers { Request, Terms }
@@ -37,6 +37,9 @@ pub data Schedule {
   runs: List<List<Run>>,
   // For each operator, in order of time.
   stints: List<List<Stint>>,
+  // For each order, the first second when as many pieces are finished as its part promise has. It's
+  // none if there's no part promise, or if the shifts run out first.
+  part_dates: List<Int?>,
 }
 
 // What would happen if the shop took a new order.
@@ -48,6 +51,8 @@ pub data Quote {
   // The ids of open orders that can't be finished in the given shifts even without the new order,
   // so that there's no telling whether it would delay them.
   undated: List<Int>,
+  // When the new order's promised part would be ready, if it has one and the shifts don't run out.
+  part_date: Int?,
 }
 
 // A plan that breaks no promise. To take it up, book the order with this priority, with `release`
@@ -108,7 +113,7 @@ spec fn Shop.can_add(self, order: Order) -> Bool {
 // Works out who will do what, and when each order will be finished.
 export fn Shop.schedule(self) -> Schedule {
   claim terminates
-  claim result.finishes == @finishes()
+  claim result.finishes == @dates().finishes and result.part_dates == @dates().part_dates
   claim result.runs.size == @plant.machines.size and result.stints.size == @plant.operators.size
 
   // No machine or operator does two things at once, or works when it can't.
@@ -185,13 +190,14 @@ export fn Shop.schedule(self) -> Schedule {
   }
 
   floor = dispatch.run_forward(@plant, @orders, @now)
-  finishes = floor.finishes()
+  Dates { finishes, part_dates } = floor.dates()
   proof parts_are_there(floor)
   proof totals.counts_are_exact(counting.runs_of(floor.stations), @orders, finishes, @now)
   Schedule {
     finishes,
     runs: floor.stations.map(station => station.runs),
     stints: floor.timesheets.map(timesheet => timesheet.stints),
+    part_dates,
   }
 }
 
@@ -203,17 +209,18 @@ export fn Shop.quote(self, order: Order) -> Quote fails Problem {
   var trial = copy self
   trial.add_order(order)
 
-  @quote_from(@finishes(), trial.finishes())
+  @quote_from(@dates(), trial.dates())
 }
 
-// `after` has the open orders' finishes, and then the new one's.
-fn Shop.quote_from(self, before: [Finish], after: [Finish]) -> Quote {
-  proved require before.size == @orders.size and after.size == @orders.size + 1
+// `after` has the open orders' dates, and then the new one's.
+fn Shop.quote_from(self, before: Dates, after: Dates) -> Quote {
+  proved require before.are_for(@orders.size) and after.are_for(@orders.size + 1)
 
   Quote {
-    finish: after[@orders.size],
-    delays: delays.find_delays(@orders, before, after[..@orders.size]),
-    undated: delays.find_undated(@orders, before),
+    finish: after.finishes[@orders.size],
+    delays: delays.find_delays(@orders, before.finishes, after.finishes[..@orders.size]),
+    undated: delays.find_undated(@orders, before.finishes),
+    part_date: after.part_dates[@orders.size],
   }
 }
 
@@ -226,9 +233,9 @@ export fn Shop.offer(self, order: Order, terms: Terms) -> Answer fails Problem {
   offers.check_terms(terms)
   @check_new(order)
 
-  before = @finishes()
+  before = @dates()
   best = @request(before, order, terms).best_trial()
-  quote = @quote_from(before, best.finishes)
+  quote = @quote_from(before, best.dates)
   finish = best.safe_finish else return :no_safe_plan(quote)
   :offer(Offer {
     priority: best.plan.priority,
@@ -239,7 +246,7 @@ export fn Shop.offer(self, order: Order, terms: Terms) -> Answer fails Problem {
   })
 }
 
-pub fn Shop.request(self, before: [Finish], order: Order, terms: Terms) -> Request {
+pub fn Shop.request(self, before: Dates, order: Order, terms: Terms) -> Request {
   Request { plant: @plant, orders: @orders, now: @now, before, order, terms }
 }
 
@@ -256,20 +263,20 @@ export fn Shop.book(edit self, order: Order, margin: Int) fails Problem {
   @check_new(order)
   promised = order.promised else fail :no_promise
 
-  after = dispatch.run_forward(@plant, @orders + [order], @now).finishes()
-  :at(finish) = after[@orders.size] else fail :misses_promise
+  after = dispatch.run_forward(@plant, @orders + [order], @now).dates()
+  :at(finish) = after.finishes[@orders.size] else fail :misses_promise
   if finish > promised - margin { fail :misses_promise }
-  if delays.first_harmed(@orders, @finishes(), after[..@orders.size], margin) is some(index) {
+  if delays.first_harmed(@orders, @dates(), after, margin) is some(index) {
     fail :harms_order(@orders[index].id)
   }
 
   @orders.push(order)
 }
 
-fn Shop.finishes(self) -> List<Finish> {
-  claim result.size == @orders.size
+fn Shop.dates(self) -> Dates {
+  claim result.are_for(@orders.size)
 
-  dispatch.run_forward(@plant, @orders, @now).finishes()
+  dispatch.run_forward(@plant, @orders, @now).dates()
 }
 
 // Says what was wrong, in English.

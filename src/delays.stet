@@ -1,7 +1,7 @@
 // Compares the open orders' finishes with and without a new order.
 
 import ./checks { is_time }
-import ./floor { Finish }
+import ./floor { Dates, Finish }
 import ./orders { Order }
 
 // What a delay does to the date that the customer was given. A promise `slips` if it would have
@@ -36,17 +36,13 @@ pub spec fn is_harmed(order: Order, before: Finish, after: Finish, margin: Int) 
 }
 
 // None of the first `count` orders is harmed.
-pub spec fn spares(
-  count: Int,
-  orders: [Order],
-  before: [Finish],
-  after: [Finish],
-  margin: Int,
-) -> Bool {
+pub spec fn spares(count: Int, orders: [Order], before: Dates, after: Dates, margin: Int) -> Bool {
   count <= orders.size
-    and count <= before.size
-    and count <= after.size
-    and every i in 0..count { not is_harmed(orders[i], before[i], after[i], margin) }
+    and before.are_for(orders.size)
+    and after.are_for(orders.size + 1)
+    and every i in 0..count {
+      not is_harmed(orders[i], before.finishes[i], after.finishes[i], margin)
+    }
 }
 
 pub spec fn describes(delay: Delay, order: Order, before: Finish, after: Finish) -> Bool {
@@ -144,20 +140,20 @@ pub fn find_undated(orders: [Order], before: [Finish]) -> List<Int> {
 }
 
 // Returns the position of the first order that's delayed, and then has no date, or finishes later
-// than its promise less the margin.
-pub fn first_harmed(orders: [Order], before: [Finish], after: [Finish], margin: Int) -> Size? {
-  proved require before.size == orders.size and after.size == orders.size and is_time(margin)
+// than its promise less the margin. `after` ends with the new order's dates.
+pub fn first_harmed(orders: [Order], before: Dates, after: Dates, margin: Int) -> Size? {
+  proved require before.are_for(orders.size) and after.are_for(orders.size + 1) and is_time(margin)
   proved require every order in orders {
     if order.promised is some(date) { is_time(date) }
   }
 
   claim spares(result else orders.size, orders, before, after, margin)
   claim if result is some(i) {
-    i < orders.size and is_harmed(orders[i], before[i], after[i], margin)
+    i < orders.size and is_harmed(orders[i], before.finishes[i], after.finishes[i], margin)
   }
 
   for i, order in orders {
-    delay = delay_of(order, before[i], after[i]) else continue
+    delay = delay_of(order, before.finishes[i], after.finishes[i]) else continue
     :at(time) = delay.becomes else return i
     if order.promised is some(date) and time > date - margin { return i }
   }

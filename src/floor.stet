@@ -40,6 +40,13 @@ pub spec fn is_real(task: Task, orders: [Order]) -> Bool {
 // An order is `stuck_at` the first step that it can't complete before the shifts run out.
 pub type Finish = at(Int) | stuck_at(Size)
 
+// Both lists have an entry for each order.
+pub data Dates { finishes: List<Finish>, part_dates: List<Int?> }
+
+pub spec fn Dates.are_for(self, order_count: Int) -> Bool {
+  @finishes.size == order_count and @part_dates.size == order_count
+}
+
 data Delivery { time: Int, order: Size, next_step: Size }
 
 // An oven load that's being put together.
@@ -61,9 +68,10 @@ pub type Floor {
   pub readonly now: Int,
   pub readonly stations: List<Station>,
   pub readonly timesheets: List<Timesheet>,
-  // These two have an entry for each order.
+  // These three have an entry for each order.
   pub readonly lots: List<Lots>,
   finished_at: List<Int?>,
+  part_finished_at: List<Int?>,
   // Those that are still to come, with the earliest last.
   deliveries: List<Delivery>,
   // The tasks that pieces reached when the clock last moved.
@@ -91,6 +99,12 @@ pub type Floor {
   // An order is called finished just when every piece is.
   claim @finished_at.size == @orders.size and every i, time in @finished_at {
     (time is not none) == (@lots[i].waiting[@orders[i].steps.size] == @orders[i].pieces)
+  }
+  // So is its promised part, just when enough of them are.
+  claim @part_finished_at.size == @orders.size and every i, time in @part_finished_at {
+    (time is not none)
+      == (@orders[i].part_promise is some(part)
+        and @lots[i].waiting[@orders[i].steps.size] >= part.pieces)
   }
   // The running lots go first on their machines.
   claim every i, station in @stations { opens_with_its_lots(station.runs, i, @orders, @opened_at) }
@@ -157,6 +171,7 @@ pub fn Floor.new(plant: Plant, orders: [Order], now: Int) -> Floor {
     timesheets,
     lots: orders.map(order => opening_lots(order)),
     finished_at: List.filled(orders.size, none),
+    part_finished_at: List.filled(orders.size, none),
     deliveries: deliveries_for(orders),
   }
 
@@ -403,6 +418,11 @@ fn Floor.receive(edit self, order: Size, next_step: Size, source: Source) {
   @lots[order].regroup(source)
   if next_step < @orders[order].steps.size { @arrivals.push(Task { order, step: next_step }) }
   if @finished_at[order] is none and @lots[order].is_finished() { @finished_at[order] = @now }
+  if @orders[order].part_promise is some(part)
+      and @part_finished_at[order] is none
+      and @lots[order].finished_pieces() >= part.pieces {
+    @part_finished_at[order] = @now
+  }
 }
 
 // Starts cutting a lot, after a tool change if the machine needs one.
@@ -525,7 +545,11 @@ fn put_to_work(edit timesheet: Timesheet, edit station: Station, machine: Size, 
 
 pub fn Floor.is_finished(self) -> Bool { @finished_at.all(time => time is not none) }
 
-pub fn Floor.finishes(self) -> List<Finish> {
+pub fn Floor.dates(self) -> Dates {
+  Dates { finishes: @finishes(), part_dates: @part_finished_at }
+}
+
+fn Floor.finishes(self) -> List<Finish> {
   claim result.size == @orders.size
   claim every i, finish in result {
     if finish is :at(_) { @lots[i].waiting[@orders[i].steps.size] == @orders[i].pieces }

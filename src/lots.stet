@@ -93,4 +93,6 @@ pub fn Lots.has_more_coming(self, step: Size) -> Bool {
     or @away.any(lot => lot.pieces > 0 and lot.next_step <= step)
 }
 
-pub fn Lots.is_finished(self) -> Bool { @waiting[@waiting.size - 1] == @total }
+pub fn Lots.finished_pieces(self) -> Int { @waiting[@waiting.size - 1] }
+
+pub fn Lots.is_finished(self) -> Bool { @finished_pieces() == @total }

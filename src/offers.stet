@@ -3,7 +3,7 @@
 import ./checks { Problem, is_time, is_valid_order, is_valid_shop, max_time }
 import ./delays
 import ./dispatch
-import ./floor { Finish, parts_are_there }
+import ./floor { Dates, parts_are_there }
 import ./orders { Order }
 import ./plant { Plant }
 import ./proofs/counting { runs_of }
@@ -32,7 +32,7 @@ pub data Plan { priority: Int, release: Int }
 pub data Trial {
   plan: Plan,
   // For each open order, and then the new one.
-  finishes: List<Finish>,
+  dates: Dates,
   // When the new order is finished, if the plan is safe.
   safe_finish: Int?,
   // How many of its pieces are finished by the wanted date less the margin, if a date is wanted.
@@ -48,8 +48,8 @@ pub data Request {
   plant: read Plant,
   orders: [Order],
   now: Int,
-  // The open orders' finishes without the new one.
-  before: [Finish],
+  // The open orders' dates without the new one.
+  before: read Dates,
   order: read Order,
   terms: read Terms,
 }
@@ -59,16 +59,16 @@ spec fn Request.is_valid(self) -> Bool {
     and is_time(@now)
     and is_valid_order(@order, @plant)
     and can_be_running(@orders + [@order], @plant, @now)
-    and @before.size == @orders.size
+    and @before.are_for(@orders.size)
     and are_valid_terms(@terms)
 }
 
 spec fn Request.is_sound(self, trial: Trial) -> Bool {
   is_in_range(trial)
-    and trial.finishes.size == @orders.size + 1
-    and (trial.safe_finish is not none) == is_safe(@orders, @before, trial.finishes, @terms.margin)
+    and trial.dates.are_for(@orders.size + 1)
+    and (trial.safe_finish is not none) == is_safe(@orders, @before, trial.dates, @terms.margin)
     and if trial.safe_finish is some(finish) {
-      trial.finishes[@orders.size] == :at(finish)
+      trial.dates.finishes[@orders.size] == :at(finish)
         and if needs_material(@order) { finish >= trial.plan.release }
     }
 }
@@ -174,9 +174,9 @@ pub fn Request.try_plan(self, plan: Plan) -> Trial {
   proof planning.still_fits(@plant, @orders, @now, @order, planned)
   all = @orders + [planned]
   floor = dispatch.run_forward(@plant, all, @now)
-  finishes = floor.finishes()
+  dates = floor.dates()
   proof parts_are_there(floor)
-  proof if finishes[@orders.size] is :at(time) {
+  proof if dates.finishes[@orders.size] is :at(time) {
     planning.waits_for_material(runs_of(floor.stations), all, @orders.size, time)
   }
 
@@ -185,17 +185,17 @@ pub fn Request.try_plan(self, plan: Plan) -> Trial {
     pieces_by_wanted = shipment.pieces_by(floor, @orders.size, @now, date - @terms.margin)
   }
 
-  Trial { plan, finishes, safe_finish: @safe_finish(finishes), pieces_by_wanted }
+  Trial { plan, dates, safe_finish: @safe_finish(dates), pieces_by_wanted }
 }
 
-fn Request.safe_finish(self, after: [Finish]) -> Int? {
-  proved require @is_valid() and after.size == @orders.size + 1
+fn Request.safe_finish(self, after: Dates) -> Int? {
+  proved require @is_valid() and after.are_for(@orders.size + 1)
   claim (result is not none) == is_safe(@orders, @before, after, @terms.margin)
-  claim if result is some(finish) { after[@orders.size] == :at(finish) }
+  claim if result is some(finish) { after.finishes[@orders.size] == :at(finish) }
 
-  :at(finish) = after[@orders.size] else return none
+  :at(finish) = after.finishes[@orders.size] else return none
   if finish > max_time - @terms.margin { return none }
-  harmed = delays.first_harmed(@orders, @before, after[..@orders.size], @terms.margin)
+  harmed = delays.first_harmed(@orders, @before, after, @terms.margin)
   if harmed is none { finish } else { none }
 }
 

@@ -2,7 +2,7 @@
 
 import ./checks { is_time, max_time }
 import ./delays { is_done_by, spares }
-import ./floor { Finish }
+import ./floor { Dates }
 import ./offers { Plan, Terms }
 import ./orders { Order }
 
@@ -19,9 +19,9 @@ pub spec fn is_allowed(plan: Plan, order: Order, terms: Terms, now: Int) -> Bool
     and (plan.release == first or (plan.release > first and terms.releases.has(plan.release)))
 }
 
-// `after` has the open orders' finishes, and then the new one's.
-pub spec fn is_safe(orders: [Order], before: [Finish], after: [Finish], margin: Int) -> Bool {
-  after.get(orders.size) is some(finish)
+// `after` has the open orders' dates, and then the new one's.
+pub spec fn is_safe(orders: [Order], before: Dates, after: Dates, margin: Int) -> Bool {
+  after.finishes.get(orders.size) is some(finish)
     and is_done_by(finish, max_time - margin)
     and spares(orders.size, orders, before, after, margin)
 }

@@ -39,7 +39,7 @@ pub fn as_offered(order: Order, offer: Offer) -> Order {
 }
 
 fn quote_at(finish: Int, delays: [Delay] = []) -> Quote {
-  Quote { finish: :at(finish), delays, undated: [] }
+  Quote { finish: :at(finish), delays, undated: [], part_date: none }
 }
 
 fn delay_of_a(was: Int, becomes: Int, promise: Promise) -> Delay {
@@ -86,7 +86,7 @@ test "a job with no promise may be delayed, but not left with no date" {
 
   one_day = Plant { ..one_mill, operators: [operator([(monday(8), monday(16))])] }
   expect shop_of([unpromised], one_day).offer(Order { ..j, pieces: 200 }, usual)
-    == :no_safe_plan(Quote { finish: :stuck_at(0), delays: [], undated: [] })
+    == :no_safe_plan(Quote { ..quote_at(0), finish: :stuck_at(0) })
 }
 
 const a_with_slack = Order { ..a, material_at: 0, promised: tuesday(12) }

@@ -1,13 +1,13 @@
 // Unless a test says otherwise, it's Monday 9:00, and Ann runs the only mill, which has tool 1.
 
-import /shopsim { Shop }
+import /shopsim { Schedule, Shop }
 import /src/checks { Problem, max_time }
 import /src/machines { Machine }
 import /src/offers { Terms }
-import /src/orders { Order, PartPromise }
-import /src/plant { Plant }
+import /src/orders { Lot, Order, PartPromise }
+import /src/plant { Plant, Recipe }
 import ./booking { booking_refusal }
-import ./builders { cut, minute, monday, operator, refusal, shop_with }
+import ./builders { bake, cut, hour, minute, monday, operator, refusal, shop_with }
 
 const ann = operator(List.filled_by(5, day => (monday(24 * day + 8), monday(24 * day + 16))))
 const one_mill = Plant { machines: [Machine { tool: 1 }], operators: [ann] }
@@ -50,4 +50,66 @@ test "a bad part promise is refused by quoting, adding, offering and booking" {
     expect offer_refusal(shop, order) == problem
     expect booking_refusal(shop, order) == problem
   }
+}
+
+// The quote and the schedule have to agree, and the work has to be as with no part promise.
+fn part_date(order: Order, pieces: Int, plant: Plant = one_mill) -> Int? {
+  promised = with_part(order, pieces)
+  quote = shop_of([], plant).quote(promised)
+  schedule = shop_of([promised], plant).schedule()
+  expect schedule.finishes == [quote.finish] and schedule.part_dates == [quote.part_date]
+  expect shop_of([order], plant).schedule() == Schedule { ..schedule, part_dates: [none] }
+  quote.part_date
+}
+
+test "a part is ready when the lot with its last piece is" {
+  quote = shop_of([]).quote(with_part(j, 60))
+  expect quote.finish == :at(monday(11)) and quote.part_date == monday(10, 40)
+  expect shop_of([]).quote(j).part_date is none
+
+  expect part_date(j, 50) == monday(9, 50)
+  expect part_date(j, each(51, 60, 100)) == monday(10, 40)
+  expect part_date(j, each(101, 120)) == monday(11)
+  expect part_date(Order { ..j, steps: [cut([0], minute)] }, 60) == monday(11)
+}
+
+test "lots on different machines count toward the same part" {
+  two_mills = Plant { machines: List.filled(2, Machine { tool: 1 }), operators: [ann, ann] }
+  order = Order { ..j, steps: [cut([0, 1], minute, lot_size: 50)] }
+  expect part_date(order, 100, two_mills) == monday(9, 50)
+  expect part_date(order, 101, two_mills) == monday(10, 10)
+}
+
+test "pieces that are done already are finished now, and cooling ones when they're ready" {
+  done = Lot { pieces: 30, steps_done: 1 }
+  cooling = Lot { pieces: 20, steps_done: 1, ready_at: monday(9, 30) }
+  order = Order { ..j, started: [done, cooling] }
+  expect part_date(order, 30) == monday(9)
+  expect part_date(order, each(31, 50)) == monday(9, 30)
+  expect part_date(order, 51) == monday(9, 50)
+
+  (margin, pieces) = each((0, 30), (10 * minute, 0))
+  terms = Terms { priorities: [0], margin, wanted: monday(9) }
+  expect shop_of([]).offer(order, terms) is :offer(offer) and offer.pieces_by_wanted == pieces
+}
+
+test "an order with no date may still have a part date" {
+  one_day = Plant { ..one_mill, operators: [operator([(monday(8), monday(16))])] }
+  order = Order { ..j, pieces: 500 }
+  expect shop_of([], one_day).quote(order).finish == :stuck_at(0)
+  expect part_date(order, 400, one_day) == monday(15, 40)
+  expect part_date(order, 401, one_day) is none
+}
+
+test "a part has to finish the whole route" {
+  plant = Plant {
+    machines: one_mill.machines + [Machine { oven_capacity: 100 }],
+    operators: [ann],
+    recipes: [Recipe { skill: 1, load_seconds: 10 * minute, bake_seconds: hour }],
+  }
+
+  order = Order { ..j, steps: j.steps + [bake([1], 0, lot_size: 50)] }
+  expect part_date(order, 50, plant) == monday(11)
+  expect part_date(order, 51, plant) == monday(12, 20)
+  expect shop_of([], plant).quote(order).finish == :at(monday(12, 20))
 }
