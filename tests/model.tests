@@ -3,7 +3,7 @@
 
 import /src/floor { Finish }
 import /src/orders { Bake, Cut }
-import ./builders { finishes }
+import ./builders { finishes, shop_with }
 import ./random_shops { Sample, end_of_time, sample }
 import ./running_shops { either_sample, running_sample }
 
@@ -16,6 +16,11 @@ data Work { skill: Int, labor: Int, unattended: Int, operator: Int? }
 data Model { shop: Sample, now: Int, pieces: List<Piece>, tools: List<Int?>, work: List<Work?> }
 
 fn model_finishes(shop: Sample) -> List<Finish> {
+  model = run_model(shop)
+  List.filled_by(shop.orders.size, order => model.finish(order))
+}
+
+fn run_model(shop: Sample) -> Model {
   var model = Model {
     shop,
     now: shop.now,
@@ -43,7 +48,7 @@ fn model_finishes(shop: Sample) -> List<Finish> {
     model.tick()
   }
 
-  List.filled_by(shop.orders.size, order => model.finish(order))
+  model
 }
 
 fn pieces_of(shop: Sample) -> List<Piece> {
@@ -98,6 +103,17 @@ fn Model.finish(self, order: Int) -> Finish {
   step = pieces.map(piece => piece.step).min() else panic("an order has pieces")
   if step < @shop.orders[order].steps.size { return :stuck_at(step) }
   :at((pieces.map(piece => piece.ready_at) + [@shop.now]).max() else never)
+}
+
+fn Model.part_date(self, order: Int) -> Int? {
+  part = try @shop.orders[order].part_promise
+  steps = @shop.orders[order].steps.size
+  finished = @pieces.filter(piece => piece.order == order and piece.step == steps)
+  for time in @shop.now..=end_of_time {
+    if finished.count(piece => piece.ready_at <= time) >= part.pieces { return time }
+  }
+
+  none
 }
 
 fn Model.is_waiting(self, piece: Piece, order: Int, step: Int) -> Bool {
@@ -230,6 +246,13 @@ test "so is every order in a shop that has running lots" (seed: u32) {
     shop = running_sample(seed +% u32(offset))
     expect finishes(shop.plant, shop.orders, shop.now) == model_finishes(shop)
   }
+}
+
+test "every promised part is finished when the plain model says" (seed: u32) {
+  shop = either_sample(seed).with_part_promises(seed)
+  model = run_model(shop)
+  expect shop_with(shop.plant, shop.orders, shop.now).schedule().part_dates
+    == List.filled_by(shop.orders.size, order => model.part_date(order))
 }
 
 test "the shop that showed an operator leaving a lot where two shifts met" {

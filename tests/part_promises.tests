@@ -8,6 +8,7 @@ import /src/orders { Lot, Order, PartPromise }
 import /src/plant { Plant, Recipe }
 import ./booking { booking_refusal }
 import ./builders { bake, cut, hour, minute, monday, operator, refusal, shop_with }
+import ./running_shops { either_sample }
 
 const ann = operator(List.filled_by(5, day => (monday(24 * day + 8), monday(24 * day + 16))))
 const one_mill = Plant { machines: [Machine { tool: 1 }], operators: [ann] }
@@ -112,4 +113,19 @@ test "a part has to finish the whole route" {
   expect part_date(order, 50, plant) == monday(11)
   expect part_date(order, 51, plant) == monday(12, 20)
   expect shop_of([], plant).quote(order).finish == :at(monday(12, 20))
+}
+
+test "part promises move no work in any shop, and no part is later than its order" (seed: u32) {
+  plain = either_sample(seed)
+  before = shop_with(plain.plant, plain.orders, plain.now).schedule()
+  for offset in 0..5 {
+    shop = plain.with_part_promises(seed +% u32(offset))
+    after = shop_with(shop.plant, shop.orders, shop.now).schedule()
+    expect before == Schedule { ..after, part_dates: List.filled(shop.orders.size, none) }
+    for i, order in shop.orders {
+      if order.part_promise is not none and after.finishes[i] is :at(finish) {
+        expect after.part_dates[i] is some(time) and shop.now <= time <= finish
+      }
+    }
+  }
 }

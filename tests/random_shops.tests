@@ -3,7 +3,7 @@
 import random { Rng }
 import /src/machines { Machine }
 import /src/operators { Operator, Shift }
-import /src/orders { Bake, Cut, Lot, Order, Step }
+import /src/orders { Bake, Cut, Lot, Order, PartPromise, Step }
 import /src/plant { Plant, Recipe }
 
 pub data Sample { now: Int, plant: Plant, orders: List<Order> }
@@ -25,6 +25,17 @@ pub fn sample(seed: u32) -> Sample {
   order_count = 1 + rng.below(6)
   orders = List.filled_by(order_count, index => order(edit rng, 100 - index))
   Sample { now: rng.below(20), plant, orders }
+}
+
+// The same shop, with a part promise on most of its orders.
+pub fn Sample.with_part_promises(self, seed: u32) -> Sample {
+  var rng = random.new(seed +% 2), shop = copy self
+  for edit each in shop.orders {
+    if rng.below(4) == 0 { continue }
+    each.part_promise = PartPromise { pieces: 1 + rng.below(each.pieces), date: rng.below(500) }
+  }
+
+  shop
 }
 
 // The same shop, with every time moved on by `seconds`.

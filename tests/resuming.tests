@@ -108,7 +108,7 @@ fn stints_from(schedule: Schedule, now: Int) -> List<List<(Size, Int, Int)>> {
 }
 
 test "a shop that's made again at any moment keeps every date, and everyone's work" (seed: u32) {
-  shop = either_sample(seed)
+  shop = either_sample(seed).with_part_promises(seed)
   schedule = shop_with(shop.plant, shop.orders, shop.now).schedule()
 
   // It's made again at each change, and a second to either side.
@@ -122,6 +122,7 @@ test "a shop that's made again at any moment keeps every date, and everyone's wo
       resumed_at(shop, schedule, now, has_started: now == shop.now or (Int(seed) + now) % 2 == 0)
     again = shop_with(resumed.plant, resumed.orders, now).schedule()
     expect stints_from(again, now) == stints_from(schedule, now)
+    expect again.part_dates == schedule.part_dates.map(date => date.map(time => max(time, now)))
     expect again.finishes == schedule.finishes.map(finish => if finish is :at(time) {
       Finish.at(max(time, now))
     } else {
