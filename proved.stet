@@ -2,7 +2,9 @@
 
 import ./shopsim { Schedule, Shop }
 import ./src/checks { is_time }
-import ./src/delays { are_the_delays, are_the_undated, is_done_by, is_harmed, spares }
+import ./src/delays {
+  are_the_delays, are_the_undated, is_done_by, is_harmed, keeps_part_promise, spares,
+}
 import ./src/floor { Dates }
 import ./src/offers { Plan, Terms }
 import ./src/orders { Order }
@@ -38,7 +40,7 @@ pub fn is_quote_kept(shop: Shop, order: Order) -> ProofOnly<Bool> {
   )
 }
 
-// An order that could be added is booked just if it would keep its promise and harm nobody. If
+// An order that could be added is booked just if it would keep its promises and harm nobody. If
 // not, the first reason that applies is given.
 pub fn is_booking_right(shop: Shop, order: Order, margin: Int) -> ProofOnly<Bool> {
   claim if succeeds { result }
@@ -49,8 +51,9 @@ pub fn is_booking_right(shop: Shop, order: Order, margin: Int) -> ProofOnly<Bool
   after = dates_in(added.schedule())
 
   count = shop.orders.size
-  spec is_in_time =
-    order.promised is some(date) and is_done_by(after.finishes[count], date - margin)
+  spec is_in_time = order.promised is some(date)
+    and is_done_by(after.finishes[count], date - margin)
+    and keeps_part_promise(order, after.part_dates[count], margin)
 
   var booked = copy shop
   booked.book(order, margin) catch problem {
@@ -85,6 +88,7 @@ pub fn is_nobody_let_down(shop: Shop, order: Order, margin: Int) -> ProofOnly<Bo
   proof_only(
     order.promised is some(promised)
       and is_done_by(after.finishes[shop.orders.size], promised)
+      and keeps_part_promise(order, after.part_dates[shop.orders.size], 0)
       and every i,
     other in shop.orders {
       if before.finishes[i] is :at(was) {
@@ -128,7 +132,7 @@ pub fn is_offer_right(shop: Shop, order: Order, terms: Terms) -> ProofOnly<Bool>
 
   proof_only(
     is_allowed(plan, order, terms, request.now)
-      and is_safe(shop.orders, before, dates_in(after), terms.margin)
+      and is_safe(shop.orders, order, before, dates_in(after), terms.margin)
       and offer.quote == quote
       and quote.finish is :at(finish)
       and (if meets_wanted(finish, terms) {
@@ -180,7 +184,7 @@ pub fn is_offer_best(shop: Shop, order: Order, terms: Terms, rival: Plan) -> Pro
 
   proof_only(
     if is_allowed(rival, order, terms, request.now)
-        and is_safe(shop.orders, before, after, terms.margin) {
+        and is_safe(shop.orders, order, before, after, terms.margin) {
       answer is :offer(offer)
         and offer.quote.finish is :at(finish)
         and after.finishes[shop.orders.size] is :at(rival_finish)

@@ -250,9 +250,9 @@ pub fn Shop.request(self, before: Dates, order: Order, terms: Terms) -> Request 
   Request { plant: @plant, orders: @orders, now: @now, before, order, terms }
 }
 
-// Adds an order only if it's finished `margin` seconds or more before its promise, and it harms no
-// open order. One is harmed if it's delayed, and then has no date, or finishes later than its own
-// promise less the margin.
+// Adds an order only if it's finished `margin` seconds or more before its promise, so is any part
+// that was promised, and it harms no open order. One is harmed if it's delayed, and then has no
+// date, or finishes later than its own promise less the margin.
 export fn Shop.book(edit self, order: Order, margin: Int) fails Problem {
   claim terminates
   claim if succeeds { checks.is_time(margin) and (old self).can_add(order) }
@@ -266,6 +266,10 @@ export fn Shop.book(edit self, order: Order, margin: Int) fails Problem {
   after = dispatch.run_forward(@plant, @orders + [order], @now).dates()
   :at(finish) = after.finishes[@orders.size] else fail :misses_promise
   if finish > promised - margin { fail :misses_promise }
+  if delays.misses_part_promise(order, after.part_dates[@orders.size], margin) {
+    fail :misses_promise
+  }
+
   if delays.first_harmed(@orders, @dates(), after, margin) is some(index) {
     fail :harms_order(@orders[index].id)
   }

@@ -21,6 +21,11 @@ pub spec fn is_done_by(finish: Finish, deadline: Int) -> Bool {
   finish is :at(time) and time <= deadline
 }
 
+// An order with no part promise has none to miss.
+pub spec fn keeps_part_promise(order: Order, part_date: Int?, margin: Int) -> Bool {
+  if order.part_promise is some(part) { part_date is some(time) and time <= part.date - margin }
+}
+
 pub spec fn is_later(before: Finish, after: Finish) -> Bool {
   before is :at(time) and not is_done_by(after, time)
 }
@@ -159,4 +164,13 @@ pub fn first_harmed(orders: [Order], before: Dates, after: Dates, margin: Int) -
   }
 
   none
+}
+
+pub fn misses_part_promise(order: Order, part_date: Int?, margin: Int) -> Bool {
+  proved require is_time(margin) and if order.part_promise is some(part) { is_time(part.date) }
+  claim result == not keeps_part_promise(order, part_date, margin)
+
+  part = order.part_promise else return false
+  time = part_date else return true
+  time > part.date - margin
 }

@@ -66,7 +66,8 @@ spec fn Request.is_valid(self) -> Bool {
 spec fn Request.is_sound(self, trial: Trial) -> Bool {
   is_in_range(trial)
     and trial.dates.are_for(@orders.size + 1)
-    and (trial.safe_finish is not none) == is_safe(@orders, @before, trial.dates, @terms.margin)
+    and (trial.safe_finish is not none)
+      == is_safe(@orders, @order, @before, trial.dates, @terms.margin)
     and if trial.safe_finish is some(finish) {
       trial.dates.finishes[@orders.size] == :at(finish)
         and if needs_material(@order) { finish >= trial.plan.release }
@@ -190,11 +191,15 @@ pub fn Request.try_plan(self, plan: Plan) -> Trial {
 
 fn Request.safe_finish(self, after: Dates) -> Int? {
   proved require @is_valid() and after.are_for(@orders.size + 1)
-  claim (result is not none) == is_safe(@orders, @before, after, @terms.margin)
+  claim (result is not none) == is_safe(@orders, @order, @before, after, @terms.margin)
   claim if result is some(finish) { after.finishes[@orders.size] == :at(finish) }
 
   :at(finish) = after.finishes[@orders.size] else return none
   if finish > max_time - @terms.margin { return none }
+  if delays.misses_part_promise(@order, after.part_dates[@orders.size], @terms.margin) {
+    return none
+  }
+
   harmed = delays.first_harmed(@orders, @before, after, @terms.margin)
   if harmed is none { finish } else { none }
 }

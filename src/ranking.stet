@@ -1,7 +1,7 @@
 // Which plans may be offered, and which of two is better. Only claims use these.
 
 import ./checks { is_time, max_time }
-import ./delays { is_done_by, spares }
+import ./delays { is_done_by, keeps_part_promise, spares }
 import ./floor { Dates }
 import ./offers { Plan, Terms }
 import ./orders { Order }
@@ -20,10 +20,17 @@ pub spec fn is_allowed(plan: Plan, order: Order, terms: Terms, now: Int) -> Bool
 }
 
 // `after` has the open orders' dates, and then the new one's.
-pub spec fn is_safe(orders: [Order], before: Dates, after: Dates, margin: Int) -> Bool {
+pub spec fn is_safe(
+  orders: [Order],
+  order: Order,
+  before: Dates,
+  after: Dates,
+  margin: Int,
+) -> Bool {
   after.finishes.get(orders.size) is some(finish)
     and is_done_by(finish, max_time - margin)
     and spares(orders.size, orders, before, after, margin)
+    and keeps_part_promise(order, after.part_dates[orders.size], margin)
 }
 
 pub spec fn meets_wanted(finish: Int, terms: Terms) -> Bool {

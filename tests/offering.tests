@@ -27,7 +27,7 @@ const usual = Terms { priorities: [0, 1], releases: [monday(11), tuesday(8)] }
 
 fn shop_of(orders: [Order], plant: Plant = one_mill) -> Shop { shop_with(plant, orders, monday(9)) }
 
-fn offer_for(shop: Shop, order: Order, terms: Terms = usual) -> Offer {
+pub fn offer_for(shop: Shop, order: Order, terms: Terms = usual) -> Offer {
   :offer(offer) = shop.offer(order, terms) else panic("no plan is safe")
   offer
 }

@@ -8,6 +8,7 @@ import /src/orders { Lot, Order, PartPromise }
 import /src/plant { Plant, Recipe }
 import ./booking { booking_refusal }
 import ./builders { bake, cut, hour, minute, monday, operator, refusal, shop_with }
+import ./offering { as_offered, offer_for }
 import ./running_shops { either_sample }
 
 const ann = operator(List.filled_by(5, day => (monday(24 * day + 8), monday(24 * day + 16))))
@@ -128,4 +129,44 @@ test "part promises move no work in any shop, and no part is later than its orde
       }
     }
   }
+}
+
+test "an order is booked only if its part is finished by the part promise less the margin" {
+  shop = shop_of([])
+  order = Order { ..j, promised: monday(12) }
+  expect booking_refusal(shop, with_part(order, 60, monday(10, 40))) is none
+  too_soon = with_part(order, 60, each(monday(10, 39), monday(10, 40) - 1))
+  expect booking_refusal(shop, too_soon) == :misses_promise
+  expect refusal(shop, too_soon) is none
+
+  expect booking_refusal(shop, with_part(order, 60), 5 * minute) is none
+  expect booking_refusal(shop, with_part(order, 60), 10 * minute) == :misses_promise
+}
+
+test "a part promise doesn't stand in for the promise for the whole order" {
+  expect booking_refusal(shop_of([]), with_part(j, each(60, 120))) == :no_promise
+  expect booking_refusal(shop_of([]), with_part(Order { ..j, promised: monday(10, 45) }, 60))
+    == :misses_promise
+}
+
+test "an offer's part shipment can be booked, and not a piece more" {
+  var shop = shop_of([])
+  offer = offer_for(shop, j, Terms { priorities: [0], wanted: monday(10, 45) })
+  expect offer.promise == monday(11) and offer.pieces_by_wanted == 100
+
+  expect booking_refusal(shop, with_part(as_offered(j, offer), 101)) == :misses_promise
+  shop.book(with_part(as_offered(j, offer), 100), 0)
+  expect shop.schedule().part_dates == [monday(10, 40)]
+}
+
+test "an order that has a part promise already is only offered a plan that keeps it" {
+  shop = shop_of([Order { ..j, id: 1 }])
+  terms = Terms { priorities: [0, 1], wanted: monday(16) }
+  expect offer_for(shop, j, terms).priority == 0
+
+  order = with_part(j, 100)
+  offer = offer_for(shop, order, terms)
+  expect offer.priority == 1 and offer.quote.part_date == monday(10, 40)
+  expect booking_refusal(shop, as_offered(order, offer)) is none
+  expect shop.offer(with_part(j, 101), terms) == :no_safe_plan(shop.quote(with_part(j, 101)))
 }

@@ -5,7 +5,7 @@ import random { Rng }
 import /shopsim { Answer, Offer, Quote, Shop }
 import /src/checks { Problem }
 import /src/offers { Terms }
-import /src/orders { Order }
+import /src/orders { Order, PartPromise }
 import ./booking { booking_refusal }
 import ./builders { shop_with }
 import ./offering { as_offered }
@@ -15,9 +15,10 @@ import ./running_shops { running_sample }
 data Request { shop: Shop, now: Int, order: Order, terms: Terms }
 data SafePlan { priority: Int, release: Int, finish: Int, quote: Quote }
 
-fn request(seed: u32) -> Request {
+fn request(seed: u32, has_parts: Bool) -> Request {
   var rng = random.new(seed +% 1)
-  made = if rng.below(2) == 0 { sample(seed) } else { running_sample(seed) }
+  var made = if rng.below(2) == 0 { sample(seed) } else { running_sample(seed) }
+  if has_parts { made = made.with_part_promises(seed) }
   last = made.orders.size - 1
 
   // Most promises are near their order's date, so that a few seconds decide what's safe.
@@ -41,7 +42,9 @@ fn request(seed: u32) -> Request {
 fn sometimes_all_started(edit rng: Rng, order: Order) -> Order {
   begun = order.started.sum(lot => lot.pieces) + order.running.sum(lot => lot.pieces)
   if begun == 0 or rng.below(4) > 0 { return order }
-  Order { ..order, pieces: begun, material_at: rng.below(500) }
+  part_promise =
+    order.part_promise.map(part => PartPromise { ..part, pieces: min(part.pieces, begun) })
+  Order { ..order, pieces: begun, material_at: rng.below(500), part_promise }
 }
 
 fn harmed_ids(shop: Shop, quote: Quote, margin: Int) -> List<Int> {
@@ -52,6 +55,11 @@ fn harmed_ids(shop: Shop, quote: Quote, margin: Int) -> List<Int> {
   })
 
   harmful.map(delay => delay.id)
+}
+
+fn Request.misses_part(self, quote: Quote) -> Bool {
+  part = @order.part_promise else return false
+  not (quote.part_date is some(time) and time + @terms.margin <= part.date)
 }
 
 fn Request.releases(self) -> List<Int> {
@@ -68,6 +76,7 @@ fn Request.safe_plans(self) -> List<SafePlan> {
   for priority in @terms.priorities {
     for release in @releases() {
       quote = @shop.quote(@planned(priority, release))
+      if @misses_part(quote) { continue }
       if quote.finish is :at(finish) and harmed_ids(@shop, quote, @terms.margin).is_empty() {
         plans.push(SafePlan { priority, release, finish, quote })
       }
@@ -129,21 +138,24 @@ fn Request.answer_by_hand(self) -> Answer {
 }
 
 test "an offer is the one that a caller would find by quoting every plan" (seed: u32) {
+  has_parts = each(false, true)
   for offset in 0..10 {
-    asked = request(seed +% u32(offset))
+    asked = request(seed +% u32(offset), has_parts)
     expect asked.shop.offer(asked.order, asked.terms) == asked.answer_by_hand()
   }
 }
 
 test "an offer that's booked straight away is accepted, and goes as it was quoted" (seed: u32) {
+  has_parts = each(false, true)
   for offset in 0..10 {
-    Request { shop, order, terms, .. } = request(seed +% u32(offset))
+    Request { shop, order, terms, .. } = request(seed +% u32(offset), has_parts)
     :offer(offer) = shop.offer(order, terms) else continue
     var booked = copy shop
     booked.book(as_offered(order, offer), terms.margin)
 
     after = booked.schedule().finishes
     expect after.last() == offer.quote.finish
+    expect booked.schedule().part_dates[shop.orders.size] == offer.quote.part_date
     for i, before in shop.schedule().finishes {
       :at(was) = before else continue
       if offer.quote.delays.first_where(delay => delay.id == shop.orders[i].id) is some(delay) {
@@ -158,16 +170,32 @@ test "an offer that's booked straight away is accepted, and goes as it was quote
   }
 }
 
+test "an offer's part shipment can always be promised with it, and no more can" (seed: u32) {
+  for offset in 0..10 {
+    Request { shop, order, terms, .. } = request(seed +% u32(offset), has_parts: offset % 2 == 0)
+    :offer(offer) = shop.offer(order, terms) else continue
+    date = terms.wanted else continue
+    in_time = offer.pieces_by_wanted else panic("a date is wanted")
+    for pieces in 1..=order.pieces {
+      promised = Order { ..as_offered(order, offer), part_promise: PartPromise { pieces, date } }
+      expect booking_refusal(shop, promised, terms.margin)
+        == if pieces <= in_time { none } else { Problem.misses_promise }
+    }
+  }
+}
+
 fn Request.refusal_by_hand(self) -> Problem? {
   promised = @order.promised else return :no_promise
   quote = @shop.quote(@order)
   if not (quote.finish is :at(time) and time + @terms.margin <= promised) { return :misses_promise }
+  if @misses_part(quote) { return :misses_promise }
   :harms_order(try harmed_ids(@shop, quote, @terms.margin).first())
 }
 
 test "a booking is refused just when its quote shows a reason" (seed: u32) {
+  has_parts = each(false, true)
   for offset in 0..10 {
-    asked = request(seed +% u32(offset))
+    asked = request(seed +% u32(offset), has_parts)
     expect booking_refusal(asked.shop, asked.order, asked.terms.margin) == asked.refusal_by_hand()
   }
 }
@@ -175,7 +203,7 @@ test "a booking is refused just when its quote shows a reason" (seed: u32) {
 test "the random requests get every kind of answer" {
   var counts = Map<Text, Int>()
   for seed in 0..300 {
-    asked = request(u32(seed))
+    asked = request(u32(seed), has_parts: false)
     if asked.refusal_by_hand() is some(:harms_order(_)) { counts.increment("harmful") }
     :offer(offer) = asked.shop.offer(asked.order, asked.terms) else {
       counts.increment("no offer")
