@@ -3,7 +3,8 @@
 import ./shopsim { Schedule, Shop }
 import ./src/checks { is_time }
 import ./src/delays {
-  are_the_delays, are_the_undated, is_done_by, is_harmed, keeps_part_promise, spares,
+  are_the_delays, are_the_part_delays, are_the_undated, is_done_by, is_harmed, keeps_part_promise,
+  spares,
 }
 import ./src/floor { Dates }
 import ./src/offers { Plan, Terms }
@@ -35,6 +36,12 @@ pub fn is_quote_kept(shop: Shop, order: Order) -> ProofOnly<Bool> {
         shop.orders,
         before.finishes,
         after.finishes[..shop.orders.size],
+      )
+      and are_the_part_delays(
+        quote.part_delays,
+        shop.orders,
+        before.part_dates,
+        after.part_dates[..shop.orders.size],
       )
       and are_the_undated(quote.undated, shop.orders, before.finishes)
   )
@@ -254,6 +261,12 @@ pub fn is_offer_kept(shop: Shop, order: Order, terms: Terms) -> ProofOnly<Bool> 
         shop.orders,
         before.finishes,
         after.finishes[..shop.orders.size],
+      )
+      and are_the_part_delays(
+        offer.quote.part_delays,
+        shop.orders,
+        before.part_dates,
+        after.part_dates[..shop.orders.size],
       )
       and are_the_undated(offer.quote.undated, shop.orders, before.finishes)
   )

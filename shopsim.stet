@@ -5,7 +5,7 @@
 must not panic
 
 import ./src/checks { Problem, is_valid_order, is_valid_plant, is_valid_shop }
-import ./src/delays { Delay }
+import ./src/delays { Delay, PartDelay }
 import ./src/dispatch
 import ./src/floor { Dates, Finish, parts_are_there }
 import ./src/labor { gets_its_labor, never_overlap }
@@ -53,6 +53,8 @@ pub data Quote {
   undated: List<Int>,
   // When the new order's promised part would be ready, if it has one and the shifts don't run out.
   part_date: Int?,
+  // Each open order whose promised part would be finished later, as they were added.
+  part_delays: List<PartDelay>,
 }
 
 // A plan that breaks no promise. To take it up, book the order with this priority, with `release`
@@ -221,6 +223,11 @@ fn Shop.quote_from(self, before: Dates, after: Dates) -> Quote {
     delays: delays.find_delays(@orders, before.finishes, after.finishes[..@orders.size]),
     undated: delays.find_undated(@orders, before.finishes),
     part_date: after.part_dates[@orders.size],
+    part_delays: delays.find_part_delays(
+      @orders,
+      before.part_dates,
+      after.part_dates[..@orders.size],
+    ),
   }
 }
 

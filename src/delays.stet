@@ -1,4 +1,4 @@
-// Compares the open orders' finishes with and without a new order.
+// Compares the open orders' dates with and without a new order.
 
 import ./checks { is_time }
 import ./floor { Dates, Finish }
@@ -17,17 +17,34 @@ pub data Delay {
   promise: Promise,
 }
 
+// An open order whose promised part would be finished later, whether or not the whole order would.
+pub data PartDelay {
+  id: Int,
+  // Its part date without the new order, and with it. It becomes none if the shifts run out first.
+  was: Int,
+  becomes: Int?,
+  promise: Promise,
+}
+
 pub spec fn is_done_by(finish: Finish, deadline: Int) -> Bool {
   finish is :at(time) and time <= deadline
 }
 
+pub spec fn is_part_done_by(part_date: Int?, deadline: Int) -> Bool {
+  part_date is some(time) and time <= deadline
+}
+
 // An order with no part promise has none to miss.
 pub spec fn keeps_part_promise(order: Order, part_date: Int?, margin: Int) -> Bool {
-  if order.part_promise is some(part) { part_date is some(time) and time <= part.date - margin }
+  if order.part_promise is some(part) { is_part_done_by(part_date, part.date - margin) }
 }
 
 pub spec fn is_later(before: Finish, after: Finish) -> Bool {
   before is :at(time) and not is_done_by(after, time)
+}
+
+pub spec fn is_part_later(order: Order, before: Int?, after: Int?) -> Bool {
+  order.part_promise is not none and before is some(time) and not is_part_done_by(after, time)
 }
 
 pub spec fn breaks_promise(order: Order, before: Finish, after: Finish) -> Bool {
@@ -75,6 +92,28 @@ pub spec fn are_the_delays(
     and every n, i in later { describes(delays[n], orders[i], before[i], after[i]) }
 }
 
+pub spec fn describes_part(delay: PartDelay, order: Order, before: Int?, after: Int?) -> Bool {
+  delay.id == order.id and before == delay.was and delay.becomes == after and match delay.promise {
+    :not_made => false
+    :kept => keeps_part_promise(order, after, 0)
+    :slips => keeps_part_promise(order, before, 0) and not keeps_part_promise(order, after, 0)
+    :already_late => not keeps_part_promise(order, before, 0)
+  }
+}
+
+// There's one delay for each part that would be later, in the order that they were added.
+pub spec fn are_the_part_delays(
+  delays: [PartDelay],
+  orders: [Order],
+  before: [Int?],
+  after: [Int?],
+) -> Bool {
+  if before.size != orders.size or after.size != orders.size { return false }
+  later = range_list(0, orders.size).filter(i => is_part_later(orders[i], before[i], after[i]))
+  delays.size == later.size
+    and every n, i in later { describes_part(delays[n], orders[i], before[i], after[i]) }
+}
+
 // The ids are those of all the orders that have no date, in the order that they were added.
 pub spec fn are_the_undated(ids: [Int], orders: [Order], finishes: [Finish]) -> Bool {
   if finishes.size != orders.size { return false }
@@ -119,13 +158,43 @@ pub fn find_delays(orders: [Order], before: [Finish], after: [Finish]) -> List<D
 fn delay_of(order: Order, before: Finish, after: Finish) -> Delay? {
   :at(was) = before else return none
   if after is :at(time) and time <= was { return none }
-  Delay { id: order.id, was, becomes: after, promise: promise_after(order.promised, was, after) }
+  becomes: Int? = if after is :at(time) { time } else { none }
+  Delay { id: order.id, was, becomes: after, promise: promise_after(order.promised, was, becomes) }
 }
 
-fn promise_after(promised: Int?, was: Int, becomes: Finish) -> Promise {
+// `before` and `after` have a part date for each order.
+pub fn find_part_delays(orders: [Order], before: [Int?], after: [Int?]) -> List<PartDelay> {
+  require before.size == orders.size, after.size == orders.size
+
+  claim are_the_part_delays(result, orders, before, after)
+
+  // No customer is let down without a warning.
+  claim every i in 0..orders.size {
+    if keeps_part_promise(orders[i], before[i], 0)
+        and not keeps_part_promise(orders[i], after[i], 0) {
+      any delay in result { delay.id == orders[i].id and delay.promise == :slips }
+    }
+  }
+
+  var delays = List<PartDelay>()
+  for i, order in orders {
+    if part_delay_of(order, before[i], after[i]) is some(delay) { delays.push(delay) }
+  }
+
+  delays
+}
+
+fn part_delay_of(order: Order, before: Int?, after: Int?) -> PartDelay? {
+  part = try order.part_promise
+  was = try before
+  if after is some(time) and time <= was { return none }
+  PartDelay { id: order.id, was, becomes: after, promise: promise_after(part.date, was, after) }
+}
+
+fn promise_after(promised: Int?, was: Int, becomes: Int?) -> Promise {
   date = promised else return :not_made
   if was > date { return :already_late }
-  if becomes is :at(time) and time <= date { :kept } else { :slips }
+  if becomes is some(time) and time <= date { :kept } else { :slips }
 }
 
 // Returns the ids of the orders that have no date to compare with, since they're stuck already.

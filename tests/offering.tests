@@ -39,7 +39,7 @@ pub fn as_offered(order: Order, offer: Offer) -> Order {
 }
 
 fn quote_at(finish: Int, delays: [Delay] = []) -> Quote {
-  Quote { finish: :at(finish), delays, undated: [], part_date: none }
+  Quote { finish: :at(finish), delays, undated: [], part_date: none, part_delays: [] }
 }
 
 fn delay_of_a(was: Int, becomes: Int, promise: Promise) -> Delay {

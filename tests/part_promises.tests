@@ -17,7 +17,7 @@ const j = Order { id: 2, pieces: 120, steps: [cut([0], minute, lot_size: 50)] }
 
 fn shop_of(orders: [Order], plant: Plant = one_mill) -> Shop { shop_with(plant, orders, monday(9)) }
 
-fn with_part(order: Order, pieces: Int, date: Int = monday(10, 45)) -> Order {
+pub fn with_part(order: Order, pieces: Int, date: Int = monday(10, 45)) -> Order {
   Order { ..order, part_promise: PartPromise { pieces, date } }
 }
 
