@@ -71,7 +71,7 @@ pub fn is_booking_right(shop: Shop, order: Order, margin: Int) -> ProofOnly<Bool
         :misses_promise => is_time(margin) and order.promised is not none and not is_in_time
         :harms_order(id) => is_time(margin) and is_in_time and any i, harmed in shop.orders {
           harmed.id == id
-            and is_harmed(harmed, before.finishes[i], after.finishes[i], margin)
+            and is_harmed(i, shop.orders, before, after, margin)
             and spares(i, shop.orders, before, after, margin)
         }
         else => false
@@ -101,6 +101,25 @@ pub fn is_nobody_let_down(shop: Shop, order: Order, margin: Int) -> ProofOnly<Bo
       if before.finishes[i] is :at(was) {
         after.finishes[i] is :at(time)
           and if other.promised is some(date) { time <= max(was, date) }
+      }
+    },
+  )
+}
+
+// The same goes for each part that was promised, whether or not its order has a date.
+pub fn is_no_part_let_down(shop: Shop, order: Order, margin: Int) -> ProofOnly<Bool> {
+  claim if succeeds { result }
+
+  before = shop.schedule().part_dates
+  var booked = copy shop
+  booked.book(order, margin)
+  after = booked.schedule().part_dates
+
+  proof_only(
+    every i,
+    other in shop.orders {
+      if other.part_promise is some(part) and before[i] is some(was) {
+        after[i] is some(time) and time <= max(was, part.date)
       }
     },
   )

@@ -259,7 +259,7 @@ pub fn Shop.request(self, before: Dates, order: Order, terms: Terms) -> Request 
 
 // Adds an order only if it's finished `margin` seconds or more before its promise, so is any part
 // that was promised, and it harms no open order. One is harmed if it's delayed, and then has no
-// date, or finishes later than its own promise less the margin.
+// date, or finishes later than its own promise less the margin, or if the same goes for its part.
 export fn Shop.book(edit self, order: Order, margin: Int) fails Problem {
   claim terminates
   claim if succeeds { checks.is_time(margin) and (old self).can_add(order) }

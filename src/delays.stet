@@ -51,10 +51,22 @@ pub spec fn breaks_promise(order: Order, before: Finish, after: Finish) -> Bool 
   order.promised is some(date) and is_done_by(before, date) and not is_done_by(after, date)
 }
 
-pub spec fn is_harmed(order: Order, before: Finish, after: Finish, margin: Int) -> Bool {
+spec fn is_whole_harmed(order: Order, before: Finish, after: Finish, margin: Int) -> Bool {
   is_later(before, after)
     and (after is :stuck_at(_)
       or (order.promised is some(date) and not is_done_by(after, date - margin)))
+}
+
+spec fn is_part_harmed(order: Order, before: Int?, after: Int?, margin: Int) -> Bool {
+  is_part_later(order, before, after) and not keeps_part_promise(order, after, margin)
+}
+
+pub spec fn is_harmed(i: Int, orders: [Order], before: Dates, after: Dates, margin: Int) -> Bool {
+  0 <= i < orders.size
+    and before.are_for(orders.size)
+    and after.are_for(orders.size + 1)
+    and (is_whole_harmed(orders[i], before.finishes[i], after.finishes[i], margin)
+      or is_part_harmed(orders[i], before.part_dates[i], after.part_dates[i], margin))
 }
 
 // None of the first `count` orders is harmed.
@@ -62,9 +74,7 @@ pub spec fn spares(count: Int, orders: [Order], before: Dates, after: Dates, mar
   count <= orders.size
     and before.are_for(orders.size)
     and after.are_for(orders.size + 1)
-    and every i in 0..count {
-      not is_harmed(orders[i], before.finishes[i], after.finishes[i], margin)
-    }
+    and every i in 0..count { not is_harmed(i, orders, before, after, margin) }
 }
 
 pub spec fn describes(delay: Delay, order: Order, before: Finish, after: Finish) -> Bool {
@@ -214,19 +224,27 @@ pub fn find_undated(orders: [Order], before: [Finish]) -> List<Int> {
 }
 
 // Returns the position of the first order that's delayed, and then has no date, or finishes later
-// than its promise less the margin. `after` ends with the new order's dates.
+// than its promise less the margin, or whose promised part does. `after` ends with the new order's
+// dates.
 pub fn first_harmed(orders: [Order], before: Dates, after: Dates, margin: Int) -> Size? {
   proved require before.are_for(orders.size) and after.are_for(orders.size + 1) and is_time(margin)
   proved require every order in orders {
     if order.promised is some(date) { is_time(date) }
   }
 
-  claim spares(result else orders.size, orders, before, after, margin)
-  claim if result is some(i) {
-    i < orders.size and is_harmed(orders[i], before.finishes[i], after.finishes[i], margin)
+  proved require every order in orders {
+    if order.part_promise is some(part) { is_time(part.date) }
   }
 
+  claim spares(result else orders.size, orders, before, after, margin)
+  claim if result is some(i) { is_harmed(i, orders, before, after, margin) }
+
   for i, order in orders {
+    if part_delay_of(order, before.part_dates[i], after.part_dates[i]) is some(delay)
+        and misses_part_promise(order, delay.becomes, margin) {
+      return i
+    }
+
     delay = delay_of(order, before.finishes[i], after.finishes[i]) else continue
     :at(time) = delay.becomes else return i
     if order.promised is some(date) and time > date - margin { return i }

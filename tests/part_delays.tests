@@ -1,9 +1,13 @@
 // What a new order does to the parts that were promised for open ones.
 
+import /src/checks { Problem }
 import /src/delays { PartDelay, Promise }
+import /src/offers { Terms }
 import /src/orders { Lot, Order }
 import /src/plant { Plant }
+import ./booking { booking_refusal }
 import ./builders { cut, cutters, operator, shop_with }
+import ./offering { as_offered, offer_for }
 import ./part_promises { with_part }
 
 // Its first 50 pieces are finished at 50, and it then waits for the rest, which end at 550.
@@ -47,4 +51,40 @@ test "a part that's pushed past the last shift slips, even if its order had no d
 test "a part that had no date anyway isn't delayed, and its order is undated" {
   quote = shop_with(until(60), [with_part(open_job, 51, 5000)]).quote(rush)
   expect quote.undated == [41] and quote.part_delays.is_empty()
+}
+
+test "a booking may delay a part up to its promise less the margin, and a late one not at all" {
+  cases: List<(Int, Int, Problem?)> = [
+    (70, 0, none),
+    (69, 0, :harms_order(41)),
+    (75, 5, none),
+    (74, 5, :harms_order(41)),
+    (49, 0, :harms_order(41)),
+  ]
+
+  for (date, margin, problem) in cases {
+    shop = shop_with(cutters(1, 1), [with_part(open_job, 50, date)])
+    expect booking_refusal(shop, rush, margin) == problem
+    expect booking_refusal(shop, Order { ..rush, priority: 0 }, margin) is none
+  }
+}
+
+test "a booking may not leave a part with no date, but one that had none blocks nothing" {
+  cases: List<(Int, Problem?)> = [(49, none), (50, :harms_order(41)), (70, none)]
+  for (shift_end, problem) in cases {
+    shop = shop_with(until(shift_end), [with_part(open_job, 50, 5000)])
+    expect booking_refusal(shop, rush) == problem
+  }
+}
+
+test "an offer waits its turn to keep another order's part promise" {
+  terms = Terms { priorities: [0, 1] }
+  expect offer_for(shop_with(cutters(1, 1), [open_job]), rush, terms).promise == 20
+
+  var shop = shop_with(cutters(1, 1), [with_part(open_job, 50, 60)])
+  expect shop.offer(rush, Terms { priorities: [1] }) == :no_safe_plan(shop.quote(rush))
+  offer = offer_for(shop, rush, terms)
+  expect offer.priority == 0 and offer.promise == 70
+  shop.book(as_offered(rush, offer), 0)
+  expect shop.schedule().part_dates == [50, none]
 }

@@ -27,6 +27,12 @@ fn request(seed: u32, has_parts: Bool) -> Request {
     if finish is :at(time) and rng.below(3) > 0 { orders[i].promised = time + rng.below(30) }
   }
 
+  for i, date in shop_with(made.plant, orders, made.now).schedule().part_dates {
+    if date is some(time) and edit orders[i].part_promise is some(part) and rng.below(3) > 0 {
+      part.date = time + rng.below(30)
+    }
+  }
+
   terms = Terms {
     priorities: List.filled_by(1 + rng.below(4), _ => rng.below(5) - 2),
     releases: List.filled_by(rng.below(8), _ => rng.below(500)),
@@ -54,7 +60,14 @@ fn harmed_ids(shop: Shop, quote: Quote, margin: Int) -> List<Int> {
     promised is some(date) and time + margin > date
   })
 
-  harmful.map(delay => delay.id)
+  harmful_to_parts = quote.part_delays.filter(delay => {
+    time = delay.becomes else return true
+    promised = shop.orders.first_where(order => order.id == delay.id)?.part_promise
+    promised is some(part) and time + margin > part.date
+  })
+
+  ids = harmful.map(delay => delay.id) + harmful_to_parts.map(delay => delay.id)
+  shop.orders.map(order => order.id).filter(id => ids.has(id))
 }
 
 fn Request.misses_part(self, quote: Quote) -> Bool {
@@ -167,6 +180,13 @@ test "an offer that's booked straight away is accepted, and goes as it was quote
       // Nobody is let down, or let down further.
       expect after[i] is :at(time) and time <= max(was, shop.orders[i].promised else time)
     }
+
+    part_dates = booked.schedule().part_dates
+    for i, before in shop.schedule().part_dates {
+      was = before else continue
+      part = shop.orders[i].part_promise else panic("only a promised part has a date")
+      expect part_dates[i] is some(time) and time <= max(was, part.date)
+    }
   }
 }
 
@@ -220,4 +240,20 @@ test "the random requests get every kind of answer" {
   }
 
   expect counts.size == 7 and counts.all((_, count) => count > 5)
+}
+
+test "in some random requests, a part promise decides the answer" {
+  var counts = Map<Text, Int>()
+  for seed in 0..300 {
+    asked = request(u32(seed), has_parts: true)
+    quote = asked.shop.quote(asked.order)
+    harmed = harmed_ids(asked.shop, quote, asked.terms.margin)
+    if harmed != harmed_ids(asked.shop, Quote { ..quote, part_delays: [] }, asked.terms.margin) {
+      counts.increment("harms only a part")
+    }
+
+    if quote.finish is :at(_) and asked.misses_part(quote) { counts.increment("misses its part") }
+  }
+
+  expect counts.size == 2 and counts.all((_, count) => count > 5)
 }
