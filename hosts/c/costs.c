@@ -244,6 +244,19 @@ static void test_running_lots_cost_little(void) {
   expect_at_most("running lots", "the ratio of the memory", cost.most_bytes / usual.most_bytes, 1.5);
 }
 
+static void test_part_promises_cost_little(void) {
+  Description shop = large_shop(1000);
+  Cost usual = cost_of_quote(&shop);
+  for (size_t i = 0; i < shop.order_count; i++) {
+    shop.orders[i].part_promise = (shopsim_PartPromiseOrNone)PART(shop.orders[i].pieces / 2, DAY);
+  }
+  Cost cost = cost_of_quote(&shop);
+  expect_at_most("part promises", "the number of quotes that changed", cost.dates != usual.dates, 0);
+  expect_at_most("part promises", "the ratio of the allocations", cost.allocations / usual.allocations, 1.01);
+  expect_at_most("part promises", "the ratio of the times", cost.seconds / usual.seconds, MOST_TIME_RATIO);
+  expect_at_most("part promises", "the ratio of the memory", cost.most_bytes / usual.most_bytes, 1.05);
+}
+
 // An offer runs the shop once without the order, and once for each plan that it has to try.
 static void expect_cost_of_plans(const char *test, const Description *description, shopsim_Terms terms, int plans) {
   Cost quote = cost_of_quote(description);
@@ -290,6 +303,7 @@ int main(void) {
   test_a_lot_is_no_larger_if_any_cutter_can_take_it();
   test_the_same_work_costs_the_same_however_it_is_described();
   test_running_lots_cost_little();
+  test_part_promises_cost_little();
   test_a_plan_costs_half_a_quote_and_a_repeat_nothing();
   test_a_release_after_the_date_to_promise_costs_nothing();
   if (failures > 0) return 1;

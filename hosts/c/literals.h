@@ -10,3 +10,4 @@ enum { MINUTE = 60, HOUR = 3600 };
 #define SOME(number) {.is_some = true, .value = (number)}
 #define CUT(...) {.kind = shopsim_Work_cut, .cut = {__VA_ARGS__}}
 #define BAKE(...) {.kind = shopsim_Work_bake, .bake = {__VA_ARGS__}}
+#define PART(...) {.is_some = true, .value = {__VA_ARGS__}}

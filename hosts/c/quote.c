@@ -1,6 +1,6 @@
 // A small quoting program. It keeps the customers and the prices, and asks the library when some
 // brackets could ship, both in their turn and as a rush order. Then it asks for a date that breaks
-// no promise, and books it. Usage: quote [QUANTITY]
+// no promise, and books it with its part shipment. Usage: quote [QUANTITY]
 #include <errno.h>
 #include <inttypes.h>
 #include <stdio.h>
@@ -92,7 +92,9 @@ static void add_open_jobs(shopsim_Shop *shop) {
        {NUMBERS(OVEN), BAKE(HARDEN, .space_per_piece = 5), SOME(30)}),
      .running = LIST(shopsim_RunningLot, {.pieces = 30, .step = 1, .machine = OVEN, .seconds_left = 2 * HOUR})},
 
+    // The first 100 of these were promised early.
     {.id = PINS, .pieces = 400, .promised = SOME(at(TODAY + 8, 17)), .material_at = at(TODAY + 1, 10),
+     .part_promise = PART(100, at(TODAY + 2, 17)),
      .steps = LIST(shopsim_Step,
        {NUMBERS(SAW), CUT(SAWING, BLADE, 10 * MINUTE, 30), SOME(200)},
        {NUMBERS(LATHE), CUT(TURNING, COLLET, 30 * MINUTE, 90), SOME(100)})},
@@ -115,6 +117,11 @@ static void print_finish(shopsim_Finish finish) {
   else printf("no date (the shifts run out at step %" PRId64 ")", finish.stuck_at);
 }
 
+static void print_part_date(shopsim_IntOrNone date) {
+  if (date.is_some) print_time(date.value);
+  else printf("no date");
+}
+
 static void print_outcome(const shopsim_Quote *quote) {
   static const char *const verdicts[] = {
     [shopsim_Promise_not_made] = "no date was promised",
@@ -124,13 +131,21 @@ static void print_outcome(const shopsim_Quote *quote) {
   };
 
   print_finish(quote->finish);
-  puts(quote->delays.size ? "" : "\n  Nothing is delayed.");
+  puts(quote->delays.size || quote->part_delays.size ? "" : "\n  Nothing is delayed.");
   for (size_t i = 0; i < quote->delays.size; i++) {
     shopsim_Delay delay = quote->delays.data[i];
     printf("  %s: ", jobs[delay.id]);
     print_time(delay.was);
     printf(" becomes ");
     print_finish(delay.becomes);
+    printf(", %s\n", verdicts[delay.promise]);
+  }
+  for (size_t i = 0; i < quote->part_delays.size; i++) {
+    shopsim_PartDelay delay = quote->part_delays.data[i];
+    printf("  %s, first shipment: ", jobs[delay.id]);
+    print_time(delay.was);
+    printf(" becomes ");
+    print_part_date(delay.becomes);
     printf(", %s\n", verdicts[delay.promise]);
   }
   for (size_t i = 0; i < quote->undated.size; i++) {
@@ -157,15 +172,31 @@ static void print_offer(const shopsim_Offer *offer) {
   print_outcome(&offer->quote);
 }
 
-static void book(shopsim_Shop *shop, shopsim_Order order, const shopsim_Offer *offer) {
+// The schedule lists the orders as they were added, so the one that was just booked is last.
+static void print_part_shipment(const shopsim_Shop *shop, shopsim_PartPromise part) {
+  shopsim_Schedule schedule = shopsim_Shop_schedule(shop);
+  printf("  The first %" PRId64 " are promised for ", part.pieces);
+  print_time(part.date);
+  printf(", and ready ");
+  print_part_date(schedule.part_dates.data[schedule.part_dates.size - 1]);
+  puts("");
+  shopsim_drop_Schedule(&schedule);
+}
+
+static void book(shopsim_Shop *shop, shopsim_Order order, const shopsim_Offer *offer, int64_t wanted) {
   order.priority = offer->priority;
   order.material_at = offer->release;
   order.promised = (shopsim_IntOrNone)SOME(offer->promise);
+
+  // If none or all of the pieces are in time, there's only one shipment.
+  int64_t in_time = offer->pieces_by_wanted.value;
+  if (0 < in_time && in_time < order.pieces) order.part_promise = (shopsim_PartPromiseOrNone)PART(in_time, wanted);
 
   // A real program would ask for a fresh offer here, if other orders had made this one stale.
   shopsim_NothingOrProblem booked = shopsim_Shop_book(shop, &order, MARGIN);
   if (booked.kind == shopsim_NothingOrProblem_failed) give_up(&booked.failed);
   puts("Booked.");
+  if (order.part_promise.is_some) print_part_shipment(shop, order.part_promise.value);
 }
 
 // The brackets may go in their turn or as a rush order, and be released now or on a later morning.
@@ -184,7 +215,7 @@ static void offer_and_book(shopsim_Shop *shop, const shopsim_Order *order, int64
   printf(": ");
   if (answer.ok.kind == shopsim_Answer_offer) {
     print_offer(&answer.ok.offer);
-    book(shop, *order, &answer.ok.offer);
+    book(shop, *order, &answer.ok.offer, wanted);
   } else {
     printf("no plan is safe\n  In their turn, and released last: ");
     print_outcome(&answer.ok.no_safe_plan);

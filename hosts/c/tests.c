@@ -186,6 +186,32 @@ static void test_a_booking_names_the_order_that_it_would_harm(void) {
   shopsim_drop_Shop(&shop);
 }
 
+static void test_a_part_promise_gets_a_date_and_a_bad_one_is_refused(void) {
+  shopsim_Shop shop = busy_shop();
+  shopsim_Order order = rush;
+  order.part_promise = (shopsim_PartPromiseOrNone)PART(INT64_MAX, 20);
+  shopsim_NothingOrProblem added = shopsim_Shop_add_order(&shop, &order);
+  EXPECT(added.kind == shopsim_NothingOrProblem_failed && added.failed.kind == shopsim_Problem_bad_part_pieces);
+  expect_only_the_open_job(&shop);
+
+  order.part_promise.value.pieces = 5;
+  EXPECT(shopsim_Shop_add_order(&shop, &order).kind == shopsim_NothingOrProblem_ok);
+  shopsim_Schedule schedule = shopsim_Shop_schedule(&shop);
+  EXPECT(schedule.part_dates.size == 2 && !schedule.part_dates.data[0].is_some);
+  EXPECT(schedule.part_dates.data[1].is_some && schedule.part_dates.data[1].value == 20);
+  shopsim_drop_Schedule(&schedule);
+
+  order.id = 3;
+  order.priority = 2;
+  shopsim_QuoteOrProblem quote = shopsim_Shop_quote(&shop, &order);
+  shopsim_drop_Shop(&shop);
+  EXPECT(quote.kind == shopsim_QuoteOrProblem_ok && quote.ok.part_date.is_some && quote.ok.part_date.value == 20);
+  EXPECT(quote.ok.part_delays.size == 1);
+  shopsim_PartDelay delay = quote.ok.part_delays.data[0];
+  EXPECT(delay.id == 2 && delay.was == 20 && delay.becomes.value == 40 && delay.promise == shopsim_Promise_slips);
+  shopsim_drop_Quote(&quote.ok);
+}
+
 int main(void) {
   test_several_threads_can_quote_and_the_shop_is_unchanged();
   test_an_accepted_order_keeps_its_quoted_date();
@@ -194,5 +220,6 @@ int main(void) {
   test_several_threads_can_ask_for_offers_while_others_quote();
   test_no_safe_plan_is_an_answer_and_bad_terms_are_refused();
   test_a_booking_names_the_order_that_it_would_harm();
+  test_a_part_promise_gets_a_date_and_a_bad_one_is_refused();
   puts("The C tests passed.");
 }
