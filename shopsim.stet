@@ -5,7 +5,7 @@
 must not panic
 
 import ./src/checks { Problem, is_valid_order, is_valid_plant, is_valid_shop }
-import ./src/delays { Delay, PartDelay }
+import ./src/delays { Delay, PartDelay, is_part_done_by }
 import ./src/dispatch
 import ./src/floor { Dates, Finish, parts_are_there }
 import ./src/labor { gets_its_labor, never_overlap }
@@ -19,7 +19,10 @@ import ./src/proofs/totals
 import ./src/ranking { are_valid_terms }
 import ./src/rules { belongs_on, fits_in, has_one_recipe, is_set_up, starts }
 import ./src/running
-import ./src/stock { forever, has_done, has_parts, is_ready_at, is_stuck_at, makes_nothing_up }
+import ./src/stock {
+  forever, has_done, has_parts, is_part_never_ready, is_part_ready_at, is_ready_at, is_stuck_at,
+  makes_nothing_up,
+}
 import ./src/under_way {
   can_be_running, is_held, is_under_way, named_operators_stay, opens_with_its_lots,
 }
@@ -189,6 +192,22 @@ export fn Shop.schedule(self) -> Schedule {
   // An order with no date names the first step that the schedule leaves undone.
   claim every order, finish in result.finishes {
     if finish is :stuck_at(step) { is_stuck_at(result.runs, @orders, order, step) }
+  }
+
+  // A part date is the first second when that many pieces are finished, if they ever are.
+  claim result.part_dates.size == @orders.size and every order, date in result.part_dates {
+    if date is some(time) {
+      is_part_ready_at(result.runs, @orders, order, @now, time)
+    } else {
+      is_part_never_ready(result.runs, @orders, order)
+    }
+  }
+
+  // It's never after the order's own date.
+  claim every order, finish in result.finishes {
+    if finish is :at(time) and @orders[order].part_promise is not none {
+      is_part_done_by(result.part_dates[order], time)
+    }
   }
 
   floor = dispatch.run_forward(@plant, @orders, @now)

@@ -22,8 +22,8 @@ import ./rules {
 }
 import ./running { Job }
 import ./stock {
-  arrived, begun, delivered, ended, forever, has_done, has_parts, is_ready_at, is_stuck_at, needing,
-  pieces_in,
+  arrived, begun, delivered, ended, forever, has_done, has_parts, is_part_never_ready,
+  is_part_ready_at, is_ready_at, is_stuck_at, needing, pieces_in,
 }
 import ./under_way {
   can_be_running, is_held, is_under_way, go_together, is_possible, is_tended, jobs_of, jobs_on,
@@ -342,6 +342,7 @@ fn earlier(a: Int?, b: Int?) -> Int? {
 fn Floor.advance_to(edit self, now: Int) {
   proved require now >= 0
   claim are_dated(old @finished_at, @finished_at, now)
+  claim are_dated(old @part_finished_at, @part_finished_at, now)
   claim @now == now and runs_of(@stations) == runs_of(old @stations)
   claim stints_of(@timesheets) == stints_of(old @timesheets)
   claim every i, timesheet in old @timesheets {
@@ -390,6 +391,7 @@ fn Floor.unload(edit self, machine: Size) {
   claim differ_only_at(old @stations, @stations, machine) and not @stations[machine].is_due(@now)
   claim runs_of(@stations) == runs_of(old @stations)
     and are_dated(old @finished_at, @finished_at, @now)
+    and are_dated(old @part_finished_at, @part_finished_at, @now)
   claim if (old @stations)[machine].owed() is not none {
     @stations[machine] == (old @stations)[machine]
   }
@@ -414,6 +416,7 @@ fn Floor.receive(edit self, order: Size, next_step: Size, source: Source) {
   proved require order < @orders.size
   claim regroups(old @lots, @lots, order, source)
     and are_dated(old @finished_at, @finished_at, @now)
+    and are_dated(old @part_finished_at, @part_finished_at, @now)
 
   @lots[order].regroup(source)
   if next_step < @orders[order].steps.size { @arrivals.push(Task { order, step: next_step }) }
@@ -546,11 +549,33 @@ fn put_to_work(edit timesheet: Timesheet, edit station: Station, machine: Size, 
 pub fn Floor.is_finished(self) -> Bool { @finished_at.all(time => time is not none) }
 
 pub fn Floor.dates(self) -> Dates {
+  claim result.are_for(@orders.size) and result.finishes == @finishes()
+  claim every i, date in result.part_dates {
+    if @is_tracked() and date is some(time) {
+      is_part_ready_at(runs_of(@stations), @orders, i, @opened_at, time)
+    }
+  }
+
+  claim every i, date in result.part_dates {
+    if @is_over() and date is none { is_part_never_ready(runs_of(@stations), @orders, i) }
+  }
+
+  claim every i, finish in result.finishes {
+    if @is_tracked() and finish is :at(time) and @orders[i].part_promise is not none {
+      result.part_dates[i] is some(date) and date <= time
+    }
+  }
+
+  proof if @is_over() { undated_parts_are_never_ready(self) }
   Dates { finishes: @finishes(), part_dates: @part_finished_at }
 }
 
 fn Floor.finishes(self) -> List<Finish> {
   claim result.size == @orders.size
+  claim every i, finish in result {
+    if finish is :at(time) { @finished_at[i] == time }
+  }
+
   claim every i, finish in result {
     if finish is :at(_) { @lots[i].waiting[@orders[i].steps.size] == @orders[i].pieces }
   }

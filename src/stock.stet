@@ -89,6 +89,28 @@ pub spec fn is_ready_at(
     and (time == now or arrived(runs, orders, order, details.steps.size, time - 1) < details.pieces)
 }
 
+// `time` is the first second, from `now` on, when an order's promised part is finished.
+pub spec fn is_part_ready_at(
+  runs: [List<Run>],
+  orders: [Order],
+  order: Int,
+  now: Int,
+  time: Int,
+) -> Bool {
+  details = orders.get(order) else return false
+  part = details.part_promise else return false
+  now <= time
+    and arrived(runs, orders, order, details.steps.size, time) >= part.pieces
+    and (time == now or arrived(runs, orders, order, details.steps.size, time - 1) < part.pieces)
+}
+
+// An order has no promised part, or too few of its pieces are ever finished.
+pub spec fn is_part_never_ready(runs: [List<Run>], orders: [Order], order: Int) -> Bool {
+  details = orders.get(order) else return false
+  part = details.part_promise else return true
+  arrived(runs, orders, order, details.steps.size, forever) < part.pieces
+}
+
 // The pieces that have to go through a step, which are all but those that are past it already.
 pub spec fn needing(order: Order, step: Int) -> Int {
   order.pieces

@@ -87,3 +87,22 @@ proof fn is_stuck_at_first_with_pieces(floor: Floor, order: Int, step: Int) {
     totals.ended_were_begun(runs, order, -1, forever)
   }
 }
+
+// A part that has no date when the run is over would never get one.
+proof fn undated_parts_are_never_ready(floor: Floor) {
+  require floor.is_over()
+  claim every order, date in floor.part_finished_at {
+    if date is none {
+      is_part_never_ready(runs_of(floor.stations), floor.orders, order)
+    }
+  }
+
+  if floor.is_finished() { return }
+  prove every order, date in floor.part_finished_at {
+    if date is none {
+      is_part_never_ready(runs_of(floor.stations), floor.orders, order)
+    }
+  } by {
+    finished_are_shown(floor, order, forever)
+  }
+}

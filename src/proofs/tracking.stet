@@ -21,6 +21,13 @@ spec fn Floor.has_sound_past(self) -> Bool {
         time <= @now and is_ready_at(runs_of(@stations), @orders, order, @opened_at, time)
       }
     }
+    and every order, date in @part_finished_at {
+      if date is some(time) {
+        time <= @now
+          and is_part_ready_at(runs_of(@stations), @orders, order, @opened_at, time)
+          and if @finished_at[order] is some(finish) { time <= finish }
+      }
+    }
 }
 
 // The counters add up, though some lots may be due and not yet received.
@@ -59,6 +66,7 @@ proof fn tracked_after_start(was: Floor, floor: Floor, machine: Size) {
   require floor.stations[machine].is_up_to(floor.now),
     floor.stations[machine].busy_until > floor.now
   require floor.opened_at == was.opened_at, floor.finished_at == was.finished_at
+  require floor.part_finished_at == was.part_finished_at
   claim if was.is_tracked() { floor.is_tracked() }
 
   if not was.is_tracked() { return }
@@ -92,6 +100,7 @@ proof fn tracked_after_booking(was: Floor, floor: Floor, machine: Size, end: Int
     floor.deliveries == was.deliveries,
     floor.lots == was.lots
   require floor.opened_at == was.opened_at, floor.finished_at == was.finished_at
+  require floor.part_finished_at == was.part_finished_at
   claim if was.is_tracked() { floor.is_tracked() }
 
   if not was.is_tracked() { return }
@@ -205,6 +214,7 @@ proof fn past_stays_sound(was: Floor, floor: Floor) {
     history.have_one_past(runs_of(was.stations), runs_of(floor.stations), was.now)
   require floor.orders == was.orders, floor.now == was.now
   require floor.opened_at == was.opened_at, floor.finished_at == was.finished_at
+  require floor.part_finished_at == was.part_finished_at
   require every station in floor.stations {
     every run in station.runs { run.start >= floor.opened_at }
   }
@@ -259,11 +269,19 @@ proof fn tracked_at_first(floor: Floor) {
 
   require floor.is_counted(), floor.is_quiet_until(floor.now), floor.opened_at == floor.now
   require every finish in floor.finished_at { finish is none or finish == floor.now }
+  require every date in floor.part_finished_at { date is none or date == floor.now }
   claim floor.has_sound_past()
 
   prove every order, finish in floor.finished_at {
     finish is none
       or is_ready_at(runs_of(floor.stations), floor.orders, order, floor.now, floor.now)
+  } by {
+    finished_are_shown(floor, order, floor.now)
+  }
+
+  prove every order, date in floor.part_finished_at {
+    date is none
+      or is_part_ready_at(runs_of(floor.stations), floor.orders, order, floor.now, floor.now)
   } by {
     finished_are_shown(floor, order, floor.now)
   }
@@ -309,6 +327,7 @@ proof fn tracked_after_advance(was: Floor, floor: Floor) {
   require floor.orders == was.orders, floor.opened_at == was.opened_at
   require runs_of(floor.stations) == runs_of(was.stations),
     are_dated(was.finished_at, floor.finished_at, floor.now)
+  require are_dated(was.part_finished_at, floor.part_finished_at, floor.now)
   claim floor.is_tracked()
 
   parts_are_there(was)
@@ -319,5 +338,14 @@ proof fn tracked_after_advance(was: Floor, floor: Floor) {
     }
   } by {
     finished_are_shown(was, order, floor.now - 1)
+  }
+
+  prove every order, date in floor.part_finished_at {
+    if date != was.part_finished_at[order] {
+      is_part_ready_at(runs_of(floor.stations), floor.orders, order, floor.opened_at, floor.now)
+    }
+  } by {
+    finished_are_shown(was, order, floor.now - 1)
+    finished_are_shown(floor, order, floor.now)
   }
 }
