@@ -282,8 +282,6 @@ proof fn tracked_at_first(floor: Floor) {
   prove every order, date in floor.part_finished_at {
     date is none
       or is_part_ready_at(runs_of(floor.stations), floor.orders, order, floor.now, floor.now)
-  } by {
-    finished_are_shown(floor, order, floor.now)
   }
 
   runs = runs_of(floor.stations)
@@ -346,6 +344,5 @@ proof fn tracked_after_advance(was: Floor, floor: Floor) {
     }
   } by {
     finished_are_shown(was, order, floor.now - 1)
-    finished_are_shown(floor, order, floor.now)
   }
 }
