@@ -13,7 +13,7 @@
 6. An order that's accepted straight after its quote finishes on the quoted date, and has the quoted part date.
 7. Bad data is refused with a reason, and leaves the shop as it was.
 8. A run ends only when all of its labor is done, and an order's date is when its last piece is finished.
-9. If a shop is made again at any moment of its own schedule, with its running lots and their operators, every unfinished order keeps its date.
+9. If a shop is made again at any moment of its own schedule, with its running lots and their operators, every unfinished order keeps its date, and every unfinished part its part date.
 10. Booking never makes a promise or a part promise slip, or a late order or part later, and a refused booking changes nothing.
 11. An offer that's booked straight away, with its priority, release, date to promise and margin, is accepted, and the schedule is then as its quote said.
 12. No safe plan ranks ahead of the one offered, and there's an offer whenever any plan is safe.

@@ -1,6 +1,6 @@
 # shopsim
 
-When could we ship it? This library for C runs a machine shop forward, with and without a proposed order. It gives that order's finish date, the open orders that it would delay, and the promises that would slip. It can also offer the earliest date that breaks no promise, and book it. Prices and customers stay in your program.
+When could we ship it? This library for C runs a machine shop forward, with and without a proposed order. It gives that order's finish date, the open orders that it would delay, and the promises that would slip. It can also offer the earliest date that breaks no promise, and book it, with an earlier promise for part of the order. Prices and customers stay in your program.
 
 ## Build it, and try the demo
 ```sh
@@ -12,15 +12,19 @@ out/quote 200
 200 brackets in their turn, at $14.50 each: Thu 14 Jan 12:35
   Birch Marine's shafts: Tue 12 Jan 23:30 becomes Wed 13 Jan 12:20, still on time
   Cedar Farm's pins: Thu 14 Jan 09:00 becomes Thu 14 Jan 09:20, still on time
+  Cedar Farm's pins, first shipment: Wed 13 Jan 09:30 becomes Wed 13 Jan 09:50, still on time
 200 brackets as a rush order, at $18.00 each: Wed 13 Jan 10:15
   Alder Pumps' flanges: Tue 12 Jan 18:10 becomes Thu 14 Jan 11:40, THE PROMISE SLIPS
   Cedar Farm's pins: Thu 14 Jan 09:00 becomes Thu 14 Jan 11:10, still on time
+  Cedar Farm's pins, first shipment: Wed 13 Jan 09:30 becomes Wed 13 Jan 11:25, still on time
 200 brackets wanted by Wed 13 Jan 17:00: we can promise Thu 14 Jan 00:23, and ship 50 in time
   At priority 1, released Tue 12 Jan 07:00, they're ready Wed 13 Jan 22:23
   Alder Pumps' flanges: Tue 12 Jan 18:10 becomes Wed 13 Jan 10:15, still on time
   Birch Marine's shafts: Tue 12 Jan 23:30 becomes Wed 13 Jan 16:45, still on time
   Cedar Farm's pins: Thu 14 Jan 09:00 becomes Thu 14 Jan 11:15, still on time
+  Cedar Farm's pins, first shipment: Wed 13 Jan 09:30 becomes Wed 13 Jan 11:25, still on time
 Booked.
+  The first 50 are promised for Wed 13 Jan 17:00, and ready Wed 13 Jan 10:15
 ```
 
 ## Call it
@@ -67,8 +71,8 @@ int main(void) {
 | `shopsim_Shop_add_order` | Adds an open job, or an order whose quote was accepted | |
 | `shopsim_Shop_quote` | Tries an order in a copy of the shop | `shopsim_drop_Quote` |
 | `shopsim_Shop_offer` | Finds a priority, a release and a date that break no promise | `shopsim_drop_Answer` |
-| `shopsim_Shop_book` | Adds an order only if it keeps its promise and harms no other | |
-| `shopsim_Shop_schedule` | Gives each order's finish, and what each machine and operator will do | `shopsim_drop_Schedule` |
+| `shopsim_Shop_book` | Adds an order only if it keeps its promises and harms no other | |
+| `shopsim_Shop_schedule` | Gives each order's finish and part date, and what each machine and operator will do | `shopsim_drop_Schedule` |
 | `shopsim_problem_message` | Says why a call was refused | `shopsim_drop_Text` |
 
 - A shop is a picture of one moment, and has its own copy of your data. When the real floor has moved on, make a new one, and say where each job's pieces are. Those that are on a machine go in its `running` lots (below). Those that are waiting, cooling or away go in its `started` lots, which hold no machine and no operator.
@@ -98,7 +102,7 @@ if (answer.kind == shopsim_AnswerOrProblem_ok) {
 ```
 A **plan** is one of the priorities with one release. The first release is always now, or when the material arrives if that's later, and earlier times count as that one. A release becomes the order's `material_at`, so it holds back only pieces that haven't started. Order and repeats in the lists don't matter.
 
-A plan **harms** an open order if it delays it, and that order then has no date, or finishes later than its promise less the margin. So a late order may not be made later, and one that had no date anyway blocks nothing. A plan is **safe** if it harms none, and the new order gets a date that, with the margin, is before the year 10000.
+A plan **harms** an open order if it delays it, and that order then has no date, or finishes later than its promise less the margin. So a late order may not be made later, and one that had no date anyway blocks nothing. It also harms an order if it does the same to its promised part (below). A plan is **safe** if it harms none, and the new order gets a date that, with the margin, is before the year 10000. If the new order has a part promise already, the plan has to keep that too, with the margin.
 
 | If | The answer | The date to promise |
 |-|-|-|
@@ -107,10 +111,29 @@ A plan **harms** an open order if it delays it, and that order then has no date,
 | No plan is safe | `no_safe_plan`, with the quote for the lowest priority at the last release, to show what's in the way | None |
 
 - **Only the plans that you give are tried.** Another priority, or a release between two of yours, may give an earlier date, or be safe when none of yours is.
-- **An offer** has its plan's ordinary quote. With a wanted date, `pieces_by_wanted` says how many pieces that plan has finished by then, less the margin, for a part shipment. Pieces that were done already count as finished now.
-- **An offer holds nothing,** and goes stale as other orders come in, so book it with `shopsim_Shop_book` and the same margin. That's refused for the first of these that applies: bad data, `no_promise`, `misses_promise` if it isn't finished by its promise less the margin, and `harms_order`, with the id of the earliest added order that's harmed. `shopsim_Shop_add_order` looks at no promises.
+- **An offer** has its plan's ordinary quote. With a wanted date, `pieces_by_wanted` says how many pieces that plan has finished by then, less the margin, for a part shipment. Pieces that were done already count as finished now, so it's 0 if that time is before now.
+- **An offer holds nothing,** and goes stale as other orders come in, so book it with `shopsim_Shop_book` and the same margin. That's refused for the first of these that applies: bad data, `no_promise`, `misses_promise` if it isn't finished by its promise less the margin, or its part by the part promise less the margin, and `harms_order`, with the id of the earliest added order that's harmed. `shopsim_Shop_add_order` looks at no promises.
 - **The floor has to follow the plan.** Hold the material until its release, and give the order that `material_at` and priority whenever you make the shop again.
 - **An offer costs** half a quote, and another half for each plan that's tried. Releases after the date to promise aren't tried, so a long list costs little, unless no plan is safe. A booking costs about one quote.
+
+### Promising part of an order
+```c
+// Before booking an offer: the pieces that are in time go early, and the rest by `promised`.
+int64_t in_time = answer.ok.offer.pieces_by_wanted.value;
+if (terms.wanted.is_some && 0 < in_time && in_time < brackets.pieces) {
+  brackets.part_promise = (shopsim_PartPromiseOrNone)PART(.pieces = in_time, .date = terms.wanted.value);
+}
+```
+An order may have one `part_promise`: a number of pieces, and the date that they were promised for. Its **part date** is the first second, from now on, when at least that many of its pieces have finished the whole route. Pieces that are done already count as finished now.
+
+- **The schedule's `part_dates`** has one for each order, and **a quote's `part_date`** is the new order's. It's none if there's no part promise, or if that many pieces are never finished in the given shifts. An order with no date may still have a part date.
+- **It moves no work.** It doesn't change who goes first or how lots are made, so a part of 60 in lots of 50 waits for the second lot. With no `lot_size`, it may wait for the whole order.
+- **Booking** needs the part to be finished by its promise less the margin, and still needs a `promised` date for the whole order. `shopsim_Shop_add_order` takes it either way.
+- **Later orders have to respect it.** A quote's `part_delays` lists the open orders whose part would be later, and says which of those promises would slip. Read it as well as `delays`, since a part can slip while its order's date stays put. Offers and bookings treat harm to a part as harm to its order.
+- **An offer keeps a part promise that the order already has,** so clear it first if you're asking what to promise afresh.
+- **When the part has shipped,** leave the part promise out of the next shop that you make. If you took those pieces off the order and kept it, it would be about the next ones.
+
+A part of fewer than one piece, or more than the order has, is refused as `bad_part_pieces`, and a date that's out of range as `bad_date`. Giving every open order a part promise adds little to the cost: less than 1% more instructions, measured with 200 orders.
 
 ### Lots that are on a machine now
 ```c
@@ -152,20 +175,22 @@ A quote or an offer can't change the shop, because the compiler lets it only rea
 - **Operators.** They work only on shift, only at their skills, and at one thing at a time. A new run starts with an operator who has its skill. It ends when such operators, one at a time, have put in exactly the seconds that its tool change and pieces take. A new oven load ends when they've loaded it and it has then baked for its recipe's time.
 - **Ovens.** A load has one recipe, and fits in its oven.
 - **Dates.** An order's date is the first second, from `now` on, when all of its pieces are finished. An order with no date is `stuck_at` the first step that the schedule leaves undone.
-- **Quotes.** A quote's finish is the one in the schedule if the order is added next. Its delays are just the orders that had a date and then have a later one or none, and every promise that would slip is marked. Its `undated` are just the orders that had no date.
+- **Part dates.** A part date is the first second, from `now` on, when at least that many of the order's pieces are finished, and is never after the order's own date. There's none just if there's no part promise, or the schedule never finishes that many.
+- **Quotes.** A quote's finish and part date are those in the schedule if the order is added next. Its delays are just the orders that had a date and then have a later one or none, and every promise that would slip is marked. The same goes for its `part_delays`. Its `undated` are just the orders that had no date.
 - **Offers.** An offer is one of the given plans, and is safe. Its quote, its date to promise and its count of pieces are that plan's. There's an offer whenever any plan is safe, and no safe plan ranks ahead of it (but see below for an order whose pieces have all started). With no offer, the quote is for the lowest priority at the last release.
-- **Booking.** An order with good data is booked just if it has a promise, is finished by that less the margin, and harms nobody. Otherwise it gets the first of those reasons, and for harm, the earliest added order. After a booking, every order that had a date still has one, no promise has slipped, and no late order is later.
+- **Booking.** An order with good data is booked just if it has a promise, is finished by that less the margin, keeps any part promise with the same margin, and harms nobody. Otherwise it gets the first of those reasons, and for harm, the earliest added order. After a booking, every order that had a date still has one, no promise has slipped, and no late order is later. The same goes for every promised part.
 - **Refusals.** A refused order or booking leaves the shop as it was.
 - **Crashes and hangs.** Nothing panics, short of a bad `kind` or running out of memory. Making a shop, adding an order, quoting, offering, booking and scheduling always come to an end.
 
 The proofs stop in these places:
 
-- **That a shop made again partway through its own schedule keeps every date is only tested,** on random shops, at every moment when work starts or stops and a second to either side.
-- **A quote is proved to be kept only if the very same order is added.** That giving it a `promised` date first changes nothing is only tested.
-- **That an offer can be booked straight away, and then goes as its quote said, rests on the same thing.** It's proved given that the `promised` date moves no finish, and tested on random shops.
+- **That a shop made again partway through its own schedule keeps every date and part date is only tested,** on random shops, at every moment when work starts or stops and a second to either side.
+- **That a part promise moves no work is only tested,** by comparing the whole schedules of random shops with and without them.
+- **A quote is proved to be kept only if the very same order is added.** That giving it a `promised` date or a part promise first moves no finish is only tested.
+- **That an offer can be booked straight away, and then goes as its quote said, rests on the same thing.** It's proved given that the `promised` date moves no finish or part date, and tested on random shops. That it can also be booked with its `pieces_by_wanted` as a new part promise is only tested.
 - **If all of an order's pieces have started, its offer is proved to be the best only among the releases up to the date to promise.** That later ones would change nothing is only tested. Offers in random shops are compared with quoting every plan by hand.
 - **A schedule is proved to be possible, and not to be prompt.** One that left machines idle, or called every order stuck, would meet all of those rules. That work starts as soon as it can, and the choices under "How the shop is run" (who goes first, who takes up a running lot, lot sizes, which machine and operator, and what tops up an oven), are only tested. Random shops are compared with a plain model that follows every piece second by second, and their schedules are audited.
 - **Which data counts as bad, and the reason that's given, are only tested,** on both sides of each limit.
-- **The C callers, quoting from several threads, and time and memory** are only tested or measured. hosts/c/costs.c checks that describing the same work at greater length, as with many skills, costs little more, and that an offer costs what's said above.
+- **The C callers, quoting from several threads, and time and memory** are only tested or measured. hosts/c/costs.c checks that describing the same work at greater length, as with many skills, costs little more, that part promises cost little, and that an offer costs what's said above.
 
 The claims are on the calls in shopsim.stet, and in proved.stet. Their terms are defined in src/rules.stet, src/labor.stet, src/ranking.stet, src/stock.stet, src/under_way.stet and beside the types, and src/proofs/ has the reasoning.
