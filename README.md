@@ -152,7 +152,7 @@ An order with a lot that couldn't be there is refused as `bad_running_lot`, whic
 
 ### Two things to watch for
 - **A lot can be stranded.** One that has begun stays on its machine even if nobody can go on with it. If the only operator with its skill has left, every order that needs that machine waits until they're back, or has no date.
-- **A promise can slip just because the shifts ran out.** An order that a quote pushes past the last shift has no date, so its promise is said to slip, even if that's weeks later. Give shifts up to the latest promise.
+- **A promise can slip just because the shifts ran out.** An order that a quote pushes past the last shift has no date, so its promise is said to slip, even if that's weeks later. Give shifts up to the latest promise, and far enough to finish every open order, since one with no date isn't protected.
 
 ## How the shop is run
 Whenever anything changes, the shop starts all the work that it can. It doesn't search for the best plan, and never holds a machine back for work that's still to come. So a smaller order, or a higher priority, sometimes gets a later date. Quote again whenever the order changes.
@@ -166,31 +166,32 @@ Whenever anything changes, the shop starts all the work that it can. It doesn't 
 A quote takes about 0.1 s against 200 open orders of 8 steps each on 66 machines, and about 0.6 s and 50 MB against 1,000 (hosts/c/large.c). The cost goes by lots, and not by pieces or by how many skills there are. Each lot takes about 160 bytes for each of its steps. Far past that size, the time grows with the square of the input: 10,000 open orders take about 15 s, and 20,000 that share a recipe, or 100,000 `started` lots with different times in one order, about 35 s. Adding an order with 10,000 `running` lots in one oven takes 0.2 s, and one with 100,000 about 30 s.
 
 ## What's proved, and what's tested
-A quote or an offer can't change the shop, because the compiler lets it only read. The rest of this list is proved for every shop and order, of the schedule, quote or offer that a caller is given:
+A quote or an offer can't change the shop, because the compiler lets it only read. These rules are proved for every shop and order. A **run** is one lot on a cutter, or one oven load.
 
-- **Parts.** A step takes only pieces that have been delivered there, or have come off the step before, by the time that it starts, or that are running there now. Nothing starts before the shop's `now`.
-- **Piece counts.** No step is run on more pieces than need it. By an order's date, each of its steps has been done to exactly those that need it, which are all but the `started` and `running` ones that were past it.
-- **Machines.** A run is on a machine that its step lists, no earlier than its `free_at`, and never beside another run. A cutter changes its tool just when the next lot needs another one, and never for a running lot.
-- **Running lots.** A machine's running lots are its first run, which starts at `now` and has nothing else in it. An operator who's named is at that machine from `now` until the labor is done or their shift ends. The run ends when it has had exactly the work that was left. No machine or operator is booked twice, and no load is mixed or overfull, counting these runs too.
-- **Operators.** They work only on shift, only at their skills, and at one thing at a time. A new run starts with an operator who has its skill. It ends when such operators, one at a time, have put in exactly the seconds that its tool change and pieces take. A new oven load ends when they've loaded it and it has then baked for its recipe's time.
+- **Pieces come first.** A step takes only pieces that have reached it. Nothing starts before the shop's `now`.
+- **Piece counts.** No step is run on more pieces than need it. By an order's date, each step has been done to every piece that wasn't past it already.
+- **Machines.** A machine has one run at a time, only for steps that list it, and none before its `free_at`. A cutter changes its tool just when a new lot needs another one.
+- **Operators.** They work only on shift, only at their skills, and at one thing at a time. A new run starts only with an operator who has its skill.
+- **How long work takes.** A new cut ends when qualified operators, one at a time, have put in exactly the time for its tool change and pieces. A new oven load ends when they've loaded it and it has baked for its recipe's time.
 - **Ovens.** A load has one recipe, and fits in its oven.
+- **Running lots.** The lots that are on a machine now are its first run, with nothing added and no tool change. It ends when it has had exactly the work that was left. An operator who's named stays until the labor is done or their shift ends.
 - **Dates.** An order's date is the first second, from `now` on, when all of its pieces are finished. An order with no date is `stuck_at` the first step that the schedule leaves undone.
-- **Part dates.** A part date is the first second, from `now` on, when at least that many of the order's pieces are finished, and is never after the order's own date. There's none just if there's no part promise, or the schedule never finishes that many.
-- **Quotes.** A quote's finish and part date are those in the schedule if the order is added next. Its delays are just the orders that had a date and then have a later one or none, and every promise that would slip is marked. The same goes for its `part_delays`. Its `undated` are just the orders that had no date.
-- **Offers.** An offer is one of the given plans, and is safe. Its quote, its date to promise and its count of pieces are that plan's. There's an offer whenever any plan is safe, and no safe plan ranks ahead of it (but see below for an order whose pieces have all started). With no offer, the quote is for the lowest priority at the last release.
-- **Booking.** An order with good data is booked just if it has a promise, is finished by that less the margin, keeps any part promise with the same margin, and harms nobody. Otherwise it gets the first of those reasons, and for harm, the earliest added order. After a booking, every order that had a date still has one, no promise has slipped, and no late order is later. The same goes for every promised part.
+- **Part dates.** A part date is the first second, from `now` on, when at least the promised number of pieces are finished. It's never after the order's own date. An order with a part promise lacks one only if the schedule never finishes that many.
+- **Quotes.** If the order is added next, it gets the quoted finish and part date. The quote lists exactly the orders and promised parts that would be later or lose their date, and marks which of their promises would slip. Its `undated` are exactly the orders that had no date anyway.
+- **Offers.** An offer is the best of the safe plans that you gave, and its quote, date to promise and count of pieces are that plan's. There's an offer whenever any plan is safe. If none is, the quote is for the lowest priority at the last release.
+- **Booking.** With good data, an order is booked just if it has a promise, keeps that and any part promise with the margin in hand, and harms no open order. A refusal gives the first reason that applies, and for harm, the earliest added order.
+- **Earlier promises.** After a booking, every order and promised part that had a date still has one. If it was on time it still is, and if it was late it's no later.
 - **Refusals.** A refused order or booking leaves the shop as it was.
 - **Crashes and hangs.** Nothing panics, short of a bad `kind` or running out of memory. Making a shop, adding an order, quoting, offering, booking and scheduling always come to an end.
 
 The proofs stop in these places:
 
-- **That a shop made again partway through its own schedule keeps every date and part date is only tested,** on random shops, at every moment when work starts or stops and a second to either side.
-- **That a part promise moves no work is only tested,** by comparing the whole schedules of random shops with and without them.
-- **A quote is proved to be kept only if the very same order is added.** That giving it a `promised` date or a part promise first moves no finish is only tested.
-- **That an offer can be booked straight away, and then goes as its quote said, rests on the same thing.** It's proved given that the `promised` date moves no finish or part date, and tested on random shops. That it can also be booked with its `pieces_by_wanted` as a new part promise is only tested.
-- **If all of an order's pieces have started, its offer is proved to be the best only among the releases up to the date to promise.** That later ones would change nothing is only tested. Offers in random shops are compared with quoting every plan by hand.
-- **A schedule is proved to be possible, and not to be prompt.** One that left machines idle, or called every order stuck, would meet all of those rules. That work starts as soon as it can, and the choices under "How the shop is run" (who goes first, who takes up a running lot, lot sizes, which machine and operator, and what tops up an oven), are only tested. Random shops are compared with a plain model that follows every piece second by second, and their schedules are audited.
+- **An order or part with no date isn't protected.** If it can't be finished in the shifts that you gave, a quote can't tell whether it would be delayed, and an offer or a booking may push it back, even past its promise. So give enough shifts to finish every open order, and check that a quote's `undated` is empty.
+- **A schedule is proved to be possible, but not to be prompt.** One that left machines idle, or called every order stuck, would meet all of those rules. That work starts as soon as it can, and the choices under "How the shop is run", are only tested. Random shops are compared with a plain model that follows every piece second by second.
+- **That recording a promise or a part promise moves no work is only tested,** on random shops. Two things depend on it: that an order keeps its quoted dates if you give it a promise before adding it, and that an offer can be booked straight away and then goes as quoted. Booking its `pieces_by_wanted` as a part promise is only tested too.
+- **That a shop keeps its dates and part dates when it's made again partway through its schedule is only tested,** on random shops, with the orders added in the same sequence.
+- **If all of an order's pieces have started,** its offer is proved to be the best only among the releases up to the date to promise. That later ones would change nothing is only tested.
 - **Which data counts as bad, and the reason that's given, are only tested,** on both sides of each limit.
-- **The C callers, quoting from several threads, and time and memory** are only tested or measured. hosts/c/costs.c checks that describing the same work at greater length, as with many skills, costs little more, that part promises cost little, and that an offer costs what's said above.
+- **The C callers, quoting from several threads, and time and memory** are only tested or measured. hosts/c/costs.c has the tests of cost.
 
 The claims are on the calls in shopsim.stet, and in proved.stet. Their terms are defined in src/rules.stet, src/labor.stet, src/ranking.stet, src/stock.stet, src/under_way.stet and beside the types, and src/proofs/ has the reasoning.
