@@ -38,3 +38,42 @@ These follow the rules as they're written, but could hurt a user. Unless a case 
 7. **An offer can promise a time when nobody is there.** A 10-hour bake that's loaded on Friday at 15:00 is offered for Saturday at 1:10.
 8. **Running out of shifts can refuse a harmless order.** With only Monday's shift, a rush order of 60 is refused for harming one of 400 that's promised four weeks later.
 9. **A stranded lot blocks other orders.** If Ann works only on Monday, an order of 421 pieces stays on the mill with a minute to go. An order that Bob could cut there on Tuesday, with another skill, gets no date.
+
+## 2027-01-07, a second review, at a9b7ca7
+One more bug, which also costs time. I found no wrong date, lost piece, leak or crash. The code is as it was at the review above, so that bug and those nine cases still stand.
+
+### What I tried
+Everything went through the released C library, and I kept to what the review above doesn't mention.
+- 30,000 random shops, each described in several ways that must give the same quote, offer, booking and dates: moved across 2038, stretched and moved to near 9999, with oven sizes near the largest number, with shifts and started lots split, shuffled or empty, with a machine listed twice, and with a spare machine and operator. All agreed, and adding later shifts never changed an order's date.
+- Making each of those shops again up to eight times in a row, with shipped pieces, finished orders and past shifts taken off. Every date and part date was kept.
+- Calling from C++, with inputs that were read-only during a call and unmapped after it, garbage in unused fields, and results read after their shop was freed. 1,000 shops ran clean under valgrind. Memory didn't grow over 20,000 short-lived threads, each of which asked for an offer that another thread freed.
+- Offers in the large shop once its orders have promises, and filling that shop by offers and bookings alone.
+- Quote times with long routes, 800 operators, 566 machines, a started lot for each piece, and a stuck order among years of shifts. The slowest took 30 to 40 s, and were far-fetched: 250 machines listed for each step, or thousands of bakes that share a recipe, at 2 to 10 pieces a load.
+- README.md's examples of calling it, pieced together and run, and the demo in five time zones and with every quantity up to 2,500.
+
+### Bug: an offer in a busy shop takes minutes, with no wanted date and a safe plan
+**Input.** `large_shop(1000)` from hosts/c/large_shop.h, where `now` is 0. Promise each open order for 24 hours after its date in the schedule, and make the shop again. Ask for an offer on the last order, with priorities 0, 1 and 2, a margin of an hour, no wanted date, and a release at 6:00 on each of the next 260 workdays, which is `(i / 5 * 7 + i % 5) * DAY + 6 * HOUR`.
+
+**The right answer** is the one that it gave, but in seconds. README.md says that a long list of releases "costs little, unless no plan is safe", and here one is. Open orders that were promised with a day to spare are ordinary, and the customer is on the phone. No date is wanted, so mending the bug above may well leave this one. I have no faster program to compare with, since every earlier plan does have to be ruled out somehow.
+
+**What it did.** A plain quote takes 0.6 s.
+
+| Case | The offer | Time |
+|-|-|-|
+| As above | Priority 1, released on day 165.25 | 117 s |
+| With only that release in the list | The same | 2.4 s |
+| Promises 3 days after their dates | Priority 1, released on day 154.25 | 112 s |
+| Promises 7 days after their dates | Priority 1, released now | 3.2 s |
+| The new order is one piece, with only its first step | Priority 0, released now, promised for day 147.6 | 101 s |
+
+With 500 open orders, the first case takes 26 s, and with 200 it takes 4.6 s.
+
+### For the owner to decide
+These follow the rules as they're written, but could hurt a user. They're numbered on from those above, and have the same setting.
+
+10. **In a busy shop, a tiny order reshuffles every date, so offers turn work away.** In the bug's shop, quote one piece with only its first step, at priority 1. That's 3 minutes of cutting and at most a 30-minute tool change. It delays 321 orders, one of them by 5 days, and makes 32 promises slip, while the other 679 get earlier. So the piece is ready in 7 hours as a rush, but is offered for day 147.6. Should a promise be given several days in hand, or a small slip far in the future be allowed?
+11. **A shop that's filled by offers gives much later dates.** Start with the plant of `large_shop(200)` and no orders, and offer and book each order in turn, with the bug's terms. After 161 orders, the promises reach day 64. If they're just added, all 200 are finished on day 36.
+12. **An offer can give no part shipment when an equally early plan would.** An open order of 100 is promised for Friday. J is 200 pieces, of which 100 are a started lot that reaches the mill on Tuesday at 8:00, and it's wanted by 10:45 today. With priorities 0 and 1, it's offered for Tuesday 9:40 with 0 pieces in time. With only priority 1, it's offered for the same time with 100. The salesperson isn't told.
+13. **The sequence of the operators can cost a day.** There's a mill and a lathe, with an order of 400 for each, and the mill's is first. Ann can run both, and Bob only the mill. If Ann is listed first, she takes the mill while Bob stands idle, and the lathe's order is finished on Tuesday at 14:20. If Bob is, it's Monday at 15:40. README.md gives the rule, but doesn't advise listing specialists first.
+14. **Priority doesn't count among lots that are on a machine.** Ann has two mills. The first has an ordinary lot with 400 minutes left, and the second a rush lot with 10. If she's named for neither, as after any break, the rush lot is finished at 15:50. If she's named for it, it's 9:10.
+15. **One missing piece holds up a promised part.** Of 50 pieces, 49 are at the mill, and the last one's material comes in three weeks. A part of 40, promised for today, gets a date in three weeks, while the mill stands idle. With a lot size of 49, it's 9:49.
