@@ -23,6 +23,13 @@ pub fn operator(shifts: [(Int, Int)] = [(0, 10_000)], skills: [Int] = [1]) -> Op
   Operator { skills, shifts: shifts.map(((start, end)) => Shift { start, end }) }
 }
 
+// One mill with tool 1 mounted, which Ann runs from 8:00 to 16:00, Monday to Friday.
+pub fn mill_for(weeks: Size) -> Plant {
+  days = List.filled_by(5 * weeks, i => i / 5 * 7 + i % 5)
+  ann = operator(days.map(day => (monday(24 * day + 8), monday(24 * day + 16))))
+  Plant { machines: [Machine { tool: 1 }], operators: [ann] }
+}
+
 // Some cutters with no tools mounted, and operators who are always there.
 pub fn cutters(machine_count: Size, operator_count: Size) -> Plant {
   Plant {

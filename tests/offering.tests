@@ -1,7 +1,7 @@
 // Unless a test says otherwise, it's Monday 9:00, and Ann runs the only mill, which has tool 1.
 
 import /shopsim { Offer, Quote, Shop }
-import /src/checks { max_time }
+import /src/checks { Problem, max_time }
 import /src/delays { Delay, Promise }
 import /src/machines { Machine }
 import /src/offers { Terms }
@@ -30,6 +30,12 @@ fn shop_of(orders: [Order], plant: Plant = one_mill) -> Shop { shop_with(plant, 
 pub fn offer_for(shop: Shop, order: Order, terms: Terms = usual) -> Offer {
   :offer(offer) = shop.offer(order, terms) else panic("no plan is safe")
   offer
+}
+
+// Why an offer at the order's own priority is refused, if it is.
+pub fn offer_refusal(shop: Shop, order: Order) -> Problem? {
+  _ = shop.offer(order, Terms { priorities: [order.priority] }) catch problem { return problem }
+  none
 }
 
 fn Offer.summary(self) -> (Int, Int, Int) { (@priority, @release, @promise) }

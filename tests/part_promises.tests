@@ -8,7 +8,7 @@ import /src/orders { Lot, Order, PartPromise }
 import /src/plant { Plant, Recipe }
 import ./booking { booking_refusal }
 import ./builders { bake, cut, hour, minute, monday, operator, refusal, shop_with }
-import ./offering { as_offered, offer_for }
+import ./offering { as_offered, offer_for, offer_refusal }
 import ./running_shops { either_sample }
 
 const ann = operator(List.filled_by(5, day => (monday(24 * day + 8), monday(24 * day + 16))))
@@ -19,11 +19,6 @@ fn shop_of(orders: [Order], plant: Plant = one_mill) -> Shop { shop_with(plant, 
 
 pub fn with_part(order: Order, pieces: Int, date: Int = monday(10, 45)) -> Order {
   Order { ..order, part_promise: PartPromise { pieces, date } }
-}
-
-fn offer_refusal(shop: Shop, order: Order) -> Problem? {
-  _ = shop.offer(order, Terms { priorities: [0] }) catch problem { return problem }
-  none
 }
 
 test "a part may be from one piece to the whole order, and be promised for any date" {
