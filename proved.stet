@@ -82,8 +82,9 @@ pub fn is_booking_right(shop: Shop, order: Order, margin: Int) -> ProofOnly<Bool
   proof_only(is_in_time and spares(count, shop.orders, before, after, margin))
 }
 
-// Whatever the margin, a booking lets no customer down. An order that had a date still has one. If
-// it was on time it still is, and if it was late it's no later. The new order is on time too.
+// Whatever the margin, a booking lets no customer down. An order that had a date or a promise has a
+// date before and after. If it was on time it still is, and if it was late it's no later. The new
+// order is on time too.
 pub fn is_nobody_let_down(shop: Shop, order: Order, margin: Int) -> ProofOnly<Bool> {
   claim if succeeds { result }
 
@@ -98,8 +99,9 @@ pub fn is_nobody_let_down(shop: Shop, order: Order, margin: Int) -> ProofOnly<Bo
       and keeps_part_promise(order, after.part_dates[shop.orders.size], 0)
       and every i,
     other in shop.orders {
-      if before.finishes[i] is :at(was) {
-        after.finishes[i] is :at(time)
+      if other.promised is not none or before.finishes[i] is :at(_) {
+        before.finishes[i] is :at(was)
+          and after.finishes[i] is :at(time)
           and if other.promised is some(date) { time <= max(was, date) }
       }
     },
@@ -118,8 +120,8 @@ pub fn is_no_part_let_down(shop: Shop, order: Order, margin: Int) -> ProofOnly<B
   proof_only(
     every i,
     other in shop.orders {
-      if other.part_promise is some(part) and before[i] is some(was) {
-        after[i] is some(time) and time <= max(was, part.date)
+      if other.part_promise is some(part) {
+        before[i] is some(was) and after[i] is some(time) and time <= max(was, part.date)
       }
     },
   )

@@ -38,6 +38,15 @@ pub fn Sample.with_part_promises(self, seed: u32) -> Sample {
   shop
 }
 
+// The same shop, in which every order gets a date, since someone who can do everything comes in
+// once its own shifts are over.
+pub fn Sample.with_a_last_shift(self) -> Sample {
+  var shop = copy self
+  last_shift = Shift { start: end_of_time, end: 100 * end_of_time }
+  shop.plant.operators.push(Operator { skills: [0, 1], shifts: [last_shift] })
+  shop
+}
+
 // The same shop, with every time moved on by `seconds`.
 pub fn Sample.later_by(self, seconds: Int) -> Sample {
   var shop = copy self

@@ -7,17 +7,7 @@ import /src/machines { Run }
 import /src/operators { Shift, Stint }
 import /src/orders { Lot, Order }
 import ./builders { finishes, shop_with }
-import ./random_shops { Sample, end_of_time, sample }
-
-// A run that outlasts the shifts has no time to give as its lot's `ready_at`. So that every run
-// ends, someone who can do everything comes in once the sample's own shifts are over.
-fn with_a_last_shift(take shop: Sample) -> Sample {
-  var last = copy shop.plant.operators[0]
-  last.skills = [0, 1]
-  last.shifts = [Shift { start: end_of_time, end: 100 * end_of_time }]
-  shop.plant.operators.push(last)
-  shop
-}
+import ./random_shops { Sample, sample }
 
 // The shop as its caller would describe it at `now`, if the floor had kept to the schedule.
 fn remade_at(shop: Sample, schedule: Schedule, now: Int) -> Sample {
@@ -79,7 +69,8 @@ fn without(shift: Shift, stint: Stint) -> List<Shift> {
 }
 
 test "a shop that's made again with started lots keeps every order's date" (seed: u32, wait: u8) {
-  shop = with_a_last_shift(sample(seed))
+  // A run that outlasts the shifts would have no time to give as its lot's `ready_at`.
+  shop = sample(seed).with_a_last_shift()
   schedule = shop_with(shop.plant, shop.orders, shop.now).schedule()
   now = shop.now + Int(wait)
   remade = remade_at(shop, schedule, now)
