@@ -1,8 +1,7 @@
 # Notes
 
 ## Open questions
-- Should a part promise be protected from later orders? The ticket only asks to record it, but rules 5 and 10 are about every promise. So for now a quote lists the parts that it would delay, and offers and bookings treat harm to a part as harm to its order.
-- Should an offer heed a part promise that the order already has? For now it does, and a plan that misses it isn't safe, since booking would refuse that offer, against rule 11.
+None.
 
 ## Rules that must always hold
 1. Trying a quote, or asking for an offer, never changes the real shop.
@@ -14,7 +13,7 @@
 7. Bad data is refused with a reason, and leaves the shop as it was.
 8. A run ends only when all of its labor is done, and an order's date is when its last piece is finished.
 9. If a shop is made again at any moment of its own schedule, with its running lots and their operators, every unfinished order keeps its date, and every unfinished part its part date.
-10. Booking never makes a promise or a part promise slip, or a late order or part later, and a refused booking changes nothing.
+10. Booking never makes a promise or a part promise slip, or a late order or part later, and books nothing while it can't tell. A refusal gives the first reason that applies, and changes nothing.
 11. An offer that's booked straight away, with its priority, release, date to promise and margin, is accepted, and the schedule is then as its quote said.
 12. No safe plan ranks ahead of the one offered, and there's an offer whenever any plan is safe.
 13. A part date is the first second, from now on, when that many pieces are finished, and is never after the order's own date.
@@ -55,6 +54,7 @@
 
 ### Offers and booking
 README.md defines plans, harm and safety, and says how plans rank.
+- While an open order has a promise but no date, or a part promise but no part date, whatever the cause, offers and bookings are refused, naming the earliest added. An order with no date that was promised nothing blocks nothing.
 - An order that's within the margin of its promise already blocks only the plans that delay it.
 - A margin is from 0 up to the span from 1970 to 9999. A release or a wanted date may be in the past.
 - An offer takes no notice of the order's own priority or `promised` date, but refuses a promise that's out of range, as quoting does.
@@ -67,4 +67,5 @@ README.md defines plans, harm and safety, and says how plans rank.
 - The date may be in the past, or after the promise for the whole order, and only booking needs the whole order to have one.
 - A bad date is reported as `bad_date`, ahead of a bad number of pieces, and both ahead of a bad step or lot.
 - Booking refuses an order as missing its promise if its part isn't finished by the part promise less the margin.
-- A part is delayed and harmed just as a whole order is, going by its part date and its part promise, even if its order has no date. A part that had no date anyway blocks nothing.
+- A part promise is protected from later orders, and an offer heeds one that the new order already has.
+- A part is delayed and harmed just as a whole order is, going by its part date and its part promise, even if its order has no date.

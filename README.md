@@ -102,7 +102,7 @@ if (answer.kind == shopsim_AnswerOrProblem_ok) {
 ```
 A **plan** is one of the priorities with one release. The first release is always now, or when the material arrives if that's later, and earlier times count as that one. A release becomes the order's `material_at`, so it holds back only pieces that haven't started. Order and repeats in the lists don't matter.
 
-A plan **harms** an open order if it delays it, and that order then has no date, or finishes later than its promise less the margin. So a late order may not be made later, and one that had no date anyway blocks nothing. It also harms an order if it does the same to its promised part (below). A plan is **safe** if it harms none, and the new order gets a date that, with the margin, is before the year 10000. If the new order has a part promise already, the plan has to keep that too, with the margin.
+A plan **harms** an open order if it delays it, and that order then has no date, or finishes later than its promise less the margin. So a late order may not be made later, and one that had no date anyway, and was promised nothing, blocks nothing. It also harms an order if it does the same to its promised part (below). A plan is **safe** if it harms none, and the new order gets a date that, with the margin, is before the year 10000. If the new order has a part promise already, the plan has to keep that too, with the margin.
 
 | If | The answer | The date to promise |
 |-|-|-|
@@ -111,8 +111,9 @@ A plan **harms** an open order if it delays it, and that order then has no date,
 | No plan is safe | `no_safe_plan`, with the quote for the lowest priority at the last release, to show what's in the way | None |
 
 - **Only the plans that you give are tried.** Another priority, or a release between two of yours, may give an earlier date, or be safe when none of yours is.
+- **A promise that can't be checked stops offers and bookings.** While an open order has a promise but no date, or a part promise but no part date, both are refused as `undated_promise`, with the id of the earliest added. Give the shifts or skills that it needs, or take its promise off. Quoting, adding and scheduling still work.
 - **An offer** has its plan's ordinary quote. With a wanted date, `pieces_by_wanted` says how many pieces that plan has finished by then, less the margin, for a part shipment. Pieces that were done already count as finished now, so it's 0 if that time is before now.
-- **An offer holds nothing,** and goes stale as other orders come in, so book it with `shopsim_Shop_book` and the same margin. That's refused for the first of these that applies: bad data, `no_promise`, `misses_promise` if it isn't finished by its promise less the margin, or its part by the part promise less the margin, and `harms_order`, with the id of the earliest added order that's harmed. `shopsim_Shop_add_order` looks at no promises.
+- **An offer holds nothing,** and goes stale as other orders come in, so book it with `shopsim_Shop_book` and the same margin. That's refused for the first of these that applies: bad data, `no_promise`, `undated_promise`, `misses_promise` if it isn't finished by its promise less the margin, or its part by the part promise less the margin, and `harms_order`, with the id of the earliest added order that's harmed. `shopsim_Shop_add_order` looks at no promises.
 - **The floor has to follow the plan.** Hold the material until its release, and give the order that `material_at` and priority whenever you make the shop again.
 - **An offer costs** half a quote, and another half for each plan that's tried. Releases after the date to promise aren't tried, so a long list costs little, unless no plan is safe. A booking costs about one quote.
 
@@ -152,7 +153,7 @@ An order with a lot that couldn't be there is refused as `bad_running_lot`, whic
 
 ### Two things to watch for
 - **A lot can be stranded.** One that has begun stays on its machine even if nobody can go on with it. If the only operator with its skill has left, every order that needs that machine waits until they're back, or has no date.
-- **A promise can slip just because the shifts ran out.** An order that a quote pushes past the last shift has no date, so its promise is said to slip, even if that's weeks later. Give shifts up to the latest promise, and far enough to finish every open order, since one with no date isn't protected.
+- **A promise can slip just because the shifts ran out.** An order that a quote pushes past the last shift has no date, so its promise is said to slip, even if that's weeks later. Give shifts up to the latest promise, and far enough to finish every open order.
 
 ## How the shop is run
 Whenever anything changes, the shop starts all the work that it can. It doesn't search for the best plan, and never holds a machine back for work that's still to come. So a smaller order, or a higher priority, sometimes gets a later date. Quote again whenever the order changes.
@@ -178,15 +179,15 @@ A quote or an offer can't change the shop, because the compiler lets it only rea
 - **Dates.** An order's date is the first second, from `now` on, when all of its pieces are finished. An order with no date is `stuck_at` the first step that the schedule leaves undone.
 - **Part dates.** A part date is the first second, from `now` on, when at least the promised number of pieces are finished. It's never after the order's own date. An order with a part promise lacks one only if the schedule never finishes that many.
 - **Quotes.** If the order is added next, it gets the quoted finish and part date. The quote lists exactly the orders and promised parts that would be later or lose their date, and marks which of their promises would slip. Its `undated` are exactly the orders that had no date anyway.
-- **Offers.** An offer is the best of the safe plans that you gave, and its quote, date to promise and count of pieces are that plan's. There's an offer whenever any plan is safe. If none is, the quote is for the lowest priority at the last release.
-- **Booking.** With good data, an order is booked just if it has a promise, keeps that and any part promise with the margin in hand, and harms no open order. A refusal gives the first reason that applies, and for harm, the earliest added order.
-- **Earlier promises.** After a booking, every order and promised part that had a date still has one. If it was on time it still is, and if it was late it's no later.
+- **Offers.** An offer is the best of the safe plans that you gave, and its quote, date to promise and count of pieces are that plan's. With good data, it's refused just if a promised order or part has no date, and names the earliest added. Otherwise there's an offer whenever any plan is safe. If none is, the quote is for the lowest priority at the last release.
+- **Booking.** With good data, an order is booked just if it has a promise, keeps that and any part promise with the margin in hand, and harms no open order, and every promised order and part has a date. A refusal gives the first reason that applies, and if it names an order, the earliest added.
+- **Earlier promises.** After a booking, every promised order and part has a date, and so does any other order that had one. If it was on time it still is, and if it was late it's no later.
 - **Refusals.** A refused order or booking leaves the shop as it was.
 - **Crashes and hangs.** Nothing panics, short of a bad `kind` or running out of memory. Making a shop, adding an order, quoting, offering, booking and scheduling always come to an end.
 
 The proofs stop in these places:
 
-- **An order or part with no date isn't protected.** If it can't be finished in the shifts that you gave, a quote can't tell whether it would be delayed, and an offer or a booking may push it back, even past its promise. So give enough shifts to finish every open order, and check that a quote's `undated` is empty.
+- **An order with no date and no promise isn't protected.** If it can't be finished in the shifts that you gave, a quote can't tell whether it would be delayed, and a booking may push it back.
 - **A schedule is proved to be possible, but not to be prompt.** One that left machines idle, or called every order stuck, would meet all of those rules. That work starts as soon as it can, and the choices under "How the shop is run", are only tested. Random shops are compared with a plain model that follows every piece second by second.
 - **That recording a promise or a part promise moves no work is only tested,** on random shops. Two things depend on it: that an order keeps its quoted dates if you give it a promise before adding it, and that an offer can be booked straight away and then goes as quoted. Booking its `pieces_by_wanted` as a part promise is only tested too.
 - **That a shop keeps its dates and part dates when it's made again partway through its schedule is only tested,** on random shops, with the orders added in the same sequence.

@@ -3,8 +3,8 @@
 import ./shopsim { Schedule, Shop }
 import ./src/checks { is_time }
 import ./src/delays {
-  are_the_delays, are_the_part_delays, are_the_undated, is_done_by, is_harmed, keeps_part_promise,
-  spares,
+  are_the_delays, are_the_part_delays, are_the_undated, can_check_promises, is_done_by,
+  is_first_unchecked, is_harmed, keeps_part_promise, spares,
 }
 import ./src/floor { Dates }
 import ./src/offers { Plan, Terms }
@@ -47,8 +47,8 @@ pub fn is_quote_kept(shop: Shop, order: Order) -> ProofOnly<Bool> {
   )
 }
 
-// An order that could be added is booked just if it would keep its promises and harm nobody. If
-// not, the first reason that applies is given.
+// An order that could be added is booked just if it would keep its promises, and is known to harm
+// nobody. If not, the first reason that applies is given.
 pub fn is_booking_right(shop: Shop, order: Order, margin: Int) -> ProofOnly<Bool> {
   claim if succeeds { result }
 
@@ -58,6 +58,9 @@ pub fn is_booking_right(shop: Shop, order: Order, margin: Int) -> ProofOnly<Bool
   after = dates_in(added.schedule())
 
   count = shop.orders.size
+  spec can_tell = is_time(margin)
+    and order.promised is not none
+    and can_check_promises(count, shop.orders, before)
   spec is_in_time = order.promised is some(date)
     and is_done_by(after.finishes[count], date - margin)
     and keeps_part_promise(order, after.part_dates[count], margin)
@@ -68,8 +71,11 @@ pub fn is_booking_right(shop: Shop, order: Order, margin: Int) -> ProofOnly<Bool
       match problem {
         :bad_margin => not is_time(margin)
         :no_promise => is_time(margin) and order.promised is none
-        :misses_promise => is_time(margin) and order.promised is not none and not is_in_time
-        :harms_order(id) => is_time(margin) and is_in_time and any i, harmed in shop.orders {
+        :undated_promise(id) => is_time(margin)
+          and order.promised is not none
+          and is_first_unchecked(id, shop.orders, before)
+        :misses_promise => can_tell and not is_in_time
+        :harms_order(id) => can_tell and is_in_time and any i, harmed in shop.orders {
           harmed.id == id
             and is_harmed(i, shop.orders, before, after, margin)
             and spares(i, shop.orders, before, after, margin)
@@ -79,7 +85,7 @@ pub fn is_booking_right(shop: Shop, order: Order, margin: Int) -> ProofOnly<Bool
     )
   }
 
-  proof_only(is_in_time and spares(count, shop.orders, before, after, margin))
+  proof_only(can_tell and is_in_time and spares(count, shop.orders, before, after, margin))
 }
 
 // Whatever the margin, a booking lets no customer down. An order that had a date or a promise has a
@@ -125,6 +131,22 @@ pub fn is_no_part_let_down(shop: Shop, order: Order, margin: Int) -> ProofOnly<B
       }
     },
   )
+}
+
+// With good data, an offer is refused just if some promise can't be checked, and names the first.
+pub fn is_offer_refused_rightly(shop: Shop, order: Order, terms: Terms) -> ProofOnly<Bool> {
+  claim if succeeds { result }
+
+  offers.check_terms(terms)
+  _ = shop.quote(order)
+  before = dates_in(shop.schedule())
+  _ = shop.offer(order, terms) catch problem {
+    return proof_only(
+      problem is :undated_promise(id) and is_first_unchecked(id, shop.orders, before)
+    )
+  }
+
+  proof_only(can_check_promises(shop.orders.size, shop.orders, before))
 }
 
 // The rules about offers also call `try_plan` on the plan that they're about, since the prover only

@@ -5,7 +5,7 @@
 must not panic
 
 import ./src/checks { Problem, is_valid_order, is_valid_plant, is_valid_shop }
-import ./src/delays { Delay, PartDelay, is_part_done_by }
+import ./src/delays { Delay, PartDelay, can_check_promises, is_part_done_by }
 import ./src/dispatch
 import ./src/floor { Dates, Finish, parts_are_there }
 import ./src/labor { gets_its_labor, never_overlap }
@@ -251,15 +251,20 @@ fn Shop.quote_from(self, before: Dates, after: Dates) -> Quote {
 }
 
 // Tries `order` at each priority and release in `terms`, and offers the best plan that `book` would
-// accept. The shop itself isn't changed.
+// accept. The shop itself isn't changed. Like `book`, it's refused while an open order has a
+// promise but no date, or a part promise but no part date.
 export fn Shop.offer(self, order: Order, terms: Terms) -> Answer fails Problem {
   claim terminates
-  claim succeeds == (are_valid_terms(terms) and @can_add(order))
+  claim succeeds
+    == (are_valid_terms(terms)
+      and @can_add(order)
+      and can_check_promises(@orders.size, @orders, @dates()))
 
   offers.check_terms(terms)
   @check_new(order)
 
   before = @dates()
+  @check_promises(before)
   best = @request(before, order, terms).best_trial()
   quote = @quote_from(before, best.dates)
   finish = best.safe_finish else return :no_safe_plan(quote)
@@ -272,6 +277,14 @@ export fn Shop.offer(self, order: Order, terms: Terms) -> Answer fails Problem {
   })
 }
 
+fn Shop.check_promises(self, before: Dates) fails Problem {
+  proved require before.are_for(@orders.size)
+
+  if delays.first_unchecked(@orders, before) is some(index) {
+    fail :undated_promise(@orders[index].id)
+  }
+}
+
 pub fn Shop.request(self, before: Dates, order: Order, terms: Terms) -> Request {
   Request { plant: @plant, orders: @orders, now: @now, before, order, terms }
 }
@@ -279,6 +292,8 @@ pub fn Shop.request(self, before: Dates, order: Order, terms: Terms) -> Request 
 // Adds an order only if it's finished `margin` seconds or more before its promise, so is any part
 // that was promised, and it harms no open order. One is harmed if it's delayed, and then has no
 // date, or finishes later than its own promise less the margin, or if the same goes for its part.
+// Nothing is booked while an open order has a promise but no date, or a part promise but no part
+// date.
 export fn Shop.book(edit self, order: Order, margin: Int) fails Problem {
   claim terminates
   claim if succeeds { checks.is_time(margin) and (old self).can_add(order) }
@@ -290,13 +305,19 @@ export fn Shop.book(edit self, order: Order, margin: Int) fails Problem {
   promised = order.promised else fail :no_promise
 
   after = dispatch.run_forward(@plant, @orders + [order], @now).dates()
-  :at(finish) = after.finishes[@orders.size] else fail :misses_promise
-  if finish > promised - margin { fail :misses_promise }
-  if delays.misses_part_promise(order, after.part_dates[@orders.size], margin) {
-    fail :misses_promise
+  var missed: Problem? = none
+  if not (after.finishes[@orders.size] is :at(finish) and finish <= promised - margin)
+      or delays.misses_part_promise(order, after.part_dates[@orders.size], margin) {
+    missed = :misses_promise
   }
 
-  if delays.first_harmed(@orders, @dates(), after, margin) is some(index) {
+  // If nothing was promised to anyone else, that's the first reason, and needs no second run.
+  if missed is some(problem) and not @orders.any(other => other.has_promise()) { fail problem }
+
+  before = @dates()
+  @check_promises(before)
+  if missed is some(problem) { fail problem }
+  if delays.first_harmed(@orders, before, after, margin) is some(index) {
     fail :harms_order(@orders[index].id)
   }
 

@@ -11,7 +11,7 @@ import ./plant { Plant, Recipe }
 pub const max_time = 253_402_300_799
 
 // Why a call was refused. Each number is a position in the caller's list, from 0, except that
-// `harms_order` has an open order's id.
+// `harms_order` and `undated_promise` have an open order's id.
 pub type Problem =
   | bad_now
   | bad_machine(Size)
@@ -34,6 +34,7 @@ pub type Problem =
   | bad_release(Size)
   | bad_wanted_date
   | bad_part_pieces
+  | undated_promise(Int)
 
 // A position in the order's `running` list, and what's wrong with the lot there.
 pub data LotFault { lot: Size, fault: Fault }
@@ -79,6 +80,8 @@ Problem is Shown {
       :bad_release(index) => "release {index} isn't between 1970 and 9999, in seconds"
       :bad_wanted_date => "the wanted date isn't between 1970 and 9999, in seconds"
       :bad_part_pieces => "a part promise needs at least one piece, and no more than the order has"
+      :undated_promise(id) => "order {id} has a promise but no date to check it by: "
+        + "give the shifts or skills that it needs, or take its promise off"
     }
   }
 }

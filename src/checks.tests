@@ -44,6 +44,7 @@ test "each problem has its own message" {
     :bad_release(2),
     :bad_wanted_date,
     :bad_part_pieces,
+    :undated_promise(2),
   ] + Fault.all.map(fault => Problem.bad_running_lot(LotFault { lot: 2, fault }))
 
   expect Set.of(problems.map(problem => "{problem}")).size == problems.size

@@ -77,6 +77,25 @@ pub spec fn spares(count: Int, orders: [Order], before: Dates, after: Dates, mar
     and every i in 0..count { not is_harmed(i, orders, before, after, margin) }
 }
 
+// Something was promised for an order, the whole or a part, that has no date.
+pub spec fn is_unchecked(i: Int, orders: [Order], dates: Dates) -> Bool {
+  0 <= i < orders.size
+    and dates.are_for(orders.size)
+    and ((orders[i].promised is not none and dates.finishes[i] is not :at(_))
+      or (orders[i].part_promise is not none and dates.part_dates[i] is none))
+}
+
+// That's so for none of the first `count` orders.
+pub spec fn can_check_promises(count: Int, orders: [Order], dates: Dates) -> Bool {
+  every i in 0..count { not is_unchecked(i, orders, dates) }
+}
+
+pub spec fn is_first_unchecked(id: Int, orders: [Order], dates: Dates) -> Bool {
+  any i, order in orders {
+    order.id == id and is_unchecked(i, orders, dates) and can_check_promises(i, orders, dates)
+  }
+}
+
 pub spec fn describes(delay: Delay, order: Order, before: Finish, after: Finish) -> Bool {
   delay.id == order.id
     and before == :at(delay.was)
@@ -221,6 +240,21 @@ pub fn find_undated(orders: [Order], before: [Finish]) -> List<Int> {
   }
 
   ids
+}
+
+// Returns the position of the first order that has a promise but no date, or a part promise but no
+// part date. There's no telling whether a new order would harm it.
+pub fn first_unchecked(orders: [Order], before: Dates) -> Size? {
+  proved require before.are_for(orders.size)
+  claim can_check_promises(result else orders.size, orders, before)
+  claim if result is some(i) { is_unchecked(i, orders, before) }
+
+  for i, order in orders {
+    if order.promised is not none and before.finishes[i] is :stuck_at(_) { return i }
+    if order.part_promise is not none and before.part_dates[i] is none { return i }
+  }
+
+  none
 }
 
 // Returns the position of the first order that's delayed, and then has no date, or finishes later

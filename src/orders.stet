@@ -68,3 +68,5 @@ pub data Order {
   // An early shipment, if one was promised. It doesn't change who goes first, or how lots are made.
   part_promise: PartPromise? = none,
 }
+
+pub fn Order.has_promise(self) -> Bool { @promised is not none or @part_promise is not none }

@@ -53,9 +53,10 @@ test "a job that's late, or inside the margin, blocks nothing that doesn't delay
   expect booking_refusal(shop, Order { ..rush, priority: 0 }, 5) is none
 }
 
-test "a job may not be left with no date, but one that had none blocks nothing" {
-  job = Order { ..open_job, promised: each(none, some(5000)) }
-  cases: List<(Int, Problem?)> = [(99, none), (100, :harms_order(41)), (120, none)]
+test "a job may not be left with no date, and one that had none blocks all if it was promised" {
+  (promised, undated): (Int?, Problem?) = each((none, none), (5000, :undated_promise(41)))
+  job = Order { ..open_job, promised }
+  cases: List<(Int, Problem?)> = [(99, undated), (100, :harms_order(41)), (120, none)]
   for (shift_end, problem) in cases {
     plant = Plant { ..cutters(1, 0), operators: [operator([(0, shift_end)])] }
     expect booking_refusal(shop_with(plant, [job]), rush) == problem

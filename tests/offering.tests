@@ -193,11 +193,11 @@ test "an offer that's gone stale is refused, and a fresh one is booked" {
 
 fn shop_with_a_running() -> Shop {
   lot = RunningLot { pieces: 240, step: 0, machine: 0, seconds_left: 3 * hour, tended_by: 0 }
-  u = Order { id: 9, pieces: 1, steps: [cut([0], minute, skill: 2)], promised: monday(12) }
+  u = Order { id: 9, pieces: 1, steps: [cut([0], minute, skill: 2)] }
   shop_of([Order { ..a, running: [lot] }, u])
 }
 
-test "an offer waits for a running lot, and an order with no date blocks nothing" {
+test "an offer waits for a running lot, and an order with no date or promise blocks nothing" {
   offer = offer_for(shop_with_a_running(), j)
   expect offer.summary() == (0, monday(9), monday(14)) and offer.quote.undated == [9]
 }

@@ -69,10 +69,10 @@ test "a booking may delay a part up to its promise less the margin, and a late o
   }
 }
 
-test "a booking may not leave a part with no date, but one that had none blocks nothing" {
-  cases: List<(Int, Problem?)> = [(49, none), (50, :harms_order(41)), (70, none)]
+test "a booking may not leave a part with no date, and one that had none blocks it" {
+  cases: List<(Int, Problem?)> = [(49, :undated_promise(41)), (50, :harms_order(41)), (70, none)]
   for (shift_end, problem) in cases {
-    shop = shop_with(until(shift_end), [with_part(open_job, 50, 5000)])
+    shop = shop_with(until(shift_end), [with_part(Order { ..open_job, promised: none }, 50, 5000)])
     expect booking_refusal(shop, rush) == problem
   }
 }

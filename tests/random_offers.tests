@@ -33,6 +33,15 @@ fn request(seed: u32, has_parts: Bool) -> Request {
     }
   }
 
+  // A promise with no date leaves nothing else to compare, so it's often taken off.
+  if rng.below(2) == 0 {
+    schedule = shop_with(made.plant, orders, made.now).schedule()
+    for i, edit order in orders {
+      if schedule.finishes[i] is :stuck_at(_) { order.promised = none }
+      if schedule.part_dates[i] is none { order.part_promise = none }
+    }
+  }
+
   terms = Terms {
     priorities: List.filled_by(1 + rng.below(4), _ => rng.below(5) - 2),
     releases: List.filled_by(rng.below(8), _ => rng.below(500)),
@@ -68,6 +77,19 @@ fn harmed_ids(shop: Shop, quote: Quote, margin: Int) -> List<Int> {
 
   ids = harmful.map(delay => delay.id) + harmful_to_parts.map(delay => delay.id)
   shop.orders.map(order => order.id).filter(id => ids.has(id))
+}
+
+fn Request.undated_promise(self) -> Problem? {
+  schedule = @shop.schedule()
+  for i, order in @shop.orders {
+    has_date = schedule.finishes[i] is :at(_)
+    if order.promised is not none and not has_date { return :undated_promise(order.id) }
+    if order.part_promise is not none and schedule.part_dates[i] is none {
+      return :undated_promise(order.id)
+    }
+  }
+
+  none
 }
 
 fn Request.misses_part(self, quote: Quote) -> Bool {
@@ -154,15 +176,26 @@ test "an offer is the one that a caller would find by quoting every plan" (seed:
   has_parts = each(false, true)
   for offset in 0..10 {
     asked = request(seed +% u32(offset), has_parts)
-    expect asked.shop.offer(asked.order, asked.terms) == asked.answer_by_hand()
+    answer = asked.shop.offer(asked.order, asked.terms) catch problem {
+      expect asked.undated_promise() == problem
+      continue
+    }
+
+    expect asked.undated_promise() is none and answer == asked.answer_by_hand()
   }
+}
+
+fn Request.offer(self) -> Offer? {
+  if @undated_promise() is not none { return none }
+  if @shop.offer(@order, @terms) is :offer(offer) { offer } else { none }
 }
 
 test "an offer that's booked straight away is accepted, and goes as it was quoted" (seed: u32) {
   has_parts = each(false, true)
   for offset in 0..10 {
-    Request { shop, order, terms, .. } = request(seed +% u32(offset), has_parts)
-    :offer(offer) = shop.offer(order, terms) else continue
+    asked = request(seed +% u32(offset), has_parts)
+    offer = asked.offer() else continue
+    Request { shop, order, terms, .. } = asked
     var booked = copy shop
     booked.book(as_offered(order, offer), terms.margin)
 
@@ -192,8 +225,9 @@ test "an offer that's booked straight away is accepted, and goes as it was quote
 
 test "an offer's part shipment can always be promised with it, and no more can" (seed: u32) {
   for offset in 0..10 {
-    Request { shop, order, terms, .. } = request(seed +% u32(offset), has_parts: offset % 2 == 0)
-    :offer(offer) = shop.offer(order, terms) else continue
+    asked = request(seed +% u32(offset), has_parts: offset % 2 == 0)
+    offer = asked.offer() else continue
+    Request { shop, order, terms, .. } = asked
     date = terms.wanted else continue
     in_time = offer.pieces_by_wanted else panic("a date is wanted")
     for pieces in 1..=order.pieces {
@@ -206,6 +240,7 @@ test "an offer's part shipment can always be promised with it, and no more can" 
 
 fn Request.refusal_by_hand(self) -> Problem? {
   promised = @order.promised else return :no_promise
+  if @undated_promise() is some(problem) { return problem }
   quote = @shop.quote(@order)
   if not (quote.finish is :at(time) and time + @terms.margin <= promised) { return :misses_promise }
   if @misses_part(quote) { return :misses_promise }
@@ -225,8 +260,8 @@ test "the random requests get every kind of answer" {
   for seed in 0..300 {
     asked = request(u32(seed), has_parts: false)
     if asked.refusal_by_hand() is some(:harms_order(_)) { counts.increment("harmful") }
-    :offer(offer) = asked.shop.offer(asked.order, asked.terms) else {
-      counts.increment("no offer")
+    offer = asked.offer() else {
+      counts.increment(if asked.undated_promise() is none { "no safe plan" } else { "refused" })
       continue
     }
 
@@ -239,7 +274,7 @@ test "the random requests get every kind of answer" {
     }
   }
 
-  expect counts.size == 7 and counts.all((_, count) => count > 5)
+  expect counts.size == 8 and counts.all((_, count) => count > 5)
 }
 
 test "in some random requests, a part promise decides the answer" {
