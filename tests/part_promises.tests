@@ -138,6 +138,11 @@ test "an order is booked only if its part is finished by the part promise less t
   expect booking_refusal(shop, with_part(order, 60), 10 * minute) == :misses_promise
 }
 
+test "a missed part isn't blamed on the whole order" {
+  order = with_part(Order { ..j, promised: monday(12) }, 60, monday(10, 39))
+  expect booking_refusal(shop_of([]), order) is some(problem) and problem != :misses_promise
+}
+
 test "a part promise doesn't stand in for the promise for the whole order" {
   expect booking_refusal(shop_of([]), with_part(j, each(60, 120))) == :no_promise
   expect booking_refusal(shop_of([]), with_part(Order { ..j, promised: monday(10, 45) }, 60))
