@@ -61,9 +61,9 @@ pub fn is_booking_right(shop: Shop, order: Order, margin: Int) -> ProofOnly<Bool
   spec can_tell = is_time(margin)
     and order.promised is not none
     and can_check_promises(count, shop.orders, before)
-  spec is_in_time = order.promised is some(date)
-    and is_done_by(after.finishes[count], date - margin)
-    and keeps_part_promise(order, after.part_dates[count], margin)
+  spec is_in_time =
+    order.promised is some(date) and is_done_by(after.finishes[count], date - margin)
+  spec is_part_in_time = keeps_part_promise(order, after.part_dates[count], margin)
 
   var booked = copy shop
   booked.book(order, margin) catch problem {
@@ -75,17 +75,25 @@ pub fn is_booking_right(shop: Shop, order: Order, margin: Int) -> ProofOnly<Bool
           and order.promised is not none
           and is_first_unchecked(id, shop.orders, before)
         :misses_promise => can_tell and not is_in_time
-        :harms_order(id) => can_tell and is_in_time and any i, harmed in shop.orders {
-          harmed.id == id
-            and is_harmed(i, shop.orders, before, after, margin)
-            and spares(i, shop.orders, before, after, margin)
-        }
+        :harms_order(id) => can_tell
+          and is_in_time
+          and is_part_in_time
+          and any i, harmed in shop.orders {
+            harmed.id == id
+              and is_harmed(i, shop.orders, before, after, margin)
+              and spares(i, shop.orders, before, after, margin)
+          }
         else => false
       }
     )
   }
 
-  proof_only(can_tell and is_in_time and spares(count, shop.orders, before, after, margin))
+  proof_only(
+    can_tell
+      and is_in_time
+      and is_part_in_time
+      and spares(count, shop.orders, before, after, margin)
+  )
 }
 
 // Whatever the margin, a booking lets no customer down. An order that had a date or a promise has a
