@@ -66,6 +66,6 @@ README.md defines plans, harm and safety, and says how plans rank.
 - An order may have one: a number of pieces, from 1 up to its quantity, and a date from 1970 to 9999. Any of its pieces count toward the part.
 - The date may be in the past, or after the promise for the whole order, and only booking needs the whole order to have one.
 - A bad date is reported as `bad_date`, ahead of a bad number of pieces, and both ahead of a bad step or lot.
-- Booking refuses an order as missing its promise if its part isn't finished by the part promise less the margin.
+- Booking refuses an order as missing its part promise if its part isn't finished by then less the margin. That comes after a missed promise for the whole order, and before harm.
 - A part promise is protected from later orders, and an offer heeds one that the new order already has.
 - A part is delayed and harmed just as a whole order is, going by its part date and its part promise, even if its order has no date.

@@ -113,7 +113,7 @@ A plan **harms** an open order if it delays it, and that order then has no date,
 - **Only the plans that you give are tried.** Another priority, or a release between two of yours, may give an earlier date, or be safe when none of yours is.
 - **A promise that can't be checked stops offers and bookings.** While an open order has a promise but no date, or a part promise but no part date, both are refused as `undated_promise`, with the id of the earliest added. Give the shifts or skills that it needs, or take its promise off. Quoting, adding and scheduling still work.
 - **An offer** has its plan's ordinary quote. With a wanted date, `pieces_by_wanted` says how many pieces that plan has finished by then, less the margin, for a part shipment. Pieces that were done already count as finished now, so it's 0 if that time is before now.
-- **An offer holds nothing,** and goes stale as other orders come in, so book it with `shopsim_Shop_book` and the same margin. That's refused for the first of these that applies: bad data, `no_promise`, `undated_promise`, `misses_promise` if it isn't finished by its promise less the margin, or its part by the part promise less the margin, and `harms_order`, with the id of the earliest added order that's harmed. `shopsim_Shop_add_order` looks at no promises.
+- **An offer holds nothing,** and goes stale as other orders come in, so book it with `shopsim_Shop_book` and the same margin. That's refused for the first of these that applies: bad data, `no_promise`, `undated_promise`, `misses_promise` if it isn't finished by its promise less the margin, `misses_part_promise` if its part isn't finished by the part promise less the margin, and `harms_order`, with the id of the earliest added order that's harmed. `shopsim_Shop_add_order` looks at no promises.
 - **The floor has to follow the plan.** Hold the material until its release, and give the order that `material_at` and priority whenever you make the shop again.
 - **An offer costs** half a quote, and another half for each plan that's tried. Releases after the date to promise aren't tried, so a long list costs little, unless no plan is safe. A booking costs about one quote.
 

@@ -75,6 +75,7 @@ pub fn is_booking_right(shop: Shop, order: Order, margin: Int) -> ProofOnly<Bool
           and order.promised is not none
           and is_first_unchecked(id, shop.orders, before)
         :misses_promise => can_tell and not is_in_time
+        :misses_part_promise => can_tell and is_in_time and not is_part_in_time
         :harms_order(id) => can_tell
           and is_in_time
           and is_part_in_time

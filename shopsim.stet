@@ -305,10 +305,12 @@ export fn Shop.book(edit self, order: Order, margin: Int) fails Problem {
   promised = order.promised else fail :no_promise
 
   after = dispatch.run_forward(@plant, @orders + [order], @now).dates()
-  var missed: Problem? = none
-  if not (after.finishes[@orders.size] is :at(finish) and finish <= promised - margin)
-      or delays.misses_part_promise(order, after.part_dates[@orders.size], margin) {
-    missed = :misses_promise
+  missed: Problem? = match after.finishes[@orders.size] {
+    :stuck_at(_) => :misses_promise
+    :at(finish) if finish > promised - margin => :misses_promise
+    :at(_) if delays.misses_part_promise(order, after.part_dates[@orders.size], margin) =>
+      :misses_part_promise
+    else => none
   }
 
   // If nothing was promised to anyone else, that's the first reason, and needs no second run.

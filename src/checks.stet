@@ -35,6 +35,7 @@ pub type Problem =
   | bad_wanted_date
   | bad_part_pieces
   | undated_promise(Int)
+  | misses_part_promise
 
 // A position in the order's `running` list, and what's wrong with the lot there.
 pub data LotFault { lot: Size, fault: Fault }
@@ -82,6 +83,8 @@ Problem is Shown {
       :bad_part_pieces => "a part promise needs at least one piece, and no more than the order has"
       :undated_promise(id) => "order {id} has a promise but no date to check it by: "
         + "give the shifts or skills that it needs, or take its promise off"
+      :misses_part_promise =>
+        "the promised part wouldn't be finished by its part promise, less the margin"
     }
   }
 }

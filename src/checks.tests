@@ -45,6 +45,7 @@ test "each problem has its own message" {
     :bad_wanted_date,
     :bad_part_pieces,
     :undated_promise(2),
+    :misses_part_promise,
   ] + Fault.all.map(fault => Problem.bad_running_lot(LotFault { lot: 2, fault }))
 
   expect Set.of(problems.map(problem => "{problem}")).size == problems.size

@@ -131,16 +131,21 @@ test "an order is booked only if its part is finished by the part promise less t
   order = Order { ..j, promised: monday(12) }
   expect booking_refusal(shop, with_part(order, 60, monday(10, 40))) is none
   too_soon = with_part(order, 60, each(monday(10, 39), monday(10, 40) - 1))
-  expect booking_refusal(shop, too_soon) == :misses_promise
+  expect booking_refusal(shop, too_soon) == :misses_part_promise
+  expect booking_refusal(shop, Order { ..too_soon, promised: monday(10, 59) }) == :misses_promise
   expect refusal(shop, too_soon) is none
 
   expect booking_refusal(shop, with_part(order, 60), 5 * minute) is none
-  expect booking_refusal(shop, with_part(order, 60), 10 * minute) == :misses_promise
+  expect booking_refusal(shop, with_part(order, 60), 10 * minute) == :misses_part_promise
 }
 
-test "a missed part isn't blamed on the whole order" {
-  order = with_part(Order { ..j, promised: monday(12) }, 60, monday(10, 39))
-  expect booking_refusal(shop_of([]), order) is some(problem) and problem != :misses_promise
+test "a missed part is reported after the whole order's missed promise, and before harm" {
+  shop = shop_of([Order { ..j, id: 1, promised: monday(11) }])
+  rush = Order { ..j, priority: 1, promised: monday(12) }
+  too_soon = with_part(rush, 60, monday(10, 39))
+  expect booking_refusal(shop, Order { ..too_soon, promised: monday(10, 59) }) == :misses_promise
+  expect booking_refusal(shop, too_soon) == :misses_part_promise
+  expect booking_refusal(shop, with_part(rush, 60, monday(10, 40))) == :harms_order(1)
 }
 
 test "a part promise doesn't stand in for the promise for the whole order" {
@@ -154,7 +159,7 @@ test "an offer's part shipment can be booked, and not a piece more" {
   offer = offer_for(shop, j, Terms { priorities: [0], wanted: monday(10, 45) })
   expect offer.promise == monday(11) and offer.pieces_by_wanted == 100
 
-  expect booking_refusal(shop, with_part(as_offered(j, offer), 101)) == :misses_promise
+  expect booking_refusal(shop, with_part(as_offered(j, offer), 101)) == :misses_part_promise
   shop.book(with_part(as_offered(j, offer), 100), 0)
   expect shop.schedule().part_dates == [monday(10, 40)]
 }

@@ -233,7 +233,7 @@ test "an offer's part shipment can always be promised with it, and no more can" 
     for pieces in 1..=order.pieces {
       promised = Order { ..as_offered(order, offer), part_promise: PartPromise { pieces, date } }
       expect booking_refusal(shop, promised, terms.margin)
-        == if pieces <= in_time { none } else { Problem.misses_promise }
+        == if pieces <= in_time { none } else { Problem.misses_part_promise }
     }
   }
 }
@@ -243,7 +243,7 @@ fn Request.refusal_by_hand(self) -> Problem? {
   if @undated_promise() is some(problem) { return problem }
   quote = @shop.quote(@order)
   if not (quote.finish is :at(time) and time + @terms.margin <= promised) { return :misses_promise }
-  if @misses_part(quote) { return :misses_promise }
+  if @misses_part(quote) { return :misses_part_promise }
   :harms_order(try harmed_ids(@shop, quote, @terms.margin).first())
 }
 

@@ -186,6 +186,22 @@ static void test_a_booking_names_the_order_that_it_would_harm(void) {
   shopsim_drop_Shop(&shop);
 }
 
+static void test_an_undated_promise_and_a_missed_part_have_their_own_reasons(void) {
+  shopsim_Shop shop = busy_shop();
+  shopsim_Order order = rush;
+  order.promised = (shopsim_IntOrNone)SOME(120);
+  order.part_promise = (shopsim_PartPromiseOrNone)PART(5, 19);
+  shopsim_NothingOrProblem booked = shopsim_Shop_book(&shop, &order, 0);
+  EXPECT(booked.kind == shopsim_NothingOrProblem_failed && booked.failed.kind == shopsim_Problem_misses_part_promise);
+
+  shopsim_Order too_long = {.id = 7, .pieces = 5000, .promised = SOME(9000), .steps = {one_second_cut, 1, 0}};
+  EXPECT(shopsim_Shop_add_order(&shop, &too_long).kind == shopsim_NothingOrProblem_ok);
+  shopsim_AnswerOrProblem answer = shopsim_Shop_offer(&shop, &order, &(shopsim_Terms){.priorities = NUMBERS(1)});
+  EXPECT(answer.kind == shopsim_AnswerOrProblem_failed && answer.failed.kind == shopsim_Problem_undated_promise);
+  EXPECT(answer.failed.undated_promise == 7);
+  shopsim_drop_Shop(&shop);
+}
+
 static void test_a_part_promise_gets_a_date_and_a_bad_one_is_refused(void) {
   shopsim_Shop shop = busy_shop();
   shopsim_Order order = rush;
@@ -220,6 +236,7 @@ int main(void) {
   test_several_threads_can_ask_for_offers_while_others_quote();
   test_no_safe_plan_is_an_answer_and_bad_terms_are_refused();
   test_a_booking_names_the_order_that_it_would_harm();
+  test_an_undated_promise_and_a_missed_part_have_their_own_reasons();
   test_a_part_promise_gets_a_date_and_a_bad_one_is_refused();
   puts("The C tests passed.");
 }
