@@ -1,4 +1,5 @@
 // Tests that a quote's cost goes by the work in the shop, and an offer's by its plans, as README.md says.
+#include <math.h>
 #include <stddef.h>
 #include <stdio.h>
 #include <stdlib.h>
@@ -51,6 +52,12 @@ typedef struct {
   double allocations;
 } Cost;
 
+static clock_t start_counting(void) {
+  most_held = held;
+  allocations = 0;
+  return clock();
+}
+
 static Cost cost_since(clock_t start) {
   double seconds = (double)(clock() - start) / CLOCKS_PER_SEC;
   return (Cost){.seconds = seconds, .most_bytes = (double)most_held, .allocations = (double)allocations};
@@ -58,9 +65,7 @@ static Cost cost_since(clock_t start) {
 
 static Cost cost_of_quote(const Description *description) {
   shopsim_Shop shop = with_open_orders(description);
-  most_held = held;
-  allocations = 0;
-  clock_t start = clock();
+  clock_t start = start_counting();
   shopsim_QuoteOrProblem quote = shopsim_Shop_quote(&shop, &description->orders[description->order_count - 1]);
   Cost cost = cost_since(start);
   if (quote.kind != shopsim_QuoteOrProblem_ok) exit(1);
@@ -257,23 +262,54 @@ static void test_part_promises_cost_little(void) {
   expect_at_most("part promises", "the ratio of the memory", cost.most_bytes / usual.most_bytes, 1.05);
 }
 
-// An offer runs the shop once without the order, and once for each plan that it has to try.
-static void expect_cost_of_plans(const char *test, const Description *description, shopsim_Terms terms, int plans) {
+// What an offer came to, in days, and its cost as a multiple of a plain quote's.
+typedef struct {
+  bool is_safe;
+  int64_t priority;
+  double release, finish;
+  Cost quotes;
+} Outcome;
+
+static Outcome outcome_of_offer(const Description *description, shopsim_Terms terms) {
   Cost quote = cost_of_quote(description);
   shopsim_Shop shop = with_open_orders(description);
-  most_held = held;
-  allocations = 0;
-  clock_t start = clock();
+  clock_t start = start_counting();
   shopsim_AnswerOrProblem answer = shopsim_Shop_offer(&shop, &description->orders[description->order_count - 1], &terms);
   Cost cost = cost_since(start);
-  if (answer.kind != shopsim_AnswerOrProblem_ok || answer.ok.kind != shopsim_Answer_offer) exit(1);
+  if (answer.kind != shopsim_AnswerOrProblem_ok) exit(1);
 
-  double quotes = (1 + plans) / 2.0;
-  expect_at_most(test, "the ratio of the allocations", cost.allocations / quote.allocations, 1.05 * quotes);
-  expect_at_most(test, "the ratio of the times", cost.seconds / quote.seconds, MOST_TIME_RATIO * quotes);
-  expect_at_most(test, "the ratio of the memory", cost.most_bytes / quote.most_bytes, 1.5);
+  Outcome outcome = {
+    .is_safe = answer.ok.kind == shopsim_Answer_offer,
+    .quotes.seconds = cost.seconds / quote.seconds,
+    .quotes.most_bytes = cost.most_bytes / quote.most_bytes,
+    .quotes.allocations = cost.allocations / quote.allocations,
+  };
+  if (outcome.is_safe) {
+    outcome.priority = answer.ok.offer.priority;
+    outcome.release = (double)answer.ok.offer.release / DAY;
+    outcome.finish = (double)answer.ok.offer.quote.finish.at / DAY;
+  }
   shopsim_drop_Answer(&answer.ok);
   shopsim_drop_Shop(&shop);
+  return outcome;
+}
+
+static void expect_plan(const char *test, Outcome outcome, int64_t priority, double release, double finish) {
+  if (outcome.is_safe && outcome.priority == priority && outcome.release == release
+      && fabs(outcome.finish - finish) <= 0.005) return;
+  fprintf(stderr, "%s: the offer isn't priority %d from day %.2f to %.2f\n", test, (int)priority, release, finish);
+  failures++;
+}
+
+// An offer runs the shop once without the order, and at most once for each plan in a short list.
+static void expect_cost_of_plans(const char *test, const Description *description, shopsim_Terms terms, int plans) {
+  Outcome outcome = outcome_of_offer(description, terms);
+  if (!outcome.is_safe) exit(1);
+
+  double quotes = (1 + plans) / 2.0;
+  expect_at_most(test, "the ratio of the allocations", outcome.quotes.allocations, 1.05 * quotes);
+  expect_at_most(test, "the ratio of the times", outcome.quotes.seconds, MOST_TIME_RATIO * quotes);
+  expect_at_most(test, "the ratio of the memory", outcome.quotes.most_bytes, 1.5);
 }
 
 static void test_a_plan_costs_half_a_quote_and_a_repeat_nothing(void) {
@@ -298,6 +334,30 @@ static void test_a_release_after_the_date_to_promise_costs_nothing(void) {
   expect_cost_of_plans("late releases with every piece started", &shop, terms, 2);
 }
 
+// A margin of an hour, and a release at 6:00 on each workday for a year.
+static shopsim_Terms for_a_year(shopsim_IntList priorities) {
+  shopsim_Terms terms = {.priorities = priorities, .releases = NEW_NUMBERS(260), .margin = HOUR};
+  for (int64_t i = 0; i < 260; i++) terms.releases.data[i] = (i / 5 * 7 + i % 5) * DAY + 6 * HOUR;
+  return terms;
+}
+
+static void test_a_far_off_wanted_date_costs_no_more_than_none(void) {
+  static const struct { size_t open_orders; int64_t wanted_day; double finish; } cases[] = {
+    {1000, 30, 1.55}, {1000, 180, 1.55}, {200, 360, 1.33},
+  };
+  for (size_t i = 0; i < sizeof cases / sizeof *cases; i++) {
+    Description shop = large_shop(cases[i].open_orders);
+    shopsim_Terms terms = for_a_year((shopsim_IntList)NUMBERS(1, 2, 3));
+    Outcome usual = outcome_of_offer(&shop, terms);
+    terms.wanted = (shopsim_IntOrNone)SOME(cases[i].wanted_day * DAY);
+    Outcome outcome = outcome_of_offer(&shop, terms);
+    expect_plan("no wanted date", usual, 1, 0, cases[i].finish);
+    expect_plan("a far-off date", outcome, 1, 0, cases[i].finish);
+    expect_at_most("a far-off date", "the ratio of the allocations", outcome.quotes.allocations, 1.05 * usual.quotes.allocations);
+    expect_at_most("a far-off date", "the ratio of the times", outcome.quotes.seconds, MOST_TIME_RATIO * usual.quotes.seconds);
+  }
+}
+
 int main(void) {
   shopsim_use_allocator(&counting);
   test_a_lot_is_no_larger_if_any_cutter_can_take_it();
@@ -306,6 +366,7 @@ int main(void) {
   test_part_promises_cost_little();
   test_a_plan_costs_half_a_quote_and_a_repeat_nothing();
   test_a_release_after_the_date_to_promise_costs_nothing();
+  test_a_far_off_wanted_date_costs_no_more_than_none();
   if (failures > 0) return 1;
   puts("The cost tests passed.");
 }
