@@ -358,6 +358,33 @@ static void test_a_far_off_wanted_date_costs_no_more_than_none(void) {
   }
 }
 
+// A shop of 30 orders whose new one has none, half or all of its pieces started.
+static Description with_some_started(int halves_started) {
+  Description shop = large_shop(30);
+  shopsim_Order *order = &shop.orders[30];
+  order->started = NEW_LIST(shopsim_Lot, 1);
+  order->started.data[0].pieces = order->pieces * halves_started / 2;
+  return shop;
+}
+
+static const shopsim_IntList priority_lists[] = {NUMBERS(1), NUMBERS(1, 2, 3), NUMBERS(0, 1), NUMBERS(-1, 0, 5)};
+enum { PRIORITY_LISTS = sizeof priority_lists / sizeof *priority_lists };
+
+// Every priority has the order finished by day 20, so a later date leaves nothing more to try.
+static void test_more_time_than_is_needed_costs_nothing(void) {
+  uint64_t seed = 1;
+  for (int i = 0; i < 3 * PRIORITY_LISTS; i++) {
+    Description shop = with_some_started(i / PRIORITY_LISTS);
+    shopsim_Terms terms = for_a_year(priority_lists[i % PRIORITY_LISTS]);
+    terms.wanted = (shopsim_IntOrNone)SOME(20 * DAY);
+    Outcome usual = outcome_of_offer(&shop, terms);
+    terms.wanted.value += below(&seed, 500 * DAY);
+    Outcome outcome = outcome_of_offer(&shop, terms);
+    expect_plan("time to spare", outcome, usual.priority, usual.release, usual.finish);
+    expect_at_most("time to spare", "the ratio of the allocations", outcome.quotes.allocations, 1.05 * usual.quotes.allocations);
+  }
+}
+
 int main(void) {
   shopsim_use_allocator(&counting);
   test_a_lot_is_no_larger_if_any_cutter_can_take_it();
@@ -367,6 +394,7 @@ int main(void) {
   test_a_plan_costs_half_a_quote_and_a_repeat_nothing();
   test_a_release_after_the_date_to_promise_costs_nothing();
   test_a_far_off_wanted_date_costs_no_more_than_none();
+  test_more_time_than_is_needed_costs_nothing();
   if (failures > 0) return 1;
   puts("The cost tests passed.");
 }
