@@ -10,7 +10,7 @@ import ./src/floor { Dates }
 import ./src/offers { Plan, Terms }
 import ./src/orders { Order }
 import ./src/proofs/planning
-import ./src/ranking { is_allowed, is_safe, meets_wanted, needs_material, ranks_ahead }
+import ./src/ranking { is_allowed, is_safe, meets_wanted, ranks_ahead }
 import ./src/stock { arrived }
 
 fn dates_in(schedule: Schedule) -> Dates {
@@ -185,7 +185,7 @@ pub fn is_offer_right(shop: Shop, order: Order, terms: Terms) -> ProofOnly<Bool>
   request = shop.request(before, order, terms)
   trial = request.try_plan(plan)
   prove trial.dates == dates_in(after)
-  prove trial == request.best_trial()
+  prove trial == request.choose().best
   prove offer.quote == quote
   prove offer.pieces_by_wanted == trial.pieces_by_wanted
 
@@ -220,8 +220,7 @@ pub fn is_offer_right(shop: Shop, order: Order, terms: Terms) -> ProofOnly<Bool>
 }
 
 // If any of the caller's plans is safe, there's an offer, and that plan doesn't rank ahead of it.
-// For an order whose pieces have all started, the second part leaves out the releases after the
-// date to promise, since it's only tested that those change nothing.
+// That leaves out the plans that are passed over, since it's only tested that they couldn't win.
 pub fn is_offer_best(shop: Shop, order: Order, terms: Terms, rival: Plan) -> ProofOnly<Bool> {
   claim if succeeds { result }
 
@@ -231,7 +230,8 @@ pub fn is_offer_best(shop: Shop, order: Order, terms: Terms, rival: Plan) -> Pro
   request = shop.request(before, order, terms)
   trial = request.try_plan(rival)
   prove trial.dates == after
-  best = request.best_trial()
+  choice = request.choose()
+  best = choice.best
   prove (answer is :offer(_)) == (best.safe_finish is not none)
   prove if answer is :offer(offer) {
     offer.priority == best.plan.priority
@@ -243,19 +243,18 @@ pub fn is_offer_best(shop: Shop, order: Order, terms: Terms, rival: Plan) -> Pro
 
   proof_only(
     if is_allowed(rival, order, terms, request.now)
+        and not choice.passed_over.has(rival)
         and is_safe(shop.orders, order, before, after, terms.margin) {
       answer is :offer(offer)
         and offer.quote.finish is :at(finish)
         and after.finishes[shop.orders.size] is :at(rival_finish)
-        and if needs_material(order) or rival.release <= offer.promise {
-          not ranks_ahead(
-            rival,
-            rival_finish,
-            Plan { priority: offer.priority, release: offer.release },
-            finish,
-            terms,
-          )
-        }
+        and not ranks_ahead(
+          rival,
+          rival_finish,
+          Plan { priority: offer.priority, release: offer.release },
+          finish,
+          terms,
+        )
     }
   )
 }
@@ -269,7 +268,7 @@ pub fn is_obstacle_shown(shop: Shop, order: Order, terms: Terms, plan: Plan) -> 
   before = dates_in(shop.schedule())
   request = shop.request(before, order, terms)
   trial = request.try_plan(plan)
-  best = request.best_trial()
+  best = request.choose().best
   prove best.safe_finish is none
   prove if best.plan == plan { best == trial }
   prove if best.plan == plan { shown == quote }

@@ -265,7 +265,7 @@ export fn Shop.offer(self, order: Order, terms: Terms) -> Answer fails Problem {
 
   before = @dates()
   @check_promises(before)
-  best = @request(before, order, terms).best_trial()
+  best = @request(before, order, terms).choose().best
   quote = @quote_from(before, best.dates)
   finish = best.safe_finish else return :no_safe_plan(quote)
   :offer(Offer {

@@ -39,6 +39,12 @@ pub data Trial {
   pieces_by_wanted: Int?,
 }
 
+pub data Choice {
+  best: Trial,
+  // The plans that were ruled out by a shortcut that's only tested.
+  passed_over: ProofOnly<List<Plan>>,
+}
+
 spec fn is_in_range(trial: Trial) -> Bool {
   is_time(trial.plan.release) and if trial.safe_finish is some(finish) { is_time(finish) }
 }
@@ -86,71 +92,87 @@ pub fn check_terms(terms: Terms) fails Problem {
   if terms.wanted is some(date) and not is_time(date) { fail :bad_wanted_date }
 }
 
-// Returns the safe plan that ranks first, or if none is safe, the lowest priority at the last
+// Finds the safe plan that ranks first, or if none is safe, the lowest priority at the last
 // release.
-pub fn Request.best_trial(self) -> Trial {
+pub fn Request.choose(self) -> Choice {
   proved require @is_valid()
-  claim is_allowed(result.plan, @order, @terms, @now) and result == @try_plan(result.plan)
-  claim @is_sound(result)
+  claim @is_possible(result.best)
   claim every plan: Plan {
+    if is_allowed(plan, @order, @terms, @now) { @has_weighed(result, plan) }
+  }
+
+  claim result.best.safe_finish is not none or every plan: Plan {
     if is_allowed(plan, @order, @terms, @now) {
-      is_too_late(plan.release, result, @terms)
-        or rank(result, @terms) <= rank(@try_plan(plan), @terms)
+      result.best.plan.priority <= plan.priority and result.best.plan.release >= plan.release
     }
   }
 
   first = max(@now, @order.material_at)
-  releases = distinct(@terms.releases.filter(time => time > first))
+  releases = distinct([first] + @terms.releases.filter(time => time > first))
   priorities = distinct(@terms.priorities)
+  last_resort = Plan { priority: priorities[0], release: releases[releases.size - 1] }
 
-  var best = @best_at(first, priorities)
-  for index, release in releases {
-    invariant is_allowed(best.plan, @order, @terms, @now) and best == @try_plan(best.plan)
-    invariant every plan: Plan {
-      if is_allowed(plan, @order, @terms, @now) and not releases[index..].has(plan.release) {
-        rank(best, @terms) <= rank(@try_plan(plan), @terms)
-      }
+  opening = Plan { priority: priorities[0], release: first }
+  var choice = Choice { best: @try_plan(opening), passed_over: proof_only([]) }
+  for release in releases {
+    for priority in priorities {
+      plan = Plan { priority, release }
+      if plan != opening { @weigh(edit choice, plan, plan == last_resort) }
     }
-
-    if is_too_late(release, best, @terms) { break }
-    trial = @best_at(release, priorities)
-    if rank(trial, @terms) < rank(best, @terms) { best = trial }
   }
 
-  best
+  choice
 }
 
-fn Request.best_at(self, release: Int, priorities: [Int]) -> Trial {
-  proved require @is_valid() and is_time(release) and priorities.size > 0
-  claim result.plan.release == release and priorities.has(result.plan.priority)
-  claim result == @try_plan(result.plan) and @is_sound(result)
-  claim every plan: Plan {
-    if plan.release == release and priorities.has(plan.priority) {
-      rank(result, @terms) <= rank(@try_plan(plan), @terms)
-    }
-  }
-
-  var best = @try_plan(Plan { priority: priorities[0], release })
-  for index in 1..priorities.size {
-    invariant every plan: Plan {
-      if plan.release == release and priorities[..index].has(plan.priority) {
-        rank(best, @terms) <= rank(@try_plan(plan), @terms)
-      }
-    }
-
-    trial = @try_plan(Plan { priority: priorities[index], release })
-    if rank(trial, @terms) < rank(best, @terms) { best = trial }
-  }
-
-  best
+// The trial is of a plan that the caller allows.
+spec fn Request.is_possible(self, trial: Trial) -> Bool {
+  is_allowed(trial.plan, @order, @terms, @now)
+    and trial == @try_plan(trial.plan)
+    and @is_sound(trial)
 }
 
-// Material that's released after the date to promise can't be finished any sooner. If all of the
-// pieces have started, a later release changes nothing, and so loses the tie.
-fn is_too_late(release: Int, best: Trial, terms: Terms) -> Bool {
-  proved require is_in_range(best) and is_time(terms.margin)
+spec fn Request.has_weighed(self, choice: Choice, plan: Plan) -> Bool {
+  trial = @try_plan(plan)
+  choice.passed_over.has(plan)
+    or trial.safe_finish is none
+    or rank(choice.best, @terms) <= rank(trial, @terms)
+}
 
-  best.safe_finish is some(finish) and release > date_to_promise(finish, terms)
+// Makes `plan` the best if it ranks ahead. The last resort is the one to show if none is safe.
+fn Request.weigh(self, edit choice: Choice, plan: Plan, is_last_resort: Bool) {
+  proved require @is_valid()
+    and is_allowed(plan, @order, @terms, @now)
+    and @is_possible(choice.best)
+  claim @is_possible(choice.best) and @has_weighed(choice, plan)
+
+  if not is_last_resort or choice.best.safe_finish is not none {
+    latest = latest_finish(plan, choice.best, @terms) else return
+    if @order.unstarted_pieces() > 0 {
+      if plan.release > latest { return }
+    } else if plan.release > max(@now, @order.material_at) {
+      // With no material to wait for, a later release changes nothing, and so loses the tie.
+      choice.passed_over = proof_only(choice.passed_over + [plan])
+      return
+    }
+  }
+
+  trial = @try_plan(plan)
+  if rank(trial, @terms) < rank(choice.best, @terms) { choice.best = trial }
+}
+
+// How late the order could be finished under `plan`, for that to be safe and rank ahead of `best`.
+// It's none if `plan` can't, however soon that is.
+fn latest_finish(plan: Plan, best: Trial, terms: Terms) -> Int? {
+  proved require is_in_range(best) and are_valid_terms(terms)
+
+  finish = best.safe_finish else return max_time - terms.margin
+  if terms.wanted is some(date) and finish + terms.margin <= date {
+    if plan.priority > best.plan.priority { return none }
+    if plan.priority < best.plan.priority { return date - terms.margin }
+  }
+
+  wins_a_tie = (plan.priority, plan.release) < (best.plan.priority, best.plan.release)
+  if wins_a_tie { finish } else { finish - 1 }
 }
 
 // Returns each number once, from the lowest up.

@@ -1,5 +1,7 @@
 // An order, and the route that its pieces take through the shop.
 
+import ./checks { has_valid_lots }
+
 // Work on one piece at a time, which keeps an operator at the machine throughout.
 pub data Cut {
   skill: Int,
@@ -70,3 +72,10 @@ pub data Order {
 }
 
 pub fn Order.has_promise(self) -> Bool { @promised is not none or @part_promise is not none }
+
+// The pieces that wait for `material_at`.
+pub fn Order.unstarted_pieces(self) -> Int {
+  proved require @pieces > 0 and has_valid_lots(self)
+
+  @pieces - @started.sum(lot => lot.pieces) - @running.sum(lot => lot.pieces)
+}

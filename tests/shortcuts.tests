@@ -1,0 +1,27 @@
+// Offers that a careless shortcut would miss. It's Monday 9:00, and Ann runs the only mill.
+
+import /shopsim { Shop }
+import /src/offers { Terms }
+import /src/orders { Order }
+import ./builders { cut, mill_for, minute, monday, shop_with, tuesday }
+import ./offering { offer_for }
+
+const a = Order { id: 1, pieces: 240, steps: [cut([0], minute, lot_size: 50)] }
+const j = Order { ..a, id: 9, pieces: 120 }
+
+fn shop_of(orders: [Order]) -> Shop { shop_with(mill_for(2), orders, monday(9)) }
+
+test "a lower priority may meet the wanted date from a release after the best so far is finished" {
+  friday = monday(4 * 24 + 16)
+  b = Order { ..a, id: 2, priority: 2, material_at: monday(11), promised: monday(15) }
+  shop = shop_of([Order { ..a, pieces: 60, promised: friday }, b])
+  one_lot = Order { ..j, steps: [cut([0], minute)] }
+  terms = Terms { priorities: [0, 1], releases: [tuesday(8)] }
+
+  soonest = offer_for(shop, one_lot, terms)
+  expect (soonest.priority, soonest.release, soonest.promise) == (1, monday(9), monday(11))
+
+  relaxed = offer_for(shop, one_lot, Terms { ..terms, wanted: friday })
+  expect (relaxed.priority, relaxed.release, relaxed.promise) == (0, tuesday(8), friday)
+  expect relaxed.quote.finish == :at(tuesday(10))
+}
