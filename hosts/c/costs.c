@@ -385,6 +385,19 @@ static void test_more_time_than_is_needed_costs_nothing(void) {
   }
 }
 
+static void expect_no_safe_plan_soon(const char *test, const Description *description, shopsim_Terms terms) {
+  Outcome outcome = outcome_of_offer(description, terms);
+  expect_at_most(test, "the number of offers", outcome.is_safe, 0);
+  expect_at_most(test, "the ratio of the allocations", outcome.quotes.allocations, 10);
+  expect_at_most(test, "the ratio of the times", outcome.quotes.seconds, 10);
+}
+
+static void test_a_part_that_is_promised_too_soon_is_soon_known_to_be(void) {
+  Description shop = large_shop(200);
+  shop.orders[200].part_promise = (shopsim_PartPromiseOrNone)PART(25, 8 * HOUR);
+  expect_no_safe_plan_soon("a part promised too soon", &shop, for_a_year((shopsim_IntList)NUMBERS(1, 2, 3)));
+}
+
 int main(void) {
   shopsim_use_allocator(&counting);
   test_a_lot_is_no_larger_if_any_cutter_can_take_it();
@@ -395,6 +408,7 @@ int main(void) {
   test_a_release_after_the_date_to_promise_costs_nothing();
   test_a_far_off_wanted_date_costs_no_more_than_none();
   test_more_time_than_is_needed_costs_nothing();
+  test_a_part_that_is_promised_too_soon_is_soon_known_to_be();
   if (failures > 0) return 1;
   puts("The cost tests passed.");
 }
