@@ -398,6 +398,20 @@ static void test_a_part_that_is_promised_too_soon_is_soon_known_to_be(void) {
   expect_no_safe_plan_soon("a part promised too soon", &shop, for_a_year((shopsim_IntList)NUMBERS(1, 2, 3)));
 }
 
+// No lot can be through the whole route before 11:00, whatever has started and whoever goes first.
+static void test_releases_after_a_part_is_missed_cost_little(void) {
+  uint64_t seed = 1;
+  for (int i = 0; i < 3 * PRIORITY_LISTS; i++) {
+    Description shop = with_some_started(i / PRIORITY_LISTS);
+    shopsim_Order *order = &shop.orders[shop.order_count - 1];
+    int64_t pieces = 1 + below(&seed, order->pieces), date = below(&seed, 11 * HOUR);
+    order->part_promise = (shopsim_PartPromiseOrNone)PART(pieces, date);
+    shopsim_Terms terms = for_a_year(priority_lists[i % PRIORITY_LISTS]);
+    if (i % 2) terms.wanted = (shopsim_IntOrNone)SOME(below(&seed, 500 * DAY));
+    expect_no_safe_plan_soon("a missed part", &shop, terms);
+  }
+}
+
 int main(void) {
   shopsim_use_allocator(&counting);
   test_a_lot_is_no_larger_if_any_cutter_can_take_it();
@@ -409,6 +423,7 @@ int main(void) {
   test_a_far_off_wanted_date_costs_no_more_than_none();
   test_more_time_than_is_needed_costs_nothing();
   test_a_part_that_is_promised_too_soon_is_soon_known_to_be();
+  test_releases_after_a_part_is_missed_cost_little();
   if (failures > 0) return 1;
   puts("The cost tests passed.");
 }
