@@ -7,6 +7,18 @@ import ./plant { Plant }
 import ./queue { Queue, bakes_by_recipe, full_lot, has_lot, is_ready }
 import ./under_way { can_be_running }
 
+// An order, or else its promised part, has to be finished by `time`.
+pub data Deadline { time: Int, order: Size, is_for_part: Bool = false }
+
+// A run forward that's under way.
+pub type Simulation { pub readonly floor: Floor, waiting: Queue, bakes: List<List<Task>> }
+  // The clock only moves forward as long as the counters are right.
+  claim @floor.is_tracked() and @floor.has_kept_named()
+  claim @waiting.is_for(@floor.plant, @floor.orders)
+  claim @bakes.size == @floor.plant.recipes.size and every tasks in @bakes {
+    every task in tasks { is_real(task, @floor.orders) }
+  }
+
 // Returns the floor once every order is finished, or nothing more can be done.
 pub fn run_forward(plant: Plant, orders: [Order], now: Int) -> Floor {
   proved require is_valid_shop(plant, orders, now) and can_be_running(orders, plant, now)
@@ -17,29 +29,69 @@ pub fn run_forward(plant: Plant, orders: [Order], now: Int) -> Floor {
     and result.is_over()
     and result.has_kept_named()
 
-  var floor = Floor.new(plant, orders, now)
-  var waiting = Queue.new(floor)
+  var simulation = Simulation.new(plant, orders, now)
+  _ = simulation.run([])
+  simulation.floor
+}
+
+pub fn Simulation.new(plant: Plant, orders: [Order], now: Int) -> Simulation {
+  proved require is_valid_shop(plant, orders, now) and can_be_running(orders, plant, now)
+  claim result.floor.plant == plant
+    and result.floor.orders == orders
+    and result.floor.opened_at == now
+
+  floor = Floor.new(plant, orders, now)
+  waiting = Queue.new(floor)
   bakes = bakes_by_recipe(floor)
-  while not floor.is_finished() {
-    // The clock only moves forward as long as the counters are right.
-    invariant floor.is_tracked()
-    invariant floor.has_kept_named()
-    decreases floor.time_left()
+  Simulation { floor, waiting, bakes }
+}
 
-    spec started_at = floor.now
-    for task in floor.arrivals { waiting.add(task) }
-    resume_runs(edit floor)
-    while waiting.first_ready(floor) is some(task) {
-      invariant floor.now == started_at and floor.is_tracked()
-      decreases floor.idle_count()
+// Runs to the end, and tells whether every deadline is met. It stops at the first that's missed, so
+// list them from the earliest on.
+pub fn Simulation.run(edit self, deadlines: [Deadline]) -> Bool {
+  proved require every deadline in deadlines { deadline.order < @floor.orders.size }
+  claim terminates
+  claim if result { @floor.is_over() }
+  claim result or not deadlines.is_empty()
 
-      start_lot(edit floor, task, bakes)
+  var checked = 0
+  loop {
+    decreases @floor.time_left()
+
+    while deadlines.get(checked) is some(deadline) and deadline.time <= @floor.now {
+      if not is_met(deadline, @floor) { return false }
+      checked += 1
     }
 
-    if not floor.advance() { break }
+    if not @step() { break }
   }
 
-  floor
+  deadlines[checked..].all(deadline => is_met(deadline, @floor))
+}
+
+fn is_met(deadline: Deadline, floor: Floor) -> Bool {
+  proved require deadline.order < floor.orders.size
+
+  dates = if deadline.is_for_part { floor.part_finished_at } else { floor.finished_at }
+  dates[deadline.order] is some(time) and time <= deadline.time
+}
+
+// Starts all the work that it can, and moves the clock on. Returns false if the run is over.
+fn Simulation.step(edit self) -> Bool {
+  claim if result { @floor.now > old @floor.now } else { @floor.is_over() }
+
+  if @floor.is_finished() { return false }
+
+  for task in @floor.arrivals { @waiting.add(task) }
+  resume_runs(edit @floor)
+  while @waiting.first_ready(@floor) is some(task) {
+    invariant @floor.now == old @floor.now and @floor.is_tracked()
+    decreases @floor.idle_count()
+
+    start_lot(edit @floor, task, @bakes)
+  }
+
+  @floor.advance()
 }
 
 // A lot that was left at the end of a shift blocks its machine, so it goes ahead of new work.

@@ -70,8 +70,8 @@ pub type Floor {
   pub readonly timesheets: List<Timesheet>,
   // These three have an entry for each order.
   pub readonly lots: List<Lots>,
-  finished_at: List<Int?>,
-  part_finished_at: List<Int?>,
+  pub readonly finished_at: List<Int?>,
+  pub readonly part_finished_at: List<Int?>,
   // Those that are still to come, with the earliest last.
   deliveries: List<Delivery>,
   // The tasks that pieces reached when the clock last moved.

@@ -1,0 +1,36 @@
+import ./machines { Machine }
+import ./operators { Operator, Shift }
+import ./orders { Cut, PartPromise, Step }
+
+const one_mill = Plant {
+  machines: [Machine {}],
+  operators: [Operator { skills: [1], shifts: [Shift { start: 0, end: 100 }] }],
+}
+
+const milling = Step {
+  machines: [0],
+  work: :cut(Cut { skill: 1, tool: 1, tool_change_seconds: 0, seconds_per_piece: 1 }),
+  lot_size: 10,
+}
+
+// The first is finished at 30, and its part at 20. The second outlasts the shift.
+const two_orders = [
+  Order { id: 1, pieces: 30, steps: [milling], part_promise: PartPromise { pieces: 15, date: 0 } },
+  Order { id: 2, pieces: 75, steps: [milling] },
+]
+
+test "a run stops as soon as it has missed a deadline, and otherwise goes to the end" {
+  cases = [
+    (Deadline { time: 29, order: 0 }, false, 30),
+    (Deadline { time: 30, order: 0 }, true, 100),
+    (Deadline { time: 19, order: 0, is_for_part: true }, false, 20),
+    (Deadline { time: 20, order: 0, is_for_part: true }, true, 100),
+    (Deadline { time: -5, order: 0 }, false, 0),
+    (Deadline { time: 5000, order: 1 }, false, 100),
+  ]
+
+  for (deadline, is_in_time, stopped_at) in cases {
+    var simulation = Simulation.new(one_mill, two_orders, 0)
+    expect simulation.run([deadline]) == is_in_time and simulation.floor.now == stopped_at
+  }
+}
