@@ -115,7 +115,7 @@ A plan **harms** an open order if it delays it, and that order then has no date,
 - **An offer** has its plan's ordinary quote. With a wanted date, `pieces_by_wanted` says how many pieces that plan has finished by then, less the margin, for a part shipment. Pieces that were done already count as finished now, so it's 0 if that time is before now.
 - **An offer holds nothing,** and goes stale as other orders come in, so book it with `shopsim_Shop_book` and the same margin. That's refused for the first of these that applies: bad data, `no_promise`, `undated_promise`, `misses_promise` if it isn't finished by its promise less the margin, `misses_part_promise` if its part isn't finished by the part promise less the margin, and `harms_order`, with the id of the earliest added order that's harmed. `shopsim_Shop_add_order` looks at no promises.
 - **The floor has to follow the plan.** Hold the material until its release, and give the order that `material_at` and priority whenever you make the shop again.
-- **An offer costs** half a quote, and another half for each plan that's tried. A plan isn't tried if its release is too late to beat the best so far. A booking costs about one quote.
+- **An offer costs** half a quote, and another half for each plan that's tried. A plan is cut short as soon as it can't win, and is skipped if its release is too late, or it would only repeat an earlier one. A booking costs about one quote.
 
 ### Promising part of an order
 ```c
@@ -191,7 +191,7 @@ The proofs stop in these places:
 - **A schedule is proved to be possible, but not to be prompt.** One that left machines idle, or called every order stuck, would meet all of those rules. That work starts as soon as it can, and the choices under "How the shop is run", are only tested. Random shops are compared with a plain model that follows every piece second by second.
 - **That recording a promise or a part promise moves no work is only tested,** on random shops. Two things depend on it: that an order keeps its quoted dates if you give it a promise before adding it, and that an offer can be booked straight away and then goes as quoted. Booking its `pieces_by_wanted` as a part promise is only tested too.
 - **That a shop keeps its dates and part dates when it's made again partway through its schedule is only tested,** on random shops, with the orders added in the same sequence.
-- **If all of an order's pieces have started,** its offer is proved to be the best only at the first release. That later ones would change nothing is only tested.
+- **That a plan that's cut short or skipped couldn't have won is only tested,** against trying every plan in random shops.
 - **Which data counts as bad, and the reason that's given, are only tested,** on both sides of each limit.
 - **The C callers, quoting from several threads, and time and memory** are only tested or measured. hosts/c/costs.c has the tests of cost.
 

@@ -2,14 +2,15 @@
 
 import ./checks { Problem, is_time, is_valid_order, is_valid_shop, max_time }
 import ./delays
-import ./dispatch
-import ./floor { Dates, parts_are_there }
+import ./dispatch { Deadline, Simulation }
+import ./floor { Dates, Floor, parts_are_there }
 import ./orders { Order }
 import ./plant { Plant }
 import ./proofs/counting { runs_of }
 import ./proofs/planning
 import ./ranking { are_valid_terms, is_allowed, is_safe, needs_material }
 import ./shipment
+import ./shortcuts { Shortcuts, deadlines_for }
 import ./under_way { can_be_running }
 
 // What an offer may choose from. Order and repeats in the lists don't matter.
@@ -60,7 +61,7 @@ pub data Request {
   terms: read Terms,
 }
 
-spec fn Request.is_valid(self) -> Bool {
+pub spec fn Request.is_valid(self) -> Bool {
   is_valid_shop(@plant, @orders, @now)
     and is_time(@now)
     and is_valid_order(@order, @plant)
@@ -112,12 +113,16 @@ pub fn Request.choose(self) -> Choice {
   priorities = distinct(@terms.priorities)
   last_resort = Plan { priority: priorities[0], release: releases[releases.size - 1] }
 
-  opening = Plan { priority: priorities[0], release: first }
-  var choice = Choice { best: @try_plan(opening), passed_over: proof_only([]) }
+  var shortcuts = Shortcuts.new(self)
+  opening =
+    @attempt(Plan { priority: priorities[0], release: first }, [], edit shortcuts) else never
+  var choice = Choice { best: opening, passed_over: proof_only([]) }
   for release in releases {
     for priority in priorities {
       plan = Plan { priority, release }
-      if plan != opening { @weigh(edit choice, plan, plan == last_resort) }
+      if plan != choice.best.plan {
+        @weigh(plan, plan == last_resort, edit choice, edit shortcuts)
+      }
     }
   }
 
@@ -139,26 +144,31 @@ spec fn Request.has_weighed(self, choice: Choice, plan: Plan) -> Bool {
 }
 
 // Makes `plan` the best if it ranks ahead. The last resort is the one to show if none is safe.
-fn Request.weigh(self, edit choice: Choice, plan: Plan, is_last_resort: Bool) {
+fn Request.weigh(
+  self,
+  plan: Plan,
+  is_last_resort: Bool,
+  edit choice: Choice,
+  edit shortcuts: Shortcuts,
+) {
   proved require @is_valid()
     and is_allowed(plan, @order, @terms, @now)
     and @is_possible(choice.best)
   claim @is_possible(choice.best) and @has_weighed(choice, plan)
 
+  var deadlines = List<Deadline>()
   if not is_last_resort or choice.best.safe_finish is not none {
     latest = latest_finish(plan, choice.best, @terms) else return
-    if @order.unstarted_pieces() > 0 {
-      if plan.release > latest { return }
-    } else if plan.release > max(@now, @order.material_at) {
-      // With no material to wait for, a later release changes nothing, and so loses the tie.
-      choice.passed_over = proof_only(choice.passed_over + [plan])
-      return
-    }
+    if plan.release > latest and @order.unstarted_pieces() > 0 { return }
+    if shortcuts.is_repeat(plan) { return choice.pass_over(plan) }
+    deadlines = deadlines_for(self, latest)
   }
 
-  trial = @try_plan(plan)
+  trial = @attempt(plan, deadlines, edit shortcuts) else return choice.pass_over(plan)
   if rank(trial, @terms) < rank(choice.best, @terms) { choice.best = trial }
 }
+
+fn Choice.pass_over(edit self, plan: Plan) { @passed_over = proof_only(@passed_over + [plan]) }
 
 // How late the order could be finished under `plan`, for that to be safe and rank ahead of `best`.
 // It's none if `plan` can't, however soon that is.
@@ -187,20 +197,48 @@ fn distinct(numbers: [Int]) -> List<Int> {
   sorted
 }
 
+// Tries a plan, but gives up if it misses a deadline.
+fn Request.attempt(self, plan: Plan, deadlines: [Deadline], edit shortcuts: Shortcuts) -> Trial? {
+  proved require @is_valid() and is_time(plan.release)
+  proved require every deadline in deadlines { deadline.order <= @orders.size }
+  claim if result is some(trial) { trial == @try_plan(plan) } else { not deadlines.is_empty() }
+
+  all = @orders_under(plan)
+  var simulation = Simulation.new(@plant, all, @now)
+  is_in_time = simulation.run(deadlines)
+  shortcuts.note(plan, simulation.floor)
+  if is_in_time { @trial_from(plan, simulation.floor) } else { none }
+}
+
+// What a plan comes to with no shortcuts, which is what the claims about offers go by.
 pub fn Request.try_plan(self, plan: Plan) -> Trial {
   proved require @is_valid() and is_time(plan.release)
   claim result.plan == plan and @is_sound(result)
+
+  @trial_from(plan, dispatch.run_forward(@plant, @orders_under(plan), @now))
+}
+
+// Returns the open orders, and then the new one.
+fn Request.orders_under(self, plan: Plan) -> List<Order> {
+  proved require @is_valid() and is_time(plan.release)
+  claim is_valid_shop(@plant, result, @now) and can_be_running(result, @plant, @now)
 
   planned = Order { ..@order, priority: plan.priority, material_at: plan.release }
 
   // The order was checked once, and no plan changes what was checked.
   proof planning.still_fits(@plant, @orders, @now, @order, planned)
-  all = @orders + [planned]
-  floor = dispatch.run_forward(@plant, all, @now)
+  @orders + [planned]
+}
+
+fn Request.trial_from(self, plan: Plan, floor: Floor) -> Trial {
+  proved require @is_valid() and is_time(plan.release)
+  proved require floor.is_over() and floor.orders == @orders_under(plan) and floor.opened_at == @now
+  claim result.plan == plan and @is_sound(result)
+
   dates = floor.dates()
   proof parts_are_there(floor)
   proof if dates.finishes[@orders.size] is :at(time) {
-    planning.waits_for_material(runs_of(floor.stations), all, @orders.size, time)
+    planning.waits_for_material(runs_of(floor.stations), floor.orders, @orders.size, time)
   }
 
   var pieces_by_wanted: Int? = none

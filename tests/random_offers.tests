@@ -172,16 +172,39 @@ fn Request.answer_by_hand(self) -> Answer {
   :no_safe_plan(@shop.quote(@planned(lowest, last)))
 }
 
+fn Request.expect_answer_by_hand(self) {
+  answer = @shop.offer(@order, @terms) catch problem {
+    expect @undated_promise() == problem
+    return
+  }
+
+  expect @undated_promise() is none and answer == @answer_by_hand()
+}
+
 test "an offer is the one that a caller would find by quoting every plan" (seed: u32) {
   has_parts = each(false, true)
   for offset in 0..10 {
-    asked = request(seed +% u32(offset), has_parts)
-    answer = asked.shop.offer(asked.order, asked.terms) catch problem {
-      expect asked.undated_promise() == problem
-      continue
-    }
+    request(seed +% u32(offset), has_parts).expect_answer_by_hand()
+  }
+}
 
-    expect asked.undated_promise() is none and answer == asked.answer_by_hand()
+// The releases are a few seconds apart, so that many tie, and most plans are cut short or skipped.
+fn request_with_many_releases(seed: u32, has_parts: Bool) -> Request {
+  var rng = random.new(seed +% 3), asked = request(seed, has_parts)
+  var time = rng.below(100)
+  gap = 2 + rng.below(30)
+  for _ in 0..25 {
+    time += rng.below(gap)
+    asked.terms.releases.push(time)
+  }
+
+  asked
+}
+
+test "that holds for a long list of releases too" (seed: u32) {
+  has_parts = each(false, true)
+  for offset in 0..5 {
+    request_with_many_releases(seed +% u32(offset), has_parts).expect_answer_by_hand()
   }
 }
 

@@ -2,9 +2,10 @@
 
 import /shopsim { Shop }
 import /src/offers { Terms }
-import /src/orders { Order }
+import /src/orders { Lot, Order }
 import ./builders { cut, mill_for, minute, monday, shop_with, tuesday }
 import ./offering { offer_for }
+import ./part_promises { with_part }
 
 const a = Order { id: 1, pieces: 240, steps: [cut([0], minute, lot_size: 50)] }
 const j = Order { ..a, id: 9, pieces: 120 }
@@ -24,4 +25,18 @@ test "a lower priority may meet the wanted date from a release after the best so
   relaxed = offer_for(shop, one_lot, Terms { ..terms, wanted: friday })
   expect (relaxed.priority, relaxed.release, relaxed.promise) == (0, tuesday(8), friday)
   expect relaxed.quote.finish == :at(tuesday(10))
+}
+
+test "started pieces may keep a part promise, though the rest are released after it" {
+  shop = shop_of([Order { ..a, material_at: monday(10), promised: monday(14) }])
+  order = with_part(j, 50, monday(10))
+  terms = Terms { priorities: [0], releases: [monday(11), tuesday(8)] }
+
+  offer = offer_for(shop, Order { ..order, started: [Lot { pieces: 50, steps_done: 0 }] }, terms)
+  expect offer.release == monday(11) and offer.promise == monday(15, 10)
+  expect offer.quote.part_date == monday(9, 50)
+
+  expect shop.offer(order, terms) is :no_safe_plan(quote)
+    and quote.finish == :at(tuesday(10))
+    and quote.part_date == tuesday(8, 50)
 }
