@@ -412,6 +412,31 @@ static void test_releases_after_a_part_is_missed_cost_little(void) {
   }
 }
 
+// Promises each open order for some time after its date in the schedule.
+static void with_promises(Description *description, int64_t slack) {
+  shopsim_Shop shop = with_open_orders(description);
+  shopsim_Schedule schedule = shopsim_Shop_schedule(&shop);
+  for (size_t i = 0; i < schedule.finishes.size; i++) {
+    description->orders[i].promised = (shopsim_IntOrNone)SOME(schedule.finishes.data[i].at + slack);
+  }
+  shopsim_drop_Schedule(&schedule);
+  shopsim_drop_Shop(&shop);
+}
+
+static void test_an_offer_in_a_busy_shop_takes_a_few_quotes(void) {
+  static const struct { int64_t slack; bool is_one_cut; int64_t priority; double release, finish; } cases[] = {
+    {DAY, false, 1, 165.25, 168.44}, {3 * DAY, false, 1, 154.25, 155.60}, {DAY, true, 0, 0, 147.56},
+  };
+  for (size_t i = 0; i < sizeof cases / sizeof *cases; i++) {
+    Description shop = large_shop(1000);
+    with_promises(&shop, cases[i].slack);
+    if (cases[i].is_one_cut) shop.orders[1000].pieces = shop.orders[1000].steps.size = 1;
+    Outcome outcome = outcome_of_offer(&shop, for_a_year((shopsim_IntList)NUMBERS(0, 1, 2)));
+    expect_plan("a busy shop", outcome, cases[i].priority, cases[i].release, cases[i].finish);
+    expect_at_most("a busy shop", "the ratio of the times", outcome.quotes.seconds, 25);
+  }
+}
+
 int main(void) {
   shopsim_use_allocator(&counting);
   test_a_lot_is_no_larger_if_any_cutter_can_take_it();
@@ -424,6 +449,7 @@ int main(void) {
   test_more_time_than_is_needed_costs_nothing();
   test_a_part_that_is_promised_too_soon_is_soon_known_to_be();
   test_releases_after_a_part_is_missed_cost_little();
+  test_an_offer_in_a_busy_shop_takes_a_few_quotes();
   if (failures > 0) return 1;
   puts("The cost tests passed.");
 }
