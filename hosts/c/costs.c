@@ -437,6 +437,23 @@ static void test_an_offer_in_a_busy_shop_takes_a_few_quotes(void) {
   }
 }
 
+// Nearly every release before the shop has emptied harms some order within days, so ruling them all
+// out shouldn't take as long as running the shop up to each one.
+static void test_a_release_costs_only_the_days_until_it_does_harm(void) {
+  uint64_t seed = 1;
+  for (int i = 0; i < PRIORITY_LISTS; i++) {
+    Description shop = large_shop(600);
+    shopsim_Order *order = &shop.orders[600];
+    order->pieces = 1 + below(&seed, 400);
+    order->steps.size = 1 + (size_t)below(&seed, STEPS);
+    with_promises(&shop, HOUR + below(&seed, DAY));
+    shopsim_Terms terms = for_a_year(priority_lists[i]);
+    if (i % 2) terms.wanted = (shopsim_IntOrNone)SOME(below(&seed, 500 * DAY));
+    Outcome outcome = outcome_of_offer(&shop, terms);
+    expect_at_most("promises with little to spare", "the ratio of the times", outcome.quotes.seconds, 14);
+  }
+}
+
 int main(void) {
   shopsim_use_allocator(&counting);
   test_a_lot_is_no_larger_if_any_cutter_can_take_it();
@@ -450,6 +467,7 @@ int main(void) {
   test_a_part_that_is_promised_too_soon_is_soon_known_to_be();
   test_releases_after_a_part_is_missed_cost_little();
   test_an_offer_in_a_busy_shop_takes_a_few_quotes();
+  test_a_release_costs_only_the_days_until_it_does_harm();
   if (failures > 0) return 1;
   puts("The cost tests passed.");
 }
