@@ -4,7 +4,7 @@ import ./checks { is_valid_shop }
 import ./floor { Floor, Task, is_real }
 import ./orders { Order }
 import ./plant { Plant }
-import ./queue { Queue, bakes_by_recipe, full_lot, has_lot, is_ready }
+import ./queue { Queue, are_the_tasks, bakes_by_recipe, full_lot, has_lot, in_order, is_ready }
 import ./under_way { can_be_running }
 
 // An order, or else its promised part, has to be finished by `time`.
@@ -40,10 +40,37 @@ pub fn Simulation.new(plant: Plant, orders: [Order], now: Int) -> Simulation {
     and result.floor.orders == orders
     and result.floor.opened_at == now
 
-  floor = Floor.new(plant, orders, now)
-  waiting = Queue.new(floor)
-  bakes = bakes_by_recipe(floor)
+  Simulation.of(Floor.new(plant, orders, now), in_order(orders))
+}
+
+// `tasks` is in the order of the queue.
+pub fn Simulation.of(take floor: Floor, take tasks: List<Task>) -> Simulation {
+  proved require floor.is_tracked()
+    and floor.has_kept_named()
+    and are_the_tasks(tasks, floor.orders)
+  claim result.floor.plant == floor.plant
+    and result.floor.orders == floor.orders
+    and result.floor.opened_at == floor.opened_at
+
+  bakes = bakes_by_recipe(floor, tasks)
+  waiting = Queue.new(floor, tasks)
   Simulation { floor, waiting, bakes }
+}
+
+// Runs on until `time`, and returns a copy in which the material that's held is released then.
+pub fn Simulation.branch_at(edit self, time: Int) -> Simulation {
+  claim terminates
+  claim result.floor.orders == @floor.orders and @floor.orders == old @floor.orders
+
+  while @floor.now < time {
+    decreases @floor.time_left()
+
+    if not @step(pause_at: time) { break }
+  }
+
+  var branch = copy self
+  branch.floor.release_material()
+  branch
 }
 
 // Runs to the end, and tells whether every deadline is met. It stops at the first that's missed, so
@@ -77,7 +104,7 @@ fn is_met(deadline: Deadline, floor: Floor) -> Bool {
 }
 
 // Starts all the work that it can, and moves the clock on. Returns false if the run is over.
-fn Simulation.step(edit self) -> Bool {
+fn Simulation.step(edit self, pause_at: Int? = none) -> Bool {
   claim if result { @floor.now > old @floor.now } else { @floor.is_over() }
 
   if @floor.is_finished() { return false }
@@ -91,7 +118,7 @@ fn Simulation.step(edit self) -> Bool {
     start_lot(edit @floor, task, @bakes)
   }
 
-  @floor.advance()
+  @floor.advance(pause_at)
 }
 
 // A lot that was left at the end of a shift blocks its machine, so it goes ahead of new work.

@@ -34,3 +34,15 @@ test "a run stops as soon as it has missed a deadline, and otherwise goes to the
     expect simulation.run([deadline]) == is_in_time and simulation.floor.now == stopped_at
   }
 }
+
+test "each branch has the material from its own time on, and leaves the trunk without it" {
+  var floor = Floor.new(one_mill, two_orders, 0)
+  floor.hold_material(0)
+  var trunk = Simulation.of(floor, in_order(two_orders))
+
+  // The material waits for the other order's lot to come off.
+  for (release, finish) in [(0, 30), (1, 40), (10, 40), (11, 50), (61, 100)] {
+    var branch = trunk.branch_at(release)
+    expect branch.floor.now == release and branch.run([]) and branch.floor.finished_at[0] == finish
+  }
+}

@@ -49,6 +49,9 @@ pub spec fn Dates.are_for(self, order_count: Int) -> Bool {
 
 data Delivery { time: Int, order: Size, next_step: Size }
 
+// Some of the pieces at an order's first step are treated as if they were yet to come.
+data Hold { order: Size, pieces: Size }
+
 // An oven load that's being put together.
 data Load { oven: Size, recipe: Int, space_left: Int, portions: List<Portion> }
 
@@ -76,6 +79,7 @@ pub type Floor {
   deliveries: List<Delivery>,
   // The tasks that pieces reached when the clock last moved.
   pub readonly arrivals: List<Task> = [],
+  hold: Hold? = none,
 }
   claim is_valid_shop(@plant, @orders, @now)
   claim @stations.size == @plant.machines.size
@@ -87,6 +91,7 @@ pub type Floor {
     every sooner in later..@deliveries.size { @deliveries[sooner].time <= @deliveries[later].time }
   }
   claim every task in @arrivals { is_real(task, @orders) }
+  claim if @hold is some(hold) { hold.order < @orders.size }
   // Each order has exactly the pieces that were ordered.
   claim @lots.size == @orders.size and every i, lots in @lots {
     lots.total == @orders[i].pieces and lots.waiting.size == @orders[i].steps.size + 1
@@ -283,10 +288,35 @@ pub fn Floor.step(self, task: Task) -> read Step {
   @orders[task.order].steps[task.step]
 }
 
+// The pieces that a task may take now.
 pub fn Floor.waiting(self, task: Task) -> Int {
   proved require is_real(task, @orders)
 
-  @lots[task.order].waiting[task.step]
+  pieces = @lots[task.order].waiting[task.step]
+  pieces - min(@held(task), pieces)
+}
+
+pub fn Floor.has_more_coming(self, task: Task) -> Bool {
+  proved require is_real(task, @orders)
+
+  @held(task) > 0 or @lots[task.order].has_more_coming(task.step)
+}
+
+fn Floor.held(self, task: Task) -> Size {
+  if @hold is some(hold) and hold.order == task.order and task.step == 0 { hold.pieces } else { 0 }
+}
+
+// Keeps an order's material from being used, as if it hadn't been delivered, until it's released.
+// The material has to be here, and nothing may have started since it came.
+pub fn Floor.hold_material(edit self, order: Size) {
+  proved require order < @orders.size
+
+  @hold = Hold { order, pieces: @orders[order].unstarted_pieces() }
+}
+
+pub fn Floor.release_material(edit self) {
+  hold = @hold.take() else return
+  @arrivals.push(Task { order: hold.order, step: 0 })
 }
 
 pub fn Floor.skill(self, task: Task) -> Int {
@@ -306,14 +336,15 @@ pub fn Floor.free_operator(self, skill: Int) -> Size? {
   @timesheets.find_where(timesheet => timesheet.is_free_for(skill, @now))
 }
 
-// Moves the clock to the next time that anything changes. Returns false if nothing ever will.
-pub fn Floor.advance(edit self) -> Bool {
+// Moves the clock to the next time that anything changes, or to `pause_at` if that's on the way.
+// Returns false if nothing ever will change.
+pub fn Floor.advance(edit self, pause_at: Int? = none) -> Bool {
   claim if (old self).is_tracked() {
     if result { @now > old @now } else { @is_over() }
   }
 
   next = @next_change() else return false
-  @advance_to(next)
+  @advance_to(if pause_at is some(time) and @now < time < next { time } else { next })
   proof if (old self).is_tracked() { tracked_after_advance(old self, self) }
   true
 }

@@ -36,6 +36,10 @@ pub type Queue {
   claim are_spots_in(@banks, @spots)
   claim every index, lane in @lanes { serves(lane, @banks[index].ranks, @crews) }
 
+pub spec fn are_the_tasks(tasks: [Task], orders: [Order]) -> Bool {
+  every task: Task { tasks.has(task) == is_real(task, orders) }
+}
+
 // The task has a lot, an idle machine and a free operator.
 pub spec fn is_ready(floor: Floor, task: Task) -> Bool {
   is_real(task, floor.orders)
@@ -45,10 +49,11 @@ pub spec fn is_ready(floor: Floor, task: Task) -> Bool {
     }
 }
 
-pub fn Queue.new(floor: Floor) -> Queue {
+// `tasks` is in the order of the queue.
+pub fn Queue.new(floor: Floor, take tasks: List<Task>) -> Queue {
+  proved require are_the_tasks(tasks, floor.orders)
   claim result.is_for(floor.plant, floor.orders)
 
-  tasks = in_order(floor.orders)
   var ranks = Map<Task, Size>()
   for rank, task in tasks { ranks[task] = rank }
 
@@ -185,15 +190,16 @@ fn first_ready_in(
   none
 }
 
-// Returns the tasks that have each recipe, in the order of the queue.
-pub fn bakes_by_recipe(floor: Floor) -> List<List<Task>> {
+// Returns the tasks that have each recipe, in the order that they're given.
+pub fn bakes_by_recipe(floor: Floor, tasks: [Task]) -> List<List<Task>> {
+  proved require are_the_tasks(tasks, floor.orders)
   claim result.size == floor.plant.recipes.size
-  claim every tasks in result {
-    every task in tasks { is_real(task, floor.orders) }
+  claim every own in result {
+    every task in own { is_real(task, floor.orders) }
   }
 
   var bakes = List.filled(floor.plant.recipes.size, List<Task>())
-  for task in in_order(floor.orders) {
+  for task in tasks {
     if floor.step(task).work is :bake(bake) { bakes[bake.recipe].push(task) }
   }
 
@@ -201,8 +207,8 @@ pub fn bakes_by_recipe(floor: Floor) -> List<List<Task>> {
 }
 
 // Returns every step of every order, in the order of the queue.
-fn in_order(orders: [Order]) -> List<Task> {
-  claim every task: Task { result.has(task) == is_real(task, orders) }
+pub fn in_order(orders: [Order]) -> List<Task> {
+  claim are_the_tasks(result, orders)
 
   var tasks = List<Task>()
   for index, order in orders {
@@ -244,7 +250,7 @@ pub fn has_lot(floor: Floor, task: Task, machine: Size) -> Bool {
 
   waiting = floor.waiting(task)
   if waiting == 0 { return false }
-  waiting >= full_lot(floor, task, machine) or not floor.lots[task.order].has_more_coming(task.step)
+  waiting >= full_lot(floor, task, machine) or not floor.has_more_coming(task)
 }
 
 pub fn full_lot(floor: Floor, task: Task, machine: Size) -> Int {
