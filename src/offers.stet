@@ -113,7 +113,8 @@ pub fn Request.choose(self) -> Choice {
   priorities = distinct(@terms.priorities)
   last_resort = Plan { priority: priorities[0], release: releases[releases.size - 1] }
 
-  var shortcuts = Shortcuts.new(self)
+  with_material = @orders_under(Plan { priority: priorities[0], release: @now })
+  var shortcuts = Shortcuts.new(self, with_material, releases)
   opening =
     @attempt(Plan { priority: priorities[0], release: first }, [], edit shortcuts) else never
   var choice = Choice { best: opening, passed_over: proof_only([]) }
@@ -162,6 +163,7 @@ fn Request.weigh(
     if plan.release > latest and @order.unstarted_pieces() > 0 { return }
     if shortcuts.is_repeat(plan) { return choice.pass_over(plan) }
     deadlines = deadlines_for(self, latest)
+    if shortcuts.fails_on_branch(plan, deadlines) { return choice.pass_over(plan) }
   }
 
   trial = @attempt(plan, deadlines, edit shortcuts) else return choice.pass_over(plan)
@@ -219,7 +221,7 @@ pub fn Request.try_plan(self, plan: Plan) -> Trial {
 }
 
 // Returns the open orders, and then the new one.
-fn Request.orders_under(self, plan: Plan) -> List<Order> {
+pub fn Request.orders_under(self, plan: Plan) -> List<Order> {
   proved require @is_valid() and is_time(plan.release)
   claim is_valid_shop(@plant, result, @now) and can_be_running(result, @plant, @now)
 

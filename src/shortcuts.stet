@@ -1,21 +1,43 @@
 // Rules plans out without running each one from start to end. The plans have to come in order of
 // release, and then of priority, so that each would lose a tie with any before it.
 
-import ./dispatch { Deadline }
+import ./checks { max_time }
+import ./dispatch { Deadline, Simulation }
 import ./floor { Floor }
 import ./offers { Plan, Request }
+import ./orders { Order }
+import ./queue
+
+// A plan that passes on a branch has to be run again from the start, so branches only pay in a long
+// list. This many releases are tried without them.
+const unbranched_releases = 5
+
+// Each trunk takes most of a quote's memory. Any further places in the queue do without.
+const most_trunks = 8
 
 pub type Shortcuts {
   request: read Request,
+  // The open orders, and then the new one with its material here.
+  orders: [Order],
+  // The releases after this are tried on a branch first.
+  branches_after: Int,
+  // For each place in the queue, a run in which the new order's material is held.
+  trunks: Map<Size, Simulation>,
   // The open orders' priorities, from the lowest up.
   priorities: List<Int>,
   // For each place in the queue, the latest release that would only repeat a run that was made.
   repeats_until: Map<Size, Int>,
 }
 
-pub fn Shortcuts.new(request: Request) -> Shortcuts {
-  priorities = request.orders.map(order => order.priority).sorted()
-  Shortcuts { request, priorities, repeats_until: Map() }
+pub fn Shortcuts.new(request: Request, orders: [Order], releases: [Int]) -> Shortcuts {
+  Shortcuts {
+    request,
+    orders,
+    branches_after: releases.get(unbranched_releases - 1) else max_time,
+    trunks: Map(),
+    priorities: request.orders.map(order => order.priority).sorted(),
+    repeats_until: Map(),
+  }
 }
 
 // Returns how many open orders the new one goes ahead of, which is all that its priority decides.
@@ -26,6 +48,24 @@ fn Shortcuts.place(self, plan: Plan) -> Size {
 // Tells whether a plan would go just as an earlier one did, for as long as that one was run.
 pub fn Shortcuts.is_repeat(self, plan: Plan) -> Bool {
   @repeats_until.get(@place(plan)) is some(release) and plan.release <= release
+}
+
+// Tells whether a plan is seen to miss a deadline when it's run from its release on.
+pub fn Shortcuts.fails_on_branch(edit self, plan: Plan, deadlines: [Deadline]) -> Bool {
+  if plan.release <= @branches_after { return false }
+
+  place = @place(plan)
+  if not @trunks.has(place) and @trunks.size < most_trunks {
+    var floor = Floor.new(@request.plant, @orders, @request.now)
+    floor.hold_material(@request.orders.size)
+    @trunks[place] = Simulation.of(floor, queue.in_order(@request.orders_under(plan)))
+  }
+
+  edit trunk = @trunks.get(place) else return false
+  var branch = trunk.branch_at(plan.release)
+  is_in_time = branch.run(deadlines)
+  @note(plan, branch.floor)
+  not is_in_time
 }
 
 // Notes how far a plan was run. Its material made no difference until it was first used, and so

@@ -188,7 +188,7 @@ test "an offer is the one that a caller would find by quoting every plan" (seed:
   }
 }
 
-// The releases are a few seconds apart, so that many tie, and most plans are cut short or skipped.
+// The releases are a few seconds apart, so that many tie, and most are tried on branches.
 fn request_with_many_releases(seed: u32, has_parts: Bool) -> Request {
   var rng = random.new(seed +% 3), asked = request(seed, has_parts)
   var time = rng.below(100)
