@@ -34,7 +34,7 @@ pub spec fn are_one_at_a_time(stints: [Stint]) -> Bool {
 }
 
 pub type Timesheet {
-  pub readonly operator: Operator,
+  pub readonly operator: read Operator,
   pub readonly stints: List<Stint>,
   // The operator's skills, of which there may be one for each step of each part.
   skills: Set<Int>,
