@@ -299,6 +299,12 @@ pub fn is_offer_kept(shop: Shop, order: Order, terms: Terms) -> ProofOnly<Bool> 
   with_promise = schedule_with(shop, promised) catch _ { return proof_only(false) }
   if dates_in(with_promise) != dates_in(without_promise) { return proof_only(true) }
   prove trial.dates == dates_in(with_promise)
+  best = request.choose().best
+  prove best.plan == trial.plan
+  prove trial == best
+  prove can_check_promises(shop.orders.size, shop.orders, before)
+  prove trial.safe_finish is some(finish) and finish + terms.margin <= offer.promise
+  prove is_safe(shop.orders, order, before, dates_in(with_promise), terms.margin)
 
   var booked = copy shop
   booked.book(promised, terms.margin) catch _ { return proof_only(false) }

@@ -10,11 +10,12 @@ import ./src/dispatch
 import ./src/floor { Dates, Finish, parts_are_there }
 import ./src/labor { gets_its_labor, never_overlap }
 import ./src/machines { Run }
-import ./src/offers { Request, Terms }
+import ./src/offers { Request, Terms, Trial }
 import ./src/operators { Stint, may_work }
 import ./src/orders { Order }
 import ./src/plant { Plant }
 import ./src/proofs/counting
+import ./src/proofs/staffing
 import ./src/proofs/totals
 import ./src/ranking { are_valid_terms }
 import ./src/rules { belongs_on, fits_in, has_one_recipe, is_set_up, starts }
@@ -213,6 +214,14 @@ export fn Shop.schedule(self) -> Schedule {
   floor = dispatch.run_forward(@plant, @orders, @now)
   Dates { finishes, part_dates } = floor.dates()
   proof parts_are_there(floor)
+  prove floor.timesheets.map(timesheet => timesheet.stints) == staffing.stints_of(floor.timesheets)
+  prove staffing.are_staffed(
+    floor.stations,
+    staffing.stints_of(floor.timesheets),
+    @plant,
+    @orders,
+    @now,
+  )
   proof totals.counts_are_exact(counting.runs_of(floor.stations), @orders, finishes, @now)
   Schedule {
     finishes,
@@ -259,6 +268,9 @@ export fn Shop.offer(self, order: Order, terms: Terms) -> Answer fails Problem {
     == (are_valid_terms(terms)
       and @can_add(order)
       and can_check_promises(@orders.size, @orders, @dates()))
+  claim if succeeds {
+    @is_answer_for(@request(@dates(), order, terms).choose().best, @dates(), terms, result)
+  }
 
   offers.check_terms(terms)
   @check_new(order)
@@ -275,6 +287,20 @@ export fn Shop.offer(self, order: Order, terms: Terms) -> Answer fails Problem {
     quote,
     pieces_by_wanted: best.pieces_by_wanted,
   })
+}
+
+spec fn Shop.is_answer_for(self, best: Trial, before: Dates, terms: Terms, answer: Answer) -> Bool {
+  before.are_for(@orders.size) and best.dates.are_for(@orders.size + 1) and match answer {
+    :no_safe_plan(quote) => best.safe_finish is none and quote == @quote_from(before, best.dates)
+    :offer(offer) => best.safe_finish is some(finish)
+      and checks.is_time(finish)
+      and checks.is_time(terms.margin)
+      and offer.priority == best.plan.priority
+      and offer.release == best.plan.release
+      and offer.promise == offers.date_to_promise(finish, terms)
+      and offer.quote == @quote_from(before, best.dates)
+      and offer.pieces_by_wanted == best.pieces_by_wanted
+  }
 }
 
 fn Shop.check_promises(self, before: Dates) fails Problem {

@@ -1,5 +1,7 @@
 // Runs the shop forward, choosing what to start each time that something changes.
 
+part proofs/stepping
+
 import ./checks { is_valid_shop }
 import ./floor { Floor, Task, is_real }
 import ./orders { Order }
@@ -18,6 +20,11 @@ pub type Simulation { pub readonly floor: Floor, waiting: Queue, bakes: List<Lis
   claim @bakes.size == @floor.plant.recipes.size and every tasks in @bakes {
     every task in tasks { is_real(task, @floor.orders) }
   }
+  claim every method {
+    @floor.plant == old @floor.plant
+      and @floor.orders == old @floor.orders
+      and @floor.opened_at == old @floor.opened_at
+  }
 
 // Returns the floor once every order is finished, or nothing more can be done.
 pub fn run_forward(plant: Plant, orders: [Order], now: Int) -> Floor {
@@ -28,6 +35,7 @@ pub fn run_forward(plant: Plant, orders: [Order], now: Int) -> Floor {
     and result.opened_at == now
     and result.is_over()
     and result.has_kept_named()
+  claim identical(result, Simulation.new(plant, orders, now).outcome())
 
   var simulation = Simulation.new(plant, orders, now)
   _ = simulation.run([])
@@ -60,7 +68,7 @@ pub fn Simulation.of(take floor: Floor, take tasks: List<Task>) -> Simulation {
 // Runs on until `time`, and returns a copy in which the material that's held is released then.
 pub fn Simulation.branch_at(edit self, time: Int) -> Simulation {
   claim terminates
-  claim result.floor.orders == @floor.orders and @floor.orders == old @floor.orders
+  claim result.floor.orders == @floor.orders
 
   while @floor.now < time {
     decreases @floor.time_left()
@@ -78,11 +86,12 @@ pub fn Simulation.branch_at(edit self, time: Int) -> Simulation {
 pub fn Simulation.run(edit self, deadlines: [Deadline]) -> Bool {
   proved require every deadline in deadlines { deadline.order < @floor.orders.size }
   claim terminates
-  claim if result { @floor.is_over() }
-  claim result or not deadlines.is_empty()
+  claim if result { @floor.is_over() and identical(@floor, (old self).outcome()) }
+  claim result or any deadline in deadlines { not meets((old self).outcome(), deadline) }
 
   var checked = 0
   loop {
+    invariant identical(@outcome(), (old self).outcome())
     decreases @floor.time_left()
 
     while deadlines.get(checked) is some(deadline) and deadline.time <= @floor.now {
@@ -98,6 +107,7 @@ pub fn Simulation.run(edit self, deadlines: [Deadline]) -> Bool {
 
 fn is_met(deadline: Deadline, floor: Floor) -> Bool {
   proved require deadline.order < floor.orders.size
+  claim result == meets(floor, deadline)
 
   dates = if deadline.is_for_part { floor.part_finished_at } else { floor.finished_at }
   dates[deadline.order] is some(time) and time <= deadline.time
@@ -106,6 +116,7 @@ fn is_met(deadline: Deadline, floor: Floor) -> Bool {
 // Starts all the work that it can, and moves the clock on. Returns false if the run is over.
 fn Simulation.step(edit self, pause_at: Int? = none) -> Bool {
   claim if result { @floor.now > old @floor.now } else { @floor.is_over() }
+  claim (old @floor).leads_to(@floor)
 
   if @floor.is_finished() { return false }
 

@@ -50,7 +50,7 @@ pub spec fn Dates.are_for(self, order_count: Int) -> Bool {
 data Delivery { time: Int, order: Size, next_step: Size }
 
 // Some of the pieces at an order's first step are treated as if they were yet to come.
-data Hold { order: Size, pieces: Size }
+data Hold { order: Size, pieces: Int }
 
 // An oven load that's being put together.
 data Load { oven: Size, recipe: Int, space_left: Int, portions: List<Portion> }
@@ -91,7 +91,7 @@ pub type Floor {
     every sooner in later..@deliveries.size { @deliveries[sooner].time <= @deliveries[later].time }
   }
   claim every task in @arrivals { is_real(task, @orders) }
-  claim if @hold is some(hold) { hold.order < @orders.size }
+  claim if @hold is some(hold) { hold.order < @orders.size and hold.pieces >= 0 }
   // Each order has exactly the pieces that were ordered.
   claim @lots.size == @orders.size and every i, lots in @lots {
     lots.total == @orders[i].pieces and lots.waiting.size == @orders[i].steps.size + 1
@@ -302,7 +302,7 @@ pub fn Floor.has_more_coming(self, task: Task) -> Bool {
   @held(task) > 0 or @lots[task.order].has_more_coming(task.step)
 }
 
-fn Floor.held(self, task: Task) -> Size {
+fn Floor.held(self, task: Task) -> Int {
   if @hold is some(hold) and hold.order == task.order and task.step == 0 { hold.pieces } else { 0 }
 }
 
@@ -342,6 +342,8 @@ pub fn Floor.advance(edit self, pause_at: Int? = none) -> Bool {
   claim if (old self).is_tracked() {
     if result { @now > old @now } else { @is_over() }
   }
+
+  claim if (old self).is_tracked() { (old self).leads_to(self) }
 
   next = @next_change() else return false
   @advance_to(if pause_at is some(time) and @now < time < next { time } else { next })
@@ -581,6 +583,7 @@ pub fn Floor.is_finished(self) -> Bool { @finished_at.all(time => time is not no
 
 pub fn Floor.dates(self) -> Dates {
   claim result.are_for(@orders.size) and result.finishes == @finishes()
+  claim result.part_dates == @part_finished_at
   claim every i, date in result.part_dates {
     if @is_tracked() and date is some(time) {
       is_part_ready_at(runs_of(@stations), @orders, i, @opened_at, time)

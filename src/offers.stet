@@ -10,7 +10,7 @@ import ./proofs/counting { runs_of }
 import ./proofs/planning
 import ./ranking { are_valid_terms, is_allowed, is_safe, needs_material }
 import ./shipment
-import ./shortcuts { Shortcuts, deadlines_for }
+import ./shortcuts { Shortcuts, deadlines_for, is_met_by }
 import ./under_way { can_be_running }
 
 // What an offer may choose from. Order and repeats in the lists don't matter.
@@ -99,7 +99,9 @@ pub fn Request.choose(self) -> Choice {
   proved require @is_valid()
   claim @is_possible(result.best)
   claim every plan: Plan {
-    if is_allowed(plan, @order, @terms, @now) { @has_weighed(result, plan) }
+    if is_allowed(plan, @order, @terms, @now) {
+      if @try_plan(plan) returns trial { result.has_weighed(trial, @terms) }
+    }
   }
 
   claim result.best.safe_finish is not none or every plan: Plan {
@@ -112,14 +114,43 @@ pub fn Request.choose(self) -> Choice {
   releases = distinct([first] + @terms.releases.filter(time => time > first))
   priorities = distinct(@terms.priorities)
   last_resort = Plan { priority: priorities[0], release: releases[releases.size - 1] }
+  prove every plan: Plan {
+    is_allowed(plan, @order, @terms, @now)
+      == (priorities.has(plan.priority) and releases.has(plan.release))
+  }
 
-  with_material = @orders_under(Plan { priority: priorities[0], release: @now })
+  prove every release in releases { release <= last_resort.release }
+  prove every priority in priorities { priority >= last_resort.priority }
+
+  with_material = @orders_under(Plan { priority: @order.priority, release: @now })
   var shortcuts = Shortcuts.new(self, with_material, releases)
   opening =
     @attempt(Plan { priority: priorities[0], release: first }, [], edit shortcuts) else never
   var choice = Choice { best: opening, passed_over: proof_only([]) }
-  for release in releases {
-    for priority in priorities {
+  for r, release in releases {
+    invariant @is_possible(choice.best)
+    invariant every plan: Plan {
+      if is_allowed(plan, @order, @terms, @now) and releases[..r].has(plan.release) {
+        if @try_plan(plan) returns trial { choice.has_weighed(trial, @terms) }
+      }
+    }
+
+    invariant r < releases.size or rank(choice.best, @terms) <= rank_if_unsafe(last_resort)
+
+    for p, priority in priorities {
+      invariant @is_possible(choice.best)
+      invariant every plan: Plan {
+        if is_allowed(plan, @order, @terms, @now)
+            and (releases[..r].has(plan.release)
+              or (plan.release == release and priorities[..p].has(plan.priority))) {
+          if @try_plan(plan) returns trial { choice.has_weighed(trial, @terms) }
+        }
+      }
+
+      invariant r + 1 < releases.size
+        or p == 0
+        or rank(choice.best, @terms) <= rank_if_unsafe(last_resort)
+
       plan = Plan { priority, release }
       if plan != choice.best.plan {
         @weigh(plan, plan == last_resort, edit choice, edit shortcuts)
@@ -133,15 +164,17 @@ pub fn Request.choose(self) -> Choice {
 // The trial is of a plan that the caller allows.
 spec fn Request.is_possible(self, trial: Trial) -> Bool {
   is_allowed(trial.plan, @order, @terms, @now)
-    and trial == @try_plan(trial.plan)
     and @is_sound(trial)
+    and if @try_plan(trial.plan) returns plain { trial == plain }
 }
 
-spec fn Request.has_weighed(self, choice: Choice, plan: Plan) -> Bool {
-  trial = @try_plan(plan)
-  choice.passed_over.has(plan)
+spec fn Choice.has_weighed(self, trial: Trial, terms: Terms) -> Bool {
+  @passed_over.has(trial.plan)
     or trial.safe_finish is none
-    or rank(choice.best, @terms) <= rank(trial, @terms)
+    or (is_in_range(@best)
+      and is_in_range(trial)
+      and is_time(terms.margin)
+      and rank(@best, terms) <= rank(trial, terms))
 }
 
 // Makes `plan` the best if it ranks ahead. The last resort is the one to show if none is safe.
@@ -155,7 +188,12 @@ fn Request.weigh(
   proved require @is_valid()
     and is_allowed(plan, @order, @terms, @now)
     and @is_possible(choice.best)
-  claim @is_possible(choice.best) and @has_weighed(choice, plan)
+  proved require identical(shortcuts.request, self)
+  claim @is_possible(choice.best)
+    and if @try_plan(plan) returns trial { choice.has_weighed(trial, @terms) }
+  claim rank(choice.best, @terms) <= rank((old choice).best, @terms)
+  claim every other in (old choice).passed_over { choice.passed_over.has(other) }
+  claim if is_last_resort { rank(choice.best, @terms) <= rank_if_unsafe(plan) }
 
   var deadlines = List<Deadline>()
   if not is_last_resort or choice.best.safe_finish is not none {
@@ -166,7 +204,7 @@ fn Request.weigh(
     if shortcuts.fails_on_branch(plan, deadlines) { return choice.pass_over(plan) }
   }
 
-  trial = @attempt(plan, deadlines, edit shortcuts) else return choice.pass_over(plan)
+  trial = @attempt(plan, deadlines, edit shortcuts) else return
   if rank(trial, @terms) < rank(choice.best, @terms) { choice.best = trial }
 }
 
@@ -190,6 +228,7 @@ fn latest_finish(plan: Plan, best: Trial, terms: Terms) -> Int? {
 // Returns each number once, from the lowest up.
 fn distinct(numbers: [Int]) -> List<Int> {
   claim every number: Int { result.has(number) == numbers.has(number) }
+  claim result.is_empty() == numbers.is_empty()
   claim every later in 0..result.size {
     every earlier in 0..later { result[earlier] <= result[later] }
   }
@@ -203,7 +242,15 @@ fn distinct(numbers: [Int]) -> List<Int> {
 fn Request.attempt(self, plan: Plan, deadlines: [Deadline], edit shortcuts: Shortcuts) -> Trial? {
   proved require @is_valid() and is_time(plan.release)
   proved require every deadline in deadlines { deadline.order <= @orders.size }
-  claim if result is some(trial) { trial == @try_plan(plan) } else { not deadlines.is_empty() }
+  claim result is not none or not deadlines.is_empty()
+  claim if result is some(trial) { trial.plan == plan and @is_sound(trial) }
+  claim if @try_plan(plan) returns plain {
+    if result is some(trial) {
+      trial == plain
+    } else {
+      any deadline in deadlines { not is_met_by(plain.dates, deadline) }
+    }
+  }
 
   all = @orders_under(plan)
   var simulation = Simulation.new(@plant, all, @now)
@@ -220,10 +267,15 @@ pub fn Request.try_plan(self, plan: Plan) -> Trial {
   @trial_from(plan, dispatch.run_forward(@plant, @orders_under(plan), @now))
 }
 
-// Returns the open orders, and then the new one.
+// `orders` has the open ones, and then the new one with the plan's priority and release.
+pub spec fn Request.is_planned(self, orders: [Order], plan: Plan) -> Bool {
+  orders == @orders + [Order { ..@order, priority: plan.priority, material_at: plan.release }]
+}
+
 pub fn Request.orders_under(self, plan: Plan) -> List<Order> {
   proved require @is_valid() and is_time(plan.release)
   claim is_valid_shop(@plant, result, @now) and can_be_running(result, @plant, @now)
+  claim @is_planned(result, plan)
 
   planned = Order { ..@order, priority: plan.priority, material_at: plan.release }
 
@@ -234,7 +286,7 @@ pub fn Request.orders_under(self, plan: Plan) -> List<Order> {
 
 fn Request.trial_from(self, plan: Plan, floor: Floor) -> Trial {
   proved require @is_valid() and is_time(plan.release)
-  proved require floor.is_over() and floor.orders == @orders_under(plan) and floor.opened_at == @now
+  proved require floor.is_over() and @is_planned(floor.orders, plan) and floor.opened_at == @now
   claim result.plan == plan and @is_sound(result)
 
   dates = floor.dates()
@@ -279,7 +331,13 @@ fn rank(trial: Trial, terms: Terms) -> (Int, Int, Int, Int) {
   proved require is_in_range(trial) and is_time(terms.margin)
 
   Plan { priority, release } = trial.plan
-  finish = trial.safe_finish else return (2, priority, -release, 0)
+  finish = trial.safe_finish else return rank_if_unsafe(trial.plan)
   is_in_time = terms.wanted is some(date) and finish + terms.margin <= date
   if is_in_time { (0, priority, finish, release) } else { (1, finish, priority, release) }
+}
+
+fn rank_if_unsafe(plan: Plan) -> (Int, Int, Int, Int) {
+  proved require is_time(plan.release)
+
+  (2, plan.priority, -plan.release, 0)
 }

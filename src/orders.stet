@@ -76,6 +76,8 @@ pub fn Order.has_promise(self) -> Bool { @promised is not none or @part_promise 
 // The pieces that wait for `material_at`.
 pub fn Order.unstarted_pieces(self) -> Int {
   proved require @pieces > 0 and has_valid_lots(self)
+  claim result == @pieces - @started.sum(lot => lot.pieces) - @running.sum(lot => lot.pieces)
+    and result >= 0
 
-  @pieces - @started.sum(lot => lot.pieces) - @running.sum(lot => lot.pieces)
+  Int(@pieces - @started.sum(lot => i128(lot.pieces)) - @running.sum(lot => i128(lot.pieces)))
 }

@@ -1,12 +1,15 @@
 // Rules plans out without running each one from start to end. The plans have to come in order of
 // release, and then of priority, so that each would lose a tie with any before it.
 
-import ./checks { max_time }
+import ./checks { is_time, is_valid_shop, max_time }
+import ./delays { is_done_by, is_part_done_by }
 import ./dispatch { Deadline, Simulation }
-import ./floor { Floor }
+import ./floor { Dates, Floor }
 import ./offers { Plan, Request }
 import ./orders { Order }
 import ./queue
+import ./ranking { is_safe }
+import ./under_way { can_be_running }
 
 // A plan that passes on a branch has to be run again from the start, so branches only pay in a long
 // list. This many releases are tried without them.
@@ -16,7 +19,7 @@ const unbranched_releases = 5
 const most_trunks = 8
 
 pub type Shortcuts {
-  request: read Request,
+  pub readonly request: read Request,
   // The open orders, and then the new one with its material here.
   orders: [Order],
   // The releases after this are tried on a branch first.
@@ -28,8 +31,19 @@ pub type Shortcuts {
   // For each place in the queue, the latest release that would only repeat a run that was made.
   repeats_until: Map<Size, Int>,
 }
+  claim @request.is_valid() and @orders.size == @request.orders.size + 1
+  claim is_valid_shop(@request.plant, @orders, @request.now)
+    and can_be_running(@orders, @request.plant, @request.now)
+  claim every i, order in @request.orders + [@request.order] { @orders[i].steps == order.steps }
+  claim every _, trunk in @trunks { trunk.floor.orders == @orders }
 
 pub fn Shortcuts.new(request: Request, orders: [Order], releases: [Int]) -> Shortcuts {
+  proved require request.is_valid()
+    and request.is_planned(orders, Plan { priority: request.order.priority, release: request.now })
+  proved require is_valid_shop(request.plant, orders, request.now)
+    and can_be_running(orders, request.plant, request.now)
+  claim identical(result.request, request)
+
   Shortcuts {
     request,
     orders,
@@ -52,6 +66,9 @@ pub fn Shortcuts.is_repeat(self, plan: Plan) -> Bool {
 
 // Tells whether a plan is seen to miss a deadline when it's run from its release on.
 pub fn Shortcuts.fails_on_branch(edit self, plan: Plan, deadlines: [Deadline]) -> Bool {
+  proved require is_time(plan.release)
+  proved require every deadline in deadlines { deadline.order <= @request.orders.size }
+
   if plan.release <= @branches_after { return false }
 
   place = @place(plan)
@@ -71,8 +88,6 @@ pub fn Shortcuts.fails_on_branch(edit self, plan: Plan, deadlines: [Deadline]) -
 // Notes how far a plan was run. Its material made no difference until it was first used, and so
 // might as well have been released then, or at any time if it never was.
 pub fn Shortcuts.note(edit self, plan: Plan, floor: Floor) {
-  proved require @request.is_valid()
-
   var first_use = Int.max_value()
   if @request.order.unstarted_pieces() > 0 {
     for station in floor.stations {
@@ -88,10 +103,24 @@ pub fn Shortcuts.note(edit self, plan: Plan, floor: Floor) {
   @repeats_until[@place(plan)] = first_use
 }
 
+pub spec fn is_met_by(dates: Dates, deadline: Deadline) -> Bool {
+  if deadline.is_for_part {
+    dates.part_dates.get(deadline.order) is some(date) and is_part_done_by(date, deadline.time)
+  } else {
+    dates.finishes.get(deadline.order) is some(finish) and is_done_by(finish, deadline.time)
+  }
+}
+
 // Returns what a plan has to meet to be safe, with the new order finished by `latest`.
 pub fn deadlines_for(request: Request, latest: Int) -> List<Deadline> {
   proved require request.is_valid()
   claim every deadline in result { deadline.order <= request.orders.size }
+  claim every after: Dates {
+    if is_safe(request.orders, request.order, request.before, after, request.terms.margin)
+        and is_done_by(after.finishes[request.orders.size], latest) {
+      every deadline in result { is_met_by(after, deadline) }
+    }
+  }
 
   margin = request.terms.margin
   new_order = request.orders.size

@@ -346,3 +346,16 @@ proof fn tracked_after_advance(was: Floor, floor: Floor) {
     finished_are_shown(was, order, floor.now - 1)
   }
 }
+
+// The later floor has kept each date that was given, and any that it has added is after `now`.
+pub spec fn Floor.leads_to(self, later: Floor) -> Bool {
+  @now <= later.now
+    and are_dated_after(@finished_at, later.finished_at, @now)
+    and are_dated_after(@part_finished_at, later.part_finished_at, @now)
+}
+
+spec fn are_dated_after(before: [Int?], after: [Int?], now: Int) -> Bool {
+  after.size == before.size and every i, date in after {
+    date == before[i] or (before[i] is none and date is some(time) and time > now)
+  }
+}
