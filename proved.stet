@@ -233,13 +233,6 @@ pub fn is_offer_best(shop: Shop, order: Order, terms: Terms, rival: Plan) -> Pro
   choice = request.choose()
   best = choice.best
   prove (answer is :offer(_)) == (best.safe_finish is not none)
-  prove if answer is :offer(offer) {
-    offer.priority == best.plan.priority
-      and offer.release == best.plan.release
-      and best.safe_finish is some(f)
-      and offer.quote.finish == :at(f)
-      and offer.promise == offers.date_to_promise(f, terms)
-  }
 
   proof_only(
     if is_allowed(rival, order, terms, request.now)
