@@ -40,3 +40,23 @@ test "started pieces may keep a part promise, though the rest are released after
     and quote.finish == :at(tuesday(10))
     and quote.part_date == tuesday(8, 50)
 }
+
+test "a long list is tried at every place in the queue, however many there are" {
+  due = Order {
+    ..a,
+    pieces: 60,
+    priority: 99,
+    material_at: monday(9, 30),
+    promised: monday(10, 30),
+  }
+
+  others = List.filled_by(12, i => Order { ..due, id: 100 + i, priority: i, promised: none })
+  terms = Terms {
+    priorities: List.filled_by(13, i => i),
+    releases: List.filled_by(40, i => monday(9, i)),
+  }
+
+  // Any release before 9:30 would take the mill ahead of the promised order.
+  offer = offer_for(shop_of([due] + others), j, terms)
+  expect (offer.priority, offer.release, offer.promise) == (12, monday(9, 30), monday(12, 30))
+}

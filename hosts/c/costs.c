@@ -454,20 +454,47 @@ static void test_a_release_costs_only_the_days_until_it_does_harm(void) {
   }
 }
 
-int main(void) {
+// Priority 0 waits behind every open order, so it may miss a date that priority 1 meets.
+static void test_a_wanted_date_that_the_lowest_priority_misses_costs_little(void) {
+  Description shop = large_shop(200);
+  for (int64_t day = 5; day <= 45; day += 10) {
+    shopsim_Terms terms = for_a_year((shopsim_IntList)NUMBERS(0, 1, 2));
+    terms.wanted = (shopsim_IntOrNone)SOME(day * DAY);
+    Outcome outcome = outcome_of_offer(&shop, terms);
+    expect_at_most("a date for priority 0", "the ratio of the allocations", outcome.quotes.allocations, 8);
+  }
+}
+
+static void test_many_priorities_take_no_more_memory_than_a_few(void) {
+  enum { PRIORITIES = 40 };
+  Description shop = large_shop(PRIORITIES);
+  with_a_priority_for_each_order(&shop);
+  with_promises(&shop, HOUR);
+  shopsim_Terms terms = for_a_year(NEW_NUMBERS(PRIORITIES));
+  for (int i = 0; i < PRIORITIES; i++) terms.priorities.data[i] = -i;
+  expect_at_most("many priorities", "the ratio of the memory", outcome_of_offer(&shop, terms).quotes.most_bytes, 9);
+}
+
+// The busy shops take as long as all of the rest, and so are run by `costs busy`.
+int main(int argc, char **argv) {
   shopsim_use_allocator(&counting);
-  test_a_lot_is_no_larger_if_any_cutter_can_take_it();
-  test_the_same_work_costs_the_same_however_it_is_described();
-  test_running_lots_cost_little();
-  test_part_promises_cost_little();
-  test_a_plan_costs_half_a_quote_and_a_repeat_nothing();
-  test_a_release_after_the_date_to_promise_costs_nothing();
-  test_a_far_off_wanted_date_costs_no_more_than_none();
-  test_more_time_than_is_needed_costs_nothing();
-  test_a_part_that_is_promised_too_soon_is_soon_known_to_be();
-  test_releases_after_a_part_is_missed_cost_little();
-  test_an_offer_in_a_busy_shop_takes_a_few_quotes();
-  test_a_release_costs_only_the_days_until_it_does_harm();
+  if (argc == 2 && strcmp(argv[1], "busy") == 0) {
+    test_an_offer_in_a_busy_shop_takes_a_few_quotes();
+    test_a_release_costs_only_the_days_until_it_does_harm();
+  } else {
+    test_a_lot_is_no_larger_if_any_cutter_can_take_it();
+    test_the_same_work_costs_the_same_however_it_is_described();
+    test_running_lots_cost_little();
+    test_part_promises_cost_little();
+    test_a_plan_costs_half_a_quote_and_a_repeat_nothing();
+    test_a_release_after_the_date_to_promise_costs_nothing();
+    test_a_far_off_wanted_date_costs_no_more_than_none();
+    test_more_time_than_is_needed_costs_nothing();
+    test_a_part_that_is_promised_too_soon_is_soon_known_to_be();
+    test_releases_after_a_part_is_missed_cost_little();
+    test_a_wanted_date_that_the_lowest_priority_misses_costs_little();
+    test_many_priorities_take_no_more_memory_than_a_few();
+  }
   if (failures > 0) return 1;
   puts("The cost tests passed.");
 }
