@@ -15,7 +15,7 @@ None.
 9. If a shop is made again at any moment of its own schedule, with its running lots and their operators, every unfinished order keeps its date, and every unfinished part its part date.
 10. Booking never makes a promise or a part promise slip, or a late order or part later, and books nothing while it can't tell. A refusal gives the first reason that applies, and changes nothing.
 11. An offer that's booked straight away, with its priority, release, date to promise and margin, is accepted, and the schedule is then as its quote said.
-12. No safe plan ranks ahead of the one offered, and there's an offer whenever any plan is safe.
+12. An offer is the one that trying every plan would give: no safe plan ranks ahead of it, and there's one whenever any plan is safe.
 13. A part date is the first second, from now on, when that many pieces are finished, and is never after the order's own date.
 14. Recording a part promise moves no work in the schedule.
 

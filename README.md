@@ -115,7 +115,28 @@ A plan **harms** an open order if it delays it, and that order then has no date,
 - **An offer** has its plan's ordinary quote. With a wanted date, `pieces_by_wanted` says how many pieces that plan has finished by then, less the margin, for a part shipment. Pieces that were done already count as finished now, so it's 0 if that time is before now.
 - **An offer holds nothing,** and goes stale as other orders come in, so book it with `shopsim_Shop_book` and the same margin. That's refused for the first of these that applies: bad data, `no_promise`, `undated_promise`, `misses_promise` if it isn't finished by its promise less the margin, `misses_part_promise` if its part isn't finished by the part promise less the margin, and `harms_order`, with the id of the earliest added order that's harmed. `shopsim_Shop_add_order` looks at no promises.
 - **The floor has to follow the plan.** Hold the material until its release, and give the order that `material_at` and priority whenever you make the shop again.
-- **An offer costs** half a quote, and another half for each plan that's tried. A plan is cut short as soon as it can't win, and is skipped if its release is too late, or it would only repeat an earlier one. A booking costs about one quote.
+
+### What an offer costs
+A booking costs about one quote, and so does an offer with one plan. Most other plans cost much less than the half of a quote that a whole run does:
+
+- **A plan is skipped** if its release or its priority can't beat the best so far, or if it would repeat an earlier plan: its priority takes the same place among the open orders, or that plan's material wasn't used before this release.
+- **A plan is cut short** as soon as it harms an order, misses its part promise, or is too late to win.
+- **After the first five releases,** a plan is run only from its release on, in a copy of a run that the releases share. One that would win is then run again from the start.
+
+So the cost goes by how many days each plan has to be run before it's seen to lose. These are for 1,000 open orders, where a quote takes about 0.6 s, with three priorities and a release on each of 260 workdays:
+
+| The offer | Quotes' time |
+|-|-|
+| The lowest priority is a rush that harms nobody, whether a date is wanted or not, however far off | 1 |
+| The lowest priority goes behind the open orders, and no date is wanted | 2 |
+| The same, with a wanted date, since that priority then has to be tried up to it | 2 to 15 |
+| A busy shop, with each open order promised one to three days after its date | 6 to 14 |
+| The same, with six priorities that each take another place in the queue | 25 |
+| No plan is safe, because a part is promised too soon | 2 |
+| No plan is safe, because each harms an order within days (100 releases) | 5 |
+| No plan is safe, because the new order never gets a date | 50 |
+
+The last is the worst kind, since nothing shows until the end of a run. It's the same if an open order is left with no date, or is harmed only months later. Each release then costs up to half a quote for each place in the queue, so quote first if you suspect that skills or shifts are missing. A long list also keeps a shared run for each place, which takes most of a quote's memory. At most eight are kept, and plans for any other place are run from the start.
 
 ### Promising part of an order
 ```c
@@ -179,7 +200,8 @@ A quote or an offer can't change the shop, because the compiler lets it only rea
 - **Dates.** An order's date is the first second, from `now` on, when all of its pieces are finished. An order with no date is `stuck_at` the first step that the schedule leaves undone.
 - **Part dates.** A part date is the first second, from `now` on, when at least the promised number of pieces are finished. It's never after the order's own date. An order with a part promise lacks one only if the schedule never finishes that many.
 - **Quotes.** If the order is added next, it gets the quoted finish and part date. The quote lists exactly the orders and promised parts that would be later or lose their date, and marks which of their promises would slip. Its `undated` are exactly the orders that had no date anyway.
-- **Offers.** An offer is the best of the safe plans that you gave, and its quote, date to promise and count of pieces are that plan's. With good data, it's refused just if a promised order or part has no date, and names the earliest added. Otherwise there's an offer whenever any plan is safe. If none is, the quote is for the lowest priority at the last release.
+- **Offers.** With good data, an offer is refused just if a promised order or part has no date, and the earliest added is named. An offer is one of the plans that you gave, and is safe, and its quote, date to promise and count of pieces are that plan's. With no offer, the quote is for the lowest priority at the last release.
+- **The best plan.** Leaving out two shortcuts (below), there's an offer if any plan is safe, and none that's safe ranks ahead of it. That covers the plans that can't beat the best so far, and those that are run from the start and cut short.
 - **Booking.** With good data, an order is booked just if it has a promise, keeps that and any part promise with the margin in hand, and harms no open order, and every promised order and part has a date. A refusal gives the first reason that applies, and if it names an order, the earliest added.
 - **Earlier promises.** After a booking, every promised order and part has a date, and so does any other order that had one. If it was on time it still is, and if it was late it's no later.
 - **Refusals.** A refused order or booking leaves the shop as it was.
@@ -191,7 +213,7 @@ The proofs stop in these places:
 - **A schedule is proved to be possible, but not to be prompt.** One that left machines idle, or called every order stuck, would meet all of those rules. That work starts as soon as it can, and the choices under "How the shop is run", are only tested. Random shops are compared with a plain model that follows every piece second by second.
 - **That recording a promise or a part promise moves no work is only tested,** on random shops. Two things depend on it: that an order keeps its quoted dates if you give it a promise before adding it, and that an offer can be booked straight away and then goes as quoted. Booking its `pieces_by_wanted` as a part promise is only tested too.
 - **That a shop keeps its dates and part dates when it's made again partway through its schedule is only tested,** on random shops, with the orders added in the same sequence.
-- **That a plan that's cut short or skipped couldn't have won is only tested,** against trying every plan in random shops.
+- **That two kinds of plan couldn't have won is only tested:** those that are skipped as repeats, and those that are cut short in a copy of a shared run. Offers in random shops are compared with trying every plan. A mistake there could cost you a better date, or give `no_safe_plan` wrongly, but couldn't make an offer unsafe.
 - **Which data counts as bad, and the reason that's given, are only tested,** on both sides of each limit.
 - **The C callers, quoting from several threads, and time and memory** are only tested or measured. hosts/c/costs.c has the tests of cost.
 

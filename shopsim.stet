@@ -289,6 +289,7 @@ export fn Shop.offer(self, order: Order, terms: Terms) -> Answer fails Problem {
   })
 }
 
+// The rules in proved.stet go by this to know which trial an answer came from.
 spec fn Shop.is_answer_for(self, best: Trial, before: Dates, terms: Terms, answer: Answer) -> Bool {
   before.are_for(@orders.size) and best.dates.are_for(@orders.size + 1) and match answer {
     :no_safe_plan(quote) => best.safe_finish is none and quote == @quote_from(before, best.dates)

@@ -168,6 +168,7 @@ spec fn Request.is_possible(self, trial: Trial) -> Bool {
     and if @try_plan(trial.plan) returns plain { trial == plain }
 }
 
+// Unless its plan was passed over, the trial isn't a safe one that ranks ahead of the best.
 spec fn Choice.has_weighed(self, trial: Trial, terms: Terms) -> Bool {
   @passed_over.has(trial.plan)
     or trial.safe_finish is none

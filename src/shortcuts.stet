@@ -1,5 +1,8 @@
 // Rules plans out without running each one from start to end. The plans have to come in order of
 // release, and then of priority, so that each would lose a tie with any before it.
+//
+// A trunk is a run in which the new order's material is held. A branch is a copy of it at one
+// release, which goes on from there with the material.
 
 import ./checks { is_time, is_valid_shop, max_time }
 import ./delays { is_done_by, is_part_done_by }
@@ -24,7 +27,7 @@ pub type Shortcuts {
   orders: [Order],
   // The releases after this are tried on a branch first.
   branches_after: Int,
-  // For each place in the queue, a run in which the new order's material is held.
+  // One for each place in the queue.
   trunks: Map<Size, Simulation>,
   // The open orders' priorities, from the lowest up.
   priorities: List<Int>,
