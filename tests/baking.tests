@@ -1,5 +1,5 @@
 import /shopsim { Shop }
-import /src/machines { Machine, Portion }
+import /src/machines { Machine }
 import /src/orders { Lot, Order, Step }
 import /src/plant { Plant, Recipe }
 import ./builders { bake, cut, finishes, operator, shop_with }

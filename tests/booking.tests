@@ -1,23 +1,11 @@
-import /shopsim { Shop }
 import /src/checks { Problem, max_time }
 import /src/orders { Order }
 import /src/plant { Plant }
+import ./asking { booking_refusal }
 import ./builders { cut, cutters, operator, shop_with }
 
 const open_job = Order { id: 41, pieces: 100, steps: [cut([0], 1)] }
 const rush = Order { id: 42, pieces: 20, steps: [cut([0], 1)], priority: 1, promised: 1000 }
-
-// Why a booking is refused, if it is. It has to add just that order, or else change nothing.
-pub fn booking_refusal(shop: Shop, order: Order, margin: Int = 0) -> Problem? {
-  var booked = copy shop
-  booked.book(order, margin) catch problem {
-    expect booked.orders == shop.orders and booked.schedule() == shop.schedule()
-    return problem
-  }
-
-  expect booked.orders == shop.orders + [order]
-  none
-}
 
 test "an order is booked just if it's finished by its promise less the margin" {
   shop = shop_with(cutters(1, 1), [])

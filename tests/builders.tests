@@ -1,11 +1,11 @@
 // Short ways to describe a shop in a test. Unless a test says otherwise, every step needs skill 1.
 
-import /shopsim { Shop }
+import /shopsim { Offer, Shop }
 import /src/checks { Fault, LotFault, Problem }
 import /src/floor { Finish }
 import /src/machines { Machine, Run }
 import /src/operators { Operator, Shift }
-import /src/orders { Bake, Cut, Order, Step }
+import /src/orders { Bake, Cut, Order, PartPromise, Step }
 import /src/plant { Plant }
 
 pub const minute = 60
@@ -29,6 +29,8 @@ pub fn mill_for(weeks: Size) -> Plant {
   ann = operator(days.map(day => (monday(24 * day + 8), monday(24 * day + 16))))
   Plant { machines: [Machine { tool: 1 }], operators: [ann] }
 }
+
+pub const one_mill = mill_for(weeks: 1)
 
 // Some cutters with no tools mounted, and operators who are always there.
 pub fn cutters(machine_count: Size, operator_count: Size) -> Plant {
@@ -54,10 +56,23 @@ pub fn bake(ovens: [Int], recipe: Int, space_per_piece: Int = 1, lot_size: Int? 
   Step { machines: ovens, work: :bake(Bake { recipe, space_per_piece }), lot_size }
 }
 
+pub fn with_part(order: Order, pieces: Int, date: Int = monday(10, 45)) -> Order {
+  Order { ..order, part_promise: PartPromise { pieces, date } }
+}
+
+pub fn as_offered(order: Order, offer: Offer) -> Order {
+  Order { ..order, priority: offer.priority, material_at: offer.release, promised: offer.promise }
+}
+
 pub fn shop_with(plant: Plant, orders: [Order], now: Int = 0) -> Shop {
   var shop = Shop.new(now, plant)
   for order in orders { shop.add_order(order) }
   shop
+}
+
+// The shop at 9:00 on Monday.
+pub fn monday_shop(orders: [Order], plant: Plant = one_mill) -> Shop {
+  shop_with(plant, orders, monday(9))
 }
 
 pub fn finishes(plant: Plant, orders: [Order], now: Int = 0) -> List<Finish> {
@@ -67,22 +82,3 @@ pub fn finishes(plant: Plant, orders: [Order], now: Int = 0) -> List<Finish> {
 pub fn spans(runs: [Run]) -> List<(Int, Int?)> { runs.map(run => (run.start, run.end)) }
 
 pub fn bad_lot(lot: Size, fault: Fault) -> Problem { :bad_running_lot(LotFault { lot, fault }) }
-
-// Why an order is refused, if it is. Adding and quoting have to agree, and a refusal has to leave
-// the schedule as it was.
-pub fn refusal(shop: Shop, order: Order) -> Problem? {
-  var tried = copy shop
-  tried.add_order(order) catch problem {
-    expect tried.schedule() == shop.schedule()
-    expect problem_with_quote(shop, order) == problem
-    return problem
-  }
-
-  expect problem_with_quote(shop, order) is none
-  none
-}
-
-fn problem_with_quote(shop: Shop, order: Order) -> Problem? {
-  _ = shop.quote(order) catch problem { return problem }
-  none
-}

@@ -2,7 +2,8 @@ import /src/checks { max_time }
 import /src/machines { Machine }
 import /src/orders { Lot, Order, RunningLot }
 import /src/plant { Plant, Recipe }
-import ./builders { bake, cut, cutters, finishes, operator, refusal, shop_with }
+import ./asking { refusal }
+import ./builders { bake, cut, cutters, finishes, operator, shop_with }
 
 const most = Int.max_value()
 

@@ -5,10 +5,8 @@ import /src/delays { PartDelay, Promise }
 import /src/offers { Terms }
 import /src/orders { Lot, Order }
 import /src/plant { Plant }
-import ./booking { booking_refusal }
-import ./builders { cut, cutters, operator, shop_with }
-import ./offering { as_offered, offer_for }
-import ./part_promises { with_part }
+import ./asking { booking_refusal, offer_for }
+import ./builders { as_offered, cut, cutters, operator, shop_with, with_part }
 
 // Its first 50 pieces are finished at 50, and it then waits for the rest, which end at 550.
 const open_job = Order {

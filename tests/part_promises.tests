@@ -1,25 +1,19 @@
 // Unless a test says otherwise, it's Monday 9:00, and Ann runs the only mill, which has tool 1.
 
-import /shopsim { Schedule, Shop }
+import /shopsim { Schedule }
 import /src/checks { Problem, max_time }
 import /src/machines { Machine }
 import /src/offers { Terms }
-import /src/orders { Lot, Order, PartPromise }
+import /src/orders { Lot, Order }
 import /src/plant { Plant, Recipe }
-import ./booking { booking_refusal }
-import ./builders { bake, cut, hour, minute, monday, operator, refusal, shop_with }
-import ./offering { as_offered, offer_for, offer_refusal }
+import ./asking { booking_refusal, offer_for, offer_refusal, refusal }
+import ./builders {
+  as_offered, bake, cut, hour, minute, monday, monday_shop, one_mill, operator, shop_with,
+  with_part,
+}
 import ./running_shops { either_sample }
 
-const ann = operator(List.filled_by(5, day => (monday(24 * day + 8), monday(24 * day + 16))))
-const one_mill = Plant { machines: [Machine { tool: 1 }], operators: [ann] }
 const j = Order { id: 2, pieces: 120, steps: [cut([0], minute, lot_size: 50)] }
-
-fn shop_of(orders: [Order], plant: Plant = one_mill) -> Shop { shop_with(plant, orders, monday(9)) }
-
-pub fn with_part(order: Order, pieces: Int, date: Int = monday(10, 45)) -> Order {
-  Order { ..order, part_promise: PartPromise { pieces, date } }
-}
 
 test "a part may be from one piece to the whole order, and be promised for any date" {
   order = with_part(
@@ -27,7 +21,7 @@ test "a part may be from one piece to the whole order, and be promised for any d
     each(1, 120),
     each(0, max_time),
   )
-  expect refusal(shop_of([]), order) is none
+  expect refusal(monday_shop([]), order) is none
 }
 
 test "a bad part promise is refused by quoting, adding, offering and booking" {
@@ -40,7 +34,7 @@ test "a bad part promise is refused by quoting, adding, offering and booking" {
     (0, -1, :bad_date),
   ]
 
-  shop = each(shop_of([]), shop_of([Order { ..j, id: 1 }]))
+  shop = each(monday_shop([]), monday_shop([Order { ..j, id: 1 }]))
   for (pieces, date, problem) in cases {
     order = with_part(Order { ..j, promised: monday(16) }, pieces, date)
     expect refusal(shop, order) == problem
@@ -52,17 +46,17 @@ test "a bad part promise is refused by quoting, adding, offering and booking" {
 // The quote and the schedule have to agree, and the work has to be as with no part promise.
 fn part_date(order: Order, pieces: Int, plant: Plant = one_mill) -> Int? {
   promised = with_part(order, pieces)
-  quote = shop_of([], plant).quote(promised)
-  schedule = shop_of([promised], plant).schedule()
+  quote = monday_shop([], plant).quote(promised)
+  schedule = monday_shop([promised], plant).schedule()
   expect schedule.finishes == [quote.finish] and schedule.part_dates == [quote.part_date]
-  expect shop_of([order], plant).schedule() == Schedule { ..schedule, part_dates: [none] }
+  expect monday_shop([order], plant).schedule() == Schedule { ..schedule, part_dates: [none] }
   quote.part_date
 }
 
 test "a part is ready when the lot with its last piece is" {
-  quote = shop_of([]).quote(with_part(j, 60))
+  quote = monday_shop([]).quote(with_part(j, 60))
   expect quote.finish == :at(monday(11)) and quote.part_date == monday(10, 40)
-  expect shop_of([]).quote(j).part_date is none
+  expect monday_shop([]).quote(j).part_date is none
 
   expect part_date(j, 50) == monday(9, 50)
   expect part_date(j, each(51, 60, 100)) == monday(10, 40)
@@ -71,6 +65,7 @@ test "a part is ready when the lot with its last piece is" {
 }
 
 test "lots on different machines count toward the same part" {
+  ann = one_mill.operators[0]
   two_mills = Plant { machines: List.filled(2, Machine { tool: 1 }), operators: [ann, ann] }
   order = Order { ..j, steps: [cut([0, 1], minute, lot_size: 50)] }
   expect part_date(order, 100, two_mills) == monday(9, 50)
@@ -87,28 +82,28 @@ test "pieces that are done already are finished now, and cooling ones when they'
 
   (margin, pieces) = each((0, 30), (10 * minute, 0))
   terms = Terms { priorities: [0], margin, wanted: monday(9) }
-  expect shop_of([]).offer(order, terms) is :offer(offer) and offer.pieces_by_wanted == pieces
+  expect monday_shop([]).offer(order, terms) is :offer(offer) and offer.pieces_by_wanted == pieces
 }
 
 test "an order with no date may still have a part date" {
   one_day = Plant { ..one_mill, operators: [operator([(monday(8), monday(16))])] }
   order = Order { ..j, pieces: 500 }
-  expect shop_of([], one_day).quote(order).finish == :stuck_at(0)
+  expect monday_shop([], one_day).quote(order).finish == :stuck_at(0)
   expect part_date(order, 400, one_day) == monday(15, 40)
   expect part_date(order, 401, one_day) is none
 }
 
 test "a part has to finish the whole route" {
   plant = Plant {
+    ..one_mill,
     machines: one_mill.machines + [Machine { oven_capacity: 100 }],
-    operators: [ann],
     recipes: [Recipe { skill: 1, load_seconds: 10 * minute, bake_seconds: hour }],
   }
 
   order = Order { ..j, steps: j.steps + [bake([1], 0, lot_size: 50)] }
   expect part_date(order, 50, plant) == monday(11)
   expect part_date(order, 51, plant) == monday(12, 20)
-  expect shop_of([], plant).quote(order).finish == :at(monday(12, 20))
+  expect monday_shop([], plant).quote(order).finish == :at(monday(12, 20))
 }
 
 test "part promises move no work in any shop, and no part is later than its order" (seed: u32) {
@@ -127,7 +122,7 @@ test "part promises move no work in any shop, and no part is later than its orde
 }
 
 test "an order is booked only if its part is finished by the part promise less the margin" {
-  shop = shop_of([])
+  shop = monday_shop([])
   order = Order { ..j, promised: monday(12) }
   expect booking_refusal(shop, with_part(order, 60, monday(10, 40))) is none
   too_soon = with_part(order, 60, each(monday(10, 39), monday(10, 40) - 1))
@@ -140,7 +135,7 @@ test "an order is booked only if its part is finished by the part promise less t
 }
 
 test "a missed part is reported after the whole order's missed promise, and before harm" {
-  shop = shop_of([Order { ..j, id: 1, promised: monday(11) }])
+  shop = monday_shop([Order { ..j, id: 1, promised: monday(11) }])
   rush = Order { ..j, priority: 1, promised: monday(12) }
   too_soon = with_part(rush, 60, monday(10, 39))
   expect booking_refusal(shop, Order { ..too_soon, promised: monday(10, 59) }) == :misses_promise
@@ -149,13 +144,13 @@ test "a missed part is reported after the whole order's missed promise, and befo
 }
 
 test "a part promise doesn't stand in for the promise for the whole order" {
-  expect booking_refusal(shop_of([]), with_part(j, each(60, 120))) == :no_promise
-  expect booking_refusal(shop_of([]), with_part(Order { ..j, promised: monday(10, 45) }, 60))
+  expect booking_refusal(monday_shop([]), with_part(j, each(60, 120))) == :no_promise
+  expect booking_refusal(monday_shop([]), with_part(Order { ..j, promised: monday(10, 45) }, 60))
     == :misses_promise
 }
 
 test "an offer's part shipment can be booked, and not a piece more" {
-  var shop = shop_of([])
+  var shop = monday_shop([])
   offer = offer_for(shop, j, Terms { priorities: [0], wanted: monday(10, 45) })
   expect offer.promise == monday(11) and offer.pieces_by_wanted == 100
 
@@ -165,7 +160,7 @@ test "an offer's part shipment can be booked, and not a piece more" {
 }
 
 test "an order that has a part promise already is only offered a plan that keeps it" {
-  shop = shop_of([Order { ..j, id: 1 }])
+  shop = monday_shop([Order { ..j, id: 1 }])
   terms = Terms { priorities: [0, 1], wanted: monday(16) }
   expect offer_for(shop, j, terms).priority == 0
 

@@ -6,9 +6,8 @@ import /shopsim { Answer, Offer, Quote, Shop }
 import /src/checks { Problem }
 import /src/offers { Terms }
 import /src/orders { Order, PartPromise }
-import ./booking { booking_refusal }
-import ./builders { shop_with }
-import ./offering { as_offered }
+import ./asking { booking_refusal }
+import ./builders { as_offered, shop_with }
 import ./random_shops { sample }
 import ./running_shops { running_sample }
 

@@ -5,9 +5,9 @@ import /src/floor { Finish }
 import /src/machines { Machine }
 import /src/orders { Order, RunningLot }
 import /src/plant { Plant, Recipe }
+import ./asking { refusal }
 import ./builders {
-  bad_lot, bake, day_shifts, finishes, hour, minute, monday, operator, refusal, shop_with, spans,
-  tuesday,
+  bad_lot, bake, day_shifts, finishes, hour, minute, monday, operator, shop_with, spans, tuesday,
 }
 
 const one_oven = Plant {

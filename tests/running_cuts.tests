@@ -5,9 +5,9 @@ import /src/checks { Problem }
 import /src/machines { Machine }
 import /src/orders { Lot, Order, RunningLot }
 import /src/plant { Plant }
+import ./asking { refusal }
 import ./builders {
-  bad_lot, cut, day_shifts, finishes, hour, minute, monday, operator, refusal, shop_with, spans,
-  tuesday,
+  bad_lot, cut, day_shifts, finishes, hour, minute, monday, operator, shop_with, spans, tuesday,
 }
 
 const ann = 0

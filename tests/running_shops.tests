@@ -4,7 +4,8 @@
 import random { Rng }
 import /src/operators { Shift }
 import /src/orders { RunningLot, Work }
-import ./builders { refusal, shop_with }
+import ./asking { refusal }
+import ./builders { shop_with }
 import ./random_shops { Sample, sample }
 
 // Gives a test a shop with no running lots, and then the same one with some.

@@ -1,21 +1,17 @@
 // Offers that a careless shortcut would miss. It's Monday 9:00, and Ann runs the only mill.
 
-import /shopsim { Shop }
 import /src/offers { Terms }
 import /src/orders { Lot, Order }
-import ./builders { cut, mill_for, minute, monday, shop_with, tuesday }
-import ./offering { offer_for }
-import ./part_promises { with_part }
+import ./asking { offer_for }
+import ./builders { cut, mill_for, minute, monday, monday_shop, tuesday, with_part }
 
 const a = Order { id: 1, pieces: 240, steps: [cut([0], minute, lot_size: 50)] }
 const j = Order { ..a, id: 9, pieces: 120 }
 
-fn shop_of(orders: [Order]) -> Shop { shop_with(mill_for(2), orders, monday(9)) }
-
 test "a lower priority may meet the wanted date from a release after the best so far is finished" {
   friday = monday(4 * 24 + 16)
   b = Order { ..a, id: 2, priority: 2, material_at: monday(11), promised: monday(15) }
-  shop = shop_of([Order { ..a, pieces: 60, promised: friday }, b])
+  shop = monday_shop([Order { ..a, pieces: 60, promised: friday }, b], mill_for(weeks: 2))
   one_lot = Order { ..j, steps: [cut([0], minute)] }
   terms = Terms { priorities: [0, 1], releases: [tuesday(8)] }
 
@@ -28,7 +24,8 @@ test "a lower priority may meet the wanted date from a release after the best so
 }
 
 test "started pieces may keep a part promise, though the rest are released after it" {
-  shop = shop_of([Order { ..a, material_at: monday(10), promised: monday(14) }])
+  shop =
+    monday_shop([Order { ..a, material_at: monday(10), promised: monday(14) }], mill_for(weeks: 2))
   order = with_part(j, 50, monday(10))
   terms = Terms { priorities: [0], releases: [monday(11), tuesday(8)] }
 
@@ -57,6 +54,6 @@ test "a long list is tried at every place in the queue, however many there are" 
   }
 
   // Any release before 9:30 would take the mill ahead of the promised order.
-  offer = offer_for(shop_of([due] + others), j, terms)
+  offer = offer_for(monday_shop([due] + others, mill_for(weeks: 2)), j, terms)
   expect (offer.priority, offer.release, offer.promise) == (12, monday(9, 30), monday(12, 30))
 }

@@ -1,13 +1,13 @@
 // Offers and bookings in a shop whose shifts don't give every promised order a date. It's Monday
 // 9:00, and Ann runs the only mill.
 
-import /shopsim { Shop }
+import /shopsim
 import /src/offers { Terms }
 import /src/orders { Order }
-import ./booking { booking_refusal }
-import ./builders { cut, mill_for, minute, monday, refusal, shop_with, tuesday }
-import ./offering { as_offered, offer_for, offer_refusal }
-import ./part_promises { with_part }
+import ./asking { booking_refusal, offer_for, offer_refusal, refusal }
+import ./builders {
+  as_offered, cut, mill_for, minute, monday, monday_shop, shop_with, tuesday, with_part,
+}
 import ./random_shops { end_of_time, sample }
 
 const milling = cut([0], minute, lot_size: 50)
@@ -19,10 +19,8 @@ const a = Order { id: 1, pieces: 2400, steps: [milling], promised: next_monday }
 const j = Order { id: 2, pieces: 900, steps: [milling], priority: 1, promised: monday(2 * 24 + 12) }
 const as_a_rush = Terms { priorities: [1] }
 
-fn shop_of(orders: [Order], weeks: Size) -> Shop { shop_with(mill_for(weeks), orders, monday(9)) }
-
 test "nothing is offered or booked while a promised order outlasts the shifts" {
-  shop = shop_of([a], weeks: 1)
+  shop = monday_shop([a], mill_for(weeks: 1))
   expect offer_refusal(shop, j) == :undated_promise(a.id)
   expect booking_refusal(shop, j) == :undated_promise(a.id)
 
@@ -32,24 +30,24 @@ test "nothing is offered or booked while a promised order outlasts the shifts" {
 }
 
 test "with the shifts that it needs, that order is seen to be harmed" {
-  shop = shop_of([a], weeks: 2)
+  shop = monday_shop([a], mill_for(weeks: 2))
   expect shop.offer(j, as_a_rush) == :no_safe_plan(shop.quote(j))
   expect booking_refusal(shop, j) == :harms_order(a.id)
 }
 
 test "with its promise taken off, that order blocks nothing" {
-  shop = shop_of([Order { ..a, promised: none }], weeks: 1)
+  shop = monday_shop([Order { ..a, promised: none }], mill_for(weeks: 1))
   expect offer_for(shop, j, as_a_rush).promise == tuesday(16)
   expect booking_refusal(shop, j) is none
 }
 
 test "a part promise needs only its part to have a date" {
   unpromised = Order { ..a, promised: none }
-  undated = shop_of([with_part(unpromised, 2400, next_monday)], weeks: 1)
+  undated = monday_shop([with_part(unpromised, 2400, next_monday)], mill_for(weeks: 1))
   expect offer_refusal(undated, j) == :undated_promise(a.id)
   expect booking_refusal(undated, j) == :undated_promise(a.id)
 
-  var shop = shop_of([with_part(unpromised, 50, friday)], weeks: 1)
+  var shop = monday_shop([with_part(unpromised, 50, friday)], mill_for(weeks: 1))
   expect shop.schedule().part_dates[0] == monday(9, 50)
   shop.book(as_offered(j, offer_for(shop, j, as_a_rush)), 0)
   expect shop.schedule().part_dates[0] == monday(2 * 24 + 8, 50)
@@ -57,7 +55,7 @@ test "a part promise needs only its part to have a date" {
 
 test "the earliest added is named, after bad data and no promise, and before any other reason" {
   unskilled = Order { id: 5, pieces: 10, steps: [cut([0], minute, skill: 2)], promised: friday }
-  shop = shop_of([unskilled, Order { ..unskilled, id: 3 }], weeks: 2)
+  shop = monday_shop([unskilled, Order { ..unskilled, id: 3 }], mill_for(weeks: 2))
   small = Order { ..j, pieces: 120, priority: 0, promised: each(monday(12), monday(10)) }
   expect offer_refusal(shop, small) == :undated_promise(5)
   expect booking_refusal(shop, small) == :undated_promise(5)
