@@ -215,6 +215,6 @@ The proofs stop in these places:
 - **That a shop keeps its dates and part dates when it's made again partway through its schedule is only tested,** on random shops, with the orders added in the same sequence.
 - **That two kinds of plan couldn't have won is only tested:** those that are skipped as repeats, and those that are cut short in a copy of a shared run, which src/offers.stet marks as passed over. Offers in random shops are compared with trying every plan. A mistake there could cost you a better date, or give `no_safe_plan` wrongly, but couldn't make an offer unsafe.
 - **Which data counts as bad, and the reason that's given, are only tested,** on both sides of each limit.
-- **The C callers, quoting from several threads, and time and memory** are only tested or measured. hosts/c/costs.c has the tests of cost.
+- **The C callers, quoting from several threads, and time and memory** are only tested or measured. hosts/c/costs/ has the tests of cost.
 
 The claims are on the calls in shopsim.stet, and in proved.stet. Their terms are defined in src/rules.stet, src/labor.stet, src/ranking.stet, src/stock.stet, src/under_way.stet and beside the types, and src/proofs/ has the reasoning.

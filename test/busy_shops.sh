@@ -3,5 +3,6 @@
 set -eu
 
 stet build --lib c shopsim.stet -o dist/busy
-cc -O2 -Wall -Wextra -Werror -iquote dist/busy hosts/c/costs.c dist/busy/libshopsim.a -pthread -o dist/busy/costs
-dist/busy/costs busy
+cc -O2 -Wall -Wextra -Werror -iquote dist/busy hosts/c/costs/busy_shops.c \
+  dist/busy/libshopsim.a -pthread -o dist/busy/costs
+dist/busy/costs

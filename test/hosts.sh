@@ -20,6 +20,8 @@ diff hosts/c/quote.expected dist/quote.out
 compile large
 dist/large 1000
 
-# This one measures, so it has no sanitizers.
-cc -O2 -Wall -Wextra -Werror -iquote dist/c hosts/c/costs.c dist/c/libshopsim.a -pthread -o dist/costs
-dist/costs
+# These measure, so they have no sanitizers.
+for name in quotes offers; do
+  cc -O2 -Wall -Wextra -Werror -iquote dist/c "hosts/c/costs/$name.c" dist/c/libshopsim.a -pthread -o "dist/$name"
+  "dist/$name"
+done
