@@ -25,7 +25,7 @@ import ./src/stock {
   makes_nothing_up,
 }
 import ./src/under_way {
-  can_be_running, is_held, is_under_way, named_operators_stay, opens_with_its_lots,
+  can_be_running, has_running_lot, is_under_way, named_operators_stay, opens_with_its_lots,
 }
 
 // The real shop at one moment, with its open orders.
@@ -160,7 +160,7 @@ export fn Shop.schedule(self) -> Schedule {
   // No tool change is skipped, or made for nothing.
   claim every i, runs in result.runs {
     every index in 0..runs.size {
-      is_set_up(@plant.machines[i], is_held(i, @orders), runs, index, @orders)
+      is_set_up(@plant.machines[i], has_running_lot(i, @orders), runs, index, @orders)
     }
   }
 

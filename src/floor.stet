@@ -20,14 +20,14 @@ import ./proofs/totals
 import ./rules {
   belongs_on, fits_in, has_one_recipe, is_set_up, recipe_of, space_of, starts, tool_before,
 }
-import ./running { Job }
+import ./running { PlacedLot }
 import ./stock {
   arrived, begun, delivered, ended, forever, has_done, has_parts, is_part_never_ready,
   is_part_ready_at, is_ready_at, is_stuck_at, needing, pieces_in,
 }
 import ./under_way {
-  can_be_running, is_held, is_under_way, go_together, is_possible, is_tended, jobs_of, jobs_on,
-  named_operators_stay, need_for, opens_with_its_lots,
+  can_be_running, go_together, has_running_lot, is_possible, is_tended, is_under_way,
+  named_operators_stay, need_for, opens_with_its_lots, placed_lots_of, placed_on,
 }
 
 // One step of one order.
@@ -131,7 +131,13 @@ pub type Floor {
   }
   // No tool change is skipped, or made for nothing.
   claim every i, station in @stations {
-    has_right_tools(station.machine, is_held(i, @orders), station.runs, station.tool, @orders)
+    has_right_tools(
+      station.machine,
+      has_running_lot(i, @orders),
+      station.runs,
+      station.tool,
+      @orders,
+    )
   }
   // Every run gets the labor that it needs.
   claim are_staffed(@stations, stints_of(@timesheets), @plant, @orders, @opened_at)
@@ -145,14 +151,14 @@ pub type Floor {
 
 pub spec fn has_right_tools(
   machine: Machine,
-  has_running_lot: Bool,
+  opens_with_a_lot: Bool,
   runs: [Run],
   tool: Int?,
   orders: [Order],
 ) -> Bool {
   opaque
 
-  every index in 0..runs.size { is_set_up(machine, has_running_lot, runs, index, orders) }
+  every index in 0..runs.size { is_set_up(machine, opens_with_a_lot, runs, index, orders) }
     and (machine.oven_capacity is not none or tool == tool_before(machine, runs, runs.size, orders))
 }
 
@@ -196,21 +202,21 @@ pub fn Floor.new(plant: Plant, orders: [Order], now: Int) -> Floor {
 
 fn Floor.book_named_operators(edit self) {
   proved require @is_tracked() and @now == @opened_at and can_be_running(@orders, @plant, @now)
-  proved require every job in jobs_of(@orders) { @awaits_operator(job) }
+  proved require every placed in placed_lots_of(@orders) { @awaits_operator(placed) }
   claim @is_tracked() and @has_kept_named()
 
-  jobs = running.jobs_in(@orders)
-  for job in jobs {
-    invariant every each in jobs { @awaits_operator(each) or @has_kept(each) }
+  placed_lots = running.place_all(@orders)
+  for placed in placed_lots {
+    invariant every each in placed_lots { @awaits_operator(each) or @has_kept(each) }
 
-    operator = job.lot.tended_by else continue
+    operator = placed.lot.tended_by else continue
 
     // Each lot in an oven names its operator, who is only booked once.
     if not @timesheets[operator].stints.is_empty() { continue }
 
     spec was = self
-    @attend(job.lot.machine, operator)
-    proof named_after_booking(was, self, job, operator)
+    @attend(placed.lot.machine, operator)
+    proof named_after_booking(was, self, placed, operator)
   }
 }
 
@@ -293,16 +299,16 @@ pub fn Floor.waiting(self, task: Task) -> Int {
   proved require is_real(task, @orders)
 
   pieces = @lots[task.order].waiting[task.step]
-  pieces - min(@held(task), pieces)
+  pieces - min(@held_pieces(task), pieces)
 }
 
 pub fn Floor.has_more_coming(self, task: Task) -> Bool {
   proved require is_real(task, @orders)
 
-  @held(task) > 0 or @lots[task.order].has_more_coming(task.step)
+  @held_pieces(task) > 0 or @lots[task.order].has_more_coming(task.step)
 }
 
-fn Floor.held(self, task: Task) -> Int {
+fn Floor.held_pieces(self, task: Task) -> Int {
   if @hold is some(hold) and hold.order == task.order and task.step == 0 { hold.pieces } else { 0 }
 }
 

@@ -5,14 +5,14 @@ import ./operators { Stint }
 import ./orders { Order, Work }
 import ./plant { Plant }
 import ./rules { work_of }
-import ./under_way { is_under_way, jobs_on }
+import ./under_way { is_under_way, placed_on }
 
 // A run needs `seconds` from operators with a skill, and then `unattended_seconds` from nobody.
 pub spec data Need { skill: Int, seconds: Int, unattended_seconds: Int }
 
 pub spec fn need_of(run: Run, machine: Int, plant: Plant, orders: [Order], now: Int) -> Need? {
   if is_under_way(run, machine, orders, now) {
-    seconds_left = jobs_on(machine, orders)[0].lot.seconds_left
+    seconds_left = placed_on(machine, orders)[0].lot.seconds_left
     return need_left(try work_of(run.portions, orders), seconds_left, plant)
   }
 

@@ -1,5 +1,6 @@
-// One machine's part of the queue. It finds the first work there that a free operator could start,
-// without looking at the work ahead of that, however many skills it needs.
+// The part of the queue for one bank of machines, which can all do the same work. It finds the
+// first work there that a free operator could start, without looking at the work ahead of that,
+// however many skills it needs.
 
 import bitset { BitSet }
 

@@ -25,7 +25,7 @@ pub spec fn work_of(portions: [Portion], orders: [Order]) -> Work? {
 // least one, and changes nothing. If a running lot holds the machine, its tool is mounted already.
 pub spec fn is_set_up(
   machine: Machine,
-  has_running_lot: Bool,
+  opens_with_a_lot: Bool,
   runs: [Run],
   index: Int,
   orders: [Order],
@@ -36,7 +36,7 @@ pub spec fn is_set_up(
     :cut(cut) => machine.oven_capacity is none
       and run.portions.size == 1
       and run.has_tool_change
-        == (not (has_running_lot and index == 0)
+        == (not (opens_with_a_lot and index == 0)
           and tool_before(machine, runs, index, orders) != cut.tool)
     :bake(_) => machine.oven_capacity is not none and not run.has_tool_change
   }

@@ -12,33 +12,34 @@ import ./plant { Plant }
 import ./proofs/opening { awaits_labor, is_opening, keeps_the_rules }
 import ./proofs/placing { can_join, has_room, is_sound }
 import ./under_way {
-  are_compatible, can_be_running, go_together, is_possible, job_of, jobs_of, jobs_on, space_on,
+  are_compatible, can_be_running, go_together, is_possible, placed_lot_of, placed_lots_of,
+  placed_on, space_on,
 }
 
 // A running lot, with the position of its order, and its step's work if it's in an oven.
-pub data Job { order: Size, lot: RunningLot, bake: Bake? }
+pub data PlacedLot { order: Size, lot: RunningLot, bake: Bake? }
 
-fn job_for(index: Size, order: Order, lot: RunningLot) -> Job {
+fn place(index: Size, order: Order, lot: RunningLot) -> PlacedLot {
   proved require 0 <= lot.step < order.steps.size
-  claim result == job_of(index, order, lot)
+  claim result == placed_lot_of(index, order, lot)
 
   bake: Bake? = if order.steps[lot.step].work is :bake(its) { its } else { none }
-  Job { order: index, lot, bake }
+  PlacedLot { order: index, lot, bake }
 }
 
 // Returns every order's running lots, in the order that they were given.
-pub fn jobs_in(orders: [Order]) -> List<Job> {
+pub fn place_all(orders: [Order]) -> List<PlacedLot> {
   proved require every order in orders { has_valid_lots(order) }
-  claim result == jobs_of(orders)
+  claim result == placed_lots_of(orders)
 
-  var jobs = List<Job>()
+  var placed_lots = List<PlacedLot>()
   for index, order in orders {
-    invariant jobs == jobs_of(orders[..index])
+    invariant placed_lots == placed_lots_of(orders[..index])
 
-    for lot in order.running { jobs.push(job_for(index, order, lot)) }
+    for lot in order.running { placed_lots.push(place(index, order, lot)) }
   }
 
-  jobs
+  placed_lots
 }
 
 // Refuses an order whose lots couldn't be running now, beside those of the open orders.
@@ -47,23 +48,26 @@ pub fn check_running(order: Order, open_orders: [Order], plant: Plant, now: Int)
   proved require can_be_running(open_orders, plant, now)
   claim succeeds == can_be_running(open_orders + [order], plant, now)
 
-  spec all = jobs_of(open_orders + [order])
-  prove all == jobs_of(open_orders) + order.running.map(lot => job_of(open_orders.size, order, lot))
-  proof placing.jobs_are_sound(open_orders + [order], plant)
+  spec all = placed_lots_of(open_orders + [order])
+  prove all
+    == placed_lots_of(open_orders)
+      + order.running.map(lot => placed_lot_of(open_orders.size, order, lot))
+  proof placing.placed_are_sound(open_orders + [order], plant)
   if order.running.is_empty() { return }
 
-  var jobs = jobs_in(open_orders)
+  var placed_lots = place_all(open_orders)
   for index, lot in order.running {
-    invariant jobs.size == jobs_of(open_orders).size + index and jobs == all[..jobs.size]
-    invariant are_compatible(jobs, plant)
+    invariant placed_lots.size == placed_lots_of(open_orders).size + index
+      and placed_lots == all[..placed_lots.size]
+    invariant are_compatible(placed_lots, plant)
     invariant every each in order.running[..index] { is_possible(each, order, plant, now) }
 
-    job = job_for(open_orders.size, order, lot)
-    proof placing.after_joining(job, jobs, plant)
-    proof placing.first_are_compatible(all, jobs.size + 1, plant)
-    found = fault_alone(lot, order, plant, now) else fault_beside(job, jobs, plant)
+    placed = place(open_orders.size, order, lot)
+    proof placing.after_joining(placed, placed_lots, plant)
+    proof placing.first_are_compatible(all, placed_lots.size + 1, plant)
+    found = fault_alone(lot, order, plant, now) else fault_beside(placed, placed_lots, plant)
     if found is some(fault) { fail :bad_running_lot(LotFault { lot: index, fault }) }
-    jobs.push(job)
+    placed_lots.push(placed)
   }
 }
 
@@ -91,19 +95,19 @@ fn fault_alone(lot: RunningLot, order: Order, plant: Plant, now: Int) -> Fault? 
   none
 }
 
-fn fault_beside(job: Job, others: [Job], plant: Plant) -> Fault? {
-  proved require is_sound(job, plant) and every other in others { is_sound(other, plant) }
+fn fault_beside(placed: PlacedLot, others: [PlacedLot], plant: Plant) -> Fault? {
+  proved require is_sound(placed, plant) and every other in others { is_sound(other, plant) }
   proved require are_compatible(others, plant)
-  claim (result is none) == can_join(job, others, plant)
+  claim (result is none) == can_join(placed, others, plant)
 
   for other in others {
-    if clash(job, other) is some(fault) { return fault }
+    if clash(placed, other) is some(fault) { return fault }
   }
 
-  if fits_beside(job, others, plant) { none } else { :oven_overfull }
+  if fits_beside(placed, others, plant) { none } else { :oven_overfull }
 }
 
-fn clash(a: Job, b: Job) -> Fault? {
+fn clash(a: PlacedLot, b: PlacedLot) -> Fault? {
   claim (result is none) == go_together(a, b)
 
   if a.lot.machine != b.lot.machine {
@@ -118,24 +122,24 @@ fn clash(a: Job, b: Job) -> Fault? {
   none
 }
 
-fn fits_beside(job: Job, others: [Job], plant: Plant) -> Bool {
-  proved require is_sound(job, plant) and every other in others { is_sound(other, plant) }
+fn fits_beside(placed: PlacedLot, others: [PlacedLot], plant: Plant) -> Bool {
+  proved require is_sound(placed, plant) and every other in others { is_sound(other, plant) }
   proved require are_compatible(others, plant)
-  claim result == has_room(job, others, plant)
+  claim result == has_room(placed, others, plant)
 
-  bake = job.bake else return true
-  capacity = plant.machines[job.lot.machine].oven_capacity else never
+  bake = placed.bake else return true
+  capacity = plant.machines[placed.lot.machine].oven_capacity else never
   var space_left = capacity
   for index, other in others {
     // The others have been found to fit together, so their space can't overflow.
-    invariant space_left == capacity - space_on(job.lot.machine, others[..index])
+    invariant space_left == capacity - space_on(placed.lot.machine, others[..index])
 
-    if other.lot.machine == job.lot.machine and other.bake is some(its) {
+    if other.lot.machine == placed.lot.machine and other.bake is some(its) {
       space_left -= other.lot.pieces * its.space_per_piece
     }
   }
 
-  job.lot.pieces <= space_left / bake.space_per_piece
+  placed.lot.pieces <= space_left / bake.space_per_piece
 }
 
 fn labor_left(lot: RunningLot, work: Work, plant: Plant) -> Labor {
@@ -167,25 +171,36 @@ pub fn opening_stations(plant: Plant, orders: [Order], now: Int) -> List<Station
       and awaits_labor(station, index, plant, orders, now)
   }
 
-  jobs = jobs_in(orders)
+  placed_lots = place_all(orders)
   List.filled_by(plant.machines.size, index => {
-    opening_station(index, jobs.filter(job => job.lot.machine == index), plant, orders, now)
+    on_it = placed_lots.filter(placed => placed.lot.machine == index)
+    opening_station(index, on_it, plant, orders, now)
   })
 }
 
-fn opening_station(index: Size, jobs: [Job], plant: Plant, orders: [Order], now: Int) -> Station {
+fn opening_station(
+  index: Size,
+  placed_lots: [PlacedLot],
+  plant: Plant,
+  orders: [Order],
+  now: Int,
+) -> Station {
   proved require is_valid_shop(plant, orders, now) and can_be_running(orders, plant, now)
-  proved require index < plant.machines.size and jobs == jobs_on(index, orders)
+  proved require index < plant.machines.size and placed_lots == placed_on(index, orders)
   claim result.machine == plant.machines[index] and is_opening(result, index, orders, now)
   claim keeps_the_rules(result, index, plant, orders, now)
   claim awaits_labor(result, index, plant, orders, now)
 
-  proof opening.jobs_make_a_run(index, plant, orders, now)
+  proof opening.lots_make_a_run(index, plant, orders, now)
   machine = plant.machines[index]
-  first = jobs.first() else return Station.new(machine)
+  first = placed_lots.first() else return Station.new(machine)
   work = orders[first.order].steps[first.lot.step].work
   tool = if work is :cut(cut) { cut.tool } else { machine.tool }
-  portions =
-    jobs.map(job => Portion { order: job.order, step: job.lot.step, pieces: job.lot.pieces })
+  portions = placed_lots.map(placed => Portion {
+    order: placed.order,
+    step: placed.lot.step,
+    pieces: placed.lot.pieces,
+  })
+
   Station.under_way(machine, now, portions, tool, labor_left(first.lot, work, plant))
 }

@@ -6,17 +6,17 @@ pub spec fn Floor.has_kept_named(self) -> Bool {
   named_operators_stay(stints_of(@timesheets), @plant, @orders, @opened_at)
 }
 
-spec fn Floor.has_kept(self, job: Job) -> Bool {
-  is_tended(job, stints_of(@timesheets), @plant, @orders, @opened_at)
+spec fn Floor.has_kept(self, placed: PlacedLot) -> Bool {
+  is_tended(placed, stints_of(@timesheets), @plant, @orders, @opened_at)
 }
 
 // If the lot names an operator, they're yet to be booked, and can be.
-spec fn Floor.awaits_operator(self, job: Job) -> Bool {
-  operator = job.lot.tended_by else return true
+spec fn Floor.awaits_operator(self, placed: PlacedLot) -> Bool {
+  operator = placed.lot.tended_by else return true
   timesheet = @timesheets.get(operator) else return false
-  station = @stations.get(job.lot.machine) else return false
+  station = @stations.get(placed.lot.machine) else return false
   labor = station.needed_labor(@now) else return false
-  need_for(job, @plant, @orders) is some(need)
+  need_for(placed, @plant, @orders) is some(need)
     and need.seconds == labor.seconds
     and timesheet.stints.is_empty()
     and timesheet.is_free_for(labor.skill, @now)
@@ -56,32 +56,32 @@ proof fn named_are_awaited(opened: Floor, floor: Floor) {
       and if is_on_shift(timesheet.operator.shifts, now) { timesheet.is_free(now) }
   }
 
-  claim every job in jobs_of(orders) { floor.awaits_operator(job) }
+  claim every placed in placed_lots_of(orders) { floor.awaits_operator(placed) }
 
-  placing.jobs_are_among(orders)
-  prove every job in jobs_of(orders) { floor.awaits_operator(job) } by {
-    prove is_possible(job.lot, orders[job.order], plant, now)
-    prove jobs_on(job.lot.machine, orders).has(job)
+  placing.placed_are_among(orders)
+  prove every placed in placed_lots_of(orders) { floor.awaits_operator(placed) } by {
+    prove is_possible(placed.lot, orders[placed.order], plant, now)
+    prove placed_on(placed.lot.machine, orders).has(placed)
   }
 }
 
-proof fn named_after_booking(was: Floor, floor: Floor, job: Job, operator: Int) {
+proof fn named_after_booking(was: Floor, floor: Floor, placed: PlacedLot, operator: Int) {
   require floor.plant == was.plant, floor.orders == was.orders, floor.now == was.now
   require floor.opened_at == was.opened_at, was.opened_at == was.now
-  require can_be_running(was.orders, was.plant, was.now), jobs_of(was.orders).has(job)
-  require job.lot.tended_by == operator, was.awaits_operator(job)
-  require floor.has_booked(was, job.lot.machine, operator)
+  require can_be_running(was.orders, was.plant, was.now), placed_lots_of(was.orders).has(placed)
+  require placed.lot.tended_by == operator, was.awaits_operator(placed)
+  require floor.has_booked(was, placed.lot.machine, operator)
 
-  claim floor.has_kept(job)
-  claim every each in jobs_of(was.orders) {
+  claim floor.has_kept(placed)
+  claim every each in placed_lots_of(was.orders) {
     if was.has_kept(each) { floor.has_kept(each) }
   }
 
-  claim every each in jobs_of(was.orders) {
+  claim every each in placed_lots_of(was.orders) {
     if was.awaits_operator(each) { floor.awaits_operator(each) or floor.has_kept(each) }
   }
 
-  prove every each in jobs_of(was.orders) { each == job or go_together(each, job) }
+  prove every each in placed_lots_of(was.orders) { each == placed or go_together(each, placed) }
 }
 
 proof fn named_stay(was: Floor, floor: Floor) {

@@ -8,8 +8,8 @@ import ../plant { Plant }
 import ../rules { belongs_on, fits_in, has_one_recipe, recipe_of, space_of }
 import ../stock { pieces_in }
 import ../under_way {
-  can_be_running, go_together, is_held, is_possible, jobs_of, jobs_on, need_for, portion_of,
-  space_for, space_on,
+  can_be_running, go_together, has_running_lot, is_possible, need_for, placed_lots_of, placed_on,
+  portion_of, space_for, space_on,
 }
 import ./counting { have_only_running, running_on }
 import ./placing { is_among }
@@ -17,8 +17,8 @@ import ./staffing { is_untouched }
 
 // The station has its running lots on it, and has done nothing else.
 pub spec fn is_opening(station: Station, machine: Int, orders: [Order], now: Int) -> Bool {
-  station.loaded() == jobs_on(machine, orders).map(job => portion_of(job))
-    and station.runs.size == if jobs_on(machine, orders).is_empty() { 0 } else { 1 }
+  station.loaded() == placed_on(machine, orders).map(placed => portion_of(placed))
+    and station.runs.size == if placed_on(machine, orders).is_empty() { 0 } else { 1 }
     and every run in station.runs { run.start == now and run.portions == station.loaded() }
     and station.is_up_to(now)
 }
@@ -37,7 +37,7 @@ pub spec fn keeps_the_rules(
   }
     and has_right_tools(
       station.machine,
-      is_held(machine, orders),
+      has_running_lot(machine, orders),
       station.runs,
       station.tool,
       orders,
@@ -53,8 +53,8 @@ pub spec fn awaits_labor(
   orders: [Order],
   now: Int,
 ) -> Bool {
-  every job in jobs_on(machine, orders) {
-    if need_for(job, plant, orders) is some(need) and need.seconds > 0 {
+  every placed in placed_on(machine, orders) {
+    if need_for(placed, plant, orders) is some(need) and need.seconds > 0 {
       station.needed_labor(now) is some(labor)
         and labor.skill == need.skill
         and labor.seconds == need.seconds
@@ -62,60 +62,69 @@ pub spec fn awaits_labor(
   }
 }
 
-pub proof fn jobs_make_a_run(machine: Int, plant: Plant, orders: [Order], now: Int) {
-  spec jobs = jobs_on(machine, orders)
-  spec portions = jobs.map(job => portion_of(job))
+pub proof fn lots_make_a_run(machine: Int, plant: Plant, orders: [Order], now: Int) {
+  spec placed_lots = placed_on(machine, orders)
+  spec portions = placed_lots.map(placed => portion_of(placed))
 
   require is_valid_shop(plant, orders, now), can_be_running(orders, plant, now)
   require 0 <= machine < plant.machines.size, orders.size <= 1 << 56
   require every order in orders { order.steps.size <= 1 << 56 }
 
-  claim every job in jobs {
-    job.lot.machine == machine
-      and is_among(job, orders)
-      and is_possible(job.lot, orders[job.order], plant, now)
+  claim every placed in placed_lots {
+    placed.lot.machine == machine
+      and is_among(placed, orders)
+      and is_possible(placed.lot, orders[placed.order], plant, now)
   }
 
-  claim every job in jobs {
-    need_for(job, plant, orders) == need_for(jobs[0], plant, orders)
+  claim every placed in placed_lots {
+    need_for(placed, plant, orders) == need_for(placed_lots[0], plant, orders)
   }
 
   claim belongs_on(machine, portions, orders)
   claim has_one_recipe(portions, orders)
   claim fits_in(plant.machines[machine], portions, orders)
-  claim plant.machines[machine].oven_capacity is not none or jobs.size <= 1
+  claim plant.machines[machine].oven_capacity is not none or placed_lots.size <= 1
 
-  placing.jobs_are_among(orders)
-  placing.jobs_are_sound(orders, plant)
-  prove every job in jobs { jobs_of(orders).has(job) and job.lot.machine == machine }
-  prove every job in jobs { portion_of(job).step == job.lot.step }
-  prove every later in 0..jobs.size {
-    every earlier in 0..later { go_together(jobs[later], jobs[earlier]) }
+  placing.placed_are_among(orders)
+  placing.placed_are_sound(orders, plant)
+  prove every placed in placed_lots {
+    placed_lots_of(orders).has(placed) and placed.lot.machine == machine
   }
 
-  prove every job in jobs { recipe_of(portion_of(job), orders) == job.bake?.recipe }
-  prove every job in jobs { job.bake?.recipe == jobs[0].bake?.recipe }
-  prove every job in jobs { job.lot.seconds_left == jobs[0].lot.seconds_left }
-  prove space_of(portions, orders) == jobs.sum(job => space_for(job))
-  prove jobs.sum(job => space_for(job)) == space_on(machine, jobs_of(orders))
-  prove jobs.size <= 1 or go_together(jobs[1], jobs[0])
+  prove every placed in placed_lots { portion_of(placed).step == placed.lot.step }
+  prove every later in 0..placed_lots.size {
+    every earlier in 0..later { go_together(placed_lots[later], placed_lots[earlier]) }
+  }
+
+  prove every placed in placed_lots { recipe_of(portion_of(placed), orders) == placed.bake?.recipe }
+  prove every placed in placed_lots { placed.bake?.recipe == placed_lots[0].bake?.recipe }
+  prove every placed in placed_lots { placed.lot.seconds_left == placed_lots[0].lot.seconds_left }
+  prove space_of(portions, orders) == placed_lots.sum(placed => space_for(placed))
+  prove placed_lots.sum(placed => space_for(placed)) == space_on(machine, placed_lots_of(orders))
+  prove placed_lots.size <= 1 or go_together(placed_lots[1], placed_lots[0])
 }
 
-spec fn job_pieces(orders: [Order], machine: Int, index: Int, step: Int) -> Int {
-  jobs_of(orders)
-    .sum(job => if job.order == index and job.lot.machine == machine and job.lot.step == step {
-      job.lot.pieces
-    } else {
-      0
-    })
+spec fn placed_pieces(orders: [Order], machine: Int, index: Int, step: Int) -> Int {
+  placed_lots_of(orders)
+    .sum(
+      placed => if placed.order == index
+          and placed.lot.machine == machine
+          and placed.lot.step == step {
+        placed.lot.pieces
+      } else {
+        0
+      }
+    )
 }
 
-proof fn jobs_add_up(orders: [Order], machine: Int, index: Int, step: Int) {
+proof fn placed_add_up(orders: [Order], machine: Int, index: Int, step: Int) {
   require orders.size <= 1 << 56
-  claim job_pieces(orders, machine, index, step)
+  claim placed_pieces(orders, machine, index, step)
     == if orders.get(index) is some(order) { running_on(order, machine, step) } else { 0 }
 
-  if not orders.is_empty() { jobs_add_up(orders[..orders.size - 1], machine, index, step) }
+  if not orders.is_empty() {
+    placed_add_up(orders[..orders.size - 1], machine, index, step)
+  }
 }
 
 pub proof fn only_running_at_first(stations: [Station], orders: [Order], index: Int, now: Int) {
@@ -124,13 +133,13 @@ pub proof fn only_running_at_first(stations: [Station], orders: [Order], index: 
   require every machine, station in stations { is_opening(station, machine, orders, now) }
   claim have_only_running(stations, index, orders[index])
 
-  placing.jobs_are_among(orders)
-  prove every job in jobs_of(orders) { portion_of(job).step == job.lot.step }
+  placing.placed_are_among(orders)
+  prove every placed in placed_lots_of(orders) { portion_of(placed).step == placed.lot.step }
   prove every machine, station in stations {
     every step: Int {
       pieces_in(station.loaded(), index, step) == running_on(orders[index], machine, step)
     }
   } by {
-    jobs_add_up(orders, machine, index, step)
+    placed_add_up(orders, machine, index, step)
   }
 }

@@ -7,7 +7,7 @@ import ../orders { Order }
 import ../plant { Plant }
 import ../ranking { needs_material }
 import ../stock { arrived, ended, ended_on, has_parts }
-import ../under_way { can_be_running, jobs_of }
+import ../under_way { can_be_running, placed_lots_of }
 import ./totals { are_real }
 
 // An order's priority, promise and material time have no bearing on its running lots.
