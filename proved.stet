@@ -3,8 +3,8 @@
 import ./shopsim { Schedule, Shop }
 import ./src/checks { is_time }
 import ./src/delays {
-  are_the_delays, are_the_part_delays, are_the_undated, can_check_promises, is_done_by,
-  is_first_unchecked, is_harmed, keeps_part_promise, spares,
+  are_the_delays, are_the_part_delays, are_the_undated, no_undated_promise, is_done_by,
+  is_first_undated_promise, is_harmed, keeps_part_promise, spares,
 }
 import ./src/floor { Dates }
 import ./src/offers { Plan, Terms }
@@ -60,7 +60,7 @@ pub fn is_booking_right(shop: Shop, order: Order, margin: Int) -> ProofOnly<Bool
   count = shop.orders.size
   spec can_tell = is_time(margin)
     and order.promised is not none
-    and can_check_promises(count, shop.orders, before)
+    and no_undated_promise(count, shop.orders, before)
   spec is_in_time =
     order.promised is some(date) and is_done_by(after.finishes[count], date - margin)
   spec is_part_in_time = keeps_part_promise(order, after.part_dates[count], margin)
@@ -73,7 +73,7 @@ pub fn is_booking_right(shop: Shop, order: Order, margin: Int) -> ProofOnly<Bool
         :no_promise => is_time(margin) and order.promised is none
         :undated_promise(id) => is_time(margin)
           and order.promised is not none
-          and is_first_unchecked(id, shop.orders, before)
+          and is_first_undated_promise(id, shop.orders, before)
         :misses_promise => can_tell and not is_in_time
         :misses_part_promise => can_tell and is_in_time and not is_part_in_time
         :harms_order(id) => can_tell
@@ -142,7 +142,7 @@ pub fn is_no_part_let_down(shop: Shop, order: Order, margin: Int) -> ProofOnly<B
   )
 }
 
-// With good data, an offer is refused just if some promise can't be checked, and names the first.
+// With good data, an offer is refused just if there is an undated promise, and names the first.
 pub fn is_offer_refused_rightly(shop: Shop, order: Order, terms: Terms) -> ProofOnly<Bool> {
   claim if succeeds { result }
 
@@ -151,11 +151,11 @@ pub fn is_offer_refused_rightly(shop: Shop, order: Order, terms: Terms) -> Proof
   before = dates_in(shop.schedule())
   _ = shop.offer(order, terms) catch problem {
     return proof_only(
-      problem is :undated_promise(id) and is_first_unchecked(id, shop.orders, before)
+      problem is :undated_promise(id) and is_first_undated_promise(id, shop.orders, before)
     )
   }
 
-  proof_only(can_check_promises(shop.orders.size, shop.orders, before))
+  proof_only(no_undated_promise(shop.orders.size, shop.orders, before))
 }
 
 // The rules about offers also call `try_plan` on the plan that they're about, since the prover only
@@ -295,7 +295,7 @@ pub fn is_offer_kept(shop: Shop, order: Order, terms: Terms) -> ProofOnly<Bool> 
   best = request.choose().best
   prove best.plan == trial.plan
   prove trial == best
-  prove can_check_promises(shop.orders.size, shop.orders, before)
+  prove no_undated_promise(shop.orders.size, shop.orders, before)
   prove trial.safe_finish is some(finish) and finish + terms.margin <= offer.promise
   prove is_safe(shop.orders, order, before, dates_in(with_promise), terms.margin)
 

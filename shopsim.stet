@@ -5,7 +5,7 @@
 must not panic
 
 import ./src/checks { Problem, is_valid_order, is_valid_plant, is_valid_shop }
-import ./src/delays { Delay, PartDelay, can_check_promises, is_part_done_by }
+import ./src/delays { Delay, PartDelay, no_undated_promise, is_part_done_by }
 import ./src/dispatch
 import ./src/floor { Dates, Finish, parts_are_there }
 import ./src/labor { gets_its_labor, never_overlap }
@@ -267,7 +267,7 @@ export fn Shop.offer(self, order: Order, terms: Terms) -> Answer fails Problem {
   claim succeeds
     == (are_valid_terms(terms)
       and @can_add(order)
-      and can_check_promises(@orders.size, @orders, @dates()))
+      and no_undated_promise(@orders.size, @orders, @dates()))
   claim if succeeds {
     @is_answer_for(@request(@dates(), order, terms).choose().best, @dates(), terms, result)
   }
@@ -276,7 +276,7 @@ export fn Shop.offer(self, order: Order, terms: Terms) -> Answer fails Problem {
   @check_new(order)
 
   before = @dates()
-  @check_promises(before)
+  @refuse_undated_promise(before)
   best = @request(before, order, terms).choose().best
   quote = @quote_from(before, best.dates)
   finish = best.safe_finish else return :no_safe_plan(quote)
@@ -304,10 +304,10 @@ spec fn Shop.is_answer_for(self, best: Trial, before: Dates, terms: Terms, answe
   }
 }
 
-fn Shop.check_promises(self, before: Dates) fails Problem {
+fn Shop.refuse_undated_promise(self, before: Dates) fails Problem {
   proved require before.are_for(@orders.size)
 
-  if delays.first_unchecked(@orders, before) is some(index) {
+  if delays.first_undated_promise(@orders, before) is some(index) {
     fail :undated_promise(@orders[index].id)
   }
 }
@@ -344,7 +344,7 @@ export fn Shop.book(edit self, order: Order, margin: Int) fails Problem {
   if missed is some(problem) and not @orders.any(other => other.has_promise()) { fail problem }
 
   before = @dates()
-  @check_promises(before)
+  @refuse_undated_promise(before)
   if missed is some(problem) { fail problem }
   if delays.first_harmed(@orders, before, after, margin) is some(index) {
     fail :harms_order(@orders[index].id)

@@ -78,7 +78,7 @@ pub spec fn spares(count: Int, orders: [Order], before: Dates, after: Dates, mar
 }
 
 // Something was promised for an order, the whole or a part, that has no date.
-pub spec fn is_unchecked(i: Int, orders: [Order], dates: Dates) -> Bool {
+pub spec fn has_undated_promise(i: Int, orders: [Order], dates: Dates) -> Bool {
   0 <= i < orders.size
     and dates.are_for(orders.size)
     and ((orders[i].promised is not none and dates.finishes[i] is not :at(_))
@@ -86,13 +86,15 @@ pub spec fn is_unchecked(i: Int, orders: [Order], dates: Dates) -> Bool {
 }
 
 // That's so for none of the first `count` orders.
-pub spec fn can_check_promises(count: Int, orders: [Order], dates: Dates) -> Bool {
-  every i in 0..count { not is_unchecked(i, orders, dates) }
+pub spec fn no_undated_promise(count: Int, orders: [Order], dates: Dates) -> Bool {
+  every i in 0..count { not has_undated_promise(i, orders, dates) }
 }
 
-pub spec fn is_first_unchecked(id: Int, orders: [Order], dates: Dates) -> Bool {
+pub spec fn is_first_undated_promise(id: Int, orders: [Order], dates: Dates) -> Bool {
   any i, order in orders {
-    order.id == id and is_unchecked(i, orders, dates) and can_check_promises(i, orders, dates)
+    order.id == id
+      and has_undated_promise(i, orders, dates)
+      and no_undated_promise(i, orders, dates)
   }
 }
 
@@ -244,10 +246,10 @@ pub fn find_undated(orders: [Order], before: [Finish]) -> List<Int> {
 
 // Returns the position of the first order that has a promise but no date, or a part promise but no
 // part date. There's no telling whether a new order would harm it.
-pub fn first_unchecked(orders: [Order], before: Dates) -> Size? {
+pub fn first_undated_promise(orders: [Order], before: Dates) -> Size? {
   proved require before.are_for(orders.size)
-  claim can_check_promises(result else orders.size, orders, before)
-  claim if result is some(i) { is_unchecked(i, orders, before) }
+  claim no_undated_promise(result else orders.size, orders, before)
+  claim if result is some(i) { has_undated_promise(i, orders, before) }
 
   for i, order in orders {
     if order.promised is not none and before.finishes[i] is :stuck_at(_) { return i }
