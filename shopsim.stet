@@ -211,7 +211,7 @@ export fn Shop.schedule(self) -> Schedule {
     }
   }
 
-  floor = dispatch.run_forward(@plant, @orders, @now)
+  floor = dispatch.simulate_shop(@plant, @orders, @now)
   Dates { finishes, part_dates } = floor.dates()
   proof parts_are_there(floor)
   prove floor.timesheets.map(timesheet => timesheet.stints) == staffing.stints_of(floor.timesheets)
@@ -231,7 +231,7 @@ export fn Shop.schedule(self) -> Schedule {
   }
 }
 
-// Runs the shop forward with and without `order`. The shop itself isn't changed.
+// Simulates the shop with and without `order`. The shop itself isn't changed.
 export fn Shop.quote(self, order: Order) -> Quote fails Problem {
   claim terminates
   claim succeeds == @can_add(order)
@@ -331,7 +331,7 @@ export fn Shop.book(edit self, order: Order, margin: Int) fails Problem {
   @check_new(order)
   promised = order.promised else fail :no_promise
 
-  after = dispatch.run_forward(@plant, @orders + [order], @now).dates()
+  after = dispatch.simulate_shop(@plant, @orders + [order], @now).dates()
   missed: Problem? = match after.finishes[@orders.size] {
     :stuck_at(_) => :misses_promise
     :at(finish) if finish > promised - margin => :misses_promise
@@ -340,7 +340,8 @@ export fn Shop.book(edit self, order: Order, margin: Int) fails Problem {
     else => none
   }
 
-  // If nothing was promised to anyone else, that's the first reason, and needs no second run.
+  // If nothing was promised to anyone else, that's the first reason, and needs no second
+  // simulation.
   if missed is some(problem) and not @orders.any(other => other.has_promise()) { fail problem }
 
   before = @dates()
@@ -356,7 +357,7 @@ export fn Shop.book(edit self, order: Order, margin: Int) fails Problem {
 fn Shop.dates(self) -> Dates {
   claim result.are_for(@orders.size)
 
-  dispatch.run_forward(@plant, @orders, @now).dates()
+  dispatch.simulate_shop(@plant, @orders, @now).dates()
 }
 
 // Says what was wrong, in English.

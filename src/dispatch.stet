@@ -1,4 +1,4 @@
-// Runs the shop forward, choosing what to start each time that something changes.
+// Simulates the shop, choosing what to start each time that something changes.
 
 part proofs/stepping
 
@@ -12,7 +12,7 @@ import ./under_way { can_be_running }
 // An order, or else its promised part, has to be finished by `time`.
 pub data Deadline { time: Int, order: Size, is_for_part: Bool = false }
 
-// A run forward that's under way.
+// The shop on its way from `now` to the end of its work. A run is one lot's stay on a machine.
 pub type Simulation { pub readonly floor: Floor, waiting: Queue, bakes: List<List<Task>> }
   // The clock only moves forward as long as the counters are right.
   claim @floor.is_tracked() and @floor.has_kept_named()
@@ -27,7 +27,7 @@ pub type Simulation { pub readonly floor: Floor, waiting: Queue, bakes: List<Lis
   }
 
 // Returns the floor once every order is finished, or nothing more can be done.
-pub fn run_forward(plant: Plant, orders: [Order], now: Int) -> Floor {
+pub fn simulate_shop(plant: Plant, orders: [Order], now: Int) -> Floor {
   proved require is_valid_shop(plant, orders, now) and can_be_running(orders, plant, now)
   claim terminates
   claim result.plant == plant
@@ -38,7 +38,7 @@ pub fn run_forward(plant: Plant, orders: [Order], now: Int) -> Floor {
   claim identical(result, Simulation.new(plant, orders, now).outcome())
 
   var simulation = Simulation.new(plant, orders, now)
-  _ = simulation.run([])
+  _ = simulation.play_out([])
   simulation.floor
 }
 
@@ -65,7 +65,7 @@ pub fn Simulation.of(take floor: Floor, take tasks: List<Task>) -> Simulation {
   Simulation { floor, waiting, bakes }
 }
 
-// Runs on until `time`, and returns a copy in which the material that's held is released then.
+// Goes on until `time`, and returns a copy in which the material that's held is released then.
 pub fn Simulation.branch_at(edit self, time: Int) -> Simulation {
   claim terminates
   claim result.floor.orders == @floor.orders
@@ -81,9 +81,9 @@ pub fn Simulation.branch_at(edit self, time: Int) -> Simulation {
   branch
 }
 
-// Runs to the end, and tells whether every deadline is met. It stops at the first that's missed, so
+// Goes to the end, and tells whether every deadline is met. It stops at the first that's missed, so
 // list them from the earliest on.
-pub fn Simulation.run(edit self, deadlines: [Deadline]) -> Bool {
+pub fn Simulation.play_out(edit self, deadlines: [Deadline]) -> Bool {
   proved require every deadline in deadlines { deadline.order < @floor.orders.size }
   claim terminates
   claim if result { @floor.is_over() and identical(@floor, (old self).outcome()) }
@@ -113,7 +113,7 @@ fn is_met(deadline: Deadline, floor: Floor) -> Bool {
   dates[deadline.order] is some(time) and time <= deadline.time
 }
 
-// Starts all the work that it can, and moves the clock on. Returns false if the run is over.
+// Starts all the work that it can, and moves the clock on. Returns false if there's no more to do.
 fn Simulation.step(edit self, pause_at: Int? = none) -> Bool {
   claim if result { @floor.now > old @floor.now } else { @floor.is_over() }
   claim (old @floor).leads_to(@floor)

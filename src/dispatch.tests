@@ -19,7 +19,7 @@ const two_orders = [
   Order { id: 2, pieces: 75, steps: [milling] },
 ]
 
-test "a run stops as soon as it has missed a deadline, and otherwise goes to the end" {
+test "a simulation stops once it has missed a deadline, and otherwise goes to the end" {
   cases = [
     (Deadline { time: 29, order: 0 }, false, 30),
     (Deadline { time: 30, order: 0 }, true, 100),
@@ -31,7 +31,7 @@ test "a run stops as soon as it has missed a deadline, and otherwise goes to the
 
   for (deadline, is_in_time, stopped_at) in cases {
     var simulation = Simulation.new(one_mill, two_orders, 0)
-    expect simulation.run([deadline]) == is_in_time and simulation.floor.now == stopped_at
+    expect simulation.play_out([deadline]) == is_in_time and simulation.floor.now == stopped_at
   }
 }
 
@@ -43,6 +43,8 @@ test "each branch has the material from its own time on, and leaves the trunk wi
   // The material waits for the other order's lot to come off.
   for (release, finish) in [(0, 30), (1, 40), (10, 40), (11, 50), (61, 100)] {
     var branch = trunk.branch_at(release)
-    expect branch.floor.now == release and branch.run([]) and branch.floor.finished_at[0] == finish
+    expect branch.floor.now == release
+      and branch.play_out([])
+      and branch.floor.finished_at[0] == finish
   }
 }

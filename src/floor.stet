@@ -1,4 +1,4 @@
-// The shop floor during one run forward. It keeps the rules about what may start, and leaves the
+// The shop floor during one simulation. It keeps the rules about what may start, and leaves the
 // choice of what does start to dispatch.stet.
 
 part proofs/naming, proofs/stuck, proofs/tracking
@@ -66,7 +66,7 @@ spec fn is_sound(load: Load, capacity: Int?, orders: [Order]) -> Bool {
 pub type Floor {
   pub readonly plant: read Plant,
   pub readonly orders: [Order],
-  // The time that the run forward began at.
+  // The time that the simulation began at.
   pub readonly opened_at: ProofOnly<Int>,
   pub readonly now: Int,
   pub readonly stations: List<Station>,

@@ -255,7 +255,7 @@ fn Request.attempt(self, plan: Plan, deadlines: [Deadline], edit shortcuts: Shor
 
   all = @orders_under(plan)
   var simulation = Simulation.new(@plant, all, @now)
-  is_in_time = simulation.run(deadlines)
+  is_in_time = simulation.play_out(deadlines)
   shortcuts.note(plan, simulation.floor)
   if is_in_time { @trial_from(plan, simulation.floor) } else { none }
 }
@@ -265,7 +265,7 @@ pub fn Request.try_plan(self, plan: Plan) -> Trial {
   proved require @is_valid() and is_time(plan.release)
   claim result.plan == plan and @is_sound(result)
 
-  @trial_from(plan, dispatch.run_forward(@plant, @orders_under(plan), @now))
+  @trial_from(plan, dispatch.simulate_shop(@plant, @orders_under(plan), @now))
 }
 
 // `orders` has the open ones, and then the new one with the plan's priority and release.

@@ -1,8 +1,8 @@
-// Rules plans out without running each one from start to end. The plans have to come in order of
+// Rules plans out without simulating each one from start to end. The plans have to come in order of
 // release, and then of priority, so that each would lose a tie with any before it.
 //
-// A trunk is a run in which the new order's material is held. A branch is a copy of it at one
-// release, which goes on from there with the material.
+// A trunk is a simulation in which the new order's material is held. A branch is a copy of it at
+// one release, which goes on from there with the material.
 
 import ./checks { is_time, is_valid_shop, max_time }
 import ./delays { is_done_by, is_part_done_by }
@@ -14,8 +14,8 @@ import ./queue
 import ./ranking { is_safe }
 import ./under_way { can_be_running }
 
-// A plan that passes on a branch has to be run again from the start, so branches only pay in a long
-// list. This many releases are tried without them.
+// A plan that passes on a branch has to be simulated again from the start, so branches only pay in
+// a long list. This many releases are tried without them.
 const unbranched_releases = 5
 
 // Each trunk takes most of a quote's memory. Any further places in the queue do without.
@@ -31,7 +31,7 @@ pub type Shortcuts {
   trunks: Map<Size, Simulation>,
   // The open orders' priorities, from the lowest up.
   priorities: List<Int>,
-  // For each place in the queue, the latest release that would only repeat a run that was made.
+  // For each place in the queue, the latest release that would only repeat an earlier simulation.
   repeats_until: Map<Size, Int>,
 }
   claim @request.is_valid() and @orders.size == @request.orders.size + 1
@@ -62,12 +62,12 @@ fn Shortcuts.place(self, plan: Plan) -> Size {
   @priorities.partition_point(priority => priority < plan.priority)
 }
 
-// Tells whether a plan would go just as an earlier one did, for as long as that one was run.
+// Tells whether a plan would go just as an earlier one did, for as far as that was simulated.
 pub fn Shortcuts.is_repeat(self, plan: Plan) -> Bool {
   @repeats_until.get(@place(plan)) is some(release) and plan.release <= release
 }
 
-// Tells whether a plan is seen to miss a deadline when it's run from its release on.
+// Tells whether a plan is seen to miss a deadline when it's simulated from its release on.
 pub fn Shortcuts.fails_on_branch(edit self, plan: Plan, deadlines: [Deadline]) -> Bool {
   proved require is_time(plan.release)
   proved require every deadline in deadlines { deadline.order <= @request.orders.size }
@@ -83,13 +83,13 @@ pub fn Shortcuts.fails_on_branch(edit self, plan: Plan, deadlines: [Deadline]) -
 
   edit trunk = @trunks.get(place) else return false
   var branch = trunk.branch_at(plan.release)
-  is_in_time = branch.run(deadlines)
+  is_in_time = branch.play_out(deadlines)
   @note(plan, branch.floor)
   not is_in_time
 }
 
-// Notes how far a plan was run. Its material made no difference until it was first used, and so
-// might as well have been released then, or at any time if it never was.
+// Notes how far a plan was simulated. Its material made no difference until it was first used, and
+// so might as well have been released then, or at any time if it never was.
 pub fn Shortcuts.note(edit self, plan: Plan, floor: Floor) {
   var first_use = Int.max_value()
   if @request.order.unstarted_pieces() > 0 {

@@ -1,4 +1,4 @@
-// An offer tries late releases on branches of one run, in which the material is held.
+// An offer tries late releases on branches of one simulation, in which the material is held.
 
 import random
 import /src/dispatch { Simulation }
@@ -6,7 +6,7 @@ import /src/floor { Floor }
 import /src/queue
 import ./running_shops { either_sample }
 
-test "a branch goes just as a run does whose material is delivered at that time" (seed: u32) {
+test "a branch goes just as it would if its material were delivered at that time" (seed: u32) {
   var shop = either_sample(seed).with_part_promises(seed), rng = random.new(seed)
   held = rng.below(shop.orders.size)
   shop.orders[held].material_at = shop.now
@@ -18,9 +18,9 @@ test "a branch goes just as a run does whose material is delivered at that time"
   for _ in 0..10 {
     release += rng.below(100)
     orders[held].material_at = release
-    plain = dispatch.run_forward(shop.plant, orders, shop.now)
+    plain = dispatch.simulate_shop(shop.plant, orders, shop.now)
     var branch = trunk.branch_at(release)
-    expect branch.run([]) and branch.floor.dates() == plain.dates()
+    expect branch.play_out([]) and branch.floor.dates() == plain.dates()
     for machine, station in plain.stations {
       expect branch.floor.stations[machine].runs == station.runs
     }

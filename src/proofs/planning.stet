@@ -1,5 +1,5 @@
-// Why a plan can be run without checking its order again, what its release means for its date, and
-// why counting its finished pieces can't overflow.
+// Why a plan can be simulated without checking its order again, what its release means for its
+// date, and why counting its finished pieces can't overflow.
 
 import ../checks { has_valid_lots, is_time, is_valid_shop, max_time }
 import ../machines { Run }

@@ -1,5 +1,5 @@
-// Why a run that meets its deadlines ends just as one that had none, and one that stops early
-// wouldn't have met them.
+// Why a simulation that meets its deadlines ends just as one that had none, and one that stops
+// early wouldn't have met them.
 
 part of dispatch
 

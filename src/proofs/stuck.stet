@@ -88,7 +88,7 @@ proof fn is_stuck_at_first_with_pieces(floor: Floor, order: Int, step: Int) {
   }
 }
 
-// A part that has no date when the run is over would never get one.
+// A part that has no date when the simulation is over would never get one.
 proof fn undated_parts_are_never_ready(floor: Floor) {
   require floor.is_over()
   claim every order, date in floor.part_finished_at {

@@ -18,7 +18,7 @@ static void test_an_offer_in_a_busy_shop_takes_a_few_quotes(void) {
 }
 
 // Nearly every release before the shop has emptied harms some order within days, so ruling them all
-// out shouldn't take as long as running the shop up to each one.
+// out shouldn't take as long as simulating the shop up to each one.
 static void test_a_release_costs_only_the_days_until_it_does_harm(void) {
   uint64_t seed = 1;
   for (int i = 0; i < PRIORITY_LISTS; i++) {

@@ -2,7 +2,7 @@
 #include "measure.h"
 #include "shops.h"
 
-// An offer runs the shop once without the order, and at most once for each plan in a short list.
+// An offer simulates the shop once without the order, and at most once for each plan in a short list.
 static void expect_cost_of_plans(const char *test, const Description *description, shopsim_Terms terms, int plans) {
   Outcome outcome = outcome_of_offer(description, terms);
   if (!outcome.is_safe) exit(1);
