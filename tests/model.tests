@@ -263,12 +263,17 @@ test "the shop that showed an operator leaving a lot where two shifts met" {
 // The model's shops are small, and run in the first minutes of 1970. These two carry its answers
 // over to the dates and the plants that a caller has.
 test "a shop runs the same in 2027, and at the end of 9999" (seed: u32) {
-  shop = either_sample(seed)
-  dates = model_finishes(shop)
+  shop = either_sample(seed).with_part_promises(seed)
+  model = run_model(shop)
   for seconds in [1_799_658_017, 253_402_300_799 - end_of_time] {
     later = shop.later_by(seconds)
-    expect finishes(later.plant, later.orders, later.now)
-      == dates.map(finish => if finish is :at(time) { Finish.at(time + seconds) } else { finish })
+    schedule = shop_with(later.plant, later.orders, later.now).schedule()
+    for order in 0..shop.orders.size {
+      finish = model.finish(order)
+      expect schedule.finishes[order]
+        == if finish is :at(time) { Finish.at(time + seconds) } else { finish }
+      expect schedule.part_dates[order] == model.part_date(order).map(time => time + seconds)
+    }
   }
 }
 

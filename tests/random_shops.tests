@@ -61,6 +61,7 @@ pub fn Sample.later_by(self, seconds: Int) -> Sample {
   for edit each in shop.orders {
     each.material_at += seconds
     each.promised = each.promised.map(date => date + seconds)
+    if edit each.part_promise is some(part) { part.date += seconds }
     for edit lot in each.started { lot.ready_at += seconds }
   }
 
