@@ -2,11 +2,11 @@
 
 import ./shopsim { Schedule, Shop }
 import ./src/checks { is_time }
+import ./src/dates { Dates }
 import ./src/delays {
   are_the_delays, are_the_part_delays, are_the_undated, no_undated_promise, is_done_by,
   is_first_undated_promise, is_harmed, keeps_part_promise, spares,
 }
-import ./src/floor { Dates }
 import ./src/offers { Plan, Terms }
 import ./src/orders { Order }
 import ./src/proofs/planning

@@ -5,9 +5,10 @@
 must not panic
 
 import ./src/checks { Problem, is_valid_order, is_valid_plant, is_valid_shop }
+import ./src/dates { Dates, Finish }
 import ./src/delays { Delay, PartDelay, no_undated_promise, is_part_done_by }
 import ./src/dispatch
-import ./src/floor { Dates, Finish, parts_are_there }
+import ./src/floor { parts_are_there }
 import ./src/labor { gets_its_labor, never_overlap }
 import ./src/machines { Run }
 import ./src/offers { Request, Terms, Trial }

@@ -1,7 +1,7 @@
 // Compares the open orders' dates with and without a new order.
 
 import ./checks { is_time }
-import ./floor { Dates, Finish }
+import ./dates { Dates, Finish }
 import ./orders { Order }
 
 // What a delay does to the date that the customer was given. A promise `slips` if it would have

@@ -3,8 +3,8 @@
 part proofs/stepping
 
 import ./checks { is_valid_shop }
-import ./floor { Floor, Task, is_real }
-import ./orders { Order }
+import ./floor { Floor }
+import ./orders { Order, Task, is_real }
 import ./plant { Plant }
 import ./queue { Queue, are_the_tasks, bakes_by_recipe, full_lot, has_lot, in_order, is_ready }
 import ./under_way { can_be_running }

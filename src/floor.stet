@@ -4,10 +4,11 @@
 part proofs/naming, proofs/stuck, proofs/tracking
 
 import ./checks { has_valid_lots, has_valid_shifts, is_valid_shop }
+import ./dates { Dates, Finish }
 import ./lots { Lots, Source }
 import ./machines { Labor, Machine, Portion, Run, Station }
 import ./operators { Timesheet, is_on_shift }
-import ./orders { Order, Step }
+import ./orders { Order, Step, Task, is_real }
 import ./plant { Plant }
 import ./proofs/counting {
   are_all_split_off, are_counted, are_due, differ_only_at, runs_of, undelivered,
@@ -28,23 +29,6 @@ import ./stock {
 import ./under_way {
   can_be_running, go_together, has_running_lot, is_possible, is_tended, is_under_way,
   named_operators_stay, need_for, opens_with_its_lots, placed_lots_of, placed_on,
-}
-
-// One step of one order.
-pub data Task { order: Size, step: Size }
-
-pub spec fn is_real(task: Task, orders: [Order]) -> Bool {
-  task.order < orders.size and task.step < orders[task.order].steps.size
-}
-
-// An order is `stuck_at` the first step that it can't complete before the shifts run out.
-pub type Finish = at(Int) | stuck_at(Size)
-
-// Both lists have an entry for each order.
-pub data Dates { finishes: List<Finish>, part_dates: List<Int?> }
-
-pub spec fn Dates.are_for(self, order_count: Int) -> Bool {
-  @finishes.size == order_count and @part_dates.size == order_count
 }
 
 data Delivery { time: Int, order: Size, next_step: Size }

@@ -1,9 +1,10 @@
 // Tries an order at each priority and release that the caller allows, and picks the plan to offer.
 
 import ./checks { Problem, is_time, is_valid_order, is_valid_shop, max_time }
+import ./dates { Dates }
 import ./delays
 import ./dispatch { Deadline, Simulation }
-import ./floor { Dates, Floor, parts_are_there }
+import ./floor { Floor, parts_are_there }
 import ./orders { Order }
 import ./plant { Plant }
 import ./proofs/counting { runs_of }

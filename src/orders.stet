@@ -81,3 +81,10 @@ pub fn Order.unstarted_pieces(self) -> Int {
 
   Int(@pieces - @started.sum(lot => i128(lot.pieces)) - @running.sum(lot => i128(lot.pieces)))
 }
+
+// One step of one order. Orders count from 0, as they were added.
+pub data Task { order: Size, step: Size }
+
+pub spec fn is_real(task: Task, orders: [Order]) -> Bool {
+  task.order < orders.size and task.step < orders[task.order].steps.size
+}

@@ -3,9 +3,9 @@
 part proofs/queuing
 
 import bitset { BitSet }
-import ./floor { Floor, Task, is_real }
+import ./floor { Floor }
 import ./lane { Lane }
-import ./orders { Order }
+import ./orders { Order, Task, is_real }
 import ./plant { Plant }
 import ./rules { skill_for }
 

@@ -1,8 +1,8 @@
 // Which plans may be offered, and which of two is better. Only claims use these.
 
 import ./checks { is_time, max_time }
+import ./dates { Dates }
 import ./delays { is_done_by, keeps_part_promise, spares }
-import ./floor { Dates }
 import ./offers { Plan, Terms }
 import ./orders { Order }
 

@@ -5,9 +5,10 @@
 // one release, which goes on from there with the material.
 
 import ./checks { is_time, is_valid_shop, max_time }
+import ./dates { Dates }
 import ./delays { is_done_by, is_part_done_by }
 import ./dispatch { Deadline, Simulation }
-import ./floor { Dates, Floor }
+import ./floor { Floor }
 import ./offers { Plan, Request }
 import ./orders { Order }
 import ./queue

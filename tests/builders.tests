@@ -2,7 +2,7 @@
 
 import /shopsim { Offer, Shop }
 import /src/checks { Fault, LotFault, Problem }
-import /src/floor { Finish }
+import /src/dates { Finish }
 import /src/machines { Machine, Run }
 import /src/operators { Operator, Shift }
 import /src/orders { Bake, Cut, Order, PartPromise, Step }

@@ -1,7 +1,7 @@
 // A slow, plain shop that ticks once a second and follows each piece by itself. It's written from
 // "How the shop is run" in README.md, and shares only the data types with the library.
 
-import /src/floor { Finish }
+import /src/dates { Finish }
 import /src/orders { Bake, Cut }
 import ./builders { finishes, shop_with }
 import ./random_shops { Sample, end_of_time, sample }

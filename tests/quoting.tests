@@ -1,5 +1,5 @@
+import /src/dates { Finish }
 import /src/delays { Delay, Promise }
-import /src/floor { Finish }
 import /src/machines { Machine }
 import /src/orders { Lot, Order }
 import /src/plant { Plant, Recipe }

@@ -2,7 +2,7 @@
 // had kept to that. There are two ways to describe the work that's on a machine.
 
 import /shopsim { Schedule }
-import /src/floor { Finish }
+import /src/dates { Finish }
 import /src/machines { Run }
 import /src/operators { Shift, Stint }
 import /src/orders { Lot, Order, RunningLot }

@@ -1,7 +1,7 @@
 // Lots that are in an oven now. Unless a test says otherwise, it's Monday 9:00.
 
 import /shopsim { Shop }
-import /src/floor { Finish }
+import /src/dates { Finish }
 import /src/machines { Machine }
 import /src/orders { Order, RunningLot }
 import /src/plant { Plant, Recipe }

@@ -1,7 +1,7 @@
 // Why an order's counters in `Lots` agree with its deliveries and with the runs on the machines.
 
 import ../checks { has_valid_lots, max_time }
-import ../lots { AwayLot, Lots, Source }
+import ../lots { AwayLot, Lots }
 import ../machines { Portion, Run, Station }
 import ../orders { Lot, Order, RunningLot }
 import ../stock { delivered, pieces_in, running_at }

@@ -5,8 +5,8 @@ import ../checks { max_time }
 import ../lots { Lots }
 import ../machines { Run, Station }
 import ../orders { Order }
-import ../stock { arrived, begun, begun_on, delivered, ended, ended_on, forever, pieces_in }
-import ./counting { added, added_by, are_counted, due_after, runs_of, total_on, undelivered }
+import ../stock { arrived, begun, begun_on, delivered, ended, ended_on, forever }
+import ./counting { added, added_by, are_counted, due_after, runs_of, undelivered }
 
 pub spec fn have_pieces(runs: [Run]) -> Bool {
   every run in runs {

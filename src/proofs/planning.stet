@@ -1,13 +1,13 @@
 // Why a plan can be simulated without checking its order again, what its release means for its
 // date, and why counting its finished pieces can't overflow.
 
-import ../checks { has_valid_lots, is_time, is_valid_shop, max_time }
+import ../checks { has_valid_lots, max_time }
 import ../machines { Run }
 import ../orders { Order }
 import ../plant { Plant }
 import ../ranking { needs_material }
 import ../stock { arrived, ended, ended_on, has_parts }
-import ../under_way { can_be_running, placed_lots_of }
+import ../under_way { can_be_running }
 import ./totals { are_real }
 
 // An order's priority, promise and material time have no bearing on its running lots.

@@ -2,12 +2,12 @@
 // there. Only the schedule comes into this.
 
 import ../checks { has_valid_lots, max_time }
-import ../floor { Finish }
+import ../dates { Finish }
 import ../machines { Run }
 import ../orders { Order }
 import ../stock {
-  arrived, begun, begun_on, delivered, ended, ended_on, forever, has_done, has_parts, is_ready_at,
-  makes_nothing_up, needing, pieces_in,
+  arrived, begun, delivered, ended, forever, has_done, has_parts, is_ready_at, makes_nothing_up,
+  needing, pieces_in,
 }
 import ./history { have_pieces }
 
