@@ -1,4 +1,8 @@
 // Works out how much of an order could be shipped by a date.
+//
+// The floor finds a part date from its counter of finished pieces, as the clock moves. That's no
+// use here, since an offer asks once the simulation is over, and the counter keeps no history. So
+// this adds up the runs, which costs a quote nothing. Both counts are proved to be `stock.arrived`.
 
 import ./checks { has_valid_lots }
 import ./floor { Floor, parts_are_there }
