@@ -70,10 +70,11 @@ pub fn Simulation.branch_at(edit self, time: Int) -> Simulation {
   claim terminates
   claim result.floor.orders == @floor.orders
 
+  @floor.expect_release(time)
   while @floor.now < time {
     decreases @floor.time_left()
 
-    if not @step(pause_at: time) { break }
+    if not @step() { break }
   }
 
   var branch = copy self
@@ -114,7 +115,7 @@ fn is_met(deadline: Deadline, floor: Floor) -> Bool {
 }
 
 // Starts all the work that it can, and moves the clock on. Returns false if there's no more to do.
-fn Simulation.step(edit self, pause_at: Int? = none) -> Bool {
+fn Simulation.step(edit self) -> Bool {
   claim if result { @floor.now > old @floor.now } else { @floor.is_over() }
   claim (old @floor).leads_to(@floor)
 
@@ -129,7 +130,7 @@ fn Simulation.step(edit self, pause_at: Int? = none) -> Bool {
     start_lot(edit @floor, task, @bakes)
   }
 
-  @floor.advance(pause_at)
+  @floor.advance()
 }
 
 // A lot that was left at the end of a shift blocks its machine, so it goes ahead of new work.

@@ -2,7 +2,7 @@
 // choice of what does start to dispatch.stet. This file has its state and those rules, and floor/
 // has what's done with it.
 
-part floor/opening, floor/clock, floor/starting, floor/ovens, floor/finishing
+part floor/opening, floor/clock, floor/starting, floor/ovens, floor/finishing, floor/holding
 part proofs/naming, proofs/stuck, proofs/tracking
 
 import ./checks { has_valid_lots, has_valid_shifts, is_valid_shop }
@@ -35,9 +35,6 @@ import ./under_way {
 
 data Delivery { time: Int, order: Size, next_step: Size }
 
-// Some of the pieces at an order's first step are treated as if they were yet to come.
-data Hold { order: Size, pieces: Int }
-
 pub type Floor {
   pub readonly plant: read Plant,
   pub readonly orders: [Order],
@@ -54,6 +51,7 @@ pub type Floor {
   deliveries: List<Delivery>,
   // The tasks that pieces reached when the clock last moved.
   pub readonly arrivals: List<Task> = [],
+  // Only an offer's trunks have one, as floor/holding.stet explains.
   hold: Hold? = none,
 }
   claim is_valid_shop(@plant, @orders, @now)
@@ -155,23 +153,6 @@ pub fn Floor.has_more_coming(self, task: Task) -> Bool {
   proved require is_real(task, @orders)
 
   @held_pieces(task) > 0 or @lots[task.order].has_more_coming(task.step)
-}
-
-fn Floor.held_pieces(self, task: Task) -> Int {
-  if @hold is some(hold) and hold.order == task.order and task.step == 0 { hold.pieces } else { 0 }
-}
-
-// Keeps an order's material from being used, as if it hadn't been delivered, until it's released.
-// The material has to be here, and nothing may have started since it came.
-pub fn Floor.hold_material(edit self, order: Size) {
-  proved require order < @orders.size
-
-  @hold = Hold { order, pieces: @orders[order].unstarted_pieces() }
-}
-
-pub fn Floor.release_material(edit self) {
-  hold = @hold.take() else return
-  @arrivals.push(Task { order: hold.order, step: 0 })
 }
 
 pub fn Floor.skill(self, task: Task) -> Int {

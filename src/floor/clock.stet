@@ -2,9 +2,8 @@
 
 part of floor
 
-// Moves the clock to the next time that anything changes, or to `pause_at` if that's on the way.
-// Returns false if nothing ever will change.
-pub fn Floor.advance(edit self, pause_at: Int? = none) -> Bool {
+// Moves the clock to the next time that anything changes. Returns false if nothing ever will.
+pub fn Floor.advance(edit self) -> Bool {
   claim if (old self).is_tracked() {
     if result { @now > old @now } else { @is_over() }
   }
@@ -12,7 +11,7 @@ pub fn Floor.advance(edit self, pause_at: Int? = none) -> Bool {
   claim if (old self).is_tracked() { (old self).leads_to(self) }
 
   next = @next_change() else return false
-  @advance_to(if pause_at is some(time) and @now < time < next { time } else { next })
+  @advance_to(@release_before(next) else next)
   proof if (old self).is_tracked() { tracked_after_advance(old self, self) }
   true
 }
