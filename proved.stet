@@ -1,20 +1,28 @@
 // Rules about several calls, which are proved for every shop and order.
 
-import ./shopsim { Schedule, Shop }
+import ./shopsim { Quote, Schedule, Shop }
 import ./src/checks { is_time }
 import ./src/dates { Dates }
-import ./src/delays {
-  are_the_delays, are_the_part_delays, are_the_undated, no_undated_promise, is_done_by,
-  is_first_undated_promise, is_harmed, keeps_part_promise, spares,
+import ./src/harm {
+  are_the_delays, are_the_undated, date_in, is_first_undated_promise, is_harmed, keeps,
+  no_undated_promise, promise_of, spares,
 }
 import ./src/offers { Plan, Terms }
-import ./src/orders { Order }
+import ./src/orders { Order, Shipment }
 import ./src/proofs/planning
 import ./src/ranking { is_allowed, is_safe, meets_wanted, ranks_ahead }
 import ./src/stock { arrived }
 
 fn dates_in(schedule: Schedule) -> Dates {
   Dates { finishes: schedule.finishes, part_dates: schedule.part_dates }
+}
+
+// `after` has the open orders' dates, and then the new one's.
+spec fn is_quote_for(quote: Quote, orders: [Order], before: Dates, after: Dates) -> Bool {
+  are_the_delays(quote.delays, quote.part_delays, orders, before, after)
+    and are_the_undated(quote.undated, orders, before)
+    and quote.finish == after.finishes[orders.size]
+    and quote.part_date == after.part_dates[orders.size]
 }
 
 // A quote says exactly what the schedule becomes if its order is then accepted.
@@ -28,23 +36,7 @@ pub fn is_quote_kept(shop: Shop, order: Order) -> ProofOnly<Bool> {
   accepted.add_order(order)
   after = dates_in(accepted.schedule())
 
-  proof_only(
-    quote.finish == after.finishes[shop.orders.size]
-      and quote.part_date == after.part_dates[shop.orders.size]
-      and are_the_delays(
-        quote.delays,
-        shop.orders,
-        before.finishes,
-        after.finishes[..shop.orders.size],
-      )
-      and are_the_part_delays(
-        quote.part_delays,
-        shop.orders,
-        before.part_dates,
-        after.part_dates[..shop.orders.size],
-      )
-      and are_the_undated(quote.undated, shop.orders, before.finishes)
-  )
+  proof_only(is_quote_for(quote, shop.orders, before, after))
 }
 
 // An order that could be added is booked just if it would keep its promises, and is known to harm
@@ -61,9 +53,8 @@ pub fn is_booking_right(shop: Shop, order: Order, margin: Int) -> ProofOnly<Bool
   spec can_tell = is_time(margin)
     and order.promised is not none
     and no_undated_promise(count, shop.orders, before)
-  spec is_in_time =
-    order.promised is some(date) and is_done_by(after.finishes[count], date - margin)
-  spec is_part_in_time = keeps_part_promise(order, after.part_dates[count], margin)
+  spec is_in_time = keeps(order.promised, date_in(after, count, :whole), margin)
+  spec is_part_in_time = keeps(promise_of(order, :part), date_in(after, count, :part), margin)
 
   var booked = copy shop
   booked.book(order, margin) catch problem {
@@ -97,10 +88,15 @@ pub fn is_booking_right(shop: Shop, order: Order, margin: Int) -> ProofOnly<Bool
   )
 }
 
-// Whatever the margin, a booking lets no customer down. An order that had a date or a promise has a
-// date before and after. If it was on time it still is, and if it was late it's no later. The new
-// order is on time too.
-pub fn is_nobody_let_down(shop: Shop, order: Order, margin: Int) -> ProofOnly<Bool> {
+// Whatever the margin, a booking lets no customer down, over a whole order or a part. A shipment
+// that had a date or a promise has a date before and after. If it was on time it still is, and if
+// it was late it's no later. The new order has a promise, and is on time too.
+pub fn is_nobody_let_down(
+  shop: Shop,
+  order: Order,
+  margin: Int,
+  shipment: Shipment,
+) -> ProofOnly<Bool> {
   claim if succeeds { result }
 
   before = dates_in(shop.schedule())
@@ -108,38 +104,17 @@ pub fn is_nobody_let_down(shop: Shop, order: Order, margin: Int) -> ProofOnly<Bo
   booked.book(order, margin)
   after = dates_in(booked.schedule())
 
-  proof_only(
-    order.promised is some(promised)
-      and is_done_by(after.finishes[shop.orders.size], promised)
-      and keeps_part_promise(order, after.part_dates[shop.orders.size], 0)
-      and every i,
-    other in shop.orders {
-      if other.promised is not none or before.finishes[i] is :at(_) {
-        before.finishes[i] is :at(was)
-          and after.finishes[i] is :at(time)
-          and if other.promised is some(date) { time <= max(was, date) }
-      }
-    },
-  )
-}
+  spec is_on_time = order.promised is not none
+    and keeps(promise_of(order, shipment), date_in(after, shop.orders.size, shipment), 0)
+  spec are_others_kept = every i, other in shop.orders {
+    if promise_of(other, shipment) is not none or date_in(before, i, shipment) is not none {
+      date_in(before, i, shipment) is some(was)
+        and date_in(after, i, shipment) is some(time)
+        and if promise_of(other, shipment) is some(date) { time <= max(was, date) }
+    }
+  }
 
-// The same goes for each part that was promised, whether or not its order has a date.
-pub fn is_no_part_let_down(shop: Shop, order: Order, margin: Int) -> ProofOnly<Bool> {
-  claim if succeeds { result }
-
-  before = shop.schedule().part_dates
-  var booked = copy shop
-  booked.book(order, margin)
-  after = booked.schedule().part_dates
-
-  proof_only(
-    every i,
-    other in shop.orders {
-      if other.part_promise is some(part) {
-        before[i] is some(was) and after[i] is some(time) and time <= max(was, part.date)
-      }
-    },
-  )
+  proof_only(is_on_time and are_others_kept)
 }
 
 // With good data, an offer is refused just if there is an undated promise, and names the first.
@@ -303,21 +278,5 @@ pub fn is_offer_kept(shop: Shop, order: Order, terms: Terms) -> ProofOnly<Bool> 
   booked.book(promised, terms.margin) catch _ { return proof_only(false) }
   after = dates_in(booked.schedule())
 
-  proof_only(
-    offer.quote.finish == after.finishes[shop.orders.size]
-      and offer.quote.part_date == after.part_dates[shop.orders.size]
-      and are_the_delays(
-        offer.quote.delays,
-        shop.orders,
-        before.finishes,
-        after.finishes[..shop.orders.size],
-      )
-      and are_the_part_delays(
-        offer.quote.part_delays,
-        shop.orders,
-        before.part_dates,
-        after.part_dates[..shop.orders.size],
-      )
-      and are_the_undated(offer.quote.undated, shop.orders, before.finishes)
-  )
+  proof_only(is_quote_for(offer.quote, shop.orders, before, after))
 }

@@ -6,9 +6,10 @@ must not panic
 
 import ./src/checks { Problem, is_valid_order, is_valid_plant, is_valid_shop }
 import ./src/dates { Dates, Finish }
-import ./src/delays { Delay, PartDelay, no_undated_promise, is_part_done_by }
+import ./src/delays { Delay, PartDelay }
 import ./src/dispatch
 import ./src/floor { parts_are_there }
+import ./src/harm { is_done_by, no_undated_promise }
 import ./src/labor { gets_its_labor, never_overlap }
 import ./src/machines { Run }
 import ./src/offers { Request, Terms, Trial }
@@ -208,7 +209,7 @@ export fn Shop.schedule(self) -> Schedule {
   // It's never after the order's own date.
   claim every order, finish in result.finishes {
     if finish is :at(time) and @orders[order].part_promise is not none {
-      is_part_done_by(result.part_dates[order], time)
+      is_done_by(result.part_dates[order], time)
     }
   }
 
@@ -247,16 +248,13 @@ export fn Shop.quote(self, order: Order) -> Quote fails Problem {
 fn Shop.quote_from(self, before: Dates, after: Dates) -> Quote {
   proved require before.are_for(@orders.size) and after.are_for(@orders.size + 1)
 
+  (delayed, part_delays) = delays.find_delays(@orders, before, after)
   Quote {
     finish: after.finishes[@orders.size],
-    delays: delays.find_delays(@orders, before.finishes, after.finishes[..@orders.size]),
-    undated: delays.find_undated(@orders, before.finishes),
+    delays: delayed,
+    undated: delays.find_undated(@orders, before),
     part_date: after.part_dates[@orders.size],
-    part_delays: delays.find_part_delays(
-      @orders,
-      before.part_dates,
-      after.part_dates[..@orders.size],
-    ),
+    part_delays,
   }
 }
 

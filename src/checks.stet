@@ -181,7 +181,7 @@ pub fn check_order(order: Order, plant: Plant) fails Problem {
   if started + running > order.pieces { fail :too_many_started }
 }
 
-fn has_valid_dates(order: Order) -> Bool {
+pub fn has_valid_dates(order: Order) -> Bool {
   if order.promised is some(promised) and not is_time(promised) { return false }
   if order.part_promise is some(part) and not is_time(part.date) { return false }
   is_time(order.material_at)

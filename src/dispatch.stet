@@ -4,13 +4,13 @@ part proofs/stepping
 
 import ./checks { is_valid_shop }
 import ./floor { Floor }
-import ./orders { Order, Task, is_real }
+import ./orders { Order, Shipment, Task, is_real }
 import ./plant { Plant }
 import ./queue { Queue, are_the_tasks, bakes_by_recipe, full_lot, has_lot, in_order, is_ready }
 import ./under_way { can_be_running }
 
-// An order, or else its promised part, has to be finished by `time`.
-pub data Deadline { time: Int, order: Size, is_for_part: Bool = false }
+// One of an order's shipments has to be finished by `time`.
+pub data Deadline { time: Int, order: Size, shipment: Shipment }
 
 // The shop on its way from `now` to the end of its work. A run is one lot's stay on a machine.
 pub type Simulation { pub readonly floor: Floor, waiting: Queue, bakes: List<List<Task>> }
@@ -110,7 +110,7 @@ fn is_met(deadline: Deadline, floor: Floor) -> Bool {
   proved require deadline.order < floor.orders.size
   claim result == meets(floor, deadline)
 
-  dates = if deadline.is_for_part { floor.part_finished_at } else { floor.finished_at }
+  dates = if deadline.shipment is :part { floor.part_finished_at } else { floor.finished_at }
   dates[deadline.order] is some(time) and time <= deadline.time
 }
 

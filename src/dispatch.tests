@@ -21,12 +21,12 @@ const two_orders = [
 
 test "a simulation stops once it has missed a deadline, and otherwise goes to the end" {
   cases = [
-    (Deadline { time: 29, order: 0 }, false, 30),
-    (Deadline { time: 30, order: 0 }, true, 100),
-    (Deadline { time: 19, order: 0, is_for_part: true }, false, 20),
-    (Deadline { time: 20, order: 0, is_for_part: true }, true, 100),
-    (Deadline { time: -5, order: 0 }, false, 0),
-    (Deadline { time: 5000, order: 1 }, false, 100),
+    (Deadline { time: 29, order: 0, shipment: :whole }, false, 30),
+    (Deadline { time: 30, order: 0, shipment: :whole }, true, 100),
+    (Deadline { time: 19, order: 0, shipment: :part }, false, 20),
+    (Deadline { time: 20, order: 0, shipment: :part }, true, 100),
+    (Deadline { time: -5, order: 0, shipment: :whole }, false, 0),
+    (Deadline { time: 5000, order: 1, shipment: :whole }, false, 100),
   ]
 
   for (deadline, is_in_time, stopped_at) in cases {

@@ -53,6 +53,9 @@ pub data RunningLot {
 // The customer was told that this many of an order's pieces, any of them, would be ready by `date`.
 pub data PartPromise { pieces: Int, date: Int }
 
+// What can be promised for an order: all of its pieces, or the part that goes early.
+pub type Shipment = whole | part
+
 pub data Order {
   // The caller's own number for the order.
   id: Int,
@@ -72,6 +75,10 @@ pub data Order {
 }
 
 pub fn Order.has_promise(self) -> Bool { @promised is not none or @part_promise is not none }
+
+pub fn Order.promise_for(self, shipment: Shipment) -> Int? {
+  if shipment is :whole { @promised } else { @part_promise?.date }
+}
 
 // The pieces that wait for `material_at`.
 pub fn Order.unstarted_pieces(self) -> Int {

@@ -2,7 +2,7 @@
 
 import ./checks { is_time, max_time }
 import ./dates { Dates }
-import ./delays { is_done_by, keeps_part_promise, spares }
+import ./harm { date_in, is_done_by, keeps, promise_of, spares }
 import ./offers { Plan, Terms }
 import ./orders { Order }
 
@@ -27,10 +27,9 @@ pub spec fn is_safe(
   after: Dates,
   margin: Int,
 ) -> Bool {
-  after.finishes.get(orders.size) is some(finish)
-    and is_done_by(finish, max_time - margin)
+  is_done_by(date_in(after, orders.size, :whole), max_time - margin)
+    and keeps(promise_of(order, :part), date_in(after, orders.size, :part), margin)
     and spares(orders.size, orders, before, after, margin)
-    and keeps_part_promise(order, after.part_dates[orders.size], margin)
 }
 
 pub spec fn meets_wanted(finish: Int, terms: Terms) -> Bool {

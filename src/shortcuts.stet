@@ -6,11 +6,11 @@
 
 import ./checks { is_time, is_valid_shop, max_time }
 import ./dates { Dates }
-import ./delays { is_done_by, is_part_done_by }
 import ./dispatch { Deadline, Simulation }
 import ./floor { Floor }
+import ./harm { date_in, is_done_by }
 import ./offers { Plan, Request }
-import ./orders { Order }
+import ./orders { Order, Shipment }
 import ./queue
 import ./ranking { is_safe }
 import ./under_way { can_be_running }
@@ -108,11 +108,7 @@ pub fn Shortcuts.note(edit self, plan: Plan, floor: Floor) {
 }
 
 pub spec fn is_met_by(dates: Dates, deadline: Deadline) -> Bool {
-  if deadline.is_for_part {
-    dates.part_dates.get(deadline.order) is some(date) and is_part_done_by(date, deadline.time)
-  } else {
-    dates.finishes.get(deadline.order) is some(finish) and is_done_by(finish, deadline.time)
-  }
+  is_done_by(date_in(dates, deadline.order, deadline.shipment), deadline.time)
 }
 
 // Returns what a plan has to meet to be safe, with the new order finished by `latest`.
@@ -121,26 +117,24 @@ pub fn deadlines_for(request: Request, latest: Int) -> List<Deadline> {
   claim every deadline in result { deadline.order <= request.orders.size }
   claim every after: Dates {
     if is_safe(request.orders, request.order, request.before, after, request.terms.margin)
-        and is_done_by(after.finishes[request.orders.size], latest) {
+        and is_done_by(date_in(after, request.orders.size, :whole), latest) {
       every deadline in result { is_met_by(after, deadline) }
     }
   }
 
   margin = request.terms.margin
   new_order = request.orders.size
-  var deadlines: List<Deadline> = [Deadline { time: latest, order: new_order }]
+  var deadlines: List<Deadline> = [Deadline { time: latest, order: new_order, shipment: :whole }]
   if request.order.part_promise is some(part) {
-    deadlines.push(Deadline { time: part.date - margin, order: new_order, is_for_part: true })
+    deadlines.push(Deadline { time: part.date - margin, order: new_order, shipment: :part })
   }
 
   for i, order in request.orders {
-    if request.before.finishes[i] is :at(was) {
-      time = if order.promised is some(date) { max(was, date - margin) } else { Int.max_value() }
-      deadlines.push(Deadline { time, order: i })
-    }
-
-    if order.part_promise is some(part) and request.before.part_dates[i] is some(was) {
-      deadlines.push(Deadline { time: max(was, part.date - margin), order: i, is_for_part: true })
+    for shipment in Shipment.all {
+      was = request.before.date_of(i, shipment) else continue
+      promised = order.promise_for(shipment)
+      time = if promised is some(date) { max(was, date - margin) } else { Int.max_value() }
+      deadlines.push(Deadline { time, order: i, shipment })
     }
   }
 

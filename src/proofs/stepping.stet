@@ -24,6 +24,6 @@ pub spec fn Simulation.outcome(self) -> Floor {
 }
 
 pub spec fn meets(floor: Floor, deadline: Deadline) -> Bool {
-  dates = if deadline.is_for_part { floor.part_finished_at } else { floor.finished_at }
+  dates = if deadline.shipment is :part { floor.part_finished_at } else { floor.finished_at }
   dates.get(deadline.order) is some(some(time)) and time <= deadline.time
 }
