@@ -16,6 +16,7 @@ import ./src/offers { Request, Terms, Trial }
 import ./src/operators { Stint, may_work }
 import ./src/orders { Order }
 import ./src/plant { Plant }
+import ./src/promises
 import ./src/proofs/counting
 import ./src/proofs/staffing
 import ./src/proofs/totals
@@ -274,8 +275,7 @@ export fn Shop.offer(self, order: Order, terms: Terms) -> Answer fails Problem {
   offers.check_terms(terms)
   @check_new(order)
 
-  before = @dates()
-  @refuse_undated_promise(before)
+  before = @dates_for_promises()
   best = @request(before, order, terms).choose().best
   quote = @quote_from(before, best.dates)
   finish = best.safe_finish else return :no_safe_plan(quote)
@@ -303,14 +303,6 @@ spec fn Shop.is_answer_for(self, best: Trial, before: Dates, terms: Terms, answe
   }
 }
 
-fn Shop.refuse_undated_promise(self, before: Dates) fails Problem {
-  proved require before.are_for(@orders.size)
-
-  if delays.first_undated_promise(@orders, before) is some(index) {
-    fail :undated_promise(@orders[index].id)
-  }
-}
-
 pub fn Shop.request(self, before: Dates, order: Order, terms: Terms) -> Request {
   Request { plant: @plant, orders: @orders, now: @now, before, order, terms }
 }
@@ -330,24 +322,20 @@ export fn Shop.book(edit self, order: Order, margin: Int) fails Problem {
   @check_new(order)
   promised = order.promised else fail :no_promise
 
+  // With no promise to check, the open orders' own dates can wait until harm is looked for. That
+  // saves a simulation if the new order is late.
+  var before: Dates? = none
+  if @orders.any(other => other.has_promise()) { before = @dates_for_promises() }
+
   after = dispatch.simulate_shop(@plant, @orders + [order], @now).dates()
-  missed: Problem? = match after.finishes[@orders.size] {
-    :stuck_at(_) => :misses_promise
-    :at(finish) if finish > promised - margin => :misses_promise
-    :at(_) if delays.misses_part_promise(order, after.part_dates[@orders.size], margin) =>
-      :misses_part_promise
-    else => none
+  own = promises.own_deadlines(order, @orders.size, promised - margin, margin)
+  if promises.first_missed(own, after) is some(missed) {
+    fail if missed.shipment is :whole { :misses_promise } else { :misses_part_promise }
   }
 
-  // If nothing was promised to anyone else, that's the first reason, and needs no second
-  // simulation.
-  if missed is some(problem) and not @orders.any(other => other.has_promise()) { fail problem }
-
-  before = @dates()
-  @refuse_undated_promise(before)
-  if missed is some(problem) { fail problem }
-  if delays.first_harmed(@orders, before, after, margin) is some(index) {
-    fail :harms_order(@orders[index].id)
+  others = promises.open_deadlines(@orders, before else @dates(), margin)
+  if promises.first_missed(others, after) is some(missed) {
+    fail :harms_order(@orders[missed.order].id)
   }
 
   @orders.push(order)
@@ -357,6 +345,16 @@ fn Shop.dates(self) -> Dates {
   claim result.are_for(@orders.size)
 
   dispatch.simulate_shop(@plant, @orders, @now).dates()
+}
+
+// The open orders' dates, which are refused if they leave a promise undated.
+fn Shop.dates_for_promises(self) -> Dates fails Problem {
+  dates = @dates()
+  if promises.first_undated_promise(@orders, dates) is some(index) {
+    fail :undated_promise(@orders[index].id)
+  }
+
+  dates
 }
 
 // Says what was wrong, in English.

@@ -1,4 +1,4 @@
-// When the orders in a simulation are finished.
+// When the orders in a simulation are finished, and when they have to be.
 
 import ./orders { Shipment }
 
@@ -23,3 +23,6 @@ pub fn Dates.date_of(self, order: Size, shipment: Shipment) -> Int? {
   if shipment is :part { return @part_dates[order] }
   if @finishes[order] is :at(time) { time } else { none }
 }
+
+// One of an order's shipments has to be finished by `time`.
+pub data Deadline { time: Int, order: Size, shipment: Shipment }

@@ -1,11 +1,7 @@
 // Compares the open orders' dates with and without a new order.
 
-import ./checks { has_valid_dates, is_time }
 import ./dates { Dates, Finish }
-import ./harm {
-  are_the_delays, are_the_undated, has_undated_promise, is_harmed, keeps, no_undated_promise,
-  promise_of, spares,
-}
+import ./harm { are_the_delays, are_the_undated }
 import ./orders { Order, Shipment }
 
 // What a delay does to the date that the customer was given. A promise `slips` if it would have
@@ -79,50 +75,4 @@ pub fn find_undated(orders: [Order], before: Dates) -> List<Int> {
   }
 
   ids
-}
-
-// Returns the position of the first order that has a promised shipment with no date. There's no
-// telling whether a new order would harm it.
-pub fn first_undated_promise(orders: [Order], before: Dates) -> Size? {
-  proved require before.are_for(orders.size)
-  claim no_undated_promise(result else orders.size, orders, before)
-  claim if result is some(i) { has_undated_promise(i, orders, before) }
-
-  for i, order in orders {
-    for shipment in Shipment.all {
-      if order.promise_for(shipment) is not none and before.date_of(i, shipment) is none {
-        return i
-      }
-    }
-  }
-
-  none
-}
-
-// Returns the position of the first order that has a shipment that's delayed, and then has no date,
-// or finishes later than its promise less the margin. `after` ends with the new order's dates.
-pub fn first_harmed(orders: [Order], before: Dates, after: Dates, margin: Int) -> Size? {
-  proved require before.are_for(orders.size) and after.are_for(orders.size + 1) and is_time(margin)
-  proved require every order in orders { has_valid_dates(order) }
-  claim spares(result else orders.size, orders, before, after, margin)
-  claim if result is some(i) { is_harmed(i, orders, before, after, margin) }
-
-  for i, order in orders {
-    for shipment in Shipment.all {
-      if setback(order, i, shipment, before, after) is none { continue }
-      time = after.date_of(i, shipment) else return i
-      if order.promise_for(shipment) is some(date) and time > date - margin { return i }
-    }
-  }
-
-  none
-}
-
-pub fn misses_part_promise(order: Order, part_date: Int?, margin: Int) -> Bool {
-  proved require is_time(margin) and has_valid_dates(order)
-  claim result == not keeps(promise_of(order, :part), part_date, margin)
-
-  part = order.part_promise else return false
-  time = part_date else return true
-  time > part.date - margin
 }

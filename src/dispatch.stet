@@ -3,14 +3,12 @@
 part proofs/stepping
 
 import ./checks { is_valid_shop }
+import ./dates { Deadline }
 import ./floor { Floor }
-import ./orders { Order, Shipment, Task, is_real }
+import ./orders { Order, Task, is_real }
 import ./plant { Plant }
 import ./queue { Queue, are_the_tasks, bakes_by_recipe, full_lot, has_lot, in_order, is_ready }
 import ./under_way { can_be_running }
-
-// One of an order's shipments has to be finished by `time`.
-pub data Deadline { time: Int, order: Size, shipment: Shipment }
 
 // The shop on its way from `now` to the end of its work. A run is one lot's stay on a machine.
 pub type Simulation { pub readonly floor: Floor, waiting: Queue, bakes: List<List<Task>> }

@@ -1,7 +1,7 @@
 // What it means to keep a promise, and to delay or harm an order. Each is said once, of a shipment,
 // and so is the same for a whole order and for its part. Only claims use these.
 
-import ./dates { Dates }
+import ./dates { Dates, Deadline }
 import ./delays { Delay, PartDelay, Promise }
 import ./orders { Order, Shipment }
 
@@ -21,6 +21,10 @@ pub spec fn date_in(dates: Dates, i: Int, shipment: Shipment) -> Int? {
 
 pub spec fn is_done_by(date: Int?, deadline: Int) -> Bool {
   date is some(time) and time <= deadline
+}
+
+pub spec fn is_met_by(dates: Dates, deadline: Deadline) -> Bool {
+  is_done_by(date_in(dates, deadline.order, deadline.shipment), deadline.time)
 }
 
 // A shipment that wasn't promised has no promise to miss.

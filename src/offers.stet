@@ -1,17 +1,18 @@
 // Tries an order at each priority and release that the caller allows, and picks the plan to offer.
 
 import ./checks { Problem, is_time, is_valid_order, is_valid_shop, max_time }
-import ./dates { Dates }
-import ./delays
-import ./dispatch { Deadline, Simulation }
+import ./dates { Dates, Deadline }
+import ./dispatch { Simulation }
 import ./floor { Floor, parts_are_there }
+import ./harm { date_in, is_done_by, is_met_by, keeps, promise_of, spares }
 import ./orders { Order }
 import ./plant { Plant }
+import ./promises
 import ./proofs/counting { runs_of }
 import ./proofs/planning
 import ./ranking { are_valid_terms, is_allowed, is_safe, needs_material }
 import ./shipment
-import ./shortcuts { Shortcuts, deadlines_for, is_met_by }
+import ./shortcuts { Shortcuts }
 import ./under_way { can_be_running }
 
 // What an offer may choose from. Order and repeats in the lists don't matter.
@@ -202,7 +203,8 @@ fn Request.weigh(
     latest = latest_finish(plan, choice.best, @terms) else return
     if plan.release > latest and @order.unstarted_pieces() > 0 { return }
     if shortcuts.is_repeat(plan) { return choice.pass_over(plan) }
-    deadlines = deadlines_for(self, latest)
+    deadlines = @deadlines(latest)
+    deadlines.sort_by_int(deadline => deadline.time)
     if shortcuts.fails_on_branch(plan, deadlines) { return choice.pass_over(plan) }
   }
 
@@ -310,14 +312,26 @@ fn Request.safe_finish(self, after: Dates) -> Int? {
   claim (result is not none) == is_safe(@orders, @order, @before, after, @terms.margin)
   claim if result is some(finish) { after.finishes[@orders.size] == :at(finish) }
 
-  :at(finish) = after.finishes[@orders.size] else return none
-  if finish > max_time - @terms.margin { return none }
-  if delays.misses_part_promise(@order, after.part_dates[@orders.size], @terms.margin) {
-    return none
+  // The date to promise is the finish plus the margin, and has to be in range.
+  if promises.first_missed(@deadlines(max_time - @terms.margin), after) is not none { return none }
+  after.date_of(@orders.size, :whole)
+}
+
+// What a plan has to meet for its booking to be accepted, with the new order finished by `latest`.
+pub fn Request.deadlines(self, latest: Int) -> List<Deadline> {
+  proved require @is_valid()
+  claim every deadline in result { deadline.order <= @orders.size }
+  claim every after: Dates {
+    if after.are_for(@orders.size + 1) {
+      result.all(deadline => is_met_by(after, deadline))
+        == (is_done_by(date_in(after, @orders.size, :whole), latest)
+          and keeps(promise_of(@order, :part), date_in(after, @orders.size, :part), @terms.margin)
+          and spares(@orders.size, @orders, @before, after, @terms.margin))
+    }
   }
 
-  harmed = delays.first_harmed(@orders, @before, after, @terms.margin)
-  if harmed is none { finish } else { none }
+  promises.open_deadlines(@orders, @before, @terms.margin)
+    + promises.own_deadlines(@order, @orders.size, latest, @terms.margin)
 }
 
 // The wanted date if `finish` meets it, or else the earliest that leaves the margin in hand.

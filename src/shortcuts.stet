@@ -5,14 +5,12 @@
 // one release, which goes on from there with the material.
 
 import ./checks { is_time, is_valid_shop, max_time }
-import ./dates { Dates }
-import ./dispatch { Deadline, Simulation }
+import ./dates { Deadline }
+import ./dispatch { Simulation }
 import ./floor { Floor }
-import ./harm { date_in, is_done_by }
 import ./offers { Plan, Request }
-import ./orders { Order, Shipment }
+import ./orders { Order }
 import ./queue
-import ./ranking { is_safe }
 import ./under_way { can_be_running }
 
 // A plan that passes on a branch has to be simulated again from the start, so branches only pay in
@@ -105,39 +103,4 @@ pub fn Shortcuts.note(edit self, plan: Plan, floor: Floor) {
   }
 
   @repeats_until[@place(plan)] = first_use
-}
-
-pub spec fn is_met_by(dates: Dates, deadline: Deadline) -> Bool {
-  is_done_by(date_in(dates, deadline.order, deadline.shipment), deadline.time)
-}
-
-// Returns what a plan has to meet to be safe, with the new order finished by `latest`.
-pub fn deadlines_for(request: Request, latest: Int) -> List<Deadline> {
-  proved require request.is_valid()
-  claim every deadline in result { deadline.order <= request.orders.size }
-  claim every after: Dates {
-    if is_safe(request.orders, request.order, request.before, after, request.terms.margin)
-        and is_done_by(date_in(after, request.orders.size, :whole), latest) {
-      every deadline in result { is_met_by(after, deadline) }
-    }
-  }
-
-  margin = request.terms.margin
-  new_order = request.orders.size
-  var deadlines: List<Deadline> = [Deadline { time: latest, order: new_order, shipment: :whole }]
-  if request.order.part_promise is some(part) {
-    deadlines.push(Deadline { time: part.date - margin, order: new_order, shipment: :part })
-  }
-
-  for i, order in request.orders {
-    for shipment in Shipment.all {
-      was = request.before.date_of(i, shipment) else continue
-      promised = order.promise_for(shipment)
-      time = if promised is some(date) { max(was, date - margin) } else { Int.max_value() }
-      deadlines.push(Deadline { time, order: i, shipment })
-    }
-  }
-
-  deadlines.sort_by_int(deadline => deadline.time)
-  deadlines
 }
