@@ -213,7 +213,7 @@ The proofs stop in these places:
 - **A schedule is proved to be possible, but not to be prompt.** One that left machines idle, or called every order stuck, would meet all of those rules. That work starts as soon as it can, and the choices under "How the shop is run", are only tested. Random shops are compared with a plain model that follows every piece second by second.
 - **That recording a promise or a part promise moves no work is only tested,** on random shops. Two things depend on it: that an order keeps its quoted dates if you give it a promise before adding it, and that an offer can be booked straight away and then goes as quoted. Booking its `pieces_by_wanted` as a part promise is only tested too.
 - **That a shop keeps its dates and part dates when it's made again partway through its schedule is only tested,** on random shops, with the orders added in the same sequence.
-- **That two kinds of plan couldn't have won is only tested:** those that are skipped as repeats, and those that are cut short in a copy of a shared run, which src/offers.stet marks as passed over. Offers in random shops are compared with trying every plan. A mistake there could cost you a better date, or give `no_safe_plan` wrongly, but couldn't make an offer unsafe.
+- **That two kinds of plan couldn't have won is only tested:** those that are skipped as repeats, and those that are cut short in a copy of a shared run, which src/search.stet marks as passed over. Offers in random shops are compared with trying every plan. A mistake there could cost you a better date, or give `no_safe_plan` wrongly, but couldn't make an offer unsafe.
 - **Which data counts as bad, and the reason that's given, are only tested,** on both sides of each limit.
 - **The C callers, quoting from several threads, and time and memory** are only tested or measured. hosts/c/costs/ has the tests of cost.
 

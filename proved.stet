@@ -11,6 +11,7 @@ import ./src/offers { Plan, Terms }
 import ./src/orders { Order, Shipment }
 import ./src/proofs/planning
 import ./src/ranking { is_allowed, is_safe, meets_wanted, ranks_ahead }
+import ./src/search
 import ./src/stock { arrived }
 
 fn dates_in(schedule: Schedule) -> Dates {
@@ -133,8 +134,8 @@ pub fn is_offer_refused_rightly(shop: Shop, order: Order, terms: Terms) -> Proof
   proof_only(no_undated_promise(shop.orders.size, shop.orders, before))
 }
 
-// The rules about offers also call `try_plan` on the plan that they're about, since the prover only
-// uses a function's claims where it's known to return.
+// The rules about offers also call `plain_trial` on the plan that they're about, since the prover
+// only uses a function's claims where it's known to return.
 
 fn planned(order: Order, plan: Plan) -> Order {
   Order { ..order, priority: plan.priority, material_at: plan.release }
@@ -158,9 +159,9 @@ pub fn is_offer_right(shop: Shop, order: Order, terms: Terms) -> ProofOnly<Bool>
   before = dates_in(shop.schedule())
   after = schedule_with(shop, chosen)
   request = shop.request(before, order, terms)
-  trial = request.try_plan(plan)
+  trial = request.plain_trial(plan)
   prove trial.dates == dates_in(after)
-  prove trial == request.choose().best
+  prove trial == search.choose(request).best
   prove offer.quote == quote
   prove offer.pieces_by_wanted == trial.pieces_by_wanted
 
@@ -203,9 +204,9 @@ pub fn is_offer_best(shop: Shop, order: Order, terms: Terms, rival: Plan) -> Pro
   before = dates_in(shop.schedule())
   after = dates_in(schedule_with(shop, planned(order, rival)))
   request = shop.request(before, order, terms)
-  trial = request.try_plan(rival)
+  trial = request.plain_trial(rival)
   prove trial.dates == after
-  choice = request.choose()
+  choice = search.choose(request)
   best = choice.best
   prove (answer is :offer(_)) == (best.safe_finish is not none)
 
@@ -235,8 +236,8 @@ pub fn is_obstacle_shown(shop: Shop, order: Order, terms: Terms, plan: Plan) -> 
   quote = shop.quote(planned(order, plan))
   before = dates_in(shop.schedule())
   request = shop.request(before, order, terms)
-  trial = request.try_plan(plan)
-  best = request.choose().best
+  trial = request.plain_trial(plan)
+  best = search.choose(request).best
   prove best.safe_finish is none
   prove if best.plan == plan { best == trial }
   prove if best.plan == plan { shown == quote }
@@ -260,14 +261,14 @@ pub fn is_offer_kept(shop: Shop, order: Order, terms: Terms) -> ProofOnly<Bool> 
   promised = Order { ..chosen, promised: offer.promise }
   before = dates_in(shop.schedule())
   request = shop.request(before, order, terms)
-  trial = request.try_plan(Plan { priority: offer.priority, release: offer.release })
+  trial = request.plain_trial(Plan { priority: offer.priority, release: offer.release })
 
   proof planning.still_fits(request.plant, shop.orders, request.now, order, promised)
   without_promise = schedule_with(shop, chosen) catch _ { return proof_only(false) }
   with_promise = schedule_with(shop, promised) catch _ { return proof_only(false) }
   if dates_in(with_promise) != dates_in(without_promise) { return proof_only(true) }
   prove trial.dates == dates_in(with_promise)
-  best = request.choose().best
+  best = search.choose(request).best
   prove best.plan == trial.plan
   prove trial == best
   prove no_undated_promise(shop.orders.size, shop.orders, before)

@@ -23,6 +23,7 @@ import ./src/proofs/totals
 import ./src/ranking { are_valid_terms }
 import ./src/rules { belongs_on, fits_in, has_one_recipe, is_set_up, starts }
 import ./src/running
+import ./src/search
 import ./src/stock {
   forever, has_done, has_parts, is_part_never_ready, is_part_ready_at, is_ready_at, is_stuck_at,
   makes_nothing_up,
@@ -269,14 +270,14 @@ export fn Shop.offer(self, order: Order, terms: Terms) -> Answer fails Problem {
       and @can_add(order)
       and no_undated_promise(@orders.size, @orders, @dates()))
   claim if succeeds {
-    @is_answer_for(@request(@dates(), order, terms).choose().best, @dates(), terms, result)
+    @is_answer_for(search.choose(@request(@dates(), order, terms)).best, @dates(), terms, result)
   }
 
   offers.check_terms(terms)
   @check_new(order)
 
   before = @dates_for_promises()
-  best = @request(before, order, terms).choose().best
+  best = search.choose(@request(before, order, terms)).best
   quote = @quote_from(before, best.dates)
   finish = best.safe_finish else return :no_safe_plan(quote)
   :offer(Offer {

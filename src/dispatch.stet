@@ -86,11 +86,13 @@ pub fn Simulation.play_out(edit self, deadlines: [Deadline]) -> Bool {
   proved require every deadline in deadlines { deadline.order < @floor.orders.size }
   claim terminates
   claim if result { @floor.is_over() and identical(@floor, (old self).outcome()) }
+  claim if result { deadlines.all(deadline => meets(@floor, deadline)) }
   claim result or any deadline in deadlines { not meets((old self).outcome(), deadline) }
 
   var checked = 0
   loop {
     invariant identical(@outcome(), (old self).outcome())
+    invariant every deadline in deadlines[..checked] { meets(@floor, deadline) }
     decreases @floor.time_left()
 
     while deadlines.get(checked) is some(deadline) and deadline.time <= @floor.now {

@@ -3,7 +3,7 @@
 import ./checks { is_time, max_time }
 import ./dates { Dates }
 import ./harm { date_in, is_done_by, keeps, promise_of, spares }
-import ./offers { Plan, Terms }
+import ./offers { Plan, Terms, Trial }
 import ./orders { Order }
 
 pub spec fn are_valid_terms(terms: Terms) -> Bool {
@@ -46,6 +46,13 @@ pub spec fn ranks_ahead(a: Plan, a_finish: Int, b: Plan, b_finish: Int, terms: T
   if a_finish != b_finish { return a_finish < b_finish }
   if a.priority != b.priority { return a.priority < b.priority }
   a.release < b.release
+}
+
+// The trial is safe, and ranks ahead of `best` if that's safe too.
+pub spec fn beats(trial: Trial, best: Trial?, terms: Terms) -> Bool {
+  finish = trial.safe_finish else return false
+  other = best else return true
+  if other.safe_finish is some(time) { ranks_ahead(trial.plan, finish, other.plan, time, terms) }
 }
 
 // Some of the order's pieces haven't started, and so wait for its release.

@@ -1,5 +1,6 @@
-// Rules plans out without simulating each one from start to end. The plans have to come in order of
-// release, and then of priority, so that each would lose a tie with any before it.
+// Rules plans out without simulating each one from the start. That these couldn't have won is only
+// tested. The plans have to come in order of release, and then of priority, so that each would lose
+// a tie with any before it.
 //
 // A trunk is a simulation in which the new order's material is held. A branch is a copy of it at
 // one release, which goes on from there with the material.
@@ -83,13 +84,14 @@ pub fn Shortcuts.fails_on_branch(edit self, plan: Plan, deadlines: [Deadline]) -
   edit trunk = @trunks.get(place) else return false
   var branch = trunk.branch_at(plan.release)
   is_in_time = branch.play_out(deadlines)
-  @note(plan, branch.floor)
+  @mark_repeats(plan, branch.floor)
   not is_in_time
 }
 
-// Notes how far a plan was simulated. Its material made no difference until it was first used, and
-// so might as well have been released then, or at any time if it never was.
-pub fn Shortcuts.note(edit self, plan: Plan, floor: Floor) {
+// Decides which later plans count as repeats of one that was just simulated: those that take its
+// place in the queue, and are released by the time that its material was first used. That made no
+// difference until then, so it might as well have been released then, or at any time if it wasn't.
+pub fn Shortcuts.mark_repeats(edit self, plan: Plan, floor: Floor) {
   var first_use = Int.max_value()
   if @request.order.unstarted_pieces() > 0 {
     for station in floor.stations {
