@@ -20,7 +20,7 @@ fn dates_in(schedule: Schedule) -> Dates {
 
 // `after` has the open orders' dates, and then the new one's.
 spec fn is_quote_for(quote: Quote, orders: [Order], before: Dates, after: Dates) -> Bool {
-  are_the_delays(quote.delays, quote.part_delays, orders, before, after)
+  are_the_delays(quote.delays, quote.part_delays, orders.size, orders, before, after)
     and are_the_undated(quote.undated, orders, before)
     and quote.finish == after.finishes[orders.size]
     and quote.part_date == after.part_dates[orders.size]
@@ -105,6 +105,8 @@ pub fn is_nobody_let_down(
   booked.book(order, margin)
   after = dates_in(booked.schedule())
 
+  prove no_undated_promise(shop.orders.size, shop.orders, before)
+  prove spares(shop.orders.size, shop.orders, before, after, margin)
   spec is_on_time = order.promised is not none
     and keeps(promise_of(order, shipment), date_in(after, shop.orders.size, shipment), 0)
   spec are_others_kept = every i, other in shop.orders {
@@ -115,6 +117,8 @@ pub fn is_nobody_let_down(
     }
   }
 
+  prove is_on_time
+  prove are_others_kept by { cases shipment }
   proof_only(is_on_time and are_others_kept)
 }
 
@@ -274,9 +278,23 @@ pub fn is_offer_kept(shop: Shop, order: Order, terms: Terms) -> ProofOnly<Bool> 
   prove no_undated_promise(shop.orders.size, shop.orders, before)
   prove trial.safe_finish is some(finish) and finish + terms.margin <= offer.promise
   prove is_safe(shop.orders, order, before, dates_in(with_promise), terms.margin)
+  prove keeps(promised.promised, date_in(trial.dates, shop.orders.size, :whole), terms.margin)
+  prove keeps(
+    promise_of(promised, :part),
+    date_in(trial.dates, shop.orders.size, :part),
+    terms.margin,
+  )
+  prove spares(shop.orders.size, shop.orders, before, trial.dates, terms.margin)
 
   var booked = copy shop
-  booked.book(promised, terms.margin) catch _ { return proof_only(false) }
+  booked.book(promised, terms.margin) catch problem {
+    prove problem is not :undated_promise(_)
+    prove problem is not :misses_promise
+    prove problem is not :misses_part_promise
+    prove problem is not :harms_order(_)
+    return proof_only(false)
+  }
+
   after = dates_in(booked.schedule())
 
   proof_only(is_quote_for(offer.quote, shop.orders, before, after))

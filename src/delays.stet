@@ -29,10 +29,12 @@ pub data PartDelay {
 // `after` has the open orders' dates, and then the new one's.
 pub fn find_delays(orders: [Order], before: Dates, after: Dates) -> (List<Delay>, List<PartDelay>) {
   proved require before.are_for(orders.size) and after.are_for(orders.size + 1)
-  claim are_the_delays(result.0, result.1, orders, before, after)
+  claim are_the_delays(result.0, result.1, orders.size, orders, before, after)
 
   var delays = List<Delay>(), part_delays = List<PartDelay>()
   for i, order in orders {
+    invariant are_the_delays(delays, part_delays, i, orders, before, after)
+
     if setback(order, i, :whole, before, after) is some(Setback { was, promise }) {
       delays.push(Delay { id: order.id, was, becomes: after.finishes[i], promise })
     }

@@ -81,22 +81,20 @@ pub spec fn spares(count: Int, orders: [Order], before: Dates, after: Dates, mar
     and every i in 0..count { not is_harmed(i, orders, before, after, margin) }
 }
 
-// The positions of the orders whose shipment would be later.
-spec fn delayed(shipment: Shipment, orders: [Order], before: Dates, after: Dates) -> [Int] {
-  range_list(0, orders.size).filter(i => outlook(i, shipment, orders, before, after).is_later())
-}
-
-// There's one delay for each shipment that would be later, in the order that they were added.
+// Among the first `count` orders, there's one delay for each shipment that would be later, in the
+// order that they were added.
 pub spec fn are_the_delays(
   delays: [Delay],
   part_delays: [PartDelay],
+  count: Int,
   orders: [Order],
   before: Dates,
   after: Dates,
 ) -> Bool {
+  if not (0 <= count <= orders.size) { return false }
   if not before.are_for(orders.size) or not after.are_for(orders.size + 1) { return false }
-  wholes = delayed(:whole, orders, before, after)
-  parts = delayed(:part, orders, before, after)
+  wholes = range_list(0, count).filter(i => outlook(i, :whole, orders, before, after).is_later())
+  parts = range_list(0, count).filter(i => outlook(i, :part, orders, before, after).is_later())
   delays.size == wholes.size
     and part_delays.size == parts.size
     and every n, i in wholes {

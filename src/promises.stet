@@ -46,26 +46,45 @@ pub fn open_deadlines(orders: [Order], before: Dates, margin: Int) -> List<Deadl
   }
 
   var deadlines = List<Deadline>()
-  for i, order in orders {
-    for shipment in Shipment.all {
-      // A shipment that has no date anyway can't be delayed.
-      was = before.date_of(i, shipment) else continue
-      time = latest_without_harm(was, order.promise_for(shipment), margin)
-      deadlines.push(Deadline { time, order: i, shipment })
+  for i in 0..orders.size {
+    invariant every deadline in deadlines {
+      deadline.order < i
+        and deadline == open_deadline(orders, before, deadline.order, deadline.shipment, margin)
     }
+
+    invariant every done in 0..i, shipment: Shipment {
+      if open_deadline(orders, before, done, shipment, margin) is some(deadline) {
+        deadlines.has(deadline)
+      }
+    }
+
+    if open_deadline(orders, before, i, :whole, margin) is some(whole) { deadlines.push(whole) }
+    if open_deadline(orders, before, i, :part, margin) is some(part) { deadlines.push(part) }
   }
 
   deadlines
 }
 
-// To be harmed, a shipment has to be later than it `was`, and also too late for its promise, so it
+// To be harmed, a shipment has to be later than it was, and also too late for its promise, so it
 // has until the later of the two. With no promise, it's only harmed by losing its date: any time
-// meets the last deadline that there is, and having no date meets none.
-fn latest_without_harm(was: Int, promised: Int?, margin: Int) -> Int {
-  proved require is_time(margin) and if promised is some(date) { is_time(date) }
+// meets the last deadline that there is, and having no date meets none. With no date to begin with,
+// it can't be delayed, and so has no deadline.
+fn open_deadline(
+  orders: [Order],
+  before: Dates,
+  i: Size,
+  shipment: Shipment,
+  margin: Int,
+) -> Deadline? {
+  proved require i < orders.size
+    and before.has(i)
+    and has_valid_dates(orders[i])
+    and is_time(margin)
 
-  date = promised else return Int.max_value()
-  max(was, date - margin)
+  was = try before.date_of(i, shipment)
+  promised = orders[i].promise_for(shipment)
+  time = if promised is some(date) { max(was, date - margin) } else { Int.max_value() }
+  Deadline { time, order: i, shipment }
 }
 
 pub fn first_missed(deadlines: [Deadline], dates: Dates) -> Deadline? {

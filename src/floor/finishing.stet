@@ -30,7 +30,7 @@ pub fn Floor.dates(self) -> Dates {
 fn Floor.finishes(self) -> List<Finish> {
   claim result.size == @orders.size
   claim every i, finish in result {
-    if finish is :at(time) { @finished_at[i] == time }
+    if finish is :at(time) { @finished_at[i] == time } else { @finished_at[i] is none }
   }
 
   claim every i, finish in result {
@@ -56,7 +56,7 @@ fn Floor.finishes(self) -> List<Finish> {
 
 fn Floor.finish(self, order: Size) -> Finish {
   proved require order < @orders.size
-  claim if result is :at(time) { @finished_at[order] == time }
+  claim if result is :at(time) { @finished_at[order] == time } else { @finished_at[order] is none }
   claim if @is_over() and result is :stuck_at(step) {
     is_stuck_at(runs_of(@stations), @orders, order, step)
   }
