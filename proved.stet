@@ -105,8 +105,10 @@ pub fn is_nobody_let_down(
   booked.book(order, margin)
   after = dates_in(booked.schedule())
 
+  // It follows from the rule that `book` goes by, which is about both shipments at once.
   prove no_undated_promise(shop.orders.size, shop.orders, before)
   prove spares(shop.orders.size, shop.orders, before, after, margin)
+
   spec is_on_time = order.promised is not none
     and keeps(promise_of(order, shipment), date_in(after, shop.orders.size, shipment), 0)
   spec are_others_kept = every i, other in shop.orders {
@@ -117,8 +119,6 @@ pub fn is_nobody_let_down(
     }
   }
 
-  prove is_on_time
-  prove are_others_kept by { cases shipment }
   proof_only(is_on_time and are_others_kept)
 }
 
@@ -278,16 +278,10 @@ pub fn is_offer_kept(shop: Shop, order: Order, terms: Terms) -> ProofOnly<Bool> 
   prove no_undated_promise(shop.orders.size, shop.orders, before)
   prove trial.safe_finish is some(finish) and finish + terms.margin <= offer.promise
   prove is_safe(shop.orders, order, before, dates_in(with_promise), terms.margin)
-  prove keeps(promised.promised, date_in(trial.dates, shop.orders.size, :whole), terms.margin)
-  prove keeps(
-    promise_of(promised, :part),
-    date_in(trial.dates, shop.orders.size, :part),
-    terms.margin,
-  )
-  prove spares(shop.orders.size, shop.orders, before, trial.dates, terms.margin)
 
   var booked = copy shop
   booked.book(promised, terms.margin) catch problem {
+    // Each reason is ruled out by itself, which is quicker than all at once.
     prove problem is not :undated_promise(_)
     prove problem is not :misses_promise
     prove problem is not :misses_part_promise

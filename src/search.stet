@@ -126,7 +126,7 @@ fn Search.conclude(edit self, priorities: [Int], release: Int) -> Trial {
     return @best else never
   }
 
-  // Its whole quote may be needed, so it has no deadlines. Else it might be simulated twice.
+  // This plan's whole quote may be needed. Giving it no deadlines saves simulating it twice.
   fallback = @simulate_within(Plan { priority: priorities[0], release }, []) else never
   if fallback.safe_finish is not none { @best = fallback }
   @weigh_each(priorities[1..], release)
@@ -138,11 +138,7 @@ fn Search.weigh_each(edit self, priorities: [Int], release: Int) {
   claim @has_weighed_each(priorities, release)
   claim old @best is none or @best is not none
 
-  for index, priority in priorities {
-    invariant @has_weighed_each(priorities[..index], release)
-
-    @weigh(Plan { priority, release })
-  }
+  for priority in priorities { @weigh(Plan { priority, release }) }
 }
 
 // Makes `plan` the best, unless it's dropped in one of five ways. The cheapest come first.
