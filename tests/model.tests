@@ -1,5 +1,5 @@
 // A slow, plain shop that ticks once a second and follows each piece by itself. It's written from
-// "How the shop is run" in README.md, and shares only the data types with the library.
+// "How work is scheduled" in README.md, and shares only the data types with the library.
 
 import /src/dates { Finish }
 import /src/orders { Bake, Cut }
