@@ -1,5 +1,5 @@
 // Compares offers and bookings in random shops with what a caller would work out by hand, from a
-// plain quote for every plan. It's written from NOTES.md, and shares no rule with the library.
+// plain quote for every plan. It's written from README.md, and shares no rule with the library.
 
 import random { Rng }
 import /shopsim { Answer, Offer, Quote, Shop }
